@@ -1,0 +1,37 @@
+# Notes
+
+## Open questions
+The brief is silent on these. Each says what the app does today.
+
+- **Is a tolerance for a line in one month, or in every month?** In one month. A new month starts with the lines and tolerances of the latest one, and changing a tolerance touches no other month.
+- **May a controller hand in a correction?** No, so two people stand behind each one. A total that a controller mistyped takes a bookkeeper's correction and a reissue, like any other error.
+- **Can an acceptance be taken back?** No. As in a ledger, it's reversed by a correction of the opposite sign.
+- **Do lines add up to other lines?** No. A mistake that moves both Revenue and Net income is two corrections.
+- **Must a month be flagged to be reissued?** No. One accepted correction is enough, and a flag never forces a reissue.
+
+## Rules that always hold
+Who may do what:
+
+- Nobody sees anything of the register without signing in, and nobody gets an account without a controller's invitation.
+- Everyone who is signed in sees the whole register. Only controllers see email addresses.
+- Only a controller records a month, sets a tolerance, accepts or returns a correction, reissues a month, or manages people.
+- Only a bookkeeper hands in a correction, and only in their own name. Only its author revises or withdraws it.
+- An auditor changes nothing in the register.
+- Nobody accepts or returns their own correction, even after being made a controller.
+
+The figures:
+
+- A line is flagged when its unpublished corrections, with their signs, add up to more than its tolerance in either direction. Exactly the tolerance isn't more. Only accepted corrections count.
+- Published editions never change, and are never removed.
+- A month's editions are numbered 1, 2, 3 and so on, with no gaps.
+- A new edition is the one before it plus the corrections accepted since, line by line. So no accepted correction is left out, and none is counted twice.
+- A reissue is refused if another correction to that month was accepted after the controller opened the preview, or if someone else has reissued the month since.
+- A controller decides on the correction that they saw. If it has been revised since, they have to look again.
+- An accepted or withdrawn correction never changes, and no correction is removed.
+- Every change to a month, a tolerance or a correction adds to that month's history, which is never rewritten.
+
+## Other rules
+- A month is flagged when any of its lines is.
+- A month is recorded once, and only when it has ended somewhere on Earth.
+- Amounts are in the report's one currency, with two decimals and up to twelve digits before them.
+- A correction can't be zero, and has to say what went wrong. Returning one and reissuing a month each take a reason too.
