@@ -7,9 +7,9 @@ import server/backend { User }
 import server/members
 import server/saved_state { Tx }
 import server/store
+import ../share/roles { Role }
 import ../share/words { UserName }
 import ./records { Edition }
-import ./roles { Role }
 
 pub type State {
   // By user id. Show these to others, and not email addresses.
@@ -26,16 +26,15 @@ pub const store_options: saved_state.Options = saved_state.Options {
   members: members.Options {
     token_transport: :cookie,
     names: :confirmed_emails,
-    // So that an admin who leaves can be removed by another. Any admin can then demote or disable
-    // the rest, so say that in your README.
-    top_role: Role.admin.rank(),
+    // This lets one controller disable another who has left.
+    top_role: Role.controller.rank(),
   },
 }
 
 pub State is saved_state.Stored {
   keeps_members = true
   keeps_jobs = true
-  staff_role = Role.staff.rank()  // The lowest rank for an export that takes `Staff`.
+  staff_role = Role.controller.rank()  // The lowest rank for an export that takes `Staff`.
 
   // This runs after every change, and nothing is saved if a rule is broken. Each `proved require`
   // has `stet prove` show that no mutation can break that rule.
@@ -44,8 +43,8 @@ pub State is saved_state.Stored {
 
     only_own_name = names.all_changes(before.names, (member_id, _, _) => member_id == tx.user_id)
     tx.guard_rule(
-      "only staff can set someone else's name",
-      only_own_name or tx.role >= Role.staff.rank(),
+      "only a controller can set someone else's name",
+      only_own_name or tx.role >= Role.controller.rank(),
     )
 
     editions_stay = editions.all_old_rows(before.editions, _ => false)
@@ -53,3 +52,5 @@ pub State is saved_state.Stored {
     proved require kept_editions
   }
 }
+
+pub fn State.name_of(self, user_id: Str) -> UserName { @names.get(user_id) else "Someone" }
