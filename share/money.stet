@@ -6,3 +6,5 @@ pub type Money = Decimal(2)
 pub type Amount = Money
   where -1_000_000_000_000 < it < 1_000_000_000_000,
     "Use at most twelve digits before the decimals."
+
+pub type Tolerance = Amount where it >= 0, "A tolerance can't be negative."

@@ -33,3 +33,11 @@ pub table Role.may(self, action: Action) -> Bool {
 
 // No one role can both hand in a correction and accept it.
 claim every role: Role { not (role.may(:hand_in) and role.may(:decide)) }
+
+pub table Action.refusal(self) -> Str {
+  :record        => "Only a controller can record a month."
+  :set_tolerance => "Only a controller can change a tolerance."
+  :hand_in       => "Only a bookkeeper can hand in a correction."
+  :decide        => "Only a controller can accept or return a correction."
+  :reissue       => "Only a controller can reissue a month."
+}

@@ -1,6 +1,5 @@
 // Signing in, and a user's own account. Nobody joins by themselves: see people.stet.
 import server/backend { Password, Session, User }
-import ../share/roles
 import ../share/roles { Role }
 import ../share/words { UserName }
 import ./state { database, State }

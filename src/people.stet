@@ -8,7 +8,6 @@ import server/backend { After, Staff, Tx }
 import server/config
 import server/members
 import server/password_reset
-import ../share/roles
 import ../share/roles { Role }
 import ../share/words { UserName }
 import ./account_mail

@@ -1,20 +1,28 @@
-// What the server saves, and the rules that every change has to follow. The register's tables are
-// private to this module, so other code reaches them only through its parts.
+// What the server saves. The register's tables are private to this module, so other code reaches
+// them only through its parts.
 part access
+part publishing
+part rules
 
+import calls { Edit }
 import time { YearMonth }
+import unicode
 import server/backend { User }
 import server/members
 import server/saved_state { Tx }
 import server/store
-import ../share/roles { Role }
-import ../share/words { UserName }
-import ./records { Edition }
+import ../share/closing { Closing, ClosingLine }
+import ../share/money { Tolerance }
+import ../share/roles { Action, Role }
+import ../share/words { UserName, month_title }
+import ./records { Deed, Edition, Event, Figure, ToleranceChange }
 
 pub type State {
   // By user id. Show these to others, and not email addresses.
   pub names: store.Table<Text, UserName> = store.Table(),
-  editions: store.Table<(YearMonth, Int), Edition> = store.Table(),  // by month and number
+  editions: store.Table<(YearMonth, Int), Edition> = store.Table(),     // by month and number
+  tolerances: store.Table<YearMonth, List<Tolerance>> = store.Table(),  // one for each line
+  history: store.Table<(YearMonth, Text), Event> = store.Table(),       // oldest first
 }
 
 pub State is store.Tables
@@ -31,26 +39,9 @@ pub const store_options: saved_state.Options = saved_state.Options {
   },
 }
 
-pub State is saved_state.Stored {
-  keeps_members = true
-  keeps_jobs = true
-  staff_role = Role.controller.rank()  // The lowest rank for an export that takes `Staff`.
-
-  // This runs after every change, and nothing is saved if a rule is broken. Each `proved require`
-  // has `stet prove` show that no mutation can break that rule.
-  fn rules(before: State, after: State, edit tx: Tx) {
-    State { names, editions } = after
-
-    only_own_name = names.all_changes(before.names, (member_id, _, _) => member_id == tx.user_id)
-    tx.guard_rule(
-      "only a controller can set someone else's name",
-      only_own_name or tx.role >= Role.controller.rank(),
-    )
-
-    editions_stay = editions.all_old_rows(before.editions, _ => false)
-    kept_editions = tx.keeps_rule("published editions never change", editions_stay)
-    proved require kept_editions
-  }
-}
-
 pub fn State.name_of(self, user_id: Str) -> UserName { @names.get(user_id) else "Someone" }
+
+fn State.add_to_history(edit self, edit tx: Tx, month: YearMonth, take deed: Deed) {
+  event = Event { deed, actor_id: tx.user_id, at: tx.now }
+  @history.insert((month, tx.new_id()), event)
+}

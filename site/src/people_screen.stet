@@ -66,7 +66,7 @@ view InvitationForm() {
       <legend>"Their role"</legend>
       for role in Role.all key role {
         <label>
-          <input type="radio" name="role" value={role.name} checked={role is :bookkeeper}/>
+          <input type="radio" name="role" value={role.name} required/>
           <span>{role.title} <small class="subline">{role.duties}</small></span>
         </label>
       }

@@ -1,0 +1,9 @@
+// What a controller enters to record a month.
+import time { YearMonth }
+import ./money { Amount, Tolerance }
+import ./words { LineName }
+
+// `id` only tells the form's rows apart.
+pub data ClosingLine { key id: Int, name: LineName, total: Amount, tolerance: Tolerance }
+
+pub data Closing { month: YearMonth, lines: List<ClosingLine> }

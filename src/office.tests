@@ -1,0 +1,32 @@
+// What the scenes share: an office whose controller, Cleo, has closed January.
+import time { YearMonth }
+import server/scenarios { TestClient }
+import ../share/closing { Closing, ClosingLine }
+import ./account { signed_in }
+import ./months
+
+// A scene starts on the first of March.
+pub const january = YearMonth { year: 2027, month: 1 }
+pub const february = YearMonth { year: 2027, month: 2 }
+pub const march = YearMonth { year: 2027, month: 3 }
+
+// The positions of the lines in `usual_closing`.
+pub const revenue = 0
+pub const payroll = 1
+
+pub fn usual_closing(month: YearMonth) -> Closing {
+  Closing {
+    month,
+    lines: [
+      ClosingLine { id: 0, name: "Revenue", total: 50_000, tolerance: 1_000 },
+      ClosingLine { id: 1, name: "Payroll", total: 20_000, tolerance: 200 },
+    ],
+  }
+}
+
+// Returns Cleo.
+pub fn close_january() -> TestClient {
+  cleo = signed_in("Cleo")
+  _ = cleo.send(Server.months.record(usual_closing(january)))
+  cleo
+}
