@@ -8,3 +8,6 @@ pub type Amount = Money
     "Use at most twelve digits before the decimals."
 
 pub type Tolerance = Amount where it >= 0, "A tolerance can't be negative."
+
+// What a correction adds to a figure.
+pub type Adjustment = Amount where it != 0, "A correction can't be zero."

@@ -7,6 +7,12 @@ pub type UserName = Text
 pub type LineName = Text
   where not it.is_blank() and it.char_count() <= 80, "Name the line, in up to 80 characters."
 
+pub type Reason = Text
+  where not it.is_blank() and it.char_count() <= 1_000, "Say why, in up to 1,000 characters."
+
+// Points to the evidence, as the number of an invoice or a journal entry does.
+pub type Reference = Text where it.char_count() <= 60, "Keep the reference to 60 characters."
+
 const month_names: [Str] = [
   "January", "February", "March", "April", "May", "June",
   "July", "August", "September", "October", "November", "December",

@@ -27,3 +27,46 @@ pub fn no_such_line(month: YearMonth) -> calls.CallError {
 fn permit(tx: Tx, action: Action) {
   if not roles.with_rank(tx.role).may(action) { fail calls.forbidden(action.refusal()) }
 }
+
+// What can be done to a correction once it has been handed in.
+pub type Move = revise | withdraw | decide
+
+// Returns why this person may not make this move, or none if they may. The queries ask this too, so
+// the page offers only what the server would allow.
+pub fn refusal(user_id: Str, rank: Int, move: Move, correction: Correction) -> Str? {
+  is_author = correction.author_id == user_id
+  if refusal_by_person(move, roles.with_rank(rank), is_author) is some(reason) { return reason }
+  refusal_by_status(move, correction.status)
+}
+
+fn refusal_by_person(move: Move, role: Role, is_author: Bool) -> Str? {
+  match move {
+    :decide if not role.may(:decide) => Action.decide.refusal()
+    :decide if is_author => "You handed this in, so another controller has to decide on it."
+    :revise | :withdraw if not is_author => "Only the person who handed this in can change it."
+    :revise if not role.may(:hand_in) => Action.hand_in.refusal()
+    :withdraw if role is :auditor => "An auditor can't change the register."
+    else => none
+  }
+}
+
+fn refusal_by_status(move: Move, status: Status) -> Str? {
+  match status {
+    :accepted(_) => "This correction has already been accepted."
+    :withdrawn => "This correction has been withdrawn."
+    :returned(_) if move is :decide => "This correction has been returned to its author."
+    :returned(_) | :waiting => none
+  }
+}
+
+fn State.correction_to(self, tx: Tx, move: Move, number: Int) -> Correction {
+  saved = @numbered_correction(number)
+  if refusal(tx.user_id, tx.role, move, saved) is some(reason) { fail calls.forbidden(reason) }
+  saved
+}
+
+fn State.numbered_correction(self, number: Int) -> Correction {
+  saved = @corrections.get(number) else fail calls.not_found("There's no correction #{number}.")
+  if saved.number != number { panic("a correction is saved under its own number") }
+  saved
+}

@@ -1,9 +1,14 @@
 // What the scenes share: an office whose controller, Cleo, has closed January.
+import calls { Seen }
 import time { YearMonth }
 import server/scenarios { TestClient }
 import ../share/closing { Closing, ClosingLine }
+import ../share/finding { Finding }
+import ../share/money { Adjustment }
 import ./account { signed_in }
+import ./corrections
 import ./months
+import ./records { Version }
 
 // A scene starts on the first of March.
 pub const january = YearMonth { year: 2027, month: 1 }
@@ -29,4 +34,21 @@ pub fn close_january() -> TestClient {
   cleo = signed_in("Cleo")
   _ = cleo.send(Server.months.record(usual_closing(january)))
   cleo
+}
+
+pub fn mistake(line: Int, amount: Adjustment, month: YearMonth = january) -> Finding {
+  Finding { month, line, amount, reason: "Posted twice" }
+}
+
+// Returns the correction as its author then sees it.
+pub fn hand_in(bookkeeper: TestClient, found: Finding) -> Seen<Version> {
+  at_revision(bookkeeper.send(Server.corrections.hand_in(found)), 1)
+}
+
+pub fn at_revision(number: Int, revision: Int) -> Seen<Version> {
+  Seen.of(Version { number, revision })
+}
+
+pub fn get_accepted(bookkeeper: TestClient, controller: TestClient, found: Finding) {
+  controller.send(Server.corrections.accept(hand_in(bookkeeper, found)))
 }

@@ -1,4 +1,5 @@
 // The rows that the server saves.
+import ../share/finding { Finding }
 import ../share/money { Money, Tolerance }
 import ../share/words { LineName }
 
@@ -8,7 +9,37 @@ pub data Figure { line_name: LineName, amount: Money }
 // later can change how it reads. A line is known elsewhere by its position in `figures`.
 pub data Edition { figures: List<Figure>, note: Text, publisher_name: Text, published_at: Moment }
 
-pub type Deed = published(edition: Int) | changed_tolerance(ToleranceChange)
+// A correction is accepted for its month's next edition, and is unpublished until that edition
+// exists. So a reissue edits no correction, and none can be in two editions.
+pub type Status = waiting | returned(note: Text) | withdrawn | accepted(edition: Int)
+
+// `revision` goes up with each change, so a decision from an old screen is noticed even if the
+// correction has been changed back.
+pub data Correction {
+  number: Int,
+  finding: Finding,
+  author_id: Text,
+  handed_in_at: Moment,
+  status: Status = :waiting,
+  revision: Int = 1,
+}
+
+// Names a correction as it was at one time.
+pub data Version { key number: Int, revision: Int }
+
+pub fn Correction.version(self) -> Version { Version { number: @number, revision: @revision } }
+
+// ## History
+
+pub type Deed =
+  | published(edition: Int)
+  | changed_tolerance(ToleranceChange)
+  | correction(CorrectionStep)
+
+pub type Step = handed_in | revised | moved | withdrew | accepted | returned(note: Text)
+
+// `finding` is what the correction said after this step.
+pub data CorrectionStep { number: Int, step: Step, finding: Finding }
 
 pub data ToleranceChange { line: Int, was: Tolerance, now: Tolerance }
 

@@ -8,7 +8,7 @@ pub State is saved_state.Stored {
   staff_role = Role.controller.rank()  // The lowest rank for an export that takes `Staff`.
 
   fn rules(before: State, after: State, edit tx: Tx) {
-    State { names, editions, tolerances, history } = after
+    State { names, editions, tolerances, corrections, history } = after
     is_controller = tx.role == Role.controller.rank()
 
     only_own_name = names.all_changes(before.names, (member_id, _, _) => member_id == tx.user_id)
@@ -24,6 +24,28 @@ pub State is saved_state.Stored {
       tx.keeps_rule("only a controller publishes or sets a tolerance", by_controller)
     proved require kept_controller
 
+    settled_stay = corrections.all_changes(before.corrections, (_, was, now) => {
+      now is not none and was?.status is not some(:accepted(_) | :withdrawn)
+    })
+
+    kept_settled =
+      tx.keeps_rule("a settled correction never changes, and none is removed", settled_stay)
+    proved require kept_settled
+
+    by_right_person = corrections.all_changes(before.corrections, (_, was, now) => {
+      now is some(saved) and may_save(tx.user_id, tx.role, was, saved)
+    })
+
+    kept_persons = tx.keeps_rule("only the right person moves a correction", by_right_person)
+    proved require kept_persons
+
+    for_next = corrections.all_changes(before.corrections, (_, _, now) => {
+      now is some(saved) and is_for_next_edition(before, saved)
+    })
+
+    kept_next = tx.keeps_rule("a correction is accepted for the next edition", for_next)
+    proved require kept_next
+
     history_stays = history.all_old_rows(before.history, _ => false)
     kept_history = tx.keeps_rule("the history is never rewritten", history_stays)
     proved require kept_history
@@ -34,8 +56,42 @@ pub State is saved_state.Stored {
   }
 }
 
+// This is written apart from `refusal`, so that a slip in one is caught by the other.
+fn may_save(user_id: Str, rank: Int, was: Correction?, now: Correction) -> Bool {
+  (is_bookkeeper, is_controller) = (rank == Role.bookkeeper.rank(), rank == Role.controller.rank())
+  is_author = now.author_id == user_id
+  earlier = was else return is_bookkeeper and is_author and now.status is :waiting
+  if now.author_id != earlier.author_id { return false }
+
+  match now.status {
+    :waiting => is_author and is_bookkeeper
+    :withdrawn => is_author and (is_bookkeeper or is_controller)
+    :accepted(_) | :returned(_) => is_controller
+      and not is_author
+      and earlier.status is :waiting
+      and now.finding == earlier.finding
+  }
+}
+
+fn is_for_next_edition(before: State, correction: Correction) -> Bool {
+  :accepted(number) = correction.status else return true
+  is_next_edition(before, correction.finding.month, number)
+}
+
+fn is_next_edition(before: State, month: YearMonth, number: Int) -> Bool {
+  not before.editions.has((month, number))
+    and (number == 1 or (number > 1 and before.editions.has((month, number - 1))))
+}
+
 fn leaves_trail(before: State, after: State) -> Bool {
-  after.editions.all_changes(before.editions, (key, _, _) => history_grew(before, after, key.0))
+  after.corrections.all_changes(
+    before.corrections,
+    (_, _, now) => now is some(saved) and history_grew(before, after, saved.finding.month),
+  )
+    and after.editions.all_changes(
+      before.editions,
+      (key, _, _) => history_grew(before, after, key.0),
+    )
     and after.tolerances.all_changes(
       before.tolerances,
       (month, _, _) => history_grew(before, after, month),

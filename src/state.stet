@@ -1,10 +1,11 @@
 // What the server saves. The register's tables are private to this module, so other code reaches
 // them only through its parts.
 part access
+part correcting
 part publishing
 part rules
 
-import calls { Edit }
+import calls { Edit, Seen }
 import time { YearMonth }
 import unicode
 import server/backend { User }
@@ -12,20 +13,32 @@ import server/members
 import server/saved_state { Tx }
 import server/store
 import ../share/closing { Closing, ClosingLine }
+import ../share/finding { Finding }
 import ../share/money { Tolerance }
 import ../share/roles { Action, Role }
-import ../share/words { UserName, month_title }
-import ./records { Deed, Edition, Event, Figure, ToleranceChange }
+import ../share/words { Reason, UserName, month_title }
+import ./records {
+  Correction, CorrectionStep, Deed, Edition, Event, Figure, Status, Step, ToleranceChange, Version,
+}
 
 pub type State {
   // By user id. Show these to others, and not email addresses.
   pub names: store.Table<Text, UserName> = store.Table(),
   editions: store.Table<(YearMonth, Int), Edition> = store.Table(),     // by month and number
   tolerances: store.Table<YearMonth, List<Tolerance>> = store.Table(),  // one for each line
-  history: store.Table<(YearMonth, Text), Event> = store.Table(),       // oldest first
+  corrections: store.Table<Int, Correction, store.InMemory, CorrectionIndexes> = store.Table(),
+  history: store.Table<(YearMonth, Text), Event> = store.Table(),  // oldest first
 }
 
 pub State is store.Tables
+
+pub data CorrectionIndexes { month: store.Index<YearMonth> }
+
+pub CorrectionIndexes is store.Indexes<Int, Correction> {
+  fn add_keys(edit self, _number: Int, correction: Correction) {
+    @month.add(correction.finding.month)
+  }
+}
 
 pub const database = saved_state.Database<State>.new()
 
@@ -40,6 +53,16 @@ pub const store_options: saved_state.Options = saved_state.Options {
 }
 
 pub fn State.name_of(self, user_id: Str) -> UserName { @names.get(user_id) else "Someone" }
+
+// The number of a month's newest edition, or 0 if the month hasn't been recorded.
+fn State.latest_number(self, month: YearMonth) -> Int {
+  claim result >= 0 and not @editions.has((month, result + 1))
+  claim result == 0 or @editions.has((month, result))
+
+  var number = 0
+  while @editions.has((month, number + 1)) { number += 1 }
+  number
+}
 
 fn State.add_to_history(edit self, edit tx: Tx, month: YearMonth, take deed: Deed) {
   event = Event { deed, actor_id: tx.user_id, at: tx.now }

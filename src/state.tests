@@ -1,7 +1,7 @@
 // These tests break each rule on purpose. The mutations never do, so nothing else would notice if
 // one were weakened.
-import ../share/money { Money }
-import ./office { february, january }
+import ../share/money { Adjustment, Money }
+import ./office { february, january, mistake }
 
 fn edition_of(revenue: Money) -> Edition {
   figures: List<Figure> = [Figure { line_name: "Revenue", amount: revenue }]
@@ -12,12 +12,24 @@ fn any_event() -> Event {
   Event { deed: :published(1), actor_id: "cleo", at: Moment.epoch() }
 }
 
-// January's revenue was published as 100.
+fn by_bo(number: Int, amount: Adjustment, status: Status) -> Correction {
+  Correction {
+    number,
+    finding: mistake(0, amount),
+    author_id: "bo",
+    handed_in_at: Moment.epoch(),
+    status,
+  }
+}
+
+// January's revenue was published as 100. A correction of 5 is waiting, and one of 7 is accepted.
 fn sample_state() -> State {
   var sample = State {}
   sample.editions.insert((january, 1), edition_of(100))
   sample.tolerances.insert(january, [10])
   sample.history.insert((january, "first"), any_event())
+  sample.corrections.insert(1, by_bo(1, 5, :waiting))
+  sample.corrections.insert(2, by_bo(2, 7, :accepted(2)))
   sample
 }
 
@@ -63,4 +75,31 @@ test "every change adds to its month's history" {
   rule = "every change adds to its month's history"
   expect broken_by_cleo(db => db.editions.put((february, 1), edition_of(5))) == rule
   expect broken_by_cleo(db => db.tolerances.put(february, [5])) == rule
+}
+
+fn set_status(edit db: State, number: Int, status: Status) {
+  _ = db.corrections.update(number, correction => { correction.status = status })
+}
+
+test "a settled correction never changes, and none is removed" {
+  rule = "a settled correction never changes, and none is removed"
+  expect broken_by_cleo(db => set_status(edit db, 2, :returned("No"))) == rule
+  expect broken_by("bo", :bookkeeper, db => db.corrections.remove(1)) == rule
+}
+
+test "only the right person moves a correction" {
+  rule = "only the right person moves a correction"
+  expect broken_by_cleo(db => set_status(edit db, 1, :accepted(2))) is none
+  expect broken_by("cy", :bookkeeper, db => set_status(edit db, 1, :accepted(2))) == rule
+  expect broken_by("bo", :controller, db => set_status(edit db, 1, :accepted(2))) == rule
+  expect broken_by_cleo(db => set_status(edit db, 1, :withdrawn)) == rule
+  expect broken_by_cleo(db => db.corrections.put(1, by_bo(1, 999, :accepted(2)))) == rule
+  expect broken_by("bo", :bookkeeper, db => db.corrections.put(3, by_bo(3, 1, :waiting))) is none
+  expect broken_by("cy", :bookkeeper, db => db.corrections.put(3, by_bo(3, 1, :waiting))) == rule
+  expect broken_by("bo", :auditor, db => db.corrections.put(3, by_bo(3, 1, :waiting))) == rule
+}
+
+test "a correction is accepted for the next edition" {
+  expect broken_by_cleo(db => set_status(edit db, 1, :accepted(each(1, 3))))
+    == "a correction is accepted for the next edition"
 }
