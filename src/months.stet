@@ -4,10 +4,40 @@ import time { YearMonth }
 import server/backend { Tx, User }
 import ../share/closing { Closing }
 import ../share/money { Tolerance }
+import ../share/standing { Level, LineStanding, MonthStanding }
 import ./state { State }
 
-export query list(user: User, db: State) -> List<YearMonth> {
-  db.recorded_months(state.viewer(user))
+// `furthest` is the line that has used the most of its tolerance, if any has a correction.
+pub data MonthSummary {
+  key month: YearMonth,
+  edition: Int,
+  level: Level,
+  furthest: LineStanding?,
+  flagged: List<LineStanding>,
+  accepted_count: Int,
+  waiting_count: Int,
+}
+
+fn summarize(whole: MonthStanding) -> MonthSummary {
+  MonthSummary {
+    month: whole.month,
+    edition: whole.edition,
+    level: whole.level(),
+    furthest: whole.lines.filter(it => it.accepted_count > 0).max_by(it => it.share_used()),
+    flagged: whole.flagged_lines(),
+    accepted_count: whole.accepted_count(),
+    waiting_count: whole.waiting_count(),
+  }
+}
+
+// Gives the newest month first.
+export query list(user: User, db: State) -> List<MonthSummary> {
+  viewer = state.viewer(user)
+  db.recorded_months(viewer).map(month => summarize(db.standing(viewer, month)))
+}
+
+export query one(user: User, db: State, month: YearMonth) -> MonthStanding {
+  db.standing(state.viewer(user), month)
 }
 
 export mutation record(edit db: State, edit tx: Tx, entered: Closing) -> YearMonth {

@@ -2,6 +2,7 @@
 // them only through its parts.
 part access
 part correcting
+part drift
 part publishing
 part rules
 
@@ -14,8 +15,9 @@ import server/saved_state { Tx }
 import server/store
 import ../share/closing { Closing, ClosingLine }
 import ../share/finding { Finding }
-import ../share/money { Tolerance }
+import ../share/money { Money, Tolerance }
 import ../share/roles { Action, Role }
+import ../share/standing { LineStanding, MonthStanding }
 import ../share/words { Reason, UserName, month_title }
 import ./records {
   Correction, CorrectionStep, Deed, Edition, Event, Figure, Status, Step, ToleranceChange, Version,
@@ -32,11 +34,23 @@ pub type State {
 
 pub State is store.Tables
 
-pub data CorrectionIndexes { month: store.Index<YearMonth> }
+pub data CorrectionIndexes {
+  month: store.Index<YearMonth>,
+  waiting: store.Index<YearMonth>,
+  returned_to: store.Index<Text>,
+  edition: store.Index<(YearMonth, Int)>,
+}
 
 pub CorrectionIndexes is store.Indexes<Int, Correction> {
   fn add_keys(edit self, _number: Int, correction: Correction) {
-    @month.add(correction.finding.month)
+    month = correction.finding.month
+    @month.add(month)
+    match correction.status {
+      :waiting => @waiting.add(month)
+      :returned(_) => @returned_to.add(correction.author_id)
+      :accepted(edition) => @edition.add((month, edition))
+      :withdrawn => {}
+    }
   }
 }
 

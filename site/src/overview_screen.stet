@@ -9,6 +9,6 @@ view OverviewScreen() at "/" in Shell {
     <h1>"Closed months"</h1>
   </header>
   <ul class="list">
-    for month in @recorded key "{month}" { <li>"{month}"</li> }
+    for summary in @recorded { <li>"{summary.month}: {summary.level.title}"</li> }
   </ul>
 }
