@@ -9,9 +9,20 @@ pub check Viewer { id: Text }
 
 pub fn viewer(user: User) -> Viewer { Viewer { id: user.id } }
 
+// For a screen that's only of use to those who may take this action.
+pub fn viewer_who_may(user: User, action: Action) -> Viewer {
+  permit(user.role, action)
+  viewer(user)
+}
+
 // The recorded months, newest first.
 pub fn State.recorded_months(self, _viewer: Viewer) -> List<YearMonth> {
   @editions.all().reversed().keys().filter(key => key.1 == 1).map(key => key.0)
+}
+
+pub fn State.editions_of(self, _viewer: Viewer, month: YearMonth) -> List<(Int, Edition)> {
+  if not @editions.has((month, 1)) { fail unrecorded(month) }
+  @editions.all().under(month).map(row => (row.key().1, row.value()))
 }
 
 fn unrecorded(month: YearMonth) -> calls.CallError {
@@ -24,8 +35,8 @@ pub fn no_such_line(month: YearMonth) -> calls.CallError {
 
 // ## Changing
 
-fn permit(tx: Tx, action: Action) {
-  if not roles.with_rank(tx.role).may(action) { fail calls.forbidden(action.refusal()) }
+fn permit(rank: Int, action: Action) {
+  if not roles.with_rank(rank).may(action) { fail calls.forbidden(action.refusal()) }
 }
 
 // What can be done to a correction once it has been handed in.

@@ -3,7 +3,7 @@ part of state
 
 // Returns the new correction's number.
 pub fn State.hand_in(edit self, edit tx: Tx, finding: Finding) -> Int {
-  permit(tx, :hand_in)
+  permit(tx.role, :hand_in)
   @check_line_exists(finding)
   number = @corrections.size() + 1
   correction = Correction { number, finding, author_id: tx.user_id, handed_in_at: tx.now }

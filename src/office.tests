@@ -7,6 +7,7 @@ import ../share/finding { Finding }
 import ../share/money { Adjustment }
 import ./account { signed_in }
 import ./corrections
+import ./editions
 import ./months
 import ./records { Version }
 
@@ -51,4 +52,9 @@ pub fn at_revision(number: Int, revision: Int) -> Seen<Version> {
 
 pub fn get_accepted(bookkeeper: TestClient, controller: TestClient, found: Finding) {
   controller.send(Server.corrections.accept(hand_in(bookkeeper, found)))
+}
+
+pub fn reissue_january(controller: TestClient) {
+  basis = controller.send(Server.editions.preview(january)).basis
+  controller.send(Server.editions.reissue(basis, "Late invoices"))
 }

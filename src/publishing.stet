@@ -3,7 +3,7 @@ part of state
 
 // Publishes a month's first edition.
 pub fn State.record_month(edit self, edit tx: Tx, entered: Closing) {
-  permit(tx, :record)
+  permit(tx.role, :record)
   Closing { month, lines } = entered
   if @editions.has((month, 1)) {
     fail calls.invalid("{month_title(month)} has already been recorded.")
@@ -53,7 +53,7 @@ pub fn State.set_tolerance(
   line: Int,
   change: Edit<Tolerance>,
 ) -> Tolerance {
-  permit(tx, :set_tolerance)
+  permit(tx.role, :set_tolerance)
   var tolerances = @tolerances.get(month) else fail unrecorded(month)
   was = tolerances.get(line) else fail no_such_line(month)
   now = change.over(was)

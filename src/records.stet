@@ -1,4 +1,5 @@
-// The rows that the server saves.
+// The rows that the server saves, and the marks by which a page says which state of them it saw.
+import time { YearMonth }
 import ../share/finding { Finding }
 import ../share/money { Money, Tolerance }
 import ../share/words { LineName }
@@ -28,6 +29,10 @@ pub data Correction {
 pub data Version { key number: Int, revision: Int }
 
 pub fn Correction.version(self) -> Version { Version { number: @number, revision: @revision } }
+
+// What a preview was made from: the edition to come, and the numbers of the corrections accepted
+// for it. An acceptance is final, so any later one makes that list differ.
+pub data Basis { month: YearMonth, edition: Int, corrections: List<Int> }
 
 // ## History
 

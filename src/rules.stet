@@ -24,6 +24,18 @@ pub State is saved_state.Stored {
       tx.keeps_rule("only a controller publishes or sets a tolerance", by_controller)
     proved require kept_controller
 
+    in_order =
+      editions.all_changes(before.editions, (key, _, _) => is_next_edition(before, key.0, key.1))
+    kept_order = tx.keeps_rule("editions are numbered with no gaps", in_order)
+    proved require kept_order
+
+    add_up = editions.all_changes(before.editions, (key, _, now) => {
+      key.1 == 1 or (now is some(edition) and adds_up(before, key.0, key.1, edition.figures))
+    })
+
+    kept_sums = tx.keeps_rule("an edition is the one before it plus its corrections", add_up)
+    proved require kept_sums
+
     settled_stay = corrections.all_changes(before.corrections, (_, was, now) => {
       now is not none and was?.status is not some(:accepted(_) | :withdrawn)
     })
@@ -40,7 +52,7 @@ pub State is saved_state.Stored {
     proved require kept_persons
 
     for_next = corrections.all_changes(before.corrections, (_, _, now) => {
-      now is some(saved) and is_for_next_edition(before, saved)
+      now is some(saved) and is_for_next_edition(after, saved)
     })
 
     kept_next = tx.keeps_rule("a correction is accepted for the next edition", for_next)
@@ -54,6 +66,18 @@ pub State is saved_state.Stored {
       tx.keeps_rule("every change adds to its month's history", leaves_trail(before, after))
     proved require kept_trail
   }
+}
+
+fn adds_up(before: State, month: YearMonth, number: Int, figures: [Figure]) -> Bool {
+  earlier = (before.editions.get((month, number - 1)) else return false).figures
+  accepted = before.accepted_for(month, number)
+  if figures.size != earlier.size { return false }
+  for line, figure in figures {
+    if figure.line_name != earlier[line].line_name { return false }
+    if figure.amount - earlier[line].amount != total_on(line, accepted) { return false }
+  }
+
+  true
 }
 
 // This is written apart from `refusal`, so that a slip in one is caught by the other.
@@ -73,14 +97,14 @@ fn may_save(user_id: Str, rank: Int, was: Correction?, now: Correction) -> Bool 
   }
 }
 
-fn is_for_next_edition(before: State, correction: Correction) -> Bool {
+fn is_for_next_edition(db: State, correction: Correction) -> Bool {
   :accepted(number) = correction.status else return true
-  is_next_edition(before, correction.finding.month, number)
+  is_next_edition(db, correction.finding.month, number)
 }
 
-fn is_next_edition(before: State, month: YearMonth, number: Int) -> Bool {
-  not before.editions.has((month, number))
-    and (number == 1 or (number > 1 and before.editions.has((month, number - 1))))
+fn is_next_edition(db: State, month: YearMonth, number: Int) -> Bool {
+  not db.editions.has((month, number))
+    and (number == 1 or (number > 1 and db.editions.has((month, number - 1))))
 }
 
 fn leaves_trail(before: State, after: State) -> Bool {

@@ -4,6 +4,7 @@ part access
 part correcting
 part drift
 part publishing
+part reissuing
 part rules
 
 import calls { Edit, Seen }
@@ -20,7 +21,8 @@ import ../share/roles { Action, Role }
 import ../share/standing { LineStanding, MonthStanding }
 import ../share/words { Reason, UserName, month_title }
 import ./records {
-  Correction, CorrectionStep, Deed, Edition, Event, Figure, Status, Step, ToleranceChange, Version,
+  Basis, Correction, CorrectionStep, Deed, Edition, Event, Figure, Status, Step, ToleranceChange,
+  Version,
 }
 
 pub type State {
@@ -68,12 +70,15 @@ pub const store_options: saved_state.Options = saved_state.Options {
 
 pub fn State.name_of(self, user_id: Str) -> UserName { @names.get(user_id) else "Someone" }
 
-// The number of a month's newest edition, or 0 if the month hasn't been recorded.
+// The number of a month's newest edition.
 fn State.latest_number(self, month: YearMonth) -> Int {
-  claim result >= 0 and not @editions.has((month, result + 1))
-  claim result == 0 or @editions.has((month, result))
+  claim succeeds == @editions.has((month, 1))
+  claim if succeeds {
+    result >= 1 and @editions.has((month, result)) and not @editions.has((month, result + 1))
+  }
 
-  var number = 0
+  if not @editions.has((month, 1)) { fail unrecorded(month) }
+  var number = 1
   while @editions.has((month, number + 1)) { number += 1 }
   number
 }

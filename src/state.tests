@@ -103,3 +103,14 @@ test "a correction is accepted for the next edition" {
   expect broken_by_cleo(db => set_status(edit db, 1, :accepted(each(1, 3))))
     == "a correction is accepted for the next edition"
 }
+
+test "editions are numbered with no gaps" {
+  expect broken_by_cleo(db => db.editions.put((january, each(0, 3)), edition_of(107)))
+    == "editions are numbered with no gaps"
+}
+
+test "an edition is the one before it plus its corrections" {
+  expect broken_by_cleo(db => db.editions.put((january, 2), edition_of(107))) is none
+  expect broken_by_cleo(db => db.editions.put((january, 2), edition_of(each(100, 112, 114))))
+    == "an edition is the one before it plus its corrections"
+}

@@ -1,0 +1,59 @@
+// Publishing a month's accepted corrections as its next edition.
+part of state
+
+pub fn State.reissue_basis(self, _viewer: Viewer, month: YearMonth) -> Basis {
+  edition = @latest_number(month) + 1
+  Basis { month, edition, corrections: @accepted_numbers(month, edition) }
+}
+
+// `seen` comes from the browser, so it's only compared. The figures come from the saved rows.
+pub fn State.reissue(edit self, edit tx: Tx, seen: Basis, note: Reason) {
+  // A controller never publishes a correction that their preview didn't have.
+  claim every number: Int {
+    if (old @corrections).row(number) is some(saved)
+        and saved.finding.month == seen.month
+        and saved.status == :accepted(seen.edition)
+        and not seen.corrections.has(number) {
+      fails
+    }
+  }
+
+  // A controller whose preview is current, and has something to publish, is never refused.
+  claim succeeds
+    == (old tx.role == Role.controller.rank()
+      and (old @editions).has((seen.month, 1))
+      and seen.edition == old @latest_number(seen.month) + 1
+      and seen.corrections == old @accepted_numbers(seen.month, seen.edition)
+      and not seen.corrections.is_empty())
+  claim if succeeds { @editions.has((seen.month, seen.edition)) }
+
+  permit(tx.role, :reissue)
+  month = seen.month
+  number = @latest_number(month)
+  latest = @editions.get((month, number)) else fail unrecorded(month)
+  if seen.edition != number + 1 {
+    fail calls.invalid(
+      "{month_title(month)} was reissued after you opened this preview, so nothing was published."
+    )
+  }
+
+  if seen.corrections != @accepted_numbers(month, number + 1) {
+    fail calls.invalid(
+      "Another correction was accepted after you opened this preview, so nothing was published."
+    )
+  }
+
+  if seen.corrections.is_empty() {
+    fail calls.invalid("There are no accepted corrections to publish.")
+  }
+
+  figures = corrected(latest.figures, @accepted_for(month, number + 1))
+  @publish(edit tx, month, number + 1, figures, note)
+}
+
+fn corrected(figures: [Figure], corrections: [Correction]) -> List<Figure> {
+  List.filled_by(figures.size, line => Figure {
+    line_name: figures[line].line_name,
+    amount: figures[line].amount + total_on(line, corrections),
+  })
+}
