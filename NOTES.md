@@ -32,6 +32,7 @@ The figures:
 
 ## Other rules
 - A month is flagged when any of its lines is.
-- A month is recorded once, and only when it has ended somewhere on Earth.
+- A month is recorded once, and only when it has ended somewhere on Earth. The form offers the last ten years.
+- No two lines of a month have the same name, whatever their case. A line can't be added or renamed once the month is recorded.
 - Amounts are in the report's one currency, with two decimals and up to twelve digits before them.
 - A correction can't be zero, and has to say what went wrong. Returning one and reissuing a month each take a reason too.

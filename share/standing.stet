@@ -1,6 +1,7 @@
 // How far a month has drifted from its latest edition.
 import time { YearMonth }
 import ./money { Money, Tolerance }
+import ./words { LineName }
 
 // A line's drift is the sum of the corrections that are accepted and not yet published.
 pub fn is_beyond(drift: Money, tolerance: Tolerance) -> Bool {
@@ -17,7 +18,7 @@ pub table Level | title: Str         | tone: Literal {
 
 pub data LineStanding {
   key position: Int,
-  name: Text,
+  name: LineName,
   published: Money,
   tolerance: Tolerance,
   drift: Money,

@@ -10,6 +10,7 @@
 
 .brand { font-family: var(--font-heading) }
 .columns { align-items: start }
+.amount { text-align: end; font-variant-numeric: tabular-nums }
 .subline { display: block; color: var(--muted-foreground); font-weight: 400 }
 
 .doorstep { --gap: 1.25rem; max-width: 26rem; margin-inline: auto; padding: 12vh 1rem 2rem }

@@ -1,7 +1,7 @@
 // The closed months.
 import calls { Edit }
 import time { YearMonth }
-import server/backend { Tx, User }
+import server/backend { Now, Tx, User }
 import ../share/closing { Closing }
 import ../share/money { Tolerance }
 import ../share/standing { Level, LineStanding, MonthStanding }
@@ -53,4 +53,19 @@ export mutation set_tolerance(
   change: Edit<Tolerance>,
 ) -> Tolerance {
   db.set_tolerance(edit tx, month, line, change)
+}
+
+// `unrecorded` has the months to offer, newest first. A new one starts with the lines of `latest`.
+pub data Template { unrecorded: List<YearMonth>, latest: MonthStanding? }
+
+const months_offered = 120
+
+export query template(user: User, db: State, now: Now) -> Template {
+  viewer = state.viewer_who_may(user, :record)
+  (recorded, current) = (db.recorded_months(viewer), state.current_month(now))
+  recent = (current.plus_months(-months_offered) else current).through(current).reversed()
+  Template {
+    unrecorded: recent.filter(month => month < current and not recorded.has(month)),
+    latest: recorded.first().map(month => db.standing(viewer, month)),
+  }
 }

@@ -9,7 +9,7 @@ pub fn State.record_month(edit self, edit tx: Tx, entered: Closing) {
     fail calls.invalid("{month_title(month)} has already been recorded.")
   }
 
-  if not has_ended(month, tx.now) { fail calls.invalid("{month_title(month)} hasn't ended yet.") }
+  if month >= current_month(tx.now) { fail calls.invalid("{month_title(month)} hasn't ended yet.") }
   check_lines(lines)
 
   @tolerances.put(month, lines.map(line => line.tolerance))
@@ -17,8 +17,8 @@ pub fn State.record_month(edit self, edit tx: Tx, entered: Closing) {
   @publish(edit tx, month, 1, figures, "")
 }
 
-// The first time zone to begin a month is 14 hours ahead of UTC.
-fn has_ended(month: YearMonth, now: Moment) -> Bool { month < time.date(now + 14h).year_month() }
+// This goes by the first time zone to begin a month, so nobody has to wait for UTC.
+pub fn current_month(now: Moment) -> YearMonth { time.date(now + 14h).year_month() }
 
 fn check_lines(lines: [ClosingLine]) {
   if lines.is_empty() { fail calls.invalid("Add at least one line.") }

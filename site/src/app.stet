@@ -5,6 +5,7 @@ import ./layout { Doorstep, Layout }
 import ./account_screen
 import ./overview_screen
 import ./people_screen
+import ./record_screen
 import ./reset_screens
 import ./sign_in { SignInForm }
 

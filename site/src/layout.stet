@@ -32,7 +32,7 @@ pub view Shell(children: view()) in Layout {
     <header>
       <Brand/>
       <nav>
-        <NavLink href="/" sections={["", "months"]}>
+        <NavLink href="/" sections={["", "months", "record"]}>
           <Icon name={icons.calendar_check}/>"Months"
         </NavLink>
         if @me.role is :controller {

@@ -1,0 +1,136 @@
+// Where a controller records a month's published totals.
+import editing { Draft }
+import icons { Icon }
+import router
+import time { YearMonth }
+import widgets/dialog
+import ../../share/closing { Closing, ClosingLine }
+import ../../share/words { month_title }
+import ../../src/months { Template }
+import ./layout { Shell }
+
+view RecordScreen() at "/record" in Shell {
+  live template = await Server.months.template()
+  var draft = Draft<Closing>.blank().preset((edit new) => start_from(edit new, @template))
+
+  action publish(entered: Closing) {
+    skip if running
+
+    is_sure = await dialog.confirm(
+      "Record {month_title(entered.month)} as edition 1?",
+      detail: "Its {entered.lines.size.with_noun("line", "lines")} can't be edited afterward. A wrong total then takes a correction and a reissue.",
+      accept: "Record it",
+      decline: "Check again",
+    )
+    if not is_sure { return }
+    month = await Server.months.record(entered)
+    router.push("/months/{month}")
+  }
+
+  <title>"Record a month"</title>
+  <header>
+    <hgroup>
+      <h1>"Record a month"</h1>
+      <p>
+        "Enter each total as it was published, and how large an error the line can tolerate in either direction."
+      </p>
+    </hgroup>
+  </header>
+  <form class="card closing" edits={edit @draft} key={1} on.submit={publish(form)}>
+    <label class="month-field">
+      "Month"
+      <select value={edit @draft.month} required>
+        for month in @template.unrecorded key "{month}" {
+          <option value="{month}">{month_title(month)}</option>
+        }
+      </select>
+    </label>
+    <div class="stack entries">
+      <div class="entry muted wide-only" aria-hidden="true">
+        <span>"Line"</span>
+        <span class="amount">"Published total"</span>
+        <span class="amount">"Tolerance (±)"</span>
+      </div>
+      for i, _line in @draft.lines {
+        <LineFields
+          line={edit @draft.lines[i]}
+          number={i + 1}
+          on.remove={_ = @draft.lines.remove(i)}
+        />
+      }
+    </div>
+    <div class="row">
+      <button type="button" on.click={@draft.lines.add().id.set(new_row_id())}>
+        <Icon name={icons.plus}/>"Add a line"
+      </button>
+    </div>
+    <footer>
+      <button class="primary">"Record edition 1"</button>
+      <button type="button" on.click={router.push("/")}>"Cancel"</button>
+    </footer>
+  </form>
+}
+
+fn new_row_id() -> Int { Random.below(1 << 50) }
+
+// The totals are left blank, so that last month's can't be published again by mistake.
+fn start_from(edit new: Draft<Closing>, template: Template) {
+  if suggested_month(template) is some(month) { new.month.set(month) }
+  earlier = template.latest else {
+    new.lines.add().id.set(0)
+    return
+  }
+
+  for line in earlier.lines {
+    edit row = new.lines.add()
+    row.id.set(line.position)
+    row.name.set(line.name)
+    row.tolerance.set(line.tolerance)
+  }
+}
+
+// That's the one after the latest, if it has ended.
+fn suggested_month(template: Template) -> YearMonth? {
+  latest = template.latest else return template.unrecorded.first()
+  template.unrecorded.last_where(month => month > latest.month) else template.unrecorded.first()
+}
+
+view LineFields(edit line: Draft<ClosingLine>, number: Int, on.remove) {
+  <div class="entry">
+    <div>
+      <input
+        aria-label="Name of line {number}"
+        placeholder="Name"
+        value={edit @line.name}
+        required
+      />
+    </div>
+    <div>
+      <input
+        class="amount"
+        aria-label="Total of line {number}"
+        placeholder="Total"
+        value={edit @line.total}
+        required
+      />
+    </div>
+    <div>
+      <input
+        class="amount"
+        aria-label="Tolerance of line {number}"
+        placeholder="Tolerance"
+        inputmode="decimal"
+        value={edit @line.tolerance}
+        required
+      />
+    </div>
+    <button
+      type="button"
+      class="ghost icon"
+      aria-label="Remove line {number}"
+      on.click={on.remove()}
+    >
+      <Icon name={icons.x}/>
+    </button>
+  </div>
+}
