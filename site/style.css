@@ -11,6 +11,7 @@
 .brand { font-family: var(--font-heading) }
 .columns { align-items: start }
 .amount { text-align: end; font-variant-numeric: tabular-nums }
+textarea.tall { min-height: 9rem }
 .subline { display: block; color: var(--muted-foreground); font-weight: 400 }
 
 .doorstep { --gap: 1.25rem; max-width: 26rem; margin-inline: auto; padding: 12vh 1rem 2rem }

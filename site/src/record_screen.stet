@@ -5,13 +5,29 @@ import router
 import time { YearMonth }
 import widgets/dialog
 import ../../share/closing { Closing, ClosingLine }
+import ../../share/pasted { PastedLine }
 import ../../share/words { month_title }
 import ../../src/months { Template }
 import ./layout { Shell }
+import ./paste_dialog { PasteDialog }
 
 view RecordScreen() at "/record" in Shell {
   live template = await Server.months.template()
   var draft = Draft<Closing>.blank().preset((edit new) => start_from(edit new, @template))
+  var is_pasting = false
+
+  fn replace_lines(lines: [PastedLine]) {
+    earlier = @template.latest?.lines else []
+    @draft.lines.clear()
+    for line in lines {
+      edit row = @draft.lines.add()
+      row.id.set(new_row_id())
+      row.name.set(line.name)
+      row.total.set(line.total)
+      usual = earlier.first_where(it => it.name == line.name)?.tolerance
+      if (line.tolerance else usual) is some(tolerance) { row.tolerance.set(tolerance) }
+    }
+  }
 
   action publish(entered: Closing) {
     skip if running
@@ -63,12 +79,18 @@ view RecordScreen() at "/record" in Shell {
       <button type="button" on.click={@draft.lines.add().id.set(new_row_id())}>
         <Icon name={icons.plus}/>"Add a line"
       </button>
+      <button type="button" class="ghost" on.click={@is_pasting = true}>
+        <Icon name={icons.clipboard_paste}/>"Paste from a spreadsheet"
+      </button>
     </div>
     <footer>
       <button class="primary">"Record edition 1"</button>
       <button type="button" on.click={router.push("/")}>"Cancel"</button>
     </footer>
   </form>
+  if @is_pasting {
+    <PasteDialog on.lines={replace_lines(value)} on.close={@is_pasting = false}/>
+  }
 }
 
 fn new_row_id() -> Int { Random.below(1 << 50) }

@@ -66,3 +66,20 @@ test "a mistake is explained, and what was typed stays" {
     expect tab.value("Name of line 1") == "Revenue"
   })
 }
+
+test "pasted lines fill the form, and keep last month's tolerances" {
+  play(() => {
+    cleo = close_january()
+    tab = cleo.open_tab("/record")
+    tab.click("Paste from a spreadsheet")
+    tab.type("Copied cells", "Payroll\t21,000.00\nRent\tsoon")
+    tab.click("Use these lines")
+    expect tab.has_text(css("dialog"), "Row 2 isn't a name, a total and perhaps a tolerance.")
+    tab.type("Copied cells", "Payroll\t21,000.00\n\nRefunds\t(450.25)\t25\n")
+    tab.click("Use these lines")
+    record(tab)
+    lines = cleo.send(Server.months.one(february)).lines
+    expect lines.map(it => "{it.name} {it.published} {it.tolerance}")
+      == ["Payroll 21000.00 200.00", "Refunds -450.25 25.00"]
+  })
+}
