@@ -21,3 +21,11 @@ textarea.tall { min-height: 9rem }
 .sign-in-again[open] { display: grid; gap: 1rem }
 .sign-in-again > .row { order: -1 }
 .sign-in-again::backdrop { background: var(--background) }
+
+.gauge { display: inline-block; width: 9rem; height: 1.25rem; vertical-align: middle }
+svg .band { fill: color-mix(in srgb, var(--foreground) 7%, transparent) }
+svg .edge { stroke: var(--muted-foreground) }
+svg .zero { stroke: var(--muted-foreground); opacity: .35 }
+svg .bar { fill: var(--success-mark) }
+svg .bar.warning { fill: var(--warning-mark) }
+svg .bar.danger { fill: var(--destructive) }

@@ -3,6 +3,7 @@ import calls { CallError }
 import site
 import ./layout { Doorstep, Layout }
 import ./account_screen
+import ./month_screen
 import ./overview_screen
 import ./people_screen
 import ./record_screen

@@ -1,0 +1,105 @@
+// A month's lines, each with its corrections piled against its published figure.
+import editing { Draft }
+import fields
+import time { YearMonth }
+import extra/data_table { column }
+import widgets/dialog
+import ../../share/money { Money }
+import ../../share/standing { LineStanding, MonthStanding }
+import ../../share/words { month_title }
+import ../../src/months
+import ./amounts { plain, signed }
+import ./gauge { Gauge, LevelBadge }
+import ./layout { Field }
+import ./whole_table { WholeTable }
+
+data Row { line: LineStanding, corrected: Money, share_used: F64 }
+Row is fields.Fields
+
+pub view LinesTable(whole: MonthStanding, may_set_tolerance: Bool) {
+  var editing: Int? = none
+  live rows = whole.lines.map(line => Row {
+    line,
+    corrected: line.corrected(),
+    share_used: line.share_used(),
+  })
+
+  live columns = [
+    column("line.name", "Line", cell_class: "wrap"),
+    column("line.published", "Published"),
+    column("line.drift", "Unpublished"),
+    column("corrected", "Corrected"),
+    column("line.tolerance", "Tolerance"),
+    column("share_used", "Drift against tolerance"),
+    column("level", "Status", cell_class: "card-top", has_data: false),
+  ]
+
+  <WholeTable rows={@rows} id={row => "{row.line.position}"} columns={@columns} label="Lines">
+    view cell(row, field) {
+      line = row.line
+      match field {
+        "line.name" => "{line.name}"
+        "line.published" => "{plain(line.published)}"
+        "line.drift" => <Unpublished line={line}/>
+        "corrected" => "{plain(row.corrected)}"
+        "line.tolerance" if may_set_tolerance => <button
+          class="link"
+          aria-label="Change the tolerance of {line.name}"
+          on.click={@editing = line.position}
+        >
+          "±{plain(line.tolerance)}"
+        </button>
+        "line.tolerance" => "±{plain(line.tolerance)}"
+        "share_used" => <Gauge line={line}/>
+        else => <LevelBadge level={line.level()}/>
+      }
+    }
+  </WholeTable>
+  if @editing is some(position) and whole.lines.get(position) is some(line) {
+    <ToleranceDialog month={whole.month} line={line} on.close={@editing = none}/>
+  }
+}
+
+view Unpublished(line: LineStanding) {
+  <span>
+    if line.accepted_count == 0 {
+      <span class="muted">"—"</span>
+    } else {
+      <strong>{signed(line.drift)}</strong>
+    }
+    if line.waiting_count > 0 {
+      <small class="subline">" {signed(line.waiting_total)} waiting"</small>
+    }
+  </span>
+}
+
+view ToleranceDialog(month: YearMonth, line: LineStanding, on.close) {
+  var draft = Draft.of(line.tolerance)
+  live tried = LineStanding { ..line, tolerance: @draft.value() else line.tolerance }
+
+  <dialog.Dialog aria-label="Change a tolerance" on.close={on.close()}>
+    <form
+      edits={edit @draft}
+      key={line.position}
+      on.submit={
+        await Server.months.set_tolerance(month, line.position, form)
+        on.close()
+      }
+    >
+      <h2>"{line.name}, {month_title(month)}"</h2>
+      <Field
+        label="Tolerance in either direction"
+        inputmode="decimal"
+        value={edit @draft}
+        required
+        autofocus
+      />
+      <div class="row"><Gauge line={@tried}/><LevelBadge level={@tried.level()}/></div>
+      <p class="muted">"This is for this month only, and the change goes into its history."</p>
+      <footer>
+        <button class="primary">"Save"</button>
+        <button type="button" on.click={on.close()}>"Cancel"</button>
+      </footer>
+    </form>
+  </dialog.Dialog>
+}
