@@ -1,14 +1,78 @@
-// The first screen.
-import ../../src/months
+// The first screen: which months need reissuing, and how the rest stand.
+import icons { Icon }
+import ../../share/words { month_title }
+import ../../src/account
+import ../../src/months { MonthSummary }
+import ./amounts { plain, signed }
+import ./gauge { Gauge, LevelBadge }
 import ./layout { Shell }
+import ./months_table { MonthsTable }
 
 view OverviewScreen() at "/" in Shell {
-  live recorded = await Server.months.list()
+  live me = await Server.account.me()
+  live summaries = await Server.months.list()
+  live flagged = @summaries.filter(it => it.level is :flagged)
 
   <header>
-    <h1>"Closed months"</h1>
+    <hgroup>
+      <h1>"Closed months"</h1>
+      <p>"How far each published report has drifted from what's now known."</p>
+    </hgroup>
+    if @me.role.may(:record) {
+      <a class="button primary" href="/record"><Icon name={icons.plus}/>"Record a month"</a>
+    }
   </header>
-  <ul class="list">
-    for summary in @recorded { <li>"{summary.month}: {summary.level.title}"</li> }
-  </ul>
+  if @summaries.is_empty() {
+    <NoMonths may_record={@me.role.may(:record)}/>
+  } else {
+    <Counts summaries={@summaries}/>
+    if not @flagged.is_empty() {
+      <div class="flagged-months">
+        for summary in @flagged { <FlaggedMonth summary={summary}/> }
+      </div>
+    }
+    <MonthsTable summaries={@summaries}/>
+  }
+}
+
+view NoMonths(may_record: Bool) {
+  <div class="empty">
+    <Icon name={icons.calendar_check}/>
+    <h2>"No month has been recorded yet"</h2>
+    if may_record {
+      <p>
+        "Record a month's published totals, and then "
+        <a href="/people">"invite your bookkeepers"</a> "."
+      </p>
+    } else {
+      <p>"Corrections can be handed in once a controller has recorded one."</p>
+    }
+  </div>
+}
+
+view Counts(summaries: [MonthSummary]) {
+  <dl class="stats">
+    <div><dt>"Months to reissue"</dt><dd>"{summaries.count(it => it.level is :flagged)}"</dd></div>
+    <div><dt>"Months near tolerance"</dt><dd>"{summaries.count(it => it.level is :near)}"</dd></div>
+    <div><dt>"Unpublished corrections"</dt><dd>"{summaries.sum(it => it.accepted_count)}"</dd></div>
+    <div><dt>"Waiting for review"</dt><dd>"{summaries.sum(it => it.waiting_count)}"</dd></div>
+  </dl>
+}
+
+view FlaggedMonth(summary: MonthSummary) {
+  <article class="card stack">
+    <div class="row">
+      <h2><a href="/months/{summary.month}">{month_title(summary.month)}</a></h2>
+      <LevelBadge level={summary.level}/>
+    </div>
+    for line in summary.flagged {
+      <div class="flagged-line">
+        <p>
+          {line.name}
+          <small class="subline">" {signed(line.drift)} against ±{plain(line.tolerance)}"</small>
+        </p>
+        <Gauge line={line}/>
+      </div>
+    }
+  </article>
 }
