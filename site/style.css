@@ -12,6 +12,7 @@
 .columns { align-items: start }
 .amount { text-align: end; font-variant-numeric: tabular-nums }
 textarea.tall { min-height: 9rem }
+.excerpt { display: -webkit-box; -webkit-box-orient: vertical; -webkit-line-clamp: 2; overflow: hidden; overflow-wrap: anywhere }
 .subline { display: block; color: var(--muted-foreground); font-weight: 400 }
 
 .doorstep { --gap: 1.25rem; max-width: 26rem; margin-inline: auto; padding: 12vh 1rem 2rem }

@@ -25,6 +25,23 @@ pub fn State.editions_of(self, _viewer: Viewer, month: YearMonth) -> List<(Int, 
   @editions.all().under(month).map(row => (row.key().1, row.value()))
 }
 
+pub fn State.has_edition(self, _viewer: Viewer, month: YearMonth, number: Int) -> Bool {
+  @editions.has((month, number))
+}
+
+pub fn State.line_name(self, _viewer: Viewer, month: YearMonth, line: Int) -> Text {
+  @editions.read((month, 1), first => copy first.figures[line].line_name)
+    else fail unrecorded(month)
+}
+
+pub fn State.all_corrections(self, _viewer: Viewer) -> List<Correction> {
+  @corrections.all().values()
+}
+
+pub fn State.corrections_of(self, _viewer: Viewer, month: YearMonth) -> List<Correction> {
+  @corrections.all_with_key(it => it.month, month).values()
+}
+
 fn unrecorded(month: YearMonth) -> calls.CallError {
   calls.not_found("{month_title(month)} hasn't been recorded.")
 }

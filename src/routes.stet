@@ -7,6 +7,7 @@ import ./corrections
 import ./editions
 import ./months
 import ./people
+import ./register
 import ./reset
 import ./state { database }
 
@@ -24,6 +25,7 @@ pub fn add(edit router: backend.Router) {
   editions.add_routes(edit router)
   months.add_routes(edit router)
   people.add_routes(edit router)
+  register.add_routes(edit router)
   reset.add_routes(edit router)
   backend.add_sign_out(edit router, database)
   router.background(() => account_mail.send_links(database))

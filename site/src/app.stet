@@ -7,6 +7,7 @@ import ./month_screen
 import ./overview_screen
 import ./people_screen
 import ./record_screen
+import ./register_screen
 import ./reset_screens
 import ./sign_in { SignInForm }
 

@@ -35,6 +35,9 @@ pub view Shell(children: view()) in Layout {
         <NavLink href="/" sections={["", "months", "record"]}>
           <Icon name={icons.calendar_check}/>"Months"
         </NavLink>
+        <NavLink href="/corrections" sections={["corrections"]}>
+          <Icon name={icons.list}/>"Corrections"
+        </NavLink>
         if @me.role is :controller {
           <NavLink href="/people" sections={["people"]}><Icon name={icons.users}/>"People"</NavLink>
         }

@@ -1,17 +1,26 @@
 // One month, and how far it has drifted.
 import time { YearMonth }
+import widgets/tabs
 import ../../share/standing { MonthStanding }
 import ../../share/words { month_title }
 import ../../src/account
 import ../../src/months
+import ../../src/register
 import ./amounts { plain, signed }
+import ./corrections_table { CorrectionsTable }
 import ./gauge { LevelBadge }
 import ./layout { Shell }
 import ./lines_table { LinesTable }
 
-view MonthScreen(month: YearMonth) at "/months/{month}" in Shell {
+table Tab     | title: Str {
+  lines       | "Lines"
+  corrections | "Corrections"
+}
+
+view MonthScreen(month: YearMonth, edit tab: Tab = :lines) at "/months/{month}" in Shell {
   live me = await Server.account.me()
   live whole = await Server.months.one(month)
+  live entries = await Server.register.of_month(month)
 
   <title>{month_title(month)}</title>
   <header>
@@ -21,7 +30,21 @@ view MonthScreen(month: YearMonth) at "/months/{month}" in Shell {
     </hgroup>
   </header>
   if @whole.level() is :flagged { <FlagAlert whole={@whole}/> }
-  <LinesTable whole={@whole} may_set_tolerance={@me.role.may(:set_tolerance)}/>
+  <tabs.Tabs
+    id="month"
+    aria-label="This month"
+    items={Tab.all}
+    selected={@tab}
+    on.select={@tab = value}
+  >
+    view label(item) { "{item.title}" }
+  </tabs.Tabs>
+  <tabs.Panel id="month" class="stack">
+    match @tab {
+      :lines => <LinesTable whole={@whole} may_set_tolerance={@me.role.may(:set_tolerance)}/>
+      :corrections => <CorrectionsTable entries={@entries} is_one_month/>
+    }
+  </tabs.Panel>
 }
 
 view FlagAlert(whole: MonthStanding) {

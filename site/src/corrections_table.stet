@@ -1,0 +1,90 @@
+// Corrections to search, filter, sort and download.
+import fields
+import icons { Icon }
+import locale
+import extra/data_table { FilterOption, column }
+import ../../share/entry { Entry, Stage }
+import ../../share/words { month_title }
+import ./amounts { signed }
+import ./downloads
+
+data Row { entry: Entry, month: Text }
+Row is fields.Fields
+
+pub view CorrectionsTable(entries: [Entry], is_one_month: Bool = false) {
+  live rows = entries.map(it => Row { entry: it, month: "{it.finding.month}" })
+  live columns = [
+    column("entry.number", "No."),
+    column("entry.finding.reason", "What went wrong", cell_class: "wrap", also_shows: [
+      "entry.finding.reference",
+    ]),
+    column(
+      "month",
+      "Month",
+      options: if is_one_month { none } else { month_options(entries) },
+      hidden: is_one_month,
+    ),
+    column("entry.line_name", "Line", filter: true),
+    column("entry.finding.amount", "Amount"),
+    column("entry.author", "Handed in by", filter: true),
+    column("entry.stage", "Status", options: stage_options(), cell_class: "card-top"),
+  ]
+  live table =
+    data_table.table(@rows, row => "{row.entry.number}", @columns, default_sort: "-entry.number")
+
+  <data_table.DataTable
+    table={@table}
+    label="Corrections"
+    empty="No corrections have been handed in."
+  >
+    view cell(row, field) { <Cell shown={row.entry} field={field}/> }
+    view buttons() {
+      <button
+        on.click={Files.download(
+          downloads.corrections_file(@table.matching_rows().map(row => row.entry))
+        )}
+      >
+        <Icon name={icons.download}/>"Download CSV"
+      </button>
+    }
+  </data_table.DataTable>
+}
+
+fn month_options(entries: [Entry]) -> List<FilterOption> {
+  titles = Map.of(entries, it => ("{it.finding.month}", month_title(it.finding.month)))
+  titles.map((value, label) => FilterOption { value, label }).sorted_by(it => it.value).reversed()
+}
+
+fn stage_options() -> List<FilterOption> {
+  Stage.all.map(stage => FilterOption { value: stage.name, label: stage.title })
+}
+
+view Cell(shown: Entry, field: Str) {
+  found = shown.finding
+
+  match field {
+    "entry.number" => "#{shown.number}"
+    "entry.finding.reason" => <span>
+      <span class="excerpt">{found.reason}</span> <small class="subline">
+        " {found.reference}"
+      </small>
+    </span>
+    "month" => "{month_title(found.month)}"
+    "entry.line_name" => "{shown.line_name}"
+    "entry.finding.amount" => "{signed(found.amount)}"
+    "entry.author" => <span>
+      {shown.author} <small class="subline">" {locale.moment_date(shown.handed_in_at)}"</small>
+    </span>
+    else => <StageBadge shown={shown}/>
+  }
+}
+
+pub view StageBadge(shown: Entry) {
+  <span class="badge {shown.stage.tone}">
+    if shown.stage is :published and shown.edition is some(edition) {
+      "In edition {edition}"
+    } else {
+      "{shown.stage.title}"
+    }
+  </span>
+}

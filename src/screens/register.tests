@@ -1,0 +1,59 @@
+import test_tabs { BrowserTab, css, role }
+import server/scenarios
+import ../corrections
+import ../main { play }
+import ../months
+import ../office {
+  close_january, february, get_accepted, hand_in, mistake, payroll, reissue_january, revenue,
+  usual_closing,
+}
+import ../people { invited }
+import ./month { cells }
+
+with scenarios, test_tabs
+
+// Leaves out the headings, and the quotes that a writer is free to put around any cell.
+pub fn downloaded_rows(tab: BrowserTab) -> List<Text> {
+  tab.downloads()[0].text().lines()[1..].map(row => row.replace("\"", ""))
+}
+
+// Gives January a correction at each stage but waiting, and February one that's waiting.
+fn open_as_auditor(address: Str) -> BrowserTab {
+  (cleo, bo) = (close_january(), invited("Bo"))
+  _ = cleo.send(Server.months.record(usual_closing(february)))
+  get_accepted(bo, cleo, mistake(revenue, 1_500))
+  reissue_january(cleo)
+  get_accepted(bo, cleo, mistake(revenue, 2))
+  cleo.send(Server.corrections.send_back(hand_in(bo, mistake(revenue, 3)), "No"))
+  bo.send(Server.corrections.withdraw(hand_in(bo, mistake(revenue, 4))))
+  _ = hand_in(invited("Cy"), mistake(payroll, -5.25, february))
+  invited("Ada", :auditor).open_tab(address)
+}
+
+test "the register lists every correction, newest first, with what became of it" {
+  play(() => {
+    tab = open_as_auditor("/corrections")
+    expect cells(tab, 1)
+      == ["#5", "Posted twice", "February 2027", "Payroll", "-5.25", "Cy Mar 1, 2027", "Waiting"]
+    expect tab.texts(css("tbody .badge"))
+      == ["Waiting", "Withdrawn", "Returned", "Accepted", "In edition 2"]
+  })
+}
+
+test "the download has the rows that the search found" {
+  play(() => {
+    tab = open_as_auditor("/corrections")
+    tab.type("Search", "payroll")
+    test_tabs.wait(1s)
+    tab.click("Download CSV")
+    expect downloaded_rows(tab) == ["5,2027-02,Payroll,-5.25,Posted twice,,Cy,Waiting,"]
+  })
+}
+
+test "a month lists only its own corrections" {
+  play(() => {
+    tab = open_as_auditor("/months/2027-01")
+    tab.click(role(:tab, "Corrections"))
+    expect tab.texts(css("tbody tr > :first-child")) == ["#4", "#3", "#2", "#1"]
+  })
+}
