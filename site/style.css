@@ -13,6 +13,10 @@
 .amount { text-align: end; font-variant-numeric: tabular-nums }
 textarea.tall { min-height: 9rem }
 .excerpt { display: -webkit-box; -webkit-box-orient: vertical; -webkit-line-clamp: 2; overflow: hidden; overflow-wrap: anywhere }
+.figure { font-size: 1.5rem }
+.written { white-space: pre-line; overflow-wrap: anywhere }
+.readable { max-width: 50rem }
+label.short { max-width: 14rem }
 .subline { display: block; color: var(--muted-foreground); font-weight: 400 }
 
 .doorstep { --gap: 1.25rem; max-width: 26rem; margin-inline: auto; padding: 12vh 1rem 2rem }
@@ -30,3 +34,5 @@ svg .zero { stroke: var(--muted-foreground); opacity: .35 }
 svg .bar { fill: var(--success-mark) }
 svg .bar.warning { fill: var(--warning-mark) }
 svg .bar.danger { fill: var(--destructive) }
+
+.impact { padding: .75rem; border: 1px solid var(--border); border-radius: var(--radius) }

@@ -42,6 +42,16 @@ pub fn State.corrections_of(self, _viewer: Viewer, month: YearMonth) -> List<Cor
   @corrections.all_with_key(it => it.month, month).values()
 }
 
+pub fn State.correction(self, _viewer: Viewer, number: Int) -> Correction {
+  @numbered_correction(number)
+}
+
+// The first few others, waiting or accepted, that have the same month, line and amount.
+pub fn State.twins_of(self, _viewer: Viewer, correction: Correction) -> List<Int> {
+  alike = @corrections.all_with_key(it => it.likeness, likeness(correction.finding))
+  alike.limit(5).keys().filter(number => number != correction.number)
+}
+
 fn unrecorded(month: YearMonth) -> calls.CallError {
   calls.not_found("{month_title(month)} hasn't been recorded.")
 }

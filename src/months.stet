@@ -40,6 +40,11 @@ export query one(user: User, db: State, month: YearMonth) -> MonthStanding {
   db.standing(state.viewer(user), month)
 }
 
+// The months that a bookkeeper can choose from.
+export query to_correct(user: User, db: State) -> List<YearMonth> {
+  db.recorded_months(state.viewer_who_may(user, :hand_in))
+}
+
 export mutation record(edit db: State, edit tx: Tx, entered: Closing) -> YearMonth {
   db.record_month(edit tx, entered)
   entered.month

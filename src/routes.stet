@@ -3,6 +3,7 @@ import server/backend
 import server/http
 import ./account
 import ./account_mail
+import ./cases
 import ./corrections
 import ./editions
 import ./months
@@ -21,6 +22,7 @@ pub fn config() -> http.Config {
 // A file's add_routes serves its queries and mutations.
 pub fn add(edit router: backend.Router) {
   account.add_routes(edit router)
+  cases.add_routes(edit router)
   corrections.add_routes(edit router)
   editions.add_routes(edit router)
   months.add_routes(edit router)

@@ -41,12 +41,14 @@ pub data CorrectionIndexes {
   waiting: store.Index<YearMonth>,
   returned_to: store.Index<Text>,
   edition: store.Index<(YearMonth, Int)>,
+  likeness: store.Index<(YearMonth, Int, Int)>,
 }
 
 pub CorrectionIndexes is store.Indexes<Int, Correction> {
   fn add_keys(edit self, _number: Int, correction: Correction) {
     month = correction.finding.month
     @month.add(month)
+    if correction.status is :waiting | :accepted(_) { @likeness.add(likeness(correction.finding)) }
     match correction.status {
       :waiting => @waiting.add(month)
       :returned(_) => @returned_to.add(correction.author_id)
@@ -54,6 +56,10 @@ pub CorrectionIndexes is store.Indexes<Int, Correction> {
       :withdrawn => {}
     }
   }
+}
+
+fn likeness(found: Finding) -> (YearMonth, Int, Int) {
+  (found.month, found.line, found.amount.units)
 }
 
 pub const database = saved_state.Database<State>.new()

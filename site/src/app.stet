@@ -3,6 +3,8 @@ import calls { CallError }
 import site
 import ./layout { Doorstep, Layout }
 import ./account_screen
+import ./correction_screen
+import ./hand_in_screens
 import ./month_screen
 import ./overview_screen
 import ./people_screen

@@ -63,7 +63,7 @@ view Cell(shown: Entry, field: Str) {
   found = shown.finding
 
   match field {
-    "entry.number" => "#{shown.number}"
+    "entry.number" => <a class="row-link" href="/corrections/{shown.number}">"#{shown.number}"</a>
     "entry.finding.reason" => <span>
       <span class="excerpt">{found.reason}</span> <small class="subline">
         " {found.reference}"

@@ -9,6 +9,7 @@ import ../../src/register
 import ./amounts { plain, signed }
 import ./corrections_table { CorrectionsTable }
 import ./gauge { LevelBadge }
+import ./hand_in_screens { HandInLink }
 import ./layout { Shell }
 import ./lines_table { LinesTable }
 
@@ -28,6 +29,7 @@ view MonthScreen(month: YearMonth, edit tab: Tab = :lines) at "/months/{month}" 
       <h1>{month_title(month)}</h1>
       <p class="row">"Edition {@whole.edition} is current." <LevelBadge level={@whole.level()}/></p>
     </hgroup>
+    if @me.role.may(:hand_in) { <HandInLink href="/hand-in?month={month}"/> }
   </header>
   if @whole.level() is :flagged { <FlagAlert whole={@whole}/> }
   <tabs.Tabs

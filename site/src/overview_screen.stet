@@ -5,6 +5,7 @@ import ../../src/account
 import ../../src/months { MonthSummary }
 import ./amounts { plain, signed }
 import ./gauge { Gauge, LevelBadge }
+import ./hand_in_screens { HandInLink }
 import ./layout { Shell }
 import ./months_table { MonthsTable }
 
@@ -21,6 +22,7 @@ view OverviewScreen() at "/" in Shell {
     if @me.role.may(:record) {
       <a class="button primary" href="/record"><Icon name={icons.plus}/>"Record a month"</a>
     }
+    if @me.role.may(:hand_in) { <HandInLink href="/hand-in"/> }
   </header>
   if @summaries.is_empty() {
     <NoMonths may_record={@me.role.may(:record)}/>

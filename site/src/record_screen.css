@@ -1,5 +1,3 @@
-.closing { max-width: 50rem }
-.month-field { max-width: 14rem }
 .entries { --gap: .5rem }
 .entry { display: grid; grid-template-columns: 2fr 1fr 1fr 2.25rem; gap: .5rem; align-items: start }
 .entry input { width: 100% }

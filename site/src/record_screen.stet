@@ -52,8 +52,8 @@ view RecordScreen() at "/record" in Shell {
       </p>
     </hgroup>
   </header>
-  <form class="card closing" edits={edit @draft} key={1} on.submit={publish(form)}>
-    <label class="month-field">
+  <form class="card readable" edits={edit @draft} key={1} on.submit={publish(form)}>
+    <label class="short">
       "Month"
       <select value={edit @draft.month} required>
         for month in @template.unrecorded key "{month}" {
