@@ -36,3 +36,6 @@ The figures:
 - No two lines of a month have the same name, whatever their case. A line can't be added or renamed once the month is recorded.
 - Amounts are in the report's one currency, with two decimals and up to twelve digits before them.
 - A correction can't be zero, and has to say what went wrong. Returning one and reissuing a month each take a reason too.
+- A waiting or returned correction can be revised in any part, which puts it back before the controllers.
+- A correction with the same month, line and amount as another that's waiting, accepted or published is marked as a possible duplicate. It isn't refused.
+- A line is "near tolerance" from three quarters of its tolerance, until it's flagged.

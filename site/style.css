@@ -9,6 +9,8 @@
 }
 
 .brand { font-family: var(--font-heading) }
+nav .badge { padding-inline: .45em; border-radius: 1em; background: var(--primary); color: var(--primary-foreground); font-weight: 600 }
+article.card :is(p, h2, h3, ul, .alert), article.card > * { margin-block: 0 }
 .columns { align-items: start }
 .amount { text-align: end; font-variant-numeric: tabular-nums }
 textarea.tall { min-height: 9rem }

@@ -5,9 +5,9 @@ part of state
 
 // Someone who is signed in, and so may read the whole register. Only this module can make one, so
 // a route that's open to visitors has no way to the rows.
-pub check Viewer { id: Text }
+pub check Viewer { id: Text, rank: Int }
 
-pub fn viewer(user: User) -> Viewer { Viewer { id: user.id } }
+pub fn viewer(user: User) -> Viewer { Viewer { id: user.id, rank: user.role } }
 
 // For a screen that's only of use to those who may take this action.
 pub fn viewer_who_may(user: User, action: Action) -> Viewer {
@@ -46,6 +46,18 @@ pub fn State.correction(self, _viewer: Viewer, number: Int) -> Correction {
   @numbered_correction(number)
 }
 
+// What has been returned to the viewer, and then what's waiting for their decision.
+pub fn State.needing(self, viewer: Viewer) -> List<Correction> {
+  @corrections.all_with_key(it => it.returned_to, viewer.id).values()
+    + @all_waiting().filter(it => viewer.may(:decide, it))
+}
+
+pub fn State.own_waiting(self, viewer: Viewer) -> List<Correction> {
+  @all_waiting().filter(it => it.author_id == viewer.id)
+}
+
+fn State.all_waiting(self) -> List<Correction> { @corrections.all_by(it => it.waiting).values() }
+
 // The first few others, waiting or accepted, that have the same month, line and amount.
 pub fn State.twins_of(self, _viewer: Viewer, correction: Correction) -> List<Int> {
   alike = @corrections.all_with_key(it => it.likeness, likeness(correction.finding))
@@ -69,9 +81,13 @@ fn permit(rank: Int, action: Action) {
 // What can be done to a correction once it has been handed in.
 pub type Move = revise | withdraw | decide
 
-// Returns why this person may not make this move, or none if they may. The queries ask this too, so
-// the page offers only what the server would allow.
-pub fn refusal(user_id: Str, rank: Int, move: Move, correction: Correction) -> Str? {
+// The queries ask this, so that the page offers only what the server would allow.
+pub fn Viewer.may(self, move: Move, correction: Correction) -> Bool {
+  refusal(@id, @rank, move, correction) is none
+}
+
+// Returns why this person may not make this move, or none if they may.
+fn refusal(user_id: Str, rank: Int, move: Move, correction: Correction) -> Str? {
   is_author = correction.author_id == user_id
   if refusal_by_person(move, roles.with_rank(rank), is_author) is some(reason) { return reason }
   refusal_by_status(move, correction.status)

@@ -4,6 +4,7 @@ import site
 import ./layout { Doorstep, Layout }
 import ./account_screen
 import ./correction_screen
+import ./desk_screen
 import ./hand_in_screens
 import ./month_screen
 import ./overview_screen

@@ -3,6 +3,7 @@ import locale
 import ../../share/words { month_title }
 import ../../src/cases { Case }
 import ./amounts { signed }
+import ./case_moves { CaseMoves }
 import ./corrections_table { StageBadge }
 import ./impact { Impact }
 
@@ -28,14 +29,17 @@ pub view CaseCard(shown: Case) {
       </div>
     </div>
     <p class="written">{@found.reason}</p>
-    if @entry.return_note is some(note) {
-      <div class="alert warning"><p class="written"><strong>"Returned: "</strong> {note}</p></div>
-    }
+    if @entry.return_note is some(note) { <ReturnNote note={note}/> }
     if @entry.stage is :waiting | :returned {
       if not shown.twins.is_empty() { <Twins numbers={shown.twins}/> }
       <Impact line={shown.line} amount={@found.amount}/>
     }
+    <CaseMoves shown={shown}/>
   </article>
+}
+
+pub view ReturnNote(note: Str) {
+  <div class="alert warning"><p class="written"><strong>"Returned: "</strong> {note}</p></div>
 }
 
 view Twins(numbers: [Int]) {

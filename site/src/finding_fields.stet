@@ -31,7 +31,8 @@ pub view FindingFields(edit found: Draft<Finding>, recorded: [YearMonth]) {
 
 view LineAndAmount(edit found: Draft<Finding>, month: YearMonth) {
   live whole = Server.months.one(month)
-  live lines = @whole?.lines else []
+
+  lines = @whole?.lines else return
 
   <div class="columns">
     <div>
@@ -39,7 +40,7 @@ view LineAndAmount(edit found: Draft<Finding>, month: YearMonth) {
         "Line"
         <select value={edit @found.line} required>
           <option value="">"Choose a line"</option>
-          for line in @lines { <option value="{line.position}">{line.name}</option> }
+          for line in lines { <option value="{line.position}">{line.name}</option> }
         </select>
       </label>
     </div>
@@ -51,7 +52,7 @@ view LineAndAmount(edit found: Draft<Finding>, month: YearMonth) {
     />
   </div>
   if @found.line.value() is some(position)
-      and @lines.get(position) is some(line)
+      and lines.get(position) is some(line)
       and @found.amount.value() is some(amount) {
     <Direction line={line} amount={amount}/>
     <Impact line={line} amount={amount}/>

@@ -1,11 +1,13 @@
-// Where a bookkeeper hands in a correction.
+// Where a bookkeeper hands in a correction, or revises one.
 import editing { Draft }
 import icons { Icon }
 import router
 import time { YearMonth }
 import ../../share/finding { Finding }
+import ../../src/cases
 import ../../src/corrections
 import ../../src/months
+import ./case_card { ReturnNote }
 import ./finding_fields { FindingFields }
 import ./layout { Shell }
 
@@ -46,4 +48,29 @@ view HandInScreen(month: YearMonth? = none, line: Int? = none) at "/hand-in" in 
       </footer>
     </form>
   }
+}
+
+view ReviseScreen(number: Int) at "/corrections/{number}/revise" in Shell {
+  live recorded = await Server.months.to_correct()
+  live shown = await Server.cases.one(number)
+  var draft = Draft.of(@shown.entry.finding)
+
+  <title>"Revise correction #{number}"</title>
+  <h1>"Revise correction #{number}"</h1>
+  <form
+    class="card readable"
+    edits={edit @draft}
+    key={number}
+    on.submit={
+      await Server.corrections.revise(number, form)
+      router.push("/corrections/{number}")
+    }
+  >
+    if @shown.entry.return_note is some(note) { <ReturnNote note={note}/> }
+    <FindingFields found={edit @draft} recorded={@recorded}/>
+    <footer>
+      <button class="primary">"Hand it in again"</button>
+      <button type="button" on.click={router.push("/corrections/{number}")}>"Cancel"</button>
+    </footer>
+  </form>
 }

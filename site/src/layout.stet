@@ -6,6 +6,7 @@ import widgets/dialog
 import widgets/menus
 import widgets/toasts
 import ../../src/account { Me }
+import ../../src/cases
 import ./sign_in { SignInAgain }
 
 // Goes around every screen, including the sign-in form.
@@ -25,6 +26,7 @@ pub view Layout(children: view()) {
 // Goes around the screens that need an account.
 pub view Shell(children: view()) in Layout {
   live me = await Server.account.me()
+  live to_do = await Server.cases.count_needing_me()
 
   task live { await Server.follow_changes() }
 
@@ -35,6 +37,12 @@ pub view Shell(children: view()) in Layout {
         <NavLink href="/" sections={["", "months", "record"]}>
           <Icon name={icons.calendar_check}/>"Months"
         </NavLink>
+        if @me.role is not :auditor {
+          <NavLink href="/desk" sections={["desk"]}>
+            <Icon name={icons.inbox}/>"Your desk"
+            if @to_do > 0 { <span class="badge primary">"{@to_do}"</span> }
+          </NavLink>
+        }
         <NavLink href="/corrections" sections={["corrections"]}>
           <Icon name={icons.list}/>"Corrections"
         </NavLink>

@@ -1,0 +1,86 @@
+import calls { Edit }
+import test_tabs { becomes_true, css }
+import server/scenarios
+import ../cases
+import ../corrections
+import ../main { play }
+import ../office { close_january, get_accepted, hand_in, mistake, payroll, revenue }
+import ../people { invited }
+import ./handing_in { amount_field }
+
+with scenarios, test_tabs
+
+test "a correction is returned, revised and accepted, and each desk follows along" {
+  play(() => {
+    (cleo, bo) = (close_january(), invited("Bo"))
+    _ = hand_in(bo, mistake(payroll, 500))
+    (hers, his) = (cleo.open_tab("/desk"), bo.open_tab("/desk"))
+    expect hers.texts(css("nav .badge")) == ["1"] and his.count(css("nav .badge")) == 0
+    hers.click("Return #1")
+    hers.type("Tell Bo why", "The sign is wrong.")
+    hers.click("Return it")
+    expect hers.is_visible("Your desk is clear")
+
+    expect becomes_true(15s, () => his.texts(css("nav .badge")) == ["1"])
+    his.click("Revise #1")
+    expect his.is_visible("Returned: The sign is wrong.")
+    his.type(amount_field, "-500")
+    his.click("Hand it in again")
+
+    expect becomes_true(15s, () => hers.is_visible("-500.00"))
+    hers.click("Accept #1")
+    expect hers.is_visible("Accept -500.00 on Payroll, January 2027?")
+    hers.click("Accept it")
+    expect becomes_true(15s, () => his.texts(css("article .badge")) == ["Accepted"])
+    expect his.count(css(".moves")) == 0
+  })
+}
+
+test "an acceptance is stopped if the amount changes while the controller is confirming" {
+  play(() => {
+    (cleo, bo) = (close_january(), invited("Bo"))
+    _ = hand_in(bo, mistake(revenue, 80))
+    tab = cleo.open_tab("/desk")
+    tab.click("Accept #1")
+    _ = bo.send(
+      Server.corrections.revise(1, Edit.of(mistake(revenue, 80), mistake(revenue, 8_000)))
+    )
+    test_tabs.wait(each(0s, 15s))
+    tab.click("Accept it")
+    expect tab.has_text(css("body"), "changed since")
+    expect cleo.send(Server.cases.one(1)).entry.stage is :waiting
+  })
+}
+
+test "the desk says what each correction would do to its line's flag" {
+  play(() => {
+    (cleo, bo) = (close_january(), invited("Bo"))
+    get_accepted(bo, cleo, mistake(payroll, 250))
+    for found in [mistake(payroll, -50), mistake(payroll, -49), mistake(revenue, 1_000)] {
+      _ = hand_in(bo, found)
+    }
+
+    expect cleo.open_tab("/desk").texts(css(".impact strong")) == [
+      "This would clear the line's flag.",
+      "The line would stay flagged.",
+      "The line would stay within tolerance.",
+    ]
+  })
+}
+
+test "a bookkeeper's desk has only their own, which they can withdraw" {
+  play(() => {
+    (_, bo) = (close_january(), invited("Bo"))
+    _ = hand_in(invited("Cy"), mistake(revenue, 1))
+    _ = hand_in(bo, mistake(revenue, 1))
+    tab = bo.open_tab("/desk")
+    expect tab.count(css("article")) == 1 and tab.texts(css(".moves > *")) == ["Revise", "Withdraw"]
+    tab.click("Withdraw #2")
+    tab.click("Withdraw it")
+    expect tab.is_visible("Your desk is clear")
+
+    // Cy's is no longer called a duplicate, and Bo can do nothing to it.
+    tab.visit("/corrections/1")
+    expect tab.count(css(".moves, .alert")) == 0
+  })
+}
