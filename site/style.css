@@ -38,3 +38,7 @@ svg .bar.warning { fill: var(--warning-mark) }
 svg .bar.danger { fill: var(--destructive) }
 
 .impact { padding: .75rem; border: 1px solid var(--border); border-radius: var(--radius) }
+.restated { margin-inline: -.3em; padding: .15em .3em; border-radius: 4px; background: var(--selected); color: var(--primary-text); font-weight: 600 }
+.back { display: inline-flex; align-items: center; gap: .25rem; width: fit-content; margin-bottom: .25rem; text-decoration: none }
+
+@media print { .screen-only { display: none } }

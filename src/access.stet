@@ -42,6 +42,15 @@ pub fn State.corrections_of(self, _viewer: Viewer, month: YearMonth) -> List<Cor
   @corrections.all_with_key(it => it.month, month).values()
 }
 
+pub fn State.corrections_in(
+  self,
+  _viewer: Viewer,
+  month: YearMonth,
+  edition: Int,
+) -> List<Correction> {
+  @accepted_for(month, edition)
+}
+
 pub fn State.correction(self, _viewer: Viewer, number: Int) -> Correction {
   @numbered_correction(number)
 }

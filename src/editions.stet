@@ -1,10 +1,13 @@
 // A month's published editions, and the reissue that adds one.
+import calls
 import time { YearMonth }
 import server/backend { Tx, User }
+import ../share/entry { Entry }
 import ../share/standing { MonthStanding }
-import ../share/words { Reason }
+import ../share/words { Reason, month_title }
 import ./records { Basis, Edition, Figure }
-import ./state { State }
+import ./register
+import ./state { State, Viewer }
 
 pub data Report {
   key number: Int,
@@ -16,10 +19,34 @@ pub data Report {
 
 // Gives edition 1 first.
 export query list(user: User, db: State, month: YearMonth) -> List<Report> {
-  db.editions_of(state.viewer(user), month).map(((number, edition)) => {
+  reports_of(db, state.viewer(user), month)
+}
+
+fn reports_of(db: State, viewer: Viewer, month: YearMonth) -> List<Report> {
+  db.editions_of(viewer, month).map(((number, edition)) => {
     Edition { figures, note, publisher_name, published_at } = edition
     Report { number, figures, note, publisher_name, published_at }
   })
+}
+
+pub data FullReport {
+  report: Report,
+  previous: Report?,
+  corrections: List<Entry>,
+  latest_number: Int,
+}
+
+export query one(user: User, db: State, month: YearMonth, number: Int) -> FullReport {
+  viewer = state.viewer(user)
+  reports = reports_of(db, viewer, month)
+  report = reports.first_where(it => it.number == number)
+    else fail calls.not_found("{month_title(month)} has no edition {number}.")
+  FullReport {
+    report,
+    previous: reports.last_where(it => it.number < number),
+    corrections: register.entries(db, viewer, db.corrections_in(viewer, month, number)),
+    latest_number: reports.size,
+  }
 }
 
 pub data Preview { basis: Basis, standing: MonthStanding }

@@ -5,6 +5,7 @@ import ./layout { Doorstep, Layout }
 import ./account_screen
 import ./correction_screen
 import ./desk_screen
+import ./edition_screen
 import ./hand_in_screens
 import ./month_screen
 import ./overview_screen

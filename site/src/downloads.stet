@@ -1,7 +1,9 @@
 // Files for a spreadsheet.
 import browser
 import csv
+import time { YearMonth }
 import ../../share/entry { Entry }
+import ../../src/editions { Report }
 
 pub fn corrections_file(entries: [Entry]) -> File {
   var sheet =
@@ -34,6 +36,13 @@ pub fn corrections_file(entries: [Entry]) -> File {
   }
 
   as_file(sheet, "corrections.csv")
+}
+
+pub fn edition_file(month: YearMonth, report: Report) -> File {
+  var sheet = csv.Writer.for_people(',', [:words, :general])
+  sheet.write_row(["Line", "Edition {report.number}"])
+  for figure in report.figures { sheet.write_row([figure.line_name, "{figure.amount}"]) }
+  as_file(sheet, "{month}-edition-{report.number}.csv")
 }
 
 // Excel needs the byte-order mark to read letters outside ASCII.

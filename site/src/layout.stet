@@ -2,9 +2,11 @@
 import avatar { Avatar }
 import icons { Icon }
 import router
+import time { YearMonth }
 import widgets/dialog
 import widgets/menus
 import widgets/toasts
+import ../../share/words { month_title }
 import ../../src/account { Me }
 import ../../src/cases
 import ./sign_in { SignInAgain }
@@ -86,6 +88,13 @@ view AccountMenu(me: Me) {
     <menus.MenuLink href="/account">"Your account"</menus.MenuLink>
     <menus.MenuItem on.click={Server.sign_out("/")}>"Sign out"</menus.MenuItem>
   </menus.Menu>
+}
+
+// Leads from one of a month's screens back up to the month.
+pub view MonthLink(month: YearMonth) {
+  <a class="back screen-only" href="/months/{month}">
+    <Icon name={icons.arrow_left}/>{month_title(month)}
+  </a>
 }
 
 // An input and its label. If what's typed is refused, Stet puts the reason after the label, inside

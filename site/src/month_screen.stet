@@ -4,10 +4,12 @@ import widgets/tabs
 import ../../share/standing { MonthStanding }
 import ../../share/words { month_title }
 import ../../src/account
+import ../../src/editions
 import ../../src/months
 import ../../src/register
 import ./amounts { plain, signed }
 import ./corrections_table { CorrectionsTable }
+import ./editions_tab { EditionsTab }
 import ./gauge { LevelBadge }
 import ./hand_in_screens { HandInLink }
 import ./layout { Shell }
@@ -16,12 +18,14 @@ import ./lines_table { LinesTable }
 table Tab     | title: Str {
   lines       | "Lines"
   corrections | "Corrections"
+  editions    | "Editions"
 }
 
 view MonthScreen(month: YearMonth, edit tab: Tab = :lines) at "/months/{month}" in Shell {
   live me = await Server.account.me()
   live whole = await Server.months.one(month)
   live entries = await Server.register.of_month(month)
+  live reports = await Server.editions.list(month)
 
   <title>{month_title(month)}</title>
   <header>
@@ -45,6 +49,7 @@ view MonthScreen(month: YearMonth, edit tab: Tab = :lines) at "/months/{month}" 
     match @tab {
       :lines => <LinesTable whole={@whole} may_set_tolerance={@me.role.may(:set_tolerance)}/>
       :corrections => <CorrectionsTable entries={@entries} is_one_month/>
+      :editions => <EditionsTab month={month} reports={@reports}/>
     }
   </tabs.Panel>
 }

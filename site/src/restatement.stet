@@ -1,0 +1,57 @@
+// How an edition differs from the one before it. A preview and a published edition share these, so
+// the controller approves just what readers will see.
+import fields
+import extra/data_table { column }
+import ../../share/entry { Entry }
+import ../../share/money { Money }
+import ./amounts { plain, signed }
+import ./whole_table { WholeTable }
+
+pub data Restated { name: Text, was: Money, change: Money, now: Money }
+pub Restated is fields.Fields
+
+pub fn Restated.new(name: Str, was: Money, now: Money) -> Restated {
+  Restated { name, was, change: now - was, now }
+}
+
+pub view Restatement(edition: Int, lines: List<Restated>) {
+  live all_columns = [
+    column("name", "Line", sortable: false, cell_class: "wrap"),
+    column("was", "Edition {edition - 1}", sortable: false),
+    column("change", "Change", sortable: false),
+    column("now", "Edition {edition}", sortable: false),
+  ]
+  live columns = @all_columns.filter(it => edition > 1 or it.field is "name" | "now")
+
+  <WholeTable rows={lines} id={line => line.name} columns={@columns} label="Figures">
+    view cell(line, field) {
+      match field {
+        "name" => "{line.name}"
+        "was" => <span class="muted">{plain(line.was)}</span>
+        "change" => if line.change == 0 {
+          <span class="muted">"—"</span>
+        } else {
+          "{signed(line.change)}"
+        }
+        else => <span class.restated={line.change != 0}>{plain(line.now)}</span>
+      }
+    }
+  </WholeTable>
+}
+
+pub view IncludedCorrections(entries: [Entry]) {
+  <h3>"{entries.size.with_noun("correction", "corrections")} in this edition"</h3>
+  <ul class="list included">
+    for it in entries {
+      <li>
+        <div class="written">
+          {it.finding.reason}
+          <small>
+            " " <a href="/corrections/{it.number}">"#{it.number}"</a> " · {it.line_name} "
+          </small>
+        </div>
+        <span class="amount">{signed(it.finding.amount)}</span>
+      </li>
+    }
+  </ul>
+}
