@@ -49,11 +49,13 @@ export query one(user: User, db: State, month: YearMonth, number: Int) -> FullRe
   }
 }
 
-pub data Preview { basis: Basis, standing: MonthStanding }
+pub data Preview { basis: Basis, standing: MonthStanding, corrections: List<Entry> }
 
 export query preview(user: User, db: State, month: YearMonth) -> Preview {
   viewer = state.viewer_who_may(user, :reissue)
-  Preview { basis: db.reissue_basis(viewer, month), standing: db.standing(viewer, month) }
+  basis = db.reissue_basis(viewer, month)
+  corrections = register.entries(db, viewer, db.corrections_in(viewer, month, basis.edition))
+  Preview { basis, standing: db.standing(viewer, month), corrections }
 }
 
 export mutation reissue(edit db: State, edit tx: Tx, seen: Basis, note: Reason) {

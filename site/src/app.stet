@@ -12,6 +12,7 @@ import ./overview_screen
 import ./people_screen
 import ./record_screen
 import ./register_screen
+import ./reissue_screen
 import ./reset_screens
 import ./sign_in { SignInForm }
 

@@ -30,7 +30,9 @@ view OverviewScreen() at "/" in Shell {
     <Counts summaries={@summaries}/>
     if not @flagged.is_empty() {
       <div class="flagged-months">
-        for summary in @flagged { <FlaggedMonth summary={summary}/> }
+        for summary in @flagged {
+          <FlaggedMonth summary={summary} may_reissue={@me.role.may(:reissue)}/>
+        }
       </div>
     }
     <MonthsTable summaries={@summaries}/>
@@ -61,11 +63,20 @@ view Counts(summaries: [MonthSummary]) {
   </dl>
 }
 
-view FlaggedMonth(summary: MonthSummary) {
+view FlaggedMonth(summary: MonthSummary, may_reissue: Bool) {
   <article class="card stack">
     <div class="row">
       <h2><a href="/months/{summary.month}">{month_title(summary.month)}</a></h2>
       <LevelBadge level={summary.level}/>
+      if may_reissue {
+        <a
+          class="button end"
+          aria-label="Preview a reissue of {month_title(summary.month)}"
+          href="/months/{summary.month}/reissue"
+        >
+          "Preview a reissue"
+        </a>
+      }
     </div>
     for line in summary.flagged {
       <div class="flagged-line">

@@ -1,0 +1,95 @@
+// The preview of a month's next edition, from which a controller publishes it.
+import icons { Icon }
+import router
+import time { YearMonth }
+import widgets/toasts
+import ../../share/standing { MonthStanding }
+import ../../share/words { month_title }
+import ../../src/editions { Preview }
+import ./amounts { signed }
+import ./layout { MonthLink, Shell }
+import ./restatement { IncludedCorrections, Restated, Restatement }
+
+view ReissueScreen(month: YearMonth) at "/months/{month}/reissue" in Shell {
+  live current = await Server.editions.preview(month)
+
+  // Unlike other screens, this one doesn't follow changes until it's asked to. Otherwise a
+  // correction could slip into the figures after the controller had read them.
+  var opened = @current
+  live is_stale = @opened.basis != @current.basis
+  live edition = @opened.basis.edition
+
+  <title>"Reissue {month_title(month)}"</title>
+  <header>
+    <hgroup>
+      <MonthLink month={month}/>
+      <h1>"Preview of edition {@edition}"</h1>
+      <p>"It will stand beside edition {@edition - 1}, and neither can be changed."</p>
+    </hgroup>
+  </header>
+  if @opened.corrections.is_empty() and not @is_stale {
+    <p class="empty">"There are no accepted corrections to publish."</p>
+  } else {
+    <div class="card stack readable">
+      <Restatement edition={@edition} lines={restated_lines(@opened.standing)}/>
+      <IncludedCorrections entries={@opened.corrections}/>
+    </div>
+    <form
+      class="card readable"
+      on.submit={
+        // allow(unchecked-edit): the note starts blank, and replaces nothing.
+        await Server.editions.reissue(@opened.basis, form)
+        toasts.show("Edition {@edition} is published.", kind: :success)
+        router.replace("/months/{month}/editions/{@edition}")
+      }
+    >
+      <LeftOut count={@current.standing.waiting_count()}/>
+      <div><label>"Why it's being reissued" <textarea name="note" required></textarea></label></div>
+      if @is_stale {
+        <StaleNotice opened={@opened} current={@current} on.refresh={@opened = @current}/>
+      }
+      <footer>
+        <button class="primary" disabled={@is_stale}>"Publish edition {@edition}"</button>
+      </footer>
+    </form>
+  }
+}
+
+fn restated_lines(whole: MonthStanding) -> List<Restated> {
+  whole.lines.map(line => Restated(line.name, line.published, line.corrected()))
+}
+
+view LeftOut(count: Int) {
+  if count > 0 {
+    <div class="alert warning">
+      <p>
+        "This leaves out {count.with_noun("correction", "corrections")} still "
+        <a href="/desk">"waiting for review"</a> "."
+      </p>
+    </div>
+  }
+}
+
+view StaleNotice(opened: Preview, current: Preview, on.refresh) {
+  <div class="alert danger" role="alert">
+    <div class="stack" style.--gap="0.5rem">
+      if current.basis.edition != opened.basis.edition {
+        <strong>
+          "Edition {opened.basis.edition} has been published since you opened this preview."
+        </strong>
+      } else {
+        <strong>"This preview is out of date, and can't be published."</strong>
+        for late in current.corrections if not opened.basis.corrections.has(late.number) {
+          <p>
+            "#{late.number} has been accepted since: {signed(late.finding.amount)} on {late.line_name}."
+          </p>
+        }
+      }
+      <div>
+        <button type="button" on.click={on.refresh()}>
+          <Icon name={icons.refresh_cw}/>"Open a new preview"
+        </button>
+      </div>
+    </div>
+  </div>
+}
