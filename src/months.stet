@@ -40,6 +40,10 @@ export query one(user: User, db: State, month: YearMonth) -> MonthStanding {
   db.standing(state.viewer(user), month)
 }
 
+export query one_line(user: User, db: State, month: YearMonth, position: Int) -> LineStanding {
+  db.standing(state.viewer(user), month).lines.get(position) else fail state.no_such_line(month)
+}
+
 // The months that a bookkeeper can choose from.
 export query to_correct(user: User, db: State) -> List<YearMonth> {
   db.recorded_months(state.viewer_who_may(user, :hand_in))

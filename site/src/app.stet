@@ -7,6 +7,7 @@ import ./correction_screen
 import ./desk_screen
 import ./edition_screen
 import ./hand_in_screens
+import ./line_screen
 import ./month_screen
 import ./overview_screen
 import ./people_screen

@@ -15,7 +15,9 @@ pub view CaseCard(shown: Case) {
     <div class="row">
       <hgroup>
         <h2>
-          <a href="/months/{@found.month}">"{@entry.line_name}, {month_title(@found.month)}"</a>
+          <a href="/months/{@found.month}/lines/{@found.line}">
+            "{@entry.line_name}, {month_title(@found.month)}"
+          </a>
         </h2>
         <p>
           <a href="/corrections/{@entry.number}">"#{@entry.number}"</a>

@@ -38,7 +38,7 @@ pub view LinesTable(whole: MonthStanding, may_set_tolerance: Bool) {
     view cell(row, field) {
       line = row.line
       match field {
-        "line.name" => "{line.name}"
+        "line.name" => <a href="/months/{whole.month}/lines/{line.position}">{line.name}</a>
         "line.published" => "{plain(line.published)}"
         "line.drift" => <Unpublished line={line}/>
         "corrected" => "{plain(row.corrected)}"

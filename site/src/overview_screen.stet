@@ -81,7 +81,7 @@ view FlaggedMonth(summary: MonthSummary, may_reissue: Bool) {
     for line in summary.flagged {
       <div class="flagged-line">
         <p>
-          {line.name}
+          <a href="/months/{summary.month}/lines/{line.position}">{line.name}</a>
           <small class="subline">" {signed(line.drift)} against ±{plain(line.tolerance)}"</small>
         </p>
         <Gauge line={line}/>

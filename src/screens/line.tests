@@ -1,0 +1,47 @@
+import test_tabs { css }
+import server/scenarios
+import ../main { play }
+import ../office {
+  close_january, get_accepted, hand_in, mistake, payroll, reissue_january, revenue,
+}
+import ../people { invited }
+import ./month { bar }
+
+with scenarios, test_tabs
+
+test "a line's pile has its own unpublished corrections, and then those that are waiting" {
+  play(() => {
+    (cleo, bo) = (close_january(), invited("Bo"))
+    get_accepted(bo, cleo, mistake(payroll, 1_000))
+    reissue_january(cleo)
+    _ = hand_in(bo, mistake(payroll, -650))
+    for found in [
+      mistake(payroll, 150),
+      mistake(revenue, 7),
+      mistake(payroll, 100),
+      mistake(payroll, -50),
+    ] {
+      get_accepted(bo, cleo, found)
+    }
+
+    tab = bo.open_tab("/months/2027-01")
+    tab.click("Payroll")
+    expect tab.texts(css(".stats dd")) == ["21,000.00", "+200.00", "21,200.00", "±200.00"]
+    expect tab.texts(css(".layer strong")) == ["+150.00", "+250.00", "+200.00", "-450.00"]
+    expect tab.texts(css(".layer strong.danger")) == ["+250.00", "-450.00"]
+
+    // The furthest total is 450, so each percent of the width is 10.
+    expect tab.attribute(css(".waiting .band"), "width") == "40%"
+    expect bar(tab, "From +150.00 to +250.00") == "65% 10%"
+    expect bar(tab, "From +200.00 to -450.00") == "5% 65%"
+  })
+}
+
+test "a line with no corrections says so, and starts one for itself" {
+  play(() => {
+    (_, tab) = (close_january(), invited("Bo").open_tab("/months/2027-01/lines/1"))
+    expect tab.is_visible("Nothing has piled up against this figure.")
+    tab.click("Hand in a correction")
+    expect tab.value("Month") == "2027-01" and tab.value("Line") == "1"
+  })
+}
