@@ -12,6 +12,7 @@
 nav .badge { padding-inline: .45em; border-radius: 1em; background: var(--primary); color: var(--primary-foreground); font-weight: 600 }
 article.card :is(p, h2, h3, ul, .alert), article.card > * { margin-block: 0 }
 .columns { align-items: start }
+.with-side { --column-width: 21rem; --gap: 2rem }
 .amount { text-align: end; font-variant-numeric: tabular-nums }
 textarea.tall { min-height: 9rem }
 .excerpt { display: -webkit-box; -webkit-box-orient: vertical; -webkit-line-clamp: 2; overflow: hidden; overflow-wrap: anywhere }

@@ -73,6 +73,14 @@ pub fn State.twins_of(self, _viewer: Viewer, correction: Correction) -> List<Int
   alike.limit(5).keys().filter(number => number != correction.number)
 }
 
+pub fn State.month_history(self, _viewer: Viewer, month: YearMonth) -> List<Event> {
+  @history.all().under(month).values()
+}
+
+pub fn State.correction_history(self, _viewer: Viewer, number: Int) -> List<(YearMonth, Event)> {
+  @history.all_with_key(it => it.correction, number).map(row => (row.key().0, row.value()))
+}
+
 fn unrecorded(month: YearMonth) -> calls.CallError {
   calls.not_found("{month_title(month)} hasn't been recorded.")
 }

@@ -6,6 +6,7 @@ import ./account_mail
 import ./cases
 import ./corrections
 import ./editions
+import ./history
 import ./months
 import ./people
 import ./register
@@ -25,6 +26,7 @@ pub fn add(edit router: backend.Router) {
   cases.add_routes(edit router)
   corrections.add_routes(edit router)
   editions.add_routes(edit router)
+  history.add_routes(edit router)
   months.add_routes(edit router)
   people.add_routes(edit router)
   register.add_routes(edit router)

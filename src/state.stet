@@ -31,7 +31,7 @@ pub type State {
   editions: store.Table<(YearMonth, Int), Edition> = store.Table(),     // by month and number
   tolerances: store.Table<YearMonth, List<Tolerance>> = store.Table(),  // one for each line
   corrections: store.Table<Int, Correction, store.InMemory, CorrectionIndexes> = store.Table(),
-  history: store.Table<(YearMonth, Text), Event> = store.Table(),  // oldest first
+  history: store.Table<(YearMonth, Text), Event, store.InMemory, HistoryIndexes> = store.Table(),
 }
 
 pub State is store.Tables
@@ -60,6 +60,14 @@ pub CorrectionIndexes is store.Indexes<Int, Correction> {
 
 fn likeness(found: Finding) -> (YearMonth, Int, Int) {
   (found.month, found.line, found.amount.units)
+}
+
+pub data HistoryIndexes { correction: store.Index<Int> }
+
+pub HistoryIndexes is store.Indexes<(YearMonth, Text), Event> {
+  fn add_keys(edit self, _key: (YearMonth, Text), event: Event) {
+    if event.deed is :correction(taken) { @correction.add(taken.number) }
+  }
 }
 
 pub const database = saved_state.Database<State>.new()

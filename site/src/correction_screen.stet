@@ -1,13 +1,16 @@
-// One correction.
+// One correction, and its history.
 import ../../src/account
 import ../../src/cases
+import ../../src/history
 import ./case_card { CaseCard }
 import ./hand_in_screens { HandInLink }
 import ./layout { Shell }
+import ./timeline { Timeline }
 
 view CorrectionScreen(number: Int) at "/corrections/{number}" in Shell {
   live me = await Server.account.me()
   live shown = await Server.cases.one(number)
+  live happenings = await Server.history.of_correction(number)
 
   <title>"Correction #{number}"</title>
   <header>
@@ -16,5 +19,8 @@ view CorrectionScreen(number: Int) at "/corrections/{number}" in Shell {
       <HandInLink href="/hand-in?month={@shown.entry.finding.month}"/>
     }
   </header>
-  <CaseCard shown={@shown}/>
+  <div class="columns with-side">
+    <div class="wide"><CaseCard shown={@shown}/></div>
+    <div><h2>"History"</h2><Timeline happenings={@happenings}/></div>
+  </div>
 }

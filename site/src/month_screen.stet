@@ -5,6 +5,7 @@ import ../../share/standing { MonthStanding }
 import ../../share/words { month_title }
 import ../../src/account
 import ../../src/editions
+import ../../src/history
 import ../../src/months
 import ../../src/register
 import ./amounts { plain, signed }
@@ -14,11 +15,13 @@ import ./gauge { LevelBadge }
 import ./hand_in_screens { HandInLink }
 import ./layout { Shell }
 import ./lines_table { LinesTable }
+import ./timeline { Timeline }
 
 table Tab     | title: Str {
   lines       | "Lines"
   corrections | "Corrections"
   editions    | "Editions"
+  history     | "History"
 }
 
 view MonthScreen(month: YearMonth, edit tab: Tab = :lines) at "/months/{month}" in Shell {
@@ -26,6 +29,7 @@ view MonthScreen(month: YearMonth, edit tab: Tab = :lines) at "/months/{month}" 
   live whole = await Server.months.one(month)
   live entries = await Server.register.of_month(month)
   live reports = await Server.editions.list(month)
+  live happenings = await Server.history.of_month(month)
 
   <title>{month_title(month)}</title>
   <header>
@@ -55,6 +59,7 @@ view MonthScreen(month: YearMonth, edit tab: Tab = :lines) at "/months/{month}" 
       :lines => <LinesTable whole={@whole} may_set_tolerance={@me.role.may(:set_tolerance)}/>
       :corrections => <CorrectionsTable entries={@entries} is_one_month/>
       :editions => <EditionsTab month={month} reports={@reports}/>
+      :history => <Timeline happenings={@happenings}/>
     }
   </tabs.Panel>
 }

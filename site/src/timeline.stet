@@ -1,0 +1,64 @@
+// The history of a month or of a correction, newest first.
+import avatar { Avatar }
+import locale
+import ../../share/words { month_title }
+import ../../src/history { Happening }
+import ../../src/records { CorrectionStep, Step }
+import ./amounts { plain, signed }
+
+pub view Timeline(happenings: [Happening]) {
+  <ul class="list timeline readable">
+    for i, happening in happenings.reversed() key happenings.size - i {
+      <li>
+        <Avatar name={happening.actor}/>
+        <div>
+          <Account happening={happening}/>
+          <small>{locale.date_time(happening.at)}</small>
+        </div>
+      </li>
+    }
+  </ul>
+}
+
+view Account(happening: Happening) {
+  Happening { month, actor, line_name, .. } = happening
+
+  match happening.deed {
+    :published(number) => <p>
+      "{actor} published " <a href="/months/{month}/editions/{number}">"edition {number}"</a> "."
+    </p>
+    :changed_tolerance(change) => <p>
+      "{actor} changed the tolerance of {line_name} from ±{plain(change.was)} to ±{plain(change.now)}."
+    </p>
+    :correction(taken) => <StepAccount taken={taken} actor={actor} line_name={line_name}/>
+  }
+}
+
+view StepAccount(taken: CorrectionStep, actor: Str, line_name: Str) {
+  found = taken.finding
+
+  <p>
+    "{actor} {verb_for(taken.step)} "
+    <a href="/corrections/{taken.number}">"#{taken.number}"</a>
+    if taken.step is :moved {
+      " to {month_title(found.month)}."
+    } else {
+      ": {signed(found.amount)} on {line_name}."
+    }
+  </p>
+  if taken.step is :handed_in | :revised {
+    <p class="written muted">"“{found.reason}” {found.reference}"</p>
+  }
+  if taken.step is :returned(note) { <p class="written muted">"“{note}”"</p> }
+}
+
+fn verb_for(step: Step) -> Literal {
+  match step {
+    :handed_in => "handed in"
+    :revised => "revised"
+    :moved => "moved"
+    :withdrew => "withdrew"
+    :accepted => "accepted"
+    :returned(_) => "returned"
+  }
+}
