@@ -12,6 +12,8 @@
 nav .badge { padding-inline: .45em; border-radius: 1em; background: var(--primary); color: var(--primary-foreground); font-weight: 600 }
 article.card :is(p, h2, h3, ul, .alert), article.card > * { margin-block: 0 }
 .columns { align-items: start }
+.stats { margin-bottom: .75rem }
+.stats dd { font-size: clamp(1.25rem, 2.4vw, 1.875rem) }
 .with-side { --column-width: 21rem; --gap: 2rem }
 .amount { text-align: end; font-variant-numeric: tabular-nums }
 textarea.tall { min-height: 9rem }
@@ -39,7 +41,7 @@ svg .bar.warning { fill: var(--warning-mark) }
 svg .bar.danger { fill: var(--destructive) }
 
 .impact { padding: .75rem; border: 1px solid var(--border); border-radius: var(--radius) }
-.restated { margin-inline: -.3em; padding: .15em .3em; border-radius: 4px; background: var(--selected); color: var(--primary-text); font-weight: 600 }
+.restated { color: var(--primary-text); font-weight: 700 }
 .back { display: inline-flex; align-items: center; gap: .25rem; width: fit-content; margin-bottom: .25rem; text-decoration: none }
 
 @media print { .screen-only { display: none } }

@@ -14,7 +14,7 @@ pub view EditionsTab(month: YearMonth, reports: [Report]) {
   live figures = reports.first()?.figures else []
   live rows = List.filled_by(@figures.size, line => Row { line, name: @figures[line].line_name })
 
-  <div class="columns" style.--gap="3rem">
+  <div class="columns with-side">
     <div class="wide">
       <WholeTable rows={@rows} id={row => row.name} columns={columns_for(reports)} label="Editions">
         view cell(row, field) {

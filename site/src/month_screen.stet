@@ -70,7 +70,7 @@ view FlagAlert(whole: MonthStanding) {
       <strong>"This month has drifted far enough to be reissued."</strong>
       for line in whole.flagged_lines() {
         <p>
-          "{line.name} is off by {signed(line.drift)}, which is {plain(line.drift.abs() - line.tolerance)} beyond its tolerance."
+          "{line.name} has drifted by {signed(line.drift)}, which is {plain(line.drift.abs() - line.tolerance)} beyond its tolerance."
         </p>
       }
     </div>

@@ -65,7 +65,7 @@ view RecordScreen() at "/record" in Shell {
       <div class="entry muted wide-only" aria-hidden="true">
         <span>"Line"</span>
         <span class="amount">"Published total"</span>
-        <span class="amount">"Tolerance (±)"</span>
+        <span class="amount">"Tolerance"</span>
       </div>
       for i, _line in @draft.lines {
         <LineFields
@@ -137,14 +137,17 @@ view LineFields(edit line: Draft<ClosingLine>, number: Int, on.remove) {
       />
     </div>
     <div>
-      <input
-        class="amount"
-        aria-label="Tolerance of line {number}"
-        placeholder="Tolerance"
-        inputmode="decimal"
-        value={edit @line.tolerance}
-        required
-      />
+      <div class="input">
+        <span aria-hidden="true">"±"</span>
+        <input
+          class="amount"
+          aria-label="Tolerance of line {number}"
+          placeholder="Tolerance"
+          inputmode="decimal"
+          value={edit @line.tolerance}
+          required
+        />
+      </div>
     </div>
     <button
       type="button"

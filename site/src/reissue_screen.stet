@@ -30,28 +30,32 @@ view ReissueScreen(month: YearMonth) at "/months/{month}/reissue" in Shell {
   if @opened.corrections.is_empty() and not @is_stale {
     <p class="empty">"There are no accepted corrections to publish."</p>
   } else {
-    <div class="card stack readable">
-      <Restatement edition={@edition} lines={restated_lines(@opened.standing)}/>
-      <IncludedCorrections entries={@opened.corrections}/>
+    <div class="columns with-side">
+      <div class="card stack wide">
+        <Restatement edition={@edition} lines={restated_lines(@opened.standing)}/>
+        <IncludedCorrections entries={@opened.corrections}/>
+      </div>
+      <form
+        class="card"
+        on.submit={
+          // allow(unchecked-edit): the note starts blank, and replaces nothing.
+          await Server.editions.reissue(@opened.basis, form)
+          toasts.show("Edition {@edition} is published.", kind: :success)
+          router.replace("/months/{month}/editions/{@edition}")
+        }
+      >
+        <LeftOut count={@current.standing.waiting_count()}/>
+        <div>
+          <label>"Why it's being reissued" <textarea name="note" required></textarea></label>
+        </div>
+        if @is_stale {
+          <StaleNotice opened={@opened} current={@current} on.refresh={@opened = @current}/>
+        }
+        <footer>
+          <button class="primary" disabled={@is_stale}>"Publish edition {@edition}"</button>
+        </footer>
+      </form>
     </div>
-    <form
-      class="card readable"
-      on.submit={
-        // allow(unchecked-edit): the note starts blank, and replaces nothing.
-        await Server.editions.reissue(@opened.basis, form)
-        toasts.show("Edition {@edition} is published.", kind: :success)
-        router.replace("/months/{month}/editions/{@edition}")
-      }
-    >
-      <LeftOut count={@current.standing.waiting_count()}/>
-      <div><label>"Why it's being reissued" <textarea name="note" required></textarea></label></div>
-      if @is_stale {
-        <StaleNotice opened={@opened} current={@current} on.refresh={@opened = @current}/>
-      }
-      <footer>
-        <button class="primary" disabled={@is_stale}>"Publish edition {@edition}"</button>
-      </footer>
-    </form>
   }
 }
 

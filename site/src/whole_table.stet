@@ -8,12 +8,10 @@ pub view WholeTable<T: fields.Fields + Owned + Copy>(
   columns: [Column],
   label: Str,
   cell: view(T, Text),
-  empty: Str = "",
-  cards: Bool = true,
 ) {
   var sort = ""
   live query = Query { sort: @sort, page_size: max(rows.size, 1) }
   live table = data_table.table(rows, row => id(row), columns, @query, on.query: @sort = value.sort)
 
-  <data_table.Table table={@table} label={label} empty={empty} cards={cards} cell={cell}/>
+  <data_table.Table table={@table} label={label} cell={cell}/>
 }

@@ -40,7 +40,7 @@ test "each line shows its figure, its pile of corrections and its flag" {
     expect bar(tab, "Revenue: -1,500.00 of ±1,000.00") == "5% 45%"
     expect bar(tab, "Payroll: +100.00 of ±200.00") == "50% 15%"
     expect tab.texts(css(".alert p"))
-      == ["Revenue is off by -1,500.00, which is 500.00 beyond its tolerance."]
+      == ["Revenue has drifted by -1,500.00, which is 500.00 beyond its tolerance."]
     expect not tab.is_visible("Change the tolerance of Revenue")
   })
 }
