@@ -2,7 +2,7 @@
 import fields
 import icons { Icon }
 import locale
-import extra/data_table { FilterOption, column }
+import extra/data_table { FilterOption, Query, column }
 import ../../share/entry { Entry, Stage }
 import ../../share/words { month_title }
 import ./amounts { signed }
@@ -11,7 +11,12 @@ import ./downloads
 data Row { entry: Entry, month: Text }
 Row is fields.Fields
 
-pub view CorrectionsTable(entries: [Entry], is_one_month: Bool = false) {
+pub view CorrectionsTable(
+  entries: [Entry],
+  is_one_month: Bool = false,
+  query: Query? = none,
+  on.query: Query,
+) {
   live rows = entries.map(it => Row { entry: it, month: "{it.finding.month}" })
   live columns = [
     column("entry.number", "No."),
@@ -29,8 +34,14 @@ pub view CorrectionsTable(entries: [Entry], is_one_month: Bool = false) {
     column("entry.author", "Handed in by", filter: true),
     column("entry.stage", "Status", options: stage_options(), cell_class: "card-top"),
   ]
-  live table =
-    data_table.table(@rows, row => "{row.entry.number}", @columns, default_sort: "-entry.number")
+  live table = data_table.table(
+    @rows,
+    row => "{row.entry.number}",
+    @columns,
+    query,
+    default_sort: "-entry.number",
+    on.query: on.query(value),
+  )
 
   <data_table.DataTable
     table={@table}

@@ -57,3 +57,16 @@ test "a month lists only its own corrections" {
     expect tab.texts(css("tbody tr > :first-child")) == ["#4", "#3", "#2", "#1"]
   })
 }
+
+test "a filter is still on after a visit to one of its rows" {
+  play(() => {
+    tab = open_as_auditor("/corrections")
+    tab.type("Search", "payroll")
+    test_tabs.wait(1s)
+    tab.click("#5")
+    tab.back()
+    expect tab.texts(css("tbody tr > :first-child")) == ["#5"]
+    tab.visit("/corrections?filter=month:2027-01,entry.stage:returned,entry.stage:waiting")
+    expect tab.texts(css("tbody tr > :first-child")) == ["#3"]
+  })
+}
