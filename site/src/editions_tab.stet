@@ -5,7 +5,7 @@ import time { YearMonth }
 import extra/data_table { Column, column }
 import ../../src/editions { Report }
 import ./amounts { plain }
-import ./whole_table { WholeTable }
+import ./tables { whole_table }
 
 data Row { line: Int, name: Text }
 Row is fields.Fields
@@ -13,10 +13,11 @@ Row is fields.Fields
 pub view EditionsTab(month: YearMonth, reports: [Report]) {
   live figures = reports.first()?.figures else []
   live rows = List.filled_by(@figures.size, line => Row { line, name: @figures[line].line_name })
+  live all_rows = whole_table(@rows, row => row.name, columns_for(reports))
 
   <div class="columns with-side">
     <div class="wide">
-      <WholeTable rows={@rows} id={row => row.name} columns={columns_for(reports)} label="Editions">
+      <data_table.Table table={@all_rows.table} label="Editions">
         view cell(row, field) {
           if field.to_int() is some(number) {
             <Figure reports={reports} number={number} line={row.line}/>
@@ -24,7 +25,7 @@ pub view EditionsTab(month: YearMonth, reports: [Report]) {
             "{row.name}"
           }
         }
-      </WholeTable>
+      </data_table.Table>
     </div>
     <ul class="list">
       for report in reports.reversed() {

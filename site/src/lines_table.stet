@@ -11,7 +11,7 @@ import ../../src/months
 import ./amounts { plain, signed }
 import ./gauge { Gauge, LevelBadge }
 import ./layout { Field }
-import ./whole_table { WholeTable }
+import ./tables { whole_table }
 
 data Row { line: LineStanding, corrected: Money, share_used: F64 }
 Row is fields.Fields
@@ -33,8 +33,9 @@ pub view LinesTable(whole: MonthStanding, may_set_tolerance: Bool) {
     column("share_used", "Drift against tolerance"),
     column("level", "Status", cell_class: "card-top", has_data: false),
   ]
+  live all_rows = whole_table(@rows, row => "{row.line.position}", @columns)
 
-  <WholeTable rows={@rows} id={row => "{row.line.position}"} columns={@columns} label="Lines">
+  <data_table.Table table={@all_rows.table} label="Lines">
     view cell(row, field) {
       line = row.line
       match field {
@@ -54,7 +55,7 @@ pub view LinesTable(whole: MonthStanding, may_set_tolerance: Bool) {
         else => <LevelBadge level={line.level()}/>
       }
     }
-  </WholeTable>
+  </data_table.Table>
   if @editing is some(position) and whole.lines.get(position) is some(line) {
     <ToleranceDialog month={whole.month} line={line} on.close={@editing = none}/>
   }

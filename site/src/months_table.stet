@@ -4,7 +4,7 @@ import extra/data_table { column }
 import ../../share/words { month_title }
 import ../../src/months { MonthSummary }
 import ./gauge { Gauge, LevelBadge }
-import ./whole_table { WholeTable }
+import ./tables { whole_table }
 
 data Row { summary: MonthSummary, line_name: Text?, share_used: F64? }
 Row is fields.Fields
@@ -25,8 +25,9 @@ pub view MonthsTable(summaries: [MonthSummary]) {
     column("summary.waiting_count", "Waiting"),
     column("summary.edition", "Edition"),
   ]
+  live all_rows = whole_table(@rows, row => "{row.summary.month}", @columns)
 
-  <WholeTable rows={@rows} id={row => "{row.summary.month}"} columns={@columns} label="Months">
+  <data_table.Table table={@all_rows.table} label="Months">
     view cell(row, field) {
       summary = row.summary
       match field {
@@ -41,5 +42,5 @@ pub view MonthsTable(summaries: [MonthSummary]) {
         else => "{summary.edition}"
       }
     }
-  </WholeTable>
+  </data_table.Table>
 }

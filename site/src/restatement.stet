@@ -5,7 +5,7 @@ import extra/data_table { column }
 import ../../share/entry { Entry }
 import ../../share/money { Money }
 import ./amounts { plain, signed }
-import ./whole_table { WholeTable }
+import ./tables { whole_table }
 
 pub data Restated { name: Text, was: Money, change: Money, now: Money }
 pub Restated is fields.Fields
@@ -22,8 +22,9 @@ pub view Restatement(edition: Int, lines: List<Restated>) {
     column("now", "Edition {edition}", sortable: false),
   ]
   live columns = @all_columns.filter(it => edition > 1 or it.field is "name" | "now")
+  live all_rows = whole_table(lines, line => line.name, @columns)
 
-  <WholeTable rows={lines} id={line => line.name} columns={@columns} label="Figures">
+  <data_table.Table table={@all_rows.table} label="Figures">
     view cell(line, field) {
       match field {
         "name" => "{line.name}"
@@ -36,7 +37,7 @@ pub view Restatement(edition: Int, lines: List<Restated>) {
         else => <span class.restated={line.change != 0}>{plain(line.now)}</span>
       }
     }
-  </WholeTable>
+  </data_table.Table>
 }
 
 pub view IncludedCorrections(entries: [Entry]) {
