@@ -29,19 +29,29 @@ pub fn State.revise(edit self, edit tx: Tx, number: Int, change: Edit<Finding>) 
 }
 
 pub fn State.withdraw(edit self, edit tx: Tx, seen: Seen<Version>) {
+  claim if succeeds { old @is_current(seen.value) }
+
   saved = @correction_as_seen(tx, :withdraw, seen)
   @save_step(edit tx, Correction { ..saved, status: :withdrawn }, :withdrew)
 }
 
 pub fn State.accept(edit self, edit tx: Tx, seen: Seen<Version>) {
+  claim if succeeds { old @is_current(seen.value) }
+
   saved = @correction_as_seen(tx, :decide, seen)
   next_edition = @latest_number(saved.finding.month) + 1
   @save_step(edit tx, Correction { ..saved, status: :accepted(next_edition) }, :accepted)
 }
 
 pub fn State.send_back(edit self, edit tx: Tx, seen: Seen<Version>, note: Reason) {
+  claim if succeeds { old @is_current(seen.value) }
+
   saved = @correction_as_seen(tx, :decide, seen)
   @save_step(edit tx, Correction { ..saved, status: :returned(note) }, :returned(note))
+}
+
+spec fn State.is_current(self, version: Version) -> Bool {
+  @corrections.row(version.number)?.revision == version.revision
 }
 
 fn State.check_line_exists(self, finding: Finding) {

@@ -104,3 +104,13 @@ test "of three people who act on a correction at once, only one succeeds" {
     })
   })
 }
+
+test "an author who has become an auditor can't change their correction" {
+  play(() => {
+    (cleo, bo) = (close_january(), invited("Bo"))
+    seen = hand_in(bo, mistake(revenue, 80))
+    cleo.send(Server.people.set_role(id_of(cleo, "Bo"), :auditor))
+    expect bo.send(Server.corrections.revise(1, to_8000())) fails e and e.kind is :forbidden
+    expect bo.send(Server.corrections.withdraw(seen)) fails e and e.kind is :forbidden
+  })
+}

@@ -43,20 +43,25 @@ spec fn cents_on(line: Int, corrections: [Correction]) -> Int {
 }
 
 pub fn State.standing(self, _viewer: Viewer, month: YearMonth) -> MonthStanding {
-  claim if succeeds {
-    @editions.has((month, result.edition)) and not @editions.has((month, result.edition + 1))
-  }
+  claim succeeds == @editions.has((month, 1))
 
+  // It has every figure of the newest edition.
   claim if succeeds {
-    @editions.get((month, result.edition)) is some(latest)
+    not @editions.has((month, result.edition + 1))
+      and @editions.get((month, result.edition)) is some(latest)
       and result.lines.size == latest.figures.size
+      and every i, line in result.lines { line.published == latest.figures[i].amount }
   }
 
+  // A line's drift is the sum of its unpublished corrections, and it's flagged just when that's
+  // beyond its saved tolerance in either direction.
   claim if succeeds {
     every i, line in result.lines {
-      line.drift.units == cents_on(i, @accepted_for(month, result.edition + 1))
+      cents = cents_on(i, @accepted_for(month, result.edition + 1))
+      line.drift.units == cents
         and @tolerances.get(month) is some(saved)
-        and saved.get(i) == line.tolerance
+        and saved.get(i) is some(tolerance)
+        and line.is_flagged() == (cents > tolerance.units or cents < -tolerance.units)
     }
   }
 

@@ -51,6 +51,13 @@ pub State is saved_state.Stored {
     kept_persons = tx.keeps_rule("only the right person moves a correction", by_right_person)
     proved require kept_persons
 
+    revisions_rise = corrections.all_changes(before.corrections, (_, was, now) => {
+      (now?.revision else 0) > (was?.revision else 0)
+    })
+
+    kept_revisions = tx.keeps_rule("a changed correction has a new revision", revisions_rise)
+    proved require kept_revisions
+
     for_next = corrections.all_changes(before.corrections, (_, _, now) => {
       now is some(saved) and is_for_next_edition(after, saved)
     })

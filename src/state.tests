@@ -78,7 +78,10 @@ test "every change adds to its month's history" {
 }
 
 fn set_status(edit db: State, number: Int, status: Status) {
-  _ = db.corrections.update(number, correction => { correction.status = status })
+  _ = db.corrections.update(number, correction => {
+    correction.status = status
+    correction.revision += 1
+  })
 }
 
 test "a settled correction never changes, and none is removed" {
@@ -113,4 +116,9 @@ test "an edition is the one before it plus its corrections" {
   expect broken_by_cleo(db => db.editions.put((january, 2), edition_of(107))) is none
   expect broken_by_cleo(db => db.editions.put((january, 2), edition_of(each(100, 112, 114))))
     == "an edition is the one before it plus its corrections"
+}
+
+test "a changed correction has a new revision" {
+  expect broken_by("bo", :bookkeeper, db => db.corrections.put(1, by_bo(1, 999, :waiting)))
+    == "a changed correction has a new revision"
 }
