@@ -53,3 +53,17 @@ test "only a controller records a month or sets a tolerance" {
       and e.message == "Only a controller can change a tolerance."
   })
 }
+
+test "a month has ended once it has in the first time zone" {
+  midnight_in_utc = march.first_day().start_of_day()
+  expect state.current_month(midnight_in_utc - 14h) == march
+  expect state.current_month(midnight_in_utc - 14h - 1s) == february
+}
+
+test "a new month starts from the latest, and not from the last to be recorded" {
+  play(() => {
+    cleo = close_january()
+    _ = cleo.send(Server.months.record(usual_closing(YearMonth { year: 2026, month: 12 })))
+    expect cleo.send(Server.months.template()).latest?.month == january
+  })
+}

@@ -4,7 +4,10 @@ import server/scenarios
 import ../cases
 import ../corrections
 import ../main { play }
-import ../office { close_january, get_accepted, hand_in, mistake, payroll, revenue }
+import ../months
+import ../office {
+  close_january, february, get_accepted, hand_in, mistake, payroll, revenue, usual_closing,
+}
 import ../people { invited }
 import ./handing_in { amount_field }
 
@@ -82,5 +85,22 @@ test "a bookkeeper's desk has only their own, which they can withdraw" {
     // Cy's is no longer called a duplicate, and Bo can do nothing to it.
     tab.visit("/corrections/1")
     expect tab.count(css(".moves, .alert")) == 0
+  })
+}
+
+test "the desk is oldest first, and weighs each correction against its own month and line" {
+  play(() => {
+    (cleo, bo) = (close_january(), invited("Bo"))
+    _ = cleo.send(Server.months.record(usual_closing(february)))
+    get_accepted(bo, cleo, mistake(payroll, 190))
+    for found in [mistake(payroll, 20, february), mistake(payroll, 20), mistake(revenue, 20)] {
+      _ = hand_in(bo, found)
+    }
+
+    tab = cleo.open_tab("/desk")
+    expect tab.texts(css("article hgroup p a")) == ["#2", "#3", "#4"]
+    expect tab.texts(css(".impact strong")).map(it => it.contains("would flag"))
+      == [false, true, false]
+    expect not tab.has_text(css("main"), "Possible duplicate")
   })
 }

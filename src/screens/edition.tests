@@ -27,6 +27,7 @@ test "the editions stand side by side, with each restated figure marked" {
     expect cells(tab, 1) == ["Revenue", "50,000.00", "48,500.00", "48,500.00"]
     expect cells(tab, 2) == ["Payroll", "20,000.00", "20,000.00", "20,300.00"]
     expect tab.texts(css(".restated")) == ["48,500.00", "20,300.00"]
+    expect tab.texts(css("li:has(.badge) a")) == ["Open edition 3"]
   })
 }
 

@@ -50,6 +50,17 @@ test "the download has the rows that the search found" {
   })
 }
 
+test "the download names an edition only once it's published" {
+  play(() => {
+    tab = open_as_auditor("/corrections")
+    tab.click("Download CSV")
+    expect downloaded_rows(tab)[3..] == [
+      "2,2027-01,Revenue,2.00,Posted twice,,Bo,Accepted,",
+      "1,2027-01,Revenue,1500.00,Posted twice,,Bo,Published,2",
+    ]
+  })
+}
+
 test "a month lists only its own corrections" {
   play(() => {
     tab = open_as_auditor("/months/2027-01")
