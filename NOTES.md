@@ -39,3 +39,4 @@ The figures:
 - A waiting or returned correction can be revised in any part, which puts it back before the controllers.
 - A correction with the same month, line and amount as another that's waiting, accepted or published is marked as a possible duplicate. It isn't refused.
 - A line is "near tolerance" from three quarters of its tolerance, until it's flagged.
+- A pasted amount may have a currency sign, parentheses for a negative, or a dash for zero. One that could be read two ways is refused.
