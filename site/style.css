@@ -8,11 +8,11 @@
   --radius: 6px;
 }
 
-.brand { font-family: var(--font-heading) }
+.brand { font-family: var(--font-heading); white-space: nowrap }
 nav .badge { padding-inline: .45em; border-radius: 1em; background: var(--primary); color: var(--primary-foreground); font-weight: 600 }
 article.card :is(p, h2, h3, ul, .alert), article.card > * { margin-block: 0 }
 .columns { align-items: start }
-.stats { margin-bottom: .75rem }
+.stats { padding-bottom: .75rem }
 .stats dd { font-size: clamp(1.25rem, 2.4vw, 1.875rem) }
 .with-side { --column-width: 21rem; --gap: 2rem }
 .amount { text-align: end; font-variant-numeric: tabular-nums }
@@ -43,5 +43,11 @@ svg .bar.danger { fill: var(--destructive) }
 .impact { padding: .75rem; border: 1px solid var(--border); border-radius: var(--radius) }
 .restated { color: var(--primary-text); font-weight: 700 }
 .back { display: inline-flex; align-items: center; gap: .25rem; width: fit-content; margin-bottom: .25rem; text-decoration: none }
+
+@media (width < 66rem) {
+  .own-name { display: none }
+  .stats { grid-template-columns: 1fr 1fr }
+  td .gauge { width: 5rem }
+}
 
 @media print { .screen-only { display: none } }

@@ -16,15 +16,15 @@ view DeskScreen() at "/desk" in Shell {
   if @open.is_empty() {
     <div class="empty"><Icon name={icons.inbox}/><h2>"Your desk is clear"</h2></div>
   }
-  <Pile heading="Returned to you" pile={@open.filter(it => it.entry.stage is :returned)}/>
-  <Pile heading="Waiting for review" pile={@open.filter(it => it.entry.stage is :waiting)}/>
+  <Tray heading="Returned to you" items={@open.filter(it => it.entry.stage is :returned)}/>
+  <Tray heading="Waiting for review" items={@open.filter(it => it.entry.stage is :waiting)}/>
 }
 
-view Pile(heading: Str, pile: [Case]) {
-  if not pile.is_empty() {
+view Tray(heading: Str, items: [Case]) {
+  if not items.is_empty() {
     <div class="stack readable">
-      <h2 class="muted">"{heading} ({pile.size})"</h2>
-      for shown in pile key shown.entry.number { <CaseCard shown={shown}/> }
+      <h2 class="muted">"{heading} ({items.size})"</h2>
+      for shown in items key shown.entry.number { <CaseCard shown={shown}/> }
     </div>
   }
 }

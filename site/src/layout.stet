@@ -83,7 +83,7 @@ view AccountMenu(me: Me) {
   <menus.Menu class="ghost" aria-label="{me.name}'s menu">
     view label() {
       <Avatar name={me.name}/>
-      <span class="wide-only">{me.name} <span class="muted">" · {me.role.title}"</span></span>
+      <span class="own-name">{me.name} <span class="muted">" · {me.role.title}"</span></span>
     }
     <menus.MenuLink href="/account">"Your account"</menus.MenuLink>
     <menus.MenuItem on.click={Server.sign_out("/")}>"Sign out"</menus.MenuItem>

@@ -30,12 +30,12 @@ pub view LinesTable(whole: MonthStanding, may_set_tolerance: Bool) {
     column("line.drift", "Unpublished"),
     column("corrected", "Corrected"),
     column("line.tolerance", "Tolerance"),
-    column("share_used", "Drift against tolerance"),
+    column("share_used", "Drift"),
     column("level", "Status", cell_class: "card-top", has_data: false),
   ]
   live all_rows = whole_table(@rows, row => "{row.line.position}", @columns)
 
-  <data_table.Table table={@all_rows.table} label="Lines">
+  <data_table.Table table={@all_rows.table} label="Lines" class="in-pane">
     view cell(row, field) {
       line = row.line
       match field {

@@ -20,14 +20,14 @@ pub view MonthsTable(summaries: [MonthSummary]) {
     column("summary.month", "Month"),
     column("summary.level", "Status", cell_class: "card-top"),
     column("line_name", "Line with most drift", cell_class: "wrap"),
-    column("share_used", "Drift against tolerance"),
+    column("share_used", "Drift"),
     column("summary.accepted_count", "Unpublished"),
     column("summary.waiting_count", "Waiting"),
     column("summary.edition", "Edition"),
   ]
   live all_rows = whole_table(@rows, row => "{row.summary.month}", @columns)
 
-  <data_table.Table table={@all_rows.table} label="Months">
+  <data_table.Table table={@all_rows.table} label="Months" class="in-pane">
     view cell(row, field) {
       summary = row.summary
       match field {
