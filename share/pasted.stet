@@ -13,17 +13,34 @@ pub fn read_line(cells: [Text], mark: Str) -> PastedLine? {
   PastedLine { name, total, tolerance: try Tolerance.of(try read_amount(cells[2], mark)) }
 }
 
+// What may stand around an amount and its sign, once every currency sign has become a dollar's.
+const padding = ascii_set("$ ")
+
 // Reads an amount as accountants write it, with parentheses for a negative and a dash for zero.
 fn read_amount(cell: Str, mark: Str) -> Money? {
-  var bare = Text(cell)
-  for ignored in ["$", "€", "£", " ", "\u{a0}", "\u{202f}"] { bare = bare.replace(ignored, "") }
+  plain = cell.replace("€", "$").replace("£", "$").replace("\u{a0}", " ").replace("\u{202f}", " ")
+  bare = plain.trim_chars(padding)
   if bare == "-" { return 0 }
-  if bare.starts_with("(") and bare.ends_with(")") { bare = "-{bare[1..bare.size - 1]}" }
 
-  (whole, decimals) = bare.cut_text(mark)
-  groups = whole.split_text(if mark == "," { "." } else { "," }).list()
+  negated = bare.strip_prefix("-") else bare.strip_prefix("(")?.strip_suffix(")")
+  size = try read_unsigned((negated else bare.trim_prefix("+")).trim_chars(padding), mark)
+  if negated is none { size } else { -size }
+}
 
-  // Otherwise 12,50 from a sheet in another language would be read as 1,250.
-  if groups[1..].any(group => group.size != 3) or (decimals?.size else 0) > 2 { return none }
-  Money.read("{groups.join("")}.{decimals else ""}")
+fn read_unsigned(number: Str, mark: Str) -> Money? {
+  (whole, after_mark) = number.cut_text(mark)
+  decimals = after_mark else ""
+  groups = whole.split_text(if whole.has(' ') { " " } else if mark == "," { "." } else { "," })
+  if decimals.size > 2 or (groups.size > 1 and not are_thousands(groups)) { return none }
+
+  digits = groups.join("")
+  if not "{digits}{decimals}".bytes.all(byte => byte.is_digit()) { return none }
+  Money.read("{digits}.{decimals}")
+}
+
+// Otherwise 12,50 or 0,125 from a sheet in another language would be read as 1,250 or 125.
+fn are_thousands(groups: [Str]) -> Bool {
+  1 <= groups[0].size <= 3
+    and not groups[0].starts_with("0")
+    and groups[1..].all(group => group.size == 3)
 }

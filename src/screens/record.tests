@@ -1,6 +1,6 @@
 import test_tabs { BrowserTab, css }
 import server/scenarios
-import ../account { signed_in }
+import ../account { sign_in_by_form, signed_in }
 import ../main { play }
 import ../months
 import ../office { close_january, february, january }
@@ -81,5 +81,23 @@ test "pasted lines fill the form, and keep last month's tolerances" {
     lines = cleo.send(Server.months.one(february)).lines
     expect lines.map(it => "{it.name} {it.published} {it.tolerance}")
       == ["Payroll 21000.00 200.00", "Refunds -450.25 25.00"]
+  })
+}
+
+test "where the page shows a decimal comma, pasted amounts are read by it" {
+  play(() => {
+    (cleo, tab) = (close_january(), test_tabs.open_blank_tab())
+    tab.set_language("en-DE")
+    tab.visit("/record")
+    sign_in_by_form(tab, "cleo", "a-password")
+    tab.click("Paste from a spreadsheet")
+    tab.type("Copied cells", "Payroll\t0.125")
+    tab.click("Use these lines")
+    expect tab.has_text(css("dialog"), "Row 1 isn't a name, a total and perhaps a tolerance.")
+    tab.type("Copied cells", "Payroll\t21.000,50 €\t1.250")
+    tab.click("Use these lines")
+    record(tab)
+    lines = cleo.send(Server.months.one(february)).lines
+    expect lines.map(it => "{it.published} {it.tolerance}") == ["21000.50 1250.00"]
   })
 }
