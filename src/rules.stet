@@ -36,6 +36,16 @@ pub State is saved_state.Stored {
     kept_sums = tx.keeps_rule("an edition is the one before it plus its corrections", add_up)
     proved require kept_sums
 
+    // That rule goes line by line, so it would miss a correction to a line that doesn't exist.
+    none_left_out = editions.all_changes(before.editions, (key, _, now) => {
+      now is some(edition) and has_lines_for(before.accepted_for(key.0, key.1), edition.figures)
+    })
+
+    tx.guard_rule("an edition leaves out none of its corrections", none_left_out)
+    if not tx.skips_proof {
+      proved require if before.is_valid() { none_left_out }
+    }
+
     settled_stay = corrections.all_changes(before.corrections, (_, was, now) => {
       now is not none and was?.status is not some(:accepted(_) | :withdrawn)
     })
@@ -72,6 +82,46 @@ pub State is saved_state.Stored {
     kept_trail =
       tx.keeps_rule("every change adds to its month's history", leaves_trail(before, after))
     proved require kept_trail
+
+    // Each mutation keeps the tables in agreement by itself, and not because a guard stops it.
+    if not tx.skips_proof {
+      proved require if before.is_valid() { after.is_valid() }
+    }
+  }
+
+  // A new release also tests these on the rows that it starts with.
+  fn invariants(before: State, after: State, edit checks: saved_state.Checks) {
+    State { editions, tolerances, corrections, .. } = after
+
+    same_lines = editions.all_changes(before.editions, (key, _, now) => {
+      now is some(edition) and after.line_count(key.0) == edition.figures.size
+    })
+
+    checks.guard_rule("an edition has as many lines as its month's first", same_lines)
+
+    one_each = editions.all_changes(
+      before.editions,
+      (key, _, _) => after.tolerance_count(key.0) == after.line_count(key.0),
+    )
+      and tolerances.all_changes(
+        before.tolerances,
+        (month, _, _) => after.tolerance_count(month) == after.line_count(month),
+      )
+    checks.guard_rule("a month has one tolerance for each line", one_each)
+
+    lines_exist = corrections.all_changes(before.corrections, (_, _, now) => {
+      now is some(saved) and after.has_line(saved.finding)
+    })
+
+    checks.guard_rule("a correction names a line that its month has", lines_exist)
+
+    own_numbers = corrections.all_changes(before.corrections, (number, _, now) => {
+      now?.number == number and 1 <= number <= corrections.size()
+    })
+
+    checks.guard_rule("corrections are under their own numbers, with no gaps", own_numbers)
+
+    proved require if before.is_valid() and checks.have_passed() { after.is_valid() }
   }
 }
 
@@ -85,6 +135,10 @@ fn adds_up(before: State, month: YearMonth, number: Int, figures: [Figure]) -> B
   }
 
   true
+}
+
+fn has_lines_for(accepted: [Correction], figures: [Figure]) -> Bool {
+  accepted.all(it => 0 <= it.finding.line < figures.size)
 }
 
 // This is written apart from `refusal`, so that a slip in one is caught by the other.

@@ -36,7 +36,10 @@ fn sample_state() -> State {
 // Returns the name of the rule that this edit breaks, if any. It's given an entry in January's
 // history.
 fn broken_by(user_id: Str, role: Role, make_edit: fn(edit State)) -> Text? {
-  before = sample_state()
+  broken_from(sample_state(), user_id, role, make_edit)
+}
+
+fn broken_from(before: State, user_id: Str, role: Role, make_edit: fn(edit State)) -> Text? {
   var after = copy before, tx = saved_state.fake_tx(user_id, Moment.epoch(), role.rank())
   after.history.insert((january, "second"), any_event())
   make_edit(edit after)
@@ -121,4 +124,47 @@ test "an edition is the one before it plus its corrections" {
 test "a changed correction has a new revision" {
   expect broken_by("bo", :bookkeeper, db => db.corrections.put(1, by_bo(1, 999, :waiting)))
     == "a changed correction has a new revision"
+}
+
+fn on_line(line: Int, correction: Correction) -> Correction {
+  Correction { ..correction, finding: Finding { ..correction.finding, line } }
+}
+
+test "an edition leaves out none of its corrections" {
+  var damaged = sample_state()
+  damaged.corrections.insert(3, on_line(each(-1, 1), by_bo(3, 50, :accepted(2))))
+  expect broken_from(
+    damaged,
+    "cleo",
+    :controller,
+    db => db.editions.put((january, 2), edition_of(107)),
+  ) == "an edition leaves out none of its corrections"
+}
+
+test "an edition has as many lines as its month's first" {
+  var damaged = sample_state(), longer = edition_of(107)
+  longer.figures.push(Figure { line_name: "Rent", amount: 1 })
+  damaged.editions.insert((january, 2), longer)
+  expect broken_from(damaged, "cleo", :controller, db => db.editions.put((january, 3), longer))
+    == "an edition has as many lines as its month's first"
+}
+
+test "a month has one tolerance for each line" {
+  rule = "a month has one tolerance for each line"
+  expect broken_by_cleo(db => db.tolerances.put(january, [])) == rule
+  expect broken_by_cleo(db => db.tolerances.put(january, [10, 10])) == rule
+  expect broken_by_cleo(db => db.tolerances.remove(january)) == rule
+}
+
+test "a correction names a line that its month has" {
+  found = each(mistake(-1, 1), mistake(1, 1))
+  stray = Correction { ..by_bo(3, 1, :waiting), finding: found }
+  expect broken_by("bo", :bookkeeper, db => db.corrections.put(3, stray))
+    == "a correction names a line that its month has"
+}
+
+test "corrections are under their own numbers, with no gaps" {
+  (key, number) = each((3, 4), (4, 4), (0, 0))
+  expect broken_by("bo", :bookkeeper, db => db.corrections.put(key, by_bo(number, 1, :waiting)))
+    == "corrections are under their own numbers, with no gaps"
 }

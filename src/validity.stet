@@ -1,0 +1,47 @@
+// How the tables agree with one another. The queries rely on this, and would panic without it.
+// `State.invariants`, in rules.stet, proves that every change keeps it true.
+part of state
+
+spec fn State.is_valid(self) -> Bool {
+  @has_valid_editions() and @has_valid_tolerances() and @has_valid_corrections()
+}
+
+pub proof fn new_state_is_valid() { claim State {}.is_valid() }
+
+// Each edition belongs to a recorded month, which has one tolerance for each of its lines.
+spec fn State.has_valid_editions(self) -> Bool {
+  every key: (YearMonth, Int) {
+    if @editions.row(key) is some(edition) {
+      @editions.row((key.0, 1)) is not none and @tolerances.row(key.0)?.size == edition.figures.size
+    }
+  }
+}
+
+spec fn State.has_valid_tolerances(self) -> Bool {
+  every month: YearMonth {
+    if @tolerances.row(month) is not none { @editions.row((month, 1)) is not none }
+  }
+}
+
+// Each correction is under its own number, and names a line that its month has. The numbers have no
+// gaps, so the next one is free.
+spec fn State.has_valid_corrections(self) -> Bool {
+  every number: Int {
+    if @corrections.row(number) is some(saved) {
+      saved.number == number and 1 <= number <= @corrections.size() and @has_line(saved.finding)
+    }
+  }
+}
+
+fn State.has_line(self, found: Finding) -> Bool {
+  @line_count(found.month) is some(count) and 0 <= found.line < count
+}
+
+// This is none if the month hasn't been recorded.
+fn State.line_count(self, month: YearMonth) -> Int? {
+  @editions.read((month, 1), first => Int(first.figures.size))
+}
+
+fn State.tolerance_count(self, month: YearMonth) -> Int? {
+  @tolerances.read(month, tolerances => Int(tolerances.size))
+}
