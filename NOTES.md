@@ -25,11 +25,12 @@ The figures:
 - A line is flagged when its unpublished corrections, with their signs, add up to more than its tolerance in either direction. Exactly the tolerance isn't more. Only accepted corrections count.
 - Published editions never change, and are never removed.
 - A month's editions are numbered 1, 2, 3 and so on, with no gaps.
+- A recorded month has one tolerance for each line. A correction names a line that its month has, and corrections are numbered with no gaps.
 - A new edition is the one before it plus the corrections accepted since, line by line. So no accepted correction is left out, and none is counted twice.
 - A reissue is refused if another correction to that month was accepted after the controller opened the preview, or if someone else has reissued the month since.
 - A controller decides on the correction that they saw. If it has been revised since, they have to look again.
 - An accepted or withdrawn correction never changes, and no correction is removed.
-- Every change to a month, a tolerance or a correction adds to that month's history, which is never rewritten.
+- Every change to a month, a tolerance or a correction adds to that month's history, which is never rewritten. An entry says who did it, when, and just what changed, and nothing is entered twice or without having happened. A correction that moves is in the history of both months.
 
 ## Other rules
 - A month is flagged when any of its lines is.

@@ -12,7 +12,7 @@ pub fn State.record_month(edit self, edit tx: Tx, entered: Closing) {
   if month >= current_month(tx.now) { fail calls.invalid("{month_title(month)} hasn't ended yet.") }
   check_lines(lines)
 
-  @tolerances.put(month, lines.map(line => line.tolerance))
+  @tolerances.insert(month, lines.map(line => line.tolerance))
   figures = lines.map(line => Figure { line_name: line.name, amount: line.total })
   @publish(edit tx, month, 1, figures, "")
 }

@@ -80,8 +80,25 @@ pub State is saved_state.Stored {
     proved require kept_history
 
     kept_trail =
-      tx.keeps_rule("every change adds to its month's history", leaves_trail(before, after))
+      tx.keeps_rule("every change adds to its month's history", tells_every_change(before, after))
     proved require kept_trail
+
+    is_signed = history.all_changes(before.history, (_, _, now) => {
+      now is some(event) and event.actor_id == tx.user_id and event.at == tx.now
+    })
+
+    kept_signed = tx.keeps_rule("an entry says who made the change, and when", is_signed)
+    proved require kept_signed
+
+    is_true = history.all_changes(before.history, (key, _, now) => {
+      now is some(event) and has_happened(before, after, key.0, event.deed)
+    })
+
+    kept_true = tx.keeps_rule("an entry says only what happened", is_true)
+    proved require kept_true
+
+    kept_once = tx.keeps_rule("no deed is entered twice", tells_nothing_twice(before, after))
+    proved require kept_once
 
     // Each mutation keeps the tables in agreement by itself, and not because a guard stops it.
     if not tx.skips_proof {
@@ -166,23 +183,4 @@ fn is_for_next_edition(db: State, correction: Correction) -> Bool {
 fn is_next_edition(db: State, month: YearMonth, number: Int) -> Bool {
   not db.editions.has((month, number))
     and (number == 1 or (number > 1 and db.editions.has((month, number - 1))))
-}
-
-fn leaves_trail(before: State, after: State) -> Bool {
-  after.corrections.all_changes(
-    before.corrections,
-    (_, _, now) => now is some(saved) and history_grew(before, after, saved.finding.month),
-  )
-    and after.editions.all_changes(
-      before.editions,
-      (key, _, _) => history_grew(before, after, key.0),
-    )
-    and after.tolerances.all_changes(
-      before.tolerances,
-      (month, _, _) => history_grew(before, after, month),
-    )
-}
-
-fn history_grew(before: State, after: State, month: YearMonth) -> Bool {
-  after.history.count_under(month) > before.history.count_under(month)
 }

@@ -6,6 +6,7 @@ part drift
 part publishing
 part reissuing
 part rules
+part trail
 part validity
 
 import calls { Edit, Seen }

@@ -8,8 +8,17 @@ fn edition_of(revenue: Money) -> Edition {
   Edition { figures, note: "", publisher_name: "Cleo", published_at: Moment.epoch() }
 }
 
-fn any_event() -> Event {
-  Event { deed: :published(1), actor_id: "cleo", at: Moment.epoch() }
+// Adds an entry to a month's history.
+fn enter(edit db: State, actor_id: Str, deed: Deed, month: YearMonth = january) {
+  db.history.insert((month, "{db.history.size()}"), Event { deed, actor_id, at: Moment.epoch() })
+}
+
+fn step_of(number: Int, step: Step, found: Finding) -> Deed {
+  :correction(CorrectionStep { number, step, finding: found })
+}
+
+fn new_tolerance(line: Int, was: Tolerance, now: Tolerance) -> Deed {
+  :changed_tolerance(ToleranceChange { line, was, now })
 }
 
 fn by_bo(number: Int, amount: Adjustment, status: Status) -> Correction {
@@ -27,27 +36,44 @@ fn sample_state() -> State {
   var sample = State {}
   sample.editions.insert((january, 1), edition_of(100))
   sample.tolerances.insert(january, [10])
-  sample.history.insert((january, "first"), any_event())
+  enter(edit sample, "cleo", :published(1))
   sample.corrections.insert(1, by_bo(1, 5, :waiting))
   sample.corrections.insert(2, by_bo(2, 7, :accepted(2)))
   sample
 }
 
-// Returns the name of the rule that this edit breaks, if any. It's given an entry in January's
-// history.
-fn broken_by(user_id: Str, role: Role, make_edit: fn(edit State)) -> Text? {
-  broken_from(sample_state(), user_id, role, make_edit)
+// Returns the name of the first rule that this edit breaks, if any. `told` goes into January's
+// history with it.
+fn broken_by(user_id: Str, role: Role, make_edit: fn(edit State), told: [Deed] = []) -> Text? {
+  broken_from(sample_state(), user_id, role, db => {
+    for deed in told { enter(edit db, user_id, deed) }
+    make_edit(edit db)
+  })
 }
 
 fn broken_from(before: State, user_id: Str, role: Role, make_edit: fn(edit State)) -> Text? {
   var after = copy before, tx = saved_state.fake_tx(user_id, Moment.epoch(), role.rank())
-  after.history.insert((january, "second"), any_event())
   make_edit(edit after)
   saved_state.run_rules(before, after, edit tx)
   tx.broken_rule.map(rule => "{rule.text()}")
 }
 
-fn broken_by_cleo(make_edit: fn(edit State)) -> Text? { broken_by("cleo", :controller, make_edit) }
+fn broken_by_cleo(make_edit: fn(edit State), told: [Deed] = []) -> Text? {
+  broken_by("cleo", :controller, make_edit, told: told)
+}
+
+// Bo saves a new correction under this key, and enters that in the history.
+fn broken_by_handing_in(key: Int, correction: Correction) -> Text? {
+  broken_by("bo", :bookkeeper, db => {
+    db.corrections.put(key, correction)
+    enter(
+      edit db,
+      "bo",
+      step_of(key, :handed_in, correction.finding),
+      month: correction.finding.month,
+    )
+  })
+}
 
 test "only a controller can set someone else's name" {
   expect broken_by("ann", :auditor, db => db.names.put("ann", "Ann")) is none
@@ -64,20 +90,100 @@ test "published editions never change" {
 test "only a controller publishes or sets a tolerance" {
   (rule, role) =
     ("only a controller publishes or sets a tolerance", each(Role.auditor, Role.bookkeeper))
-  expect broken_by_cleo(db => db.tolerances.put(january, [99])) is none
+  expect broken_by_cleo(db => db.tolerances.put(january, [99]), told: [new_tolerance(0, 10, 99)])
+    is none
   expect broken_by("bo", role, db => db.tolerances.put(january, [99])) == rule
   expect broken_by("bo", role, db => db.editions.put((february, 1), edition_of(5))) == rule
 }
 
 test "the history is never rewritten" {
-  expect broken_by_cleo(db => db.history.remove((january, "first")))
-    == "the history is never rewritten"
+  expect broken_by_cleo(db => db.history.remove((january, "0"))) == "the history is never rewritten"
 }
 
 test "every change adds to its month's history" {
   rule = "every change adds to its month's history"
   expect broken_by_cleo(db => db.editions.put((february, 1), edition_of(5))) == rule
   expect broken_by_cleo(db => db.tolerances.put(february, [5])) == rule
+  expect broken_by_cleo(db => db.tolerances.put(january, [99])) == rule
+  expect broken_by_cleo(db => set_status(edit db, 1, :accepted(2))) == rule
+}
+
+test "no entry can account for adding or removing a recorded month's tolerance" {
+  rule = "every change adds to its month's history"
+  expect broken_by_cleo(db => db.tolerances.put(january, [])) == rule
+  expect broken_by_cleo(db => db.tolerances.put(january, [10, 10])) == rule
+  expect broken_by_cleo(db => db.tolerances.remove(january)) == rule
+}
+
+test "an entry with the wrong deed, number, line or amount doesn't count" {
+  rule = "every change adds to its month's history"
+  for deed in [
+    step_of(1, :returned("Other words"), mistake(0, 5)),
+    step_of(1, :accepted, mistake(0, 5)),
+    step_of(2, :returned("No"), mistake(0, 5)),
+    step_of(1, :returned("No"), mistake(1, 5)),
+    step_of(1, :returned("No"), mistake(0, -5)),
+  ] {
+    expect broken_by_cleo(db => set_status(edit db, 1, :returned("No")), told: [deed]) == rule
+  }
+
+  for deed in [new_tolerance(0, 99, 10), new_tolerance(0, 11, 99), new_tolerance(1, 10, 99)] {
+    expect broken_by_cleo(db => db.tolerances.put(january, [99]), told: [deed]) == rule
+  }
+
+  expect broken_by_cleo(db => db.editions.put((january, 2), edition_of(107)), told: [:published(1)])
+    == rule
+}
+
+test "a correction that moves is in the history of both months" {
+  var before = sample_state()
+  before.editions.insert((february, 1), edition_of(100))
+  before.tolerances.insert(february, [10])
+  (found, tells_january) = (mistake(0, 5, february), each(true, false))
+  broken = broken_from(before, "bo", :bookkeeper, db => {
+    db.corrections.put(1, Correction { ..by_bo(1, 5, :waiting), finding: found, revision: 2 })
+    enter(edit db, "bo", step_of(1, :revised, found), month: february)
+    if tells_january { enter(edit db, "bo", step_of(1, :moved, found)) }
+  })
+
+  expect broken
+    == if tells_january { none } else { some("every change adds to its month's history") }
+}
+
+test "an entry says who made the change, and when" {
+  (actor_id, at) = each(("dev", Moment.epoch()), ("cleo", Moment.epoch() + 1s))
+  broken = broken_by_cleo(db => {
+    db.tolerances.put(january, [99])
+    db.history.insert((january, "new"), Event { deed: new_tolerance(0, 10, 99), actor_id, at })
+  })
+
+  expect broken == "an entry says who made the change, and when"
+}
+
+test "an entry says only what happened" {
+  for deed in [
+    Deed.published(1),
+    Deed.published(2),
+    new_tolerance(0, 10, 10),
+    new_tolerance(0, 10, 99),
+    new_tolerance(0, 99, 10),
+    step_of(2, :accepted, mistake(0, 7)),
+    step_of(3, :handed_in, mistake(0, 5)),
+  ] {
+    expect broken_by_cleo(_ => {}, told: [deed]) == "an entry says only what happened"
+  }
+}
+
+test "a true entry can't bring a false one with it, or a copy of itself" {
+  accepted = step_of(1, :accepted, mistake(0, 5))
+  for (extra, rule) in [
+    (step_of(1, :accepted, mistake(0, 50)), "an entry says only what happened"),
+    (step_of(1, :moved, mistake(0, 5)), "an entry says only what happened"),
+    (accepted, "no deed is entered twice"),
+  ] {
+    expect broken_by_cleo(db => set_status(edit db, 1, :accepted(2)), told: [accepted, extra])
+      == rule
+  }
 }
 
 fn set_status(edit db: State, number: Int, status: Status) {
@@ -95,12 +201,14 @@ test "a settled correction never changes, and none is removed" {
 
 test "only the right person moves a correction" {
   rule = "only the right person moves a correction"
-  expect broken_by_cleo(db => set_status(edit db, 1, :accepted(2))) is none
+  expect broken_by_cleo(db => set_status(edit db, 1, :accepted(2)), told: [
+    step_of(1, :accepted, mistake(0, 5)),
+  ]) is none
   expect broken_by("cy", :bookkeeper, db => set_status(edit db, 1, :accepted(2))) == rule
   expect broken_by("bo", :controller, db => set_status(edit db, 1, :accepted(2))) == rule
   expect broken_by_cleo(db => set_status(edit db, 1, :withdrawn)) == rule
   expect broken_by_cleo(db => db.corrections.put(1, by_bo(1, 999, :accepted(2)))) == rule
-  expect broken_by("bo", :bookkeeper, db => db.corrections.put(3, by_bo(3, 1, :waiting))) is none
+  expect broken_by_handing_in(3, by_bo(3, 1, :waiting)) is none
   expect broken_by("cy", :bookkeeper, db => db.corrections.put(3, by_bo(3, 1, :waiting))) == rule
   expect broken_by("bo", :auditor, db => db.corrections.put(3, by_bo(3, 1, :waiting))) == rule
 }
@@ -116,7 +224,8 @@ test "editions are numbered with no gaps" {
 }
 
 test "an edition is the one before it plus its corrections" {
-  expect broken_by_cleo(db => db.editions.put((january, 2), edition_of(107))) is none
+  expect broken_by_cleo(db => db.editions.put((january, 2), edition_of(107)), told: [:published(2)])
+    is none
   expect broken_by_cleo(db => db.editions.put((january, 2), edition_of(each(100, 112, 114))))
     == "an edition is the one before it plus its corrections"
 }
@@ -145,26 +254,33 @@ test "an edition has as many lines as its month's first" {
   var damaged = sample_state(), longer = edition_of(107)
   longer.figures.push(Figure { line_name: "Rent", amount: 1 })
   damaged.editions.insert((january, 2), longer)
-  expect broken_from(damaged, "cleo", :controller, db => db.editions.put((january, 3), longer))
-    == "an edition has as many lines as its month's first"
+  broken = broken_from(damaged, "cleo", :controller, db => {
+    db.editions.put((january, 3), longer)
+    enter(edit db, "cleo", :published(3))
+  })
+
+  expect broken == "an edition has as many lines as its month's first"
 }
 
 test "a month has one tolerance for each line" {
-  rule = "a month has one tolerance for each line"
-  expect broken_by_cleo(db => db.tolerances.put(january, [])) == rule
-  expect broken_by_cleo(db => db.tolerances.put(january, [10, 10])) == rule
-  expect broken_by_cleo(db => db.tolerances.remove(january)) == rule
+  count = each(0..=2)
+  broken = broken_by_cleo(db => {
+    db.editions.put((february, 1), edition_of(5))
+    if count > 0 { db.tolerances.put(february, List.filled(count, 10)) }
+    enter(edit db, "cleo", :published(1), month: february)
+  })
+
+  expect broken == if count == 1 { none } else { some("a month has one tolerance for each line") }
 }
 
 test "a correction names a line that its month has" {
-  found = each(mistake(-1, 1), mistake(1, 1))
-  stray = Correction { ..by_bo(3, 1, :waiting), finding: found }
-  expect broken_by("bo", :bookkeeper, db => db.corrections.put(3, stray))
+  found = each(mistake(-1, 1), mistake(1, 1), mistake(0, 1, february))
+  expect broken_by_handing_in(3, Correction { ..by_bo(3, 1, :waiting), finding: found })
     == "a correction names a line that its month has"
 }
 
 test "corrections are under their own numbers, with no gaps" {
   (key, number) = each((3, 4), (4, 4), (0, 0))
-  expect broken_by("bo", :bookkeeper, db => db.corrections.put(key, by_bo(number, 1, :waiting)))
+  expect broken_by_handing_in(key, by_bo(number, 1, :waiting))
     == "corrections are under their own numbers, with no gaps"
 }

@@ -1,0 +1,103 @@
+// What the history has to say about a change. This works that out from the rows before and after,
+// and shares nothing with the code that writes the entries.
+part of state
+
+// ## Nothing is left out
+
+fn tells_every_change(before: State, after: State) -> Bool {
+  after.editions.all_changes(before.editions, (key, _, _) => {
+    tells(before, after, key.0, :published(key.1))
+  })
+    and after.tolerances.all_changes(before.tolerances, (month, was, now) => {
+      tells_of_tolerances(before, after, month, was, now else return false)
+    })
+    and after.corrections.all_changes(before.corrections, (number, was, now) => {
+      tells_of_correction(before, after, number, was, now else return false)
+    })
+}
+
+fn tells_of_tolerances(
+  before: State,
+  after: State,
+  month: YearMonth,
+  was: List<Tolerance>?,
+  now: [Tolerance],
+) -> Bool {
+  earlier = was else return tells(before, after, month, :published(1))
+  for line in 0..min(earlier.size, now.size) {
+    if earlier[line] == now[line] { continue }
+    change = ToleranceChange { line, was: earlier[line], now: now[line] }
+    if not tells(before, after, month, :changed_tolerance(change)) { return false }
+  }
+
+  earlier.size == now.size
+}
+
+// A correction that moves to another month is in the history of both.
+fn tells_of_correction(
+  before: State,
+  after: State,
+  number: Int,
+  was: Correction?,
+  now: Correction,
+) -> Bool {
+  taken = CorrectionStep { number, step: step_between(was, now), finding: now.finding }
+  first_month = (was else now).finding.month
+  tells(before, after, now.finding.month, :correction(taken))
+    and (first_month == now.finding.month
+      or tells(before, after, first_month, :correction(CorrectionStep { ..taken, step: :moved })))
+}
+
+fn step_between(was: Correction?, now: Correction) -> Step {
+  match now.status {
+    :waiting => if was is none { :handed_in } else { :revised }
+    :returned(note) => :returned(note)
+    :withdrawn => :withdrew
+    :accepted(_) => :accepted
+  }
+}
+
+// Whether one of the month's new entries has this deed.
+fn tells(before: State, after: State, month: YearMonth, deed: Deed) -> Bool {
+  not after.history.all_changes(
+    before.history,
+    (key, _, now) => key.0 != month or now?.deed != deed,
+  )
+}
+
+// ## Nothing is made up
+
+fn has_happened(before: State, after: State, month: YearMonth, deed: Deed) -> Bool {
+  match deed {
+    :published(number) =>
+      after.editions.has((month, number)) and not before.editions.has((month, number))
+    :changed_tolerance(change) => change.was != change.now
+      and before.tolerance_of(month, change.line) == change.was
+      and after.tolerance_of(month, change.line) == change.now
+    :correction(taken) => after.corrections.get(taken.number) is some(now)
+      and is_step_taken(month, taken, before.corrections.get(taken.number), now)
+  }
+}
+
+fn State.tolerance_of(self, month: YearMonth, line: Int) -> Tolerance? {
+  (try @tolerances.get(month)).get(line)
+}
+
+fn is_step_taken(
+  month: YearMonth,
+  taken: CorrectionStep,
+  was: Correction?,
+  now: Correction,
+) -> Bool {
+  if was == now or taken.finding != now.finding { return false }
+  if month == now.finding.month { return taken.step == step_between(was, now) }
+  taken.step is :moved and was?.finding.month == month
+}
+
+fn tells_nothing_twice(before: State, after: State) -> Bool {
+  after.history.all_changes(before.history, (key, _, event) => {
+    after.history.all_changes(before.history, (other_key, _, other) => {
+      other_key == key or other_key.0 != key.0 or other?.deed != event?.deed
+    })
+  })
+}
