@@ -3,6 +3,17 @@ part of state
 
 // Returns the new correction's number.
 pub fn State.hand_in(edit self, edit tx: Tx, finding: Finding) -> Int {
+  claim succeeds == (is_by(old tx, :bookkeeper) and old @has_line(finding))
+  claim if succeeds {
+    (old @corrections).row(result) is none and @has_only_saved(old self, Correction {
+      number: result,
+      finding,
+      author_id: old tx.user_id,
+      handed_in_at: old tx.now,
+      status: :waiting,
+    })
+  }
+
   permit(tx.role, :hand_in)
   @check_line_exists(finding)
   number = @corrections.size() + 1
@@ -14,6 +25,24 @@ pub fn State.hand_in(edit self, edit tx: Tx, finding: Finding) -> Int {
 
 // This also puts a returned correction back before the controller.
 pub fn State.revise(edit self, edit tx: Tx, number: Int, change: Edit<Finding>) -> Finding {
+  spec sent = change.stand_in()
+  claim succeeds
+    == (is_by(old tx, :bookkeeper)
+      and old @is_open_to_author(tx.user_id, number)
+      and (old @corrections).row(number)?.finding == sent.was
+      and old @has_line(sent.now))
+  claim if succeeds {
+    result == sent.now
+      and (old @corrections).row(number) is some(was)
+      and @corrections.row(number) is some(now)
+      and @has_only_saved(old self, Correction {
+        ..was,
+        finding: sent.now,
+        status: :waiting,
+        revision: now.revision,
+      })
+  }
+
   saved = @correction_to(tx, :revise, number)
   finding = change.over(saved.finding)
   @check_line_exists(finding)
@@ -30,6 +59,13 @@ pub fn State.revise(edit self, edit tx: Tx, number: Int, change: Edit<Finding>) 
 
 pub fn State.withdraw(edit self, edit tx: Tx, seen: Seen<Version>) {
   claim if succeeds { old @is_current(seen.value) }
+  claim succeeds
+    == ((is_by(old tx, :bookkeeper) or is_by(old tx, :controller))
+      and old @is_open_to_author(tx.user_id, seen.value.number)
+      and old @is_current(seen.value))
+  claim if succeeds {
+    @has_only_set_status(old self, seen.value.number, :withdrawn)
+  }
 
   saved = @correction_as_seen(tx, :withdraw, seen)
   @save_step(edit tx, Correction { ..saved, status: :withdrawn }, :withdrew)
@@ -37,6 +73,13 @@ pub fn State.withdraw(edit self, edit tx: Tx, seen: Seen<Version>) {
 
 pub fn State.accept(edit self, edit tx: Tx, seen: Seen<Version>) {
   claim if succeeds { old @is_current(seen.value) }
+  claim if old @is_valid() { succeeds == old @can_be_decided(tx, seen.value) }
+  claim if succeeds {
+    (old @corrections).row(seen.value.number) is some(was)
+      and @corrections.row(seen.value.number)?.status is some(:accepted(edition))
+      and is_next_edition(self, was.finding.month, edition)
+      and @has_only_set_status(old self, seen.value.number, :accepted(edition))
+  }
 
   saved = @correction_as_seen(tx, :decide, seen)
   next_edition = @latest_number(saved.finding.month) + 1
@@ -45,13 +88,13 @@ pub fn State.accept(edit self, edit tx: Tx, seen: Seen<Version>) {
 
 pub fn State.send_back(edit self, edit tx: Tx, seen: Seen<Version>, note: Reason) {
   claim if succeeds { old @is_current(seen.value) }
+  claim succeeds == old @can_be_decided(tx, seen.value)
+  claim if succeeds {
+    @has_only_set_status(old self, seen.value.number, :returned(note))
+  }
 
   saved = @correction_as_seen(tx, :decide, seen)
   @save_step(edit tx, Correction { ..saved, status: :returned(note) }, :returned(note))
-}
-
-spec fn State.is_current(self, version: Version) -> Bool {
-  @corrections.row(version.number)?.revision == version.revision
 }
 
 fn State.check_line_exists(self, finding: Finding) {
@@ -82,4 +125,39 @@ fn State.add_step(
 ) {
   taken = CorrectionStep { number: correction.number, step, finding: correction.finding }
   @add_to_history(edit tx, month, :correction(taken))
+}
+
+// ## What the claims mean
+// These follow NOTES.md, and don't ask access.stet, so that a slip there is caught.
+
+spec fn State.is_current(self, version: Version) -> Bool {
+  @corrections.row(version.number)?.revision == version.revision
+}
+
+spec fn State.is_open_to_author(self, user_id: Str, number: Int) -> Bool {
+  @corrections.row(number) is some(saved)
+    and saved.author_id == user_id
+    and saved.status is :waiting | :returned(_)
+}
+
+spec fn State.can_be_decided(self, tx: Tx, version: Version) -> Bool {
+  is_by(tx, :controller)
+    and @is_current(version)
+    and @corrections.row(version.number) is some(saved)
+    and saved.author_id != tx.user_id
+    and saved.status is :waiting
+}
+
+// No other correction has changed, and no edition or tolerance.
+spec fn State.has_only_saved(self, before: State, correction: Correction) -> Bool {
+  @corrections.row(correction.number) == correction
+    and @corrections.differs_only_at(before.corrections, correction.number)
+    and identical(@editions, before.editions)
+    and identical(@tolerances, before.tolerances)
+}
+
+spec fn State.has_only_set_status(self, before: State, number: Int, status: Status) -> Bool {
+  before.corrections.row(number) is some(was)
+    and @corrections.row(number) is some(now)
+    and @has_only_saved(before, Correction { ..was, number, status, revision: now.revision })
 }

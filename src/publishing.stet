@@ -3,6 +3,28 @@ part of state
 
 // Publishes a month's first edition.
 pub fn State.record_month(edit self, edit tx: Tx, entered: Closing) {
+  claim succeeds
+    == (is_by(old tx, :controller)
+      and not (old @editions).has((entered.month, 1))
+      and entered.month < current_month(old tx.now)
+      and not entered.lines.is_empty()
+      and have_different_names(entered.lines))
+
+  // It has the lines that were entered, in their order.
+  claim if succeeds {
+    @editions.row((entered.month, 1)) is some(first)
+      and first.figures.size == entered.lines.size
+      and every i, line in entered.lines {
+        first.figures[i] == Figure { line_name: line.name, amount: line.total }
+          and @tolerance_of(entered.month, i) == line.tolerance
+      }
+  }
+
+  claim if succeeds {
+    @has_only_published(old self, old tx, (entered.month, 1), "")
+      and @tolerances.differs_only_at(old @tolerances, entered.month)
+  }
+
   permit(tx.role, :record)
   Closing { month, lines } = entered
   if @editions.has((month, 1)) {
@@ -20,10 +42,24 @@ pub fn State.record_month(edit self, edit tx: Tx, entered: Closing) {
 // This goes by the first time zone to begin a month, so nobody has to wait for UTC.
 pub fn current_month(now: Moment) -> YearMonth { time.date(now + 14h).year_month() }
 
+spec fn have_different_names(lines: [ClosingLine]) -> Bool {
+  every i in 0..lines.size {
+    every j in 0..i {
+      unicode.name_key(lines[i].name) != unicode.name_key(lines[j].name)
+    }
+  }
+}
+
 fn check_lines(lines: [ClosingLine]) {
+  claim succeeds == (not lines.is_empty() and have_different_names(lines))
+
   if lines.is_empty() { fail calls.invalid("Add at least one line.") }
   var names = Set<Text>()
-  for line in lines {
+  for at, line in lines {
+    invariant every known in names {
+      any i in 0..at { unicode.name_key(lines[i].name) == known }
+    }
+
     name = unicode.name_key(line.name)
     if names.has(name) {
       fail calls.invalid("Two lines are called “{line.name.trim()}”.")
@@ -31,6 +67,23 @@ fn check_lines(lines: [ClosingLine]) {
 
     names.add(name)
   }
+}
+
+// The edition has this note and is signed by its publisher. No other has changed, nor any
+// correction.
+spec fn State.has_only_published(
+  self,
+  before: State,
+  tx: Tx,
+  key: (YearMonth, Int),
+  note: Str,
+) -> Bool {
+  @editions.row(key) is some(edition)
+    and edition.note == note
+    and edition.publisher_name == before.name_of(tx.user_id)
+    and edition.published_at == tx.now
+    and @editions.differs_only_at(before.editions, key)
+    and identical(@corrections, before.corrections)
 }
 
 fn State.publish(
@@ -53,6 +106,20 @@ pub fn State.set_tolerance(
   line: Int,
   change: Edit<Tolerance>,
 ) -> Tolerance {
+  spec sent = change.stand_in()
+  claim succeeds == (is_by(old tx, :controller) and old @tolerance_of(month, line) == sent.was)
+  claim if succeeds {
+    result == sent.now and @tolerance_of(month, line) == sent.now
+  }
+
+  // It touches no other line or month.
+  claim every place: (YearMonth, Int) {
+    place == (month, line)
+      or @tolerance_of(place.0, place.1) == (old self).tolerance_of(place.0, place.1)
+  }
+
+  claim identical(@editions, old @editions) and identical(@corrections, old @corrections)
+
   permit(tx.role, :set_tolerance)
   var tolerances = @tolerances.get(month) else fail unrecorded(month)
   was = tolerances.get(line) else fail no_such_line(month)

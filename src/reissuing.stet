@@ -26,6 +26,10 @@ pub fn State.reissue(edit self, edit tx: Tx, seen: Basis, note: Reason) {
       and seen.corrections == old @accepted_numbers(seen.month, seen.edition)
       and not seen.corrections.is_empty())
   claim if succeeds { @editions.has((seen.month, seen.edition)) }
+  claim if succeeds {
+    @has_only_published(old self, old tx, (seen.month, seen.edition), note)
+      and identical(@tolerances, old @tolerances)
+  }
 
   permit(tx.role, :reissue)
   month = seen.month

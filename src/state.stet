@@ -103,3 +103,5 @@ fn State.add_to_history(edit self, edit tx: Tx, month: YearMonth, take deed: Dee
   event = Event { deed, actor_id: tx.user_id, at: tx.now }
   @history.insert((month, tx.new_id()), event)
 }
+
+spec fn is_by(tx: Tx, role: Role) -> Bool { tx.role == role.rank() }
