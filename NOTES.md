@@ -27,6 +27,7 @@ The figures:
 - A month's editions are numbered 1, 2, 3 and so on, with no gaps.
 - A recorded month has one tolerance for each line. A correction names a line that its month has, and corrections are numbered with no gaps.
 - A new edition is the one before it plus the corrections accepted since, line by line. So no accepted correction is left out, and none is counted twice.
+- A reissue publishes just the figures that its preview showed, and the corrections that the preview listed account for every change in them.
 - A reissue is refused if another correction to that month was accepted after the controller opened the preview, or if someone else has reissued the month since.
 - A controller decides on the correction that they saw. If it has been revised since, they have to look again.
 - An accepted or withdrawn correction never changes, and no correction is removed.

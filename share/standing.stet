@@ -27,7 +27,11 @@ pub data LineStanding {
   waiting_count: Int,
 }
 
-pub fn LineStanding.corrected(self) -> Money { @published + @drift }
+pub fn LineStanding.corrected(self) -> Money {
+  claim result.units == @published.units + @drift.units
+
+  @published + @drift
+}
 
 pub fn LineStanding.is_flagged(self) -> Bool {
   claim result == (@drift.units > @tolerance.units or -@drift.units > @tolerance.units)

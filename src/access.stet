@@ -81,6 +81,17 @@ pub fn State.correction_history(self, _viewer: Viewer, number: Int) -> List<(Yea
   @history.all_with_key(it => it.correction, number).map(row => (row.key().0, row.value()))
 }
 
+// Other modules' claims read the rows through these, which no code can call.
+pub spec fn State.saved_figures(self, month: YearMonth, edition: Int) -> List<Figure>? {
+  @editions.row((month, edition))?.figures
+}
+
+pub spec fn State.saved_for(self, basis: Basis) -> List<Correction> {
+  @accepted_for(basis.month, basis.edition)
+}
+
+pub spec fn State.saved_finding(self, number: Int) -> Finding? { @corrections.row(number)?.finding }
+
 fn unrecorded(month: YearMonth) -> calls.CallError {
   calls.not_found("{month_title(month)} hasn't been recorded.")
 }

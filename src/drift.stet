@@ -38,7 +38,7 @@ fn total_on(line: Int, corrections: [Correction]) -> Money {
   }))
 }
 
-spec fn cents_on(line: Int, corrections: [Correction]) -> Int {
+pub spec fn cents_on(line: Int, corrections: [Correction]) -> Int {
   corrections.filter(it => it.finding.line == line).sum(it => it.finding.amount.units)
 }
 
@@ -47,10 +47,16 @@ pub fn State.standing(self, _viewer: Viewer, month: YearMonth) -> MonthStanding 
 
   // It has every figure of the newest edition.
   claim if succeeds {
-    not @editions.has((month, result.edition + 1))
+    result.month == month
+      and result.edition == @latest_number(month)
+      and not @editions.has((month, result.edition + 1))
       and @editions.get((month, result.edition)) is some(latest)
       and result.lines.size == latest.figures.size
-      and every i, line in result.lines { line.published == latest.figures[i].amount }
+      and every i, line in result.lines {
+        line.position == i
+          and line.name == latest.figures[i].line_name
+          and line.published == latest.figures[i].amount
+      }
   }
 
   // A line's drift is the sum of its unpublished corrections, and it's flagged just when that's

@@ -1,11 +1,14 @@
 // A month's published editions, and the reissue that adds one.
+part preview_proofs
+
 import calls
 import time { YearMonth }
 import server/backend { Tx, User }
 import ../share/entry { Entry }
+import ../share/roles { Role }
 import ../share/standing { MonthStanding }
 import ../share/words { Reason, month_title }
-import ./records { Basis, Edition, Figure }
+import ./records { Basis, Correction, Edition, Figure }
 import ./register
 import ./state { State, Viewer }
 
@@ -52,9 +55,30 @@ export query one(user: User, db: State, month: YearMonth, number: Int) -> FullRe
 pub data Preview { basis: Basis, standing: MonthStanding, corrections: List<Entry> }
 
 export query preview(user: User, db: State, month: YearMonth) -> Preview {
+  claim succeeds == (user.role == Role.controller.rank() and db.saved_figures(month, 1) is not none)
+
+  // Its basis names just the corrections that it shows.
+  claim if succeeds and db.is_valid() {
+    result.basis.corrections == result.corrections.map(it => it.number)
+  }
+
+  // Each is shown as it's saved.
+  claim if succeeds and db.is_valid() {
+    every shown in result.corrections { db.saved_finding(shown.number) == shown.finding }
+  }
+
+  // They account for all of the change in each figure, so nothing is published unseen.
+  claim if succeeds {
+    every i, line in result.standing.lines {
+      line.corrected().units - line.published.units
+        == result.corrections.filter(it => it.finding.line == i).sum(it => it.finding.amount.units)
+    }
+  }
+
   viewer = state.viewer_who_may(user, :reissue)
   basis = db.reissue_basis(viewer, month)
   corrections = register.entries(db, viewer, db.corrections_in(viewer, month, basis.edition))
+  proof same_sums(corrections, db.saved_for(basis))
   Preview { basis, standing: db.standing(viewer, month), corrections }
 }
 

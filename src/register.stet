@@ -16,6 +16,12 @@ export query of_month(user: User, db: State, month: YearMonth) -> List<Entry> {
 }
 
 pub fn entries(db: State, viewer: Viewer, corrections: [Correction]) -> List<Entry> {
+  claim if succeeds {
+    result.size == corrections.size and every i, shown in result {
+      shown.number == corrections[i].number and shown.finding == corrections[i].finding
+    }
+  }
+
   corrections.map(saved => entry_for(db, viewer, saved))
 }
 

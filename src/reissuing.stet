@@ -2,6 +2,13 @@
 part of state
 
 pub fn State.reissue_basis(self, _viewer: Viewer, month: YearMonth) -> Basis {
+  claim succeeds == @editions.has((month, 1))
+  claim if succeeds {
+    result.month == month
+      and result.edition == @latest_number(month) + 1
+      and result.corrections == @accepted_numbers(month, result.edition)
+  }
+
   edition = @latest_number(month) + 1
   Basis { month, edition, corrections: @accepted_numbers(month, edition) }
 }
@@ -29,6 +36,17 @@ pub fn State.reissue(edit self, edit tx: Tx, seen: Basis, note: Reason) {
   claim if succeeds {
     @has_only_published(old self, old tx, (seen.month, seen.edition), note)
       and identical(@tolerances, old @tolerances)
+  }
+
+  claim if succeeds {
+    @saved_figures(seen.month, seen.edition) is some(figures)
+      and (old self).saved_figures(seen.month, seen.edition - 1) is some(earlier)
+      and figures.size == earlier.size
+      and every i, figure in figures {
+        figure.line_name == earlier[i].line_name
+          and figure.amount.units
+            == earlier[i].amount.units + cents_on(i, (old self).saved_for(seen))
+      }
   }
 
   permit(tx.role, :reissue)

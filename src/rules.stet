@@ -100,9 +100,12 @@ pub State is saved_state.Stored {
     kept_once = tx.keeps_rule("no deed is entered twice", tells_nothing_twice(before, after))
     proved require kept_once
 
-    // Each mutation keeps the tables in agreement by itself, and not because a guard stops it.
     if not tx.skips_proof {
+      // Each mutation keeps the tables in agreement by itself, and not because a guard stops it.
       proved require if before.is_valid() { after.is_valid() }
+
+      // The claim that a reissue publishes its preview rests on this.
+      proved require after.has_grown_from(before)
     }
   }
 

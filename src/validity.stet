@@ -2,7 +2,7 @@
 // `State.invariants`, in rules.stet, proves that every change keeps it true.
 part of state
 
-spec fn State.is_valid(self) -> Bool {
+pub spec fn State.is_valid(self) -> Bool {
   @has_valid_editions() and @has_valid_tolerances() and @has_valid_corrections()
 }
 
@@ -44,4 +44,25 @@ fn State.line_count(self, month: YearMonth) -> Int? {
 
 fn State.tolerance_count(self, month: YearMonth) -> Int? {
   @tolerances.read(month, tolerances => Int(tolerances.size))
+}
+
+// ## Over time
+
+// Whatever was published or accepted in `earlier` is just as it was. `State.rules` proves this of
+// each change, and the lemma below carries it over any number of them.
+pub spec fn State.has_grown_from(self, earlier: State) -> Bool {
+  every key: (YearMonth, Int) {
+    if earlier.editions.row(key) is some(edition) { @editions.row(key) == edition }
+  }
+    and every number: Int {
+      if earlier.corrections.row(number) is some(saved) and saved.status is :accepted(_) {
+        @corrections.row(number) == saved
+      }
+    }
+}
+
+pub proof fn growth_carries_over(first: State, second: State, third: State) {
+  require second.has_grown_from(first) and third.has_grown_from(second)
+
+  claim third.has_grown_from(first)
 }

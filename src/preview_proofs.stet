@@ -1,0 +1,61 @@
+// What a preview and a reissue do together. Nothing calls these functions, which are here to be
+// proved.
+part of editions
+
+// Whatever has happened since a preview was opened, a reissue from it either is refused or
+// publishes just the names and figures that it showed.
+pub fn publishes_its_preview(
+  user: User,
+  opened: State,
+  edit db: State,
+  edit tx: Tx,
+  month: YearMonth,
+  note: Reason,
+) -> ProofOnly<Bool> {
+  claim if succeeds and (old db).has_grown_from(opened) { result }
+
+  shown = preview(user, opened, month)
+  spec before = db
+  reissue(edit db, edit tx, shown.basis, note)
+  prove if before.has_grown_from(opened) {
+    before.saved_for(shown.basis) == opened.saved_for(shown.basis)
+  }
+
+  proof_only(
+    db.saved_figures(month, shown.basis.edition) is some(figures)
+      and figures.size == shown.standing.lines.size
+      and every i,
+    line in shown.standing.lines {
+      figures[i].line_name == line.name
+        and figures[i].amount.units == line.published.units + line.drift.units
+        and figures[i].amount == line.corrected()
+    },
+  )
+}
+
+// If nothing has happened since, a controller can publish any preview that shows a correction.
+pub fn publishes_a_fresh_preview(
+  user: User,
+  edit db: State,
+  edit tx: Tx,
+  month: YearMonth,
+  note: Reason,
+) -> Bool fails nothing {
+  claim result
+
+  shown = preview(user, db, month) catch _ { return true }
+  if shown.corrections.is_empty() or tx.role != user.role { return true }
+  reissue(edit db, edit tx, shown.basis, note) catch _ { return false }
+  true
+}
+
+proof fn same_sums(shown: [Entry], saved: [Correction]) {
+  require shown.size == saved.size and every i, it in shown { it.finding == saved[i].finding }
+
+  claim every line: Int {
+    shown.filter(it => it.finding.line == line).sum(it => it.finding.amount.units)
+      == state.cents_on(line, saved)
+  }
+
+  if shown.size > 0 { same_sums(shown[..shown.size - 1], saved[..saved.size - 1]) }
+}
