@@ -64,6 +64,8 @@ pub fn MonthStanding.level(self) -> Level {
 }
 
 pub fn MonthStanding.flagged_lines(self) -> List<LineStanding> {
+  claim result == @lines.filter(line => line.drift.units.abs() > line.tolerance.units)
+
   @lines.filter(line => line.is_flagged())
 }
 

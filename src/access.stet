@@ -17,6 +17,11 @@ pub fn viewer_who_may(user: User, action: Action) -> Viewer {
 
 // The recorded months, newest first.
 pub fn State.recorded_months(self, _viewer: Viewer) -> List<YearMonth> {
+  claim every month: YearMonth { result.has(month) == @editions.has((month, 1)) }
+  claim every i in 0..result.size {
+    every j in 0..i { result[i] != result[j] }
+  }
+
   @editions.all().reversed().keys().filter(key => key.1 == 1).map(key => key.0)
 }
 

@@ -42,6 +42,13 @@ pub spec fn cents_on(line: Int, corrections: [Correction]) -> Int {
   corrections.filter(it => it.finding.line == line).sum(it => it.finding.amount.units)
 }
 
+// The brief's rule, read from the saved rows.
+pub spec fn State.has_drifted(self, month: YearMonth, line: Int) -> Bool {
+  @latest_number(month) returns edition
+    and @tolerance_of(month, line) is some(tolerance)
+    and cents_on(line, @accepted_for(month, edition + 1)).abs() > tolerance.units
+}
+
 pub fn State.standing(self, _viewer: Viewer, month: YearMonth) -> MonthStanding {
   claim succeeds == @editions.has((month, 1))
 
@@ -67,7 +74,14 @@ pub fn State.standing(self, _viewer: Viewer, month: YearMonth) -> MonthStanding 
       line.drift.units == cents
         and @tolerances.get(month) is some(saved)
         and saved.get(i) is some(tolerance)
+        and line.tolerance == tolerance
         and line.is_flagged() == (cents > tolerance.units or cents < -tolerance.units)
+    }
+  }
+
+  claim if succeeds and @is_valid() {
+    every line: Int {
+      @has_drifted(month, line) == (result.lines.get(line) is some(shown) and shown.is_flagged())
     }
   }
 

@@ -5,7 +5,7 @@ import server/backend { Now, Tx, User }
 import ../share/closing { Closing }
 import ../share/money { Tolerance }
 import ../share/standing { Level, LineStanding, MonthStanding }
-import ./state { State }
+import ./state { State, Viewer }
 
 // `furthest` is the line that has used the most of its tolerance, if any has a correction.
 pub data MonthSummary {
@@ -19,6 +19,10 @@ pub data MonthSummary {
 }
 
 fn summarize(whole: MonthStanding) -> MonthSummary {
+  claim result.month == whole.month and result.edition == whole.edition
+  claim (result.level is :flagged) == not result.flagged.is_empty()
+  claim result.flagged == whole.lines.filter(line => line.is_flagged())
+
   MonthSummary {
     month: whole.month,
     edition: whole.edition,
@@ -30,10 +34,44 @@ fn summarize(whole: MonthStanding) -> MonthSummary {
   }
 }
 
+fn summary_of(db: State, viewer: Viewer, month: YearMonth) -> MonthSummary {
+  claim succeeds == (db.saved_figures(month, 1) is not none)
+  claim if succeeds { result.month == month }
+  claim if succeeds and db.is_valid() { has_right_flags(db, result) }
+
+  summarize(db.standing(viewer, month))
+}
+
 // Gives the newest month first.
 export query list(user: User, db: State) -> List<MonthSummary> {
+  // It has every recorded month, once.
+  claim succeeds
+  claim if succeeds {
+    every month: YearMonth {
+      (any summary in result { summary.month == month }) == (db.saved_figures(month, 1) is not none)
+    }
+  }
+
+  claim if succeeds {
+    every i in 0..result.size {
+      every j in 0..i { result[i].month != result[j].month }
+    }
+  }
+
+  claim if succeeds and db.is_valid() {
+    every summary in result { has_right_flags(db, summary) }
+  }
+
   viewer = state.viewer(user)
-  db.recorded_months(viewer).map(month => summarize(db.standing(viewer, month)))
+  db.recorded_months(viewer).map(month => summary_of(db, viewer, month))
+}
+
+// The month is flagged just when a line has drifted too far, and it names just those lines.
+spec fn has_right_flags(db: State, summary: MonthSummary) -> Bool {
+  (summary.level is :flagged) == (any line: Int { db.has_drifted(summary.month, line) })
+    and every line: Int {
+      db.has_drifted(summary.month, line) == any shown in summary.flagged { shown.position == line }
+    }
 }
 
 export query one(user: User, db: State, month: YearMonth) -> MonthStanding {

@@ -99,6 +99,10 @@ fn State.latest_number(self, month: YearMonth) -> Int {
   number
 }
 
+fn State.tolerance_of(self, month: YearMonth, line: Int) -> Tolerance? {
+  (try @tolerances.get(month)).get(line)
+}
+
 fn State.add_to_history(edit self, edit tx: Tx, month: YearMonth, take deed: Deed) {
   event = Event { deed, actor_id: tx.user_id, at: tx.now }
   @history.insert((month, tx.new_id()), event)

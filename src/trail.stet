@@ -79,10 +79,6 @@ fn has_happened(before: State, after: State, month: YearMonth, deed: Deed) -> Bo
   }
 }
 
-fn State.tolerance_of(self, month: YearMonth, line: Int) -> Tolerance? {
-  (try @tolerances.get(month)).get(line)
-}
-
 fn is_step_taken(
   month: YearMonth,
   taken: CorrectionStep,
