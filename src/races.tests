@@ -3,7 +3,7 @@
 //
 // A simulation that starts a server gets only a dozen runs, so each scene here holds many races.
 import calls { Edit }
-import sim { Sim }
+import random
 import tasks
 import time { YearMonth }
 import server/scenarios { TestClient }
@@ -150,15 +150,14 @@ test "any three acts that are sent together, in any order, end as if they had ta
   })
 }
 
-test "every act at once, in many orders of the server's tasks, ends as if they had taken turns" {
+// Each input also gets its own order of the server's tasks.
+test "every act at once, each a little late, ends as if they had taken turns" (seed: u64) {
   set_time_limit(5m)
   play(() => {
-    var office = Office()
-    simulate(only: [], () => {
-      for _ in 0..100 {
-        _ = office.race(Act.all.map(act => (act, 1ms * Sim.below(4))))
-      }
-    })
+    var office = Office(), delays = random.new(seed)
+    for _ in 0..10 {
+      _ = office.race(Act.all.map(act => (act, 1ms * delays.below(4))))
+    }
   })
 }
 
