@@ -13,7 +13,7 @@ nav .badge { padding-inline: .45em; border-radius: 1em; background: var(--primar
 article.card :is(p, h2, h3, ul, .alert), article.card > * { margin-block: 0 }
 .columns { align-items: start }
 .stats { padding-bottom: .75rem }
-.stats dd { font-size: clamp(1.25rem, 2.4vw, 1.875rem) }
+.stats dd { font-size: clamp(1.25rem, 2.4vw, 1.875rem); overflow-wrap: anywhere }
 .with-side { --column-width: 21rem; --gap: 2rem }
 .amount { text-align: end; font-variant-numeric: tabular-nums }
 textarea.tall { min-height: 9rem }

@@ -1,5 +1,5 @@
 .layer { display: grid; grid-template-columns: minmax(0, 2fr) 8rem minmax(0, 3fr) 8rem; column-gap: 1rem; align-items: center }
-.layer + .layer { border-top: 1px solid var(--border) }
+.layer:not(.heading) { border-top: 1px solid var(--border) }
 .layer a { -webkit-line-clamp: 1; color: inherit; text-decoration: none }
 .layer a:hover { text-decoration: underline }
 .layer svg { display: block; width: 100%; height: 3.5rem }

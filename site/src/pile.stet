@@ -43,7 +43,7 @@ pub view Pile(entries: [Entry], tolerance: Tolerance) {
         <svg><text x="50%" y="65%" text-anchor="middle">"Tolerance ±{plain(tolerance)}"</text></svg>
         <span class="amount">"Running total"</span>
       </div>
-      for layer in @layers key layer.entry.number {
+      for layer in @layers key layer.entry.number row_height 56 {
         <LayerRow
           layer={layer}
           is_over={is_beyond(layer.end, tolerance)}

@@ -8,7 +8,7 @@ import ./amounts { plain, signed }
 
 pub view Timeline(happenings: [Happening]) {
   <ul class="list timeline readable">
-    for i, happening in happenings.reversed() key happenings.size - i {
+    for i, happening in happenings.reversed() key happenings.size - i row_height 80 {
       <li>
         <Avatar name={happening.actor}/>
         <div>
