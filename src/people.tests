@@ -58,3 +58,16 @@ test "a controller can disable another, even the first, but not themselves" with
     expect ann.send(disabling_herself) fails e and e.kind is :forbidden
   })
 }
+
+// The history saves a person's id, so a new name would change whom it blames.
+test "someone who has joined can't be renamed or unnamed by way of an invitation" with scenarios {
+  play(() => {
+    (cleo, _) = (signed_in("Cleo"), invited("Bo"))
+    id = id_of(cleo, "Bo")
+    if each(false, true) { cleo.send(Server.people.set_disabled(id, true)) }
+    inviting = Server.people.invite("Cy", "bo@example.com", :bookkeeper)
+    expect cleo.post_call(inviting).status() == 409
+    expect cleo.post_call(Server.people.withdraw(id)).status() == 409
+    expect id_of(cleo, "Bo") == id
+  })
+}
