@@ -1,4 +1,4 @@
-// What a preview and a reissue do together. Nothing calls these functions, which are here to be
+// What a preview and a reissue do together. No code calls these functions, which are here to be
 // proved.
 part of editions
 
@@ -23,14 +23,16 @@ pub fn publishes_its_preview(
 
   proof_only(
     db.saved_figures(month, shown.basis.edition) is some(figures)
-      and figures.size == shown.standing.lines.size
-      and every i,
-    line in shown.standing.lines {
-      figures[i].line_name == line.name
-        and figures[i].amount.units == line.published.units + line.drift.units
-        and figures[i].amount == line.corrected()
-    },
+      and are_as_shown(figures, shown.standing)
   )
+}
+
+spec fn are_as_shown(figures: [Figure], shown: MonthStanding) -> Bool {
+  figures.size == shown.lines.size and every i, line in shown.lines {
+    figures[i].line_name == line.name
+      and figures[i].amount.units == line.published.units + line.drift.units
+      and figures[i].amount == line.corrected()
+  }
 }
 
 // If nothing has happened since, a controller can publish any preview that shows a correction.
@@ -49,6 +51,7 @@ pub fn publishes_a_fresh_preview(
   true
 }
 
+// `preview` uses this to get from the saved corrections to the ones that it shows.
 proof fn same_sums(shown: [Entry], saved: [Correction]) {
   require shown.size == saved.size and every i, it in shown { it.finding == saved[i].finding }
 
