@@ -8,7 +8,7 @@ The brief is silent on these. Each says what the app does today.
 - **Can an acceptance be taken back?** No. As in a ledger, it's reversed by a correction of the opposite sign.
 - **Do lines add up to other lines?** No. A mistake that moves both Revenue and Net income is two corrections.
 - **Must a month be flagged to be reissued?** No. One accepted correction is enough, and a flag never forces a reissue.
-- **Is a pasted 1,250 over a thousand, or one and a quarter?** It goes by the decimal mark that the page shows. With a point it's 1250, and with a comma it's refused. So a sheet in another language that shows exactly three decimals is misread from 1,000 to 999,999, and the controller has to catch that in the form.
+- **Is a pasted 1,250 over a thousand, or one and a quarter?** It goes by the decimal mark that the page shows. With a point it's 1250, and with a comma it's refused. So if a sheet uses the other mark and shows exactly three decimals, an amount between one and a thousand is read a thousand times too large, and the controller has to catch that in the form.
 
 ## Rules that always hold
 Who may do what:
@@ -40,6 +40,7 @@ The figures:
 - Amounts are in the report's one currency, with two decimals and up to twelve digits before them.
 - A correction can't be zero, and has to say what went wrong. Returning one and reissuing a month each take a reason too.
 - A waiting or returned correction can be revised in any part, which puts it back before the controllers.
+- A revision, a withdrawal or a new tolerance is refused if someone has changed what it replaces since it was shown.
 - A correction with the same month, line and amount as another that's waiting, accepted or published is marked as a possible duplicate. It isn't refused.
 - A line is "near tolerance" from three quarters of its tolerance, until it's flagged.
 - A pasted amount may have a currency sign, parentheses for a negative, or a dash for zero. One that could be read two ways is refused, apart from the open question above. So thousands are set apart in threes, by one kind of separator and with no leading zero, and a currency sign never stands between digits.

@@ -14,31 +14,47 @@ NOTES.md has the rules, and the questions that the brief left open.
 
 Open http://127.0.0.1:8080 and sign in as that first controller. Record a month, and invite a bookkeeper under People. With no mail settings, the invitation's link is printed in the terminal. The server also starts with no settings at all, though nobody can sign in until there's a controller.
 
-To check it, run `stet prove --thorough` and `stet test --thorough --scripts`. They need Node 22.15 or later, and Python 3.
+To check it, run `stet prove --thorough` and `stet test --thorough --scripts`. They need Node 22.15 or later, Python 3 and Chromium.
 
 ## What's proved
-Of every change that the server can save (src/rules.stet):
+Of every change that the server can save (src/rules.stet, with src/trail.stet and src/validity.stet):
 
 - Published editions never change, and are numbered with no gaps.
-- A new edition is the one before it plus the corrections accepted for it, each counted once. A correction can only be accepted for its month's next edition.
+- A new edition is the one before it plus the corrections accepted for it, each counted once and none left out. A correction can only be accepted for its month's next edition.
 - An accepted or withdrawn correction never changes, and no correction is removed.
 - Only a controller publishes, sets a tolerance, or accepts or returns a correction, and never their own. Only a bookkeeper hands one in, and only its author revises or withdraws it.
-- Each change adds to its month's history, which is never rewritten. What an entry says is only tested.
+- Each change is entered once in its month's history, with the right account, time, deed and amounts. Nothing else is entered, and no entry is rewritten.
+- The tables agree: a recorded month has one tolerance for each line, and a correction names a line that its month has and is saved under its own number.
 
-Of the functions that decide (src/drift.stet, src/reissuing.stet, src/correcting.stet and share/standing.stet):
+Of each request (src/correcting.stet, src/publishing.stet and src/reissuing.stet):
+
+- Recording a month, setting a tolerance, and handing in, revising, withdrawing, accepting or returning a correction each go through exactly when NOTES.md allows. So a decision is refused if the correction has changed since the version that was sent. Working out when a month ends is only tested, and comparing lines' names is left to Stet.
+- Each saves just what was entered, and changes no other edition, tolerance or correction.
+- A reissue goes through exactly when a controller sends a preview of the next edition that lists just the corrections accepted for it, and there's at least one.
+
+Of what the server sends the page (src/drift.stet, src/months.stet, src/editions.stet, src/preview_proofs.stet and share/standing.stet):
 
 - A line is flagged exactly when its accepted, unpublished corrections add up to more than its tolerance in either direction, and a month exactly when one of its lines is.
-- A reissue goes through exactly when a controller sends a preview of the next edition that lists just the corrections accepted for it, and there's at least one. That the page sends the preview which was opened is only tested.
-- Accepting, returning or withdrawing is refused if the correction has changed since the version that was sent.
+- The overview has every recorded month once, flags just those months, and names just those lines.
+- A preview's basis names just the corrections that it shows, and they account for all of the change in each figure.
+- Whatever happens after a preview is opened, a reissue from it either is refused or publishes just the names and figures that it showed. If nothing has happened and it shows a correction, it isn't refused.
 
-The proofs rely on Stet's store, and say nothing of a call that panics, which saves nothing.
+Where the proofs stop:
+
+- They rely on Stet's store, and on its sign-in for who is calling.
+- They say nothing of a call that panics, which saves nothing. A total would overflow at about 92,000 of the largest corrections to one line.
+- Several take it that the tables agree. For rows that an earlier release saved, that's checked when the server starts, and it won't start if they don't.
+- That only a controller sets someone else's name is checked on every change.
 
 ## What's only tested
-- Everything on the page: its figures, lists, drawings, downloads, pasting and warnings of duplicates.
-- That what someone enters is what's saved, and that they can do all that their role allows.
+- Everything on the page: its figures, lists, drawings, downloads and warnings of duplicates, and that it sends what was typed and the preview that was opened.
+- Pasting. Amounts are written in many styles and read back with each decimal mark, and every short cell of some digits and separators is tried.
+- That the exported mutations pass their arguments on to the proved methods.
+- The other queries, including the history's order and the names that it gives to accounts, the overview's counts, and "near tolerance".
 - Signing in, that a stranger or a disabled person gets nothing, and that only controllers see email addresses.
-- People acting at once, lost replies, crashes and restarts.
-- That the server agrees with a plain model on generated work (src/model.tests), and copes with 120 months of 300 lines and 5,000 of the largest corrections (test/ten_years.py). The page wasn't tried at that size.
+- People acting at once. src/races.tests checks all 343 ways to send three of seven acts together, and 2,000 races of all seven, against a model.
+- Lost replies, crashes and restarts, and that the server agrees with a plain model on generated work (src/model.tests).
+- Size, with 120 months of 300 lines. The built server gets 5,000 of the largest corrections (test/ten_years.py), and the page gets 2,241 corrections (src/screens/large.tests). Timed by hand in Chromium with 5,000 on one line, the preview that lists them all opened in 4 seconds, and the other screens within 2.
 
 ## The code
 - src/state.stet has the tables, which are private to it and its parts. Reading them takes a `Viewer`, from src/access.stet. The files that src/routes.stet lists export what the page calls.
