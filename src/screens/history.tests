@@ -44,3 +44,22 @@ test "the history keeps what a correction said at each step, even once it has ch
     ]
   })
 }
+
+test "a correction that has moved to an earlier month still has its newest step first" {
+  play(() => {
+    (cleo, bo) = (close_january(), invited("Bo"))
+    _ = cleo.send(Server.months.record(usual_closing(february)))
+    _ = hand_in(bo, mistake(revenue, 5, february))
+    _ = bo.send(
+      Server.corrections.revise(1, Edit.of(mistake(revenue, 5, february), mistake(revenue, 6)))
+    )
+    cleo.send(Server.corrections.accept(at_revision(1, 2)))
+
+    expect bo.open_tab("/corrections/1").texts(css(".timeline p:not(.muted)")) == [
+      "Cleo accepted #1: +6.00 on Revenue.",
+      "Bo revised #1: +6.00 on Revenue.",
+      "Bo moved #1 to January 2027.",
+      "Bo handed in #1: +5.00 on Revenue.",
+    ]
+  })
+}
