@@ -82,8 +82,10 @@ pub fn State.month_history(self, _viewer: Viewer, month: YearMonth) -> List<Even
   @history.all().under(month).values()
 }
 
+// The rows come by month, and a correction can move between months. Their ids go by time.
 pub fn State.correction_history(self, _viewer: Viewer, number: Int) -> List<(YearMonth, Event)> {
-  @history.all_with_key(it => it.correction, number).map(row => (row.key().0, row.value()))
+  rows = @history.all_with_key(it => it.correction, number).map(row => (row.key(), row.value()))
+  rows.sorted_by(((key, _)) => key.1[..]).map(((key, event)) => (key.0, event))
 }
 
 // Other modules' claims read the rows through these, which no code can call.
