@@ -55,6 +55,26 @@ test "an acceptance is stopped if the amount changes while the controller is con
   })
 }
 
+test "a revision doesn't undo a return that came after its form was opened" {
+  play(() => {
+    (cleo, bo) = (close_january(), invited("Bo"))
+    seen = hand_in(bo, mistake(revenue, 80))
+    tab = bo.open_tab("/corrections/1/revise")
+    tab.type(amount_field, "81")
+    cleo.send(Server.corrections.send_back(seen, "This was put right in December."))
+    test_tabs.wait(each(0s, 15s))
+    tab.click("Hand it in again")
+    expect cleo.send(Server.cases.one(1)).entry.stage is :returned
+    expect tab.has_text(css("form"), "changed since")
+    expect tab.is_visible("Returned: This was put right in December.")
+
+    // Now that Bo has been told, what he typed goes through.
+    tab.click("Hand it in again")
+    saved = cleo.send(Server.cases.one(1)).entry
+    expect saved.stage is :waiting and saved.finding.amount == 81
+  })
+}
+
 test "the desk says what each correction would do to its line's flag" {
   play(() => {
     (cleo, bo) = (close_january(), invited("Bo"))
