@@ -43,11 +43,11 @@ table Act.actor(self) -> Str {
   else                     => "Cleo"
 }
 
+// Whatever someone does, it only goes through if things still stand as they saw them.
 fn Books.allows(self, act: Act) -> Bool {
   match act {
-    :accept | :send_back | :withdraw => @revision == 1
+    :accept | :send_back | :withdraw | :revise => @revision == 1
     :accept_revised => @revision == 2 and @stage is :waiting
-    :revise => @amount == 7 and @stage is :waiting | :returned
     :reissue_without => @editions.size == 1 and @stage is not :accepted
     :reissue_with => @editions.size == 1 and @stage is :accepted
   }
