@@ -148,9 +148,14 @@ fn refusal_by_status(move: Move, status: Status) -> Str? {
   }
 }
 
-fn State.correction_to(self, tx: Tx, move: Move, number: Int) -> Correction {
-  saved = @numbered_correction(number)
+// Every move gets its correction here, so none can be made without saying which version was seen.
+fn State.correction_as_seen(self, tx: Tx, move: Move, seen: Seen<Version>) -> Correction {
+  saved = @numbered_correction(seen.value.number)
   if refusal(tx.user_id, tx.role, move, saved) is some(reason) { fail calls.forbidden(reason) }
+  seen.check_unchanged(
+    saved.version(),
+    "This correction has changed since you saw it. Please look again.",
+  )
   saved
 }
 

@@ -5,7 +5,9 @@ import ./account { signed_in }
 import ./corrections
 import ./editions
 import ./main { play }
-import ./office { close_january, get_accepted, hand_in, january, mistake, reissue_january, revenue }
+import ./office {
+  at_revision, close_january, get_accepted, hand_in, january, mistake, reissue_january, revenue,
+}
 import ./people { id_of, invited }
 
 // This finds each export by itself. Everyone works on the one register, so every route is shared,
@@ -68,7 +70,7 @@ fn set_up_users(name: Str) -> Customer {
   returned = hand_in(bookkeeper, mistake(revenue, 6))
   cleo.send(Server.corrections.send_back(returned, "No"))
   change = Edit.of(mistake(revenue, 6), mistake(revenue, 7))
-  _ = bookkeeper.send(Server.corrections.revise(returned.value.number, change))
+  _ = bookkeeper.send(Server.corrections.revise(at_revision(returned.value.number, 2), change))
   Customer {
     people: [copy bookkeeper, copy auditor],
     staff: [cleo],

@@ -24,11 +24,14 @@ pub fn State.hand_in(edit self, edit tx: Tx, finding: Finding) -> Int {
 }
 
 // This also puts a returned correction back before the controller.
-pub fn State.revise(edit self, edit tx: Tx, number: Int, change: Edit<Finding>) -> Finding {
+pub fn State.revise(edit self, edit tx: Tx, seen: Seen<Version>, change: Edit<Finding>) -> Finding {
   spec sent = change.stand_in()
+  spec number = seen.value.number
+  claim if succeeds { old @is_current(seen.value) }
   claim succeeds
     == (is_by(old tx, :bookkeeper)
       and old @is_open_to_author(tx.user_id, number)
+      and old @is_current(seen.value)
       and (old @corrections).row(number)?.finding == sent.was
       and old @has_line(sent.now))
   claim if succeeds {
@@ -43,7 +46,7 @@ pub fn State.revise(edit self, edit tx: Tx, number: Int, change: Edit<Finding>) 
       })
   }
 
-  saved = @correction_to(tx, :revise, number)
+  saved = @correction_as_seen(tx, :revise, seen)
   finding = change.over(saved.finding)
   @check_line_exists(finding)
   if finding == saved.finding and saved.status is :waiting { return finding }
@@ -100,15 +103,6 @@ pub fn State.send_back(edit self, edit tx: Tx, seen: Seen<Version>, note: Reason
 fn State.check_line_exists(self, finding: Finding) {
   first = @editions.get((finding.month, 1)) else fail unrecorded(finding.month)
   if not (0 <= finding.line < first.figures.size) { fail no_such_line(finding.month) }
-}
-
-fn State.correction_as_seen(self, tx: Tx, move: Move, seen: Seen<Version>) -> Correction {
-  saved = @correction_to(tx, move, seen.value.number)
-  seen.check_unchanged(
-    saved.version(),
-    "This correction has changed since you saw it. Please look again.",
-  )
-  saved
 }
 
 fn State.save_step(edit self, edit tx: Tx, changed: Correction, take step: Step) {

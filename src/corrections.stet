@@ -10,8 +10,13 @@ export mutation hand_in(edit db: State, edit tx: Tx, found: Finding) -> Int {
   db.hand_in(edit tx, found)
 }
 
-export mutation revise(edit db: State, edit tx: Tx, number: Int, change: Edit<Finding>) -> Finding {
-  db.revise(edit tx, number, change)
+export mutation revise(
+  edit db: State,
+  edit tx: Tx,
+  seen: Seen<Version>,
+  change: Edit<Finding>,
+) -> Finding {
+  db.revise(edit tx, seen, change)
 }
 
 export mutation withdraw(edit db: State, edit tx: Tx, seen: Seen<Version>) {

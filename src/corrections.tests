@@ -13,11 +13,11 @@ test "a correction has to name a line of a recorded month" {
     (_, bo) = (close_january(), invited("Bo"))
     expect hand_in(bo, mistake(revenue, 5, february)) fails e
       and e.message == "February 2027 hasn't been recorded."
-    _ = hand_in(bo, mistake(revenue, 5))
+    seen = hand_in(bo, mistake(revenue, 5))
     for line in [-1, 2] {
       expect hand_in(bo, mistake(line, 5)) fails e and e.message == "January 2027 has no such line."
       change = Edit.of(mistake(revenue, 5), mistake(line, 5))
-      expect bo.send(Server.corrections.revise(1, change)) fails e and e.kind is :not_found
+      expect bo.send(Server.corrections.revise(seen, change)) fails e and e.kind is :not_found
     }
   })
 }
@@ -26,7 +26,7 @@ test "a controller who saw 80 doesn't accept 8,000" {
   play(() => {
     (cleo, bo) = (close_january(), invited("Bo"))
     seen = hand_in(bo, mistake(revenue, 80))
-    _ = bo.send(Server.corrections.revise(1, to_8000()))
+    _ = bo.send(Server.corrections.revise(seen, to_8000()))
     expect cleo.send(Server.corrections.accept(seen)) fails e
       and e.message.contains("has changed since you saw it")
     cleo.send(Server.corrections.accept(at_revision(1, 2)))
@@ -39,7 +39,7 @@ test "a returned correction can't be accepted until it's handed in again" {
     cleo.send(Server.corrections.send_back(hand_in(bo, mistake(revenue, 80)), "Which invoice?"))
     expect cleo.send(Server.corrections.accept(at_revision(1, 2))) fails e
       and e.message == "This correction has been returned to its author."
-    _ = bo.send(Server.corrections.revise(1, to_8000()))
+    _ = bo.send(Server.corrections.revise(at_revision(1, 2), to_8000()))
     cleo.send(Server.corrections.accept(at_revision(1, 3)))
   })
 }
@@ -55,7 +55,7 @@ test "accepting and withdrawing are final" {
     }
 
     (seen, why) = (at_revision(1, 2), if is_accepted { "been accepted" } else { "been withdrawn" })
-    expect bo.send(Server.corrections.revise(1, to_8000())) fails e and e.message.contains(why)
+    expect bo.send(Server.corrections.revise(seen, to_8000())) fails e and e.message.contains(why)
     expect bo.send(Server.corrections.withdraw(seen)) fails e and e.message.contains(why)
     expect cleo.send(Server.corrections.accept(seen)) fails e and e.message.contains(why)
     expect cleo.send(Server.corrections.send_back(seen, "No")) fails e and e.message.contains(why)
@@ -71,7 +71,7 @@ test "only a bookkeeper hands in, and only the author revises or withdraws" {
     }
 
     for other in [cleo, auditor, invited("Cy")] {
-      expect other.send(Server.corrections.revise(1, to_8000())) fails e and e.kind is :forbidden
+      expect other.send(Server.corrections.revise(seen, to_8000())) fails e and e.kind is :forbidden
       expect other.send(Server.corrections.withdraw(seen)) fails e and e.kind is :forbidden
     }
   })
@@ -110,7 +110,7 @@ test "an author who has become an auditor can't change their correction" {
     (cleo, bo) = (close_january(), invited("Bo"))
     seen = hand_in(bo, mistake(revenue, 80))
     cleo.send(Server.people.set_role(id_of(cleo, "Bo"), :auditor))
-    expect bo.send(Server.corrections.revise(1, to_8000())) fails e and e.kind is :forbidden
+    expect bo.send(Server.corrections.revise(seen, to_8000())) fails e and e.kind is :forbidden
     expect bo.send(Server.corrections.withdraw(seen)) fails e and e.kind is :forbidden
   })
 }

@@ -31,9 +31,9 @@ test "every history is oldest first, wherever a correction goes" (
     var taken: List<(YearMonth, CorrectionStep)> = [
       (finding.month, CorrectionStep { number, step: :handed_in, finding }),
     ]
-    for back in stops {
+    for i, back in stops {
       was = replace(edit finding, mistake(revenue, finding.amount + 1, month_at(back)))
-      _ = bo.send(Server.corrections.revise(number, Edit.of(was, finding)))
+      _ = bo.send(Server.corrections.revise(at_revision(number, i + 1), Edit.of(was, finding)))
       if was.month != finding.month {
         taken.push((was.month, CorrectionStep { number, step: :moved, finding }))
       }

@@ -119,7 +119,7 @@ fn Office.send(self, act: Act, number: Int, basis: Basis) -> Int {
     :accept_revised => @cleo.post_call(Server.corrections.accept(at_revision(number, 2)))
     :send_back => @cleo.post_call(Server.corrections.send_back(first, "No"))
     :withdraw => @bo.post_call(Server.corrections.withdraw(first))
-    :revise => @bo.post_call(Server.corrections.revise(number, change))
+    :revise => @bo.post_call(Server.corrections.revise(first, change))
     :reissue_without => @cleo.post_call(Server.editions.reissue(basis, "Late"))
     :reissue_with => @dev.post_call(Server.editions.reissue(with_it, "Late"))
   }

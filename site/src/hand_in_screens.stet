@@ -1,4 +1,5 @@
 // Where a bookkeeper hands in a correction, or revises one.
+import calls
 import editing { Draft }
 import icons { Icon }
 import router
@@ -53,6 +54,7 @@ view HandInScreen(month: YearMonth? = none, line: Int? = none) at "/hand-in" in 
 view ReviseScreen(number: Int) at "/corrections/{number}/revise" in Shell {
   live recorded = await Server.months.to_correct()
   live shown = await Server.cases.one(number)
+  live decision = calls.deciding_on(@shown.version)
   var draft = Draft.of(@shown.entry.finding)
 
   <title>"Revise correction #{number}"</title>
@@ -62,7 +64,7 @@ view ReviseScreen(number: Int) at "/corrections/{number}/revise" in Shell {
     edits={edit @draft}
     key={number}
     on.submit={
-      await Server.corrections.revise(number, form)
+      await Server.corrections.revise(@decision.seen, form)
       router.push("/corrections/{number}")
     }
   >

@@ -42,11 +42,11 @@ test "a correction is returned, revised and accepted, and each desk follows alon
 test "an acceptance is stopped if the amount changes while the controller is confirming" {
   play(() => {
     (cleo, bo) = (close_january(), invited("Bo"))
-    _ = hand_in(bo, mistake(revenue, 80))
+    seen = hand_in(bo, mistake(revenue, 80))
     tab = cleo.open_tab("/desk")
     tab.click("Accept #1")
     _ = bo.send(
-      Server.corrections.revise(1, Edit.of(mistake(revenue, 80), mistake(revenue, 8_000)))
+      Server.corrections.revise(seen, Edit.of(mistake(revenue, 80), mistake(revenue, 8_000)))
     )
     test_tabs.wait(each(0s, 15s))
     tab.click("Accept it")

@@ -16,9 +16,8 @@ test "the history keeps what a correction said at each step, even once it has ch
     (cleo, bo) = (close_january(), invited("Bo"))
     _ = cleo.send(Server.months.record(usual_closing(february)))
     cleo.send(Server.corrections.send_back(hand_in(bo, mistake(revenue, 80)), "Wrong month"))
-    _ = bo.send(
-      Server.corrections.revise(1, Edit.of(mistake(revenue, 80), mistake(payroll, -8, february)))
-    )
+    change = Edit.of(mistake(revenue, 80), mistake(payroll, -8, february))
+    _ = bo.send(Server.corrections.revise(at_revision(1, 2), change))
     cleo.send(Server.corrections.accept(at_revision(1, 3)))
     _ = cleo.send(Server.months.set_tolerance(january, payroll, Edit.of(200, 350)))
 
@@ -49,10 +48,8 @@ test "a correction that has moved to an earlier month still has its newest step 
   play(() => {
     (cleo, bo) = (close_january(), invited("Bo"))
     _ = cleo.send(Server.months.record(usual_closing(february)))
-    _ = hand_in(bo, mistake(revenue, 5, february))
-    _ = bo.send(
-      Server.corrections.revise(1, Edit.of(mistake(revenue, 5, february), mistake(revenue, 6)))
-    )
+    found = mistake(revenue, 5, february)
+    _ = bo.send(Server.corrections.revise(hand_in(bo, found), Edit.of(found, mistake(revenue, 6))))
     cleo.send(Server.corrections.accept(at_revision(1, 2)))
 
     expect bo.open_tab("/corrections/1").texts(css(".timeline p:not(.muted)")) == [
