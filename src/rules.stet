@@ -75,6 +75,15 @@ pub State is saved_state.Stored {
     kept_next = tx.keeps_rule("a correction is accepted for the next edition", for_next)
     proved require kept_next
 
+    totals_fit = corrections.all_changes(before.corrections, (_, _, now) => {
+      now is some(saved)
+        and after.count_on_line(saved.finding)
+          <= max(before.count_on_line(saved.finding), addable_count)
+    })
+
+    kept_totals = tx.keeps_rule("a line gets no more corrections than can be added up", totals_fit)
+    proved require kept_totals
+
     history_stays = history.all_old_rows(before.history, _ => false)
     kept_history = tx.keeps_rule("the history is never rewritten", history_stays)
     proved require kept_history
@@ -144,6 +153,12 @@ pub State is saved_state.Stored {
     proved require if before.is_valid() and checks.have_passed() { after.is_valid() }
   }
 }
+
+// Any sum of a line's corrections fits in a Money, even with two more amounts: its first figure,
+// and one that a bookkeeper is typing.
+const addable_count = 92_231
+
+claim every amount: Amount { amount.units.abs() * (addable_count + 2) <= Int.max_value() }
 
 fn adds_up(before: State, month: YearMonth, number: Int, figures: [Figure]) -> Bool {
   earlier = (before.editions.get((month, number - 1)) else return false).figures

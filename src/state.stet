@@ -18,7 +18,7 @@ import server/saved_state { Tx }
 import server/store
 import ../share/closing { Closing, ClosingLine }
 import ../share/finding { Finding }
-import ../share/money { Money, Tolerance }
+import ../share/money { Amount, Money, Tolerance }
 import ../share/roles { Action, Role }
 import ../share/standing { LineStanding, MonthStanding }
 import ../share/words { Reason, UserName, month_title }
@@ -43,6 +43,7 @@ pub data CorrectionIndexes {
   waiting: store.Index<YearMonth>,
   returned_to: store.Index<Text>,
   edition: store.Index<(YearMonth, Int)>,
+  line: store.Index<(YearMonth, Int)>,
   likeness: store.Index<(YearMonth, Int, Int)>,
 }
 
@@ -50,7 +51,11 @@ pub CorrectionIndexes is store.Indexes<Int, Correction> {
   fn add_keys(edit self, _number: Int, correction: Correction) {
     month = correction.finding.month
     @month.add(month)
-    if correction.status is :waiting | :accepted(_) { @likeness.add(likeness(correction.finding)) }
+    if correction.status is :waiting | :accepted(_) {
+      @line.add((month, correction.finding.line))
+      @likeness.add(likeness(correction.finding))
+    }
+
     match correction.status {
       :waiting => @waiting.add(month)
       :returned(_) => @returned_to.add(correction.author_id)
@@ -101,6 +106,11 @@ fn State.latest_number(self, month: YearMonth) -> Int {
 
 fn State.tolerance_of(self, month: YearMonth, line: Int) -> Tolerance? {
   (try @tolerances.get(month)).get(line)
+}
+
+// How many corrections to this finding's line are waiting, accepted or published.
+fn State.count_on_line(self, found: Finding) -> Int {
+  @corrections.count_by(it => it.line, (found.month, found.line))
 }
 
 fn State.add_to_history(edit self, edit tx: Tx, month: YearMonth, take deed: Deed) {
