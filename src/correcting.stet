@@ -1,9 +1,13 @@
 // A correction's life, from being handed in until it's accepted or withdrawn.
 part of state
 
+// Much past this, a line's total could be too large to hold.
+const max_per_line = 90_000
+
 // Returns the new correction's number.
 pub fn State.hand_in(edit self, edit tx: Tx, finding: Finding) -> Int {
-  claim succeeds == (is_by(old tx, :bookkeeper) and old @has_line(finding))
+  claim succeeds
+    == (is_by(old tx, :bookkeeper) and old @has_line(finding) and old @has_room_for(finding))
   claim if succeeds {
     (old @corrections).row(result) is none and @has_only_saved(old self, Correction {
       number: result,
@@ -16,6 +20,7 @@ pub fn State.hand_in(edit self, edit tx: Tx, finding: Finding) -> Int {
 
   permit(tx.role, :hand_in)
   @check_line_exists(finding)
+  @check_line_has_room(finding)
   number = @corrections.size() + 1
   correction = Correction { number, finding, author_id: tx.user_id, handed_in_at: tx.now }
   @corrections.insert(number, correction)
@@ -33,7 +38,8 @@ pub fn State.revise(edit self, edit tx: Tx, seen: Seen<Version>, change: Edit<Fi
       and old @is_open_to_author(tx.user_id, number)
       and old @is_current(seen.value)
       and (old @corrections).row(number)?.finding == sent.was
-      and old @has_line(sent.now))
+      and old @has_line(sent.now)
+      and (old @has_room_for(sent.now) or old @is_waiting_on_line(number, sent.now)))
   claim if succeeds {
     result == sent.now
       and (old @corrections).row(number) is some(was)
@@ -50,6 +56,9 @@ pub fn State.revise(edit self, edit tx: Tx, seen: Seen<Version>, change: Edit<Fi
   finding = change.over(saved.finding)
   @check_line_exists(finding)
   if finding == saved.finding and saved.status is :waiting { return finding }
+
+  is_on_same_line = (finding.month, finding.line) == (saved.finding.month, saved.finding.line)
+  if not (is_on_same_line and saved.status is :waiting) { @check_line_has_room(finding) }
 
   revised = Correction { ..saved, finding, status: :waiting }
   if finding.month != saved.finding.month {
@@ -105,6 +114,14 @@ fn State.check_line_exists(self, finding: Finding) {
   if not (0 <= finding.line < first.figures.size) { fail no_such_line(finding.month) }
 }
 
+fn State.check_line_has_room(self, finding: Finding) {
+  if @count_on_line(finding) >= max_per_line {
+    fail calls.invalid(
+      "This line already has {max_per_line.with_commas()} corrections, which is all that it can take."
+    )
+  }
+}
+
 fn State.save_step(edit self, edit tx: Tx, changed: Correction, take step: Step) {
   @corrections.put(changed.number, Correction { ..changed, revision: changed.revision + 1 })
   @add_step(edit tx, changed.finding.month, changed, step)
@@ -132,6 +149,15 @@ spec fn State.is_open_to_author(self, user_id: Str, number: Int) -> Bool {
   @corrections.row(number) is some(saved)
     and saved.author_id == user_id
     and saved.status is :waiting | :returned(_)
+}
+
+spec fn State.has_room_for(self, found: Finding) -> Bool { @count_on_line(found) < 90_000 }
+
+spec fn State.is_waiting_on_line(self, number: Int, found: Finding) -> Bool {
+  @corrections.row(number) is some(saved)
+    and saved.status is :waiting
+    and saved.finding.month == found.month
+    and saved.finding.line == found.line
 }
 
 spec fn State.can_be_decided(self, tx: Tx, version: Version) -> Bool {

@@ -284,3 +284,20 @@ test "corrections are under their own numbers, with no gaps" {
   expect broken_by_handing_in(key, by_bo(number, 1, :waiting))
     == "corrections are under their own numbers, with no gaps"
 }
+
+test "a line gets no more corrections than can be added up" {
+  set_time_limit(5m)
+  count = each(92_231, 92_232)
+  var crowded = sample_state()
+  for number in 3..count {
+    crowded.corrections.insert(number, by_bo(number, 1, :waiting))
+  }
+
+  broken = broken_from(crowded, "bo", :bookkeeper, db => {
+    db.corrections.insert(count, by_bo(count, 1, :waiting))
+    enter(edit db, "bo", step_of(count, :handed_in, mistake(0, 1)))
+  })
+
+  rule = "a line gets no more corrections than can be added up"
+  expect broken == if count == 92_231 { none } else { some(rule) }
+}
