@@ -1,0 +1,81 @@
+// What someone has entered in a long form outlasts a look at another screen, or a reload.
+import test_tabs { BrowserTab, css, wait }
+import server/scenarios
+import ../account { sign_in_by_form }
+import ../cases
+import ../main { play }
+import ../months
+import ../office { close_january, february, hand_in, mistake, payroll, revenue, usual_closing }
+import ../people { invited }
+import ./handing_in { amount_field }
+
+with scenarios, test_tabs
+
+type Detour = reload | back | link
+
+fn take_detour(tab: BrowserTab, detour: Detour) {
+  address = tab.address()
+  if detour is not :reload { tab.click("Months") }
+  match detour {
+    :reload => tab.reload()
+    :back => tab.back()
+    :link => tab.visit(address)
+  }
+
+  wait(1s)
+}
+
+fn enter_february(tab: BrowserTab) {
+  tab.click("Paste from a spreadsheet")
+  tab.type("Copied cells", "Payroll\t21,000.00\nRent\t500")
+  tab.click("Use these lines")
+  tab.type("Tolerance of line 2", "17")
+}
+
+fn enter_mistake(tab: BrowserTab) {
+  tab.type("Month", "January 2027")
+  tab.type("Line", "Payroll")
+  tab.type(amount_field, "-81")
+  tab.type("What went wrong", "Posted twice")
+}
+
+test "a month's lines are still there to record" {
+  play(() => {
+    cleo = close_january()
+    tab = cleo.open_tab("/record")
+    enter_february(tab)
+    take_detour(tab, each(Detour.all))
+    expect tab.value("Name of line 2") == "Rent"
+    tab.click("Record edition 1")
+    tab.click("Record it")
+    lines = cleo.send(Server.months.one(february)).lines
+    expect lines.map(it => "{it.name} {it.published} {it.tolerance}")
+      == ["Payroll 21000.00 200.00", "Rent 500.00 17.00"]
+  })
+}
+
+test "a correction is still there to hand in" {
+  play(() => {
+    _ = close_january().send(Server.months.record(usual_closing(february)))
+    bo = invited("Bo")
+    tab = bo.open_tab("/hand-in")
+    enter_mistake(tab)
+    take_detour(tab, each(Detour.all))
+    expect tab.value("Month") == "2027-01"
+    tab.click("Hand it in")
+    expect bo.send(Server.cases.one(1)).entry.finding == mistake(payroll, -81)
+  })
+}
+
+test "a revision is still there to hand in" {
+  play(() => {
+    _ = close_january().send(Server.months.record(usual_closing(february)))
+    bo = invited("Bo")
+    _ = hand_in(bo, mistake(revenue, 80, february))
+    tab = bo.open_tab("/corrections/1/revise")
+    enter_mistake(tab)
+    take_detour(tab, each(Detour.all))
+    tab.click("Hand it in again")
+    expect bo.send(Server.cases.one(1)).entry.finding == mistake(payroll, -81)
+  })
+}
