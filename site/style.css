@@ -22,6 +22,7 @@ textarea.tall { min-height: 9rem }
 .written { white-space: pre-line; overflow-wrap: anywhere }
 .readable { max-width: 50rem }
 label.short { max-width: 14rem }
+.draft button + button { margin-inline-start: .5rem }
 .subline { display: block; color: var(--muted-foreground); font-weight: 400 }
 
 .doorstep { --gap: 1.25rem; max-width: 26rem; margin-inline: auto; padding: 12vh 1rem 2rem }

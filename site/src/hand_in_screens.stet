@@ -1,5 +1,6 @@
 // Where a bookkeeper hands in a correction, or revises one.
 import calls
+import drafts
 import editing { Draft }
 import icons { Icon }
 import router
@@ -42,10 +43,11 @@ view HandInScreen(month: YearMonth? = none, line: Int? = none) at "/hand-in" in 
         router.push("/corrections/{number}")
       }
     >
+      <drafts.Autosave name="correction"/>
       <FindingFields found={edit @draft} recorded={@recorded}/>
       <footer>
         <button class="primary">"Hand it in"</button>
-        <button type="button" on.click={router.push("/corrections")}>"Cancel"</button>
+        <button type="button" on.click={form.reset(); router.push("/corrections")}>"Cancel"</button>
       </footer>
     </form>
   }
@@ -68,11 +70,12 @@ view ReviseScreen(number: Int) at "/corrections/{number}/revise" in Shell {
       router.push("/corrections/{number}")
     }
   >
+    <drafts.Autosave name="revision"/>
     if @shown.entry.return_note is some(note) { <ReturnNote note={note}/> }
     <FindingFields found={edit @draft} recorded={@recorded}/>
     <footer>
       <button class="primary">"Hand it in again"</button>
-      <button type="button" on.click={router.push("/corrections/{number}")}>"Cancel"</button>
+      <button type="button" on.click={form.reset(); router.push("/corrections/{number}")}>"Cancel"</button>
     </footer>
   </form>
 }

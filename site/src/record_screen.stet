@@ -1,4 +1,5 @@
 // Where a controller records a month's published totals.
+import drafts
 import editing { Draft }
 import icons { Icon }
 import router
@@ -29,18 +30,16 @@ view RecordScreen() at "/record" in Shell {
     }
   }
 
-  action publish(entered: Closing) {
-    skip if running
-
+  // Returns the month, unless the controller wants to check it again.
+  fn publish(entered: Closing) -> YearMonth? {
     is_sure = await dialog.confirm(
       "Record {month_title(entered.month)} as edition 1?",
       detail: "Its {entered.lines.size.with_noun("line", "lines")} can't be edited afterward. A wrong total then takes a correction and a reissue.",
       accept: "Record it",
       decline: "Check again",
     )
-    if not is_sure { return }
-    month = await Server.months.record(entered)
-    router.push("/months/{month}")
+    if not is_sure { return none }
+    await Server.months.record(entered)
   }
 
   <title>"Record a month"</title>
@@ -52,7 +51,17 @@ view RecordScreen() at "/record" in Shell {
       </p>
     </hgroup>
   </header>
-  <form class="card readable" edits={edit @draft} key={1} on.submit={publish(form)}>
+  <form
+    class="card readable"
+    edits={edit @draft}
+    key={1}
+    on.submit={
+      month = await publish(form) else return
+      form.reset()
+      router.push("/months/{month}")
+    }
+  >
+    <drafts.Autosave name="month"/>
     <label class="short">
       "Month"
       <select value={edit @draft.month} required>
@@ -85,7 +94,7 @@ view RecordScreen() at "/record" in Shell {
     </div>
     <footer>
       <button class="primary">"Record edition 1"</button>
-      <button type="button" on.click={router.push("/")}>"Cancel"</button>
+      <button type="button" on.click={form.reset(); router.push("/")}>"Cancel"</button>
     </footer>
   </form>
   if @is_pasting {

@@ -11,7 +11,7 @@ import ./handing_in { amount_field }
 
 with scenarios, test_tabs
 
-type Detour = reload | back | link
+type Detour = reload | back | address
 
 fn take_detour(tab: BrowserTab, detour: Detour) {
   address = tab.address()
@@ -19,7 +19,7 @@ fn take_detour(tab: BrowserTab, detour: Detour) {
   match detour {
     :reload => tab.reload()
     :back => tab.back()
-    :link => tab.visit(address)
+    :address => tab.visit(address)
   }
 
   wait(1s)
@@ -77,5 +77,57 @@ test "a revision is still there to hand in" {
     take_detour(tab, each(Detour.all))
     tab.click("Hand it in again")
     expect bo.send(Server.cases.one(1)).entry.finding == mistake(payroll, -81)
+  })
+}
+
+type Ending = saved | canceled | signed_out
+
+fn end_form(tab: BrowserTab, ending: Ending, name: Str, buttons: [Str]) {
+  address = tab.address()
+  match ending {
+    :saved => for button in buttons { tab.click(button) }
+    :canceled => tab.click("Cancel")
+    :signed_out => {
+      tab.click("{name}'s menu")
+      tab.click("Sign out")
+      sign_in_by_form(tab, name, "a-password")
+    }
+  }
+
+  tab.visit(address)
+}
+
+test "a month's totals don't come back once they're recorded or given up" {
+  play(() => {
+    cleo = close_january()
+    tab = cleo.open_tab("/record")
+    enter_february(tab)
+    end_form(tab, each(Ending.all), "Cleo", ["Record edition 1", "Record it"])
+    expect tab.value("Total of line 1") == ""
+    expect tab.texts(css("main"))
+      == invited("Dev", :controller).open_tab("/record").texts(css("main"))
+  })
+}
+
+test "a correction doesn't come back once it's handed in or given up" {
+  play(() => {
+    (_, tab) = (close_january(), invited("Bo").open_tab("/hand-in"))
+    blank = tab.screen()
+    enter_mistake(tab)
+    end_form(tab, each(Ending.all), "Bo", ["Hand it in"])
+    expect tab.screen() == blank
+  })
+}
+
+test "totals that were typed for one month aren't put back under another" {
+  play(() => {
+    (cleo, dev) = (close_january(), invited("Dev", :controller))
+    tab = cleo.open_tab("/record")
+    tab.type("Total of line 1", "111")
+    tab.click("Months")
+    _ = dev.send(Server.months.record(usual_closing(february)))
+    tab.click("Record a month")
+    expect tab.value("Month") == "2026-12" and tab.value("Total of line 1") == ""
+    expect tab.is_visible("Continue here")
   })
 }
