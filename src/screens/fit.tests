@@ -1,11 +1,17 @@
 // Whatever people enter, the figures beside it stay in sight.
 import test_tabs { css }
-import server/scenarios
-import ../account { signed_in }
+import server/scenarios { TestClient, anonymous, checkpoint }
+import ../../share/finding { Finding }
+import ../account { mailed_code, signed_in }
+import ../corrections
+import ../editions
 import ../main { play }
 import ../months
-import ../office { get_accepted, january, mistake, reissue_january, revenue, usual_closing }
+import ../office {
+  get_accepted, hand_in, january, mistake, reissue_january, revenue, usual_closing,
+}
 import ../people { invited }
+import ../reset
 
 with scenarios, test_tabs
 
@@ -26,5 +32,49 @@ test "a printed edition has its figures on the paper, beside a long name with no
     tab.set_printing(true)
     figure = tab.bounding_box(css(".restated"))
     expect figure.x + figure.width <= F64(paper_width)
+  })
+}
+
+fn word(size: Int) -> Text { "m".repeat(size) }
+
+// Makes each kind of text one word, as long as it may be. Returns the controller.
+fn enter_longest_words() -> TestClient {
+  (cleo, since) = (signed_in("Cleo"), checkpoint())
+  cleo.send(Server.people.invite(word(100), "dev@example.com", :controller))
+  cleo.send(Server.people.invite(word(100), "bo@example.com", :bookkeeper))
+  for name in ["dev", "bo"] {
+    anonymous().send(Server.reset.set_password(mailed_code(name, since), "a-password"))
+  }
+
+  (dev, bo) = (signed_in("dev"), signed_in("bo"))
+  var entered = usual_closing(january)
+  entered.lines[revenue].name = word(80)
+  _ = dev.send(Server.months.record(entered))
+  found = Finding { ..mistake(revenue, 1_500), reason: word(1_000), reference: word(60) }
+  get_accepted(bo, dev, found)
+  dev.send(Server.editions.reissue(dev.send(Server.editions.preview(january)).basis, word(1_000)))
+  get_accepted(bo, dev, found)
+  dev.send(Server.corrections.send_back(hand_in(bo, found), word(1_000)))
+  _ = hand_in(bo, found)
+  dev
+}
+
+const addresses: [Str] = [
+  "/", "/desk", "/people", "/record", "/corrections", "/corrections/3", "/months/2027-01",
+  "/months/2027-01?tab=editions", "/months/2027-01?tab=history", "/months/2027-01/lines/0",
+  "/months/2027-01/reissue", "/months/2027-01/editions/2",
+]
+
+test "the longest words push no screen or table past the edge of a phone, a tablet or a desktop" {
+  set_time_limit(5m)
+  play(() => {
+    (tab, width) = (enter_longest_words().open_tab("/"), each(390, 820, 1_280))
+    tab.resize(width, 800)
+    too_wide = addresses.filter(address => {
+      tab.visit(address)
+      tab.overflows_horizontally(css("html, :has(> table)"))
+    })
+
+    expect too_wide == []
   })
 }
