@@ -8,7 +8,11 @@
   --radius: 6px;
 }
 
+/* A name or a reference may be one long word, which mustn't push the figures out of sight. */
+h1, h2, p, small, td.wrap { overflow-wrap: anywhere }
+
 .brand { font-family: var(--font-heading); white-space: nowrap }
+.own-name { max-width: 16rem; overflow: hidden; text-overflow: ellipsis }
 nav .badge { padding-inline: .45em; border-radius: 1em; background: var(--primary); color: var(--primary-foreground); font-weight: 600 }
 article.card :is(p, h2, h3, ul, .alert), article.card > * { margin-block: 0 }
 .columns { align-items: start }

@@ -29,9 +29,9 @@ pub view CorrectionsTable(
       options: if is_one_month { none } else { month_options(entries) },
       hidden: is_one_month,
     ),
-    column("entry.line_name", "Line", filter: true),
+    column("entry.line_name", "Line", filter: true, cell_class: "wrap"),
     column("entry.finding.amount", "Amount"),
-    column("entry.author", "Handed in by", filter: true),
+    column("entry.author", "Handed in by", filter: true, cell_class: "wrap"),
     column("entry.stage", "Status", options: stage_options(), cell_class: "card-top"),
   ]
   live table = data_table.table(
@@ -46,6 +46,7 @@ pub view CorrectionsTable(
   <data_table.DataTable
     table={@table}
     label="Corrections"
+    class="in-pane"
     empty="No corrections have been handed in."
   >
     view cell(row, field) { <Cell shown={row.entry} field={field}/> }
