@@ -81,3 +81,12 @@ test "a filter is still on after a visit to one of its rows" {
     expect tab.texts(css("tbody tr > :first-child")) == ["#3"]
   })
 }
+
+test "a correction is found by its number, as the app writes it" {
+  play(() => {
+    tab = open_as_auditor("/corrections")
+    tab.type("Search", "#3")
+    test_tabs.wait(1s)
+    expect tab.texts(css("tbody tr > :first-child")) == ["#3"]
+  })
+}
