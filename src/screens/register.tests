@@ -90,3 +90,20 @@ test "a correction is found by its number, as the app writes it" {
     expect tab.texts(css("tbody tr > :first-child")) == ["#3"]
   })
 }
+
+test "whatever a cell shows, a search for that finds its row" {
+  set_time_limit(5m)
+  play(() => {
+    tab = open_as_auditor("/corrections")
+    var missed = List<Text>()
+    for shown in List.filled_by(5, i => cells(tab, i + 1)) {
+      for text in shown {
+        tab.type("Search", text)
+        test_tabs.wait(1s)
+        if not tab.texts(css("tbody tr > :first-child")).has(shown[0]) { missed.push(text) }
+      }
+    }
+
+    expect missed == []
+  })
+}
