@@ -8,8 +8,20 @@ import ../../share/words { month_title }
 import ./amounts { signed }
 import ./downloads
 
-data Row { entry: Entry, month: Text }
+// The search only reads fields, so whatever a cell draws has to be in one.
+data Row { entry: Entry, month: Text, number: Text, amount: Text, day: Text, status: Text }
 Row is fields.Fields
+
+fn Row.new(entry: Entry) -> Row {
+  Row {
+    entry,
+    month: "{entry.finding.month}",
+    number: "#{entry.number}",
+    amount: signed(entry.finding.amount),
+    day: locale.moment_date(entry.handed_in_at),
+    status: status_of(entry),
+  }
+}
 
 pub view CorrectionsTable(
   entries: [Entry],
@@ -17,9 +29,9 @@ pub view CorrectionsTable(
   query: Query? = none,
   on.query: Query,
 ) {
-  live rows = entries.map(it => Row { entry: it, month: "{it.finding.month}" })
+  live rows = entries.map(it => Row(it))
   live columns = [
-    column("entry.number", "No."),
+    column("entry.number", "No.", also_shows: ["number"]),
     column("entry.finding.reason", "What went wrong", cell_class: "wrap", also_shows: [
       "entry.finding.reference",
     ]),
@@ -30,9 +42,9 @@ pub view CorrectionsTable(
       hidden: is_one_month,
     ),
     column("entry.line_name", "Line", filter: true, cell_class: "wrap"),
-    column("entry.finding.amount", "Amount"),
-    column("entry.author", "Handed in by", filter: true, cell_class: "wrap"),
-    column("entry.stage", "Status", options: stage_options(), cell_class: "card-top"),
+    column("entry.finding.amount", "Amount", also_shows: ["amount"]),
+    column("entry.author", "Handed in by", filter: true, cell_class: "wrap", also_shows: ["day"]),
+    column("entry.stage", "Status", options: stage_options(), cell_class: "card-top", also_shows: ["status"]),
   ]
   live table = data_table.table(
     @rows,
@@ -49,7 +61,7 @@ pub view CorrectionsTable(
     class="in-pane"
     empty="No corrections have been handed in."
   >
-    view cell(row, field) { <Cell shown={row.entry} field={field}/> }
+    view cell(row, field) { <Cell row={row} field={field}/> }
     view buttons() {
       <button
         on.click={Files.download(
@@ -71,11 +83,11 @@ fn stage_options() -> List<FilterOption> {
   Stage.all.map(stage => FilterOption { value: stage.name, label: stage.title })
 }
 
-view Cell(shown: Entry, field: Str) {
-  found = shown.finding
+view Cell(row: Row, field: Str) {
+  (shown, found) = (row.entry, row.entry.finding)
 
   match field {
-    "entry.number" => <a class="row-link" href="/corrections/{shown.number}">"#{shown.number}"</a>
+    "entry.number" => <a class="row-link" href="/corrections/{shown.number}">{row.number}</a>
     "entry.finding.reason" => <span>
       <span class="excerpt">{found.reason}</span> <small class="subline">
         " {found.reference}"
@@ -83,20 +95,22 @@ view Cell(shown: Entry, field: Str) {
     </span>
     "month" => "{month_title(found.month)}"
     "entry.line_name" => "{shown.line_name}"
-    "entry.finding.amount" => "{signed(found.amount)}"
+    "entry.finding.amount" => "{row.amount}"
     "entry.author" => <span>
-      {shown.author} <small class="subline">" {locale.moment_date(shown.handed_in_at)}"</small>
+      {shown.author} <small class="subline">" {row.day}"</small>
     </span>
     else => <StageBadge shown={shown}/>
   }
 }
 
 pub view StageBadge(shown: Entry) {
-  <span class="badge {shown.stage.tone}">
-    if shown.stage is :published and shown.edition is some(edition) {
-      "In edition {edition}"
-    } else {
-      "{shown.stage.title}"
-    }
-  </span>
+  <span class="badge {shown.stage.tone}">{status_of(shown)}</span>
+}
+
+fn status_of(shown: Entry) -> Text {
+  if shown.stage is :published and shown.edition is some(edition) {
+    "In edition {edition}"
+  } else {
+    "{shown.stage.title}"
+  }
 }
