@@ -4,11 +4,15 @@
 The brief is silent on these. Each says what the app does today.
 
 - **Is a tolerance for a line in one month, or in every month?** In one month. A new month starts with the lines and tolerances of the latest one, and changing a tolerance touches no other month.
-- **May a controller hand in a correction?** No, so two people stand behind each one. A total that a controller mistyped takes a bookkeeper's correction and a reissue, like any other error.
+- **May a controller hand in a correction?** No, so two accounts stand behind each one. A total that a controller mistyped takes a bookkeeper's correction and a reissue, like any other error.
 - **Can an acceptance be taken back?** No. As in a ledger, it's reversed by a correction of the opposite sign.
 - **Do lines add up to other lines?** No. A mistake that moves both Revenue and Net income is two corrections.
 - **Must a month be flagged to be reissued?** No. One accepted correction is enough, and a flag never forces a reissue.
-- **Is a pasted 1,250 over a thousand, or one and a quarter?** It goes by the decimal mark that the page shows. With a point it's 1250, and with a comma it's refused. So if a sheet uses the other mark and shows exactly three decimals, an amount between one and a thousand is read a thousand times too large, and the controller has to catch that in the form.
+- **Does an acceptance in another month stop a reissue?** No, since it changes none of the preview's figures.
+- **Should a controller's invitations end when they're disabled or demoted?** They don't. One who has invited a second address of their own can come back through it for a week, unless another controller withdraws it under People.
+- **Should one controller be able to add anyone, under any name?** They can, even under a name that's in use, and the history shows only names. So a controller could hand in a correction from a second account and accept it from their first. Stopping that would take a second controller's approval of each invitation.
+- **How many corrections may one bookkeeper have waiting?** Any number, and they're returned one at a time. So a runaway script could make the controllers' desk too slow to use, or too large to load. The alternative is a limit for each person.
+- **Is a pasted or typed 1,250 over a thousand, or one and a quarter?** It goes by the decimal mark that the page shows. With a point it's 1250, and with a comma it's refused. So if a sheet uses the other mark and shows exactly three decimals, an amount between one and a thousand is read a thousand times too large, and the controller has to catch that in the form.
 
 ## Rules that always hold
 Who may do what:
@@ -26,6 +30,7 @@ The figures:
 - Published editions never change, and are never removed.
 - A month's editions are numbered 1, 2, 3 and so on, with no gaps.
 - A recorded month has one tolerance for each line. A correction names a line that its month has, and corrections are numbered with no gaps.
+- A line of a month takes up to 90,000 corrections that are waiting, accepted or published, so that they can always be added up. Handing in or revising is refused if it would add one more.
 - A new edition is the one before it plus the corrections accepted since, line by line. So no accepted correction is left out, and none is counted twice.
 - A reissue publishes just the figures that its preview showed, and the corrections that the preview listed account for every change in them.
 - A reissue is refused if another correction to that month was accepted after the controller opened the preview, or if someone else has reissued the month since.
@@ -40,7 +45,9 @@ The figures:
 - Amounts are in the report's one currency, with two decimals and up to twelve digits before them.
 - A correction can't be zero, and has to say what went wrong. Returning one and reissuing a month each take a reason too.
 - A waiting or returned correction can be revised in any part, which puts it back before the controllers.
-- A revision, a withdrawal or a new tolerance is refused if someone has changed what it replaces since it was shown.
+- A revision or a withdrawal is refused if the correction has changed since it was shown, as by being returned. A new tolerance is refused unless it replaces the one that was shown.
+- Coming back to a preview, even by Back or a reload, opens a new one.
+- A month, a correction or a revision that's half entered stays on the device until it's saved or canceled, or its author is signed out.
 - A correction with the same month, line and amount as another that's waiting, accepted or published is marked as a possible duplicate. It isn't refused.
 - A line is "near tolerance" from three quarters of its tolerance, until it's flagged.
 - A pasted amount may have a currency sign, parentheses for a negative, or a dash for zero. One that could be read two ways is refused, apart from the open question above. So thousands are set apart in threes, by one kind of separator and with no leading zero, and a currency sign never stands between digits.

@@ -25,10 +25,11 @@ Of every change that the server can save (src/rules.stet, with src/trail.stet an
 - Only a controller publishes, sets a tolerance, or accepts or returns a correction, and never their own. Only a bookkeeper hands one in, and only its author revises or withdraws it.
 - Each change is entered once in its month's history, with the right account, time, deed and amounts. Nothing else is entered, and no entry is rewritten.
 - The tables agree: a recorded month has one tolerance for each line, and a correction names a line that its month has and is saved under its own number.
+- No line gets so many corrections that their total could be too large to hold. Which corrections are counted for that is only tested.
 
 Of each request (src/correcting.stet, src/publishing.stet and src/reissuing.stet):
 
-- Recording a month, setting a tolerance, and handing in, revising, withdrawing, accepting or returning a correction each go through exactly when NOTES.md allows. So a decision is refused if the correction has changed since the version that was sent. Working out when a month ends is only tested, and comparing lines' names is left to Stet.
+- Recording a month, setting a tolerance, and handing in, revising, withdrawing, accepting or returning a correction each go through exactly when NOTES.md allows. So a decision, a revision or a withdrawal is refused if the correction has changed since the version that was sent. Working out when a month ends is only tested, and comparing lines' names is left to Stet.
 - Each saves just what was entered, and changes no other edition, tolerance or correction.
 - A reissue goes through exactly when a controller sends a preview of the next edition that lists just the corrections accepted for it, and there's at least one.
 
@@ -42,26 +43,27 @@ Of what the server sends the page (src/drift.stet, src/months.stet, src/editions
 Where the proofs stop:
 
 - They rely on Stet's store, and on its sign-in for who is calling.
-- They say nothing of a call that panics, which saves nothing. A total would overflow at about 92,000 of the largest corrections to one line.
+- They say nothing of a call that panics. A change then saves nothing, and a query leaves its screen with an error. That a full line's totals and its reissue don't overflow is tested, with 90,000 of the largest corrections (src/drift.tests).
+- They tell accounts apart, and not people. No rule stops a later feature from renaming an account, which would change whom the history names.
 - Several take it that the tables agree. For rows that an earlier release saved, that's checked when the server starts, and it won't start if they don't.
 - That only a controller sets someone else's name is checked on every change.
 
 ## What's only tested
-- Everything on the page: its figures, lists, drawings, downloads and warnings of duplicates, and that it sends what was typed and the preview that was opened.
+- Everything on the page: its figures, lists, drawings, downloads and warnings of duplicates, that it keeps and sends what was typed, that it sends the preview that was opened, and that long words don't hide figures.
 - Pasting. Amounts are written in many styles and read back with each decimal mark, and every short cell of some digits and separators is tried.
 - That the exported mutations pass their arguments on to the proved methods.
-- The other queries, including the history's order and the names that it gives to accounts, the overview's counts, and "near tolerance".
+- The other queries, including the editions as they're read back, whether a correction is shown as published, the history's order and the names that it gives to accounts, the overview's counts, and "near tolerance".
 - Signing in, that a stranger or a disabled person gets nothing, and that only controllers see email addresses.
 - People acting at once. src/races.tests checks all 343 ways to send three of seven acts together, and 2,000 races of all seven, against a model.
 - Lost replies, crashes and restarts, and that the server agrees with a plain model on generated work (src/model.tests).
-- Size, with 120 months of 300 lines. The built server gets 5,000 of the largest corrections (test/ten_years.py), and the page gets 2,241 corrections (src/screens/large.tests). Timed by hand in Chromium with 5,000 on one line, the preview that lists them all opened in 4 seconds, and the other screens within 2.
+- Size, with 120 months of 300 lines. The built server gets 5,000 of the largest corrections (test/ten_years.py), and the page gets 2,241 corrections (src/screens/large.tests). Timed by hand in Chromium with 5,000 on one line, a desk with all of them waiting opened in 10 seconds, the preview that lists them all in 2 to 4, and the other screens within 2.
 
 ## The code
 - src/state.stet has the tables, which are private to it and its parts. Reading them takes a `Viewer`, from src/access.stet. The files that src/routes.stet lists export what the page calls.
 - share/ has what both sides use, such as the roles and the flag's arithmetic.
 - site/src/ is the page, and src/screens/ has its tests.
 
-The page uses Stet's look, data table, dialogs, menus, tabs, toasts, avatars and icons. It leaves these parts:
+The page uses Stet's look, data table, dialogs, drafts, menus, tabs, toasts, avatars and icons. It leaves these parts:
 
 - **combobox:** a plain select is enough for a report's lines, and for months, which come in order.
 - **diff_view:** it compares text, and editions differ by amounts.
