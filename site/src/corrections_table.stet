@@ -44,7 +44,9 @@ pub view CorrectionsTable(
     column("entry.line_name", "Line", filter: true, cell_class: "wrap"),
     column("entry.finding.amount", "Amount", also_shows: ["amount"]),
     column("entry.author", "Handed in by", filter: true, cell_class: "wrap", also_shows: ["day"]),
-    column("entry.stage", "Status", options: stage_options(), cell_class: "card-top", also_shows: ["status"]),
+    column("entry.stage", "Status", options: stage_options(), cell_class: "card-top", also_shows: [
+      "status",
+    ]),
   ]
   live table = data_table.table(
     @rows,

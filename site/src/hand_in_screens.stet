@@ -47,7 +47,15 @@ view HandInScreen(month: YearMonth? = none, line: Int? = none) at "/hand-in" in 
       <FindingFields found={edit @draft} recorded={@recorded}/>
       <footer>
         <button class="primary">"Hand it in"</button>
-        <button type="button" on.click={form.reset(); router.push("/corrections")}>"Cancel"</button>
+        <button
+          type="button"
+          on.click={
+            form.reset()
+            router.push("/corrections")
+          }
+        >
+          "Cancel"
+        </button>
       </footer>
     </form>
   }
@@ -75,7 +83,15 @@ view ReviseScreen(number: Int) at "/corrections/{number}/revise" in Shell {
     <FindingFields found={edit @draft} recorded={@recorded}/>
     <footer>
       <button class="primary">"Hand it in again"</button>
-      <button type="button" on.click={form.reset(); router.push("/corrections/{number}")}>"Cancel"</button>
+      <button
+        type="button"
+        on.click={
+          form.reset()
+          router.push("/corrections/{number}")
+        }
+      >
+        "Cancel"
+      </button>
     </footer>
   </form>
 }

@@ -94,7 +94,15 @@ view RecordScreen() at "/record" in Shell {
     </div>
     <footer>
       <button class="primary">"Record edition 1"</button>
-      <button type="button" on.click={form.reset(); router.push("/")}>"Cancel"</button>
+      <button
+        type="button"
+        on.click={
+          form.reset()
+          router.push("/")
+        }
+      >
+        "Cancel"
+      </button>
     </footer>
   </form>
   if @is_pasting {
