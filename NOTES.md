@@ -39,6 +39,7 @@ The figures:
 - Every change to a month, a tolerance or a correction adds to that month's history, which is never rewritten. An entry says who did it, when, and just what changed, and nothing is entered twice or without having happened. A correction that moves is in the history of both months.
 
 ## Other rules
+- People shows "Invited by" and the name of the controller who last sent a person's invitation, also after they've joined. It shows nothing where the sender isn't known.
 - A month is flagged when any of its lines is.
 - A month is recorded once, and only when it has ended somewhere on Earth. The form offers the last ten years.
 - No two lines of a month have the same name, whatever their case. A line can't be added or renamed once the month is recorded.

@@ -5,11 +5,28 @@ import ./main { play }
 import ./people
 import ./reset
 
+pub fn address_of(name: Str) -> Text { "{name.lower_ascii()}@example.com" }
+
+// Returns the code in the link that they're mailed.
+pub fn send_invitation(sender: TestClient, name: Str, role: Role = :bookkeeper) -> Text {
+  since = checkpoint()
+  sender.send(Server.people.invite(name, address_of(name), role))
+  mailed_code(name, since)
+}
+
+// Returns false if the link is refused as one that doesn't work.
+pub fn joins_by(code: Str) -> Bool {
+  anonymous().send(Server.reset.set_password(code, "a-password")) catch e {
+    expect e.code == "bad-link"
+    return false
+  }
+
+  true
+}
+
 // Returns someone whom Cleo has invited, and who has signed in.
 pub fn invited(name: Str, role: Role = :bookkeeper) -> TestClient {
-  (cleo, since) = (signed_in("Cleo"), checkpoint())
-  cleo.send(Server.people.invite(name, "{name.lower_ascii()}@example.com", role))
-  anonymous().send(Server.reset.set_password(mailed_code(name, since), "a-password"))
+  expect joins_by(send_invitation(signed_in("Cleo"), name, role))
   signed_in(name)
 }
 
@@ -36,6 +53,22 @@ test "a controller invites another, demotes them, and disables them" with scenar
     tab.click("Change ann@example.com")
     tab.click("Disable")
     expect ann.send(Server.people.list()) fails e and e.kind is :signed_out
+  })
+}
+
+test "People says who last invited each person, also once they've joined"
+    with scenarios, test_tabs {
+  play(() => {
+    (cleo, dev) = (signed_in("Cleo"), invited("Dev", :controller))
+    expect joins_by(send_invitation(dev, "Fay", :auditor))
+    for sender in [copy cleo, dev] { _ = send_invitation(sender, "Gus") }
+
+    expect cleo.open_tab("/people").texts(css(".list small")) == [
+      "Controller · cleo@example.com",
+      "Controller · dev@example.com", "Invited by Cleo",
+      "Auditor · fay@example.com", "Invited by Dev",
+      "Bookkeeper · gus@example.com", "Invited by Dev",
+    ]
   })
 }
 

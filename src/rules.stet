@@ -8,11 +8,18 @@ pub State is saved_state.Stored {
   staff_role = Role.controller.rank()  // The lowest rank for an export that takes `Staff`.
 
   fn rules(before: State, after: State, edit tx: Tx) {
-    State { names, editions, tolerances, corrections, history } = after
+    State { names, senders, editions, tolerances, corrections, history } = after
     is_controller = tx.role == Role.controller.rank()
 
     only_own_name = names.all_changes(before.names, (member_id, _, _) => member_id == tx.user_id)
     tx.guard_rule("only a controller can set someone else's name", only_own_name or is_controller)
+
+    true_senders = senders.all_changes(before.senders, (member_id, _, now) => {
+      member = tx.members.get(member_id) else return now is none
+      member.invited and now == tx.user_id
+    })
+
+    tx.guard_rule("an account's sender is whoever last invited it", true_senders)
 
     editions_stay = editions.all_old_rows(before.editions, _ => false)
     kept_editions = tx.keeps_rule("published editions never change", editions_stay)

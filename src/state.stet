@@ -30,6 +30,11 @@ import ./records {
 pub type State {
   // By user id. Show these to others, and not email addresses.
   pub names: store.Table<Text, UserName> = store.Table(),
+
+  // By user id, the id of the controller who last sent their invitation. It has no row for someone
+  // whom the server's settings added, or who was invited before senders were saved.
+  pub senders: store.Table<Text, Text> = store.Table(),
+
   editions: store.Table<(YearMonth, Int), Edition> = store.Table(),     // by month and number
   tolerances: store.Table<YearMonth, List<Tolerance>> = store.Table(),  // one for each line
   corrections: store.Table<Int, Correction, store.InMemory, CorrectionIndexes> = store.Table(),

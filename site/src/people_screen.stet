@@ -24,7 +24,11 @@ view PeopleScreen() at "/people" in Shell {
 view PersonRow(person: Person) {
   <li tabindex="-1">
     <Avatar name={person.name}/>
-    <div>{person.name} <small>"{person.role.title} · {person.email}"</small></div>
+    <div>
+      {person.name}
+      <small>"{person.role.title} · {person.email}"</small>
+      if person.invited_by is some(sender) { <small>"Invited by {sender}"</small> }
+    </div>
     if person.is_invited { <span class="badge">"Invited"</span> }
     if person.is_disabled { <span class="badge warning">"Disabled"</span> }
     if person.is_me { <span class="badge">"You"</span> } else { <PersonMenu person={person}/> }

@@ -1,0 +1,54 @@
+// Like state.tests, these break rules on purpose. They're the rules that look at accounts, which
+// can only be made while a store is open.
+import error
+import server/members
+import server/saved_state { Tx }
+import server/scenarios
+import ../share/roles { Role }
+import ./state { State, database, store_options }
+
+with scenarios
+
+// Dev and Bo have joined. Dev has invited Dana, who hasn't.
+data Ids { dev: Text, bo: Text, dana: Text }
+
+fn add_person(edit db: State, edit tx: Tx, name: Str, role: Role, has_joined: Bool) -> Text {
+  password = if has_joined {
+    members.hash_password("a-password", database)
+  } else {
+    members.no_password()
+  }
+
+  member = members.add_account(edit tx, "{name}@example.com", password, database)
+  members.set_role(edit tx, member.id, role.rank(), members.allowed_by_app(), database)
+  db.names.put(member.id, name)
+  copy member.id
+}
+
+// Returns the name of the first rule that this edit breaks, if any.
+fn broken_by_cleo(make_edit: fn(edit State, edit Tx, Ids) fails error.Error) -> Text? {
+  with saved_state.Store = database.open(store_options) {
+    var before = copy database.state().value
+    var tx = saved_state.fake_tx("cleo", Moment.epoch(), Role.controller.rank())
+    ids = Ids {
+      dev: add_person(edit before, edit tx, "Dev", :controller, has_joined: true),
+      bo: add_person(edit before, edit tx, "Bo", :bookkeeper, has_joined: true),
+      dana: add_person(edit before, edit tx, "Dana", :controller, has_joined: false),
+    }
+
+    for id in [copy ids.bo, copy ids.dana] { before.senders.put(id, ids.dev) }
+    var after = copy before
+    make_edit(edit after, edit tx, ids)
+    saved_state.run_rules(before, after, edit tx)
+    tx.broken_rule.map(rule => "{rule.text()}")
+  }
+}
+
+test "an account's sender is whoever last invited it" {
+  rule = "an account's sender is whoever last invited it"
+  expect broken_by_cleo((db, _, ids) => db.senders.put(ids.dana, "cleo")) is none
+  expect broken_by_cleo((db, _, ids) => db.senders.put(ids.dana, ids.bo)) == rule
+  expect broken_by_cleo((db, _, ids) => db.senders.remove(ids.dana)) == rule
+  expect broken_by_cleo((db, _, ids) => db.senders.put(ids.bo, "cleo")) == rule
+  expect broken_by_cleo((db, _, ids) => db.senders.remove(ids.bo)) == rule
+}
