@@ -2,9 +2,8 @@
 import server/scenarios
 import ./account { signed_in }  // so that stet eval has it
 
-// Starts the server and runs a scene.
-pub fn play(scene: fn()) {
-  settings: [Str] = [
+pub fn usual_settings() -> List<Text> {
+  [
     "ADMIN_NAME=Cleo",
     "ADMIN_EMAIL=cleo@example.com",
     "ADMIN_PASSWORD=a-password",
@@ -12,6 +11,7 @@ pub fn play(scene: fn()) {
     "MAIL_FROM=app@example.com",
     "SITE_URL=https://app.example",
   ]
-
-  scenarios.run(main, settings: settings, scene)
 }
+
+// Starts the server and runs a scene.
+pub fn play(scene: fn()) { scenarios.run(main, settings: usual_settings(), scene) }
