@@ -9,8 +9,8 @@ import ./state { State, database, store_options }
 
 with scenarios
 
-// Dev and Bo have joined. Dev has invited Dana, who hasn't.
-data Ids { dev: Text, bo: Text, dana: Text }
+// Cleo, Dev and Bo have joined. Dev has invited Dana, who hasn't.
+data Ids { cleo: Text, dev: Text, bo: Text, dana: Text }
 
 fn add_person(edit db: State, edit tx: Tx, name: Str, role: Role, has_joined: Bool) -> Text {
   password = if has_joined {
@@ -29,14 +29,16 @@ fn add_person(edit db: State, edit tx: Tx, name: Str, role: Role, has_joined: Bo
 fn broken_by_cleo(make_edit: fn(edit State, edit Tx, Ids) fails error.Error) -> Text? {
   with saved_state.Store = database.open(store_options) {
     var before = copy database.state().value
-    var tx = saved_state.fake_tx("cleo", Moment.epoch(), Role.controller.rank())
+    var tx = saved_state.fake_tx("", Moment.epoch(), Role.controller.rank())
     ids = Ids {
+      cleo: add_person(edit before, edit tx, "Cleo", :controller, has_joined: true),
       dev: add_person(edit before, edit tx, "Dev", :controller, has_joined: true),
       bo: add_person(edit before, edit tx, "Bo", :bookkeeper, has_joined: true),
       dana: add_person(edit before, edit tx, "Dana", :controller, has_joined: false),
     }
 
     for id in [copy ids.bo, copy ids.dana] { before.senders.put(id, ids.dev) }
+    saved_state.act_as(edit tx, ids.cleo)
     var after = copy before
     make_edit(edit after, edit tx, ids)
     saved_state.run_rules(before, after, edit tx)
@@ -46,9 +48,29 @@ fn broken_by_cleo(make_edit: fn(edit State, edit Tx, Ids) fails error.Error) -> 
 
 test "an account's sender is whoever last invited it" {
   rule = "an account's sender is whoever last invited it"
-  expect broken_by_cleo((db, _, ids) => db.senders.put(ids.dana, "cleo")) is none
+  expect broken_by_cleo((db, _, ids) => db.senders.put(ids.dana, ids.cleo)) is none
   expect broken_by_cleo((db, _, ids) => db.senders.put(ids.dana, ids.bo)) == rule
   expect broken_by_cleo((db, _, ids) => db.senders.remove(ids.dana)) == rule
-  expect broken_by_cleo((db, _, ids) => db.senders.put(ids.bo, "cleo")) == rule
+  expect broken_by_cleo((db, _, ids) => db.senders.put(ids.bo, ids.cleo)) == rule
   expect broken_by_cleo((db, _, ids) => db.senders.remove(ids.bo)) == rule
+}
+
+test "an unused invitation's sender is still a controller" {
+  (is_demoted, is_withdrawn) = (each(true, false), each(true, false))
+  broken = broken_by_cleo((db, tx, ids) => {
+    if is_demoted {
+      members.set_role(edit tx, ids.dev, Role.bookkeeper.rank(), members.allowed_by_app(), database)
+    } else {
+      members.disable(edit tx, ids.dev, members.allowed_by_app(), database)
+    }
+
+    if is_withdrawn {
+      members.withdraw_invitation(edit tx, ids.dana, members.allowed_by_app(), database)
+      db.names.remove(ids.dana)
+      db.senders.remove(ids.dana)
+    }
+  })
+
+  rule = "an unused invitation's sender is still a controller"
+  expect broken == if is_withdrawn { none } else { some(rule) }
 }

@@ -21,6 +21,13 @@ pub State is saved_state.Stored {
 
     tx.guard_rule("an account's sender is whoever last invited it", true_senders)
 
+    // A rule isn't told which accounts have changed, so this looks at everyone.
+    senders_remain = senders.all().all(row => {
+      tx.members.get(row.key())?.invited != true or is_active_controller(tx, row.value())
+    })
+
+    tx.guard_rule("an unused invitation's sender is still a controller", senders_remain)
+
     editions_stay = editions.all_old_rows(before.editions, _ => false)
     kept_editions = tx.keeps_rule("published editions never change", editions_stay)
     proved require kept_editions
@@ -159,6 +166,12 @@ pub State is saved_state.Stored {
 
     proved require if before.is_valid() and checks.have_passed() { after.is_valid() }
   }
+}
+
+fn is_active_controller(tx: Tx, member_id: Str) -> Bool {
+  tx.members.get(member_id) is some(member)
+    and member.role == Role.controller.rank()
+    and not member.disabled
 }
 
 // Any sum of a line's corrections fits in a Money, even with two more amounts: its first figure,
