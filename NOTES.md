@@ -9,7 +9,6 @@ The brief is silent on these. Each says what the app does today.
 - **Do lines add up to other lines?** No. A mistake that moves both Revenue and Net income is two corrections.
 - **Must a month be flagged to be reissued?** No. One accepted correction is enough, and a flag never forces a reissue.
 - **Does an acceptance in another month stop a reissue?** No, since it changes none of the preview's figures.
-- **Should a controller's invitations end when they're disabled or demoted?** They don't. One who has invited a second address of their own can come back through it for a week, unless another controller withdraws it under People.
 - **Should one controller be able to add anyone, under any name?** They can, even under a name that's in use, and the history shows only names. So a controller could hand in a correction from a second account and accept it from their first. Stopping that would take a second controller's approval of each invitation.
 - **How many corrections may one bookkeeper have waiting?** Any number, and they're returned one at a time. So a runaway script could make the controllers' desk too slow to use, or too large to load. The alternative is a limit for each person.
 - **Is a pasted or typed 1,250 over a thousand, or one and a quarter?** It goes by the decimal mark that the page shows. With a point it's 1250, and with a comma it's refused. So if a sheet uses the other mark and shows exactly three decimals, an amount between one and a thousand is read a thousand times too large, and the controller has to catch that in the form.
@@ -23,6 +22,7 @@ Who may do what:
 - Only a bookkeeper hands in a correction, and only in their own name. Only its author revises or withdraws it.
 - An auditor changes nothing in the register.
 - Nobody accepts or returns their own correction, even after being made a controller.
+- Nobody joins by an invitation whose sender has since been disabled or demoted.
 
 The figures:
 
@@ -39,6 +39,8 @@ The figures:
 - Every change to a month, a tolerance or a correction adds to that month's history, which is never rewritten. An entry says who did it, when, and just what changed, and nothing is entered twice or without having happened. A correction that moves is in the history of both months.
 
 ## Other rules
+- An invitation belongs to the controller who last sent it. When they're disabled or given another role, their unused invitations end in that same step, as if withdrawn. Enabling or promoting them again brings none back.
+- An unused invitation that was saved with no sender ends when any controller is disabled or demoted. Someone who is only invited as a controller doesn't count, since they can't have sent it.
 - People shows "Invited by" and the name of the controller who last sent a person's invitation, also after they've joined. It shows nothing where the sender isn't known.
 - A month is flagged when any of its lines is.
 - A month is recorded once, and only when it has ended somewhere on Earth. The form offers the last ten years.

@@ -1,5 +1,4 @@
 // An invitation lasts only while its sender is a controller.
-import sim
 import tasks
 import server/members
 import server/password_reset
@@ -79,19 +78,19 @@ test "someone who uses their link just as its sender is disabled either joins or
   play(() => {
     (cleo, dev) = (signed_in("Cleo"), invited("Dev", :controller))
     (code, id) = (send_invitation(dev, "Dana", :controller), id_of(cleo, "Dev"))
-    delay = each(0ms, 1ms, 2ms, 5ms, 1s)
+    (her_delay, cleos_delay) = each((0s, 1s), (0s, 2ms), (0s, 1ms), (0s, 0s), (1ms, 0s), (1s, 0s))
     simulate(only: [], () => {
       (has_joined, _) = tasks.all(
         () => {
-          wait(delay)
+          wait(her_delay)
           joins_by(code)
         },
         () => {
-          wait(2ms)
+          wait(cleos_delay)
           cleo.send(Server.people.set_disabled(id, true))
         },
       )
-      if delay == 1s { expect not has_joined }
+      if max(her_delay, cleos_delay) == 1s { expect has_joined == (her_delay < cleos_delay) }
       dana = cleo.send(Server.people.list()).filter(it => it.name == "Dana")
       expect dana.size == if has_joined { 1 } else { 0 }
       expect dana.all(it => it.invited_by == "Dev" and not it.is_invited)
@@ -103,10 +102,11 @@ test "an invitation that's sent just as its sender is disabled or demoted doesn'
   play(() => {
     (cleo, dev, removal) = (signed_in("Cleo"), invited("Dev", :controller), each(Removal.all))
     inviting = Server.people.invite("Dana", "dana@example.com", :controller)
+    delay = 1ms * each(0..4)
     simulate(only: [], () => {
       _ = tasks.all(
         () => {
-          wait(1ms * Sim.below(6))
+          wait(delay)
           dev.post_call(inviting)
         },
         () => remove(cleo, "Dev", removal),

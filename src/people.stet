@@ -72,28 +72,51 @@ Invitation is backend.Change {
   }
 }
 
-// Removes someone who hasn't accepted, which ends their link and frees their address.
 export mutation withdraw(staff: Staff, edit db: State, edit tx: Tx, id: Text) {
-  members.withdraw_invitation(edit tx, id, members.as_staff(staff), database)
-  db.names.remove(id)
-  db.senders.remove(id)
+  end_invitation(staff, edit db, edit tx, id)
 }
 
-export mutation set_role(staff: Staff, edit _db: State, edit tx: Tx, id: Text, role: Role) {
+export mutation set_role(staff: Staff, edit db: State, edit tx: Tx, id: Text, role: Role) {
+  was_controller = is_joined_controller(tx, id)
   members.set_role(edit tx, id, role.rank(), members.as_staff(staff), database)
+  if was_controller and role is not :controller {
+    end_invitations_from(staff, edit db, edit tx, id)
+  }
 }
 
 // For someone who has left. They're signed out and can't sign in, and their rows stay.
 export mutation set_disabled(
   staff: Staff,
-  edit _db: State,
+  edit db: State,
   edit tx: Tx,
   id: Text,
   is_disabled: Bool,
 ) {
   if is_disabled {
     members.disable(edit tx, id, members.as_staff(staff), database)
+    if is_joined_controller(tx, id) { end_invitations_from(staff, edit db, edit tx, id) }
   } else {
     members.enable(edit tx, id, members.as_staff(staff), database)
   }
+}
+
+fn is_joined_controller(tx: Tx, id: Str) -> Bool {
+  tx.members.get(id) is some(member)
+    and member.role == Role.controller.rank()
+    and not member.invited
+}
+
+// An invitation with no sender ends too, since it may be theirs.
+fn end_invitations_from(staff: Staff, edit db: State, edit tx: Tx, sender_id: Str) {
+  for invitee in tx.members.list().items.filter(it => it.invited) {
+    sender = db.senders.get(invitee.id)
+    if sender is none or sender == sender_id { end_invitation(staff, edit db, edit tx, invitee.id) }
+  }
+}
+
+// Removes someone who hasn't accepted, which ends their link and frees their address.
+fn end_invitation(staff: Staff, edit db: State, edit tx: Tx, id: Str) {
+  members.withdraw_invitation(edit tx, id, members.as_staff(staff), database)
+  db.names.remove(id)
+  db.senders.remove(id)
 }
