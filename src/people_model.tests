@@ -8,7 +8,19 @@ import ./people { address_of, joins_by }
 // Each stands for an address.
 type Who = cleo | dev | dana | eli
 
-type Move = invite(Role) | join | withdraw | set_role(Role) | set_disabled(Bool)
+// Two names are the same if they have the same `plain`.
+table Name            | typed: Str        | plain: Str {
+  cleo                | " cLEO "          | "cleo"
+  dev                 | "Dev"             | "dev"
+  asa                 | "Åsa Lind"        | "åsa lind"
+  asa_in_other_case   | "åSA LIND"        | "åsa lind"
+  asa_with_spaces     | " Åsa   Lind "    | "åsa lind"
+  asa_with_odd_spaces | "Åsa\u{a0}\tLind" | "åsa lind"
+  asa_in_one_word     | "ÅsaLind"         | "åsalind"
+  asa_with_no_ring    | "Asa Lind"        | "asa lind"
+}
+
+type Move = invite(Name, Role) | join | withdraw | set_role(Role) | set_disabled(Bool)
 
 // `actor` chooses among the controllers who can sign in.
 data Turn { actor: u8, move: Move, who: Who }
@@ -18,6 +30,7 @@ type Turns = List<Turn> where it.size <= 30
 data Account {
   who: Who,
   name: Text,
+  plain_name: Text,
   role: Role,
   sender: Who? = none,
   has_joined: Bool = false,
@@ -27,7 +40,7 @@ data Account {
 
 data Roster {
   accounts: List<Account> = [
-    Account { who: :cleo, name: "Cleo", role: :controller, has_joined: true },
+    Account { who: :cleo, name: "Cleo", plain_name: "cleo", role: :controller, has_joined: true },
   ],
   mailed: List<(Who, Text)> = [],
 }
@@ -39,7 +52,7 @@ fn Roster.take_turn(edit self, turn: Turn) {
     @accounts.filter(it => it.role is :controller and it.has_joined and not it.is_disabled)
   actor = controllers[Int(turn.actor) % controllers.size].who
   match turn.move {
-    :invite(role) => @invite(actor, turn.who, turn.who.name, role)
+    :invite(name, role) => @invite(actor, turn.who, name, role)
     :join => @try_links(turn.who)
     :withdraw => @withdraw(actor, turn.who)
     :set_role(role) => @set_role(actor, turn.who, role)
@@ -49,17 +62,26 @@ fn Roster.take_turn(edit self, turn: Turn) {
   @compare(actor)
 }
 
-fn Roster.invite(edit self, actor: Who, who: Who, name: Str, role: Role) {
+fn Roster.invite(edit self, actor: Who, who: Who, name: Name, role: Role) {
   (since, earlier) = (checkpoint(), @account(who))
-  reply = signed_in(actor.name).post_call(Server.people.invite(name, address_of(who.name), role))
+  inviting = Server.people.invite(name.typed, address_of(who.name), role)
+  reply = signed_in(actor.name).post_call(inviting)
   is_address_taken = earlier is some(held) and (held.has_joined or held.is_disabled)
-  expect reply.status() == if is_address_taken { 409 } else { 200 }
+  is_name_taken = @accounts.any(it => it.who != who and it.plain_name == name.plain)
+  expect reply.status() == if is_address_taken { 409 } else if is_name_taken { 400 } else { 200 }
   if reply.status() != 200 { return }
 
   code = mailed_code(who.name, since)
   @mailed.push((who, code))
   @accounts.retain(it => it.who != who)
-  @accounts.push(Account { who, name, role, sender: actor, code })
+  @accounts.push(Account {
+    who,
+    name: name.typed,
+    plain_name: name.plain,
+    role,
+    sender: actor,
+    code,
+  })
 }
 
 // Tries every link that they've ever been sent, oldest first.
@@ -119,10 +141,10 @@ fn Roster.compare(self, actor: Who) {
 
 // There are then two controllers, who each have an invitation out.
 const opening: List<Turn> = [
-  Turn { actor: 0, move: :invite(:controller), who: :dev },
+  Turn { actor: 0, move: :invite(:dev, :controller), who: :dev },
   Turn { actor: 0, move: :join, who: :dev },
-  Turn { actor: 1, move: :invite(:controller), who: :dana },
-  Turn { actor: 0, move: :invite(:bookkeeper), who: :eli },
+  Turn { actor: 1, move: :invite(:asa, :controller), who: :dana },
+  Turn { actor: 0, move: :invite(:asa_with_no_ring, :bookkeeper), who: :eli },
 ]
 
 test "People and every link agree with a plain list" (turns: Turns) with scenarios {

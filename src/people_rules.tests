@@ -12,14 +12,14 @@ with scenarios
 // Cleo, Dev and Bo have joined. Dev has invited Dana, who hasn't.
 data Ids { cleo: Text, dev: Text, bo: Text, dana: Text }
 
-fn add_person(edit db: State, edit tx: Tx, name: Str, role: Role, has_joined: Bool) -> Text {
-  password = if has_joined {
-    members.hash_password("a-password", database)
-  } else {
-    members.no_password()
-  }
-
-  member = members.add_account(edit tx, "{name}@example.com", password, database)
+fn add_person(
+  edit db: State,
+  edit tx: Tx,
+  name: Str,
+  role: Role,
+  password: members.PasswordHash,
+) -> Text {
+  member = members.add_account(edit tx, "person{db.names.size()}@example.com", password, database)
   members.set_role(edit tx, member.id, role.rank(), members.allowed_by_app(), database)
   db.names.put(member.id, name)
   copy member.id
@@ -30,11 +30,12 @@ fn broken_by_cleo(make_edit: fn(edit State, edit Tx, Ids) fails error.Error) -> 
   with saved_state.Store = database.open(store_options) {
     var before = copy database.state().value
     var tx = saved_state.fake_tx("", Moment.epoch(), Role.controller.rank())
+    password = members.hash_password("a-password", database)
     ids = Ids {
-      cleo: add_person(edit before, edit tx, "Cleo", :controller, has_joined: true),
-      dev: add_person(edit before, edit tx, "Dev", :controller, has_joined: true),
-      bo: add_person(edit before, edit tx, "Bo", :bookkeeper, has_joined: true),
-      dana: add_person(edit before, edit tx, "Dana", :controller, has_joined: false),
+      cleo: add_person(edit before, edit tx, "Cleo", :controller, password),
+      dev: add_person(edit before, edit tx, "Dev", :controller, password),
+      bo: add_person(edit before, edit tx, "Bo", :bookkeeper, password),
+      dana: add_person(edit before, edit tx, "Dana", :controller, members.no_password()),
     }
 
     for id in [copy ids.bo, copy ids.dana] { before.senders.put(id, ids.dev) }
@@ -73,4 +74,15 @@ test "an unused invitation's sender is still a controller" {
 
   rule = "an unused invitation's sender is still a controller"
   expect broken == if is_withdrawn { none } else { some(rule) }
+}
+
+test "no invitation gives two accounts the same name" {
+  rule = "no invitation gives two accounts the same name"
+  expect broken_by_cleo((db, _, ids) => db.names.put(ids.dana, "DANA")) is none
+  expect broken_by_cleo((db, _, ids) => db.names.put(ids.dana, " bO ")) == rule
+  for (name, broken) in [("Eli", none), ("Dana", some(rule))] {
+    expect broken == broken_by_cleo((db, tx, _) => {
+      _ = add_person(edit db, edit tx, name, :auditor, members.no_password())
+    })
+  }
 }

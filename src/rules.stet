@@ -14,6 +14,16 @@ pub State is saved_state.Stored {
     only_own_name = names.all_changes(before.names, (member_id, _, _) => member_id == tx.user_id)
     tx.guard_rule("only a controller can set someone else's name", only_own_name or is_controller)
 
+    // Only the server's settings add an account in a change that's its own.
+    names_differ = names.all_changes(before.names, (member_id, was, now) => {
+      name = now else return true
+      (was is none and member_id == tx.user_id)
+        or after.count_named(name) <= max(before.count_named(name), 1)
+    })
+
+    kept_apart = tx.keeps_rule("no invitation gives two accounts the same name", names_differ)
+    proved require kept_apart
+
     true_senders = senders.all_changes(before.senders, (member_id, _, now) => {
       member = tx.members.get(member_id) else return now is none
       member.invited and now == tx.user_id

@@ -29,7 +29,7 @@ import ./records {
 
 pub type State {
   // By user id. Show these to others, and not email addresses.
-  pub names: store.Table<Text, UserName> = store.Table(),
+  pub names: store.Table<Text, UserName, store.InMemory, NameIndexes> = store.Table(),
 
   // By user id, the id of the controller who last sent their invitation. It has no row for someone
   // whom the server's settings added, or who was invited before senders were saved.
@@ -42,6 +42,16 @@ pub type State {
 }
 
 pub State is store.Tables
+
+// This isn't unique, since saved accounts may share a name, and the settings may add one that does.
+pub data NameIndexes { folded: store.Index<Text> }
+
+pub NameIndexes is store.Indexes<Text, UserName> {
+  fn add_keys(edit self, _id: Text, name: UserName) { @folded.add(fold_name(name)) }
+}
+
+// Names are the same if they differ only in case, in spaces at the ends or in repeated spaces.
+fn fold_name(name: Str) -> Text { unicode.name_key(unicode.words(name).join(" ")) }
 
 pub data CorrectionIndexes {
   month: store.Index<YearMonth>,
@@ -95,6 +105,8 @@ pub const store_options: saved_state.Options = saved_state.Options {
 }
 
 pub fn State.name_of(self, user_id: Str) -> UserName { @names.get(user_id) else "Someone" }
+
+fn State.count_named(self, name: Str) -> Int { @names.count_by(it => it.folded, fold_name(name)) }
 
 // The number of a month's newest edition.
 fn State.latest_number(self, month: YearMonth) -> Int {
