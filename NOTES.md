@@ -9,7 +9,6 @@ The brief is silent on these. Each says what the app does today.
 - **Do lines add up to other lines?** No. A mistake that moves both Revenue and Net income is two corrections.
 - **Must a month be flagged to be reissued?** No. One accepted correction is enough, and a flag never forces a reissue.
 - **Does an acceptance in another month stop a reissue?** No, since it changes none of the preview's figures.
-- **Should one controller be able to add anyone, under any name?** They can, even under a name that's in use, and the history shows only names. So a controller could hand in a correction from a second account and accept it from their first. Stopping that would take a second controller's approval of each invitation.
 - **How many corrections may one bookkeeper have waiting?** Any number, and they're returned one at a time. So a runaway script could make the controllers' desk too slow to use, or too large to load. The alternative is a limit for each person.
 - **Is a pasted or typed 1,250 over a thousand, or one and a quarter?** It goes by the decimal mark that the page shows. With a point it's 1250, and with a comma it's refused. So if a sheet uses the other mark and shows exactly three decimals, an amount between one and a thousand is read a thousand times too large, and the controller has to catch that in the form.
 
@@ -23,6 +22,7 @@ Who may do what:
 - An auditor changes nothing in the register.
 - Nobody accepts or returns their own correction, even after being made a controller.
 - Nobody joins by an invitation whose sender has since been disabled or demoted.
+- No invitation gives two accounts the same name.
 
 The figures:
 
@@ -42,6 +42,8 @@ The figures:
 - An invitation belongs to the controller who last sent it. When they're disabled or given another role, their unused invitations end in that same step, as if withdrawn. Enabling or promoting them again brings none back.
 - An unused invitation that was saved with no sender ends when any controller is disabled or demoted. Someone who is only invited as a controller doesn't count, since they can't have sent it.
 - People shows "Invited by" and the name of the controller who last sent a person's invitation, also after they've joined. It shows nothing where the sender isn't known.
+- An invitation needs no second approval. It's refused under a name that another account has, whether that one has joined, is invited or is disabled. Case, spaces at the ends and repeated spaces are ignored.
+- Inviting an address again, before its link is used, may change its name or keep it, even one that's already shared. Shared names stay, and a controller whom the server's settings add is never refused for their name.
 - A month is flagged when any of its lines is.
 - A month is recorded once, and only when it has ended somewhere on Earth. The form offers the last ten years.
 - No two lines of a month have the same name, whatever their case. A line can't be added or renamed once the month is recorded.

@@ -3,6 +3,7 @@
 //
 // Nothing here sets a password or an address, since whoever can do that can sign in as anyone, and
 // read what's private to them. People choose their own passwords, by a link that's mailed to them.
+import calls
 import settings
 import server/backend { After, Staff, Tx }
 import server/config
@@ -66,6 +67,10 @@ data Invitation { name: UserName, email: Text, role: Role }
 Invitation is backend.Change {
   fn save(self, staff: Staff, edit db: State, edit tx: Tx) {
     member = password_reset.invite(edit tx, @email, members.as_staff(staff), database)
+    if not db.is_name_free_for(member.id, @name) {
+      fail calls.invalid("Someone already has that name. Add a surname or an initial.", field: "name")
+    }
+
     members.set_role(edit tx, member.id, @role.rank(), members.as_staff(staff), database)
     db.names.put(member.id, @name)
     db.senders.put(member.id, tx.user_id)

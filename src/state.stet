@@ -106,6 +106,11 @@ pub const store_options: saved_state.Options = saved_state.Options {
 
 pub fn State.name_of(self, user_id: Str) -> UserName { @names.get(user_id) else "Someone" }
 
+// An account may keep a name that it already shares.
+pub fn State.is_name_free_for(self, user_id: Str, name: Str) -> Bool {
+  @count_named(name) == 0 or (@names.get(user_id) is some(own) and fold_name(own) == fold_name(name))
+}
+
 fn State.count_named(self, name: Str) -> Int { @names.count_by(it => it.folded, fold_name(name)) }
 
 // The number of a month's newest edition.

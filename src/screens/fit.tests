@@ -41,7 +41,7 @@ fn word(size: Int) -> Text { "m".repeat(size) }
 fn enter_longest_words() -> TestClient {
   (cleo, since) = (signed_in("Cleo"), checkpoint())
   cleo.send(Server.people.invite(word(100), "dev@example.com", :controller))
-  cleo.send(Server.people.invite(word(100), "bo@example.com", :bookkeeper))
+  cleo.send(Server.people.invite("w{word(99)}", "bo@example.com", :bookkeeper))
   for name in ["dev", "bo"] {
     anonymous().send(Server.reset.set_password(mailed_code(name, since), "a-password"))
   }
