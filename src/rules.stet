@@ -108,6 +108,16 @@ pub State is saved_state.Stored {
     kept_totals = tx.keeps_rule("a line gets no more corrections than can be added up", totals_fit)
     proved require kept_totals
 
+    // Someone may already have more, from before there was a limit.
+    few_waiting = corrections.all_changes(before.corrections, (_, _, now) => {
+      now is some(saved)
+        and after.count_waiting_from(saved.author_id)
+          <= max(before.count_waiting_from(saved.author_id), 500)
+    })
+
+    kept_few = tx.keeps_rule("nobody's waiting corrections rise above 500", few_waiting)
+    proved require kept_few
+
     history_stays = history.all_old_rows(before.history, _ => false)
     kept_history = tx.keeps_rule("the history is never rewritten", history_stays)
     proved require kept_history

@@ -56,6 +56,7 @@ fn fold_name(name: Str) -> Text { unicode.name_key(unicode.words(name).join(" ")
 pub data CorrectionIndexes {
   month: store.Index<YearMonth>,
   waiting: store.Index<YearMonth>,
+  waiting_from: store.Index<Text>,
   returned_to: store.Index<Text>,
   edition: store.Index<(YearMonth, Int)>,
   line: store.Index<(YearMonth, Int)>,
@@ -72,7 +73,10 @@ pub CorrectionIndexes is store.Indexes<Int, Correction> {
     }
 
     match correction.status {
-      :waiting => @waiting.add(month)
+      :waiting => {
+        @waiting.add(month)
+        @waiting_from.add(correction.author_id)
+      }
       :returned(_) => @returned_to.add(correction.author_id)
       :accepted(edition) => @edition.add((month, edition))
       :withdrawn => {}
@@ -108,7 +112,8 @@ pub fn State.name_of(self, user_id: Str) -> UserName { @names.get(user_id) else 
 
 // An account may keep a name that it already shares.
 pub fn State.is_name_free_for(self, user_id: Str, name: Str) -> Bool {
-  @count_named(name) == 0 or (@names.get(user_id) is some(own) and fold_name(own) == fold_name(name))
+  @count_named(name) == 0
+    or (@names.get(user_id) is some(own) and fold_name(own) == fold_name(name))
 }
 
 fn State.count_named(self, name: Str) -> Int { @names.count_by(it => it.folded, fold_name(name)) }
@@ -133,6 +138,10 @@ fn State.tolerance_of(self, month: YearMonth, line: Int) -> Tolerance? {
 // How many corrections to this finding's line are waiting, accepted or published.
 fn State.count_on_line(self, found: Finding) -> Int {
   @corrections.count_by(it => it.line, (found.month, found.line))
+}
+
+fn State.count_waiting_from(self, author_id: Str) -> Int {
+  @corrections.count_by(it => it.waiting_from, author_id)
 }
 
 fn State.add_to_history(edit self, edit tx: Tx, month: YearMonth, take deed: Deed) {

@@ -290,7 +290,8 @@ test "a line gets no more corrections than can be added up" {
   count = each(92_231, 92_232)
   var crowded = sample_state()
   for number in 3..count {
-    crowded.corrections.insert(number, by_bo(number, 1, :waiting))
+    author_id: Text = "bookkeeper {number / 500}"
+    crowded.corrections.insert(number, Correction { ..by_bo(number, 1, :waiting), author_id })
   }
 
   broken = broken_from(crowded, "bo", :bookkeeper, db => {
@@ -300,4 +301,23 @@ test "a line gets no more corrections than can be added up" {
 
   rule = "a line gets no more corrections than can be added up"
   expect broken == if count == 92_231 { none } else { some(rule) }
+}
+
+test "nobody's waiting corrections rise above 500" {
+  waiting = each(499, 500, 600)
+  var crowded = sample_state()
+  crowded.corrections.put(2, by_bo(2, 7, :returned("No")))
+  for number in 3..=waiting + 1 {
+    crowded.corrections.insert(number, by_bo(number, 1, :waiting))
+  }
+
+  // Bo revises a waiting one or a returned one, or hands in another.
+  (number, step) = each((1, Step.revised), (2, Step.revised), (waiting + 2, Step.handed_in))
+  broken = broken_from(crowded, "bo", :bookkeeper, db => {
+    db.corrections.put(number, Correction { ..by_bo(number, 9, :waiting), revision: 2 })
+    enter(edit db, "bo", step_of(number, step, mistake(0, 9)))
+  })
+
+  rule = "nobody's waiting corrections rise above 500"
+  expect broken == if waiting == 499 or number == 1 { none } else { some(rule) }
 }
