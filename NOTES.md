@@ -9,7 +9,6 @@ The brief is silent on these. Each says what the app does today.
 - **Do lines add up to other lines?** No. A mistake that moves both Revenue and Net income is two corrections.
 - **Must a month be flagged to be reissued?** No. One accepted correction is enough, and a flag never forces a reissue.
 - **Does an acceptance in another month stop a reissue?** No, since it changes none of the preview's figures.
-- **How many corrections may one bookkeeper have waiting?** Any number, and they're returned one at a time. So a runaway script could make the controllers' desk too slow to use, or too large to load. The alternative is a limit for each person.
 - **Is a pasted or typed 1,250 over a thousand, or one and a quarter?** It goes by the decimal mark that the page shows. With a point it's 1250, and with a comma it's refused. So if a sheet uses the other mark and shows exactly three decimals, an amount between one and a thousand is read a thousand times too large, and the controller has to catch that in the form.
 
 ## Rules that always hold
@@ -31,6 +30,7 @@ The figures:
 - A month's editions are numbered 1, 2, 3 and so on, with no gaps.
 - A recorded month has one tolerance for each line. A correction names a line that its month has, and corrections are numbered with no gaps.
 - A line of a month takes up to 90,000 corrections that are waiting, accepted or published, so that they can always be added up. Handing in or revising is refused if it would add one more.
+- Nothing raises the number of corrections that one person has waiting above 500, across all months.
 - A new edition is the one before it plus the corrections accepted since, line by line. So no accepted correction is left out, and none is counted twice.
 - A reissue publishes just the figures that its preview showed, and the corrections that the preview listed account for every change in them.
 - A reissue is refused if another correction to that month was accepted after the controller opened the preview, or if someone else has reissued the month since.
@@ -50,6 +50,7 @@ The figures:
 - Amounts are in the report's one currency, with two decimals and up to twelve digits before them.
 - A correction can't be zero, and has to say what went wrong. Returning one and reissuing a month each take a reason too.
 - A waiting or returned correction can be revised in any part, which puts it back before the controllers.
+- Handing in, or revising a returned correction, is refused if its author already has 500 waiting, and the form keeps what was typed. Revising a waiting one adds none. If saved data has more than 500, those can still be revised, withdrawn, accepted and returned.
 - A revision or a withdrawal is refused if the correction has changed since it was shown, as by being returned. A new tolerance is refused unless it replaces the one that was shown.
 - Coming back to a preview, even by Back or a reload, opens a new one.
 - A month, a correction or a revision that's half entered stays on the device until it's saved or canceled, or its author is signed out.

@@ -4,10 +4,16 @@ part of state
 // Much past this, a line's total could be too large to hold.
 const max_per_line = 90_000
 
+// This keeps one person from swamping the controllers' desk.
+const max_waiting = 500
+
 // Returns the new correction's number.
 pub fn State.hand_in(edit self, edit tx: Tx, finding: Finding) -> Int {
   claim succeeds
-    == (is_by(old tx, :bookkeeper) and old @has_line(finding) and old @has_room_for(finding))
+    == (is_by(old tx, :bookkeeper)
+      and old @has_line(finding)
+      and old @has_room_for(finding)
+      and old @has_room_on_desk(tx.user_id))
   claim if succeeds {
     (old @corrections).row(result) is none and @has_only_saved(old self, Correction {
       number: result,
@@ -20,6 +26,7 @@ pub fn State.hand_in(edit self, edit tx: Tx, finding: Finding) -> Int {
 
   permit(tx.role, :hand_in)
   @check_line_exists(finding)
+  @check_desk_has_room(tx.user_id)
   @check_line_has_room(finding)
   number = @corrections.size() + 1
   correction = Correction { number, finding, author_id: tx.user_id, handed_in_at: tx.now }
@@ -39,7 +46,8 @@ pub fn State.revise(edit self, edit tx: Tx, seen: Seen<Version>, change: Edit<Fi
       and old @is_current(seen.value)
       and (old @corrections).row(number)?.finding == sent.was
       and old @has_line(sent.now)
-      and (old @has_room_for(sent.now) or old @is_waiting_on_line(number, sent.now)))
+      and (old @has_room_for(sent.now) or old @is_waiting_on_line(number, sent.now))
+      and (old @has_room_on_desk(tx.user_id) or old @is_waiting(number)))
   claim if succeeds {
     result == sent.now
       and (old @corrections).row(number) is some(was)
@@ -57,6 +65,7 @@ pub fn State.revise(edit self, edit tx: Tx, seen: Seen<Version>, change: Edit<Fi
   @check_line_exists(finding)
   if finding == saved.finding and saved.status is :waiting { return finding }
 
+  if saved.status is not :waiting { @check_desk_has_room(saved.author_id) }
   is_on_same_line = (finding.month, finding.line) == (saved.finding.month, saved.finding.line)
   if not (is_on_same_line and saved.status is :waiting) { @check_line_has_room(finding) }
 
@@ -122,6 +131,14 @@ fn State.check_line_has_room(self, finding: Finding) {
   }
 }
 
+fn State.check_desk_has_room(self, author_id: Str) {
+  if @count_waiting_from(author_id) >= max_waiting {
+    fail calls.invalid(
+      "You can have up to {max_waiting} corrections waiting. A controller has to review some first."
+    )
+  }
+}
+
 fn State.save_step(edit self, edit tx: Tx, changed: Correction, take step: Step) {
   @corrections.put(changed.number, Correction { ..changed, revision: changed.revision + 1 })
   @add_step(edit tx, changed.finding.month, changed, step)
@@ -152,6 +169,12 @@ spec fn State.is_open_to_author(self, user_id: Str, number: Int) -> Bool {
 }
 
 spec fn State.has_room_for(self, found: Finding) -> Bool { @count_on_line(found) < 90_000 }
+
+spec fn State.has_room_on_desk(self, user_id: Str) -> Bool { @count_waiting_from(user_id) < 500 }
+
+spec fn State.is_waiting(self, number: Int) -> Bool {
+  @corrections.row(number)?.status is some(:waiting)
+}
 
 spec fn State.is_waiting_on_line(self, number: Int, found: Finding) -> Bool {
   @corrections.row(number) is some(saved)

@@ -1,22 +1,33 @@
-// A line at its fullest. These call the State's methods with no server, which keeps them quick.
+// A line and a desk at their fullest. These call the State's methods with no server, which keeps
+// them quick.
 import ./office { at_revision, january, march, mistake, payroll, revenue, usual_closing }
 
 const largest: Amount = 999_999_999_999.99
 
 // A fake's ids come from its time, so each change needs a time of its own.
-fn State.change_as(edit self, role: Role, change: fn(edit State, edit Tx) fails calls.CallError) {
+fn State.change_as(
+  edit self,
+  role: Role,
+  user_id: Str = "cleo",
+  change: fn(edit State, edit Tx) fails calls.CallError,
+) {
   now = march.first_day().start_of_day() + 1s * @history.size()
-  var tx = saved_state.fake_tx(role.name, now, role.rank())
+  var tx = saved_state.fake_tx(user_id, now, role.rank())
   change(edit self, edit tx)
 }
 
+// Another bookkeeper takes over after each 500, which is all that one may have waiting.
 fn State.hand_in_one(edit self, found: Finding) {
-  @change_as(:bookkeeper, (db, tx) => { _ = db.hand_in(edit tx, found) })
+  @hand_in_as("bookkeeper {@corrections.size() / 500}", found)
+}
+
+fn State.hand_in_as(edit self, user_id: Str, found: Finding) {
+  @change_as(:bookkeeper, user_id: user_id, (db, tx) => { _ = db.hand_in(edit tx, found) })
 }
 
 fn State.revise_one(edit self, number: Int, found: Finding) {
   saved = @numbered_correction(number)
-  @change_as(:bookkeeper, (db, tx) => {
+  @change_as(:bookkeeper, user_id: saved.author_id, (db, tx) => {
     _ = db.revise(edit tx, Seen.of(saved.version()), Edit.of(saved.finding, found))
   })
 }
@@ -61,4 +72,25 @@ test "a full line refuses only what would add to it, until one of its correction
   flooded.change_as(:controller, (db, tx) => db.send_back(edit tx, at_revision(2, 1), "No"))
   flooded.revise_one(90_001, mistake(revenue, 1))
   expect flooded.revise_one(2, mistake(revenue, 1)) fails e and e.message == full
+}
+
+test "someone who had over 500 waiting before the limit can add none, and those can still move" {
+  var swamped = State {}
+  swamped.change_as(:controller, (db, tx) => db.record_month(edit tx, usual_closing(january)))
+  for number in 1..=504 {
+    swamped.corrections.insert(number, Correction {
+      number,
+      finding: mistake(revenue, 1),
+      author_id: "bo",
+      handed_in_at: Moment.epoch(),
+    })
+  }
+
+  swamped.revise_one(1, mistake(payroll, 2))
+  swamped.change_as(:bookkeeper, user_id: "bo", (db, tx) => db.withdraw(edit tx, at_revision(2, 1)))
+  swamped.change_as(:controller, (db, tx) => db.accept(edit tx, at_revision(3, 1)))
+  swamped.change_as(:controller, (db, tx) => db.send_back(edit tx, at_revision(4, 1), "No"))
+  expect swamped.own_waiting(Viewer { id: "bo", rank: 1 }).size == 501
+  expect swamped.hand_in_as("bo", mistake(revenue, 1)) fails e and e.message.contains("up to 500")
+  expect swamped.revise_one(4, mistake(revenue, 2)) fails e and e.message.contains("up to 500")
 }

@@ -68,7 +68,10 @@ Invitation is backend.Change {
   fn save(self, staff: Staff, edit db: State, edit tx: Tx) {
     member = password_reset.invite(edit tx, @email, members.as_staff(staff), database)
     if not db.is_name_free_for(member.id, @name) {
-      fail calls.invalid("Someone already has that name. Add a surname or an initial.", field: "name")
+      fail calls.invalid(
+        "Someone already has that name. Add a surname or an initial.",
+        field: "name",
+      )
     }
 
     members.set_role(edit tx, member.id, @role.rank(), members.as_staff(staff), database)

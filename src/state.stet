@@ -141,6 +141,15 @@ fn State.count_on_line(self, found: Finding) -> Int {
 }
 
 fn State.count_waiting_from(self, author_id: Str) -> Int {
+  spec counted = @corrections.rows_with(it => it.waiting_from, author_id)
+  claim result == min(counted.size(), 1 << 50)
+  claim every number: Int {
+    counted.has(number)
+      == (@corrections.row(number) is some(saved)
+        and saved.author_id == author_id
+        and saved.status is :waiting)
+  }
+
   @corrections.count_by(it => it.waiting_from, author_id)
 }
 
