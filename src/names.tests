@@ -2,8 +2,11 @@
 import test_tabs { css }
 import server/scenarios { TestClient, checkpoint, consistently, start }
 import ./account { mailed_code, signed_in }
+import ./history
 import ./main { play }
+import ./office { close_january, get_accepted, january, mistake, revenue }
 import ./people { address_of, id_of, invited, joins_by, send_invitation }
+import ./register
 
 const taken = "Someone already has that name. Add a surname or an initial."
 
@@ -74,5 +77,25 @@ test "the form says that a name is taken, and keeps what was typed" with scenari
     tab.type("Their name", "Cleo B.")
     tab.click("Send invitation")
     expect tab.is_visible("Bookkeeper · new@example.com") and not tab.is_visible(taken)
+  })
+}
+
+test "someone keeps their name through a new role, being disabled and being enabled"
+    with scenarios {
+  play(() => {
+    (cleo, bo) = (close_january(), invited("Bo"))
+    get_accepted(bo, cleo, mistake(revenue, 5))
+    id = id_of(cleo, "Bo")
+    for call in [
+      Server.people.set_role(id, :auditor),
+      Server.people.set_disabled(id, true),
+      Server.people.set_disabled(id, false),
+    ] {
+      cleo.send(call)
+      expect all_names(cleo) == ["Cleo", "Bo"]
+      expect cleo.send(Server.register.all()).map(it => it.author) == ["Bo"]
+      expect cleo.send(Server.history.of_month(january)).map(it => it.actor)
+        == ["Cleo", "Bo", "Cleo"]
+    }
   })
 }
