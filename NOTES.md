@@ -21,7 +21,7 @@ Who may do what:
 - An auditor changes nothing in the register.
 - Nobody accepts or returns their own correction, even after being made a controller.
 - Nobody joins by an invitation whose sender has since been disabled or demoted.
-- No invitation gives two accounts the same name.
+- No invitation gives two accounts the same name, and once someone has joined, their name never changes or goes.
 
 The figures:
 

@@ -9,6 +9,8 @@ limits src/main.stet
   may edit ($DATA or data) including $MORE_DATA
   // No change is left out of the rules' proofs.
   nobody may use saved_state.Tx.skip_proof
+  // Someone who has joined is never removed or made an invitee again, which would free their name.
+  nobody may use members.remove_account, members.set_password
 
 // The sites that the page may load from or send to. It checks each address against this as it runs (stet doc NEEDS, Pages).
 limits site

@@ -12,7 +12,7 @@ import server/password_reset
 import ../share/roles { Role }
 import ../share/words { UserName }
 import ./account_mail
-import ./state { database, State }
+import ./state { database, has_joined, State }
 
 // If the role went to whoever came first, a stranger could take over a new server. If no controller
 // can sign in, a new ADMIN_EMAIL adds another, who can then disable the old ones.
@@ -75,13 +75,14 @@ Invitation is backend.Change {
     }
 
     members.set_role(edit tx, member.id, @role.rank(), members.as_staff(staff), database)
+    if has_joined(tx, member.id) { panic("only someone who hasn't joined can be invited") }
     db.names.put(member.id, @name)
     db.senders.put(member.id, tx.user_id)
   }
 }
 
 export mutation withdraw(staff: Staff, edit db: State, edit tx: Tx, id: Text) {
-  end_invitation(staff, edit db, edit tx, id)
+  end_invitations(staff, edit db, edit tx, [id])
 }
 
 export mutation set_role(staff: Staff, edit db: State, edit tx: Tx, id: Text, role: Role) {
@@ -109,22 +110,25 @@ export mutation set_disabled(
 }
 
 fn is_joined_controller(tx: Tx, id: Str) -> Bool {
-  tx.members.get(id) is some(member)
-    and member.role == Role.controller.rank()
-    and not member.invited
+  has_joined(tx, id) and tx.members.get(id)?.role == Role.controller.rank()
 }
 
 // An invitation with no sender ends too, since it may be theirs.
 fn end_invitations_from(staff: Staff, edit db: State, edit tx: Tx, sender_id: Str) {
-  for invitee in tx.members.list().items.filter(it => it.invited) {
-    sender = db.senders.get(invitee.id)
-    if sender is none or sender == sender_id { end_invitation(staff, edit db, edit tx, invitee.id) }
-  }
+  unused = tx.members.list().items.filter(it => it.invited).map(it => it.id)
+  theirs = unused.filter(id => not db.senders.has(id) or db.senders.get(id) == sender_id)
+  end_invitations(staff, edit db, edit tx, theirs)
 }
 
-// Removes someone who hasn't accepted, which ends their link and frees their address.
-fn end_invitation(staff: Staff, edit db: State, edit tx: Tx, id: Str) {
-  members.withdraw_invitation(edit tx, id, members.as_staff(staff), database)
-  db.names.remove(id)
-  db.senders.remove(id)
+// Removes people who haven't accepted, which ends their links and frees their names and addresses.
+fn end_invitations(staff: Staff, edit db: State, edit tx: Tx, ids: [Text]) {
+  for id in ids {
+    members.withdraw_invitation(edit tx, id, members.as_staff(staff), database)
+  }
+
+  for id in ids {
+    if has_joined(tx, id) { panic("only an unused invitation can be withdrawn") }
+    db.names.remove(id)
+    db.senders.remove(id)
+  }
 }

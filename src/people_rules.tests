@@ -86,3 +86,19 @@ test "no invitation gives two accounts the same name" {
     })
   }
 }
+
+test "nobody's name changes or goes once they've joined" {
+  (rule, is_disabled) = ("nobody's name changes or goes once they've joined", each(false, true))
+  name: Text? = each(some("Cy"), some("BO"), none)
+  broken = broken_by_cleo((db, tx, ids) => {
+    if is_disabled {
+      members.disable(edit tx, ids.bo, members.allowed_by_app(), database)
+    }
+
+    if name is some(new) { db.names.put(ids.bo, new) } else { db.names.remove(ids.bo) }
+  })
+
+  expect broken == rule
+  expect broken_by_cleo((db, _, ids) => db.names.put(ids.cleo, "Cy")) == rule
+  expect broken_by_cleo((db, _, ids) => db.names.put(ids.dana, "Cy")) is none
+}

@@ -11,6 +11,14 @@ pub State is saved_state.Stored {
     State { names, senders, editions, tolerances, corrections, history } = after
     is_controller = tx.role == Role.controller.rank()
 
+    // Someone who has joined stays so, since package.stet rules out the calls that would undo it.
+    names_stay = names.all_changes(before.names, (member_id, was, _) => {
+      was is none or not has_joined(tx, member_id)
+    })
+
+    kept_names = tx.keeps_rule("nobody's name changes or goes once they've joined", names_stay)
+    proved require kept_names
+
     only_own_name = names.all_changes(before.names, (member_id, _, _) => member_id == tx.user_id)
     tx.guard_rule("only a controller can set someone else's name", only_own_name or is_controller)
 

@@ -110,6 +110,8 @@ pub const store_options: saved_state.Options = saved_state.Options {
 
 pub fn State.name_of(self, user_id: Str) -> UserName { @names.get(user_id) else "Someone" }
 
+pub fn has_joined(tx: Tx, user_id: Str) -> Bool { tx.members.get(user_id)?.invited == false }
+
 // An account may keep a name that it already shares.
 pub fn State.is_name_free_for(self, user_id: Str, name: Str) -> Bool {
   @count_named(name) == 0
