@@ -9,7 +9,7 @@ import ./state { State, database, store_options }
 
 with scenarios
 
-// Cleo, Dev and Bo have joined. Dev has invited Dana, who hasn't.
+// Cleo invited Dev, who invited Bo and Dana. Only Dana hasn't joined.
 data Ids { cleo: Text, dev: Text, bo: Text, dana: Text }
 
 fn add_person(
@@ -38,6 +38,7 @@ fn broken_by_cleo(make_edit: fn(edit State, edit Tx, Ids) fails error.Error) -> 
       dana: add_person(edit before, edit tx, "Dana", :controller, members.no_password()),
     }
 
+    before.senders.put(ids.dev, ids.cleo)
     for id in [copy ids.bo, copy ids.dana] { before.senders.put(id, ids.dev) }
     saved_state.act_as(edit tx, ids.cleo)
     var after = copy before

@@ -39,11 +39,7 @@ pub State is saved_state.Stored {
 
     tx.guard_rule("an account's sender is whoever last invited it", true_senders)
 
-    // A rule isn't told which accounts have changed, so this looks at everyone.
-    senders_remain = senders.all().all(row => {
-      tx.members.get(row.key())?.invited != true or is_active_controller(tx, row.value())
-    })
-
+    senders_remain = has_only_live_invitations(after, tx)
     tx.guard_rule("an unused invitation's sender is still a controller", senders_remain)
 
     editions_stay = editions.all_old_rows(before.editions, _ => false)
@@ -193,6 +189,21 @@ pub State is saved_state.Stored {
     checks.guard_rule("corrections are under their own numbers, with no gaps", own_numbers)
 
     proved require if before.is_valid() and checks.have_passed() { after.is_valid() }
+  }
+}
+
+// A rule isn't told which accounts have changed, so this looks at every sender. It runs on each
+// change, so it skips from one to the next, and only reads the rows of those who have gone.
+fn has_only_live_invitations(db: State, tx: Tx) -> Bool {
+  var previous: Text? = none
+  loop {
+    [sender_id] = db.senders.all_by(it => it.sender).after(previous).limit(1).values() else return true
+    if not is_active_controller(tx, sender_id) {
+      theirs = db.senders.all_with_key(it => it.sender, sender_id).keys()
+      if theirs.any(id => tx.members.get(id)?.invited == true) { return false }
+    }
+
+    previous = sender_id
   }
 }
 

@@ -33,7 +33,7 @@ pub type State {
 
   // By user id, the id of the controller who last sent their invitation. It has no row for someone
   // whom the server's settings added, or who was invited before senders were saved.
-  pub senders: store.Table<Text, Text> = store.Table(),
+  pub senders: store.Table<Text, Text, store.InMemory, SenderIndexes> = store.Table(),
 
   editions: store.Table<(YearMonth, Int), Edition> = store.Table(),     // by month and number
   tolerances: store.Table<YearMonth, List<Tolerance>> = store.Table(),  // one for each line
@@ -52,6 +52,12 @@ pub NameIndexes is store.Indexes<Text, UserName> {
 
 // Names are the same if they differ only in case, in spaces at the ends or in repeated spaces.
 fn fold_name(name: Str) -> Text { unicode.name_key(unicode.words(name).join(" ")) }
+
+pub data SenderIndexes { sender: store.Index<Text> }
+
+pub SenderIndexes is store.Indexes<Text, Text> {
+  fn add_keys(edit self, _id: Text, sender_id: Text) { @sender.add(sender_id) }
+}
 
 pub data CorrectionIndexes {
   month: store.Index<YearMonth>,
