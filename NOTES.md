@@ -1,15 +1,7 @@
 # Notes
 
 ## Open questions
-The brief is silent on these. Each says what the app does today.
-
-- **Is a tolerance for a line in one month, or in every month?** In one month. A new month starts with the lines and tolerances of the latest one, and changing a tolerance touches no other month.
-- **May a controller hand in a correction?** No, so two accounts stand behind each one. A total that a controller mistyped takes a bookkeeper's correction and a reissue, like any other error.
-- **Can an acceptance be taken back?** No. As in a ledger, it's reversed by a correction of the opposite sign.
-- **Do lines add up to other lines?** No. A mistake that moves both Revenue and Net income is two corrections.
-- **Must a month be flagged to be reissued?** No. One accepted correction is enough, and a flag never forces a reissue.
-- **Does an acceptance in another month stop a reissue?** No, since it changes none of the preview's figures.
-- **Is a pasted or typed 1,250 over a thousand, or one and a quarter?** It goes by the decimal mark that the page shows. With a point it's 1250, and with a comma it's refused. So if a sheet uses the other mark and shows exactly three decimals, an amount between one and a thousand is read a thousand times too large, and the controller has to catch that in the form.
+- **Should invitations that have no sender end at the upgrade?** They don't. They end when a controller is next disabled or demoted. So one from a controller who left before senders were saved works for the rest of its week, unless it's withdrawn. People shows such an invitation as "Invited", with no "Invited by".
 
 ## Rules that always hold
 Who may do what:
@@ -17,7 +9,7 @@ Who may do what:
 - Nobody sees anything of the register without signing in, and nobody gets an account without a controller's invitation.
 - Everyone who is signed in sees the whole register. Only controllers see email addresses.
 - Only a controller records a month, sets a tolerance, accepts or returns a correction, reissues a month, or manages people.
-- Only a bookkeeper hands in a correction, and only in their own name. Only its author revises or withdraws it.
+- Only a bookkeeper hands in a correction, and only in their own name. A controller doesn't, even for a total that they mistyped. Only its author revises or withdraws it.
 - An auditor changes nothing in the register.
 - Nobody accepts or returns their own correction, even after being made a controller.
 - Nobody joins by an invitation whose sender has since been disabled or demoted.
@@ -45,6 +37,10 @@ The figures:
 - An invitation needs no second approval. It's refused under a name that another account has, whether that one has joined, is invited or is disabled. Case, spaces at the ends and repeated spaces are ignored.
 - Inviting an address again, before its link is used, may change its name or keep it, even one that's already shared. Shared names stay, and a controller whom the server's settings add is never refused for their name.
 - A month is flagged when any of its lines is.
+- A tolerance is for one line in one month. A new month starts with the lines and tolerances of the latest one.
+- Lines don't add up to other lines, for now. A mistake that moves both Revenue and Net income is two corrections.
+- An acceptance is final. It's reversed by a correction of the opposite sign.
+- A reissue takes one accepted correction. It needs no flag, a flag never forces one, and an acceptance in another month doesn't stop it.
 - A month is recorded once, and only when it has ended somewhere on Earth. The form offers the last ten years.
 - No two lines of a month have the same name, whatever their case. A line can't be added or renamed once the month is recorded.
 - Amounts are in the report's one currency, with two decimals and up to twelve digits before them.
@@ -56,4 +52,5 @@ The figures:
 - A month, a correction or a revision that's half entered stays on the device until it's saved or canceled, or its author is signed out.
 - A correction with the same month, line and amount as another that's waiting, accepted or published is marked as a possible duplicate. It isn't refused.
 - A line is "near tolerance" from three quarters of its tolerance, until it's flagged.
-- A pasted amount may have a currency sign, parentheses for a negative, or a dash for zero. One that could be read two ways is refused, apart from the open question above. So thousands are set apart in threes, by one kind of separator and with no leading zero, and a currency sign never stands between digits.
+- A pasted amount may have a currency sign, parentheses for a negative, or a dash for zero. One that could be read two ways is refused, apart from the next rule. So thousands are set apart in threes, by one kind of separator and with no leading zero, and a currency sign never stands between digits.
+- A pasted or typed 1,250 goes by the decimal mark that the page shows. With a point it's 1250, and with a comma it's refused.

@@ -6,7 +6,9 @@ A register of errors found in closed months, which shows when many small correct
 - **Bookkeepers** hand in mistakes. They see what each would do to its line, and whether it looks like one that's already in.
 - **Auditors** can only read. Like everyone, they see how each line's corrections pile up, the editions side by side, and who did what.
 
-NOTES.md has the rules, and the questions that the brief left open.
+The history shows people by name, so an invitation can't take a name that's in use. That has two limits. Names that only look alike pass, such as "Bo" with a Cyrillic "о" or with an invisible character in it. And one person can hold two accounts under different names, since an invitation needs no second approval. People shows who invited each account.
+
+NOTES.md has the rules, and one open question.
 
 ## Starting it
 
@@ -26,6 +28,9 @@ Of every change that the server can save (src/rules.stet, with src/trail.stet an
 - Each change is entered once in its month's history, with the right account, time, deed and amounts. Nothing else is entered, and no entry is rewritten.
 - The tables agree: a recorded month has one tolerance for each line, and a correction names a line that its month has and is saved under its own number.
 - No line gets so many corrections that their total could be too large to hold. Which corrections are counted for that is only tested.
+- Nothing raises the number of corrections that one person has waiting above 500.
+- No invitation gives two accounts the same name. Which spellings count as the same is only tested.
+- Once someone has joined, their name never changes or goes. Inviting and withdrawing are the only code that may edit a name, and for those two the rule is checked on every call.
 
 Of each request (src/correcting.stet, src/publishing.stet and src/reissuing.stet):
 
@@ -44,9 +49,9 @@ Where the proofs stop:
 
 - They rely on Stet's store, and on its sign-in for who is calling.
 - They say nothing of a call that panics. A change then saves nothing, and a query leaves its screen with an error. That a full line's totals and its reissue don't overflow is tested, with 90,000 of the largest corrections (src/drift.tests).
-- They tell accounts apart, and not people. No rule stops a later feature from renaming an account, which would change whom the history names.
+- They tell accounts apart, and not people.
 - Several take it that the tables agree. For rows that an earlier release saved, that's checked when the server starts, and it won't start if they don't.
-- That only a controller sets someone else's name is checked on every change.
+- Three rules are checked on every change, and not proved: that only a controller sets someone else's name, that the sender who's saved is the one inviting and stays once the person has joined, and that an unused invitation's sender is still a controller and isn't disabled.
 
 ## What's only tested
 - Everything on the page: its figures, lists, drawings, downloads and warnings of duplicates, that it keeps and sends what was typed, that it sends the preview that was opened, and that long words don't hide figures.
@@ -54,9 +59,10 @@ Where the proofs stop:
 - That the exported mutations pass their arguments on to the proved methods.
 - The other queries, including the editions as they're read back, whether a correction is shown as published, the history's order and the names that it gives to accounts, the overview's counts, and "near tolerance".
 - Signing in, that a stranger or a disabled person gets nothing, and that only controllers see email addresses.
+- Invitations: that each saves its sender, that just the right ones end with a controller, including those with no sender, and that a free name goes through. src/people_model.tests compares People and every mailed link with a plain list, and src/invitations.tests races a link against its sender's leaving.
 - People acting at once. src/races.tests checks all 343 ways to send three of seven acts together, and 2,000 races of all seven, against a model.
 - Lost replies, crashes and restarts, and that the server agrees with a plain model on generated work (src/model.tests).
-- Size, with 120 months of 300 lines. The built server gets 5,000 of the largest corrections (test/ten_years.py), and the page gets 2,241 corrections (src/screens/large.tests). Timed by hand in Chromium with 5,000 on one line, a desk with all of them waiting opened in 10 seconds, the preview that lists them all in 2 to 4, and the other screens within 2.
+- Size, with 120 months of 300 lines. The built server gets 5,000 of the largest corrections (test/ten_years.py), and the page gets 2,241 corrections (src/screens/large.tests). Timed by hand in Chromium with 5,000 on one line, the preview that lists them all opened in 2 to 4 seconds, and most other screens within 2. A desk with all of them waiting took 10, and that takes ten bookkeepers at their limit of 500.
 
 ## The code
 - src/state.stet has the tables, which are private to it and its parts. Reading them takes a `Viewer`, from src/access.stet. The files that src/routes.stet lists export what the page calls.
