@@ -41,8 +41,10 @@ pub data Person {
 }
 
 export query list(staff: Staff) -> List<Person> {
+  // The accounts are read first, so that someone who is invited meanwhile isn't listed unnamed.
+  accounts = database.members().list().items
   db = database.state()
-  database.members().list().items.map(member => Person {
+  accounts.map(member => Person {
     id: member.id,
     name: db.name_of(member.id),
     email: member.name,
