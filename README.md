@@ -30,7 +30,7 @@ Of every change that the server can save (src/rules.stet, with src/trail.stet an
 - No line gets so many corrections that their total could be too large to hold. Which corrections are counted for that is only tested.
 - Nothing raises the number of corrections that one person has waiting above 500.
 - No invitation gives two accounts the same name. Which spellings count as the same is only tested.
-- Once someone has joined, their name never changes or goes. Inviting and withdrawing are the only code that may edit a name, and for those two the rule is checked on every call.
+- Once someone has joined, their name never changes or goes. Inviting and withdrawing do edit names, so for those two the rule is checked on every call.
 
 Of each request (src/correcting.stet, src/publishing.stet and src/reissuing.stet):
 
