@@ -197,7 +197,8 @@ pub State is saved_state.Stored {
 fn has_only_live_invitations(db: State, tx: Tx) -> Bool {
   var previous: Text? = none
   loop {
-    [sender_id] = db.senders.all_by(it => it.sender).after(previous).limit(1).values() else return true
+    [sender_id] =
+      db.senders.all_by(it => it.sender).after(previous).limit(1).values() else return true
     if not is_active_controller(tx, sender_id) {
       theirs = db.senders.all_with_key(it => it.sender, sender_id).keys()
       if theirs.any(id => tx.members.get(id)?.invited == true) { return false }
