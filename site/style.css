@@ -6,6 +6,7 @@
 :root {
   --font-heading: "Iowan Old Style", "Palatino Linotype", Charter, Georgia, serif;
   --radius: 6px;
+  --gauge-width: 9rem;
 }
 
 /* A name or a reference may be one long word, which mustn't push the figures out of sight. */
@@ -37,7 +38,9 @@ label.short { max-width: 14rem }
 .sign-in-again > .row { order: -1 }
 .sign-in-again::backdrop { background: var(--background) }
 
-.gauge { display: inline-block; width: 9rem; height: 1.25rem; vertical-align: middle }
+.gauge { display: inline-block; width: var(--gauge-width); height: 1.25rem; vertical-align: middle }
+/* A gauge and its heading both stand at their column's end, so this moves the heading to its middle. */
+th .over-gauge { padding-inline-end: calc(var(--gauge-width) / 2 - .5em) }
 svg .band { fill: color-mix(in srgb, var(--foreground) 7%, transparent) }
 svg .edge { stroke: var(--muted-foreground) }
 svg .zero { stroke: var(--muted-foreground); opacity: .35 }
@@ -52,7 +55,7 @@ svg .bar.danger { fill: var(--destructive) }
 @media (width < 66rem) {
   .own-name { display: none }
   .stats { grid-template-columns: 1fr 1fr }
-  td .gauge { width: 5rem }
+  table { --gauge-width: 5rem }
 }
 
 @media print { .screen-only { display: none } }

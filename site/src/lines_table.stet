@@ -36,6 +36,9 @@ pub view LinesTable(whole: MonthStanding, may_set_tolerance: Bool) {
   live all_rows = whole_table(@rows, row => "{row.line.position}", @columns)
 
   <data_table.Table table={@all_rows.table} label="Lines" class="in-pane">
+    view header(index, shown) {
+      <data_table.Header table={@all_rows.table} index={index} column={shown} class.over-gauge={shown.field == "share_used"}/>
+    }
     view cell(row, field) {
       line = row.line
       match field {

@@ -28,10 +28,13 @@ pub view MonthsTable(summaries: [MonthSummary]) {
   live all_rows = whole_table(@rows, row => "{row.summary.month}", @columns)
 
   <data_table.Table table={@all_rows.table} label="Months" class="in-pane">
+    view header(index, shown) {
+      <data_table.Header table={@all_rows.table} index={index} column={shown} class.over-gauge={shown.field == "share_used"}/>
+    }
     view cell(row, field) {
       summary = row.summary
       match field {
-        "summary.month" => <a class="row-link" href="/months/{summary.month}">
+        "summary.month" => <a class="row-link month" href="/months/{summary.month}">
           {month_title(summary.month)}
         </a>
         "summary.level" => <LevelBadge level={summary.level}/>

@@ -8,7 +8,7 @@ import ../editions
 import ../main { play }
 import ../months
 import ../office {
-  get_accepted, hand_in, january, mistake, reissue_january, revenue, usual_closing,
+  close_january, get_accepted, hand_in, january, mistake, reissue_january, revenue, usual_closing,
 }
 import ../people { invited }
 import ../reset
@@ -32,6 +32,18 @@ test "a printed edition has its figures on the paper, beside a long name with no
     tab.set_printing(true)
     figure = tab.bounding_box(css(".restated"))
     expect figure.x + figure.width <= F64(paper_width)
+  })
+}
+
+test "the Drift heading is over the middle of its gauge" {
+  play(() => {
+    cleo = close_january()
+    get_accepted(invited("Bo"), cleo, mistake(revenue, 100))
+    tab = cleo.open_tab(each("/", "/months/2027-01"))
+    tab.resize(each(1_000, 1_280), 800)
+    heading = tab.bounding_box(css("th span", text: "Drift"))
+    gauge = tab.bounding_box(css("tr[aria-rowindex='2'] .gauge"))
+    expect (heading.x + heading.width / 2.0 - (gauge.x + gauge.width / 2.0)).abs() < 4.0
   })
 }
 
