@@ -76,6 +76,11 @@ The page uses Stet's look, data table, dialogs, drafts, menus, tabs, toasts, ava
 - **data_table, in three places:** a line's pile is a chart whose running totals can't be sorted. The form for a new month needs blank rows that are checked as it's sent, where the grid edits rows that are already valid. People is the starter's short list.
 - **sortable:** lines keep the order in which they're typed or pasted, which is the published one.
 
+## Upgrading
+Back up first, as the next section says. An older build won't start on data that uses something it doesn't have, such as a subtotal or an invitation's sender.
+
+An invitation that was saved with no sender outlasts the upgrade, even if the controller who sent it has left. So open People afterward, and withdraw or resend each row that says "Invited" and has no "Invited by".
+
 ## Putting it online
 Stet's pages are experimental.
 
