@@ -1,8 +1,8 @@
 // A correction's life, from being handed in until it's accepted or withdrawn.
 part of state
 
-// Much past this, a line's total could be too large to hold.
-const max_per_line = 90_000
+// Much past this, a subtotal's figure could be too large to hold.
+const max_per_month = 90_000
 
 // This keeps one person from swamping the controllers' desk.
 const max_waiting = 500
@@ -27,7 +27,7 @@ pub fn State.hand_in(edit self, edit tx: Tx, finding: Finding) -> Int {
   permit(tx.role, :hand_in)
   @check_line_exists(finding)
   @check_desk_has_room(tx.user_id)
-  @check_line_has_room(finding)
+  @check_month_has_room(finding.month)
   number = @corrections.size() + 1
   correction = Correction { number, finding, author_id: tx.user_id, handed_in_at: tx.now }
   @corrections.insert(number, correction)
@@ -46,7 +46,7 @@ pub fn State.revise(edit self, edit tx: Tx, seen: Seen<Version>, change: Edit<Fi
       and old @is_current(seen.value)
       and (old @corrections).row(number)?.finding == sent.was
       and old @has_line(sent.now)
-      and (old @has_room_for(sent.now) or old @is_waiting_on_line(number, sent.now))
+      and old @has_room_to_revise(number, sent.now)
       and (old @has_room_on_desk(tx.user_id) or old @is_waiting(number)))
   claim if succeeds {
     result == sent.now
@@ -66,8 +66,11 @@ pub fn State.revise(edit self, edit tx: Tx, seen: Seen<Version>, change: Edit<Fi
   if finding == saved.finding and saved.status is :waiting { return finding }
 
   if saved.status is not :waiting { @check_desk_has_room(saved.author_id) }
-  is_on_same_line = (finding.month, finding.line) == (saved.finding.month, saved.finding.line)
-  if not (is_on_same_line and saved.status is :waiting) { @check_line_has_room(finding) }
+  if saved.status is not :waiting or finding.month != saved.finding.month {
+    @check_month_has_room(finding.month)
+  } else if finding.line != saved.finding.line {
+    @check_line_has_room(finding)
+  }
 
   revised = Correction { ..saved, finding, status: :waiting }
   if finding.month != saved.finding.month {
@@ -123,11 +126,18 @@ fn State.check_line_exists(self, finding: Finding) {
   if not (0 <= finding.line < first.figures.size) { fail no_such_line(finding.month) }
 }
 
-fn State.check_line_has_room(self, finding: Finding) {
-  if @count_on_line(finding) >= max_per_line {
+fn State.check_month_has_room(self, month: YearMonth) {
+  if @count_in_month(month) >= max_per_month {
     fail calls.invalid(
-      "This line already has {max_per_line.with_commas()} corrections, which is all that it can take."
+      "{month_title(month)} is full. A month can take up to {max_per_month.with_commas()} corrections."
     )
+  }
+}
+
+// Only a month that was saved with more than `max_per_month` can have a line that's this full.
+fn State.check_line_has_room(self, finding: Finding) {
+  if @count_on_line(finding) >= addable_count {
+    fail calls.invalid("This line already has as many corrections as can be added up.")
   }
 }
 
@@ -168,7 +178,7 @@ spec fn State.is_open_to_author(self, user_id: Str, number: Int) -> Bool {
     and saved.status is :waiting | :returned(_)
 }
 
-spec fn State.has_room_for(self, found: Finding) -> Bool { @count_on_line(found) < 90_000 }
+spec fn State.has_room_for(self, found: Finding) -> Bool { @count_in_month(found.month) < 90_000 }
 
 spec fn State.has_room_on_desk(self, user_id: Str) -> Bool { @count_waiting_from(user_id) < 500 }
 
@@ -176,11 +186,14 @@ spec fn State.is_waiting(self, number: Int) -> Bool {
   @corrections.row(number)?.status is some(:waiting)
 }
 
-spec fn State.is_waiting_on_line(self, number: Int, found: Finding) -> Bool {
-  @corrections.row(number) is some(saved)
-    and saved.status is :waiting
-    and saved.finding.month == found.month
-    and saved.finding.line == found.line
+// One that's waiting adds nothing to its own month.
+spec fn State.has_room_to_revise(self, number: Int, found: Finding) -> Bool {
+  saved = @corrections.row(number) else return false
+  if saved.status is not :waiting or saved.finding.month != found.month {
+    return @has_room_for(found)
+  }
+
+  saved.finding.line == found.line or @count_on_line(found) < 92_231
 }
 
 spec fn State.can_be_decided(self, tx: Tx, version: Version) -> Bool {

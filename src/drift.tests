@@ -1,6 +1,6 @@
-// A line and a desk at their fullest. These call the State's methods with no server, which keeps
+// A month and a desk at their fullest. These call the State's methods with no server, which keeps
 // them quick.
-import ./office { at_revision, january, march, mistake, payroll, revenue, usual_closing }
+import ./office { at_revision, february, january, march, mistake, payroll, revenue, usual_closing }
 
 const largest: Amount = 999_999_999_999.99
 
@@ -60,31 +60,68 @@ test "a month can still be read after a bookkeeper has handed in all that they c
   expect flooded.hand_in_one(mistake(revenue, largest)) fails _
 }
 
-test "a full line refuses only what would add to it, until one of its corrections is returned" {
+const full = "January 2027 is full. A month can take up to 90,000 corrections."
+
+test "a full month refuses only what would add to it, until one of its corrections is returned" {
   set_time_limit(5m)
   var flooded = flooded_state()
-  full = "This line already has 90,000 corrections, which is all that it can take."
-  expect flooded.hand_in_one(mistake(revenue, 1)) fails e and e.message == full
+  for line in [revenue, payroll] {
+    expect flooded.hand_in_one(mistake(line, 1)) fails e and e.message == full
+  }
+
   flooded.revise_one(1, mistake(revenue, 1))
-  flooded.hand_in_one(mistake(payroll, 1))
-  expect flooded.revise_one(90_001, mistake(revenue, 1)) fails e and e.message == full
+  flooded.revise_one(1, mistake(payroll, 1))
+  flooded.change_as(:controller, (db, tx) => db.record_month(edit tx, usual_closing(february)))
+  flooded.hand_in_one(mistake(payroll, 1, february))
+  expect flooded.revise_one(90_001, mistake(payroll, 1)) fails e and e.message == full
 
   flooded.change_as(:controller, (db, tx) => db.send_back(edit tx, at_revision(2, 1), "No"))
   flooded.revise_one(90_001, mistake(revenue, 1))
   expect flooded.revise_one(2, mistake(revenue, 1)) fails e and e.message == full
 }
 
+// Saves a correction from Bo with no checks, as a release with other limits could have.
+fn State.add_saved(edit self, finding: Finding, status: Status = :waiting) {
+  number = @corrections.size() + 1
+  handed_in_at = Moment.epoch()
+  @corrections.insert(number, Correction { number, finding, author_id: "bo", handed_in_at, status })
+}
+
+// January has 90,000 of the largest corrections accepted on Revenue, and more waiting on Payroll.
+fn overfull_state(waiting_count: Int) -> State {
+  var overfull = State {}
+  overfull.change_as(:controller, (db, tx) => db.record_month(edit tx, usual_closing(january)))
+  for _ in 0..90_000 {
+    overfull.add_saved(mistake(revenue, largest), status: :accepted(2))
+  }
+
+  for _ in 0..waiting_count { overfull.add_saved(mistake(payroll, largest)) }
+  overfull
+}
+
+test "a month that was saved with over 90,000 takes no more, and can always be added up" {
+  set_time_limit(5m)
+  var overfull = overfull_state(2_232)
+  expect overfull.hand_in_one(mistake(payroll, 1)) fails e and e.message == full
+  for number in 90_001..=92_231 {
+    overfull.revise_one(number, mistake(revenue, largest))
+    overfull.change_as(:controller, (db, tx) => db.accept(edit tx, at_revision(number, 2)))
+  }
+
+  expect overfull.revise_one(92_232, mistake(revenue, largest)) fails e
+    and e.message == "This line already has as many corrections as can be added up."
+  overfull.revise_one(92_232, mistake(payroll, 1))
+
+  reader = Viewer { id: "ada", rank: 0 }
+  basis = overfull.reissue_basis(reader, january)
+  overfull.change_as(:controller, (db, tx) => db.reissue(edit tx, basis, "Many mistakes"))
+  expect overfull.standing(reader, january).lines[revenue].published == largest * 92_231 + 50_000
+}
+
 test "someone who had over 500 waiting before the limit can add none, and those can still move" {
   var swamped = State {}
   swamped.change_as(:controller, (db, tx) => db.record_month(edit tx, usual_closing(january)))
-  for number in 1..=504 {
-    swamped.corrections.insert(number, Correction {
-      number,
-      finding: mistake(revenue, 1),
-      author_id: "bo",
-      handed_in_at: Moment.epoch(),
-    })
-  }
+  for _ in 0..504 { swamped.add_saved(mistake(revenue, 1)) }
 
   swamped.revise_one(1, mistake(payroll, 2))
   swamped.change_as(:bookkeeper, user_id: "bo", (db, tx) => db.withdraw(edit tx, at_revision(2, 1)))

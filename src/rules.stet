@@ -112,6 +112,16 @@ pub State is saved_state.Stored {
     kept_totals = tx.keeps_rule("a line gets no more corrections than can be added up", totals_fit)
     proved require kept_totals
 
+    // A month may already have more, from when the limit was for each line.
+    months_fit = corrections.all_changes(before.corrections, (_, _, now) => {
+      now is some(saved)
+        and after.count_in_month(saved.finding.month)
+          <= max(before.count_in_month(saved.finding.month), 90_000)
+    })
+
+    kept_months = tx.keeps_rule("no month's corrections rise above 90,000", months_fit)
+    proved require kept_months
+
     // Someone may already have more, from before there was a limit.
     few_waiting = corrections.all_changes(before.corrections, (_, _, now) => {
       now is some(saved)

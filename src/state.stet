@@ -65,6 +65,7 @@ pub data CorrectionIndexes {
   waiting_from: store.Index<Text>,
   returned_to: store.Index<Text>,
   edition: store.Index<(YearMonth, Int)>,
+  counted: store.Index<YearMonth>,
   line: store.Index<(YearMonth, Int)>,
   likeness: store.Index<(YearMonth, Int, Int)>,
 }
@@ -74,6 +75,7 @@ pub CorrectionIndexes is store.Indexes<Int, Correction> {
     month = correction.finding.month
     @month.add(month)
     if correction.status is :waiting | :accepted(_) {
+      @counted.add(month)
       @line.add((month, correction.finding.line))
       @likeness.add(likeness(correction.finding))
     }
@@ -143,7 +145,12 @@ fn State.tolerance_of(self, month: YearMonth, line: Int) -> Tolerance? {
   (try @tolerances.get(month)).get(line)
 }
 
-// How many corrections to this finding's line are waiting, accepted or published.
+// How many of a month's corrections are waiting, accepted or published.
+fn State.count_in_month(self, month: YearMonth) -> Int {
+  @corrections.count_by(it => it.counted, month)
+}
+
+// The same for this finding's line.
 fn State.count_on_line(self, found: Finding) -> Int {
   @corrections.count_by(it => it.line, (found.month, found.line))
 }

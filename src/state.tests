@@ -285,22 +285,41 @@ test "corrections are under their own numbers, with no gaps" {
     == "corrections are under their own numbers, with no gaps"
 }
 
-test "a line gets no more corrections than can be added up" {
-  set_time_limit(5m)
-  count = each(92_231, 92_232)
+// January has this many corrections to its first line, counting the two in the sample.
+fn crowded_state(count: Int) -> State {
   var crowded = sample_state()
-  for number in 3..count {
+  for number in 3..=count {
     author_id: Text = "bookkeeper {number / 500}"
     crowded.corrections.insert(number, Correction { ..by_bo(number, 1, :waiting), author_id })
   }
 
+  crowded
+}
+
+test "a line gets no more corrections than can be added up" {
+  set_time_limit(5m)
+  count = each(92_231, 92_232)
+  var crowded = crowded_state(count)
+  crowded.corrections.put(1, on_line(1, by_bo(1, 5, :waiting)))
   broken = broken_from(crowded, "bo", :bookkeeper, db => {
-    db.corrections.insert(count, by_bo(count, 1, :waiting))
-    enter(edit db, "bo", step_of(count, :handed_in, mistake(0, 1)))
+    db.corrections.put(1, Correction { ..by_bo(1, 5, :waiting), revision: 2 })
+    enter(edit db, "bo", step_of(1, :revised, mistake(0, 5)))
   })
 
   rule = "a line gets no more corrections than can be added up"
   expect broken == if count == 92_231 { none } else { some(rule) }
+}
+
+test "no month's corrections rise above 90,000" {
+  set_time_limit(5m)
+  count = each(90_000, 90_001)
+  broken = broken_from(crowded_state(count - 1), "bo", :bookkeeper, db => {
+    db.corrections.insert(count, by_bo(count, 1, :waiting))
+    enter(edit db, "bo", step_of(count, :handed_in, mistake(0, 1)))
+  })
+
+  rule = "no month's corrections rise above 90,000"
+  expect broken == if count == 90_000 { none } else { some(rule) }
 }
 
 test "nobody's waiting corrections rise above 500" {
