@@ -1,0 +1,139 @@
+// Which subtotals a report can have.
+import calls
+import ../share/subtotals { Subtotal, Subtotals, find_signs, is_subtotal, times_counted }
+import ./records { Figure }
+
+// Returns the subtotals in the order in which they're saved, or refuses one by name.
+pub fn checked(entered: [Subtotal], figures: [Figure]) -> Subtotals {
+  claim if entered.is_empty() { succeeds }
+  claim if succeeds {
+    is_permutation(result, entered)
+      and are_balanced(result, figures)
+      and count_lines_once(result, figures.size)
+  }
+
+  check_parts(entered, figures)
+  ordered = in_order(entered, figures)
+  if first_counted_twice(ordered, figures.size) is some((whole, line)) {
+    fail calls.invalid("{quoted(figures, whole)} would count {quoted(figures, line)} twice.")
+  }
+
+  for it in ordered {
+    excess = cents_over_parts(it, figures)
+    if excess == 0 { continue }
+    direction = if excess > 0 { "more" } else { "less" }
+    fail calls.invalid(
+      "{quoted(figures, it.line)} is {write_cents(excess.abs())} {direction} than its parts add up to."
+    )
+  }
+
+  ordered
+}
+
+pub fn quoted(figures: [Figure], line: Int) -> Text { "“{figures[line].line_name.trim()}”" }
+
+// The parts of a refused subtotal may add up to more than a Money holds.
+pub fn write_cents(cents: i128) -> Text {
+  require cents >= 0
+
+  var whole = cents / 100, text = ".{Int(cents % 100).zero_pad(2)}"
+  while whole >= 1_000 {
+    text = ",{Int(whole % 1_000).zero_pad(3)}{text}"
+    whole /= 1_000
+  }
+
+  "{whole}{text}"
+}
+
+fn check_parts(entered: [Subtotal], figures: [Figure]) {
+  var lines = Set<Int>()
+  for it in entered {
+    if not has_lines_of(it, figures.size) {
+      fail calls.invalid("A subtotal names a line that this month doesn't have.")
+    }
+
+    if not lines.add(it.line) {
+      fail calls.invalid("{quoted(figures, it.line)} is made a subtotal twice.")
+    }
+
+    if it.parts().is_empty() {
+      fail calls.invalid("{quoted(figures, it.line)} is a subtotal with no parts.")
+    }
+  }
+}
+
+fn has_lines_of(subtotal: Subtotal, line_count: Int) -> Bool {
+  0 <= subtotal.line < line_count
+    and subtotal.added.all(part => 0 <= part < line_count)
+    and subtotal.subtracted.all(part => 0 <= part < line_count)
+}
+
+// The order doesn't depend on how they were entered, so the same subtotals always compare equal.
+fn in_order(entered: [Subtotal], figures: [Figure]) -> Subtotals {
+  var left = entered.sorted_by(it => it.line), ordered = List<Subtotal>()
+  var unplaced = Set.of(entered.map(it => it.line))
+  while not left.is_empty() {
+    at = left.find_where(it => first_part_in(it, unplaced) is none) else {
+      (line, part) = find_circle(left, unplaced)
+      through = if part == line { "" } else { ", through {quoted(figures, part)}" }
+      fail calls.invalid("{quoted(figures, line)} would include itself{through}.")
+    }
+
+    _ = unplaced.swap_remove(left[at].line)
+    ordered.push(left.remove(at))
+  }
+
+  ordered
+}
+
+fn first_part_in(subtotal: Subtotal, lines: Set<Int>) -> Int? {
+  if subtotal.added.first_where(part => lines.has(part)) is some(part) { return part }
+  subtotal.subtracted.first_where(part => lines.has(part))
+}
+
+// Each of `stuck` has another of them as a part, so following those comes round in a circle.
+// Returns a line that's on the circle, and its part that is.
+fn find_circle(stuck: [Subtotal], lines: Set<Int>) -> (Int, Int) {
+  next = Map.of(stuck, it => (it.line, first_part_in(it, lines)))
+  var line = stuck[0].line, passed = Set<Int>()
+  loop {
+    some(some(part)) = next.get(line) else panic("each that's stuck has a part that is")
+    if not passed.add(line) { return (line, part) }
+    line = part
+  }
+}
+
+// Returns a subtotal, and the line that it counts twice.
+fn first_counted_twice(ordered: [Subtotal], line_count: Int) -> (Int, Int)? {
+  if ordered.is_empty() { return none }
+  for line in 0..line_count {
+    _ = find_signs(ordered, line_count, line) catch e { return (e.subtotal, line) }
+  }
+
+  none
+}
+
+pub fn count_lines_once(ordered: [Subtotal], line_count: Int) -> Bool {
+  claim if result {
+    every line in 0..line_count {
+      every whole in 0..line_count { -1 <= times_counted(ordered, whole, line) <= 1 }
+    }
+  }
+
+  first_counted_twice(ordered, line_count) is none
+}
+
+fn cents_over_parts(subtotal: Subtotal, figures: [Figure]) -> i128 {
+  i128(figures[subtotal.line].amount.units)
+    - subtotal.added.sum(part => i128(figures[part].amount.units))
+    + subtotal.subtracted.sum(part => i128(figures[part].amount.units))
+}
+
+// Each subtotal has parts, and equals them to the cent.
+pub fn are_balanced(ordered: [Subtotal], figures: [Figure]) -> Bool {
+  ordered.all(it => {
+    has_lines_of(it, figures.size)
+      and it.added.size + it.subtracted.size > 0
+      and cents_over_parts(it, figures) == 0
+  })
+}
