@@ -1,6 +1,7 @@
 // How far a month has drifted from its latest edition.
 import time { YearMonth }
 import ./money { Money, Tolerance }
+import ./subtotals { Subtotal }
 import ./words { LineName }
 
 // A line's drift is the sum of the corrections that are accepted and not yet published.
@@ -16,6 +17,7 @@ pub table Level | title: Str         | tone: Literal {
   flagged       | "Flagged"          | "danger"
 }
 
+// A subtotal's totals and counts are of the corrections that reach it through its parts.
 pub data LineStanding {
   key position: Int,
   name: LineName,
@@ -53,7 +55,15 @@ pub fn LineStanding.share_used(self) -> F64 {
   F64(@drift.abs().units) / if @tolerance == 0 { 0.5 } else { F64(@tolerance.units) }
 }
 
-pub data MonthStanding { month: YearMonth, edition: Int, lines: List<LineStanding> }
+// Its counts have each correction once, however many lines that reaches.
+pub data MonthStanding {
+  month: YearMonth,
+  edition: Int,
+  lines: List<LineStanding>,
+  subtotals: List<Subtotal>,
+  accepted_count: Int,
+  waiting_count: Int,
+}
 
 pub fn MonthStanding.level(self) -> Level {
   claim (result is :flagged) == any line in @lines { line.is_flagged() }
@@ -68,6 +78,3 @@ pub fn MonthStanding.flagged_lines(self) -> List<LineStanding> {
 
   @lines.filter(line => line.is_flagged())
 }
-
-pub fn MonthStanding.accepted_count(self) -> Int { @lines.sum(line => line.accepted_count) }
-pub fn MonthStanding.waiting_count(self) -> Int { @lines.sum(line => line.waiting_count) }

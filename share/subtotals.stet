@@ -57,3 +57,8 @@ pub fn find_signs(subtotals: [Subtotal], line_count: Int, line: Int) -> List<Int
 
   signs
 }
+
+// The same for subtotals that have been saved.
+pub fn signs_of(subtotals: [Subtotal], line_count: Int, line: Int) -> List<Int> {
+  find_signs(subtotals, line_count, line) catch _ { panic("no saved subtotal counts a line twice") }
+}

@@ -93,6 +93,10 @@ pub spec fn State.saved_figures(self, month: YearMonth, edition: Int) -> List<Fi
   @editions.row((month, edition))?.figures
 }
 
+pub spec fn State.saved_subtotals(self, month: YearMonth, edition: Int) -> Subtotals? {
+  @editions.row((month, edition))?.subtotals
+}
+
 pub spec fn State.saved_for(self, basis: Basis) -> List<Correction> {
   @accepted_for(basis.month, basis.edition)
 }

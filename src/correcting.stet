@@ -12,6 +12,7 @@ pub fn State.hand_in(edit self, edit tx: Tx, finding: Finding) -> Int {
   claim succeeds
     == (is_by(old tx, :bookkeeper)
       and old @has_line(finding)
+      and not old @is_on_subtotal(finding)
       and old @has_room_for(finding)
       and old @has_room_on_desk(tx.user_id))
   claim if succeeds {
@@ -25,7 +26,7 @@ pub fn State.hand_in(edit self, edit tx: Tx, finding: Finding) -> Int {
   }
 
   permit(tx.role, :hand_in)
-  @check_line_exists(finding)
+  @check_line_is_ordinary(finding)
   @check_desk_has_room(tx.user_id)
   @check_month_has_room(finding.month)
   number = @corrections.size() + 1
@@ -46,6 +47,7 @@ pub fn State.revise(edit self, edit tx: Tx, seen: Seen<Version>, change: Edit<Fi
       and old @is_current(seen.value)
       and (old @corrections).row(number)?.finding == sent.was
       and old @has_line(sent.now)
+      and not old @is_on_subtotal(sent.now)
       and old @has_room_to_revise(number, sent.now)
       and (old @has_room_on_desk(tx.user_id) or old @is_waiting(number)))
   claim if succeeds {
@@ -62,7 +64,7 @@ pub fn State.revise(edit self, edit tx: Tx, seen: Seen<Version>, change: Edit<Fi
 
   saved = @correction_as_seen(tx, :revise, seen)
   finding = change.over(saved.finding)
-  @check_line_exists(finding)
+  @check_line_is_ordinary(finding)
   if finding == saved.finding and saved.status is :waiting { return finding }
 
   if saved.status is not :waiting { @check_desk_has_room(saved.author_id) }
@@ -121,9 +123,15 @@ pub fn State.send_back(edit self, edit tx: Tx, seen: Seen<Version>, note: Reason
   @save_step(edit tx, Correction { ..saved, status: :returned(note) }, :returned(note))
 }
 
-fn State.check_line_exists(self, finding: Finding) {
+fn State.check_line_is_ordinary(self, finding: Finding) {
   first = @editions.get((finding.month, 1)) else fail unrecorded(finding.month)
   if not (0 <= finding.line < first.figures.size) { fail no_such_line(finding.month) }
+  if @is_on_subtotal(finding) {
+    name = subtotal_checks.quoted(first.figures, finding.line)
+    fail calls.invalid(
+      "{name} is a subtotal. Correct the line that the mistake is in, and it will follow."
+    )
+  }
 }
 
 fn State.check_month_has_room(self, month: YearMonth) {
@@ -204,12 +212,13 @@ spec fn State.can_be_decided(self, tx: Tx, version: Version) -> Bool {
     and saved.status is :waiting
 }
 
-// No other correction has changed, and no edition or tolerance.
+// No other correction has changed, and no edition, tolerance or subtotal.
 spec fn State.has_only_saved(self, before: State, correction: Correction) -> Bool {
   @corrections.row(correction.number) == correction
     and @corrections.differs_only_at(before.corrections, correction.number)
     and identical(@editions, before.editions)
     and identical(@tolerances, before.tolerances)
+    and identical(@subtotals, before.subtotals)
 }
 
 spec fn State.has_only_set_status(self, before: State, number: Int, status: Status) -> Bool {

@@ -42,11 +42,51 @@ pub spec fn cents_on(line: Int, corrections: [Correction]) -> Int {
   corrections.filter(it => it.finding.line == line).sum(it => it.finding.amount.units)
 }
 
+// The corrections that reach a line, each with its sign. An ordinary line has just its own.
+pub spec fn cents_reaching(subtotals: [Subtotal], whole: Int, corrections: [Correction]) -> Int {
+  corrections.sum(it => times_counted(subtotals, whole, it.finding.line) * it.finding.amount.units)
+}
+
+// What these corrections add to each of a month's lines.
+fn totals_reaching(
+  subtotals: [Subtotal],
+  line_count: Int,
+  corrections: [Correction],
+) -> List<Money> {
+  claim result.size == line_count
+  claim every line, total in result { total.units == cents_reaching(subtotals, line, corrections) }
+
+  var totals = List.filled_by(line_count, line => total_on(line, corrections))
+  for it in subtotals {
+    // Parts that cancel can be too large for a Money on the way.
+    added = it.added.sum(part => i128(totals[part].units))
+    subtracted = it.subtracted.sum(part => i128(totals[part].units))
+    totals[it.line] = Money.units(Int(added - subtracted))
+  }
+
+  totals
+}
+
+// How many of them reach each line.
+fn counts_reaching(subtotals: [Subtotal], line_count: Int, corrections: [Correction]) -> List<Int> {
+  var counts = List.filled(line_count, 0)
+  for line in 0..line_count {
+    own = corrections.count(it => it.finding.line == line)
+    if own == 0 { continue }
+    for whole, sign in signs_of(subtotals, line_count, line) {
+      if sign != 0 { counts[whole] += own }
+    }
+  }
+
+  counts
+}
+
 // The brief's rule, read from the saved rows.
 pub spec fn State.has_drifted(self, month: YearMonth, line: Int) -> Bool {
   @latest_number(month) returns edition
     and @tolerance_of(month, line) is some(tolerance)
-    and cents_on(line, @accepted_for(month, edition + 1)).abs() > tolerance.units
+    and cents_reaching(@subtotals_of(month), line, @accepted_for(month, edition + 1)).abs()
+      > tolerance.units
 }
 
 pub fn State.standing(self, _viewer: Viewer, month: YearMonth) -> MonthStanding {
@@ -56,6 +96,7 @@ pub fn State.standing(self, _viewer: Viewer, month: YearMonth) -> MonthStanding 
   claim if succeeds {
     result.month == month
       and result.edition == @latest_number(month)
+      and result.subtotals == @subtotals_of(month)
       and not @editions.has((month, result.edition + 1))
       and @editions.get((month, result.edition)) is some(latest)
       and result.lines.size == latest.figures.size
@@ -66,11 +107,11 @@ pub fn State.standing(self, _viewer: Viewer, month: YearMonth) -> MonthStanding 
       }
   }
 
-  // A line's drift is the sum of its unpublished corrections, and it's flagged just when that's
-  // beyond its saved tolerance in either direction.
+  // A line's drift is the sum of the unpublished corrections that reach it, and it's flagged just
+  // when that's beyond its saved tolerance in either direction.
   claim if succeeds {
     every i, line in result.lines {
-      cents = cents_on(i, @accepted_for(month, result.edition + 1))
+      cents = cents_reaching(@subtotals_of(month), i, @accepted_for(month, result.edition + 1))
       line.drift.units == cents
         and @tolerances.get(month) is some(saved)
         and saved.get(i) is some(tolerance)
@@ -90,16 +131,28 @@ pub fn State.standing(self, _viewer: Viewer, month: YearMonth) -> MonthStanding 
   tolerances = @tolerances.get(month) else panic("a recorded month has tolerances")
   accepted = @accepted_for(month, edition + 1)
   waiting = @corrections.all_with_key(it => it.waiting, month).values()
-  lines = List.filled_by(figures.size, line => LineStanding {
+  (ordered, count) = (@subtotals_of(month), figures.size)
+  (drifts, accepted_counts) =
+    (totals_reaching(ordered, count, accepted), counts_reaching(ordered, count, accepted))
+  (waiting_totals, waiting_counts) =
+    (totals_reaching(ordered, count, waiting), counts_reaching(ordered, count, waiting))
+  lines = List.filled_by(count, line => LineStanding {
     position: line,
     name: figures[line].line_name,
     published: figures[line].amount,
     tolerance: tolerances[line],
-    drift: total_on(line, accepted),
-    accepted_count: accepted.count(it => it.finding.line == line),
-    waiting_total: total_on(line, waiting),
-    waiting_count: waiting.count(it => it.finding.line == line),
+    drift: drifts[line],
+    accepted_count: accepted_counts[line],
+    waiting_total: waiting_totals[line],
+    waiting_count: waiting_counts[line],
   })
 
-  MonthStanding { month, edition, lines }
+  MonthStanding {
+    month,
+    edition,
+    lines,
+    subtotals: ordered,
+    accepted_count: accepted.size,
+    waiting_count: waiting.size,
+  }
 }

@@ -1,6 +1,7 @@
 // A month and a desk at their fullest. These call the State's methods with no server, which keeps
 // them quick.
 import ./office { at_revision, february, january, march, mistake, payroll, revenue, usual_closing }
+import ./statement { december, statement_for }
 
 const largest: Amount = 999_999_999_999.99
 
@@ -116,6 +117,28 @@ test "a month that was saved with over 90,000 takes no more, and can always be a
   basis = overfull.reissue_basis(reader, january)
   overfull.change_as(:controller, (db, tx) => db.reissue(edit tx, basis, "Many mistakes"))
   expect overfull.standing(reader, january).lines[revenue].published == largest * 92_231 + 50_000
+}
+
+test "a subtotal holds a full month of the largest corrections, all pushing it one way" {
+  set_time_limit(5m)
+  var flooded = State {}
+  for entered in [statement_for(january), statement_for(december, subtotals: [])] {
+    flooded.change_as(:controller, (db, tx) => db.record_month(edit tx, entered))
+  }
+
+  for found in [mistake(statement.revenue, largest), mistake(statement.cost_of_sales, -largest)] {
+    for _ in 0..45_000 { flooded.add_saved(found, status: :accepted(2)) }
+  }
+
+  expect flooded.hand_in_one(mistake(statement.payroll, 1)) fails e and e.message == full
+  flooded.hand_in_one(mistake(statement.payroll, 1, december))
+
+  reader = Viewer { id: "ada", rank: 0 }
+  expect flooded.standing(reader, january).flagged_lines().size == 5
+  basis = flooded.reissue_basis(reader, january)
+  flooded.change_as(:controller, (db, tx) => db.reissue(edit tx, basis, "Many mistakes"))
+  expect flooded.standing(reader, january).lines[statement.gross_profit].published
+    == 90_000_000_000_039_100
 }
 
 test "someone who had over 500 waiting before the limit can add none, and those can still move" {

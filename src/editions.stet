@@ -7,6 +7,7 @@ import server/backend { Tx, User }
 import ../share/entry { Entry }
 import ../share/roles { Role }
 import ../share/standing { MonthStanding }
+import ../share/subtotals { Subtotal, times_counted }
 import ../share/words { Reason, month_title }
 import ./records { Basis, Correction, Edition, Figure }
 import ./register
@@ -15,6 +16,7 @@ import ./state { State, Viewer }
 pub data Report {
   key number: Int,
   figures: List<Figure>,
+  subtotals: List<Subtotal>,
   note: Text,
   publisher_name: Text,
   published_at: Moment,
@@ -27,8 +29,8 @@ export query list(user: User, db: State, month: YearMonth) -> List<Report> {
 
 fn reports_of(db: State, viewer: Viewer, month: YearMonth) -> List<Report> {
   db.editions_of(viewer, month).map(((number, edition)) => {
-    Edition { figures, note, publisher_name, published_at } = edition
-    Report { number, figures, note, publisher_name, published_at }
+    Edition { figures, note, publisher_name, published_at, subtotals } = edition
+    Report { number, figures, subtotals, note, publisher_name, published_at }
   })
 }
 
@@ -71,15 +73,20 @@ export query preview(user: User, db: State, month: YearMonth) -> Preview {
   claim if succeeds {
     every i, line in result.standing.lines {
       line.corrected().units - line.published.units
-        == result.corrections.filter(it => it.finding.line == i).sum(it => it.finding.amount.units)
+        == cents_shown(result.standing.subtotals, i, result.corrections)
     }
   }
 
   viewer = state.viewer_who_may(user, :reissue)
   basis = db.reissue_basis(viewer, month)
   corrections = register.entries(db, viewer, db.corrections_in(viewer, month, basis.edition))
-  proof same_sums(corrections, db.saved_for(basis))
-  Preview { basis, standing: db.standing(viewer, month), corrections }
+  standing = db.standing(viewer, month)
+  proof same_sums(standing.subtotals, corrections, db.saved_for(basis))
+  Preview { basis, standing, corrections }
+}
+
+spec fn cents_shown(subtotals: [Subtotal], whole: Int, shown: [Entry]) -> Int {
+  shown.sum(it => times_counted(subtotals, whole, it.finding.line) * it.finding.amount.units)
 }
 
 export mutation reissue(edit db: State, edit tx: Tx, seen: Basis, note: Reason) {

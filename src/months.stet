@@ -29,8 +29,8 @@ fn summarize(whole: MonthStanding) -> MonthSummary {
     level: whole.level(),
     furthest: whole.lines.filter(it => it.accepted_count > 0).max_by(it => it.share_used()),
     flagged: whole.flagged_lines(),
-    accepted_count: whole.accepted_count(),
-    waiting_count: whole.waiting_count(),
+    accepted_count: whole.accepted_count,
+    waiting_count: whole.waiting_count,
   }
 }
 

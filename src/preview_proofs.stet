@@ -3,7 +3,7 @@
 part of editions
 
 // Whatever has happened since a preview was opened, a reissue from it either is refused or
-// publishes just the names and figures that it showed.
+// publishes just the names, figures and subtotals that it showed.
 pub fn publishes_its_preview(
   user: User,
   opened: State,
@@ -24,6 +24,8 @@ pub fn publishes_its_preview(
   proof_only(
     db.saved_figures(month, shown.basis.edition) is some(figures)
       and are_as_shown(figures, shown.standing)
+      and db.saved_subtotals(month, shown.basis.edition) is some(published)
+      and published == shown.standing.subtotals
   )
 }
 
@@ -52,13 +54,14 @@ pub fn publishes_a_fresh_preview(
 }
 
 // `preview` uses this to get from the saved corrections to the ones that it shows.
-proof fn same_sums(shown: [Entry], saved: [Correction]) {
+proof fn same_sums(subtotals: [Subtotal], shown: [Entry], saved: [Correction]) {
   require shown.size == saved.size and every i, it in shown { it.finding == saved[i].finding }
 
   claim every line: Int {
-    shown.filter(it => it.finding.line == line).sum(it => it.finding.amount.units)
-      == state.cents_on(line, saved)
+    cents_shown(subtotals, line, shown) == state.cents_reaching(subtotals, line, saved)
   }
 
-  if shown.size > 0 { same_sums(shown[..shown.size - 1], saved[..saved.size - 1]) }
+  if shown.size > 0 {
+    same_sums(subtotals, shown[..shown.size - 1], saved[..saved.size - 1])
+  }
 }

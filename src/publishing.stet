@@ -8,11 +8,14 @@ pub fn State.record_month(edit self, edit tx: Tx, entered: Closing) {
       and not (old @editions).has((entered.month, 1))
       and entered.month < current_month(old tx.now)
       and not entered.lines.is_empty()
-      and have_different_names(entered.lines))
+      and have_different_names(entered.lines)
+      and subtotal_checks.checked(entered.subtotals, figures_of(entered.lines)) succeeds)
 
   // It has the lines that were entered, in their order.
   claim if succeeds {
     @editions.row((entered.month, 1)) is some(first)
+      and is_permutation(first.subtotals, entered.subtotals)
+      and first.subtotals == @subtotals_of(entered.month)
       and first.figures.size == entered.lines.size
       and every i, line in entered.lines {
         first.figures[i] == Figure { line_name: line.name, amount: line.total }
@@ -23,20 +26,34 @@ pub fn State.record_month(edit self, edit tx: Tx, entered: Closing) {
   claim if succeeds {
     @has_only_published(old self, old tx, (entered.month, 1), "")
       and @tolerances.differs_only_at(old @tolerances, entered.month)
+      and @subtotals.differs_only_at(old @subtotals, entered.month)
   }
 
   permit(tx.role, :record)
-  Closing { month, lines } = entered
+  Closing { month, lines, .. } = entered
   if @editions.has((month, 1)) {
     fail calls.invalid("{month_title(month)} has already been recorded.")
   }
 
   if month >= current_month(tx.now) { fail calls.invalid("{month_title(month)} hasn't ended yet.") }
   check_lines(lines)
+  figures = figures_of(lines)
+  ordered = subtotal_checks.checked(entered.subtotals, figures)
 
   @tolerances.insert(month, lines.map(line => line.tolerance))
-  figures = lines.map(line => Figure { line_name: line.name, amount: line.total })
+  if ordered != @subtotals_of(month) { @save_subtotals(month, ordered) }
   @publish(edit tx, month, 1, figures, "")
+}
+
+fn figures_of(lines: [ClosingLine]) -> List<Figure> {
+  lines.map(line => Figure { line_name: line.name, amount: line.total })
+}
+
+fn State.save_subtotals(edit self, month: YearMonth, take ordered: Subtotals) {
+  @subtotals.put(month, CurrentSubtotals {
+    subtotals: ordered,
+    revision: @subtotals_revision(month) + 1,
+  })
 }
 
 // This goes by the first time zone to begin a month, so nobody has to wait for UTC.
@@ -94,7 +111,14 @@ fn State.publish(
   take figures: List<Figure>,
   note: Str,
 ) {
-  edition = Edition { figures, note, publisher_name: @name_of(tx.user_id), published_at: tx.now }
+  edition = Edition {
+    figures,
+    note,
+    publisher_name: @name_of(tx.user_id),
+    published_at: tx.now,
+    subtotals: @subtotals_of(month),
+  }
+
   @editions.insert((month, number), edition)
   @add_to_history(edit tx, month, :published(number))
 }
@@ -119,6 +143,7 @@ pub fn State.set_tolerance(
   }
 
   claim identical(@editions, old @editions) and identical(@corrections, old @corrections)
+  claim identical(@subtotals, old @subtotals)
 
   permit(tx.role, :set_tolerance)
   var tolerances = @tolerances.get(month) else fail unrecorded(month)

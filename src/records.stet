@@ -2,13 +2,18 @@
 import time { YearMonth }
 import ../share/finding { Finding }
 import ../share/money { Money, Tolerance }
+import ../share/subtotals { Subtotals }
 import ../share/words { LineName }
 
 pub data Figure { line_name: LineName, amount: Money }
 
 // A month's report as it was published. It holds names and not ids, so that nothing which happens
 // later can change how it reads. A line is known elsewhere by its position in `figures`.
-pub data Edition { figures: List<Figure>, note: Text, publisher_name: Text, published_at: Moment }
+pub data Edition { figures: List<Figure>, note: Text, publisher_name: Text, published_at: Moment, subtotals: Subtotals = [] }
+
+// The subtotals that a month has now, and that its next edition will have. `revision` goes up with
+// each change, so an old preview is noticed even if they've been changed back.
+pub data CurrentSubtotals { subtotals: Subtotals, revision: Int }
 
 // A correction is accepted for its month's next edition, and is unpublished until that edition
 // exists. So a reissue edits no correction, and none can be in two editions.

@@ -36,6 +36,8 @@ pub fn State.reissue(edit self, edit tx: Tx, seen: Basis, note: Reason) {
   claim if succeeds {
     @has_only_published(old self, old tx, (seen.month, seen.edition), note)
       and identical(@tolerances, old @tolerances)
+      and identical(@subtotals, old @subtotals)
+      and @saved_subtotals(seen.month, seen.edition) == old @subtotals_of(seen.month)
   }
 
   claim if succeeds {
@@ -45,7 +47,8 @@ pub fn State.reissue(edit self, edit tx: Tx, seen: Basis, note: Reason) {
       and every i, figure in figures {
         figure.line_name == earlier[i].line_name
           and figure.amount.units
-            == earlier[i].amount.units + cents_on(i, (old self).saved_for(seen))
+            == earlier[i].amount.units
+              + cents_reaching(old @subtotals_of(seen.month), i, (old self).saved_for(seen))
       }
   }
 
@@ -69,13 +72,14 @@ pub fn State.reissue(edit self, edit tx: Tx, seen: Basis, note: Reason) {
     fail calls.invalid("There are no accepted corrections to publish.")
   }
 
-  figures = corrected(latest.figures, @accepted_for(month, number + 1))
+  figures = corrected(latest.figures, @subtotals_of(month), @accepted_for(month, number + 1))
   @publish(edit tx, month, number + 1, figures, note)
 }
 
-fn corrected(figures: [Figure], corrections: [Correction]) -> List<Figure> {
+fn corrected(figures: [Figure], subtotals: [Subtotal], corrections: [Correction]) -> List<Figure> {
+  totals = totals_reaching(subtotals, figures.size, corrections)
   List.filled_by(figures.size, line => Figure {
     line_name: figures[line].line_name,
-    amount: figures[line].amount + total_on(line, corrections),
+    amount: figures[line].amount + totals[line],
   })
 }

@@ -8,7 +8,7 @@ pub State is saved_state.Stored {
   staff_role = Role.controller.rank()  // The lowest rank for an export that takes `Staff`.
 
   fn rules(before: State, after: State, edit tx: Tx) {
-    State { names, senders, editions, tolerances, corrections, history } = after
+    State { names, senders, editions, tolerances, subtotals, corrections, history } = after
     is_controller = tx.role == Role.controller.rank()
 
     // Someone who has joined stays so, since package.stet rules out the calls that would undo it.
@@ -58,13 +58,21 @@ pub State is saved_state.Stored {
     proved require kept_order
 
     add_up = editions.all_changes(before.editions, (key, _, now) => {
-      key.1 == 1 or (now is some(edition) and adds_up(before, key.0, key.1, edition.figures))
+      key.1 == 1 or (now is some(edition) and adds_up(before, key.0, key.1, edition))
     })
 
     kept_sums = tx.keeps_rule("an edition is the one before it plus its corrections", add_up)
     proved require kept_sums
 
-    // That rule goes line by line, so it would miss a correction to a line that doesn't exist.
+    has_current = editions.all_changes(before.editions, (key, _, now) => {
+      now is some(edition) and edition.subtotals == after.subtotals_of(key.0)
+    })
+
+    kept_current = tx.keeps_rule("an edition has its month's subtotals", has_current)
+    proved require kept_current
+
+    // The rule on sums goes line by line, so it would miss a correction to a line that doesn't
+    // exist.
     none_left_out = editions.all_changes(before.editions, (key, _, now) => {
       now is some(edition) and has_lines_for(before.accepted_for(key.0, key.1), edition.figures)
     })
@@ -73,6 +81,13 @@ pub State is saved_state.Stored {
     if not tx.skips_proof {
       proved require if before.is_valid() { none_left_out }
     }
+
+    once_each = subtotals.all_changes(before.subtotals, (month, _, now) => {
+      now is some(saved) and count_lines_once(saved.subtotals, after.line_count(month) else 0)
+    })
+
+    kept_once_each = tx.keeps_rule("no subtotal counts a line twice", once_each)
+    proved require kept_once_each
 
     settled_stay = corrections.all_changes(before.corrections, (_, was, now) => {
       now is not none and was?.status is not some(:accepted(_) | :withdrawn)
@@ -168,7 +183,7 @@ pub State is saved_state.Stored {
 
   // A new release also tests these on the rows that it starts with.
   fn invariants(before: State, after: State, edit checks: saved_state.Checks) {
-    State { editions, tolerances, corrections, .. } = after
+    State { editions, tolerances, subtotals, corrections, .. } = after
 
     same_lines = editions.all_changes(before.editions, (key, _, now) => {
       now is some(edition) and after.line_count(key.0) == edition.figures.size
@@ -197,6 +212,25 @@ pub State is saved_state.Stored {
     })
 
     checks.guard_rule("corrections are under their own numbers, with no gaps", own_numbers)
+
+    balanced = editions.all_changes(before.editions, (_, _, now) => {
+      now is some(edition) and are_balanced(edition.subtotals, edition.figures)
+    })
+
+    checks.guard_rule("an edition's subtotals equal their parts", balanced)
+
+    fit_latest = editions.all_changes(before.editions, (key, _, _) => after.subtotals_fit(key.0))
+      and subtotals.all_changes(before.subtotals, (month, _, _) => after.subtotals_fit(month))
+    checks.guard_rule("a month's subtotals equal their parts in its latest edition", fit_latest)
+
+    none_waiting = corrections.all_changes(before.corrections, (_, _, now) => {
+      now is some(saved) and not (saved.status is :waiting and after.is_on_subtotal(saved.finding))
+    })
+      and subtotals.all_changes(
+        before.subtotals,
+        (month, _, _) => after.waiting_on_subtotal(month) is none,
+      )
+    checks.guard_rule("no correction waits on a subtotal", none_waiting)
 
     proved require if before.is_valid() and checks.have_passed() { after.is_valid() }
   }
@@ -230,12 +264,16 @@ const addable_count = 92_231
 
 claim every amount: Amount { amount.units.abs() * (addable_count + 2) <= Int.max_value() }
 
-fn adds_up(before: State, month: YearMonth, number: Int, figures: [Figure]) -> Bool {
+// This leaves subtotals to the rule that they equal their parts, so it shares none of their
+// arithmetic with a reissue.
+fn adds_up(before: State, month: YearMonth, number: Int, edition: Edition) -> Bool {
+  figures = edition.figures
   earlier = (before.editions.get((month, number - 1)) else return false).figures
   accepted = before.accepted_for(month, number)
   if figures.size != earlier.size { return false }
   for line, figure in figures {
     if figure.line_name != earlier[line].line_name { return false }
+    if is_subtotal(edition.subtotals, line) { continue }
     if figure.amount - earlier[line].amount != total_on(line, accepted) { return false }
   }
 

@@ -21,11 +21,13 @@ import ../share/finding { Finding }
 import ../share/money { Amount, Money, Tolerance }
 import ../share/roles { Action, Role }
 import ../share/standing { LineStanding, MonthStanding }
+import ../share/subtotals { Subtotal, Subtotals, is_subtotal, signs_of, times_counted }
 import ../share/words { Reason, UserName, month_title }
 import ./records {
-  Basis, Correction, CorrectionStep, Deed, Edition, Event, Figure, Status, Step, ToleranceChange,
-  Version,
+  Basis, Correction, CorrectionStep, CurrentSubtotals, Deed, Edition, Event, Figure, Status, Step,
+  ToleranceChange, Version,
 }
+import ./subtotal_checks { are_balanced, count_lines_once }
 
 pub type State {
   // By user id. Show these to others, and not email addresses.
@@ -37,6 +39,7 @@ pub type State {
 
   editions: store.Table<(YearMonth, Int), Edition> = store.Table(),     // by month and number
   tolerances: store.Table<YearMonth, List<Tolerance>> = store.Table(),  // one for each line
+  subtotals: store.Table<YearMonth, CurrentSubtotals> = store.Table(),  // no row until it has some
   corrections: store.Table<Int, Correction, store.InMemory, CorrectionIndexes> = store.Table(),
   history: store.Table<(YearMonth, Text), Event, store.InMemory, HistoryIndexes> = store.Table(),
 }
@@ -143,6 +146,18 @@ fn State.latest_number(self, month: YearMonth) -> Int {
 
 fn State.tolerance_of(self, month: YearMonth, line: Int) -> Tolerance? {
   (try @tolerances.get(month)).get(line)
+}
+
+fn State.subtotals_of(self, month: YearMonth) -> Subtotals {
+  (@subtotals.get(month) else return []).subtotals
+}
+
+fn State.subtotals_revision(self, month: YearMonth) -> Int {
+  @subtotals.read(month, it => it.revision) else 0
+}
+
+fn State.is_on_subtotal(self, found: Finding) -> Bool {
+  is_subtotal(@subtotals_of(found.month), found.line)
 }
 
 // How many of a month's corrections are waiting, accepted or published.

@@ -340,3 +340,74 @@ test "nobody's waiting corrections rise above 500" {
   rule = "nobody's waiting corrections rise above 500"
   expect broken == if waiting == 499 or number == 1 { none } else { some(rule) }
 }
+
+// ## Subtotals
+
+const total_of_both: Subtotals = [Subtotal { line: 2, added: [0, 1] }]
+
+fn edition_with(amounts: [Money], subtotals: Subtotals) -> Edition {
+  figures = List.filled_by(amounts.size, i => Figure { line_name: "Line {i}", amount: amounts[i] })
+  Edition { ..edition_of(0), figures, subtotals }
+}
+
+fn record_january(edit db: State, amounts: [Money], subtotals: Subtotals) {
+  db.editions.insert((january, 1), edition_with(amounts, subtotals))
+  db.tolerances.insert(january, List.filled(amounts.size, 10))
+  if not subtotals.is_empty() {
+    db.subtotals.insert(january, CurrentSubtotals { subtotals, revision: 1 })
+  }
+
+  enter(edit db, "cleo", :published(1))
+}
+
+// January was published as 100, 20 and 120, and a correction of 7 to its first line is accepted.
+fn totaled_state(subtotals: Subtotals = total_of_both) -> State {
+  var totaled = State {}
+  record_january(edit totaled, [100, 20, 120], subtotals)
+  totaled.corrections.insert(1, by_bo(1, 7, :accepted(2)))
+  totaled
+}
+
+fn broken_by_reissuing(before: State, edition: Edition) -> Text? {
+  broken_from(before, "cleo", :controller, db => {
+    db.editions.insert((january, 2), edition)
+    enter(edit db, "cleo", :published(2))
+  })
+}
+
+fn broken_by_recording(amounts: [Money], subtotals: Subtotals) -> Text? {
+  broken_from(State {}, "cleo", :controller, db => record_january(edit db, amounts, subtotals))
+}
+
+test "an edition's subtotals equal their parts" {
+  rule = "an edition's subtotals equal their parts"
+  expect broken_by_recording([100, 20, 120], total_of_both) is none
+  expect broken_by_recording([100, 20, 120.01], total_of_both) == rule
+  expect broken_by_recording([0], [Subtotal { line: 0 }]) == rule
+  expect broken_by_reissuing(totaled_state(), edition_with([107, 20, 127], total_of_both)) is none
+  expect broken_by_reissuing(totaled_state(), edition_with([107, 20, 120], total_of_both)) == rule
+}
+
+test "an edition has its month's subtotals" {
+  rule = "an edition has its month's subtotals"
+  expect broken_by_reissuing(totaled_state(), edition_with([107, 20, 120], [])) == rule
+  expect broken_by_reissuing(
+    totaled_state(subtotals: []),
+    edition_with([107, 20, 127], total_of_both),
+  ) == rule
+}
+
+test "no subtotal counts a line twice" {
+  expect broken_by_recording([1, 2], [Subtotal { line: 1, added: [0, 0] }])
+    == "no subtotal counts a line twice"
+}
+
+test "no correction waits on a subtotal" {
+  correction = on_line(2, by_bo(2, 1, :waiting))
+  broken = broken_from(totaled_state(), "bo", :bookkeeper, db => {
+    db.corrections.insert(2, correction)
+    enter(edit db, "bo", step_of(2, :handed_in, correction.finding))
+  })
+
+  expect broken == "no correction waits on a subtotal"
+}

@@ -11,6 +11,9 @@ fn tells_every_change(before: State, after: State) -> Bool {
     and after.tolerances.all_changes(before.tolerances, (month, was, now) => {
       tells_of_tolerances(before, after, month, was, now else return false)
     })
+    and after.subtotals.all_changes(before.subtotals, (month, _, _) => {
+      tells(before, after, month, :published(1))
+    })
     and after.corrections.all_changes(before.corrections, (number, was, now) => {
       tells_of_correction(before, after, number, was, now else return false)
     })

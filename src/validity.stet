@@ -3,7 +3,10 @@
 part of state
 
 pub spec fn State.is_valid(self) -> Bool {
-  @has_valid_editions() and @has_valid_tolerances() and @has_valid_corrections()
+  @has_valid_editions()
+    and @has_valid_tolerances()
+    and @has_valid_corrections()
+    and @has_valid_subtotals()
 }
 
 pub proof fn new_state_is_valid() { claim State {}.is_valid() }
@@ -31,6 +34,46 @@ spec fn State.has_valid_corrections(self) -> Bool {
       saved.number == number and 1 <= number <= @corrections.size() and @has_line(saved.finding)
     }
   }
+}
+
+// Every edition's subtotals equal their parts, and a month's current ones do in its latest edition.
+// No correction is waiting on one.
+spec fn State.has_valid_subtotals(self) -> Bool {
+  every key: (YearMonth, Int) {
+    if @editions.row(key) is some(edition) {
+      are_balanced(edition.subtotals, edition.figures)
+        and if @is_latest(key.0, key.1) { are_balanced(@subtotals_of(key.0), edition.figures) }
+    }
+  }
+    and every month: YearMonth {
+      if @subtotals.row(month) is not none { @editions.row((month, 1)) is not none }
+    }
+    and every number: Int {
+      if @corrections.row(number) is some(saved) and saved.status is :waiting {
+        not @is_on_subtotal(saved.finding)
+      }
+    }
+}
+
+spec fn State.is_latest(self, month: YearMonth, number: Int) -> Bool {
+  number >= 1
+    and @editions.row((month, number + 1)) is none
+    and every earlier in 1..=number { @editions.row((month, earlier)) is not none }
+}
+
+fn State.subtotals_fit(self, month: YearMonth) -> Bool {
+  current = @subtotals.get(month) else return true
+  number = @latest_number(month) catch _ { return false }
+  @editions.get((month, number)) is some(latest) and are_balanced(current.subtotals, latest.figures)
+}
+
+// The oldest of a month's corrections that's waiting on one of its subtotals.
+fn State.waiting_on_subtotal(self, month: YearMonth) -> Correction? {
+  current = @subtotals_of(month)
+  @corrections
+    .all_with_key(it => it.waiting, month)
+    .values()
+    .first_where(it => is_subtotal(current, it.finding.line))
 }
 
 fn State.has_line(self, found: Finding) -> Bool {

@@ -44,7 +44,7 @@ view ReissueScreen(month: YearMonth) at "/months/{month}/reissue" in Shell {
           router.replace("/months/{month}/editions/{@edition}")
         }
       >
-        <LeftOut count={@current.standing.waiting_count()}/>
+        <LeftOut count={@current.standing.waiting_count}/>
         <div>
           <label>"Why it's being reissued" <textarea name="note" required></textarea></label>
         </div>

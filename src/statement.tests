@@ -1,0 +1,66 @@
+// What the tests of subtotals share: an income statement with three of them.
+import time { YearMonth }
+import server/scenarios { TestClient }
+import ../share/closing { Closing, ClosingLine }
+import ../share/money { Money }
+import ../share/subtotals { Subtotal }
+import ./account { signed_in }
+import ./editions
+import ./months
+import ./office { get_accepted, january, mistake }
+import ./people { invited }
+
+pub const december = YearMonth { year: 2026, month: 12 }
+
+// The positions of its lines.
+pub const revenue = 0
+pub const cost_of_sales = 1
+pub const gross_profit = 2
+pub const payroll = 3
+pub const depreciation = 4
+pub const net_income = 5
+pub const ebitda = 6
+
+pub const usual_subtotals: List<Subtotal> = [
+  Subtotal { line: gross_profit, added: [revenue], subtracted: [cost_of_sales] },
+  Subtotal { line: net_income, added: [gross_profit], subtracted: [payroll, depreciation] },
+  Subtotal { line: ebitda, added: [net_income, depreciation] },
+]
+
+pub fn statement_for(month: YearMonth, subtotals: [Subtotal] = usual_subtotals) -> Closing {
+  lines: List<ClosingLine> = [
+    ClosingLine { id: 0, name: "Revenue", total: 100_000, tolerance: 1_000 },
+    ClosingLine { id: 1, name: "Cost of sales", total: 60_000, tolerance: 1_000 },
+    ClosingLine { id: 2, name: "Gross profit", total: 40_000, tolerance: 1_500 },
+    ClosingLine { id: 3, name: "Payroll", total: 20_000, tolerance: 1_000 },
+    ClosingLine { id: 4, name: "Depreciation", total: 5_000, tolerance: 1_000 },
+    ClosingLine { id: 5, name: "Net income", total: 15_000, tolerance: 2_000 },
+    ClosingLine { id: 6, name: "EBITDA", total: 20_000, tolerance: 3_000 },
+  ]
+  Closing { month, lines, subtotals }
+}
+
+// Records January with its subtotals, and December with none. Returns Cleo and Bo.
+pub fn close_statements() -> (TestClient, TestClient) {
+  cleo = signed_in("Cleo")
+  _ = cleo.send(Server.months.record(statement_for(december, subtotals: [])))
+  _ = cleo.send(Server.months.record(statement_for(january)))
+  (cleo, invited("Bo"))
+}
+
+// Takes Gross profit and Net income to just their tolerances.
+pub fn drift_to_the_edge(cleo: TestClient, bo: TestClient) {
+  for found in [mistake(revenue, -900), mistake(cost_of_sales, 600), mistake(payroll, 500)] {
+    get_accepted(bo, cleo, found)
+  }
+}
+
+// Returns each subtotal's drift and level, as in "-1500.00 near".
+pub fn subtotal_drifts(client: TestClient, month: YearMonth) -> List<Text> {
+  lines = client.send(Server.months.one(month)).lines
+  [gross_profit, net_income, ebitda].map(line => "{lines[line].drift} {lines[line].level().name}")
+}
+
+pub fn amounts_in(client: TestClient, month: YearMonth, edition: Int) -> List<Money> {
+  client.send(Server.editions.one(month, edition)).report.figures.map(it => it.amount)
+}
