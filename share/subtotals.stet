@@ -62,3 +62,10 @@ pub fn find_signs(subtotals: [Subtotal], line_count: Int, line: Int) -> List<Int
 pub fn signs_of(subtotals: [Subtotal], line_count: Int, line: Int) -> List<Int> {
   find_signs(subtotals, line_count, line) catch _ { panic("no saved subtotal counts a line twice") }
 }
+
+// Names the parts, as in "Revenue − Cost of sales". `names` has all of the month's lines.
+pub fn Subtotal.formula(self, names: [Text]) -> Text {
+  var text = @added.map(part => names[part].trim()).join(" + ")
+  for part in @subtracted { text.add(" − {names[part].trim()}") }
+  text.trim()
+}

@@ -39,6 +39,11 @@ pub fn State.line_name(self, _viewer: Viewer, month: YearMonth, line: Int) -> Te
     else fail unrecorded(month)
 }
 
+pub fn State.line_names(self, _viewer: Viewer, month: YearMonth) -> List<Text> {
+  @editions.read((month, 1), first => first.figures.map(it => Text(it.line_name)))
+    else fail unrecorded(month)
+}
+
 pub fn State.all_corrections(self, _viewer: Viewer) -> List<Correction> {
   @corrections.all().values()
 }

@@ -130,7 +130,7 @@ pub fn State.standing(self, _viewer: Viewer, month: YearMonth) -> MonthStanding 
   figures = (@editions.get((month, edition)) else fail unrecorded(month)).figures
   tolerances = @tolerances.get(month) else panic("a recorded month has tolerances")
   accepted = @accepted_for(month, edition + 1)
-  waiting = @corrections.all_with_key(it => it.waiting, month).values()
+  waiting = @waiting_in(month)
   (ordered, count) = (@subtotals_of(month), figures.size)
   (drifts, accepted_counts) =
     (totals_reaching(ordered, count, accepted), counts_reaching(ordered, count, accepted))

@@ -1,7 +1,7 @@
 // A month and a desk at their fullest. These call the State's methods with no server, which keeps
 // them quick.
 import ./office { at_revision, february, january, march, mistake, payroll, revenue, usual_closing }
-import ./statement { december, statement_for }
+import ./statement { december, statement_for, usual_subtotals }
 
 const largest: Amount = 999_999_999_999.99
 
@@ -139,6 +139,24 @@ test "a subtotal holds a full month of the largest corrections, all pushing it o
   flooded.change_as(:controller, (db, tx) => db.reissue(edit tx, basis, "Many mistakes"))
   expect flooded.standing(reader, january).lines[statement.gross_profit].published
     == 90_000_000_000_039_100
+}
+
+test "a month that's full can be given subtotals, but not one that was saved with more" {
+  set_time_limit(5m)
+  var crowded = State {}
+  entered = statement_for(january, subtotals: [])
+  crowded.change_as(:controller, (db, tx) => db.record_month(edit tx, entered))
+  for _ in 0..90_001 { crowded.add_saved(mistake(revenue, 1)) }
+  expect crowded.change_as(
+    :controller,
+    (db, tx) => db.set_subtotals(edit tx, january, [], usual_subtotals),
+  ) fails e and e.message == "January 2027 has over 90,000 corrections, so it can't have subtotals."
+
+  crowded.change_as(:controller, (db, tx) => db.send_back(edit tx, at_revision(1, 1), "No"))
+  crowded.change_as(
+    :controller,
+    (db, tx) => db.set_subtotals(edit tx, january, [], usual_subtotals),
+  )
 }
 
 test "someone who had over 500 waiting before the limit can add none, and those can still move" {

@@ -5,6 +5,7 @@ import server/backend { Now, Tx, User }
 import ../share/closing { Closing }
 import ../share/money { Tolerance }
 import ../share/standing { Level, LineStanding, MonthStanding }
+import ../share/subtotals { Subtotal }
 import ./state { State, Viewer }
 
 // `furthest` is the line that has used the most of its tolerance, if any has a correction.
@@ -100,6 +101,16 @@ export mutation set_tolerance(
   change: Edit<Tolerance>,
 ) -> Tolerance {
   db.set_tolerance(edit tx, month, line, change)
+}
+
+export mutation set_subtotals(
+  edit db: State,
+  edit tx: Tx,
+  month: YearMonth,
+  seen: List<Subtotal>,
+  entered: List<Subtotal>,
+) {
+  db.set_subtotals(edit tx, month, seen, entered)
 }
 
 // `unrecorded` has the months to offer, newest first. A new one starts with the lines of `latest`.

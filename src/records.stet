@@ -35,9 +35,9 @@ pub data Version { key number: Int, revision: Int }
 
 pub fn Correction.version(self) -> Version { Version { number: @number, revision: @revision } }
 
-// What a preview was made from: the edition to come, and the numbers of the corrections accepted
-// for it. An acceptance is final, so any later one makes that list differ.
-pub data Basis { month: YearMonth, edition: Int, corrections: List<Int> }
+// What a preview was made from: the edition to come, the numbers of the corrections accepted for
+// it, and the month's subtotals. An acceptance is final, so any later one makes that list differ.
+pub data Basis { month: YearMonth, edition: Int, corrections: List<Int>, subtotals_revision: Int = 0 }
 
 // ## History
 
@@ -45,6 +45,7 @@ pub type Deed =
   | published(edition: Int)
   | changed_tolerance(ToleranceChange)
   | correction(CorrectionStep)
+  | changed_subtotals(SubtotalsChange)
 
 pub type Step = handed_in | revised | moved | withdrew | accepted | returned(note: Text)
 
@@ -52,6 +53,8 @@ pub type Step = handed_in | revised | moved | withdrew | accepted | returned(not
 pub data CorrectionStep { number: Int, step: Step, finding: Finding }
 
 pub data ToleranceChange { line: Int, was: Tolerance, now: Tolerance }
+
+pub data SubtotalsChange { was: Subtotals, now: Subtotals }
 
 // An entry in a month's history.
 pub data Event { deed: Deed, actor_id: Text, at: Moment }

@@ -7,10 +7,16 @@ pub fn State.reissue_basis(self, _viewer: Viewer, month: YearMonth) -> Basis {
     result.month == month
       and result.edition == @latest_number(month) + 1
       and result.corrections == @accepted_numbers(month, result.edition)
+      and result.subtotals_revision == @subtotals_revision(month)
   }
 
   edition = @latest_number(month) + 1
-  Basis { month, edition, corrections: @accepted_numbers(month, edition) }
+  Basis {
+    month,
+    edition,
+    corrections: @accepted_numbers(month, edition),
+    subtotals_revision: @subtotals_revision(month),
+  }
 }
 
 // `seen` comes from the browser, so it's only compared. The figures come from the saved rows.
@@ -31,6 +37,7 @@ pub fn State.reissue(edit self, edit tx: Tx, seen: Basis, note: Reason) {
       and (old @editions).has((seen.month, 1))
       and seen.edition == old @latest_number(seen.month) + 1
       and seen.corrections == old @accepted_numbers(seen.month, seen.edition)
+      and seen.subtotals_revision == old @subtotals_revision(seen.month)
       and not seen.corrections.is_empty())
   claim if succeeds { @editions.has((seen.month, seen.edition)) }
   claim if succeeds {
@@ -65,6 +72,12 @@ pub fn State.reissue(edit self, edit tx: Tx, seen: Basis, note: Reason) {
   if seen.corrections != @accepted_numbers(month, number + 1) {
     fail calls.invalid(
       "Another correction was accepted after you opened this preview, so nothing was published."
+    )
+  }
+
+  if seen.subtotals_revision != @subtotals_revision(month) {
+    fail calls.invalid(
+      "The subtotals were changed after you opened this preview, so nothing was published."
     )
   }
 

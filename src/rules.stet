@@ -82,6 +82,33 @@ pub State is saved_state.Stored {
       proved require if before.is_valid() { none_left_out }
     }
 
+    // A subtotal takes none of its own corrections into an edition, so those have to cancel.
+    own_cancelled = editions.all_changes(before.editions, (key, _, now) => {
+      now is some(edition)
+        and (key.1 == 1 or own_cancel(edition.subtotals, before.accepted_for(key.0, key.1)))
+    })
+
+    tx.guard_rule("an edition's subtotals leave out only corrections that cancel", own_cancelled)
+
+    set_by_controller = subtotals.all_changes(before.subtotals, (_, _, _) => is_controller)
+    kept_setter = tx.keeps_rule("only a controller changes subtotals", set_by_controller)
+    proved require kept_setter
+
+    subtotals_revised = subtotals.all_changes(before.subtotals, (_, was, now) => {
+      now is some(saved) and saved.revision > (was?.revision else 0)
+    })
+
+    kept_revised = tx.keeps_rule("changed subtotals have a new revision", subtotals_revised)
+    proved require kept_revised
+
+    can_follow = subtotals.all_changes(before.subtotals, (month, _, now) => {
+      now is some(saved) and can_follow_parts(before, month, saved.subtotals)
+    })
+
+    kept_following =
+      tx.keeps_rule("subtotals are only set where they can follow their parts", can_follow)
+    proved require kept_following
+
     once_each = subtotals.all_changes(before.subtotals, (month, _, now) => {
       now is some(saved) and count_lines_once(saved.subtotals, after.line_count(month) else 0)
     })
@@ -228,7 +255,7 @@ pub State is saved_state.Stored {
     })
       and subtotals.all_changes(
         before.subtotals,
-        (month, _, _) => after.waiting_on_subtotal(month) is none,
+        (month, _, _) => not after.has_waiting_on_subtotal(month),
       )
     checks.guard_rule("no correction waits on a subtotal", none_waiting)
 
@@ -278,6 +305,17 @@ fn adds_up(before: State, month: YearMonth, number: Int, edition: Edition) -> Bo
   }
 
   true
+}
+
+fn own_cancel(subtotals: [Subtotal], accepted: [Correction]) -> Bool {
+  subtotals.all(it => total_on(it.line, accepted) == 0)
+}
+
+// A month that's only now being recorded has no corrections.
+fn can_follow_parts(before: State, month: YearMonth, subtotals: [Subtotal]) -> Bool {
+  latest = before.latest_number(month) catch _ { return true }
+  (subtotals.is_empty() or before.count_in_month(month) <= 90_000)
+    and own_cancel(subtotals, before.accepted_for(month, latest + 1))
 }
 
 fn has_lines_for(accepted: [Correction], figures: [Figure]) -> Bool {

@@ -6,6 +6,7 @@ part drift
 part publishing
 part reissuing
 part rules
+part subtotaling
 part trail
 part validity
 
@@ -25,7 +26,7 @@ import ../share/subtotals { Subtotal, Subtotals, is_subtotal, signs_of, times_co
 import ../share/words { Reason, UserName, month_title }
 import ./records {
   Basis, Correction, CorrectionStep, CurrentSubtotals, Deed, Edition, Event, Figure, Status, Step,
-  ToleranceChange, Version,
+  SubtotalsChange, ToleranceChange, Version,
 }
 import ./subtotal_checks { are_balanced, count_lines_once }
 
@@ -168,6 +169,10 @@ fn State.count_in_month(self, month: YearMonth) -> Int {
 // The same for this finding's line.
 fn State.count_on_line(self, found: Finding) -> Int {
   @corrections.count_by(it => it.line, (found.month, found.line))
+}
+
+fn State.waiting_in(self, month: YearMonth) -> List<Correction> {
+  @corrections.all_with_key(it => it.waiting, month).values()
 }
 
 fn State.count_waiting_from(self, author_id: Str) -> Int {

@@ -411,3 +411,97 @@ test "no correction waits on a subtotal" {
 
   expect broken == "no correction waits on a subtotal"
 }
+
+// Saves January's subtotals, and enters that in the history.
+fn put_subtotals(edit db: State, actor_id: Str, now: Subtotals, revision: Int = 2) {
+  enter(edit db, actor_id, :changed_subtotals(SubtotalsChange {
+    was: db.subtotals_of(january),
+    now,
+  }))
+
+  db.subtotals.put(january, CurrentSubtotals { subtotals: now, revision })
+}
+
+fn broken_by_setting(before: State, now: Subtotals, revision: Int = 2) -> Text? {
+  broken_from(
+    before,
+    "cleo",
+    :controller,
+    db => put_subtotals(edit db, "cleo", now, revision: revision),
+  )
+}
+
+test "only a controller changes subtotals" {
+  role = each(Role.auditor, Role.bookkeeper)
+  expect broken_by_setting(totaled_state(), []) is none
+  expect broken_from(totaled_state(), "bo", role, db => put_subtotals(edit db, "bo", []))
+    == "only a controller changes subtotals"
+}
+
+test "changed subtotals have a new revision" {
+  rule = "changed subtotals have a new revision"
+  expect broken_by_setting(totaled_state(), [], revision: 1) == rule
+  expect broken_from(totaled_state(), "cleo", :controller, db => db.subtotals.remove(january))
+    == rule
+}
+
+test "a month's subtotals equal their parts in its latest edition" {
+  var reissued = totaled_state(subtotals: [])
+  expect broken_by_setting(reissued, total_of_both) is none
+  reissued.editions.insert((january, 2), edition_with([107, 20, 120], []))
+  expect broken_by_setting(reissued, total_of_both)
+    == "a month's subtotals equal their parts in its latest edition"
+}
+
+test "a line with corrections of its own doesn't become a subtotal" {
+  var plain = totaled_state(subtotals: [])
+  plain.corrections.insert(2, on_line(2, by_bo(2, 7, :accepted(2))))
+  expect broken_by_setting(plain, total_of_both)
+    == "subtotals are only set where they can follow their parts"
+  plain.corrections.insert(3, on_line(2, by_bo(3, -7, :accepted(2))))
+  expect broken_by_setting(plain, total_of_both) is none
+  plain.corrections.insert(4, on_line(2, by_bo(4, 1, :waiting)))
+  expect broken_by_setting(plain, total_of_both) == "no correction waits on a subtotal"
+}
+
+test "a month with over 90,000 corrections gets no subtotals" {
+  set_time_limit(5m)
+  var crowded = totaled_state(subtotals: [])
+  for number in 2..=90_001 {
+    crowded.corrections.insert(number, by_bo(number, 1, :accepted(2)))
+  }
+
+  expect broken_by_setting(crowded, total_of_both)
+    == "subtotals are only set where they can follow their parts"
+}
+
+test "an edition's subtotals leave out only corrections that cancel" {
+  var damaged = totaled_state()
+  damaged.corrections.insert(2, on_line(2, by_bo(2, 1, :accepted(2))))
+  expect broken_by_reissuing(damaged, edition_with([107, 20, 127], total_of_both))
+    == "an edition's subtotals leave out only corrections that cancel"
+}
+
+test "a change of subtotals is in the history, with just what they were and are" {
+  other: Subtotals = [Subtotal { line: 2, added: [1, 0] }]
+  untold = broken_from(totaled_state(), "cleo", :controller, db => {
+    db.subtotals.put(january, CurrentSubtotals { subtotals: [], revision: 2 })
+    enter(
+      edit db,
+      "cleo",
+      :changed_subtotals(
+        each(
+          SubtotalsChange { was: other, now: [] },
+          SubtotalsChange { was: total_of_both, now: other },
+        )
+      ),
+    )
+  })
+
+  expect untold == "every change adds to its month's history"
+  for now in [other, total_of_both] {
+    made_up = Deed.changed_subtotals(SubtotalsChange { was: total_of_both, now })
+    expect broken_from(totaled_state(), "cleo", :controller, db => enter(edit db, "cleo", made_up))
+      == "an entry says only what happened"
+  }
+}

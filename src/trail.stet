@@ -12,7 +12,7 @@ fn tells_every_change(before: State, after: State) -> Bool {
       tells_of_tolerances(before, after, month, was, now else return false)
     })
     and after.subtotals.all_changes(before.subtotals, (month, _, _) => {
-      tells(before, after, month, :published(1))
+      tells_of_subtotals(before, after, month)
     })
     and after.corrections.all_changes(before.corrections, (number, was, now) => {
       tells_of_correction(before, after, number, was, now else return false)
@@ -34,6 +34,12 @@ fn tells_of_tolerances(
   }
 
   earlier.size == now.size
+}
+
+fn tells_of_subtotals(before: State, after: State, month: YearMonth) -> Bool {
+  if not before.editions.has((month, 1)) { return tells(before, after, month, :published(1)) }
+  change = SubtotalsChange { was: before.subtotals_of(month), now: after.subtotals_of(month) }
+  tells(before, after, month, :changed_subtotals(change))
 }
 
 // A correction that moves to another month is in the history of both.
@@ -77,6 +83,9 @@ fn has_happened(before: State, after: State, month: YearMonth, deed: Deed) -> Bo
     :changed_tolerance(change) => change.was != change.now
       and before.tolerance_of(month, change.line) == change.was
       and after.tolerance_of(month, change.line) == change.now
+    :changed_subtotals(change) => change.was != change.now
+      and before.subtotals_of(month) == change.was
+      and after.subtotals_of(month) == change.now
     :correction(taken) => after.corrections.get(taken.number) is some(now)
       and is_step_taken(month, taken, before.corrections.get(taken.number), now)
   }

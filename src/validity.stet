@@ -67,13 +67,9 @@ fn State.subtotals_fit(self, month: YearMonth) -> Bool {
   @editions.get((month, number)) is some(latest) and are_balanced(current.subtotals, latest.figures)
 }
 
-// The oldest of a month's corrections that's waiting on one of its subtotals.
-fn State.waiting_on_subtotal(self, month: YearMonth) -> Correction? {
+fn State.has_waiting_on_subtotal(self, month: YearMonth) -> Bool {
   current = @subtotals_of(month)
-  @corrections
-    .all_with_key(it => it.waiting, month)
-    .values()
-    .first_where(it => is_subtotal(current, it.finding.line))
+  @waiting_in(month).any(it => is_subtotal(current, it.finding.line))
 }
 
 fn State.has_line(self, found: Finding) -> Bool {
@@ -91,8 +87,9 @@ fn State.tolerance_count(self, month: YearMonth) -> Int? {
 
 // ## Over time
 
-// Whatever was published or accepted in `earlier` is just as it was. `State.rules` proves this of
-// each change, and the lemma below carries it over any number of them.
+// Whatever was published or accepted in `earlier` is just as it was, and a month's subtotals have
+// only changed along with their revision. `State.rules` proves this of each change, and the lemma
+// below carries it over any number of them.
 pub spec fn State.has_grown_from(self, earlier: State) -> Bool {
   every key: (YearMonth, Int) {
     if earlier.editions.row(key) is some(edition) { @editions.row(key) == edition }
@@ -101,6 +98,10 @@ pub spec fn State.has_grown_from(self, earlier: State) -> Bool {
       if earlier.corrections.row(number) is some(saved) and saved.status is :accepted(_) {
         @corrections.row(number) == saved
       }
+    }
+    and every month: YearMonth {
+      @subtotals_revision(month) > earlier.subtotals_revision(month)
+        or @subtotals.row(month) == earlier.subtotals.row(month)
     }
 }
 

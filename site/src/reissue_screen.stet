@@ -83,6 +83,9 @@ view StaleNotice(opened: Preview, current: Preview, on.refresh) {
         </strong>
       } else {
         <strong>"This preview is out of date, and can't be published."</strong>
+        if current.basis.subtotals_revision != opened.basis.subtotals_revision {
+          <p>"The month's subtotals have been changed since."</p>
+        }
         for late in current.corrections if not opened.basis.corrections.has(late.number) {
           <p>
             "#{late.number} has been accepted since: {signed(late.finding.amount)} on {late.line_name}."

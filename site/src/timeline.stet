@@ -1,6 +1,7 @@
 // The history of a month or of a correction, newest first.
 import avatar { Avatar }
 import locale
+import ../../share/subtotals { Subtotal }
 import ../../share/words { month_title }
 import ../../src/history { Happening }
 import ../../src/records { CorrectionStep, Step }
@@ -30,8 +31,22 @@ view Account(happening: Happening) {
     :changed_tolerance(change) => <p>
       "{actor} changed the tolerance of {line_name} from ±{plain(change.was)} to ±{plain(change.now)}."
     </p>
+    :changed_subtotals(change) => {
+      <p>"{actor} changed the subtotals."</p>
+      <Formulas heading="Before" subtotals={change.was} names={happening.line_names}/>
+      <Formulas heading="After" subtotals={change.now} names={happening.line_names}/>
+    }
     :correction(taken) => <StepAccount taken={taken} actor={actor} line_name={line_name}/>
   }
+}
+
+view Formulas(heading: Str, subtotals: [Subtotal], names: [Text]) {
+  live formulas = subtotals.map(it => "\n{names[it.line]} = {it.formula(names)}")
+
+  <p class="written muted">
+    <strong>"{heading}:"</strong>
+    if subtotals.is_empty() { " none" } else { {@formulas.join("")} }
+  </p>
 }
 
 view StepAccount(taken: CorrectionStep, actor: Str, line_name: Str) {
