@@ -1,5 +1,7 @@
 // Setting, changing and removing the subtotals of a month that's already recorded.
 import calls { Edit }
+import tasks
+import time { YearMonth }
 import server/scenarios { TestClient }
 import ../share/subtotals { Subtotal }
 import ./corrections
@@ -12,7 +14,7 @@ import ./people { invited }
 import ./records { SubtotalsChange }
 import ./statement {
   amounts_in, close_statements, cost_of_sales, december, depreciation, drift_to_the_edge,
-  gross_profit, net_income, payroll, revenue, subtotal_drifts, usual_subtotals,
+  gross_profit, net_income, payroll, revenue, statement_for, subtotal_drifts, usual_subtotals,
 }
 
 with scenarios
@@ -142,5 +144,82 @@ test "a subtotal that's made ordinary stops following, and old editions keep it"
       == [usual_subtotals, usual_subtotals, fewer]
     expect cleo.send(Server.months.set_subtotals(january, fewer, usual_subtotals)) fails e
       and e.message == "“Net income” is 100.00 more than its parts add up to."
+  })
+}
+
+// ## At the same time
+
+// Runs `race` in 16 months that have no subtotals, giving it each pair of short delays. It returns
+// whether its first call won, and each has to win sometimes.
+fn race_each_way(cleo: TestClient, race: fn(YearMonth, [Duration]) -> Bool) {
+  var winners = Set<Bool>()
+  for i in 0..16 {
+    month = december.plus_months(-1 - i) else never
+    _ = cleo.send(Server.months.record(statement_for(month, subtotals: [])))
+    winners.add(race(month, [1ms * (i / 4), 1ms * (i % 4)]))
+  }
+
+  expect winners.size == 2
+}
+
+// Sends two calls, each after its delay, and returns their statuses.
+fn send_both(delays: [Duration], first: fn() -> Int, second: fn() -> Int) -> List<Int> {
+  tasks.map_index(2, i => {
+    scenarios.wait(delays[i])
+    if i == 0 { first() } else { second() }
+  })
+}
+
+test "of a correction to a line and a change that makes it a subtotal, exactly one goes through" {
+  play(() => {
+    (cleo, bo) = close_statements()
+    race_each_way(cleo, (month, delays) => {
+      statuses = send_both(
+        delays,
+        () => cleo.post_call(Server.months.set_subtotals(month, [], usual_subtotals)).status(),
+        () => bo.post_call(Server.corrections.hand_in(mistake(net_income, 5, month))).status(),
+      )
+      expect statuses.sorted() == [200, 400]
+      whole = bo.send(Server.months.one(month))
+      expect (whole.subtotals.size, whole.waiting_count)
+        == if statuses[0] == 200 { (3, 0) } else { (0, 1) }
+      statuses[0] == 200
+    })
+  })
+}
+
+test "of two controllers' changes, exactly one goes through" {
+  play(() => {
+    ((cleo, _), dev) = (close_statements(), invited("Dev", :controller))
+    race_each_way(cleo, (month, delays) => {
+      statuses = send_both(
+        delays,
+        () => cleo.post_call(Server.months.set_subtotals(month, [], usual_subtotals)).status(),
+        () => dev.post_call(Server.months.set_subtotals(month, [], usual_subtotals[..1])).status(),
+      )
+      expect statuses.sorted() == [200, 400]
+      expect dev.send(Server.months.one(month)).subtotals.size
+        == if statuses[0] == 200 { 3 } else { 1 }
+      statuses[0] == 200
+    })
+  })
+}
+
+test "a reissue and a change of subtotals don't both go through, if the figures would then differ" {
+  play(() => {
+    ((cleo, bo), dev) = (close_statements(), invited("Dev", :controller))
+    race_each_way(cleo, (month, delays) => {
+      get_accepted(bo, cleo, mistake(revenue, 5, month))
+      basis = cleo.send(Server.editions.preview(month)).basis
+      statuses = send_both(
+        delays,
+        () => cleo.post_call(Server.editions.reissue(basis, "Late")).status(),
+        () => dev.post_call(Server.months.set_subtotals(month, [], usual_subtotals)).status(),
+      )
+      expect statuses.sorted() == [200, 400]
+      published = bo.send(Server.editions.list(month)).map(it => it.figures[gross_profit].amount)
+      expect published == List.filled(if statuses[0] == 200 { 2 } else { 1 }, 40_000)
+      statuses[0] == 200
+    })
   })
 }

@@ -2,34 +2,48 @@
 // shares none of the server's arithmetic.
 import calls { Edit }
 import server/scenarios { TestClient }
+import ../share/closing { ClosingLine }
 import ../share/money { Adjustment, Money, Tolerance }
+import ../share/subtotals { Subtotal }
+import ./account { signed_in }
 import ./corrections
 import ./editions
 import ./history
 import ./main { play }
 import ./months
-import ./office { at_revision, close_january, hand_in, january, mistake }
+import ./office { at_revision, hand_in, january, mistake, usual_closing }
 import ./people { invited }
-import ./records { Basis, CorrectionStep, Deed, Step, ToleranceChange }
+import ./records { Basis, CorrectionStep, Deed, Step, SubtotalsChange, ToleranceChange }
 
-type Line = Int where 0 <= it <= 1
+// After Revenue and Payroll come two lines that may be subtotals. The second adds Payroll back.
+type Line = Int where 0 <= it <= 3
+
+const margin = Subtotal { line: 2, added: [0], subtracted: [1] }
+const before_payroll = Subtotal { line: 3, added: [2, 1] }
+const choices: List<List<Subtotal>> = [[], [margin], [before_payroll], [margin, before_payroll]]
+
+type Choice = Int where 0 <= it <= 3
 
 // Amounts are in hundreds, so that totals often land right on a tolerance.
 type Hundreds = Int where -6 <= it <= 6 and it != 0
 
 type Work =
   | find(Line, Hundreds)
+  | find_and_accept(Line, Hundreds)
   | accept_oldest
   | return_oldest
   | tolerate(Line, Hundreds)
+  | subtotal(Choice)
   | preview
   | reissue
 
 data Slip { number: Int, line: Line, hundreds: Int }
 
 data Model {
-  editions: List<List<Int>> = [[500, 200]],
-  tolerances: List<Int> = [10, 2],
+  editions: List<List<Int>> = [[500, 200, 300, 500]],
+  published_with: List<List<Subtotal>>,
+  subtotals: List<Subtotal>,
+  tolerances: List<Int> = [10, 2, 4, 3],
   waiting: List<Slip> = [],
   unpublished: List<Slip> = [],
   preview: Basis? = none,
@@ -39,9 +53,22 @@ data Model {
 
 fn in_money(hundreds: Int) -> Money { Money.units(hundreds * 100_00) }
 
-fn Model.drift(self, line: Int) -> Int {
+fn Model.own_total(self, line: Int) -> Int {
   @unpublished.filter(it => it.line == line).sum(it => it.hundreds)
 }
+
+// The sign with which a correction to `line` reaches `whole`, or else 0.
+fn Model.sign(self, whole: Int, line: Int) -> Int {
+  found = @subtotals.first_where(it => it.line == whole)
+    else return if whole == line { 1 } else { 0 }
+  found.added.sum(part => @sign(part, line)) - found.subtracted.sum(part => @sign(part, line))
+}
+
+fn Model.drift(self, whole: Int) -> Int {
+  @unpublished.sum(it => @sign(whole, it.line) * it.hundreds)
+}
+
+fn Model.latest(self, line: Int) -> Int { @editions[@editions.size - 1][line] }
 
 fn Model.enter(edit self, actor: Str, step: Step, slip: Slip) {
   finding = mistake(slip.line, in_money(slip.hundreds))
@@ -50,6 +77,16 @@ fn Model.enter(edit self, actor: Str, step: Step, slip: Slip) {
 
 fn Model.carry_out(edit self, work: Work, cleo: TestClient, bo: TestClient) {
   match work {
+    :find(line, hundreds) | :find_and_accept(line, hundreds)
+        if @subtotals.any(it => it.line == line) => {
+      expect hand_in(bo, mistake(line, in_money(hundreds))) fails e
+        and e.message.contains("is a subtotal")
+    }
+    :find_and_accept(line, hundreds) => {
+      @carry_out(:find(line, hundreds), cleo, bo)
+      @waiting.insert(0, @waiting.pop() else never)
+      @carry_out(:accept_oldest, cleo, bo)
+    }
     :find(line, hundreds) => {
       number = hand_in(bo, mistake(line, in_money(hundreds))).value.number
       slip = Slip { number, line, hundreds }
@@ -78,6 +115,7 @@ fn Model.carry_out(edit self, work: Work, cleo: TestClient, bo: TestClient) {
         @history.push(("Cleo", :changed_tolerance(ToleranceChange { line, was, now })))
       }
     }
+    :subtotal(choice) => @set_subtotals(choices[choice], cleo)
     :preview => {
       @preview = cleo.send(Server.editions.preview(january)).basis
       @is_preview_current = true
@@ -86,23 +124,43 @@ fn Model.carry_out(edit self, work: Work, cleo: TestClient, bo: TestClient) {
   }
 }
 
+fn Model.set_subtotals(edit self, now: [Subtotal], cleo: TestClient) {
+  is_allowed = now.all(it => {
+    @latest(it.line)
+        == it.added.sum(part => @latest(part)) - it.subtracted.sum(part => @latest(part))
+      and @own_total(it.line) == 0
+      and not @waiting.any(slip => slip.line == it.line)
+  })
+
+  is_refused = cleo.send(Server.months.set_subtotals(january, @subtotals, now)) fails _
+  expect is_refused == not is_allowed
+  if is_refused or now == @subtotals { return }
+  @history.push(("Cleo", :changed_subtotals(SubtotalsChange { was: @subtotals, now })))
+  @subtotals = now
+  @is_preview_current = false
+}
+
 fn Model.reissue(edit self, cleo: TestClient) {
   is_refused = cleo.send(Server.editions.reissue(@preview else return, "Late")) fails _
   expect is_refused == (not @is_preview_current or @unpublished.is_empty())
   if is_refused { return }
-  @editions.push(List.filled_by(2, line => @editions[@editions.size - 1][line] + @drift(line)))
+  @editions.push(List.filled_by(4, line => @latest(line) + @drift(line)))
+  @published_with.push(@subtotals)
   @history.push(("Cleo", :published(@editions.size)))
   @unpublished.clear()
   @is_preview_current = false
 }
 
 fn Model.compare(self, client: TestClient) {
-  figures =
-    client.send(Server.editions.list(january)).map(report => report.figures.map(it => it.amount))
+  reports = client.send(Server.editions.list(january))
+  expect reports.map(it => it.subtotals) == @published_with
+  figures = reports.map(report => report.figures.map(it => it.amount))
   expect figures == @editions.map(edition => edition.map(in_money))
   for i, line in client.send(Server.months.one(january)).lines {
     expect line.drift == in_money(@drift(i))
     expect line.is_flagged() == (@drift(i).abs() > @tolerances[i])
+    expect line.accepted_count == @unpublished.count(it => @sign(i, it.line) != 0)
+    expect line.waiting_total == in_money(@waiting.sum(it => @sign(i, it.line) * it.hundreds))
   }
 
   expect client.send(Server.history.of_month(january)).map(it => (it.actor, it.deed)) == @history
@@ -110,11 +168,16 @@ fn Model.compare(self, client: TestClient) {
   expect counts == [(@unpublished.size, @waiting.size)]
 }
 
-test "the server agrees with a plain model" (day: List<Work>) with scenarios {
+test "the server agrees with a plain model" (first: Choice, day: List<Work>) with scenarios {
   set_time_limit(5m)
   play(() => {
-    (cleo, bo) = (close_january(), invited("Bo"))
-    var model = Model {}
+    (cleo, bo) = (signed_in("Cleo"), invited("Bo"))
+    var entered = usual_closing(january)
+    entered.lines.push(ClosingLine { id: 2, name: "Margin", total: 30_000, tolerance: 400 })
+    entered.lines.push(ClosingLine { id: 3, name: "Before payroll", total: 50_000, tolerance: 300 })
+    entered.subtotals = choices[first]
+    _ = cleo.send(Server.months.record(entered))
+    var model = Model { subtotals: choices[first], published_with: [choices[first]] }
 
     // Every day ends with a reissue from whatever preview is open, and then one from a new preview.
     ending: List<Work> = [:accept_oldest, :reissue, :preview, :reissue]
