@@ -78,3 +78,5 @@ pub fn MonthStanding.flagged_lines(self) -> List<LineStanding> {
 
   @lines.filter(line => line.is_flagged())
 }
+
+pub fn MonthStanding.names(self) -> List<Text> { @lines.map(line => Text(line.name)) }

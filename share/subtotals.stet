@@ -69,3 +69,8 @@ pub fn Subtotal.formula(self, names: [Text]) -> Text {
   for part in @subtracted { text.add(" − {names[part].trim()}") }
   text.trim()
 }
+
+// This is none for an ordinary line.
+pub fn formula_of(subtotals: [Subtotal], line: Int, names: [Text]) -> Text? {
+  subtotals.first_where(it => it.line == line)?.formula(names)
+}

@@ -49,6 +49,7 @@ svg .bar.warning { fill: var(--warning-mark) }
 svg .bar.danger { fill: var(--destructive) }
 
 .impact { padding: .75rem; border: 1px solid var(--border); border-radius: var(--radius) }
+tr:has(.parts) { --row-background: color-mix(in srgb, var(--foreground) 5%, var(--background)); padding-inline: .5rem; font-weight: 600 }
 .restated { color: var(--primary-text); font-weight: 700 }
 .back { display: inline-flex; align-items: center; gap: .25rem; width: fit-content; margin-bottom: .25rem; text-decoration: none }
 

@@ -2,6 +2,7 @@
 import icons { Icon }
 import locale
 import time { YearMonth }
+import ../../share/subtotals { formula_of }
 import ../../share/words { month_title }
 import ../../src/editions { FullReport }
 import ./downloads
@@ -50,8 +51,9 @@ view EditionScreen(month: YearMonth, number: Int) at "/months/{month}/editions/{
 
 fn restated_lines(full: FullReport) -> List<Restated> {
   (was, now) = ((full.previous else full.report).figures, full.report.figures)
+  names = now.map(it => Text(it.line_name))
   List.filled_by(
     now.size,
-    line => Restated(now[line].line_name, was[line].amount, now[line].amount),
+    line => Restated(names[line], formula_of(full.report.subtotals, line, names), was[line].amount, now[line].amount),
   )
 }

@@ -3,16 +3,18 @@ import fields
 import locale
 import time { YearMonth }
 import extra/data_table { Column, column }
+import ../../share/subtotals { formula_of }
 import ../../src/editions { Report }
 import ./amounts { plain }
+import ./parts_note { PartsNote }
 import ./tables { whole_table }
 
-data Row { line: Int, name: Text }
+data Row { line: Int, name: Text, formulas: List<Text> }
 Row is fields.Fields
 
 pub view EditionsTab(month: YearMonth, reports: [Report]) {
-  live figures = reports.first()?.figures else []
-  live rows = List.filled_by(@figures.size, line => Row { line, name: @figures[line].line_name })
+  live names = (reports.first()?.figures else []).map(it => Text(it.line_name))
+  live rows = List.filled_by(@names.size, line => Row { line, name: @names[line], formulas: formulas_in(reports, line, @names) })
   live all_rows = whole_table(@rows, row => row.name, columns_for(reports))
 
   <div class="columns with-side">
@@ -22,7 +24,10 @@ pub view EditionsTab(month: YearMonth, reports: [Report]) {
           if field.to_int() is some(number) {
             <Figure reports={reports} number={number} line={row.line}/>
           } else {
-            "{row.name}"
+            <span>
+              {row.name}
+              for i, formula in row.formulas key i { <PartsNote formula={formula}/> }
+            </span>
           }
         }
       </data_table.Table>
@@ -40,6 +45,20 @@ pub view EditionsTab(month: YearMonth, reports: [Report]) {
       }
     </ul>
   </div>
+}
+
+// A line's parts. Unless every edition has the same, each formula says which editions have it.
+fn formulas_in(reports: [Report], line: Int, names: [Text]) -> List<Text> {
+  var numbers = Map<Text, List<Text>>()
+  for report in reports {
+    formula = formula_of(report.subtotals, line, names) else continue
+    numbers.get_or_insert(formula, []).push("{report.number}")
+  }
+
+  numbers.map((formula, editions) => {
+    if editions.size == reports.size { return copy formula }
+    "{formula} (in {if editions.size == 1 { "edition" } else { "editions" }} {editions.join(", ")})"
+  })
 }
 
 // Each edition's column goes by its number.

@@ -6,22 +6,26 @@ import extra/data_table { column }
 import widgets/dialog
 import ../../share/money { Money }
 import ../../share/standing { LineStanding, MonthStanding }
+import ../../share/subtotals { formula_of }
 import ../../share/words { month_title }
 import ../../src/months
 import ./amounts { plain, signed }
 import ./gauge { Gauge, LevelBadge }
 import ./layout { Field }
+import ./parts_note { PartsNote }
 import ./tables { whole_table }
 
-data Row { line: LineStanding, corrected: Money, share_used: F64 }
+data Row { line: LineStanding, corrected: Money, share_used: F64, formula: Text? }
 Row is fields.Fields
 
 pub view LinesTable(whole: MonthStanding, may_set_tolerance: Bool) {
   var editing: Int? = none
+  live names = whole.names()
   live rows = whole.lines.map(line => Row {
     line,
     corrected: line.corrected(),
     share_used: line.share_used(),
+    formula: formula_of(whole.subtotals, line.position, @names),
   })
 
   live columns = [
@@ -42,7 +46,10 @@ pub view LinesTable(whole: MonthStanding, may_set_tolerance: Bool) {
     view cell(row, field) {
       line = row.line
       match field {
-        "line.name" => <a href="/months/{whole.month}/lines/{line.position}">{line.name}</a>
+        "line.name" => <span>
+          <a href="/months/{whole.month}/lines/{line.position}">{line.name}</a>
+          <PartsNote formula={row.formula}/>
+        </span>
         "line.published" => "{plain(line.published)}"
         "line.drift" => <Unpublished line={line}/>
         "corrected" => "{plain(row.corrected)}"

@@ -4,6 +4,7 @@ import router
 import time { YearMonth }
 import widgets/toasts
 import ../../share/standing { MonthStanding }
+import ../../share/subtotals { formula_of }
 import ../../share/words { month_title }
 import ../../src/editions { Preview }
 import ./amounts { signed }
@@ -60,7 +61,8 @@ view ReissueScreen(month: YearMonth) at "/months/{month}/reissue" in Shell {
 }
 
 fn restated_lines(whole: MonthStanding) -> List<Restated> {
-  whole.lines.map(line => Restated(line.name, line.published, line.corrected()))
+  names = whole.names()
+  whole.lines.map(line => Restated(line.name, formula_of(whole.subtotals, line.position, names), line.published, line.corrected()))
 }
 
 view LeftOut(count: Int) {

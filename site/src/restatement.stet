@@ -5,13 +5,14 @@ import extra/data_table { column }
 import ../../share/entry { Entry }
 import ../../share/money { Money }
 import ./amounts { plain, signed }
+import ./parts_note { PartsNote }
 import ./tables { whole_table }
 
-pub data Restated { name: Text, was: Money, change: Money, now: Money }
+pub data Restated { name: Text, formula: Text?, was: Money, change: Money, now: Money }
 pub Restated is fields.Fields
 
-pub fn Restated.new(name: Str, was: Money, now: Money) -> Restated {
-  Restated { name, was, change: now - was, now }
+pub fn Restated.new(name: Str, formula: Text?, was: Money, now: Money) -> Restated {
+  Restated { name, formula, was, change: now - was, now }
 }
 
 pub view Restatement(edition: Int, lines: List<Restated>) {
@@ -27,7 +28,7 @@ pub view Restatement(edition: Int, lines: List<Restated>) {
   <data_table.Table table={@all_rows.table} label="Figures">
     view cell(line, field) {
       match field {
-        "name" => "{line.name}"
+        "name" => <span>{line.name}<PartsNote formula={line.formula}/></span>
         "was" => <span class="muted">{plain(line.was)}</span>
         "change" => if line.change == 0 {
           <span class="muted">"—"</span>
