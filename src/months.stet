@@ -5,7 +5,7 @@ import server/backend { Now, Tx, User }
 import ../share/closing { Closing }
 import ../share/money { Tolerance }
 import ../share/standing { Level, LineStanding, MonthStanding }
-import ../share/subtotals { Subtotal }
+import ../share/subtotals { Subtotal, formula_of, signs_of }
 import ./state { State, Viewer }
 
 // `furthest` is the line that has used the most of its tolerance, if any has a correction.
@@ -79,8 +79,18 @@ export query one(user: User, db: State, month: YearMonth) -> MonthStanding {
   db.standing(state.viewer(user), month)
 }
 
-export query one_line(user: User, db: State, month: YearMonth, position: Int) -> LineStanding {
-  db.standing(state.viewer(user), month).lines.get(position) else fail state.no_such_line(month)
+// `formula` names a subtotal's parts. `signs` has, for each of the month's lines, the sign with which
+// its corrections reach this one, or else 0.
+pub data FullLine { standing: LineStanding, formula: Text?, signs: List<Int> }
+
+export query one_line(user: User, db: State, month: YearMonth, position: Int) -> FullLine {
+  whole = db.standing(state.viewer(user), month)
+  count = whole.lines.size
+  FullLine {
+    standing: whole.lines.get(position) else fail state.no_such_line(month),
+    formula: formula_of(whole.subtotals, position, whole.names()),
+    signs: List.filled_by(count, line => signs_of(whole.subtotals, count, line)[position]),
+  }
 }
 
 // The months that a bookkeeper can choose from.

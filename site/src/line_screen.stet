@@ -12,17 +12,20 @@ import ./pile { Pile }
 
 view LineScreen(month: YearMonth, position: Int) at "/months/{month}/lines/{position}" in Shell {
   live me = await Server.account.me()
-  live line = await Server.months.one_line(month, position)
+  live full = await Server.months.one_line(month, position)
   live entries = await Server.register.of_month(month)
+  live line = @full.standing
+  live is_subtotal = @full.formula is not none
 
   <title>"{@line.name}, {month_title(month)}"</title>
   <header>
     <hgroup>
       <MonthLink month={month}/>
       <h1>{@line.name}</h1>
+      if @full.formula is some(parts) { <p>"A subtotal: {parts}"</p> }
       <p><LevelBadge level={@line.level()}/></p>
     </hgroup>
-    if @me.role.may(:hand_in) { <HandInLink href="/hand-in?month={month}&line={position}"/> }
+    if @me.role.may(:hand_in) and not @is_subtotal { <HandInLink href="/hand-in?month={month}&line={position}"/> }
   </header>
   <dl class="stats">
     <div><dt>"Published"</dt><dd>{plain(@line.published)}</dd></div>
@@ -30,5 +33,5 @@ view LineScreen(month: YearMonth, position: Int) at "/months/{month}/lines/{posi
     <div><dt>"Corrected"</dt><dd>{plain(@line.corrected())}</dd></div>
     <div><dt>"Tolerance"</dt><dd>"±{plain(@line.tolerance)}"</dd></div>
   </dl>
-  <Pile entries={@entries.filter(it => it.finding.line == position)} tolerance={@line.tolerance}/>
+  <Pile entries={@entries} signs={@full.signs} is_subtotal={@is_subtotal} tolerance={@line.tolerance}/>
 }

@@ -1,4 +1,4 @@
-// A line's unpublished corrections, one upon another, against its tolerance.
+// The unpublished corrections that reach a line, one upon another, against its tolerance.
 import ../../share/entry { Entry }
 import ../../share/money { Money, Tolerance }
 import ../../share/standing { is_beyond }
@@ -8,11 +8,14 @@ import ./gauge { Band }
 // A correction, and the running total before and after it.
 data Layer { entry: Entry, start: Money, end: Money }
 
-fn layers_of(entries: [Entry]) -> List<Layer> {
+fn layers_of(entries: [Entry], signs: [Int]) -> List<Layer> {
   var layers = List<Layer>(), total: Money = 0
   for it in entries {
-    layers.push(Layer { entry: it, start: total, end: total + it.finding.amount })
-    total += it.finding.amount
+    sign = signs[it.finding.line]
+    if sign == 0 { continue }
+    end = total + it.finding.amount * sign
+    layers.push(Layer { entry: it, start: total, end })
+    total = end
   }
 
   layers
@@ -25,10 +28,12 @@ fn offset(amount: Money, extent: Money) -> Int {
   (F64(amount.units) / F64(extent.units) * 45.0).round().to_int_clamped(-45, 45)
 }
 
-// Those that are waiting come last, as outlines, to show where the line is heading.
-pub view Pile(entries: [Entry], tolerance: Tolerance) {
+// Those that are waiting come last, as outlines, to show where the line is heading. `entries` are the
+// whole month's, and `signs` says how those of each line reach this one.
+pub view Pile(entries: [Entry], signs: [Int], is_subtotal: Bool, tolerance: Tolerance) {
   live layers = layers_of(
-    entries.filter(it => it.stage is :accepted) + entries.filter(it => it.stage is :waiting)
+    entries.filter(it => it.stage is :accepted) + entries.filter(it => it.stage is :waiting),
+    signs,
   )
   live extent: Money = max(@layers.map(it => it.end.abs()).max() else 0, tolerance)
   live reach = offset(tolerance, @extent)
@@ -39,13 +44,14 @@ pub view Pile(entries: [Entry], tolerance: Tolerance) {
     <div class="card pile">
       <div class="layer heading muted" aria-hidden="true">
         <span>"Correction"</span>
-        <span class="amount">"Amount"</span>
+        <span class="amount">if is_subtotal { "Effect" } else { "Amount" }</span>
         <svg><text x="50%" y="65%" text-anchor="middle">"Tolerance ±{plain(tolerance)}"</text></svg>
         <span class="amount">"Running total"</span>
       </div>
       for layer in @layers key layer.entry.number row_height 56 {
         <LayerRow
           layer={layer}
+          names_line={is_subtotal}
           is_over={is_beyond(layer.end, tolerance)}
           extent={@extent}
           reach={@reach}
@@ -55,7 +61,7 @@ pub view Pile(entries: [Entry], tolerance: Tolerance) {
   }
 }
 
-view LayerRow(layer: Layer, is_over: Bool, extent: Money, reach: Int) {
+view LayerRow(layer: Layer, names_line: Bool, is_over: Bool, extent: Money, reach: Int) {
   live shown = layer.entry
   live left = offset(min(layer.start, layer.end), extent)
   live right = offset(max(layer.start, layer.end), extent)
@@ -63,9 +69,13 @@ view LayerRow(layer: Layer, is_over: Bool, extent: Money, reach: Int) {
   <div class="layer" class.waiting={@shown.stage is :waiting}>
     <div>
       <a class="excerpt" href="/corrections/{@shown.number}">{@shown.finding.reason}</a>
-      <small class="subline">"#{@shown.number} · {@shown.author} · {@shown.stage.title}"</small>
+      <small class="subline">
+        "#{@shown.number} · "
+        if names_line { "{signed(@shown.finding.amount)} on {@shown.line_name} · " }
+        "{@shown.author} · {@shown.stage.title}"
+      </small>
     </div>
-    <span class="amount">{signed(@shown.finding.amount)}</span>
+    <span class="amount">{signed(layer.end - layer.start)}</span>
     <svg role="img" aria-label="From {signed(layer.start)} to {signed(layer.end)}">
       <Band reach={reach}/>
       <rect

@@ -1,10 +1,13 @@
 import test_tabs { css }
 import server/scenarios
+import ../../share/money { Money }
 import ../main { play }
+import ../months
 import ../office {
   close_january, get_accepted, hand_in, mistake, payroll, reissue_january, revenue,
 }
 import ../people { invited }
+import ../statement
 import ./month { bar }
 
 with scenarios, test_tabs
@@ -43,5 +46,42 @@ test "a line with no corrections says so, and starts one for itself" {
     expect tab.is_visible("Nothing has piled up against this figure.")
     tab.click("Hand in a correction")
     expect tab.value("Month") == "2027-01" and tab.value("Line") == "1"
+  })
+}
+
+test "a subtotal's pile has the corrections that reach it, each with its line and its effect" {
+  play(() => {
+    (cleo, bo) = statement.close_statements()
+    statement.drift_to_the_edge(cleo, bo)
+    get_accepted(bo, cleo, mistake(statement.depreciation, 0.01))
+    tab = bo.open_tab("/months/2027-01")
+    tab.click("Net income")
+    expect tab.is_visible("A subtotal: Gross profit − Payroll − Depreciation")
+    expect tab.texts(css(".stats dd")) == ["15,000.00", "-2,000.01", "12,999.99", "±2,000.00"]
+    expect tab.texts(css(".layer span.amount"))
+      == ["Effect", "Running total", "-900.00", "-600.00", "-500.00", "-0.01"]
+    expect tab.texts(css(".layer small"))[1] == "#2 · +600.00 on Cost of sales · Bo · Accepted"
+    expect tab.texts(css(".layer strong.danger")) == ["-2,000.01"]
+    expect not tab.is_visible("Hand in a correction")
+
+    tab.visit("/months/2027-01/lines/{statement.ebitda}")
+    expect tab.texts(css(".layer strong")) == ["-900.00", "-1,500.00", "-2,000.00"]
+  })
+}
+
+test "a subtotal's pile leaves out its own corrections, from when it was an ordinary line" {
+  play(() => {
+    (cleo, bo) = statement.close_statements()
+    for (line, amount) in [
+      (statement.net_income, Money(-900)),
+      (revenue, 7),
+      (statement.net_income, 900),
+    ] {
+      get_accepted(bo, cleo, mistake(line, amount, statement.december))
+    }
+
+    cleo.send(Server.months.set_subtotals(statement.december, [], statement.usual_subtotals))
+    tab = bo.open_tab("/months/2026-12/lines/{statement.net_income}")
+    expect tab.texts(css(".layer strong")) == ["+7.00"]
   })
 }
