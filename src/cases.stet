@@ -2,6 +2,7 @@
 import time { YearMonth }
 import server/backend { User }
 import ../share/entry { Entry }
+import ../share/reach { Reach, reach_of }
 import ../share/standing { LineStanding, MonthStanding }
 import ./records { Correction, Version }
 import ./register
@@ -12,6 +13,7 @@ pub data Case {
   entry: Entry,
   version: Version,
   line: LineStanding,
+  reach: Reach?,
   twins: List<Int>,
   moves: List<Move>,
 }
@@ -43,6 +45,7 @@ fn case_for(db: State, viewer: Viewer, saved: Correction, month: MonthStanding) 
     entry: register.entry_for(db, viewer, saved),
     version: saved.version(),
     line: month.lines[saved.finding.line],
+    reach: reach_of(month, saved.finding.line),
     twins: db.twins_of(viewer, saved),
     moves: Move.all.filter(move => viewer.may(move, saved)),
   }

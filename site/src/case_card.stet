@@ -34,7 +34,7 @@ pub view CaseCard(shown: Case) {
     if @entry.return_note is some(note) { <ReturnNote note={note}/> }
     if @entry.stage is :waiting | :returned {
       if not shown.twins.is_empty() { <Twins numbers={shown.twins}/> }
-      <Impact line={shown.line} amount={@found.amount}/>
+      <Impact line={shown.line} reach={shown.reach} amount={@found.amount}/>
     }
     <CaseMoves shown={shown}/>
   </article>

@@ -3,7 +3,9 @@ import editing { Draft }
 import time { YearMonth }
 import ../../share/finding { Finding }
 import ../../share/money { Money }
+import ../../share/reach { reach_of }
 import ../../share/standing { LineStanding }
+import ../../share/subtotals { is_subtotal }
 import ../../share/words { month_title }
 import ../../src/months
 import ./amounts { plain }
@@ -32,7 +34,7 @@ pub view FindingFields(edit found: Draft<Finding>, recorded: [YearMonth]) {
 view LineAndAmount(edit found: Draft<Finding>, month: YearMonth) {
   live whole = Server.months.one(month)
 
-  lines = @whole?.lines else return
+  shown = @whole else return
 
   <div class="columns">
     <div>
@@ -40,7 +42,13 @@ view LineAndAmount(edit found: Draft<Finding>, month: YearMonth) {
         "Line"
         <select value={edit @found.line} required>
           <option value="">"Choose a line"</option>
-          for line in lines { <option value="{line.position}">{line.name}</option> }
+          for line in shown.lines {
+            if is_subtotal(shown.subtotals, line.position) {
+              <option value="{line.position}" disabled>"{line.name} (a subtotal)"</option>
+            } else {
+              <option value="{line.position}">{line.name}</option>
+            }
+          }
         </select>
       </label>
     </div>
@@ -52,10 +60,11 @@ view LineAndAmount(edit found: Draft<Finding>, month: YearMonth) {
     />
   </div>
   if @found.line.value() is some(position)
-      and lines.get(position) is some(line)
+      and shown.lines.get(position) is some(line)
       and @found.amount.value() is some(amount) {
-    <Direction line={line} amount={amount}/>
-    <Impact line={line} amount={amount}/>
+    reach = reach_of(shown, position)
+    if reach is not none { <Direction line={line} amount={amount}/> }
+    <Impact line={line} reach={reach} amount={amount}/>
   }
 }
 
