@@ -16,8 +16,12 @@ pub fn reach_of(whole: MonthStanding, line: Int) -> Reach? {
   positions = whole.subtotals.map(it => it.line).sorted()
   unreached = positions.filter(at => signs[at] == 0)
   Reach {
-    reached: positions.filter(at => signs[at] != 0).map(at => Reached { subtotal: whole.lines[at], sign: signs[at] }),
-    first_unreached: unreached[..min(unreached.size, names_given)].map(at => Text(whole.lines[at].name)),
+    reached: positions
+      .filter(at => signs[at] != 0)
+      .map(at => Reached { subtotal: whole.lines[at], sign: signs[at] }),
+    first_unreached: unreached[..min(unreached.size, names_given)].map(
+      at => Text(whole.lines[at].name)
+    ),
     unreached_count: unreached.size,
   }
 }

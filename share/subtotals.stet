@@ -3,14 +3,15 @@
 // The lines in `added` and `subtracted` are its parts.
 pub data Subtotal { line: Int, added: List<Int> = [], subtracted: List<Int> = [] }
 
-// A month's subtotals as they're saved. Each comes after those that are its parts, so one pass works
-// them all out, and none can include itself.
+// A month's subtotals as they're saved. Each comes after those that are its parts, so one pass
+// works them all out, and none can include itself.
 pub type Subtotals = List<Subtotal> where are_in_order(it)
 
 pub fn are_in_order(subtotals: [Subtotal]) -> Bool {
   claim result == every i in 0..subtotals.size {
     every j in 0..=i {
-      not subtotals[j].has_part(subtotals[i].line) and (i == j or subtotals[i].line != subtotals[j].line)
+      not subtotals[j].has_part(subtotals[i].line)
+        and (i == j or subtotals[i].line != subtotals[j].line)
     }
   }
 
@@ -26,7 +27,9 @@ pub fn Subtotal.has_part(self, line: Int) -> Bool { @added.has(line) or @subtrac
 
 pub fn Subtotal.parts(self) -> List<Int> { @added + @subtracted }
 
-pub fn is_subtotal(subtotals: [Subtotal], line: Int) -> Bool { subtotals.any(it => it.line == line) }
+pub fn is_subtotal(subtotals: [Subtotal], line: Int) -> Bool {
+  subtotals.any(it => it.line == line)
+}
 
 // How many times a correction to `line` counts in the figure of `whole`. That's negative if it's
 // subtracted, and zero if it cancels or isn't there. An ordinary line counts just its own.
@@ -43,8 +46,9 @@ pub data CountedTwice { subtotal: Int }
 // For each of a month's lines, the sign with which a correction to `line` reaches it, or else 0.
 pub fn find_signs(subtotals: [Subtotal], line_count: Int, line: Int) -> List<Int> {
   claim if succeeds {
-    result.size == line_count
-      and every whole, sign in result { sign == times_counted(subtotals, whole, line) and -1 <= sign <= 1 }
+    result.size == line_count and every whole, sign in result {
+      sign == times_counted(subtotals, whole, line) and -1 <= sign <= 1
+    }
   }
 
   var signs = List.filled(line_count, 0)

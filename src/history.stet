@@ -4,9 +4,16 @@ import server/backend { User }
 import ./records { Deed, Event }
 import ./state { State, Viewer }
 
-// `line_name` is empty if the deed isn't about one line. `line_names` has all of the month's, but only
-// for a change of subtotals.
-pub data Happening { month: YearMonth, deed: Deed, line_name: Text, line_names: List<Text>, actor: Text, at: Moment }
+// `line_name` is empty if the deed isn't about one line. `line_names` has all of the month's, but
+// only for a change of subtotals.
+pub data Happening {
+  month: YearMonth,
+  deed: Deed,
+  line_name: Text,
+  line_names: List<Text>,
+  actor: Text,
+  at: Moment,
+}
 
 // Both of these give the oldest first.
 export query of_month(user: User, db: State, month: YearMonth) -> List<Happening> {
@@ -27,5 +34,12 @@ fn describe(db: State, viewer: Viewer, month: YearMonth, event: Event) -> Happen
   }
 
   line_names = if event.deed is :changed_subtotals(_) { db.line_names(viewer, month) } else { [] }
-  Happening { month, deed: event.deed, line_name, line_names, actor: db.name_of(event.actor_id), at: event.at }
+  Happening {
+    month,
+    deed: event.deed,
+    line_name,
+    line_names,
+    actor: db.name_of(event.actor_id),
+    at: event.at,
+  }
 }

@@ -79,8 +79,8 @@ export query one(user: User, db: State, month: YearMonth) -> MonthStanding {
   db.standing(state.viewer(user), month)
 }
 
-// `formula` names a subtotal's parts. `signs` has, for each of the month's lines, the sign with which
-// its corrections reach this one, or else 0.
+// `formula` names a subtotal's parts. `signs` has, for each of the month's lines, the sign with
+// which its corrections reach this one, or else 0.
 pub data FullLine { standing: LineStanding, formula: Text?, signs: List<Int> }
 
 export query one_line(user: User, db: State, month: YearMonth, position: Int) -> FullLine {

@@ -9,7 +9,13 @@ pub data Figure { line_name: LineName, amount: Money }
 
 // A month's report as it was published. It holds names and not ids, so that nothing which happens
 // later can change how it reads. A line is known elsewhere by its position in `figures`.
-pub data Edition { figures: List<Figure>, note: Text, publisher_name: Text, published_at: Moment, subtotals: Subtotals = [] }
+pub data Edition {
+  figures: List<Figure>,
+  note: Text,
+  publisher_name: Text,
+  published_at: Moment,
+  subtotals: Subtotals = [],
+}
 
 // The subtotals that a month has now, and that its next edition will have. `revision` goes up with
 // each change, so an old preview is noticed even if they've been changed back.
@@ -37,7 +43,12 @@ pub fn Correction.version(self) -> Version { Version { number: @number, revision
 
 // What a preview was made from: the edition to come, the numbers of the corrections accepted for
 // it, and the month's subtotals. An acceptance is final, so any later one makes that list differ.
-pub data Basis { month: YearMonth, edition: Int, corrections: List<Int>, subtotals_revision: Int = 0 }
+pub data Basis {
+  month: YearMonth,
+  edition: Int,
+  corrections: List<Int>,
+  subtotals_revision: Int = 0,
+}
 
 // ## History
 

@@ -54,6 +54,11 @@ fn restated_lines(full: FullReport) -> List<Restated> {
   names = now.map(it => Text(it.line_name))
   List.filled_by(
     now.size,
-    line => Restated(names[line], formula_of(full.report.subtotals, line, names), was[line].amount, now[line].amount),
+    line => Restated(
+      names[line],
+      formula_of(full.report.subtotals, line, names),
+      was[line].amount,
+      now[line].amount,
+    ),
   )
 }

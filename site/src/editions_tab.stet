@@ -14,7 +14,12 @@ Row is fields.Fields
 
 pub view EditionsTab(month: YearMonth, reports: [Report]) {
   live names = (reports.first()?.figures else []).map(it => Text(it.line_name))
-  live rows = List.filled_by(@names.size, line => Row { line, name: @names[line], formulas: formulas_in(reports, line, @names) })
+  live rows = List.filled_by(@names.size, line => Row {
+    line,
+    name: @names[line],
+    formulas: formulas_in(reports, line, @names),
+  })
+
   live all_rows = whole_table(@rows, row => row.name, columns_for(reports))
 
   <div class="columns with-side">

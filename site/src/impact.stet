@@ -17,9 +17,7 @@ pub view Impact(line: LineStanding, reach: Reach?, amount: Money) {
     }
   } else {
     <div class="alert warning">
-      <p>
-        "{line.name} is now a subtotal, so this correction can only go on another line."
-      </p>
+      <p>"{line.name} is now a subtotal, so this correction can only go on another line."</p>
     </div>
   }
 }
@@ -27,7 +25,10 @@ pub view Impact(line: LineStanding, reach: Reach?, amount: Money) {
 fn unreached_names(reach: Reach) -> Text {
   var names = copy reach.first_unreached
   others = reach.unreached_count - names.size
-  if others > 0 { names.push(others.with_noun("other subtotal", "other subtotals")) }
+  if others > 0 {
+    names.push(others.with_noun("other subtotal", "other subtotals"))
+  }
+
   last = names.pop() else panic("there's at least one")
   if names.is_empty() { last } else { "{names.join(", ")} or {last}" }
 }
@@ -54,7 +55,11 @@ view LineImpact(line: LineStanding, amount: Money, is_own: Bool = false) {
     <Gauge line={@after}/>
     <p>
       <strong class.danger={@after.is_flagged()}>
-        {flag_news(if is_own { none } else { Text(line.name) }, line.is_flagged(), @after.is_flagged())}
+        {flag_news(
+          if is_own { none } else { Text(line.name) },
+          line.is_flagged(),
+          @after.is_flagged(),
+        )}
       </strong>
       <small class="subline">
         " If accepted, its drift goes from {signed(line.drift)} to {signed(@after.drift)}, against ±{plain(line.tolerance)}."

@@ -25,7 +25,9 @@ view LineScreen(month: YearMonth, position: Int) at "/months/{month}/lines/{posi
       if @full.formula is some(parts) { <p>"A subtotal: {parts}"</p> }
       <p><LevelBadge level={@line.level()}/></p>
     </hgroup>
-    if @me.role.may(:hand_in) and not @is_subtotal { <HandInLink href="/hand-in?month={month}&line={position}"/> }
+    if @me.role.may(:hand_in) and not @is_subtotal {
+      <HandInLink href="/hand-in?month={month}&line={position}"/>
+    }
   </header>
   <dl class="stats">
     <div><dt>"Published"</dt><dd>{plain(@line.published)}</dd></div>
@@ -33,5 +35,10 @@ view LineScreen(month: YearMonth, position: Int) at "/months/{month}/lines/{posi
     <div><dt>"Corrected"</dt><dd>{plain(@line.corrected())}</dd></div>
     <div><dt>"Tolerance"</dt><dd>"±{plain(@line.tolerance)}"</dd></div>
   </dl>
-  <Pile entries={@entries} signs={@full.signs} is_subtotal={@is_subtotal} tolerance={@line.tolerance}/>
+  <Pile
+    entries={@entries}
+    signs={@full.signs}
+    is_subtotal={@is_subtotal}
+    tolerance={@line.tolerance}
+  />
 }

@@ -41,7 +41,12 @@ pub view LinesTable(whole: MonthStanding, may_set_tolerance: Bool) {
 
   <data_table.Table table={@all_rows.table} label="Lines" class="in-pane">
     view header(index, shown) {
-      <data_table.Header table={@all_rows.table} index={index} column={shown} class.over-gauge={shown.field == "share_used"}/>
+      <data_table.Header
+        table={@all_rows.table}
+        index={index}
+        column={shown}
+        class.over-gauge={shown.field == "share_used"}
+      />
     }
     view cell(row, field) {
       line = row.line

@@ -29,7 +29,12 @@ pub view MonthsTable(summaries: [MonthSummary]) {
 
   <data_table.Table table={@all_rows.table} label="Months" class="in-pane">
     view header(index, shown) {
-      <data_table.Header table={@all_rows.table} index={index} column={shown} class.over-gauge={shown.field == "share_used"}/>
+      <data_table.Header
+        table={@all_rows.table}
+        index={index}
+        column={shown}
+        class.over-gauge={shown.field == "share_used"}
+      />
     }
     view cell(row, field) {
       summary = row.summary

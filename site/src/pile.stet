@@ -28,8 +28,8 @@ fn offset(amount: Money, extent: Money) -> Int {
   (F64(amount.units) / F64(extent.units) * 45.0).round().to_int_clamped(-45, 45)
 }
 
-// Those that are waiting come last, as outlines, to show where the line is heading. `entries` are the
-// whole month's, and `signs` says how those of each line reach this one.
+// Those that are waiting come last, as outlines, to show where the line is heading. `entries` are
+// the whole month's, and `signs` says how those of each line reach this one.
 pub view Pile(entries: [Entry], signs: [Int], is_subtotal: Bool, tolerance: Tolerance) {
   live layers = layers_of(
     entries.filter(it => it.stage is :accepted) + entries.filter(it => it.stage is :waiting),
@@ -44,7 +44,9 @@ pub view Pile(entries: [Entry], signs: [Int], is_subtotal: Bool, tolerance: Tole
     <div class="card pile">
       <div class="layer heading muted" aria-hidden="true">
         <span>"Correction"</span>
-        <span class="amount">if is_subtotal { "Effect" } else { "Amount" }</span>
+        <span class="amount">
+          if is_subtotal { "Effect" } else { "Amount" }
+        </span>
         <svg><text x="50%" y="65%" text-anchor="middle">"Tolerance ±{plain(tolerance)}"</text></svg>
         <span class="amount">"Running total"</span>
       </div>

@@ -5,20 +5,30 @@ import icons { Icon }
 import router
 import time { YearMonth }
 import widgets/dialog
+import ../../share/carrying { carried_over, without_line }
 import ../../share/closing { Closing, ClosingLine }
 import ../../share/pasted { PastedLine }
 import ../../share/words { month_title }
 import ../../src/months { Template }
 import ./layout { Shell }
 import ./paste_dialog { PasteDialog }
+import ./subtotal_fields { PartsFields, SubtotalBox }
 
 view RecordScreen() at "/record" in Shell {
   live template = await Server.months.template()
   var draft = Draft<Closing>.blank().preset((edit new) => start_from(edit new, @template))
   var is_pasting = false
+  live names = @draft.lines.map(line => Text(line.name.text()))
+  live subtotals = @draft.subtotals.value() else panic("no part of a subtotal is typed")
+
+  fn remove_line(at: Int) {
+    @draft.subtotals.set(without_line(@subtotals, @draft.lines.size, at))
+    _ = @draft.lines.remove(at)
+  }
 
   fn replace_lines(lines: [PastedLine]) {
     earlier = @template.latest?.lines else []
+    @draft.subtotals.set(carried_over(@subtotals, @names, lines.map(line => Text(line.name))))
     @draft.lines.clear()
     for line in lines {
       edit row = @draft.lines.add()
@@ -47,7 +57,7 @@ view RecordScreen() at "/record" in Shell {
     <hgroup>
       <h1>"Record a month"</h1>
       <p>
-        "Enter each total as it was published, and how large an error the line can tolerate in either direction."
+        "Enter each total as it was published, and how large an error the line can tolerate in either direction. A subtotal has to equal its parts, and then follows their corrections."
       </p>
     </hgroup>
   </header>
@@ -77,11 +87,23 @@ view RecordScreen() at "/record" in Shell {
         <span class="amount">"Tolerance"</span>
       </div>
       for i, _line in @draft.lines {
-        <LineFields
-          line={edit @draft.lines[i]}
-          number={i + 1}
-          on.remove={_ = @draft.lines.remove(i)}
-        />
+        <div class="stack" style.--gap="0.5rem">
+          <LineFields line={edit @draft.lines[i]} number={i + 1} on.remove={remove_line(i)}>
+            <SubtotalBox
+              subtotals={@subtotals}
+              line={i}
+              label="Line {i + 1} is a subtotal"
+              on.change={@draft.subtotals.set(value)}
+            />
+          </LineFields>
+          // allow(old-index): lines only move at Remove or a paste, and not while a part is picked.
+          <PartsFields
+            subtotals={@subtotals}
+            line={i}
+            names={@names}
+            on.change={@draft.subtotals.set(value)}
+          />
+        </div>
       }
     </div>
     <div class="row">
@@ -120,6 +142,7 @@ fn start_from(edit new: Draft<Closing>, template: Template) {
     return
   }
 
+  new.subtotals.set(earlier.subtotals)
   for line in earlier.lines {
     edit row = new.lines.add()
     row.id.set(line.position)
@@ -134,7 +157,7 @@ fn suggested_month(template: Template) -> YearMonth? {
   template.unrecorded.last_where(month => month > latest.month) else template.unrecorded.first()
 }
 
-view LineFields(edit line: Draft<ClosingLine>, number: Int, on.remove) {
+view LineFields(edit line: Draft<ClosingLine>, number: Int, children: view(), on.remove) {
   <div class="entry">
     <div>
       <input
@@ -166,6 +189,7 @@ view LineFields(edit line: Draft<ClosingLine>, number: Int, on.remove) {
         />
       </div>
     </div>
+    children()
     <button
       type="button"
       class="ghost icon"

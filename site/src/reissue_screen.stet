@@ -62,7 +62,14 @@ view ReissueScreen(month: YearMonth) at "/months/{month}/reissue" in Shell {
 
 fn restated_lines(whole: MonthStanding) -> List<Restated> {
   names = whole.names()
-  whole.lines.map(line => Restated(line.name, formula_of(whole.subtotals, line.position, names), line.published, line.corrected()))
+  whole.lines.map(
+    line => Restated(
+      line.name,
+      formula_of(whole.subtotals, line.position, names),
+      line.published,
+      line.corrected(),
+    )
+  )
 }
 
 view LeftOut(count: Int) {

@@ -1,0 +1,33 @@
+// Carrying subtotals over from one list of lines to another, where their positions may differ.
+import unicode
+import ./subtotals { Subtotal }
+
+// Keeps those whose own line and parts are all among `new_names`.
+pub fn carried_over(subtotals: [Subtotal], names: [Text], new_names: [Text]) -> List<Subtotal> {
+  var by_name = Map<Text, Int>()
+  for at, name in new_names { by_name[unicode.name_key(name)] = at }
+  places = names.map(name => by_name.get(unicode.name_key(name)))
+  subtotals
+    .filter(it => it.parts().all(part => places[part] is not none))
+    .filter_map(it => moved(it, places))
+}
+
+// What's left once a line has been removed, and those below it have moved up.
+pub fn without_line(subtotals: [Subtotal], line_count: Int, removed: Int) -> List<Subtotal> {
+  places = List.filled_by(line_count, at => if at == removed {
+    none
+  } else {
+    some(if at > removed { at - 1 } else { at })
+  })
+
+  subtotals.filter_map(it => moved(it, places))
+}
+
+// `places` has each line's new position, or none if it has gone.
+fn moved(subtotal: Subtotal, places: [Int?]) -> Subtotal? {
+  Subtotal {
+    line: try places[subtotal.line],
+    added: subtotal.added.filter_map(part => places[part]),
+    subtracted: subtotal.subtracted.filter_map(part => places[part]),
+  }
+}

@@ -1,0 +1,123 @@
+// Recording a month that has subtotals.
+import test_tabs { BrowserTab, css, wait }
+import server/scenarios
+import ../account { signed_in }
+import ../main { play }
+import ../months
+import ../office { january }
+import ../statement { close_statements, usual_subtotals }
+import ./subtotals { formulas, usual_formulas }
+
+with scenarios, test_tabs
+
+const statement_rows = "Revenue\t100,000\nCost of sales\t60,000\nGross profit\t40,000\nPayroll\t20,000\nDepreciation\t5,000\nNet income\t15,000\nEBITDA\t20,000"
+
+fn paste(tab: BrowserTab, rows: Str) {
+  tab.click("Paste from a spreadsheet")
+  tab.type("Copied cells", rows)
+  tab.click("Use these lines")
+}
+
+// `how` is "added" or "subtracted".
+pub fn choose_parts(tab: BrowserTab, whole: Str, how: Str, parts: [Str]) {
+  for part in parts {
+    tab.type("Lines {how} in {whole}", part)
+    tab.click(css("[role=option]", text: part))
+  }
+}
+
+// Returns every part in the form, from the top.
+pub fn chosen_parts(tab: BrowserTab) -> List<Text> {
+  tab.texts(css(".parts-fields .chip")).map(it => it.replace(" ×", ""))
+}
+
+pub const usual_parts: List<Text> = [
+  "Revenue", "Cost of sales", "Gross profit", "Payroll", "Depreciation", "Net income",
+  "Depreciation",
+]
+
+fn record(tab: BrowserTab) {
+  tab.click("Record edition 1")
+  tab.click("Record it")
+}
+
+fn refusal(tab: BrowserTab) -> List<Text> {
+  record(tab)
+  tab.texts(css(".form-error"))
+}
+
+test "a controller makes lines subtotals as they record the first month" {
+  play(() => {
+    tab = signed_in("Cleo").open_tab("/record")
+    paste(tab, "Margin\t7\t1\nSales\t10\t1\nCosts\t3\t1")
+    tab.click("Line 1 is a subtotal")
+    choose_parts(tab, "Margin", "added", ["Sales"])
+    choose_parts(tab, "Margin", "subtracted", ["Costs"])
+    record(tab)
+    expect formulas(tab) == ["Margin = Sales − Costs"]
+  })
+}
+
+test "a new month starts with the latest one's subtotals, keeps them through a paste, and has to add up" {
+  set_time_limit(2m)
+  play(() => {
+    tab = close_statements().0.open_tab("/record")
+    expect chosen_parts(tab) == usual_parts
+    paste(tab, statement_rows.replace("15,000", "15,000.01").replace("A\t20,000", "A\t20,000.01"))
+    expect refusal(tab) == ["“Net income” is 0.01 more than its parts add up to."]
+    expect chosen_parts(tab) == usual_parts and tab.value("Total of line 7").ends_with("000.01")
+    tab.type("Total of line 6", "15000")
+    tab.type("Total of line 7", "20000")
+
+    tab.click("Line 1 is a subtotal")
+    choose_parts(tab, "Revenue", "added", ["Gross profit", "Cost of sales"])
+    expect refusal(tab) == ["“Revenue” would include itself, through “Gross profit”."]
+    tab.click("Line 1 is a subtotal")
+
+    paste(tab, "{statement_rows}\nEighth\t0\t0")
+    tab.click("Line 8 is a subtotal")
+    expect refusal(tab) == ["“Eighth” is a subtotal with no parts."]
+    tab.type("Total of line 8", "140000")
+    choose_parts(tab, "Eighth", "added", ["Revenue", "Gross profit"])
+    expect refusal(tab) == ["“Eighth” would count “Revenue” twice."]
+
+    paste(tab, "Costs\t85,000\t1,000\n{statement_rows}")
+    tab.click("Line 1 is a subtotal")
+    choose_parts(tab, "Costs", "added", ["Cost of sales", "Payroll", "Depreciation"])
+    record(tab)
+    expect tab.address() == "/months/2027-02"
+    expect formulas(tab)
+      == [Text("Costs = Cost of sales + Payroll + Depreciation")] + usual_formulas
+  })
+}
+
+test "a new month starts with the subtotals as they are now, and a paste drops one that has lost a part" {
+  play(() => {
+    (cleo, _) = close_statements()
+    cleo.send(Server.months.set_subtotals(january, usual_subtotals, usual_subtotals[..2]))
+    tab = cleo.open_tab("/record")
+    paste(tab, statement_rows.replace("Cost of sales\t60,000\n", ""))
+    record(tab)
+    expect formulas(tab) == [usual_formulas[1]]
+  })
+}
+
+test "the form's subtotals follow a line that's removed or renamed, and outlast a reload" {
+  play(() => {
+    tab = close_statements().0.open_tab("/record")
+    paste(tab, "Spare\t0\t0\n{statement_rows}")
+    tab.click("Line 8 is a subtotal")
+    tab.click("Remove line 1")
+    tab.click("Remove line 4")
+    tab.type("Name of line 1", "Sales")
+    tab.type("Total of line 5", "35000")
+    if each(false, true) {
+      tab.reload()
+      wait(1s)
+    }
+
+    record(tab)
+    expect formulas(tab)
+      == ["Gross profit = Sales − Cost of sales", "Net income = Gross profit − Depreciation"]
+  })
+}
