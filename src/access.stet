@@ -25,6 +25,11 @@ pub fn State.recorded_months(self, _viewer: Viewer) -> List<YearMonth> {
   @editions.all().reversed().keys().filter(key => key.1 == 1).map(key => key.0)
 }
 
+// Newest first.
+pub fn State.months_with_subtotals(self, _viewer: Viewer) -> List<YearMonth> {
+  @subtotals.all().reversed().keys().filter(month => not @subtotals_of(month).is_empty())
+}
+
 pub fn State.editions_of(self, _viewer: Viewer, month: YearMonth) -> List<(Int, Edition)> {
   if not @editions.has((month, 1)) { fail unrecorded(month) }
   @editions.all().under(month).map(row => (row.key().1, row.value()))

@@ -98,6 +98,11 @@ export query to_correct(user: User, db: State) -> List<YearMonth> {
   db.recorded_months(state.viewer_who_may(user, :hand_in))
 }
 
+// The months whose subtotals a controller can start from.
+export query with_subtotals(user: User, db: State) -> List<YearMonth> {
+  db.months_with_subtotals(state.viewer_who_may(user, :set_subtotals))
+}
+
 export mutation record(edit db: State, edit tx: Tx, entered: Closing) -> YearMonth {
   db.record_month(edit tx, entered)
   entered.month

@@ -16,6 +16,7 @@ import ./register_screen
 import ./reissue_screen
 import ./reset_screens
 import ./sign_in { SignInForm }
+import ./subtotals_screen
 
 // A form's draft has the company's figures, so it doesn't stay on a device after a sign-out.
 const config = site.Config { erase_unsent_at_sign_out: true }

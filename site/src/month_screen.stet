@@ -38,6 +38,11 @@ view MonthScreen(month: YearMonth, edit tab: Tab = :lines) at "/months/{month}" 
       <p class="row">"Edition {@whole.edition} is current." <LevelBadge level={@whole.level()}/></p>
     </hgroup>
     if @me.role.may(:hand_in) { <HandInLink href="/hand-in?month={month}"/> }
+    if @me.role.may(:set_subtotals) {
+      <a class="button" href="/months/{month}/subtotals">
+        if @whole.subtotals.is_empty() { "Set subtotals" } else { "Change subtotals" }
+      </a>
+    }
     if @me.role.may(:reissue) and @whole.accepted_count > 0 {
       <a class="button" class.primary={@whole.level() is :flagged} href="/months/{month}/reissue">
         "Preview a reissue"

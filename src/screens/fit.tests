@@ -1,14 +1,17 @@
 // Whatever people enter, the figures beside it stay in sight.
 import test_tabs { css }
 import server/scenarios { TestClient, anonymous, checkpoint }
+import ../../share/closing { ClosingLine }
 import ../../share/finding { Finding }
+import ../../share/subtotals { Subtotal }
 import ../account { mailed_code, signed_in }
 import ../corrections
 import ../editions
 import ../main { play }
 import ../months
 import ../office {
-  close_january, get_accepted, hand_in, january, mistake, reissue_january, revenue, usual_closing,
+  close_january, get_accepted, hand_in, january, mistake, payroll, reissue_january, revenue,
+  usual_closing,
 }
 import ../people { invited }
 import ../reset
@@ -61,7 +64,15 @@ fn enter_longest_words() -> TestClient {
   (dev, bo) = (signed_in("dev"), signed_in("bo"))
   var entered = usual_closing(january)
   entered.lines[revenue].name = word(80)
+  entered.lines.push(ClosingLine { id: 2, name: "w{word(79)}", total: 30_000, tolerance: 0 })
   _ = dev.send(Server.months.record(entered))
+  dev.send(
+    Server.months.set_subtotals(
+      january,
+      [],
+      [Subtotal { line: 2, added: [revenue], subtracted: [payroll] }],
+    )
+  )
   found = Finding { ..mistake(revenue, 1_500), reason: word(1_000), reference: word(60) }
   get_accepted(bo, dev, found)
   dev.send(Server.editions.reissue(dev.send(Server.editions.preview(january)).basis, word(1_000)))
@@ -74,7 +85,8 @@ fn enter_longest_words() -> TestClient {
 const addresses: [Str] = [
   "/", "/desk", "/people", "/record", "/corrections", "/corrections/3", "/months/2027-01",
   "/months/2027-01?tab=editions", "/months/2027-01?tab=history", "/months/2027-01/lines/0",
-  "/months/2027-01/reissue", "/months/2027-01/editions/2",
+  "/months/2027-01/reissue", "/months/2027-01/editions/2", "/months/2027-01/lines/2",
+  "/months/2027-01/subtotals",
 ]
 
 test "the longest words push no screen or table past the edge of a phone, a tablet or a desktop" {
