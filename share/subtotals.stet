@@ -1,4 +1,5 @@
 // Lines that add up other lines. A line is known by its position in its month's report.
+import ./money { Money }
 
 // The lines in `added` and `subtracted` are its parts.
 pub data Subtotal { line: Int, added: List<Int> = [], subtracted: List<Int> = [] }
@@ -29,6 +30,50 @@ pub fn Subtotal.parts(self) -> List<Int> { @added + @subtracted }
 
 pub fn is_subtotal(subtotals: [Subtotal], line: Int) -> Bool {
   subtotals.any(it => it.line == line)
+}
+
+pub fn Subtotal.fits(self, line_count: Int) -> Bool {
+  claim never panics
+  claim terminates
+  claim result == (0 <= @line < line_count and @has_parts_under(line_count))
+
+  0 <= @line < line_count
+    and @added.all(part => 0 <= part < line_count)
+    and @subtracted.all(part => 0 <= part < line_count)
+}
+
+pub spec fn Subtotal.has_parts_under(self, line_count: Int) -> Bool {
+  (every part in @added { 0 <= part < line_count })
+    and every part in @subtracted { 0 <= part < line_count }
+}
+
+// What its parts come to, given an amount for each line. That may be more than a Money holds.
+pub fn Subtotal.cents_in(self, amounts: [Money]) -> i128 {
+  claim result
+    == @added.sum(part => cents_at(amounts, part))
+      - @subtracted.sum(part => cents_at(amounts, part))
+  claim @has_parts_under(amounts.size)
+
+  cents_of(@added, amounts) - cents_of(@subtracted, amounts)
+}
+
+fn cents_of(lines: [Int], amounts: [Money]) -> i128 {
+  claim result == lines.sum(line => cents_at(amounts, line))
+  claim every line in lines { 0 <= line < amounts.size }
+
+  var cents: i128 = 0
+  for line in lines { cents += amounts[line].units }
+  cents
+}
+
+pub spec fn cents_at(amounts: [Money], line: Int) -> Int { amounts.get(line)?.units else 0 }
+
+pub spec fn equals_parts(subtotal: Subtotal, amounts: [Money]) -> Bool {
+  0 <= subtotal.line < amounts.size
+    and subtotal.has_parts_under(amounts.size)
+    and cents_at(amounts, subtotal.line)
+      == subtotal.added.sum(part => cents_at(amounts, part))
+        - subtotal.subtracted.sum(part => cents_at(amounts, part))
 }
 
 // How many times a correction to `line` counts in the figure of `whole`. That's negative if it's

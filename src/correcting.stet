@@ -28,7 +28,7 @@ pub fn State.hand_in(edit self, edit tx: Tx, finding: Finding) -> Int {
   permit(tx.role, :hand_in)
   @check_line_is_ordinary(finding)
   @check_desk_has_room(tx.user_id)
-  @check_month_has_room(finding.month)
+  @check_month_has_room(finding)
   number = @corrections.size() + 1
   correction = Correction { number, finding, author_id: tx.user_id, handed_in_at: tx.now }
   @corrections.insert(number, correction)
@@ -69,7 +69,7 @@ pub fn State.revise(edit self, edit tx: Tx, seen: Seen<Version>, change: Edit<Fi
 
   if saved.status is not :waiting { @check_desk_has_room(saved.author_id) }
   if saved.status is not :waiting or finding.month != saved.finding.month {
-    @check_month_has_room(finding.month)
+    @check_month_has_room(finding)
   } else if finding.line != saved.finding.line {
     @check_line_has_room(finding)
   }
@@ -134,11 +134,26 @@ fn State.check_line_is_ordinary(self, finding: Finding) {
   }
 }
 
-fn State.check_month_has_room(self, month: YearMonth) {
+fn State.check_month_has_room(self, finding: Finding) {
+  claim succeeds == @has_room_for(finding)
+  claim @count_on_line(finding) <= @count_in_month(finding.month)
+
+  month = finding.month
+  proof line_is_in_month(self, finding)
   if @count_in_month(month) >= max_per_month {
     fail calls.invalid(
       "{month_title(month)} is full. A month can take up to {max_per_month.with_commas()} corrections."
     )
+  }
+}
+
+proof fn line_is_in_month(db: State, found: Finding) {
+  spec on_line = db.corrections.rows_with(it => it.line, (found.month, found.line))
+  spec in_month = db.corrections.rows_with(it => it.counted, found.month)
+  claim on_line.size() <= in_month.size()
+
+  prove every number: Int {
+    if on_line.has(number) { in_month.has(number) }
   }
 }
 

@@ -49,19 +49,65 @@ pub spec fn cents_reaching(subtotals: [Subtotal], whole: Int, corrections: [Corr
 
 // What these corrections add to each of a month's lines.
 fn totals_reaching(
-  subtotals: [Subtotal],
+  subtotals: Subtotals,
   line_count: Int,
   corrections: [Correction],
 ) -> List<Money> {
   claim result.size == line_count
   claim every line, total in result { total.units == cents_reaching(subtotals, line, corrections) }
 
+  // An ordinary line takes just its own, and a subtotal just what its parts do.
+  claim every line, total in result {
+    is_subtotal(subtotals, line) or total.units == cents_on(line, corrections)
+  }
+
+  claim every it in subtotals { equals_parts(it, result) }
+
   var totals = List.filled_by(line_count, line => total_on(line, corrections))
-  for it in subtotals {
-    // Parts that cancel can be too large for a Money on the way.
-    added = it.added.sum(part => i128(totals[part].units))
-    subtracted = it.subtracted.sum(part => i128(totals[part].units))
-    totals[it.line] = Money.units(Int(added - subtracted))
+  prove every line in 0..line_count {
+    cents_reaching([], line, corrections) == cents_on(line, corrections)
+  } by {
+    reach_only_own(line, corrections)
+  }
+
+  for at, it in subtotals {
+    invariant totals.size == line_count
+    invariant every line, total in totals {
+      total.units == cents_reaching(subtotals[..at], line, corrections)
+    }
+
+    invariant every line, total in totals {
+      is_subtotal(subtotals, line) or total.units == cents_on(line, corrections)
+    }
+
+    invariant every i in 0..at { equals_parts(subtotals[i], totals) }
+
+    spec before = totals
+    totals[it.line] = Money.units(Int(it.cents_in(totals)))
+    proof sum_same(
+      it.added,
+      part => cents_at(before, part),
+      part => cents_reaching(subtotals[..at], part, corrections),
+    )
+    proof sum_same(
+      it.subtracted,
+      part => cents_at(before, part),
+      part => cents_reaching(subtotals[..at], part, corrections),
+    )
+    prove every line, total in totals {
+      total.units == cents_reaching(subtotals[..at + 1], line, corrections)
+    } by {
+      reach_one_more(subtotals, at, line, corrections)
+    }
+
+    prove every i in 0..=at { equals_parts(subtotals[i], totals) } by {
+      sum_same(subtotals[i].added, part => cents_at(before, part), part => cents_at(totals, part))
+      sum_same(
+        subtotals[i].subtracted,
+        part => cents_at(before, part),
+        part => cents_at(totals, part),
+      )
+    }
   }
 
   totals
@@ -120,6 +166,15 @@ pub fn State.standing(self, _viewer: Viewer, month: YearMonth) -> MonthStanding 
     }
   }
 
+  // Said another way, an ordinary line drifts by its own corrections, and a subtotal by what its
+  // parts do.
+  claim if succeeds {
+    (every i, line in result.lines {
+      is_subtotal(result.subtotals, i)
+        or line.drift.units == cents_on(i, @accepted_for(month, result.edition + 1))
+    }) and every it in result.subtotals { equals_parts(it, result.lines.map(line => line.drift)) }
+  }
+
   claim if succeeds and @is_valid() {
     every line: Int {
       @has_drifted(month, line) == (result.lines.get(line) is some(shown) and shown.is_flagged())
@@ -147,6 +202,7 @@ pub fn State.standing(self, _viewer: Viewer, month: YearMonth) -> MonthStanding 
     waiting_count: waiting_counts[line],
   })
 
+  prove lines.map(line => line.drift) == drifts
   MonthStanding {
     month,
     edition,

@@ -59,6 +59,14 @@ pub fn State.reissue(edit self, edit tx: Tx, seen: Basis, note: Reason) {
       }
   }
 
+  claim if succeeds and old @is_valid() {
+    @editions.row((seen.month, seen.edition)) is some(edition)
+      and balances(edition.subtotals, edition.figures)
+      and every number: Int {
+        if @is_latest(seen.month, number) { number == seen.edition }
+      }
+  }
+
   permit(tx.role, :reissue)
   month = seen.month
   number = @latest_number(month)
@@ -86,13 +94,39 @@ pub fn State.reissue(edit self, edit tx: Tx, seen: Basis, note: Reason) {
   }
 
   figures = corrected(latest.figures, @subtotals_of(month), @accepted_for(month, number + 1))
+  spec before = self
   @publish(edit tx, month, number + 1, figures, note)
+  prove every other: Int {
+    if before.is_valid() and @is_latest(month, other) { other == number + 1 }
+  } by {
+    only_latest(before, self, month, number + 1, other)
+  }
 }
 
-fn corrected(figures: [Figure], subtotals: [Subtotal], corrections: [Correction]) -> List<Figure> {
+fn corrected(figures: [Figure], subtotals: Subtotals, corrections: [Correction]) -> List<Figure> {
+  claim result.size == figures.size and every i, figure in result {
+    change = figure.amount.units - figures[i].amount.units
+    figure.line_name == figures[i].line_name
+      and change == cents_reaching(subtotals, i, corrections)
+      and (is_subtotal(subtotals, i) or change == cents_on(i, corrections))
+  }
+
+  claim if balances(subtotals, figures) { balances(subtotals, result) }
+
   totals = totals_reaching(subtotals, figures.size, corrections)
-  List.filled_by(figures.size, line => Figure {
+  moved = List.filled_by(figures.size, line => Figure {
     line_name: figures[line].line_name,
     amount: figures[line].amount + totals[line],
   })
+
+  spec was = figures.map(it => it.amount)
+  spec now = moved.map(it => it.amount)
+  prove every it in subtotals {
+    if equals_parts(it, was) { equals_parts(it, now) }
+  } by {
+    sums_add(it.added, was, totals, now)
+    sums_add(it.subtracted, was, totals, now)
+  }
+
+  moved
 }

@@ -113,8 +113,10 @@ pub State is saved_state.Stored {
       now is some(saved) and count_lines_once(saved.subtotals, after.line_count(month) else 0)
     })
 
-    kept_once_each = tx.keeps_rule("no subtotal counts a line twice", once_each)
-    proved require kept_once_each
+    tx.guard_rule("no subtotal counts a line twice", once_each)
+    if not tx.skips_proof {
+      proved require if before.is_valid() { once_each }
+    }
 
     settled_stay = corrections.all_changes(before.corrections, (_, was, now) => {
       now is not none and was?.status is not some(:accepted(_) | :withdrawn)
@@ -199,6 +201,26 @@ pub State is saved_state.Stored {
     kept_once = tx.keeps_rule("no deed is entered twice", tells_nothing_twice(before, after))
     proved require kept_once
 
+    // These three are part of `is_valid`, which is proved below.
+    balanced = editions.all_changes(before.editions, (_, _, now) => {
+      now is some(edition) and are_balanced(edition.subtotals, edition.figures)
+    })
+
+    tx.guard_rule("an edition's subtotals equal their parts", balanced)
+
+    fit_latest = editions.all_changes(before.editions, (key, _, _) => after.subtotals_fit(key.0))
+      and subtotals.all_changes(before.subtotals, (month, _, _) => after.subtotals_fit(month))
+    tx.guard_rule("a month's subtotals equal their parts in its latest edition", fit_latest)
+
+    none_waiting = corrections.all_changes(before.corrections, (_, _, now) => {
+      now is some(saved) and not (saved.status is :waiting and after.is_on_subtotal(saved.finding))
+    })
+      and subtotals.all_changes(
+        before.subtotals,
+        (month, _, _) => not after.has_waiting_on_subtotal(month),
+      )
+    tx.guard_rule("no correction waits on a subtotal", none_waiting)
+
     if not tx.skips_proof {
       // Each mutation keeps the tables in agreement by itself, and not because a guard stops it.
       proved require if before.is_valid() { after.is_valid() }
@@ -210,13 +232,19 @@ pub State is saved_state.Stored {
 
   // A new release also tests these on the rows that it starts with.
   fn invariants(before: State, after: State, edit checks: saved_state.Checks) {
-    State { editions, tolerances, subtotals, corrections, .. } = after
+    State { editions, tolerances, corrections, .. } = after
 
     same_lines = editions.all_changes(before.editions, (key, _, now) => {
       now is some(edition) and after.line_count(key.0) == edition.figures.size
     })
 
     checks.guard_rule("an edition has as many lines as its month's first", same_lines)
+
+    no_gaps = editions.all_changes(before.editions, (key, _, _) => {
+      key.1 == 1 or (key.1 > 1 and editions.has((key.0, key.1 - 1)))
+    })
+
+    checks.guard_rule("an edition has the one before it", no_gaps)
 
     one_each = editions.all_changes(
       before.editions,
@@ -240,24 +268,9 @@ pub State is saved_state.Stored {
 
     checks.guard_rule("corrections are under their own numbers, with no gaps", own_numbers)
 
-    balanced = editions.all_changes(before.editions, (_, _, now) => {
-      now is some(edition) and are_balanced(edition.subtotals, edition.figures)
-    })
-
-    checks.guard_rule("an edition's subtotals equal their parts", balanced)
-
-    fit_latest = editions.all_changes(before.editions, (key, _, _) => after.subtotals_fit(key.0))
-      and subtotals.all_changes(before.subtotals, (month, _, _) => after.subtotals_fit(month))
-    checks.guard_rule("a month's subtotals equal their parts in its latest edition", fit_latest)
-
-    none_waiting = corrections.all_changes(before.corrections, (_, _, now) => {
-      now is some(saved) and not (saved.status is :waiting and after.is_on_subtotal(saved.finding))
-    })
-      and subtotals.all_changes(
-        before.subtotals,
-        (month, _, _) => not after.has_waiting_on_subtotal(month),
-      )
-    checks.guard_rule("no correction waits on a subtotal", none_waiting)
+    // This is for a start, when `before` is empty. `rules` tests the same of each change.
+    all_agree = before.editions.size() > 0 or after.all_subtotals_agree()
+    checks.guard_rule("the saved subtotals agree with the other tables", all_agree)
 
     proved require if before.is_valid() and checks.have_passed() { after.is_valid() }
   }

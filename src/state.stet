@@ -3,6 +3,7 @@
 part access
 part correcting
 part drift
+part drift_proofs
 part publishing
 part reissuing
 part rules
@@ -22,13 +23,15 @@ import ../share/finding { Finding }
 import ../share/money { Amount, Money, Tolerance }
 import ../share/roles { Action, Role }
 import ../share/standing { LineStanding, MonthStanding }
-import ../share/subtotals { Subtotal, Subtotals, is_subtotal, signs_of, times_counted }
+import ../share/subtotals {
+  Subtotal, Subtotals, cents_at, equals_parts, is_subtotal, signs_of, times_counted,
+}
 import ../share/words { Reason, UserName, month_title }
 import ./records {
   Basis, Correction, CorrectionStep, CurrentSubtotals, Deed, Edition, Event, Figure, Status, Step,
   SubtotalsChange, ToleranceChange, Version,
 }
-import ./subtotal_checks { are_balanced, count_lines_once }
+import ./subtotal_checks { are_balanced, balances, count_lines_once }
 
 pub type State {
   // By user id. Show these to others, and not email addresses.
@@ -139,9 +142,17 @@ fn State.latest_number(self, month: YearMonth) -> Int {
     result >= 1 and @editions.has((month, result)) and not @editions.has((month, result + 1))
   }
 
+  claim if succeeds { @is_latest(month, result) }
+
   if not @editions.has((month, 1)) { fail unrecorded(month) }
   var number = 1
-  while @editions.has((month, number + 1)) { number += 1 }
+  while @editions.has((month, number + 1)) {
+    invariant number >= 1
+      and every earlier in 1..=number { @editions.row((month, earlier)) is not none }
+
+    number += 1
+  }
+
   number
 }
 
@@ -172,6 +183,14 @@ fn State.count_on_line(self, found: Finding) -> Int {
 }
 
 fn State.waiting_in(self, month: YearMonth) -> List<Correction> {
+  claim every number: Int {
+    if @corrections.row(number) is some(saved)
+        and saved.status is :waiting
+        and saved.finding.month == month {
+      result.has(saved)
+    }
+  }
+
   @corrections.all_with_key(it => it.waiting, month).values()
 }
 

@@ -505,3 +505,16 @@ test "a change of subtotals is in the history, with just what they were and are"
       == "an entry says only what happened"
   }
 }
+
+test "a release doesn't start on subtotals that disagree with the other tables" {
+  var damaged = totaled_state()
+  expect damaged.all_subtotals_agree()
+  match each(0..4) {
+    0 => damaged.editions.put((january, 1), edition_with([100, 20, 121], total_of_both))
+    1 => damaged.editions.insert((january, 2), edition_with([107, 20, 120], []))
+    2 => damaged.corrections.insert(2, on_line(2, by_bo(2, 1, :waiting)))
+    else => damaged.subtotals.insert(february, CurrentSubtotals { subtotals: [], revision: 1 })
+  }
+
+  expect not damaged.all_subtotals_agree()
+}

@@ -1,6 +1,9 @@
 // Which subtotals a report can have.
 import calls
-import ../share/subtotals { Subtotal, Subtotals, find_signs, is_subtotal, times_counted }
+import ../share/money { Money }
+import ../share/subtotals {
+  Subtotal, Subtotals, equals_parts, find_signs, is_subtotal, times_counted,
+}
 import ./records { Figure }
 
 // Returns the subtotals in the order in which they're saved, or refuses one by name.
@@ -8,7 +11,7 @@ pub fn checked(entered: [Subtotal], figures: [Figure]) -> Subtotals {
   claim if entered.is_empty() { succeeds }
   claim if succeeds {
     is_permutation(result, entered)
-      and are_balanced(result, figures)
+      and balances(result, figures)
       and count_lines_once(result, figures.size)
   }
 
@@ -18,16 +21,22 @@ pub fn checked(entered: [Subtotal], figures: [Figure]) -> Subtotals {
     fail calls.invalid("{quoted(figures, whole)} would count {quoted(figures, line)} twice.")
   }
 
+  check_figures(ordered, figures)
+  ordered
+}
+
+fn check_figures(ordered: [Subtotal], figures: [Figure]) {
+  claim succeeds == every it in ordered { equals_parts(it, figures.map(figure => figure.amount)) }
+
+  amounts = amounts_of(figures)
   for it in ordered {
-    excess = cents_over_parts(it, figures)
+    excess = i128(amounts[it.line].units) - it.cents_in(amounts)
     if excess == 0 { continue }
     direction = if excess > 0 { "more" } else { "less" }
     fail calls.invalid(
       "{quoted(figures, it.line)} is {write_cents(excess.abs())} {direction} than its parts add up to."
     )
   }
-
-  ordered
 }
 
 pub fn quoted(figures: [Figure], line: Int) -> Text { "“{figures[line].line_name.trim()}”" }
@@ -46,9 +55,14 @@ pub fn write_cents(cents: i128) -> Text {
 }
 
 fn check_parts(entered: [Subtotal], figures: [Figure]) {
+  claim if entered.is_empty() { succeeds }
+  claim if succeeds {
+    every it in entered { it.added.size + it.subtracted.size > 0 }
+  }
+
   var lines = Set<Int>()
   for it in entered {
-    if not has_lines_of(it, figures.size) {
+    if not it.fits(figures.size) {
       fail calls.invalid("A subtotal names a line that this month doesn't have.")
     }
 
@@ -62,17 +76,16 @@ fn check_parts(entered: [Subtotal], figures: [Figure]) {
   }
 }
 
-fn has_lines_of(subtotal: Subtotal, line_count: Int) -> Bool {
-  0 <= subtotal.line < line_count
-    and subtotal.added.all(part => 0 <= part < line_count)
-    and subtotal.subtracted.all(part => 0 <= part < line_count)
-}
-
 // The order doesn't depend on how they were entered, so the same subtotals always compare equal.
 fn in_order(entered: [Subtotal], figures: [Figure]) -> Subtotals {
+  claim if entered.is_empty() { succeeds }
+  claim if succeeds { is_permutation(result, entered) }
+
   var left = entered.sorted_by(it => it.line), ordered = List<Subtotal>()
   var unplaced = Set.of(entered.map(it => it.line))
   while not left.is_empty() {
+    invariant is_permutation(ordered + left, entered)
+
     at = left.find_where(it => first_part_in(it, unplaced) is none) else {
       (line, part) = find_circle(left, unplaced)
       through = if part == line { "" } else { ", through {quoted(figures, part)}" }
@@ -123,17 +136,32 @@ pub fn count_lines_once(ordered: [Subtotal], line_count: Int) -> Bool {
   first_counted_twice(ordered, line_count) is none
 }
 
-fn cents_over_parts(subtotal: Subtotal, figures: [Figure]) -> i128 {
-  i128(figures[subtotal.line].amount.units)
-    - subtotal.added.sum(part => i128(figures[part].amount.units))
-    + subtotal.subtracted.sum(part => i128(figures[part].amount.units))
+fn amounts_of(figures: [Figure]) -> List<Money> {
+  claim result == figures.map(it => it.amount)
+
+  figures.map(it => it.amount)
 }
 
 // Each subtotal has parts, and equals them to the cent.
-pub fn are_balanced(ordered: [Subtotal], figures: [Figure]) -> Bool {
-  ordered.all(it => {
-    has_lines_of(it, figures.size)
-      and it.added.size + it.subtracted.size > 0
-      and cents_over_parts(it, figures) == 0
-  })
+pub spec fn balances(subtotals: [Subtotal], figures: [Figure]) -> Bool {
+  opaque
+
+  every it in subtotals {
+    it.added.size + it.subtracted.size > 0
+      and equals_parts(it, figures.map(figure => figure.amount))
+  }
+}
+
+pub fn are_balanced(subtotals: [Subtotal], figures: [Figure]) -> Bool {
+  claim result == balances(subtotals, figures)
+  claim never panics
+  claim terminates
+
+  amounts = amounts_of(figures)
+  for it in subtotals {
+    if it.added.is_empty() and it.subtracted.is_empty() { return false }
+    if not it.fits(figures.size) or it.cents_in(amounts) != amounts[it.line].units { return false }
+  }
+
+  true
 }

@@ -1,5 +1,3 @@
-import ../share/money { Money }
-
 // The lines are called A, B, C and so on.
 fn figures_of(amounts: [Money]) -> List<Figure> {
   List.filled_by(amounts.size, i => Figure { line_name: "{Char(u8(65 + i))}", amount: amounts[i] })

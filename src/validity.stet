@@ -7,15 +7,20 @@ pub spec fn State.is_valid(self) -> Bool {
     and @has_valid_tolerances()
     and @has_valid_corrections()
     and @has_valid_subtotals()
+    and @has_balanced_editions()
+    and @has_none_waiting_on_subtotals()
 }
 
 pub proof fn new_state_is_valid() { claim State {}.is_valid() }
 
-// Each edition belongs to a recorded month, which has one tolerance for each of its lines.
+// Each edition belongs to a recorded month, which has one tolerance for each of its lines. Their
+// numbers have no gaps, so a reissue makes the latest.
 spec fn State.has_valid_editions(self) -> Bool {
   every key: (YearMonth, Int) {
     if @editions.row(key) is some(edition) {
-      @editions.row((key.0, 1)) is not none and @tolerances.row(key.0)?.size == edition.figures.size
+      @editions.row((key.0, 1)) is not none
+        and @tolerances.row(key.0)?.size == edition.figures.size
+        and (key.1 == 1 or (key.1 > 1 and @editions.row((key.0, key.1 - 1)) is not none))
     }
   }
 }
@@ -37,37 +42,93 @@ spec fn State.has_valid_corrections(self) -> Bool {
 }
 
 // Every edition's subtotals equal their parts, and a month's current ones do in its latest edition.
-// No correction is waiting on one.
-spec fn State.has_valid_subtotals(self) -> Bool {
+spec fn State.has_balanced_editions(self) -> Bool {
   every key: (YearMonth, Int) {
     if @editions.row(key) is some(edition) {
-      are_balanced(edition.subtotals, edition.figures)
-        and if @is_latest(key.0, key.1) { are_balanced(@subtotals_of(key.0), edition.figures) }
+      balances(edition.subtotals, edition.figures)
+        and if @is_latest(key.0, key.1) and @subtotals.row(key.0) is some(current) {
+          balances(current.subtotals, edition.figures)
+        }
     }
   }
-    and every month: YearMonth {
-      if @subtotals.row(month) is not none { @editions.row((month, 1)) is not none }
+}
+
+spec fn State.has_valid_subtotals(self) -> Bool {
+  every month: YearMonth {
+    if @subtotals.row(month) is not none { @editions.row((month, 1)) is not none }
+  }
+}
+
+spec fn State.has_none_waiting_on_subtotals(self) -> Bool {
+  every number: Int {
+    if @corrections.row(number) is some(saved) and saved.status is :waiting {
+      not @is_on_subtotal(saved.finding)
     }
-    and every number: Int {
-      if @corrections.row(number) is some(saved) and saved.status is :waiting {
-        not @is_on_subtotal(saved.finding)
-      }
-    }
+  }
 }
 
 spec fn State.is_latest(self, month: YearMonth, number: Int) -> Bool {
-  number >= 1
+  1 <= number < Int.max_value()
     and @editions.row((month, number + 1)) is none
     and every earlier in 1..=number { @editions.row((month, earlier)) is not none }
 }
 
+// An edition that fills a month's first free number is then its only latest.
+proof fn only_latest(before: State, after: State, month: YearMonth, added: Int, number: Int) {
+  require before.has_valid_editions() and added >= 1 and before.editions.row((month, added)) is none
+  require after.editions.differs_only_at(before.editions, (month, added))
+  require after.editions.row((month, added)) is not none and after.is_latest(month, number)
+  require every earlier in 1..added { before.editions.row((month, earlier)) is not none }
+
+  claim number == added
+
+  if number < added { prove after.editions.row((month, number + 1)) is not none }
+  if number > added {
+    prove before.editions.row((month, added + 1)) is none
+    prove after.editions.row((month, added + 1)) is none
+  }
+}
+
+fn State.all_subtotals_agree(self) -> Bool {
+  claim if result {
+    @has_valid_subtotals() and @has_balanced_editions() and @has_none_waiting_on_subtotals()
+  }
+
+  for key in @editions.all().keys() {
+    edition = @editions.get(key) else panic("a walk only has saved rows")
+    if not are_balanced(edition.subtotals, edition.figures) { return false }
+  }
+
+  for month in @subtotals.all().keys() {
+    if not @subtotals_fit(month) or @has_waiting_on_subtotal(month) { return false }
+  }
+
+  true
+}
+
 fn State.subtotals_fit(self, month: YearMonth) -> Bool {
+  claim if result and @subtotals.row(month) is some(current) {
+    @editions.row((month, 1)) is not none and every number: Int {
+      if @is_latest(month, number) and @editions.row((month, number)) is some(latest) {
+        balances(current.subtotals, latest.figures)
+      }
+    }
+  }
+
   current = @subtotals.get(month) else return true
   number = @latest_number(month) catch _ { return false }
   @editions.get((month, number)) is some(latest) and are_balanced(current.subtotals, latest.figures)
 }
 
 fn State.has_waiting_on_subtotal(self, month: YearMonth) -> Bool {
+  claim result or every number: Int {
+    if @corrections.row(number) is some(saved)
+        and saved.status is :waiting
+        and saved.finding.month == month {
+      not @is_on_subtotal(saved.finding)
+    }
+  }
+
   current = @subtotals_of(month)
   @waiting_in(month).any(it => is_subtotal(current, it.finding.line))
 }
