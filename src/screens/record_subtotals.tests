@@ -121,3 +121,24 @@ test "the form's subtotals follow a line that's removed or renamed, and outlast 
       == ["Gross profit = Sales − Cost of sales", "Net income = Gross profit − Depreciation"]
   })
 }
+
+test "a half-entered month doesn't pick up subtotals that were set for other lines meanwhile" {
+  play(() => {
+    (cleo, _) = close_statements()
+    cleo.send(Server.months.set_subtotals(january, usual_subtotals, []))
+    tab = cleo.open_tab("/record")
+    paste(tab, "Sales\t10\t1\nRent\t3\t1\nTax\t2\t1")
+    is_away = each(false, true)
+    if is_away { tab.click("Months") }
+    cleo.send(Server.months.set_subtotals(january, [], usual_subtotals))
+    wait(15s)
+    if is_away {
+      tab.click("Record a month")
+      tab.click("Continue here")
+    }
+
+    record(tab)
+    expect tab.address() == "/months/2027-02" and formulas(tab).is_empty()
+    expect tab.is_visible("Rent")
+  })
+}
