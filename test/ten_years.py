@@ -1,12 +1,18 @@
 #!/usr/bin/env python3
-"""Gives the built server ten years of months and thousands of the largest corrections, kills it,
-and checks what it then shows and publishes."""
+"""Gives the built server ten years of months with subtotals and thousands of the largest corrections,
+kills it, and checks what it then shows and publishes."""
 import contextlib, http.client, json, os, pathlib, re, subprocess, time
 from decimal import Decimal
 
 LARGEST = Decimal("999999999999.99")
 MONTHS = [f"{year}-{month:02}" for year in range(2014, 2024) for month in range(1, 13)]
 LINE_COUNT, CORRECTION_COUNT = 300, 5000
+
+# The last 100 lines are subtotals. The last of all is line 0, and each of the others is the one below
+# it, plus one line and minus another.
+SUBTOTALS = [dict(line=299, added=[0])] + [
+    dict(line=i, added=[i + 1, i - 199], subtracted=[i - 99]) for i in range(200, 299)
+]
 PASSWORD = "a-long-test-password"
 LOG = pathlib.Path("server.log")
 
@@ -64,7 +70,7 @@ def invite_bookkeeper(cleo):
 def fill_register(cleo, bo):
     lines = [dict(id=i, name=f"{i:080}", total=LARGEST, tolerance=LARGEST) for i in range(LINE_COUNT)]
     for month in MONTHS:
-        cleo.call("months/record", entered=dict(month=month, lines=lines))
+        cleo.call("months/record", entered=dict(month=month, lines=lines, subtotals=SUBTOTALS))
 
     found = dict(month=MONTHS[0], line=0, amount=LARGEST, reason="x" * 1000)
     for _ in range(CORRECTION_COUNT):
@@ -80,13 +86,16 @@ def check_register(cleo):
 
     preview = cleo.call("editions/preview", month=MONTHS[0])
     cleo.call("editions/reissue", seen=preview["basis"], note="Many mistakes")
-    totals = [it["figures"][0]["amount"] for it in cleo.call("editions/list", month=MONTHS[0])]
-    assert totals == [LARGEST, LARGEST * (CORRECTION_COUNT + 1)], totals
+    reports = cleo.call("editions/list", month=MONTHS[0])
+    for line in [0, *range(200, 300)]:
+        totals = [it["figures"][line]["amount"] for it in reports]
+        assert totals == [LARGEST, LARGEST * (CORRECTION_COUNT + 1)], (line, totals)
 
 
-with running_server():
-    controller = signed_in("cleo")
-    fill_register(controller, invite_bookkeeper(controller))
+if __name__ == "__main__":
+    with running_server():
+        controller = signed_in("cleo")
+        fill_register(controller, invite_bookkeeper(controller))
 
-with running_server():
-    check_register(signed_in("cleo"))
+    with running_server():
+        check_register(signed_in("cleo"))
