@@ -64,12 +64,6 @@ fn totals_reaching(
   claim every it in subtotals { equals_parts(it, result) }
 
   var totals = List.filled_by(line_count, line => total_on(line, corrections))
-  prove every line in 0..line_count {
-    cents_reaching([], line, corrections) == cents_on(line, corrections)
-  } by {
-    reach_only_own(line, corrections)
-  }
-
   for at, it in subtotals {
     invariant totals.size == line_count
     invariant every line, total in totals {
@@ -82,31 +76,11 @@ fn totals_reaching(
 
     invariant every i in 0..at { equals_parts(subtotals[i], totals) }
 
-    spec before = totals
     totals[it.line] = Money.units(Int(it.cents_in(totals)))
-    proof sum_same(
-      it.added,
-      part => cents_at(before, part),
-      part => cents_reaching(subtotals[..at], part, corrections),
-    )
-    proof sum_same(
-      it.subtracted,
-      part => cents_at(before, part),
-      part => cents_reaching(subtotals[..at], part, corrections),
-    )
     prove every line, total in totals {
       total.units == cents_reaching(subtotals[..at + 1], line, corrections)
     } by {
       reach_one_more(subtotals, at, line, corrections)
-    }
-
-    prove every i in 0..=at { equals_parts(subtotals[i], totals) } by {
-      sum_same(subtotals[i].added, part => cents_at(before, part), part => cents_at(totals, part))
-      sum_same(
-        subtotals[i].subtracted,
-        part => cents_at(before, part),
-        part => cents_at(totals, part),
-      )
     }
   }
 

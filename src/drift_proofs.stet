@@ -1,12 +1,6 @@
 // How the corrections that reach a line are worked out, one subtotal at a time.
 part of state
 
-proof fn reach_only_own(whole: Int, corrections: [Correction]) {
-  claim cents_reaching([], whole, corrections) == cents_on(whole, corrections)
-
-  if corrections.size > 0 { reach_only_own(whole, corrections[..corrections.size - 1]) }
-}
-
 // A further subtotal takes what reaches its parts, and changes nothing for any other line.
 proof fn reach_one_more(subtotals: [Subtotal], at: Int, whole: Int, corrections: [Correction]) {
   require 0 <= at < subtotals.size
