@@ -42,13 +42,13 @@ The figures:
 - Inviting an address again, before its link is used, may change its name or keep it, even one that's already shared. Shared names stay, and a controller whom the server's settings add is never refused for their name.
 - A month is flagged when any of its lines is.
 - A tolerance is for one line in one month. A new month starts with the lines, tolerances and current subtotals of the latest one.
-- A subtotal's parts may be above or below it, and may be subtotals. A refusal names the subtotal, and gives the difference if it doesn't equal its parts.
+- A subtotal's parts may be above or below it, and may be subtotals. They're shown with the added ones first. A refusal names the subtotal, and gives the difference if it doesn't equal its parts.
 - A line is counted twice if, once every subtotal among the parts is spelled out in ordinary lines and those that cancel are dropped, it's still added twice or subtracted twice.
 - Pasting keeps each of the form's subtotals whose own line and parts are all still there, and starting from another month's takes those whose lines this month has. Names are matched whatever their case. Removing a line from the form takes it out of any subtotal.
-- A controller sets, changes or removes all of a month's subtotals in one step, at any time. That's refused unless it replaces the subtotals that were shown, and its screen doesn't take in someone else's change until it's asked to. Saving the same ones again changes nothing.
+- A controller sets, changes or removes all of a month's subtotals in one step, at any time. That's refused unless it replaces the subtotals that were shown, and its screen doesn't take in someone else's change until it's asked to. Saving the same ones again changes nothing, and a half-entered change isn't kept through a reload.
 - A subtotal's page piles up only the corrections that reach it through its parts. Its own, from when it was an ordinary line, are still in the month's counts, its lists and the next edition's. Those have each correction once.
 - A returned correction whose line has become a subtotal can be revised onto an ordinary line, or withdrawn.
-- The form and the desk show what a correction would do to each subtotal that it reaches, and warn if it would flag one.
+- The form and the desk show what a correction would do to each subtotal that it reaches, and warn if it would flag one. They name up to three that it doesn't reach, and count the rest.
 - An edition's download has each line's name and figure, and doesn't mark subtotals.
 - An acceptance is final. It's reversed by a correction of the opposite sign.
 - A reissue takes one accepted correction. It needs no flag, a flag never forces one, and an acceptance in another month doesn't stop it.

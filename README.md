@@ -2,8 +2,8 @@
 
 A register of errors found in closed months, which shows when many small corrections have become large enough to reissue a report.
 
-- **Controllers** record each month's published totals and tolerances, typed or pasted from a spreadsheet. They accept or return corrections, and reissue a month from a preview.
-- **Bookkeepers** hand in mistakes. They see what each would do to its line, and whether it looks like one that's already in.
+- **Controllers** record each month's published totals and tolerances, typed or pasted from a spreadsheet. They can make a line a subtotal of others, then or later, and it follows its parts' corrections. They accept or return corrections, and reissue a month from a preview.
+- **Bookkeepers** hand in mistakes. They see what each would do to its line and to each subtotal, and whether it looks like one that's already in.
 - **Auditors** can only read. Like everyone, they see how each line's corrections pile up, the editions side by side, and who did what.
 
 The history shows people by name, so an invitation can't take a name that's in use. That has two limits. Names that only look alike pass, such as "Bo" with a Cyrillic "о" or with an invisible character in it. And one person can hold two accounts under different names, since an invitation needs no second approval. People shows who invited each account.
@@ -16,39 +16,42 @@ NOTES.md has the rules, and one open question.
 
 Open http://127.0.0.1:8080 and sign in as that first controller. Record a month, and invite a bookkeeper under People. With no mail settings, the invitation's link is printed in the terminal. The server also starts with no settings at all, though nobody can sign in until there's a controller.
 
-To check it, run `stet prove --thorough` and `stet test --thorough --scripts`. They need Node 22.15 or later, Python 3 and Chromium.
+To check it, run `stet prove --thorough` and `stet test --thorough --scripts`. They need Node 22.15 or later, Python 3 and Chromium. slow/full_month.py takes a few minutes more, and is run by hand after `stet build`.
 
 ## What's proved
 Of every change that the server can save (src/rules.stet, with src/trail.stet and src/validity.stet):
 
 - Published editions never change, and are numbered with no gaps.
-- A new edition is the one before it plus the corrections accepted for it, each counted once and none left out. A correction can only be accepted for its month's next edition.
+- Each ordinary line of a new edition is the one before it plus the corrections accepted for it, each counted once and none left out. A correction can only be accepted for its month's next edition.
+- In every edition, each subtotal that it was published with has parts, and equals them to the cent. A new edition has its month's current subtotals, and those always equal their parts in the latest edition.
+- No subtotal counts a line twice, and no correction waits on one. None includes itself, which is also checked whenever they're read.
+- A line only becomes a subtotal if its own accepted, unpublished corrections add up to zero. That they still do when the month is reissued is checked on every reissue, and not proved.
 - An accepted or withdrawn correction never changes, and no correction is removed.
-- Only a controller publishes, sets a tolerance, or accepts or returns a correction, and never their own. Only a bookkeeper hands one in, and only its author revises or withdraws it.
-- Each change is entered once in its month's history, with the right account, time, deed and amounts. Nothing else is entered, and no entry is rewritten.
+- Only a controller publishes, sets a tolerance, changes subtotals, or accepts or returns a correction, and never their own. Only a bookkeeper hands one in, and only its author revises or withdraws it.
+- Each change is entered once in its month's history, with the right account, time, deed and amounts, or what the subtotals were and are. Nothing else is entered, and no entry is rewritten.
 - The tables agree: a recorded month has one tolerance for each line, and a correction names a line that its month has and is saved under its own number.
-- No line gets so many corrections that their total could be too large to hold. Which corrections are counted for that is only tested.
+- Nothing raises a month's corrections above 90,000, and a month that has more is given no subtotals. No line gets so many that their total could be too large to hold. Which corrections are counted for these is only tested.
 - Nothing raises the number of corrections that one person has waiting above 500.
 - No invitation gives two accounts the same name. Which spellings count as the same is only tested.
 - Once someone has joined, their name never changes or goes. Inviting and withdrawing do edit names, so for those two the rule is checked on every call.
 
-Of each request (src/correcting.stet, src/publishing.stet and src/reissuing.stet):
+Of each request (src/correcting.stet, src/publishing.stet, src/subtotaling.stet and src/reissuing.stet):
 
-- Recording a month, setting a tolerance, and handing in, revising, withdrawing, accepting or returning a correction each go through exactly when NOTES.md allows. So a decision, a revision or a withdrawal is refused if the correction has changed since the version that was sent. Working out when a month ends is only tested, and comparing lines' names is left to Stet.
-- Each saves just what was entered, and changes no other edition, tolerance or correction.
-- A reissue goes through exactly when a controller sends a preview of the next edition that lists just the corrections accepted for it, and there's at least one.
+- Recording a month, setting a tolerance, changing subtotals, and handing in, revising, withdrawing, accepting or returning a correction each go through exactly when NOTES.md allows. So a decision, a revision or a withdrawal is refused if the correction has changed since the version that was sent, and a change of subtotals unless it replaces the ones that were sent as seen. Subtotals that go through are proved sound, but that every sound set goes through is only tested, as is finding what's waiting on one. Working out when a month ends is only tested, and comparing lines' names is left to Stet.
+- Each saves just what was entered, and changes no other edition, tolerance, subtotal or correction. Changing subtotals makes no edition, and changes none.
+- A reissue goes through exactly when a controller sends a preview of the next edition that lists just the corrections accepted for it, there's at least one, and the subtotals haven't changed since, even to be changed back.
 
 Of what the server sends the page (src/drift.stet, src/months.stet, src/editions.stet, src/preview_proofs.stet and share/standing.stet):
 
-- A line is flagged exactly when its accepted, unpublished corrections add up to more than its tolerance in either direction, and a month exactly when one of its lines is.
+- A line is flagged exactly when the accepted, unpublished corrections that reach it, with their signs, add up to more than its tolerance in either direction, and a month exactly when one of its lines is. An ordinary line drifts by just its own, and a subtotal by just what its parts do.
 - The overview has every recorded month once, flags just those months, and names just those lines.
 - A preview's basis names just the corrections that it shows, and they account for all of the change in each figure.
-- Whatever happens after a preview is opened, a reissue from it either is refused or publishes just the names and figures that it showed. If nothing has happened and it shows a correction, it isn't refused.
+- Whatever happens after a preview is opened, a reissue from it either is refused or publishes just the names, figures and subtotals that it showed. If nothing has happened and it shows a correction, it isn't refused.
 
 Where the proofs stop:
 
 - They rely on Stet's store, and on its sign-in for who is calling.
-- They say nothing of a call that panics. A change then saves nothing, and a query leaves its screen with an error. That a full line's totals and its reissue don't overflow is tested, with 90,000 of the largest corrections (src/drift.tests).
+- They say nothing of a call that panics. A change then saves nothing, and a query leaves its screen with an error. That a full month's totals, its subtotals and its reissue don't overflow is tested, with 90,000 of the largest corrections (src/drift.tests).
 - They tell accounts apart, and not people.
 - Several take it that the tables agree. For rows that an earlier release saved, that's checked when the server starts, and it won't start if they don't.
 - Three rules are checked on every change, and not proved: that only a controller sets someone else's name, that the sender who's saved is the one inviting and stays once the person has joined, and that an unused invitation's sender is still a controller and isn't disabled.
@@ -56,22 +59,23 @@ Where the proofs stop:
 ## What's only tested
 - Everything on the page: its figures, lists, drawings, downloads and warnings of duplicates, that it keeps and sends what was typed, that it sends the preview that was opened, and that long words don't hide figures.
 - Pasting. Amounts are written in many styles and read back with each decimal mark, and every short cell of some digits and separators is tried.
+- Subtotals: that just the right ones are refused and what each refusal says, which src/subtotal_checks.tests compares with a plain model. Also matching them by name for a paste or from another month, which corrections a subtotal's page piles up, and what the form and the desk say that a correction would do to them.
 - That the exported mutations pass their arguments on to the proved methods.
 - The other queries, including the editions as they're read back, whether a correction is shown as published, the history's order and the names that it gives to accounts, the overview's counts, and "near tolerance".
 - Signing in, that a stranger or a disabled person gets nothing, and that only controllers see email addresses.
 - Invitations: that each saves its sender, that just the right ones end with a controller, including those with no sender, and that a free name goes through. src/people_model.tests compares People and every mailed link with a plain list, and src/invitations.tests races a link against its sender's leaving.
-- People acting at once. src/races.tests checks all 343 ways to send three of seven acts together, and 2,000 races of all seven, against a model.
+- People acting at once. src/races.tests checks all 343 ways to send three of seven acts together, and 2,000 races of all seven, against a model. src/changing_subtotals.tests races a change of subtotals against a correction, a reissue and another change.
 - Lost replies, crashes and restarts, and that the server agrees with a plain model on generated work (src/model.tests).
-- Size, with 120 months of 300 lines. The built server gets 5,000 of the largest corrections (test/ten_years.py), and the page gets 2,241 corrections (src/screens/large.tests). Timed by hand in Chromium with 5,000 on one line, the preview that lists them all opened in 2 to 4 seconds, and most other screens within 2. A desk with all of them waiting took 10, and that takes ten bookkeepers at their limit of 500.
+- Size, with 120 months of 300 lines. The built server gets 100 subtotals in each month and 5,000 of the largest corrections (test/ten_years.py), or 90,000 in one month (slow/full_month.py), and the page gets 2,241 corrections (src/screens/large.tests). Timed by hand in Chromium with 5,000 on one line, the preview that lists them all opened in 2 to 4 seconds, and most other screens within 2. A desk with all of them waiting took 10, and that takes ten bookkeepers at their limit of 500. With 90,000 in a month, the overview and the month opened within 2 seconds, but the preview and the new edition took about 20 each. Checking subtotals takes milliseconds for 300 lines, and took 10 seconds for the most that fit in a request, which is 14,000 in 28,000 lines.
 
 ## The code
 - src/state.stet has the tables, which are private to it and its parts. Reading them takes a `Viewer`, from src/access.stet. The files that src/routes.stet lists export what the page calls.
-- share/ has what both sides use, such as the roles and the flag's arithmetic.
+- share/ has what both sides use, such as the roles and the arithmetic of flags and subtotals. src/subtotal_checks.stet says which subtotals a report can have.
 - site/src/ is the page, and src/screens/ has its tests.
 
-The page uses Stet's look, data table, dialogs, drafts, menus, tabs, toasts, avatars and icons. It leaves these parts:
+The page uses Stet's look, data table, dialogs, drafts, MultiSelect, menus, tabs, toasts, avatars and icons. It leaves these parts:
 
-- **combobox:** a plain select is enough for a report's lines, and for months, which come in order.
+- **combobox, apart from a subtotal's parts:** a plain select is enough for one of a report's lines, and for months, which come in order.
 - **diff_view:** it compares text, and editions differ by amounts.
 - **data_table, in three places:** a line's pile is a chart whose running totals can't be sorted. The form for a new month needs blank rows that are checked as it's sent, where the grid edits rows that are already valid. People is the starter's short list.
 - **sortable:** lines keep the order in which they're typed or pasted, which is the published one.
