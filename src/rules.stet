@@ -272,6 +272,8 @@ pub State is saved_state.Stored {
     all_agree = before.editions.size() > 0 or after.all_subtotals_agree()
     checks.guard_rule("the saved subtotals agree with the other tables", all_agree)
 
+    // The editions take the longest search, so they're proved by themselves first.
+    proved require if before.is_valid() and checks.have_passed() { after.has_valid_editions() }
     proved require if before.is_valid() and checks.have_passed() { after.is_valid() }
   }
 }
