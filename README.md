@@ -24,7 +24,7 @@ Of every change that the server can save (src/rules.stet, with src/trail.stet an
 - Published editions never change, and are numbered with no gaps.
 - Each ordinary line of a new edition is the one before it plus the corrections accepted for it, each counted once and none left out. A correction can only be accepted for its month's next edition.
 - In every edition, each subtotal that it was published with has parts, and equals them to the cent. A new edition has its month's current subtotals, and those always equal their parts in the latest edition.
-- No subtotal counts a line twice, and no correction waits on one. None includes itself, which is also checked whenever they're read.
+- No subtotal counts a line twice, and no correction waits on one. That none includes itself is checked whenever they're saved or read, and not proved.
 - A line only becomes a subtotal if its own accepted, unpublished corrections add up to zero. That they still do when the month is reissued is checked on every reissue, and not proved.
 - An accepted or withdrawn correction never changes, and no correction is removed.
 - Only a controller publishes, sets a tolerance, changes subtotals, or accepts or returns a correction, and never their own. Only a bookkeeper hands one in, and only its author revises or withdraws it.
@@ -37,7 +37,7 @@ Of every change that the server can save (src/rules.stet, with src/trail.stet an
 
 Of each request (src/correcting.stet, src/publishing.stet, src/subtotaling.stet and src/reissuing.stet):
 
-- Recording a month, setting a tolerance, changing subtotals, and handing in, revising, withdrawing, accepting or returning a correction each go through exactly when NOTES.md allows. So a decision, a revision or a withdrawal is refused if the correction has changed since the version that was sent, and a change of subtotals unless it replaces the ones that were sent as seen. Subtotals that go through are proved sound, but that every sound set goes through is only tested, as is finding what's waiting on one. Working out when a month ends is only tested, and comparing lines' names is left to Stet.
+- Recording a month, setting a tolerance, changing subtotals, and handing in, revising, withdrawing, accepting or returning a correction each go through exactly when NOTES.md allows. So a decision, a revision or a withdrawal is refused if the correction has changed since the version that was sent, and a change of subtotals unless it replaces the ones that were sent as seen. Subtotals that go through are proved to equal their parts and count no line twice. That every such set goes through is only tested, as is finding what's waiting on one. Working out when a month ends is only tested, and comparing lines' names is left to Stet.
 - Each saves just what was entered, and changes no other edition, tolerance, subtotal or correction. Changing subtotals makes no edition, and changes none.
 - A reissue goes through exactly when a controller sends a preview of the next edition that lists just the corrections accepted for it, there's at least one, and the subtotals haven't changed since, even to be changed back.
 
