@@ -1,14 +1,14 @@
 # Notes
 
 ## Open questions
-- **Can a saved month with over 90,000 corrections pile them all on one line?** Not quite. The limit is no longer for each line, but a line's total has to be small enough to hold. So a waiting correction can't be moved onto a line that already has 92,231. No other month can get that far.
+- **Should a rename reach what's already published?** It doesn't. The ticket has the app use the new name from then on, but published editions never change, and the history is never rewritten. So an earlier edition, its download and an earlier entry keep the old name. A month with no accepted correction can't be reissued, so its current edition keeps a misspelling.
 
 ## Rules that always hold
 Who may do what:
 
 - Nobody sees anything of the register without signing in, and nobody gets an account without a controller's invitation.
 - Everyone who is signed in sees the whole register. Only controllers see email addresses.
-- Only a controller records a month, sets a tolerance, changes subtotals, accepts or returns a correction, reissues a month, or manages people.
+- Only a controller records a month, sets a tolerance, changes subtotals, renames a line, accepts or returns a correction, reissues a month, or manages people.
 - Only a bookkeeper hands in a correction, and only in their own name. A controller doesn't, even for a total that they mistyped. Only its author revises or withdraws it.
 - An auditor changes nothing in the register.
 - Nobody accepts or returns their own correction, even after being made a controller.
@@ -22,17 +22,20 @@ The figures:
 - A subtotal has at least one part, doesn't include itself, and counts no line twice. A line that's added back cancels, and its corrections don't reach that subtotal.
 - In every edition, each subtotal that it was published with equals its parts, to the cent. A month's current subtotals equal their parts in its latest edition.
 - No correction is handed in or revised onto a subtotal. A line can't become one while it has a correction waiting, or while its own accepted, unpublished corrections don't add up to zero.
-- Published editions never change, and are never removed. Each keeps the subtotals that it was published with, and changing a month's subtotals makes no edition.
+- Published editions never change, and are never removed. Each keeps the names and subtotals that it was published with, and renaming a line or changing a month's subtotals makes no edition.
 - A month's editions are numbered 1, 2, 3 and so on, with no gaps.
+- No two lines of a month have the same name, whatever their case.
+- Renaming changes no figure, tolerance or flag. Each correction stays on its line, and each subtotal keeps its parts.
 - A recorded month has one tolerance for each line. A correction names a line that its month has, and corrections are numbered with no gaps.
 - A month takes up to 90,000 corrections that are waiting, accepted or published, so that they can always be added up. Handing in or revising is refused if it would add one more. A saved month that has more can't have subtotals.
+- A line's total is always small enough to hold. So a waiting correction can't be moved onto a line that already has 92,231, which only a saved month with over 90,000 can reach.
 - Nothing raises the number of corrections that one person has waiting above 500, across all months.
 - A new edition is the one before it plus the corrections accepted since, line by line, and its subtotals move with their parts. So no accepted correction is left out, and none is counted twice.
-- A reissue publishes just the figures and subtotals that its preview showed, and the corrections that the preview listed account for every change in them.
-- A reissue is refused if another correction to that month was accepted after the controller opened the preview, if someone else has reissued the month since, or if its subtotals have been changed since, even if they've been changed back.
+- A reissue publishes just the names, figures and subtotals that its preview showed, and the corrections that the preview listed account for every change in them.
+- A reissue is refused if another correction to that month was accepted after the controller opened the preview, if someone else has reissued the month since, or if its subtotals or its lines' names have been changed since, even if they've been changed back.
 - A controller decides on the correction that they saw. If it has been revised since, they have to look again.
 - An accepted or withdrawn correction never changes, and no correction is removed.
-- Every change to a month, a tolerance, a subtotal or a correction adds to that month's history, which is never rewritten. An entry says who did it, when, and just what changed, and nothing is entered twice or without having happened. A correction that moves is in the history of both months.
+- Every change to a month, a line's name, a tolerance, a subtotal or a correction adds to that month's history, which is never rewritten. An entry says who did it, when, and just what changed, and nothing is entered twice or without having happened. A correction that moves is in the history of both months.
 
 ## Other rules
 - An invitation belongs to the controller who last sent it. When they're disabled or given another role, their unused invitations end in that same step, as if withdrawn. Enabling or promoting them again brings none back.
@@ -41,10 +44,11 @@ The figures:
 - An invitation needs no second approval. It's refused under a name that another account has, whether that one has joined, is invited or is disabled. Case, spaces at the ends and repeated spaces are ignored.
 - Inviting an address again, before its link is used, may change its name or keep it, even one that's already shared. Shared names stay, and a controller whom the server's settings add is never refused for their name.
 - A month is flagged when any of its lines is.
-- A tolerance is for one line in one month. A new month starts with the lines, tolerances and current subtotals of the latest one.
+- A tolerance is for one line in one month. A new month starts with the latest one's lines, tolerances and subtotals, as they're named and set now.
 - A subtotal's parts may be above or below it, and may be subtotals. They're shown with the added ones first. A refusal names the subtotal, and gives the difference if it doesn't equal its parts.
 - A line is counted twice if, once every subtotal among the parts is spelled out in ordinary lines and those that cancel are dropped, it's still added twice or subtracted twice.
-- Pasting keeps each of the form's subtotals whose own line and parts are all still there, and starting from another month's takes those whose lines this month has. Names are matched whatever their case. Removing a line from the form takes it out of any subtotal.
+- Pasting keeps each of the form's subtotals whose own line and parts are all still there, and starting from another month's takes those whose lines this month has. Both go by the lines' current names, whatever their case, and name the subtotals that they drop. Removing a line from the form takes it out of any subtotal.
+- The form goes on naming a subtotal that a paste dropped, through later pastes, until a line of that name is a subtotal again or the form is left or reloaded.
 - A controller sets, changes or removes all of a month's subtotals in one step, at any time. That's refused unless it replaces the subtotals that were shown, and its screen doesn't take in someone else's change until it's asked to. Saving the same ones again changes nothing, and a half-entered change isn't kept through a reload.
 - A subtotal's page piles up only the corrections that reach it through its parts. Its own, from when it was an ordinary line, are still in the month's counts, its lists and the next edition's. Those have each correction once.
 - A returned correction whose line has become a subtotal can be revised onto an ordinary line, or withdrawn.
@@ -53,7 +57,12 @@ The figures:
 - An acceptance is final. It's reversed by a correction of the opposite sign.
 - A reissue takes one accepted correction. It needs no flag, a flag never forces one, and an acceptance in another month doesn't stop it.
 - A month is recorded once, and only when it has ended somewhere on Earth. The form offers the last ten years.
-- No two lines of a month have the same name, whatever their case. A line can't be added or renamed once the month is recorded.
+- A line can't be added once its month is recorded.
+- A controller renames a line, ordinary or a subtotal, from its month's page. That's for that month only, and takes no correction, reason or reissue. The month's next edition has the new name.
+- A new name isn't blank, has up to 80 characters, and differs from the month's other lines as they're named now. Changing only its case is fine, and saving the same name changes nothing.
+- A rename is refused unless it replaces the name that was shown. A refusal says why, and keeps what was typed.
+- An edition lists its corrections under the names that it was published with. Side by side, the editions go by the current names, and say which of them had another.
+- An entry in the history names lines as they were called then. One about a correction or a tolerance also says what its line is called now, if that differs.
 - Amounts are in the report's one currency, with two decimals and up to twelve digits before them.
 - A correction can't be zero, and has to say what went wrong. Returning one and reissuing a month each take a reason too.
 - A waiting or returned correction can be revised in any part, which puts it back before the controllers.
