@@ -4,12 +4,24 @@ import ./subtotals { Subtotal }
 
 // Keeps those whose own line and parts are all among `new_names`.
 pub fn carried_over(subtotals: [Subtotal], names: [Text], new_names: [Text]) -> List<Subtotal> {
+  places = places_by_name(names, new_names)
+  subtotals.filter(it => is_whole(it, places)).filter_map(it => moved(it, places))
+}
+
+// The lines of those that `carried_over` doesn't keep, as positions in `names`.
+pub fn left_behind(subtotals: [Subtotal], names: [Text], new_names: [Text]) -> List<Int> {
+  places = places_by_name(names, new_names)
+  subtotals.filter(it => not is_whole(it, places)).map(it => it.line)
+}
+
+fn places_by_name(names: [Text], new_names: [Text]) -> List<Int?> {
   var by_name = Map<Text, Int>()
   for at, name in new_names { by_name[unicode.name_key(name)] = at }
-  places = names.map(name => by_name.get(unicode.name_key(name)))
-  subtotals
-    .filter(it => it.parts().all(part => places[part] is not none))
-    .filter_map(it => moved(it, places))
+  names.map(name => by_name.get(unicode.name_key(name)))
+}
+
+fn is_whole(subtotal: Subtotal, places: [Int?]) -> Bool {
+  places[subtotal.line] is not none and subtotal.parts().all(part => places[part] is not none)
 }
 
 // What's left once a line has been removed, and those below it have moved up.

@@ -22,6 +22,13 @@ test "a subtotal isn't carried over without its own line, or any of its parts" {
   expect carried_to([]).is_empty()
 }
 
+test "each subtotal is either carried over or left behind" {
+  lines = names.filter(_ => each(true, false))
+  carried = carried_over(both, names, lines).map(it => lines[it.line])
+  left = left_behind(both, names, lines).map(line => names[line])
+  expect (carried + left).sorted() == ["Margin", "Net"]
+}
+
 test "a line that's removed leaves every subtotal, and the rest keep their parts" {
   expect formulas(without_line(both, 5, 0), names[1..])
     == ["Margin = − Costs", "Net = Margin − Tax"]

@@ -4,20 +4,24 @@ import editing { Draft }
 import icons { Icon }
 import router
 import time { YearMonth }
+import unicode
 import widgets/dialog
-import ../../share/carrying { carried_over, without_line }
+import ../../share/carrying { carried_over, left_behind, without_line }
 import ../../share/closing { Closing, ClosingLine }
 import ../../share/pasted { PastedLine }
 import ../../share/words { month_title }
 import ../../src/months { Template }
 import ./layout { Shell }
 import ./paste_dialog { PasteDialog }
-import ./subtotal_fields { PartsFields, SubtotalBox }
+import ./subtotal_fields { PartsFields, SubtotalBox, name_of }
 
 view RecordScreen() at "/record" in Shell {
   live template = await Server.months.template()
   var draft = Draft<Closing>.blank().preset((edit new) => start_from(edit new, @template))
   var is_pasting = false
+
+  // The subtotals that pastes have dropped. A later paste doesn't bring one back, so it stays here.
+  var dropped: List<Text> = []
   live names = @draft.lines.map(line => Text(line.name.text()))
   live subtotals = @draft.subtotals.value() else panic("no part of a subtotal is typed")
 
@@ -28,7 +32,10 @@ view RecordScreen() at "/record" in Shell {
 
   fn replace_lines(lines: [PastedLine]) {
     earlier = @template.latest?.lines else []
-    @draft.subtotals.set(carried_over(@subtotals, @names, lines.map(line => Text(line.name))))
+    new_names = lines.map(line => Text(line.name))
+    lost = left_behind(@subtotals, @names, new_names).map(line => name_of(@names, line))
+    @dropped = other_than(@dropped, lost) + lost
+    @draft.subtotals.set(carried_over(@subtotals, @names, new_names))
     @draft.lines.clear()
     for line in lines {
       edit row = @draft.lines.add()
@@ -114,6 +121,7 @@ view RecordScreen() at "/record" in Shell {
         <Icon name={icons.clipboard_paste}/>"Paste from a spreadsheet"
       </button>
     </div>
+    <DroppedNotice names={other_than(@dropped, @subtotals.map(it => @names[it.line]))}/>
     <footer>
       <button class="primary">"Record edition 1"</button>
       <button
@@ -130,6 +138,27 @@ view RecordScreen() at "/record" in Shell {
   if @is_pasting {
     <PasteDialog on.lines={replace_lines(value)} on.close={@is_pasting = false}/>
   }
+}
+
+fn other_than(names: [Text], others: [Text]) -> List<Text> {
+  if names.is_empty() { return [] }
+  keys = Set.of(others.map(name => unicode.name_key(name)))
+  names.filter(name => not keys.has(unicode.name_key(name)))
+}
+
+view DroppedNotice(names: [Text]) {
+  if names.is_empty() { return }
+
+  <div class="alert warning" role="status">
+    <p>
+      "{names.join(", ")} "
+      if names.size == 1 {
+        "is no longer a subtotal, since a paste didn't have all of its lines."
+      } else {
+        "are no longer subtotals, since a paste didn't have all of their lines."
+      }
+    </p>
+  </div>
 }
 
 fn new_row_id() -> Int { Random.below(1 << 50) }

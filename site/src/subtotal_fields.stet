@@ -49,7 +49,7 @@ fn replaced(subtotals: [Subtotal], line: Int, now: Subtotal?) -> List<Subtotal> 
 }
 
 // A line that's still being entered may have no name yet.
-fn name_of(names: [Text], line: Int) -> Text {
+pub fn name_of(names: [Text], line: Int) -> Text {
   if names[line].is_blank() { "line {line + 1}" } else { names[line] }
 }
 

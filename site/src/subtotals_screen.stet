@@ -3,7 +3,7 @@ import icons { Icon }
 import router
 import time { YearMonth }
 import widgets/toasts
-import ../../share/carrying { carried_over }
+import ../../share/carrying { carried_over, left_behind }
 import ../../share/subtotals { Subtotal }
 import ../../share/words { month_title }
 import ../../src/months
@@ -100,9 +100,7 @@ view StartFrom(sources: [YearMonth], names: [Text], on.take: List<Subtotal>) {
   fn take_from(source: YearMonth) {
     other = await Server.months.one(source)
     other_names = other.names()
-    @left_out = other.subtotals
-      .filter(it => carried_over([it], other_names, names).is_empty())
-      .map(it => other_names[it.line])
+    @left_out = left_behind(other.subtotals, other_names, names).map(line => other_names[line])
     await on.take(carried_over(other.subtotals, other_names, names))
   }
 

@@ -102,6 +102,43 @@ test "a new month starts with the subtotals as they are now, and a paste drops o
   })
 }
 
+fn warnings(tab: BrowserTab) -> List<Text> { tab.texts(css("form .alert.warning")) }
+
+test "the form names a subtotal that a paste drops, until it's a subtotal again" {
+  set_time_limit(2m)
+  play(() => {
+    tab = close_statements().0.open_tab("/record")
+    paste(tab, statement_rows)
+    expect chosen_parts(tab) == usual_parts and warnings(tab).is_empty()
+
+    for _ in 0..2 {
+      paste(tab, statement_rows.replace("Payroll", "Wages"))
+      expect warnings(tab)
+        == ["Net income is no longer a subtotal, since a paste didn't have all of its lines."]
+      expect [3, 6, 7].map(number => tab.is_checked("Line {number} is a subtotal"))
+        == [true, false, true]
+    }
+
+    tab.click("Line 6 is a subtotal")
+    expect warnings(tab).is_empty()
+  })
+}
+
+test "the form names each dropped subtotal once, even one that has lost its own line or has no name" {
+  set_time_limit(2m)
+  play(() => {
+    tab = close_statements().0.open_tab("/record")
+    paste(tab, statement_rows.replace("Payroll", "Wages"))
+    tab.click("Line 6 is a subtotal")
+    tab.click("Add a line")
+    tab.click("Line 8 is a subtotal")
+    paste(tab, statement_rows.replace("Net income", "Profit"))
+    expect warnings(tab) == [
+      "EBITDA, Net income, line 8 are no longer subtotals, since a paste didn't have all of their lines.",
+    ]
+  })
+}
+
 test "the form's subtotals follow a line that's removed or renamed, and outlast a reload" {
   play(() => {
     tab = close_statements().0.open_tab("/record")
