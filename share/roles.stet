@@ -23,11 +23,11 @@ pub table with_rank(rank: Int) -> Role {
 
 claim every role: Role { with_rank(role.rank()) == role }
 
-pub type Action = record | set_tolerance | set_subtotals | hand_in | decide | reissue
+pub type Action = record | set_tolerance | set_subtotals | rename_line | hand_in | decide | reissue
 
 pub table Role.may(self, action: Action) -> Bool {
   :bookkeeper | :hand_in => true
-  :controller | :record or :set_tolerance or :set_subtotals or :decide or :reissue => true
+  :controller | :record or :set_tolerance or :set_subtotals or :rename_line or :decide or :reissue => true
   _           | _        => false
 }
 
@@ -38,6 +38,7 @@ pub table Action.refusal(self) -> Str {
   :record        => "Only a controller can record a month."
   :set_tolerance => "Only a controller can change a tolerance."
   :set_subtotals => "Only a controller can change a month's subtotals."
+  :rename_line   => "Only a controller can rename a line."
   :hand_in       => "Only a bookkeeper can hand in a correction."
   :decide        => "Only a controller can accept or return a correction."
   :reissue       => "Only a controller can reissue a month."

@@ -40,13 +40,13 @@ pub fn State.has_edition(self, _viewer: Viewer, month: YearMonth, number: Int) -
 }
 
 pub fn State.line_name(self, _viewer: Viewer, month: YearMonth, line: Int) -> Text {
+  if @current_names.read(month, it => copy it.names[line]) is some(name) { return name }
   @editions.read((month, 1), first => copy first.figures[line].line_name)
     else fail unrecorded(month)
 }
 
 pub fn State.line_names(self, _viewer: Viewer, month: YearMonth) -> List<Text> {
-  @editions.read((month, 1), first => first.figures.map(it => Text(it.line_name)))
-    else fail unrecorded(month)
+  @names_in(month).map(name => Text(name))
 }
 
 pub fn State.all_corrections(self, _viewer: Viewer) -> List<Correction> {

@@ -127,7 +127,7 @@ fn State.check_line_is_ordinary(self, finding: Finding) {
   first = @editions.get((finding.month, 1)) else fail unrecorded(finding.month)
   if not (0 <= finding.line < first.figures.size) { fail no_such_line(finding.month) }
   if @is_on_subtotal(finding) {
-    name = subtotal_checks.quoted(first.figures, finding.line)
+    name = subtotal_checks.quoted(@figures_as_named_now(finding.month, 1), finding.line)
     fail calls.invalid(
       "{name} is a subtotal. Correct the line that the mistake is in, and it will follow."
     )

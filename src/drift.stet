@@ -112,7 +112,7 @@ pub spec fn State.has_drifted(self, month: YearMonth, line: Int) -> Bool {
 pub fn State.standing(self, _viewer: Viewer, month: YearMonth) -> MonthStanding {
   claim succeeds == @editions.has((month, 1))
 
-  // It has every figure of the newest edition.
+  // It has every figure of the newest edition, under its line's current name.
   claim if succeeds {
     result.month == month
       and result.edition == @latest_number(month)
@@ -122,7 +122,7 @@ pub fn State.standing(self, _viewer: Viewer, month: YearMonth) -> MonthStanding 
       and result.lines.size == latest.figures.size
       and every i, line in result.lines {
         line.position == i
-          and line.name == latest.figures[i].line_name
+          and line.name == @names_in(month)[i]
           and line.published == latest.figures[i].amount
       }
   }
@@ -156,7 +156,7 @@ pub fn State.standing(self, _viewer: Viewer, month: YearMonth) -> MonthStanding 
   }
 
   edition = @latest_number(month)
-  figures = (@editions.get((month, edition)) else fail unrecorded(month)).figures
+  figures = @figures_as_named_now(month, edition)
   tolerances = @tolerances.get(month) else panic("a recorded month has tolerances")
   accepted = @accepted_for(month, edition + 1)
   waiting = @waiting_in(month)

@@ -30,6 +30,7 @@ fn describe(db: State, viewer: Viewer, month: YearMonth, event: Event) -> Happen
   line_name = match event.deed {
     :published(_) | :changed_subtotals(_) => ""
     :changed_tolerance(change) => db.line_name(viewer, month, change.line)
+    :renamed_line(change) => db.line_name(viewer, month, change.line)
     :correction(taken) => db.line_name(viewer, taken.finding.month, taken.finding.line)
   }
 

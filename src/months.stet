@@ -6,6 +6,7 @@ import ../share/closing { Closing }
 import ../share/money { Tolerance }
 import ../share/standing { Level, LineStanding, MonthStanding }
 import ../share/subtotals { Subtotal, formula_of, signs_of }
+import ../share/words { LineName }
 import ./state { State, Viewer }
 
 // `furthest` is the line that has used the most of its tolerance, if any has a correction.
@@ -116,6 +117,16 @@ export mutation set_tolerance(
   change: Edit<Tolerance>,
 ) -> Tolerance {
   db.set_tolerance(edit tx, month, line, change)
+}
+
+export mutation rename_line(
+  edit db: State,
+  edit tx: Tx,
+  month: YearMonth,
+  line: Int,
+  change: Edit<LineName>,
+) -> LineName {
+  db.rename_line(edit tx, month, line, change)
 }
 
 export mutation set_subtotals(

@@ -17,6 +17,12 @@ pub data Edition {
   subtotals: Subtotals = [],
 }
 
+pub fn Edition.line_names(self) -> List<LineName> { @figures.map(it => it.line_name) }
+
+// What a month's lines are called now, and will be in its next edition. Until one is renamed, they
+// have the first edition's names. `revision` goes up with each rename, which ends any open preview.
+pub data CurrentNames { names: List<LineName>, revision: Int }
+
 // The subtotals that a month has now, and that its next edition will have. `revision` goes up with
 // each change, so an old preview is noticed even if they've been changed back.
 pub data CurrentSubtotals { subtotals: Subtotals, revision: Int }
@@ -42,12 +48,14 @@ pub data Version { key number: Int, revision: Int }
 pub fn Correction.version(self) -> Version { Version { number: @number, revision: @revision } }
 
 // What a preview was made from: the edition to come, the numbers of the corrections accepted for
-// it, and the month's subtotals. An acceptance is final, so any later one makes that list differ.
+// it, and the month's subtotals and names. An acceptance is final, so any later one makes that list
+// differ.
 pub data Basis {
   month: YearMonth,
   edition: Int,
   corrections: List<Int>,
   subtotals_revision: Int = 0,
+  names_revision: Int = 0,
 }
 
 // ## History
@@ -57,6 +65,7 @@ pub type Deed =
   | changed_tolerance(ToleranceChange)
   | correction(CorrectionStep)
   | changed_subtotals(SubtotalsChange)
+  | renamed_line(NameChange)
 
 pub type Step = handed_in | revised | moved | withdrew | accepted | returned(note: Text)
 
@@ -66,6 +75,8 @@ pub data CorrectionStep { number: Int, step: Step, finding: Finding }
 pub data ToleranceChange { line: Int, was: Tolerance, now: Tolerance }
 
 pub data SubtotalsChange { was: Subtotals, now: Subtotals }
+
+pub data NameChange { line: Int, was: LineName, now: LineName }
 
 // An entry in a month's history.
 pub data Event { deed: Deed, actor_id: Text, at: Moment }

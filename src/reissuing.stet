@@ -8,6 +8,7 @@ pub fn State.reissue_basis(self, _viewer: Viewer, month: YearMonth) -> Basis {
       and result.edition == @latest_number(month) + 1
       and result.corrections == @accepted_numbers(month, result.edition)
       and result.subtotals_revision == @subtotals_revision(month)
+      and result.names_revision == @names_revision(month)
   }
 
   edition = @latest_number(month) + 1
@@ -16,6 +17,7 @@ pub fn State.reissue_basis(self, _viewer: Viewer, month: YearMonth) -> Basis {
     edition,
     corrections: @accepted_numbers(month, edition),
     subtotals_revision: @subtotals_revision(month),
+    names_revision: @names_revision(month),
   }
 }
 
@@ -38,6 +40,7 @@ pub fn State.reissue(edit self, edit tx: Tx, seen: Basis, note: Reason) {
       and seen.edition == old @latest_number(seen.month) + 1
       and seen.corrections == old @accepted_numbers(seen.month, seen.edition)
       and seen.subtotals_revision == old @subtotals_revision(seen.month)
+      and seen.names_revision == old @names_revision(seen.month)
       and not seen.corrections.is_empty())
   claim if succeeds { @editions.has((seen.month, seen.edition)) }
   claim if succeeds {
@@ -52,7 +55,7 @@ pub fn State.reissue(edit self, edit tx: Tx, seen: Basis, note: Reason) {
       and (old self).saved_figures(seen.month, seen.edition - 1) is some(earlier)
       and figures.size == earlier.size
       and every i, figure in figures {
-        figure.line_name == earlier[i].line_name
+        figure.line_name == (old self).names_in(seen.month)[i]
           and figure.amount.units
             == earlier[i].amount.units
               + cents_reaching(old @subtotals_of(seen.month), i, (old self).saved_for(seen))
@@ -70,7 +73,7 @@ pub fn State.reissue(edit self, edit tx: Tx, seen: Basis, note: Reason) {
   permit(tx.role, :reissue)
   month = seen.month
   number = @latest_number(month)
-  latest = @editions.get((month, number)) else fail unrecorded(month)
+  latest = @figures_as_named_now(month, number)
   if seen.edition != number + 1 {
     fail calls.invalid(
       "{month_title(month)} was reissued after you opened this preview, so nothing was published."
@@ -89,11 +92,17 @@ pub fn State.reissue(edit self, edit tx: Tx, seen: Basis, note: Reason) {
     )
   }
 
+  if seen.names_revision != @names_revision(month) {
+    fail calls.invalid(
+      "A line was renamed after you opened this preview, so nothing was published."
+    )
+  }
+
   if seen.corrections.is_empty() {
     fail calls.invalid("There are no accepted corrections to publish.")
   }
 
-  figures = corrected(latest.figures, @subtotals_of(month), @accepted_for(month, number + 1))
+  figures = corrected(latest, @subtotals_of(month), @accepted_for(month, number + 1))
   spec before = self
   @publish(edit tx, month, number + 1, figures, note)
   prove every other: Int {

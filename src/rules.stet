@@ -8,7 +8,17 @@ pub State is saved_state.Stored {
   staff_role = Role.controller.rank()  // The lowest rank for an export that takes `Staff`.
 
   fn rules(before: State, after: State, edit tx: Tx) {
-    State { names, senders, editions, tolerances, subtotals, corrections, history } = after
+    State {
+      names,
+      senders,
+      editions,
+      tolerances,
+      subtotals,
+      current_names: _,
+      corrections,
+      history,
+    } = after
+
     is_controller = tx.role == Role.controller.rank()
 
     // Someone who has joined stays so, since package.stet rules out the calls that would undo it.
@@ -70,6 +80,12 @@ pub State is saved_state.Stored {
 
     kept_current = tx.keeps_rule("an edition has its month's subtotals", has_current)
     proved require kept_current
+
+    has_names = editions.all_changes(before.editions, (key, _, now) => {
+      now is some(edition) and edition.line_names() == after.names_in(key.0)
+    })
+
+    tx.guard_rule("an edition has its month's names", has_names)
 
     // The rule on sums goes line by line, so it would miss a correction to a line that doesn't
     // exist.
@@ -314,7 +330,6 @@ fn adds_up(before: State, month: YearMonth, number: Int, edition: Edition) -> Bo
   accepted = before.accepted_for(month, number)
   if figures.size != earlier.size { return false }
   for line, figure in figures {
-    if figure.line_name != earlier[line].line_name { return false }
     if is_subtotal(edition.subtotals, line) { continue }
     if figure.amount - earlier[line].amount != total_on(line, accepted) { return false }
   }

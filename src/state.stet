@@ -6,6 +6,7 @@ part drift
 part drift_proofs
 part publishing
 part reissuing
+part renaming
 part rules
 part subtotaling
 part trail
@@ -26,10 +27,10 @@ import ../share/standing { LineStanding, MonthStanding }
 import ../share/subtotals {
   Subtotal, Subtotals, cents_at, equals_parts, is_subtotal, signs_of, times_counted,
 }
-import ../share/words { Reason, UserName, month_title }
+import ../share/words { LineName, Reason, UserName, month_title }
 import ./records {
-  Basis, Correction, CorrectionStep, CurrentSubtotals, Deed, Edition, Event, Figure, Status, Step,
-  SubtotalsChange, ToleranceChange, Version,
+  Basis, Correction, CorrectionStep, CurrentNames, CurrentSubtotals, Deed, Edition, Event, Figure,
+  NameChange, Status, Step, SubtotalsChange, ToleranceChange, Version,
 }
 import ./subtotal_checks { are_balanced, balances, count_lines_once }
 
@@ -44,6 +45,7 @@ pub type State {
   editions: store.Table<(YearMonth, Int), Edition> = store.Table(),     // by month and number
   tolerances: store.Table<YearMonth, List<Tolerance>> = store.Table(),  // one for each line
   subtotals: store.Table<YearMonth, CurrentSubtotals> = store.Table(),  // no row until it has some
+  current_names: store.Table<YearMonth, CurrentNames> = store.Table(),  // no row until a rename
   corrections: store.Table<Int, Correction, store.InMemory, CorrectionIndexes> = store.Table(),
   history: store.Table<(YearMonth, Text), Event, store.InMemory, HistoryIndexes> = store.Table(),
 }

@@ -254,6 +254,7 @@ test "an edition has as many lines as its month's first" {
   var damaged = sample_state(), longer = edition_of(107)
   longer.figures.push(Figure { line_name: "Rent", amount: 1 })
   damaged.editions.insert((january, 2), longer)
+  damaged.current_names.insert(january, CurrentNames { names: longer.line_names(), revision: 1 })
   broken = broken_from(damaged, "cleo", :controller, db => {
     db.editions.put((january, 3), longer)
     enter(edit db, "cleo", :published(3))
@@ -517,4 +518,16 @@ test "a release doesn't start on subtotals that disagree with the other tables" 
   }
 
   expect not damaged.all_subtotals_agree()
+}
+
+// ## Names of lines
+
+test "an edition has its month's names" {
+  var renamed = sample_state(), edition = edition_of(107)
+  renamed.current_names.insert(january, CurrentNames { names: ["Sales"], revision: 1 })
+  rule = "an edition has its month's names"
+  expect broken_by_reissuing(renamed, edition) == rule
+  edition.figures[0].line_name = "Sales"
+  expect broken_by_reissuing(renamed, edition) is none
+  expect broken_by_reissuing(sample_state(), edition) == rule
 }

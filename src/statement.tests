@@ -1,9 +1,11 @@
 // What the tests of subtotals share: an income statement with three of them.
+import calls { Edit }
 import time { YearMonth }
 import server/scenarios { TestClient }
 import ../share/closing { Closing, ClosingLine }
 import ../share/money { Money }
 import ../share/subtotals { Subtotal }
+import ../share/words { LineName }
 import ./account { signed_in }
 import ./editions
 import ./months
@@ -41,11 +43,22 @@ pub fn statement_for(month: YearMonth, subtotals: [Subtotal] = usual_subtotals) 
 }
 
 // Records January with its subtotals, and December with none. Returns Cleo and Bo.
-pub fn close_statements() -> (TestClient, TestClient) {
+pub fn close_statements(payroll_name: LineName = "Payroll") -> (TestClient, TestClient) {
   cleo = signed_in("Cleo")
-  _ = cleo.send(Server.months.record(statement_for(december, subtotals: [])))
-  _ = cleo.send(Server.months.record(statement_for(january)))
+  var closings = [statement_for(december, subtotals: []), statement_for(january)]
+  for edit entered in closings {
+    entered.lines[payroll].name = payroll_name
+    _ = cleo.send(Server.months.record(entered))
+  }
+
   (cleo, invited("Bo"))
+}
+
+pub fn close_misspelt() -> (TestClient, TestClient) { close_statements(payroll_name: "Payrol") }
+
+pub fn rename(client: TestClient, line: Int, was: LineName, now: LineName, month: YearMonth = january) {
+  saved = client.send(Server.months.rename_line(month, line, Edit.of(was, now)))
+  expect saved == now
 }
 
 // Takes Gross profit and Net income to just their tolerances.

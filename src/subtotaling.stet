@@ -24,7 +24,7 @@ pub fn State.set_subtotals(
 
   permit(tx.role, :set_subtotals)
   number = @latest_number(month)
-  figures = (@editions.get((month, number)) else fail unrecorded(month)).figures
+  figures = @figures_as_named_now(month, number)
   was = @subtotals_of(month)
   if seen != was {
     fail calls.invalid(
@@ -77,9 +77,9 @@ fn write_change(change: Money) -> Text {
 
 spec fn State.can_have(self, month: YearMonth, entered: [Subtotal]) -> Bool {
   @latest_number(month) returns number
-    and @editions.row((month, number)) is some(latest)
+    and @figures_as_named_now(month, number) returns figures
     and (entered.is_empty() or @count_in_month(month) <= 90_000)
-    and subtotal_checks.checked(entered, latest.figures) returns ordered
+    and subtotal_checks.checked(entered, figures) returns ordered
     and (every it in @waiting_in(month) { not is_subtotal(ordered, it.finding.line) })
     and every it in ordered { cents_on(it.line, @accepted_for(month, number + 1)) == 0 }
 }

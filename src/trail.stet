@@ -86,6 +86,9 @@ fn has_happened(before: State, after: State, month: YearMonth, deed: Deed) -> Bo
     :changed_subtotals(change) => change.was != change.now
       and before.subtotals_of(month) == change.was
       and after.subtotals_of(month) == change.now
+    :renamed_line(change) => change.was != change.now
+      and before.names_in(month).get(change.line) == change.was
+      and after.names_in(month).get(change.line) == change.now
     :correction(taken) => after.corrections.get(taken.number) is some(now)
       and is_step_taken(month, taken, before.corrections.get(taken.number), now)
   }

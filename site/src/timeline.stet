@@ -36,6 +36,7 @@ view Account(happening: Happening) {
       <Formulas heading="Before" subtotals={change.was} names={happening.line_names}/>
       <Formulas heading="After" subtotals={change.now} names={happening.line_names}/>
     }
+    :renamed_line(change) => <p>"{actor} renamed {change.was} to {change.now}."</p>
     :correction(taken) => <StepAccount taken={taken} actor={actor} line_name={line_name}/>
   }
 }

@@ -1,0 +1,130 @@
+// Renaming a line of a month that's already recorded.
+import time { YearMonth }
+import server/scenarios { TestClient, kill, start }
+import ../share/subtotals { Subtotal }
+import ./corrections
+import ./editions
+import ./history
+import ./main { play }
+import ./months
+import ./office { february, get_accepted, hand_in, january, mistake, reissue_january }
+import ./people { invited }
+import ./records { NameChange }
+import ./register
+import ./statement {
+  amounts_in, close_misspelt, cost_of_sales, december, ebitda, net_income, payroll, rename, revenue,
+  usual_subtotals,
+}
+
+with scenarios
+
+fn names_in(client: TestClient, month: YearMonth = january) -> List<Text> {
+  client.send(Server.months.one(month)).names()
+}
+
+test "a rename changes one name in one month, goes in its history, and outlasts a restart" {
+  play(() => {
+    (cleo, bo) = close_misspelt()
+    get_accepted(bo, cleo, mistake(payroll, 1_200))
+    _ = hand_in(bo, mistake(payroll, 50))
+    var expected = bo.send(Server.months.one(january))
+    expected.lines[payroll].name = "Payroll"
+    (reports, happenings) =
+      (bo.send(Server.editions.list(january)), bo.send(Server.history.of_month(january)))
+
+    rename(cleo, payroll, "Payrol", "Payroll")
+    if each(false, true) {
+      kill()
+      start([])
+    }
+
+    expect bo.send(Server.months.one(january)) == expected
+    expect bo.send(Server.register.all()).map(it => it.line_name) == ["Payroll", "Payroll"]
+    [entry] = bo.send(Server.history.of_month(january))[happenings.size..] else never
+    expect entry.actor == "Cleo"
+      and entry.deed == :renamed_line(NameChange { line: payroll, was: "Payrol", now: "Payroll" })
+    expect bo.send(Server.editions.list(january)) == reports
+    expect names_in(bo, month: december)[payroll] == "Payrol"
+  })
+}
+
+test "the next edition has the new name, and the first keeps the old one" {
+  play(() => {
+    (cleo, bo) = close_misspelt()
+    get_accepted(bo, cleo, mistake(payroll, 1_200))
+    waiting = hand_in(bo, mistake(payroll, 50))
+    rename(cleo, payroll, "Payrol", "Payroll")
+    cleo.send(Server.corrections.accept(waiting))
+    reissue_january(cleo)
+    expect amounts_in(bo, january, 2) == [100_000, 60_000, 40_000, 21_250, 5_000, 13_750, 18_750]
+    expect bo.send(Server.editions.list(january)).map(it => it.figures[payroll].line_name)
+      == ["Payrol", "Payroll"]
+  })
+}
+
+test "a name has to differ from what the other lines are called now" {
+  play(() => {
+    (cleo, _) = close_misspelt()
+    expect rename(cleo, payroll, "Payrol", each("revenue", " REVENUE ")) fails e
+      and e.message == "Another line is already called “Revenue”."
+    rename(cleo, revenue, "Revenue", "Sales")
+    expect rename(cleo, cost_of_sales, "Cost of sales", "sales") fails e
+      and e.message == "Another line is already called “Sales”."
+    rename(cleo, payroll, "Payrol", "revenue")
+    rename(cleo, ebitda, "EBITDA", "Ebitda")
+    expect names_in(cleo) == [
+      "Sales", "Cost of sales", "Gross profit", "revenue", "Depreciation", "Net income", "Ebitda",
+    ]
+  })
+}
+
+test "a rename is refused unless a controller replaces the name that a line has" {
+  play(() => {
+    (cleo, bo) = close_misspelt()
+    for other in [bo, invited("Ada", :auditor)] {
+      expect rename(other, payroll, "Payrol", "Payroll") fails e
+        and e.message == "Only a controller can rename a line."
+    }
+
+    for line in [-1, 7] {
+      expect rename(cleo, line, "Payrol", "Payroll") fails e
+        and e.message == "January 2027 has no such line."
+    }
+
+    expect rename(cleo, payroll, "Payrol", "Payroll", month: february) fails e
+      and e.message == "February 2027 hasn't been recorded."
+    rename(cleo, payroll, "Payrol", "Payroll")
+    expect rename(invited("Dev", :controller), payroll, "Payrol", "Wages") fails e
+      and e.message == "This line has been renamed “Payroll” since you saw it."
+    expect names_in(bo)[payroll] == "Payroll"
+  })
+}
+
+test "a rename ends a preview even if it's undone, but saving the same name changes nothing" {
+  play(() => {
+    (cleo, bo) = close_misspelt()
+    get_accepted(bo, cleo, mistake(revenue, 1))
+    basis = cleo.send(Server.editions.preview(january)).basis
+    rename(cleo, payroll, "Payrol", "Payrol")
+    rename(cleo, payroll, "Payrol", "Payroll", month: december)
+    expect cleo.send(Server.editions.preview(january)).basis == basis
+    expect cleo.send(Server.history.of_month(january)).size == 3
+
+    rename(cleo, payroll, "Payrol", "Payroll")
+    if each(false, true) { rename(cleo, payroll, "Payroll", "Payrol") }
+    expect cleo.send(Server.editions.reissue(basis, "Late")) fails e
+      and e.message == "A line was renamed after you opened this preview, so nothing was published."
+  })
+}
+
+test "other refusals call a line by its new name" {
+  play(() => {
+    (cleo, bo) = close_misspelt()
+    rename(cleo, net_income, "Net income", "Profit")
+    expect hand_in(bo, mistake(net_income, 5)) fails e
+      and e.message.starts_with("“Profit” is a subtotal.")
+    no_parts = Subtotal { line: net_income }
+    expect cleo.send(Server.months.set_subtotals(january, usual_subtotals, [no_parts])) fails e
+      and e.message == "“Profit” is a subtotal with no parts."
+  })
+}
