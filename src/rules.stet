@@ -8,16 +8,8 @@ pub State is saved_state.Stored {
   staff_role = Role.controller.rank()  // The lowest rank for an export that takes `Staff`.
 
   fn rules(before: State, after: State, edit tx: Tx) {
-    State {
-      names,
-      senders,
-      editions,
-      tolerances,
-      subtotals,
-      current_names: _,
-      corrections,
-      history,
-    } = after
+    State { names, senders, editions, tolerances, subtotals, current_names, corrections, history } =
+      after
 
     is_controller = tx.role == Role.controller.rank()
 
@@ -134,6 +126,20 @@ pub State is saved_state.Stored {
       proved require if before.is_valid() { once_each }
     }
 
+    renamed_by_controller =
+      current_names.all_changes(before.current_names, (_, _, _) => is_controller)
+    tx.guard_rule("only a controller renames a line", renamed_by_controller)
+
+    names_revised = current_names.all_changes(before.current_names, (_, was, now) => {
+      now is some(saved) and saved.revision > (was?.revision else 0)
+    })
+
+    tx.guard_rule("changed names have a new revision", names_revised)
+
+    renames_alone =
+      current_names.all_changes(before.current_names, (_, _, _) => has_same_figures(before, after))
+    tx.guard_rule("a rename changes no edition, tolerance, subtotal or correction", renames_alone)
+
     settled_stay = corrections.all_changes(before.corrections, (_, was, now) => {
       now is not none and was?.status is not some(:accepted(_) | :withdrawn)
     })
@@ -248,7 +254,7 @@ pub State is saved_state.Stored {
 
   // A new release also tests these on the rows that it starts with.
   fn invariants(before: State, after: State, edit checks: saved_state.Checks) {
-    State { editions, tolerances, corrections, .. } = after
+    State { editions, tolerances, current_names, corrections, .. } = after
 
     same_lines = editions.all_changes(before.editions, (key, _, now) => {
       now is some(edition) and after.line_count(key.0) == edition.figures.size
@@ -271,6 +277,21 @@ pub State is saved_state.Stored {
         (month, _, _) => after.tolerance_count(month) == after.line_count(month),
       )
     checks.guard_rule("a month has one tolerance for each line", one_each)
+
+    one_name_each = current_names.all_changes(before.current_names, (month, _, now) => {
+      now is some(saved) and after.line_count(month) == saved.names.size
+    })
+
+    checks.guard_rule("a month has one name for each line", one_name_each)
+
+    lines_differ = editions.all_changes(before.editions, (_, _, now) => {
+      now is some(edition) and are_all_different(edition.line_names())
+    })
+      and current_names.all_changes(before.current_names, (_, _, now) => {
+        now is some(saved) and are_all_different(saved.names)
+      })
+
+    checks.guard_rule("no two lines of a month have the same name", lines_differ)
 
     lines_exist = corrections.all_changes(before.corrections, (_, _, now) => {
       now is some(saved) and after.has_line(saved.finding)
@@ -335,6 +356,14 @@ fn adds_up(before: State, month: YearMonth, number: Int, edition: Edition) -> Bo
   }
 
   true
+}
+
+// Every figure and flag is worked out from these tables.
+fn has_same_figures(before: State, after: State) -> Bool {
+  after.editions.all_changes(before.editions, (_, _, _) => false)
+    and after.tolerances.all_changes(before.tolerances, (_, _, _) => false)
+    and after.subtotals.all_changes(before.subtotals, (_, _, _) => false)
+    and after.corrections.all_changes(before.corrections, (_, _, _) => false)
 }
 
 fn own_cancel(subtotals: [Subtotal], accepted: [Correction]) -> Bool {

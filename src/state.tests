@@ -531,3 +531,81 @@ test "an edition has its month's names" {
   expect broken_by_reissuing(renamed, edition) is none
   expect broken_by_reissuing(sample_state(), edition) == rule
 }
+
+fn new_name(line: Int, was: LineName, now: LineName) -> Deed {
+  :renamed_line(NameChange { line, was, now })
+}
+
+// Renames the only line of `sample_state`, without entering that in the history.
+fn rename_to_sales(edit db: State, revision: Int = 1) {
+  db.current_names.put(january, CurrentNames { names: ["Sales"], revision })
+}
+
+const told_of_sales: List<Deed> = [new_name(0, "Revenue", "Sales")]
+
+test "only a controller renames a line" {
+  role = each(Role.auditor, Role.bookkeeper)
+  expect broken_by_cleo(db => rename_to_sales(edit db), told: told_of_sales) is none
+  expect broken_by("bo", role, db => rename_to_sales(edit db), told: told_of_sales)
+    == "only a controller renames a line"
+}
+
+test "changed names have a new revision" {
+  rule = "changed names have a new revision"
+  expect broken_by_cleo(db => rename_to_sales(edit db, revision: 0), told: told_of_sales) == rule
+  var renamed = sample_state()
+  rename_to_sales(edit renamed)
+  expect broken_from(renamed, "cleo", :controller, db => db.current_names.remove(january)) == rule
+}
+
+test "a rename changes no edition, tolerance, subtotal or correction" {
+  broken = broken_by_cleo(db => {
+    rename_to_sales(edit db)
+    match each(0..4) {
+      0 => db.editions.put((february, 1), edition_of(5))
+      1 => db.tolerances.put(january, [99])
+      2 => put_subtotals(edit db, "cleo", [])
+      else => set_status(edit db, 1, :accepted(2))
+    }
+  })
+
+  expect broken == "a rename changes no edition, tolerance, subtotal or correction"
+}
+
+test "a rename is in the history, with just the old name and the new" {
+  for deed in [
+    new_name(0, "Sales", "Revenue"),
+    new_name(0, "revenue", "Sales"),
+    new_name(0, "Revenue", "sales"),
+    new_name(1, "Revenue", "Sales"),
+    new_name(0, "Revenue", "Revenue"),
+  ] {
+    expect broken_by_cleo(db => rename_to_sales(edit db), told: [deed])
+      == "every change adds to its month's history"
+    expect broken_by_cleo(_ => {}, told: [deed]) == "an entry says only what happened"
+  }
+}
+
+test "a month has one name for each line" {
+  nameless = CurrentNames { names: [], revision: 1 }
+  expect broken_by_cleo(db => db.current_names.put(january, nameless))
+    == "every change adds to its month's history"
+  expect broken_by_cleo(db => db.current_names.put(february, nameless))
+    == "a month has one name for each line"
+}
+
+test "no two lines of a month have the same name" {
+  (name, rule): (LineName, Text?) =
+    each(("line 0", "no two lines of a month have the same name"), ("line 1", none))
+  by_renaming = broken_from(totaled_state(), "cleo", :controller, db => {
+    db.current_names.put(january, CurrentNames { names: ["Line 0", name, "Line 2"], revision: 1 })
+    enter(edit db, "cleo", new_name(1, "Line 1", name))
+  })
+
+  by_recording = broken_from(State {}, "cleo", :controller, db => {
+    record_january(edit db, [1, 2], [])
+    _ = db.editions.update((january, 1), first => { first.figures[1].line_name = name })
+  })
+
+  expect by_renaming == rule and by_recording == rule
+}

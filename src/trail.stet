@@ -14,6 +14,9 @@ fn tells_every_change(before: State, after: State) -> Bool {
     and after.subtotals.all_changes(before.subtotals, (month, _, _) => {
       tells_of_subtotals(before, after, month)
     })
+    and after.current_names.all_changes(before.current_names, (month, _, _) => {
+      tells_of_names(before, after, month)
+    })
     and after.corrections.all_changes(before.corrections, (number, was, now) => {
       tells_of_correction(before, after, number, was, now else return false)
     })
@@ -40,6 +43,17 @@ fn tells_of_subtotals(before: State, after: State, month: YearMonth) -> Bool {
   if not before.editions.has((month, 1)) { return tells(before, after, month, :published(1)) }
   change = SubtotalsChange { was: before.subtotals_of(month), now: after.subtotals_of(month) }
   tells(before, after, month, :changed_subtotals(change))
+}
+
+fn tells_of_names(before: State, after: State, month: YearMonth) -> Bool {
+  (was, now) = (before.names_in(month), after.names_in(month))
+  for line in 0..min(was.size, now.size) {
+    if was[line] == now[line] { continue }
+    change = NameChange { line, was: was[line], now: now[line] }
+    if not tells(before, after, month, :renamed_line(change)) { return false }
+  }
+
+  was.size == now.size
 }
 
 // A correction that moves to another month is in the history of both.

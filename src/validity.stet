@@ -133,6 +133,15 @@ fn State.has_waiting_on_subtotal(self, month: YearMonth) -> Bool {
   @waiting_in(month).any(it => is_subtotal(current, it.finding.line))
 }
 
+fn are_all_different(names: [LineName]) -> Bool {
+  var keys = Set<Text>()
+  for name in names {
+    if not keys.add(unicode.name_key(name)) { return false }
+  }
+
+  true
+}
+
 fn State.has_line(self, found: Finding) -> Bool {
   @line_count(found.month) is some(count) and 0 <= found.line < count
 }
