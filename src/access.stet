@@ -45,6 +45,16 @@ pub fn State.line_name(self, _viewer: Viewer, month: YearMonth, line: Int) -> Te
     else fail unrecorded(month)
 }
 
+// What a line was called when the history's entry with this id was made. That's none if the line
+// hasn't been renamed since.
+pub fn State.earlier_name(self, _viewer: Viewer, month: YearMonth, line: Int, id: Str) -> Text? {
+  if not @current_names.has(month) { return none }
+  renames = @history.all_with_key(it => it.renamed, (month, line))
+  [next] = renames.after((month, Text(id))).limit(1).values() else return none
+  :renamed_line(change) = next.deed else panic("this index only has renames")
+  change.was
+}
+
 pub fn State.line_names(self, _viewer: Viewer, month: YearMonth) -> List<Text> {
   @names_in(month).map(name => Text(name))
 }
@@ -88,14 +98,17 @@ pub fn State.twins_of(self, _viewer: Viewer, correction: Correction) -> List<Int
   alike.limit(5).keys().filter(number => number != correction.number)
 }
 
-pub fn State.month_history(self, _viewer: Viewer, month: YearMonth) -> List<Event> {
-  @history.all().under(month).values()
+// An entry's month and id, and then the entry.
+pub type HistoryRow = ((YearMonth, Text), Event)
+
+pub fn State.month_history(self, _viewer: Viewer, month: YearMonth) -> List<HistoryRow> {
+  @history.all().under(month).map(row => (row.key(), row.value()))
 }
 
 // The rows come by month, and a correction can move between months. Their ids go by time.
-pub fn State.correction_history(self, _viewer: Viewer, number: Int) -> List<(YearMonth, Event)> {
+pub fn State.correction_history(self, _viewer: Viewer, number: Int) -> List<HistoryRow> {
   rows = @history.all_with_key(it => it.correction, number).map(row => (row.key(), row.value()))
-  rows.sorted_by(((key, _)) => key.1[..]).map(((key, event)) => (key.0, event))
+  rows.sorted_by(((key, _)) => key.1[..])
 }
 
 // Other modules' claims read the rows through these, which no code can call.

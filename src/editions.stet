@@ -46,10 +46,14 @@ export query one(user: User, db: State, month: YearMonth, number: Int) -> FullRe
   reports = reports_of(db, viewer, month)
   report = reports.first_where(it => it.number == number)
     else fail calls.not_found("{month_title(month)} has no edition {number}.")
+  var corrections = register.entries(db, viewer, db.corrections_in(viewer, month, number))
+
+  // An edition reads as it was published, even once a line has been renamed.
+  for edit it in corrections { it.line_name = report.figures[it.finding.line].line_name }
   FullReport {
     report,
     previous: reports.last_where(it => it.number < number),
-    corrections: register.entries(db, viewer, db.corrections_in(viewer, month, number)),
+    corrections,
     latest_number: reports.size,
   }
 }

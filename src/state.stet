@@ -105,11 +105,12 @@ fn likeness(found: Finding) -> (YearMonth, Int, Int) {
   (found.month, found.line, found.amount.units)
 }
 
-pub data HistoryIndexes { correction: store.Index<Int> }
+pub data HistoryIndexes { correction: store.Index<Int>, renamed: store.Index<(YearMonth, Int)> }
 
 pub HistoryIndexes is store.Indexes<(YearMonth, Text), Event> {
-  fn add_keys(edit self, _key: (YearMonth, Text), event: Event) {
+  fn add_keys(edit self, key: (YearMonth, Text), event: Event) {
     if event.deed is :correction(taken) { @correction.add(taken.number) }
+    if event.deed is :renamed_line(change) { @renamed.add((key.0, change.line)) }
   }
 }
 

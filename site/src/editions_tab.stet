@@ -9,15 +9,16 @@ import ./amounts { plain }
 import ./parts_note { PartsNote }
 import ./tables { whole_table }
 
-data Row { line: Int, name: Text, formulas: List<Text> }
+data Row { line: Int, name: Text, other_names: List<Text>, formulas: List<Text> }
 Row is fields.Fields
 
-pub view EditionsTab(month: YearMonth, reports: [Report]) {
-  live names = (reports.first()?.figures else []).map(it => Text(it.line_name))
-  live rows = List.filled_by(@names.size, line => Row {
+// `names` are what the lines are called now.
+pub view EditionsTab(month: YearMonth, names: [Text], reports: [Report]) {
+  live rows = List.filled_by(names.size, line => Row {
     line,
-    name: @names[line],
-    formulas: formulas_in(reports, line, @names),
+    name: names[line],
+    other_names: other_names_in(reports, line, names[line]),
+    formulas: formulas_in(reports, line, names),
   })
 
   live all_rows = whole_table(@rows, row => row.name, columns_for(reports))
@@ -31,6 +32,7 @@ pub view EditionsTab(month: YearMonth, reports: [Report]) {
           } else {
             <span>
               {row.name}
+              for i, name in row.other_names key i { <small class="subline">" {name}"</small> }
               for i, formula in row.formulas key i { <PartsNote formula={formula}/> }
             </span>
           }
@@ -62,8 +64,23 @@ fn formulas_in(reports: [Report], line: Int, names: [Text]) -> List<Text> {
 
   numbers.map((formula, editions) => {
     if editions.size == reports.size { return copy formula }
-    "{formula} (in {if editions.size == 1 { "edition" } else { "editions" }} {editions.join(", ")})"
+    "{formula} ({in_editions(editions)})"
   })
+}
+
+// The names other than this one that a line was published under, and in which editions.
+fn other_names_in(reports: [Report], line: Int, name: Str) -> List<Text> {
+  var numbers = Map<Text, List<Text>>()
+  for report in reports {
+    published = report.figures[line].line_name
+    if published != name { numbers.get_or_insert(published, []).push("{report.number}") }
+  }
+
+  numbers.map((published, editions) => "“{published}” {in_editions(editions)}")
+}
+
+fn in_editions(numbers: [Text]) -> Text {
+  "in {if numbers.size == 1 { "edition" } else { "editions" }} {numbers.join(", ")}"
 }
 
 // Each edition's column goes by its number.

@@ -63,7 +63,7 @@ view MonthScreen(month: YearMonth, edit tab: Tab = :lines) at "/months/{month}" 
     match @tab {
       :lines => <LinesTable whole={@whole} may_set_tolerance={@me.role.may(:set_tolerance)}/>
       :corrections => <CorrectionsTable entries={@entries} is_one_month/>
-      :editions => <EditionsTab month={month} reports={@reports}/>
+      :editions => <EditionsTab month={month} names={@whole.names()} reports={@reports}/>
       :history => <Timeline happenings={@happenings}/>
     }
   </tabs.Panel>

@@ -95,6 +95,9 @@ view StaleNotice(opened: Preview, current: Preview, on.refresh) {
         if current.basis.subtotals_revision != opened.basis.subtotals_revision {
           <p>"The month's subtotals have been changed since."</p>
         }
+        if current.basis.names_revision != opened.basis.names_revision {
+          <p>"A line has been renamed since."</p>
+        }
         for late in current.corrections if not opened.basis.corrections.has(late.number) {
           <p>
             "#{late.number} has been accepted since: {signed(late.finding.amount)} on {late.line_name}."

@@ -14,7 +14,10 @@ pub view Timeline(happenings: [Happening]) {
         <Avatar name={happening.actor}/>
         <div>
           <Account happening={happening}/>
-          <small>{locale.date_time(happening.at)}</small>
+          <small>
+            {locale.date_time(happening.at)}
+            if happening.new_name is some(name) { " · The line is now called {name}." }
+          </small>
         </div>
       </li>
     }

@@ -1,0 +1,129 @@
+// What a rename leaves as it was: published editions, the history and an open preview.
+import calls { Edit }
+import test_tabs { becomes_true, css }
+import server/scenarios
+import ../corrections
+import ../main { play }
+import ../months
+import ../office { at_revision, get_accepted, hand_in, january, mistake, reissue_january }
+import ../statement { close_misspelt, december, payroll, rename, revenue, usual_subtotals }
+import ./month { cells }
+import ./register { downloaded_rows }
+import ./subtotals { formulas, usual_formulas }
+
+with scenarios, test_tabs
+
+test "a published edition, its corrections and its download read just as they did" {
+  play(() => {
+    (cleo, bo) = close_misspelt()
+    get_accepted(bo, cleo, mistake(payroll, 1_200))
+    reissue_january(cleo)
+    tab = bo.open_tab("/months/2027-01/editions/{each(1, 2)}")
+    tab.click("Download CSV")
+    (page, rows) = (tab.texts(css("main")), downloaded_rows(tab))
+    expect rows[payroll].starts_with("Payrol,")
+
+    rename(cleo, payroll, "Payrol", "Payroll")
+    tab.reload()
+    tab.click("Download CSV")
+    expect tab.texts(css("main")) == page and downloaded_rows(tab) == rows
+  })
+}
+
+test "side by side, a line has its current name, and says which editions had another" {
+  play(() => {
+    (cleo, bo) = close_misspelt()
+    for (was, now) in [("Payrol", "Payrol"), ("Payrol", "Wages"), ("Wages", "Payroll")] {
+      rename(cleo, payroll, was, now)
+      get_accepted(bo, cleo, mistake(payroll, 1))
+      reissue_january(cleo)
+    }
+
+    tab = bo.open_tab("/months/2027-01?tab=editions")
+    expect cells(tab, 4) == [
+      "Payroll “Payrol” in editions 1, 2 “Wages” in edition 3",
+      "20,000.00",
+      "20,001.00",
+      "20,002.00",
+      "20,003.00",
+    ]
+    expect cells(tab, 1)[0] == "Revenue" and formulas(tab) == usual_formulas
+  })
+}
+
+test "each entry in the history keeps the names of its time, even when two lines swap theirs" {
+  play(() => {
+    (cleo, bo) = close_misspelt()
+    seen = hand_in(bo, mistake(payroll, 50))
+    cleo.send(Server.months.set_subtotals(january, usual_subtotals, usual_subtotals[..1]))
+    rename(cleo, payroll, "Payrol", "Wages")
+    cleo.send(Server.corrections.accept(seen))
+    rename(cleo, revenue, "Revenue", "Payrol")
+    rename(cleo, payroll, "Wages", "Revenue")
+    _ = cleo.send(Server.months.set_tolerance(january, payroll, Edit.of(1_000, 5)))
+
+    tab = bo.open_tab("/months/2027-01?tab=history")
+    expect tab.texts(css(".timeline p:not(.muted)")) == [
+      "Cleo changed the tolerance of Revenue from ±1,000.00 to ±5.00.",
+      "Cleo renamed Wages to Revenue.",
+      "Cleo renamed Revenue to Payrol.",
+      "Cleo accepted #1: +50.00 on Wages.",
+      "Cleo renamed Payrol to Wages.",
+      "Cleo changed the subtotals.",
+      "Bo handed in #1: +50.00 on Payrol.",
+      "Cleo published edition 1.",
+    ]
+    expect tab.texts(css(".timeline p:has(strong)")) == [
+      "Before: {usual_formulas.join(" ").replace("Payroll", "Payrol")}",
+      "After: Gross profit = Revenue − Cost of sales",
+    ]
+    expect tab.texts(css(".timeline small")).map(it => it.cut_text(" · ").1 else "") == [
+      "",
+      "",
+      "",
+      "The line is now called Revenue.",
+      "",
+      "",
+      "The line is now called Revenue.",
+      "",
+    ]
+  })
+}
+
+test "a correction's history has each month's names, and doesn't mention a rename that was undone" {
+  play(() => {
+    (cleo, bo) = close_misspelt()
+    found = mistake(payroll, 50)
+    seen = hand_in(bo, found)
+    rename(cleo, payroll, "Payrol", "Salaries", month: december)
+    _ = bo.send(Server.corrections.revise(seen, Edit.of(found, mistake(payroll, 50, december))))
+    rename(cleo, payroll, "Salaries", "Wages", month: december)
+    cleo.send(Server.corrections.accept(at_revision(1, 2)))
+    rename(cleo, payroll, "Payrol", "Payroll")
+    rename(cleo, payroll, "Payroll", "Payrol")
+
+    tab = bo.open_tab("/corrections/1")
+    expect tab.texts(css(".timeline p:not(.muted)")) == [
+      "Cleo accepted #1: +50.00 on Wages.",
+      "Bo revised #1: +50.00 on Salaries.",
+      "Bo moved #1 to December 2026.",
+      "Bo handed in #1: +50.00 on Payrol.",
+    ]
+    expect tab.texts(css(".timeline small")).map(it => it.cut_text(" · ").1 else "")
+      == ["", "The line is now called Wages.", "", ""]
+  })
+}
+
+test "an open preview doesn't take in a new name until the controller asks" {
+  play(() => {
+    (cleo, bo) = close_misspelt()
+    get_accepted(bo, cleo, mistake(payroll, 1_200))
+    tab = cleo.open_tab("/months/2027-01/reissue")
+    rename(cleo, payroll, "Payrol", "Payroll")
+    expect becomes_true(15s, () => tab.is_disabled("Publish edition 2"))
+    expect tab.texts(css(".alert.danger p")) == ["A line has been renamed since."]
+    expect cells(tab, 4)[0] == "Payrol"
+    tab.click("Open a new preview")
+    expect cells(tab, 4)[0] == "Payroll" and not tab.is_disabled("Publish edition 2")
+  })
+}
