@@ -1,6 +1,7 @@
 // A month's lines, each with its corrections piled against its published figure.
 import editing { Draft }
 import fields
+import icons { Icon }
 import time { YearMonth }
 import extra/data_table { column }
 import widgets/dialog
@@ -18,8 +19,9 @@ import ./tables { whole_table }
 data Row { line: LineStanding, corrected: Money, share_used: F64, formula: Text? }
 Row is fields.Fields
 
-pub view LinesTable(whole: MonthStanding, may_set_tolerance: Bool) {
+pub view LinesTable(whole: MonthStanding, may_set_tolerance: Bool, may_rename: Bool) {
   var editing: Int? = none
+  var renaming: Int? = none
   live names = whole.names()
   live rows = whole.lines.map(line => Row {
     line,
@@ -53,6 +55,15 @@ pub view LinesTable(whole: MonthStanding, may_set_tolerance: Bool) {
       match field {
         "line.name" => <span>
           <a href="/months/{whole.month}/lines/{line.position}">{line.name}</a>
+          if may_rename {
+            <button
+              class="ghost icon small rename screen-only"
+              aria-label="Rename {line.name}"
+              on.click={@renaming = line.position}
+            >
+              <Icon name={icons.pencil}/>
+            </button>
+          }
           <PartsNote formula={row.formula}/>
         </span>
         "line.published" => "{plain(line.published)}"
@@ -73,6 +84,9 @@ pub view LinesTable(whole: MonthStanding, may_set_tolerance: Bool) {
   </data_table.Table>
   if @editing is some(position) and whole.lines.get(position) is some(line) {
     <ToleranceDialog month={whole.month} line={line} on.close={@editing = none}/>
+  }
+  if @renaming is some(position) and whole.lines.get(position) is some(line) {
+    <RenameDialog month={whole.month} line={line} on.close={@renaming = none}/>
   }
 }
 
@@ -114,6 +128,31 @@ view ToleranceDialog(month: YearMonth, line: LineStanding, on.close) {
       <p class="muted">"This is for this month only, and the change goes into its history."</p>
       <footer>
         <button class="primary">"Save"</button>
+        <button type="button" on.click={on.close()}>"Cancel"</button>
+      </footer>
+    </form>
+  </dialog.Dialog>
+}
+
+view RenameDialog(month: YearMonth, line: LineStanding, on.close) {
+  var draft = Draft.of(line.name)
+
+  <dialog.Dialog aria-label="Rename a line" on.close={on.close()}>
+    <form
+      edits={edit @draft}
+      key={line.position}
+      on.submit={
+        await Server.months.rename_line(month, line.position, form)
+        on.close()
+      }
+    >
+      <h2>"{line.name}, {month_title(month)}"</h2>
+      <Field label="New name" autocomplete="off" value={edit @draft} autofocus/>
+      <p class="muted">
+        "This is for this month only, and the change goes into its history. Published editions keep the name that they have, and the next one gets the new name."
+      </p>
+      <footer>
+        <button class="primary">"Rename"</button>
         <button type="button" on.click={on.close()}>"Cancel"</button>
       </footer>
     </form>

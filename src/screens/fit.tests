@@ -15,6 +15,7 @@ import ../office {
 }
 import ../people { invited }
 import ../reset
+import ../statement { rename }
 
 with scenarios, test_tabs
 
@@ -79,6 +80,7 @@ fn enter_longest_words() -> TestClient {
   get_accepted(bo, dev, found)
   dev.send(Server.corrections.send_back(hand_in(bo, found), word(1_000)))
   _ = hand_in(bo, found)
+  rename(dev, revenue, word(80), "n{word(79)}")
   dev
 }
 
