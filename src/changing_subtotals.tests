@@ -151,7 +151,7 @@ test "a subtotal that's made ordinary stops following, and old editions keep it"
 
 // Runs `race` in 16 months that have no subtotals, giving it each pair of short delays. It returns
 // whether its first call won, and each has to win sometimes.
-fn race_each_way(cleo: TestClient, race: fn(YearMonth, [Duration]) -> Bool) {
+pub fn race_each_way(cleo: TestClient, race: fn(YearMonth, [Duration]) -> Bool) {
   var winners = Set<Bool>()
   for i in 0..16 {
     month = december.plus_months(-1 - i) else never
@@ -163,7 +163,7 @@ fn race_each_way(cleo: TestClient, race: fn(YearMonth, [Duration]) -> Bool) {
 }
 
 // Sends two calls, each after its delay, and returns their statuses.
-fn send_both(delays: [Duration], first: fn() -> Int, second: fn() -> Int) -> List<Int> {
+pub fn send_both(delays: [Duration], first: fn() -> Int, second: fn() -> Int) -> List<Int> {
   tasks.map_index(2, i => {
     scenarios.wait(delays[i])
     if i == 0 { first() } else { second() }

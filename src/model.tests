@@ -5,24 +5,31 @@ import server/scenarios { TestClient }
 import ../share/closing { ClosingLine }
 import ../share/money { Adjustment, Money, Tolerance }
 import ../share/subtotals { Subtotal }
+import ../share/words { LineName }
 import ./account { signed_in }
 import ./corrections
 import ./editions
-import ./history
+import ./history { Happening }
 import ./main { play }
 import ./months
 import ./office { at_revision, hand_in, january, mistake, usual_closing }
 import ./people { invited }
-import ./records { Basis, CorrectionStep, Deed, Step, SubtotalsChange, ToleranceChange }
+import ./records { Basis, CorrectionStep, Deed, NameChange, Step, SubtotalsChange, ToleranceChange }
+import ./register
+import ./statement { rename }
 
 // After Revenue and Payroll come two lines that may be subtotals. The second adds Payroll back.
 type Line = Int where 0 <= it <= 3
 
+const first_names: List<LineName> = ["Revenue", "Payroll", "Margin", "Before payroll"]
 const margin = Subtotal { line: 2, added: [0], subtracted: [1] }
 const before_payroll = Subtotal { line: 3, added: [2, 1] }
 const choices: List<List<Subtotal>> = [[], [margin], [before_payroll], [margin, before_payroll]]
 
 type Choice = Int where 0 <= it <= 3
+
+// There are few names to rename to, so that they often clash.
+const new_names: List<LineName> = ["Revenue", "revenue", "Wages", "WAGES"]
 
 // Amounts are in hundreds, so that totals often land right on a tolerance.
 type Hundreds = Int where -6 <= it <= 6 and it != 0
@@ -34,6 +41,7 @@ type Work =
   | return_oldest
   | tolerate(Line, Hundreds)
   | subtotal(Choice)
+  | rename(Line, Choice)
   | preview
   | reissue
 
@@ -43,6 +51,8 @@ data Model {
   editions: List<List<Int>> = [[500, 200, 300, 500]],
   published_with: List<List<Subtotal>>,
   subtotals: List<Subtotal>,
+  names: List<LineName> = first_names,
+  published_names: List<List<LineName>> = [first_names],
   tolerances: List<Int> = [10, 2, 4, 3],
   waiting: List<Slip> = [],
   unpublished: List<Slip> = [],
@@ -116,6 +126,7 @@ fn Model.carry_out(edit self, work: Work, cleo: TestClient, bo: TestClient) {
       }
     }
     :subtotal(choice) => @set_subtotals(choices[choice], cleo)
+    :rename(line, choice) => @rename(line, new_names[choice], cleo)
     :preview => {
       @preview = cleo.send(Server.editions.preview(january)).basis
       @is_preview_current = true
@@ -140,12 +151,24 @@ fn Model.set_subtotals(edit self, now: [Subtotal], cleo: TestClient) {
   @is_preview_current = false
 }
 
+fn Model.rename(edit self, line: Line, now: LineName, cleo: TestClient) {
+  was = copy @names[line]
+  is_taken = @names.any(other => other != was and other.equals_no_case_ascii(now))
+  is_refused = rename(cleo, line, was, now) fails _
+  expect is_refused == is_taken
+  if is_refused or now == was { return }
+  @history.push(("Cleo", :renamed_line(NameChange { line, was, now })))
+  @names[line] = now
+  @is_preview_current = false
+}
+
 fn Model.reissue(edit self, cleo: TestClient) {
   is_refused = cleo.send(Server.editions.reissue(@preview else return, "Late")) fails _
   expect is_refused == (not @is_preview_current or @unpublished.is_empty())
   if is_refused { return }
   @editions.push(List.filled_by(4, line => @latest(line) + @drift(line)))
   @published_with.push(@subtotals)
+  @published_names.push(@names)
   @history.push(("Cleo", :published(@editions.size)))
   @unpublished.clear()
   @is_preview_current = false
@@ -154,18 +177,37 @@ fn Model.reissue(edit self, cleo: TestClient) {
 fn Model.compare(self, client: TestClient) {
   reports = client.send(Server.editions.list(january))
   expect reports.map(it => it.subtotals) == @published_with
+  expect reports.map(report => report.figures.map(it => it.line_name)) == @published_names
   figures = reports.map(report => report.figures.map(it => it.amount))
   expect figures == @editions.map(edition => edition.map(in_money))
   for i, line in client.send(Server.months.one(january)).lines {
+    expect line.name == @names[i]
     expect line.drift == in_money(@drift(i))
     expect line.is_flagged() == (@drift(i).abs() > @tolerances[i])
     expect line.accepted_count == @unpublished.count(it => @sign(i, it.line) != 0)
     expect line.waiting_total == in_money(@waiting.sum(it => @sign(i, it.line) * it.hundreds))
   }
 
-  expect client.send(Server.history.of_month(january)).map(it => (it.actor, it.deed)) == @history
+  expect client.send(Server.register.all()).all(it => it.line_name == @names[it.finding.line])
+  happenings = client.send(Server.history.of_month(january))
+  expect happenings.map(it => (it.actor, it.deed)) == @history
+  check_names_of_the_time(happenings)
   counts = client.send(Server.months.list()).map(it => (it.accepted_count, it.waiting_count))
   expect counts == [(@unpublished.size, @waiting.size)]
+}
+
+// The server works back from the current names, and this works forward from the first.
+fn check_names_of_the_time(happenings: [Happening]) {
+  var names = first_names.map(name => Text(name))
+  for it in happenings {
+    match it.deed {
+      :published(_) => {}
+      :renamed_line(change) => names[change.line] = change.now
+      :changed_tolerance(change) => expect it.line_name == names[change.line]
+      :changed_subtotals(_) => expect it.line_names == names
+      :correction(taken) => expect it.line_name == names[taken.finding.line]
+    }
+  }
 }
 
 test "the server agrees with a plain model" (first: Choice, day: List<Work>) with scenarios {

@@ -1,7 +1,10 @@
 // Renaming a line of a month that's already recorded.
+import calls { Edit }
 import time { YearMonth }
 import server/scenarios { TestClient, kill, start }
 import ../share/subtotals { Subtotal }
+import ../share/words { LineName }
+import ./changing_subtotals { race_each_way, send_both }
 import ./corrections
 import ./editions
 import ./history
@@ -126,5 +129,64 @@ test "other refusals call a line by its new name" {
     no_parts = Subtotal { line: net_income }
     expect cleo.send(Server.months.set_subtotals(january, usual_subtotals, [no_parts])) fails e
       and e.message == "“Profit” is a subtotal with no parts."
+  })
+}
+
+// ## At the same time
+
+fn status_of(client: TestClient, month: YearMonth, line: Int, was: LineName, now: LineName) -> Int {
+  client.post_call(Server.months.rename_line(month, line, Edit.of(was, now))).status()
+}
+
+test "of two renames to the same name, or of the same line, exactly one goes through" {
+  (line, was, now): (Int, LineName, LineName) =
+    each((cost_of_sales, "Cost of sales", "sales"), (revenue, "Revenue", "Income"))
+  play(() => {
+    ((cleo, _), dev) = (close_misspelt(), invited("Dev", :controller))
+    race_each_way(cleo, (month, delays) => {
+      var expected = names_in(cleo, month: month)
+      statuses = send_both(
+        delays,
+        () => status_of(cleo, month, revenue, "Revenue", "Sales"),
+        () => status_of(dev, month, line, was, now),
+      )
+      expect statuses.sorted() == [200, 400]
+      if statuses[0] == 200 { expected[revenue] = "Sales" } else { expected[line] = now }
+      expect names_in(dev, month: month) == expected
+      statuses[0] == 200
+    })
+  })
+}
+
+test "renames of different lines both go through, and neither undoes the other" {
+  play(() => {
+    ((cleo, _), dev) = (close_misspelt(), invited("Dev", :controller))
+    statuses = send_both(
+      [0s, 0s],
+      () => status_of(cleo, january, revenue, "Revenue", "Sales"),
+      () => status_of(dev, january, cost_of_sales, "Cost of sales", "Purchases"),
+    )
+    expect statuses == [200, 200] and names_in(dev)[..2] == ["Sales", "Purchases"]
+  })
+}
+
+test "a reissue that races a rename never publishes a name that its preview didn't show" {
+  play(() => {
+    ((cleo, bo), dev) = (close_misspelt(), invited("Dev", :controller))
+    race_each_way(cleo, (month, delays) => {
+      get_accepted(bo, cleo, mistake(revenue, 5, month))
+      basis = cleo.send(Server.editions.preview(month)).basis
+      statuses = send_both(
+        delays,
+        () => cleo.post_call(Server.editions.reissue(basis, "Late")).status(),
+        () => status_of(dev, month, revenue, "Revenue", "Sales"),
+      )
+      expect statuses == [200, 200] or statuses == [400, 200]
+      published =
+        bo.send(Server.editions.list(month)).map(it => Text(it.figures[revenue].line_name))
+      expect published == List.filled(if statuses[0] == 200 { 2 } else { 1 }, "Revenue")
+      expect names_in(bo, month: month)[revenue] == "Sales"
+      statuses[0] == 200
+    })
   })
 }
