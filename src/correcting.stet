@@ -227,13 +227,14 @@ spec fn State.can_be_decided(self, tx: Tx, version: Version) -> Bool {
     and saved.status is :waiting
 }
 
-// No other correction has changed, and no edition, tolerance or subtotal.
+// No other correction has changed, and no edition, tolerance, subtotal or line's name.
 spec fn State.has_only_saved(self, before: State, correction: Correction) -> Bool {
   @corrections.row(correction.number) == correction
     and @corrections.differs_only_at(before.corrections, correction.number)
     and identical(@editions, before.editions)
     and identical(@tolerances, before.tolerances)
     and identical(@subtotals, before.subtotals)
+    and identical(@current_names, before.current_names)
 }
 
 spec fn State.has_only_set_status(self, before: State, number: Int, status: Status) -> Bool {

@@ -16,6 +16,7 @@ pub fn State.record_month(edit self, edit tx: Tx, entered: Closing) {
     @editions.row((entered.month, 1)) is some(first)
       and is_permutation(first.subtotals, entered.subtotals)
       and first.subtotals == @subtotals_of(entered.month)
+      and are_named_apart(first.figures)
       and first.figures.size == entered.lines.size
       and every i, line in entered.lines {
         first.figures[i] == Figure { line_name: line.name, amount: line.total }
@@ -87,7 +88,7 @@ fn check_lines(lines: [ClosingLine]) {
 }
 
 // The edition has this note and is signed by its publisher. No other has changed, nor any
-// correction.
+// correction, and no line has been renamed.
 spec fn State.has_only_published(
   self,
   before: State,
@@ -101,6 +102,7 @@ spec fn State.has_only_published(
     and edition.published_at == tx.now
     and @editions.differs_only_at(before.editions, key)
     and identical(@corrections, before.corrections)
+    and identical(@current_names, before.current_names)
 }
 
 fn State.publish(
@@ -143,7 +145,7 @@ pub fn State.set_tolerance(
   }
 
   claim identical(@editions, old @editions) and identical(@corrections, old @corrections)
-  claim identical(@subtotals, old @subtotals)
+  claim identical(@subtotals, old @subtotals) and identical(@current_names, old @current_names)
 
   permit(tx.role, :set_tolerance)
   var tolerances = @tolerances.get(month) else fail unrecorded(month)

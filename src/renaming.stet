@@ -9,6 +9,39 @@ pub fn State.rename_line(
   line: Int,
   change: Edit<LineName>,
 ) -> LineName {
+  spec sent = change.stand_in()
+  spec earlier = old @names_in(month)
+  claim succeeds
+    == (is_by(old tx, :controller)
+      and (old @editions).has((month, 1))
+      and earlier.get(line) == sent.was
+      and (sent.now == sent.was or is_free_for(earlier, line, sent.now)))
+
+  // It changes that one name in that one month, and nothing at all if the name is the same.
+  claim if succeeds {
+    result == sent.now
+      and @names_in(month).size == earlier.size
+      and every at, name in @names_in(month) {
+        name == if at == line { sent.now } else { earlier[at] }
+      }
+  }
+
+  claim @current_names.differs_only_at(old @current_names, month)
+  claim if sent.now == sent.was { identical(self, old self) }
+
+  // No two lines end up with the same name.
+  claim if succeeds and all_differ(earlier) { all_differ(@names_in(month)) }
+  claim if succeeds and old @has_valid_names() { @has_valid_names() }
+
+  // No figure, tolerance or flag changes, and no correction or part moves.
+  claim identical(@editions, old @editions)
+    and identical(@tolerances, old @tolerances)
+    and identical(@subtotals, old @subtotals)
+    and identical(@corrections, old @corrections)
+  claim every place: (YearMonth, Int) {
+    @has_drifted(place.0, place.1) == (old self).has_drifted(place.0, place.1)
+  }
+
   permit(tx.role, :rename_line)
   if not @editions.has((month, 1)) { fail unrecorded(month) }
   var names = @names_in(month)
@@ -24,7 +57,15 @@ pub fn State.rename_line(
   now
 }
 
+spec fn is_free_for(names: [LineName], line: Int, name: LineName) -> Bool {
+  every at, other in names {
+    at == line or unicode.name_key(other) != unicode.name_key(name)
+  }
+}
+
 fn check_name_is_free(names: [LineName], line: Int, name: LineName) {
+  claim succeeds == is_free_for(names, line, name)
+
   wanted = unicode.name_key(name)
   for at, other in names {
     if at != line and unicode.name_key(other) == wanted {
@@ -45,6 +86,18 @@ fn State.names_revision(self, month: YearMonth) -> Int {
 
 // An edition's amounts, under the names that their lines have now.
 fn State.figures_as_named_now(self, month: YearMonth, number: Int) -> List<Figure> {
+  claim succeeds == @editions.has((month, number))
+  claim if succeeds {
+    @editions.row((month, number)) is some(edition)
+      and result.size == edition.figures.size
+      and (every i, figure in result {
+        figure.amount == edition.figures[i].amount and @names_in(month).get(i) == figure.line_name
+      })
+      and every subtotals: Subtotals {
+        balances(subtotals, result) == balances(subtotals, edition.figures)
+      }
+  }
+
   figures = (@editions.get((month, number)) else fail unrecorded(month)).figures
   names = @names_in(month)
   List.filled_by(figures.size, line => Figure {

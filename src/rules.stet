@@ -78,6 +78,9 @@ pub State is saved_state.Stored {
     })
 
     tx.guard_rule("an edition has its month's names", has_names)
+    if not tx.skips_proof {
+      proved require if before.is_valid() { has_names }
+    }
 
     // The rule on sums goes line by line, so it would miss a correction to a line that doesn't
     // exist.
@@ -128,17 +131,21 @@ pub State is saved_state.Stored {
 
     renamed_by_controller =
       current_names.all_changes(before.current_names, (_, _, _) => is_controller)
-    tx.guard_rule("only a controller renames a line", renamed_by_controller)
+    kept_renamer = tx.keeps_rule("only a controller renames a line", renamed_by_controller)
+    proved require kept_renamer
 
     names_revised = current_names.all_changes(before.current_names, (_, was, now) => {
       now is some(saved) and saved.revision > (was?.revision else 0)
     })
 
-    tx.guard_rule("changed names have a new revision", names_revised)
+    kept_names_revised = tx.keeps_rule("changed names have a new revision", names_revised)
+    proved require kept_names_revised
 
     renames_alone =
       current_names.all_changes(before.current_names, (_, _, _) => has_same_figures(before, after))
-    tx.guard_rule("a rename changes no edition, tolerance, subtotal or correction", renames_alone)
+    kept_alone =
+      tx.keeps_rule("a rename changes no edition, tolerance, subtotal or correction", renames_alone)
+    proved require kept_alone
 
     settled_stay = corrections.all_changes(before.corrections, (_, was, now) => {
       now is not none and was?.status is not some(:accepted(_) | :withdrawn)
@@ -223,7 +230,7 @@ pub State is saved_state.Stored {
     kept_once = tx.keeps_rule("no deed is entered twice", tells_nothing_twice(before, after))
     proved require kept_once
 
-    // These three are part of `is_valid`, which is proved below.
+    // These five are part of `is_valid`, which is proved below.
     balanced = editions.all_changes(before.editions, (_, _, now) => {
       now is some(edition) and are_balanced(edition.subtotals, edition.figures)
     })
@@ -243,6 +250,21 @@ pub State is saved_state.Stored {
       )
     tx.guard_rule("no correction waits on a subtotal", none_waiting)
 
+    one_name_each = current_names.all_changes(before.current_names, (month, _, now) => {
+      now is some(saved) and after.line_count(month) == saved.names.size
+    })
+
+    tx.guard_rule("a month has one name for each line", one_name_each)
+
+    lines_differ = editions.all_changes(before.editions, (_, _, now) => {
+      now is some(edition) and are_all_different(edition.line_names())
+    })
+      and current_names.all_changes(before.current_names, (_, _, now) => {
+        now is some(saved) and are_all_different(saved.names)
+      })
+
+    tx.guard_rule("no two lines of a month have the same name", lines_differ)
+
     if not tx.skips_proof {
       // Each mutation keeps the tables in agreement by itself, and not because a guard stops it.
       proved require if before.is_valid() { after.is_valid() }
@@ -254,7 +276,7 @@ pub State is saved_state.Stored {
 
   // A new release also tests these on the rows that it starts with.
   fn invariants(before: State, after: State, edit checks: saved_state.Checks) {
-    State { editions, tolerances, current_names, corrections, .. } = after
+    State { editions, tolerances, corrections, .. } = after
 
     same_lines = editions.all_changes(before.editions, (key, _, now) => {
       now is some(edition) and after.line_count(key.0) == edition.figures.size
@@ -278,21 +300,6 @@ pub State is saved_state.Stored {
       )
     checks.guard_rule("a month has one tolerance for each line", one_each)
 
-    one_name_each = current_names.all_changes(before.current_names, (month, _, now) => {
-      now is some(saved) and after.line_count(month) == saved.names.size
-    })
-
-    checks.guard_rule("a month has one name for each line", one_name_each)
-
-    lines_differ = editions.all_changes(before.editions, (_, _, now) => {
-      now is some(edition) and are_all_different(edition.line_names())
-    })
-      and current_names.all_changes(before.current_names, (_, _, now) => {
-        now is some(saved) and are_all_different(saved.names)
-      })
-
-    checks.guard_rule("no two lines of a month have the same name", lines_differ)
-
     lines_exist = corrections.all_changes(before.corrections, (_, _, now) => {
       now is some(saved) and after.has_line(saved.finding)
     })
@@ -305,9 +312,12 @@ pub State is saved_state.Stored {
 
     checks.guard_rule("corrections are under their own numbers, with no gaps", own_numbers)
 
-    // This is for a start, when `before` is empty. `rules` tests the same of each change.
+    // These are for a start, when `before` is empty. `rules` tests the same of each change.
     all_agree = before.editions.size() > 0 or after.all_subtotals_agree()
     checks.guard_rule("the saved subtotals agree with the other tables", all_agree)
+
+    names_agree = before.editions.size() > 0 or after.all_names_agree()
+    checks.guard_rule("the saved names are one for each line, and all differ", names_agree)
 
     // The editions take the longest search, so they're proved by themselves first.
     proved require if before.is_valid() and checks.have_passed() { after.has_valid_editions() }

@@ -609,3 +609,16 @@ test "no two lines of a month have the same name" {
 
   expect by_renaming == rule and by_recording == rule
 }
+
+test "a release doesn't start on names that are shared, or aren't one for each line" {
+  var damaged = totaled_state()
+  expect damaged.all_names_agree()
+  match each(0..4) {
+    0 => _ = damaged.editions.update((january, 1), it => { it.figures[1].line_name = "line 0" })
+    1 => damaged.current_names.put(january, CurrentNames { names: ["A", "B", "a"], revision: 1 })
+    2 => damaged.current_names.put(january, CurrentNames { names: ["A", "B"], revision: 1 })
+    else => damaged.current_names.put(february, CurrentNames { names: [], revision: 1 })
+  }
+
+  expect not damaged.all_names_agree()
+}

@@ -20,6 +20,7 @@ pub fn State.set_subtotals(
   claim identical(@editions, old @editions)
     and identical(@tolerances, old @tolerances)
     and identical(@corrections, old @corrections)
+    and identical(@current_names, old @current_names)
     and @subtotals.differs_only_at(old @subtotals, month)
 
   permit(tx.role, :set_subtotals)

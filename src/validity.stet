@@ -9,6 +9,7 @@ pub spec fn State.is_valid(self) -> Bool {
     and @has_valid_subtotals()
     and @has_balanced_editions()
     and @has_none_waiting_on_subtotals()
+    and @has_valid_names()
 }
 
 pub proof fn new_state_is_valid() { claim State {}.is_valid() }
@@ -63,6 +64,37 @@ spec fn State.has_none_waiting_on_subtotals(self) -> Bool {
   every number: Int {
     if @corrections.row(number) is some(saved) and saved.status is :waiting {
       not @is_on_subtotal(saved.finding)
+    }
+  }
+}
+
+// No two lines of a month have the same name, as it was recorded or as they've been renamed.
+spec fn State.has_valid_names(self) -> Bool {
+  every month: YearMonth { @has_valid_names_in(month) }
+}
+
+spec fn State.has_valid_names_in(self, month: YearMonth) -> Bool {
+  (if @editions.row((month, 1)) is some(first) { are_named_apart(first.figures) })
+    and if @current_names.row(month) is some(current) {
+      @editions.row((month, 1))?.figures.size == current.names.size and all_differ(current.names)
+    }
+}
+
+spec fn are_named_apart(figures: [Figure]) -> Bool {
+  opaque
+
+  all_differ(figures.map(it => it.line_name))
+}
+
+// The prover doesn't know that `name_key` always returns, and `is_valid` has to.
+spec fn all_differ(names: [LineName]) -> Bool {
+  opaque
+
+  every i in 0..names.size {
+    every j in 0..i {
+      if unicode.name_key(names[i]) returns one and unicode.name_key(names[j]) returns other {
+        one != other
+      }
     }
   }
 }
@@ -133,7 +165,26 @@ fn State.has_waiting_on_subtotal(self, month: YearMonth) -> Bool {
   @waiting_in(month).any(it => is_subtotal(current, it.finding.line))
 }
 
+fn State.all_names_agree(self) -> Bool {
+  claim if result { @has_valid_names() }
+
+  for key in @editions.all().keys() {
+    edition = @editions.get(key) else panic("a walk only has saved rows")
+    if not are_all_different(edition.line_names()) { return false }
+  }
+
+  for month in @current_names.all().keys() {
+    current = @current_names.get(month) else panic("a walk only has saved rows")
+    if @line_count(month) != current.names.size { return false }
+    if not are_all_different(current.names) { return false }
+  }
+
+  true
+}
+
 fn are_all_different(names: [LineName]) -> Bool {
+  claim if result { all_differ(names) }
+
   var keys = Set<Text>()
   for name in names {
     if not keys.add(unicode.name_key(name)) { return false }
@@ -157,9 +208,9 @@ fn State.tolerance_count(self, month: YearMonth) -> Int? {
 
 // ## Over time
 
-// Whatever was published or accepted in `earlier` is just as it was, and a month's subtotals have
-// only changed along with their revision. `State.rules` proves this of each change, and the lemma
-// below carries it over any number of them.
+// Whatever was published or accepted in `earlier` is just as it was, and a month's subtotals and
+// names have only changed along with their revisions. `State.rules` proves this of each change, and
+// the lemma below carries it over any number of them.
 pub spec fn State.has_grown_from(self, earlier: State) -> Bool {
   every key: (YearMonth, Int) {
     if earlier.editions.row(key) is some(edition) { @editions.row(key) == edition }
@@ -172,6 +223,10 @@ pub spec fn State.has_grown_from(self, earlier: State) -> Bool {
     and every month: YearMonth {
       @subtotals_revision(month) > earlier.subtotals_revision(month)
         or @subtotals.row(month) == earlier.subtotals.row(month)
+    }
+    and every month: YearMonth {
+      @names_revision(month) > earlier.names_revision(month)
+        or @current_names.row(month) == earlier.current_names.row(month)
     }
 }
 
