@@ -1,6 +1,6 @@
 #!/usr/bin/env python3
 """Gives the built server ten years of months with subtotals and thousands of the largest corrections,
-kills it, and checks what it then shows and publishes."""
+renames a whole month's lines, kills it, and checks what it then shows and publishes."""
 import contextlib, http.client, json, os, pathlib, re, subprocess, time
 from decimal import Decimal
 
@@ -13,6 +13,8 @@ LINE_COUNT, CORRECTION_COUNT = 300, 5000
 SUBTOTALS = [dict(line=299, added=[0])] + [
     dict(line=i, added=[i + 1, i - 199], subtracted=[i - 99]) for i in range(200, 299)
 ]
+OLD_NAMES = [f"{i:080}" for i in range(LINE_COUNT)]
+NEW_NAMES = [f"{i:é>80}" for i in range(LINE_COUNT)]
 PASSWORD = "a-long-test-password"
 LOG = pathlib.Path("server.log")
 
@@ -68,7 +70,7 @@ def invite_bookkeeper(cleo):
 
 
 def fill_register(cleo, bo):
-    lines = [dict(id=i, name=f"{i:080}", total=LARGEST, tolerance=LARGEST) for i in range(LINE_COUNT)]
+    lines = [dict(id=i, name=OLD_NAMES[i], total=LARGEST, tolerance=LARGEST) for i in range(LINE_COUNT)]
     for month in MONTHS:
         cleo.call("months/record", entered=dict(month=month, lines=lines, subtotals=SUBTOTALS))
 
@@ -77,16 +79,22 @@ def fill_register(cleo, bo):
         number = bo.call("corrections/hand_in", found=found)
         cleo.call("corrections/accept", seen=dict(number=number, revision=1))
 
+    for line, (was, now) in enumerate(zip(OLD_NAMES, NEW_NAMES)):
+        cleo.call("months/rename_line", month=MONTHS[0], line=line, change=dict(was=was, now=now))
+
 
 def check_register(cleo):
     levels = [summary["level"] for summary in cleo.call("months/list")]
     assert levels == ["clean"] * (len(MONTHS) - 1) + ["flagged"]
-    assert len(cleo.call("register/all")) == CORRECTION_COUNT
-    assert len(cleo.call("history/of_month", month=MONTHS[0])) == 2 * CORRECTION_COUNT + 1
+    assert [it["line_name"] for it in cleo.call("register/all")] == [NEW_NAMES[0]] * CORRECTION_COUNT
+    history = cleo.call("history/of_month", month=MONTHS[0])
+    assert len(history) == 1 + 2 * CORRECTION_COUNT + LINE_COUNT
+    assert {(it["line_name"], it["new_name"]) for it in history[1:-LINE_COUNT]} == {(OLD_NAMES[0], NEW_NAMES[0])}
 
     preview = cleo.call("editions/preview", month=MONTHS[0])
     cleo.call("editions/reissue", seen=preview["basis"], note="Many mistakes")
     reports = cleo.call("editions/list", month=MONTHS[0])
+    assert [[figure["line_name"] for figure in it["figures"]] for it in reports] == [OLD_NAMES, NEW_NAMES]
     for line in [0, *range(200, 300)]:
         totals = [it["figures"][line]["amount"] for it in reports]
         assert totals == [LARGEST, LARGEST * (CORRECTION_COUNT + 1)], (line, totals)
