@@ -2,7 +2,7 @@
 
 A register of errors found in closed months, which shows when many small corrections have become large enough to reissue a report.
 
-- **Controllers** record each month's published totals and tolerances, typed or pasted from a spreadsheet. They can make a line a subtotal of others, then or later, and it follows its parts' corrections. They accept or return corrections, and reissue a month from a preview.
+- **Controllers** record each month's published totals and tolerances, typed or pasted from a spreadsheet. They can make a line a subtotal of others, then or later, and it follows its parts' corrections. They can rename a recorded month's line, though its published editions and its history keep the old name. They accept or return corrections, and reissue a month from a preview.
 - **Bookkeepers** hand in mistakes. They see what each would do to its line and to each subtotal, and whether it looks like one that's already in.
 - **Auditors** can only read. Like everyone, they see how each line's corrections pile up, the editions side by side, and who did what.
 
@@ -26,24 +26,27 @@ Of every change that the server can save (src/rules.stet, with src/trail.stet an
 - In every edition, each subtotal that it was published with has parts, and equals them to the cent. A new edition has its month's current subtotals, and those always equal their parts in the latest edition.
 - No subtotal counts a line twice, and no correction waits on one. That none includes itself is checked whenever they're saved or read, and not proved.
 - A line only becomes a subtotal if its own accepted, unpublished corrections add up to zero. That they still do when the month is reissued is checked on every reissue, and not proved.
+- No two lines of a month have the same name, as it's recorded or after any rename, and a new edition has its month's current names. Which spellings count as the same is left to Stet.
+- A rename changes no edition, tolerance, subtotal or correction, so no figure or flag.
 - An accepted or withdrawn correction never changes, and no correction is removed.
-- Only a controller publishes, sets a tolerance, changes subtotals, or accepts or returns a correction, and never their own. Only a bookkeeper hands one in, and only its author revises or withdraws it.
-- Each change is entered once in its month's history, with the right account, time, deed and amounts, or what the subtotals were and are. Nothing else is entered, and no entry is rewritten.
-- The tables agree: a recorded month has one tolerance for each line, and a correction names a line that its month has and is saved under its own number.
+- Only a controller publishes, sets a tolerance, changes subtotals, renames a line, or accepts or returns a correction, and never their own. Only a bookkeeper hands one in, and only its author revises or withdraws it.
+- Each change is entered once in its month's history, with the right account, time, deed and amounts, or what the subtotals or a line's name were and are. Nothing else is entered, and no entry is rewritten.
+- The tables agree: a recorded month has one name and one tolerance for each line, and a correction names a line that its month has and is saved under its own number.
 - Nothing raises a month's corrections above 90,000, and a month that has more is given no subtotals. No line gets so many that their total could be too large to hold. Which corrections are counted for these is only tested.
 - Nothing raises the number of corrections that one person has waiting above 500.
 - No invitation gives two accounts the same name. Which spellings count as the same is only tested.
 - Once someone has joined, their name never changes or goes. Inviting and withdrawing do edit names, so for those two the rule is checked on every call.
 
-Of each request (src/correcting.stet, src/publishing.stet, src/subtotaling.stet and src/reissuing.stet):
+Of each request (src/correcting.stet, src/publishing.stet, src/renaming.stet, src/subtotaling.stet and src/reissuing.stet):
 
-- Recording a month, setting a tolerance, changing subtotals, and handing in, revising, withdrawing, accepting or returning a correction each go through exactly when NOTES.md allows. So a decision, a revision or a withdrawal is refused if the correction has changed since the version that was sent, and a change of subtotals unless it replaces the ones that were sent as seen. Subtotals that go through are proved to equal their parts and count no line twice. That every such set goes through is only tested, as is finding what's waiting on one. Working out when a month ends is only tested, and comparing lines' names is left to Stet.
-- Each saves just what was entered, and changes no other edition, tolerance, subtotal or correction. Changing subtotals makes no edition, and changes none.
-- A reissue goes through exactly when a controller sends a preview of the next edition that lists just the corrections accepted for it, there's at least one, and the subtotals haven't changed since, even to be changed back.
+- Recording a month, setting a tolerance, changing subtotals, renaming a line, and handing in, revising, withdrawing, accepting or returning a correction each go through exactly when NOTES.md allows. So a decision, a revision or a withdrawal is refused if the correction has changed since the version that was sent, and a rename or a change of subtotals unless it replaces what was sent as seen. Subtotals that go through are proved to equal their parts and count no line twice. That every such set goes through is only tested, as is finding what's waiting on one. Working out when a month ends is only tested, and comparing lines' names is left to Stet.
+- Each saves just what was entered, and changes no other edition, tolerance, subtotal, line's name or correction. Renaming and changing subtotals make no edition, and change none. Saving a line's own name changes nothing.
+- A reissue goes through exactly when a controller sends a preview of the next edition that lists just the corrections accepted for it, there's at least one, and neither the subtotals nor the names have changed since, even to be changed back.
 
 Of what the server sends the page (src/drift.stet, src/months.stet, src/editions.stet, src/preview_proofs.stet and share/standing.stet):
 
 - A line is flagged exactly when the accepted, unpublished corrections that reach it, with their signs, add up to more than its tolerance in either direction, and a month exactly when one of its lines is. An ordinary line drifts by just its own, and a subtotal by just what its parts do.
+- A month's lines have their current names, and the latest edition's figures. The names in other lists are only tested.
 - The overview has every recorded month once, flags just those months, and names just those lines.
 - A preview's basis names just the corrections that it shows, and they account for all of the change in each figure.
 - Whatever happens after a preview is opened, a reissue from it either is refused or publishes just the names, figures and subtotals that it showed. If nothing has happened and it shows a correction, it isn't refused.
@@ -59,14 +62,14 @@ Where the proofs stop:
 ## What's only tested
 - Everything on the page: its figures, lists, drawings, downloads and warnings of duplicates, that it keeps and sends what was typed, that it sends the preview that was opened, and that long words don't hide figures.
 - Pasting. Amounts are written in many styles and read back with each decimal mark, and every short cell of some digits and separators is tried.
-- Subtotals: that just the right ones are refused and what each refusal says, which src/subtotal_checks.tests compares with a plain model. Also matching them by name for a paste or from another month, which corrections a subtotal's page piles up, and what the form and the desk say that a correction would do to them.
+- Subtotals: that just the right ones are refused and what each refusal says, which src/subtotal_checks.tests compares with a plain model. Also matching them by name for a paste or from another month and naming those that are dropped, which corrections a subtotal's page piles up, and what the form and the desk say that a correction would do to them.
 - That the exported mutations pass their arguments on to the proved methods.
-- The other queries, including the editions as they're read back, whether a correction is shown as published, the history's order and the names that it gives to accounts, the overview's counts, and "near tolerance".
+- The other queries, including the editions as they're read back, whether a correction is shown as published, the history's order and the names that it gives to accounts and lines, the overview's counts, and "near tolerance".
 - Signing in, that a stranger or a disabled person gets nothing, and that only controllers see email addresses.
 - Invitations: that each saves its sender, that just the right ones end with a controller, including those with no sender, and that a free name goes through. src/people_model.tests compares People and every mailed link with a plain list, and src/invitations.tests races a link against its sender's leaving.
-- People acting at once. src/races.tests checks all 343 ways to send three of seven acts together, and 2,000 races of all seven, against a model. src/changing_subtotals.tests races a change of subtotals against a correction, a reissue and another change.
+- People acting at once. src/races.tests checks all 343 ways to send three of seven acts together, and 2,000 races of all seven, against a model. src/changing_subtotals.tests races a change of subtotals against a correction, a reissue and another change, and src/renaming_lines.tests races a rename against a reissue and another rename.
 - Lost replies, crashes and restarts, and that the server agrees with a plain model on generated work (src/model.tests).
-- Size, with 120 months of 300 lines. The built server gets 100 subtotals in each month and 5,000 of the largest corrections (test/ten_years.py), or 90,000 in one month (slow/full_month.py), and the page gets 2,241 corrections (src/screens/large.tests). Timed by hand in Chromium with 5,000 on one line, the preview that lists them all opened in 2 to 4 seconds, and most other screens within 2. A desk with all of them waiting took 10, and that takes ten bookkeepers at their limit of 500. With 90,000 in a month, the overview and the month opened within 2 seconds, but the preview and the new edition took about 20 each. Checking subtotals takes milliseconds for 300 lines, and took 10 seconds for the most that fit in a request, which is 14,000 in 28,000 lines.
+- Size, with 120 months of 300 lines. The built server gets 100 subtotals in each month, 300 renames and 5,000 of the largest corrections (test/ten_years.py), or 90,000 corrections in one month (slow/full_month.py), and the page gets 2,241 corrections (src/screens/large.tests). Timed by hand in Chromium with 5,000 on one line, the preview that lists them all opened in 2 to 4 seconds, and most other screens within 2. A desk with all of them waiting took 10, and that takes ten bookkeepers at their limit of 500. With 90,000 in a month, the overview and the month opened within 2 seconds, but the preview and the new edition took about 20 each. Checking subtotals takes milliseconds for 300 lines, and took 10 seconds for the most that fit in a request, which is 14,000 in 28,000 lines.
 
 ## The code
 - src/state.stet has the tables, which are private to it and its parts. Reading them takes a `Viewer`, from src/access.stet. The files that src/routes.stet lists export what the page calls.
@@ -81,7 +84,7 @@ The page uses Stet's look, data table, dialogs, drafts, MultiSelect, menus, tabs
 - **sortable:** lines keep the order in which they're typed or pasted, which is the published one.
 
 ## Upgrading
-Back up first, as the next section says. An older build won't start on data that uses something it doesn't have, such as a subtotal or an invitation's sender.
+Back up first, as the next section says. An older build won't start on data that uses something it doesn't have, such as a renamed line, a subtotal or an invitation's sender.
 
 An invitation that was saved with no sender outlasts the upgrade, even if the controller who sent it has left. So open People afterward, and withdraw or resend each row that says "Invited" and has no "Invited by".
 
