@@ -56,7 +56,13 @@ pub fn close_statements(payroll_name: LineName = "Payroll") -> (TestClient, Test
 
 pub fn close_misspelt() -> (TestClient, TestClient) { close_statements(payroll_name: "Payrol") }
 
-pub fn rename(client: TestClient, line: Int, was: LineName, now: LineName, month: YearMonth = january) {
+pub fn rename(
+  client: TestClient,
+  line: Int,
+  was: LineName,
+  now: LineName,
+  month: YearMonth = january,
+) {
   saved = client.send(Server.months.rename_line(month, line, Edit.of(was, now)))
   expect saved == now
 }

@@ -61,7 +61,11 @@ view MonthScreen(month: YearMonth, edit tab: Tab = :lines) at "/months/{month}" 
   </tabs.Tabs>
   <tabs.Panel id="month" class="stack">
     match @tab {
-      :lines => <LinesTable whole={@whole} may_set_tolerance={@me.role.may(:set_tolerance)} may_rename={@me.role.may(:rename_line)}/>
+      :lines => <LinesTable
+        whole={@whole}
+        may_set_tolerance={@me.role.may(:set_tolerance)}
+        may_rename={@me.role.may(:rename_line)}
+      />
       :corrections => <CorrectionsTable entries={@entries} is_one_month/>
       :editions => <EditionsTab month={month} names={@whole.names()} reports={@reports}/>
       :history => <Timeline happenings={@happenings}/>
