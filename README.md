@@ -19,51 +19,62 @@ Open http://127.0.0.1:8080 and sign in as that first controller. Record a month,
 To check it, run `stet prove --thorough` and `stet test --thorough --scripts`. They need Node 22.15 or later, Python 3 and Chromium. slow/full_month.py takes a few minutes more, and is run by hand after `stet build`.
 
 ## What's proved
-Of every change that the server can save (src/rules.stet, with src/trail.stet and src/validity.stet):
+These are proved of the server. What the page does with its answers is only tested, and the proofs' other limits are at the end of this section.
+
+Whatever anyone sends (src/rules.stet, with src/trail.stet and src/validity.stet):
 
 - Published editions never change, and are numbered with no gaps.
-- Each ordinary line of a new edition is the one before it plus the corrections accepted for it, each counted once and none left out. A correction can only be accepted for its month's next edition.
-- In every edition, each subtotal that it was published with has parts, and equals them to the cent. A new edition has its month's current subtotals, and those always equal their parts in the latest edition.
-- No subtotal counts a line twice, and no correction waits on one. That none includes itself is checked whenever they're saved or read, and not proved.
-- A line only becomes a subtotal if its own accepted, unpublished corrections add up to zero. That they still do when the month is reissued is checked on every reissue, and not proved.
-- No two lines of a month have the same name, as it's recorded or after any rename, and a new edition has its month's current names. Which spellings count as the same is left to Stet.
+- A correction is only accepted for its month's next edition. There, each ordinary line is its previous figure plus its accepted corrections, with none left out or counted twice.
+- A new edition has its month's current names and subtotals.
+- A subtotal has parts, and equals them to the cent. That holds in each edition that was published with it, and for a month's current subtotals in its latest edition.
+- No subtotal counts a line twice, and no correction waits on a subtotal.
+- A line only becomes a subtotal if its own accepted, unpublished corrections add up to zero.
+- No two lines of a month have the same name, ignoring case and spaces at the ends. Names that only look alike pass, such as "Cost of sales" with one space doubled. So do two that differ in the case of a Turkish ı or İ.
 - A rename changes no edition, tolerance, subtotal or correction, so no figure or flag.
 - An accepted or withdrawn correction never changes, and no correction is removed.
-- Only a controller publishes, sets a tolerance, changes subtotals, renames a line, or accepts or returns a correction, and never their own. Only a bookkeeper hands one in, and only its author revises or withdraws it.
-- Each change is entered once in its month's history, with the right account, time, deed and amounts, or what the subtotals or a line's name were and are. Nothing else is entered, and no entry is rewritten.
-- The tables agree: a recorded month has one name and one tolerance for each line, and a correction names a line that its month has and is saved under its own number.
-- Nothing raises a month's corrections above 90,000, and a month that has more is given no subtotals. No line gets so many that their total could be too large to hold. Which corrections are counted for these is only tested.
-- Nothing raises the number of corrections that one person has waiting above 500.
-- No invitation gives two accounts the same name. Which spellings count as the same is only tested.
-- Once someone has joined, their name never changes or goes. Inviting and withdrawing do edit names, so for those two the rule is checked on every call.
+- Only a controller records or reissues a month, sets a tolerance, changes subtotals, renames a line, or accepts or returns a correction. Nobody accepts or returns their own.
+- Only a bookkeeper hands in a correction, and only its author revises or withdraws it.
+- Each change to a month or a correction is entered once in that month's history, with who did it, when, and just what changed. Nothing else is entered, and no entry is rewritten. Invitations and changes of role have no history.
+- The saved data fits together: each line has one name and one tolerance, and each correction has its own number and is on a line that its month has.
+- Nothing takes a month above 90,000 corrections, and one that already has more is given no subtotals. No line gets so many that their total could be too large to hold. Counting them, which leaves out those that are returned or withdrawn, is only tested.
+- Nothing takes one person above 500 waiting corrections.
+- No invitation gives two accounts the same name, though a controller added by the server's settings may share one. Which spellings count as the same is only tested.
 
-Of each request (src/correcting.stet, src/publishing.stet, src/renaming.stet, src/subtotaling.stet and src/reissuing.stet):
+When a request goes through (src/correcting.stet, src/publishing.stet, src/renaming.stet, src/subtotaling.stet and src/reissuing.stet):
 
-- Recording a month, setting a tolerance, changing subtotals, renaming a line, and handing in, revising, withdrawing, accepting or returning a correction each go through exactly when NOTES.md allows. So a decision, a revision or a withdrawal is refused if the correction has changed since the version that was sent, and a rename or a change of subtotals unless it replaces what was sent as seen. Subtotals that go through are proved to equal their parts and count no line twice. That every such set goes through is only tested, as is finding what's waiting on one. Working out when a month ends is only tested, and comparing lines' names is left to Stet.
-- Each saves just what was entered, and changes no other edition, tolerance, subtotal, line's name or correction. Renaming and changing subtotals make no edition, and change none. Saving a line's own name changes nothing.
-- A reissue goes through exactly when a controller sends a preview of the next edition that lists just the corrections accepted for it, there's at least one, and neither the subtotals nor the names have changed since, even to be changed back.
+- Recording a month, setting a tolerance, renaming a line, and handing in, revising, withdrawing, accepting or returning a correction each go through exactly when NOTES.md allows. Working out whether a month has ended is only tested.
+- Subtotals are refused if they break a rule above. That all others go through is only tested.
+- Acting on a correction is refused if it has changed since the person saw it. A new tolerance, name or set of subtotals is refused unless it replaces the one that they saw.
+- Each of these requests saves just what was entered, and changes no other edition, tolerance, subtotal, line's name or correction. Renaming and changing subtotals make no edition, and saving a line's own name changes nothing.
+- A controller's reissue goes through exactly when it has a correction to publish and its preview is still current. A preview stops being current once the month is reissued, has another correction accepted, or has its subtotals or names changed, even if they're changed back.
 
-Of what the server sends the page (src/drift.stet, src/months.stet, src/editions.stet, src/preview_proofs.stet and share/standing.stet):
+What the server works out for the page (src/drift.stet, src/months.stet, src/editions.stet, src/preview_proofs.stet and share/standing.stet):
 
-- A line is flagged exactly when the accepted, unpublished corrections that reach it, with their signs, add up to more than its tolerance in either direction, and a month exactly when one of its lines is. An ordinary line drifts by just its own, and a subtotal by just what its parts do.
-- A month's lines have their current names, and the latest edition's figures. The names in other lists are only tested.
-- The overview has every recorded month once, flags just those months, and names just those lines.
-- A preview's basis names just the corrections that it shows, and they account for all of the change in each figure.
+- A line is flagged exactly when its accepted, unpublished corrections, with their signs, add up to more than its tolerance in either direction. For a subtotal, those are the corrections that reach it through its parts. A month is flagged exactly when one of its lines is.
+- A month's lines have their current names, and the latest edition's figures.
+- The overview has every recorded month once, and picks out just the months and lines that are flagged.
+- A preview lists just the corrections that its reissue would publish, and they account for all of the change in each figure.
 - Whatever happens after a preview is opened, a reissue from it either is refused or publishes just the names, figures and subtotals that it showed. If nothing has happened and it shows a correction, it isn't refused.
+
+These rules are checked as the server runs, and a change that breaks one isn't saved. They aren't fully proved:
+
+- No subtotal includes itself.
+- A subtotal's own corrections, from when it was an ordinary line, still add up to zero when its month is reissued.
+- Once someone has joined, their name never changes or goes, and only a controller sets someone else's name.
+- "Invited by" is whoever last sent the invitation, and stays once the person has joined. An unused invitation's sender is still a controller, and isn't disabled.
 
 Where the proofs stop:
 
-- They rely on Stet's store, and on its sign-in for who is calling.
-- They say nothing of a call that panics. A change then saves nothing, and a query leaves its screen with an error. That a full month's totals, its subtotals and its reissue don't overflow is tested, with 90,000 of the largest corrections (src/drift.tests).
-- They tell accounts apart, and not people.
-- Several take it that the tables agree. For rows that an earlier release saved, that's checked when the server starts, and it won't start if they don't.
-- Three rules are checked on every change, and not proved: that only a controller sets someone else's name, that the sender who's saved is the one inviting and stays once the person has joined, and that an unused invitation's sender is still a controller and isn't disabled.
+- They rely on Stet's store, on its sign-in for who is calling and in what role, and on its way of comparing names.
+- They tell accounts apart, and not people. Someone with two accounts can hand in from one and accept from the other.
+- They don't rule out an internal error (a panic). A change then saves nothing, and a screen shows an error. That a full month's totals, subtotals and reissue don't overflow is tested, with 90,000 of the largest corrections (src/drift.tests).
+- Several assume that the saved data fits together. For data from an earlier release, the server checks that when it starts, and won't start if it doesn't.
 
 ## What's only tested
 - Everything on the page: its figures, lists, drawings, downloads and warnings of duplicates, that it keeps and sends what was typed, that it sends the preview that was opened, and that long words don't hide figures.
 - Pasting. Amounts are written in many styles and read back with each decimal mark, and every short cell of some digits and separators is tried.
 - Subtotals: that just the right ones are refused and what each refusal says, which src/subtotal_checks.tests compares with a plain model. Also matching them by name for a paste or from another month and naming those that are dropped, which corrections a subtotal's page piles up, and what the form and the desk say that a correction would do to them.
-- That the exported mutations pass their arguments on to the proved methods.
+- That each request is passed on unchanged to the proved code, and that a month's page, a line's page and the desk are sent the right part of its answer.
 - The other queries, including the editions as they're read back, whether a correction is shown as published, the history's order and the names that it gives to accounts and lines, the overview's counts, and "near tolerance".
 - Signing in, that a stranger or a disabled person gets nothing, and that only controllers see email addresses.
 - Invitations: that each saves its sender, that just the right ones end with a controller, including those with no sender, and that a free name goes through. src/people_model.tests compares People and every mailed link with a plain list, and src/invitations.tests races a link against its sender's leaving.
