@@ -54,6 +54,18 @@ pub fn close_statements(payroll_name: LineName = "Payroll") -> (TestClient, Test
   (cleo, invited("Bo"))
 }
 
+// December's first line is Grants, so each position there is a different line from January's.
+pub const grants = 0
+
+// Records January with its subtotals, and December with Grants and none. Returns Cleo and Bo.
+pub fn close_with_grants() -> (TestClient, TestClient) {
+  cleo = signed_in("Cleo")
+  var earlier = statement_for(december, subtotals: [])
+  earlier.lines.insert(grants, ClosingLine { id: 7, name: "Grants", total: 2_000, tolerance: 500 })
+  for entered in [earlier, statement_for(january)] { _ = cleo.send(Server.months.record(entered)) }
+  (cleo, invited("Bo"))
+}
+
 pub fn close_misspelt() -> (TestClient, TestClient) { close_statements(payroll_name: "Payrol") }
 
 pub fn rename(
