@@ -1,11 +1,14 @@
 // Revising one correction on two devices.
+import calls { Edit }
 import test_tabs { BrowserTab, css, wait }
 import server/scenarios { TestClient }
+import ../../share/finding { Finding }
 import ../../share/words { month_title }
 import ../cases
+import ../corrections
 import ../main { play }
-import ../office { hand_in, mistake }
-import ../statement { close_with_grants, revenue }
+import ../office { at_revision, hand_in, mistake }
+import ../statement { close_with_grants, december, grants, payroll, revenue }
 
 with scenarios, test_tabs
 
@@ -76,5 +79,54 @@ test "an open revision keeps its line when the correction is moved on another de
     expect place_in_form(tab) == decembers_grants
     keep_pressing(tab)
     expect [decembers_grants, januarys_payroll].has(saved_place(bo))
+  })
+}
+
+type Absence = stays_unaware | stays | leaves | reloads
+
+// The third leaves the form as it opened, and the last leaves its line to be picked.
+const picks: [Str] = [
+  januarys_payroll,
+  decembers_grants,
+  "January 2027: Revenue",
+  "December 2026: Payroll",
+  "December 2026",
+]
+
+const moves: List<Finding> = [
+  mistake(payroll, 900),
+  mistake(grants, 900, december),
+  mistake(grants + 2, 900, december),
+]
+
+test "whatever is picked on two devices, the form and the correction only have a pair that Bo chose" {
+  set_time_limit(5m)
+  play(() => {
+    bo = bo_with_a_correction()
+    (tab, mine, absence) = (bo.open_tab(form_address), each(picks), each(Absence.all))
+    pick(tab, mine)
+    tab.type("What went wrong", "Paid twice")
+    if absence is :leaves { tab.click("Your desk") }
+    change = Edit.of(mistake(revenue, 900), each(moves))
+    _ = bo.send(Server.corrections.revise(at_revision(1, 1), change))
+    chosen: List<Text> = [mine, "{mine}: Choose a line", saved_place(bo)]
+
+    if absence is :reloads { tab.reload() }
+    if absence is not :stays_unaware { wait(15s) }
+    if absence is :leaves { tab.click("Revise #1") }
+    answer = each("Keep mine", "Use theirs")
+    for _ in 0..4 {
+      if tab.is_visible(answer) { tab.click(answer) }
+      shown = place_in_form(tab)
+      expect chosen.has(shown) and tab.value("What went wrong") == "Paid twice"
+      tab.click("Hand it in again")
+      if tab.address() != form_address {
+        expect saved_place(bo) == shown
+        return
+      }
+    }
+
+    // Nothing else stops him for good.
+    expect place_in_form(tab) == "December 2026: Choose a line" and saved_place(bo) == chosen[2]
   })
 }
