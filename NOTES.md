@@ -33,6 +33,7 @@ The figures:
 - A new edition is the one before it plus the corrections accepted since, line by line, and its subtotals move with their parts. So no accepted correction is left out, and none is counted twice.
 - A reissue publishes just the names, figures and subtotals that its preview showed, and the corrections that the preview listed account for every change in them.
 - A reissue is refused if another correction to that month was accepted after the controller opened the preview, if someone else has reissued the month since, or if its subtotals or its lines' names have been changed since, even if they've been changed back.
+- A correction is saved only on a month and line that its author chose together.
 - A controller decides on the correction that they saw. If it has been revised since, they have to look again.
 - An accepted or withdrawn correction never changes, and no correction is removed.
 - Every change to a month, a line's name, a tolerance, a subtotal or a correction adds to that month's history, which is never rewritten. An entry says who did it, when, and just what changed, and nothing is entered twice or without having happened. A correction that moves is in the history of both months.
@@ -66,6 +67,7 @@ The figures:
 - Amounts are in the report's one currency, with two decimals and up to twelve digits before them.
 - A correction can't be zero, and has to say what went wrong. Returning one and reissuing a month each take a reason too.
 - A waiting or returned correction can be revised in any part, which puts it back before the controllers.
+- A half-entered revision keeps the month and line that were picked in it, even if the correction is moved on another device. Handing it in then asks which of the two places to keep. If the page is reloaded before a revision's answer has come, the form may ask its author to check whether it was saved.
 - Handing in, or revising a returned correction, is refused if its author already has 500 waiting, and the form keeps what was typed. Revising a waiting one adds none. If saved data has more than 500, those can still be revised, withdrawn, accepted and returned.
 - A revision or a withdrawal is refused if the correction has changed since it was shown, as by being returned. A new tolerance is refused unless it replaces the one that was shown.
 - Coming back to a preview, even by Back or a reload, opens a new one.

@@ -1,37 +1,27 @@
 // The fields for handing in a correction or revising one.
 import editing { Draft }
 import time { YearMonth }
-import ../../share/finding { Finding }
-import ../../share/money { Money }
+import ../../share/money { Adjustment, Money }
 import ../../share/reach { reach_of }
 import ../../share/standing { LineStanding }
 import ../../share/subtotals { is_subtotal }
-import ../../share/words { month_title }
+import ../../share/words { Reason, Reference, month_title }
 import ../../src/months
 import ./amounts { plain }
 import ./impact { Impact }
 import ./layout { Field }
 
-pub view FindingFields(edit found: Draft<Finding>, recorded: [YearMonth]) {
+pub view MonthField(recorded: [YearMonth], ...select) {
   <label class="short">
     "Month"
-    // Another month may have a different line at the same position.
-    <select value={edit @found.month} required on.change={@found.line = Draft<Int>.blank()}>
+    <select required ...>
       for month in recorded key "{month}" { <option value="{month}">{month_title(month)}</option> }
     </select>
   </label>
-  if @found.month.value() is some(month) { <LineAndAmount found={edit @found} month={month}/> }
-  <div>
-    <label>"What went wrong" <textarea value={edit @found.reason} required></textarea></label>
-  </div>
-  <Field
-    label="Reference (optional)"
-    placeholder="An invoice or a journal entry"
-    value={edit @found.reference}
-  />
 }
 
-view LineAndAmount(edit found: Draft<Finding>, month: YearMonth) {
+// `chosen` is the position of the line that the select has.
+pub view LineAndAmount(month: YearMonth, chosen: Int?, edit amount: Draft<Adjustment>, ...select) {
   live whole = Server.months.one(month)
 
   shown = @whole else return
@@ -40,7 +30,7 @@ view LineAndAmount(edit found: Draft<Finding>, month: YearMonth) {
     <div>
       <label>
         "Line"
-        <select value={edit @found.line} required>
+        <select required ...>
           <option value="">"Choose a line"</option>
           for line in shown.lines {
             if is_subtotal(shown.subtotals, line.position) {
@@ -55,17 +45,28 @@ view LineAndAmount(edit found: Draft<Finding>, month: YearMonth) {
     <Field
       label="Amount (negative to lower the figure)"
       autocomplete="off"
-      value={edit @found.amount}
+      value={edit @amount}
       required
     />
   </div>
-  if @found.line.value() is some(position)
+  if chosen is some(position)
       and shown.lines.get(position) is some(line)
-      and @found.amount.value() is some(amount) {
+      and @amount.value() is some(amount) {
     reach = reach_of(shown, position)
     if reach is not none { <Direction line={line} amount={amount}/> }
     <Impact line={line} reach={reach} amount={amount}/>
   }
+}
+
+pub view ReasonFields(edit reason: Draft<Reason>, edit reference: Draft<Reference>) {
+  <div>
+    <label>"What went wrong" <textarea value={edit @reason} required></textarea></label>
+  </div>
+  <Field
+    label="Reference (optional)"
+    placeholder="An invoice or a journal entry"
+    value={edit @reference}
+  />
 }
 
 // A wrong sign is the likeliest slip, so this spells out what the sign means.

@@ -7,8 +7,9 @@ import ../../share/words { month_title }
 import ../cases
 import ../corrections
 import ../main { play }
-import ../office { at_revision, hand_in, mistake }
-import ../statement { close_with_grants, december, grants, payroll, revenue }
+import ../months
+import ../office { at_revision, february, hand_in, mistake }
+import ../statement { close_with_grants, december, grants, payroll, revenue, statement_for }
 
 with scenarios, test_tabs
 
@@ -128,5 +129,41 @@ test "whatever is picked on two devices, the form and the correction only have a
 
     // Nothing else stops him for good.
     expect place_in_form(tab) == "December 2026: Choose a line" and saved_place(bo) == chosen[2]
+  })
+}
+
+test "a revision is saved once, even if its reply is lost and the page is reloaded" {
+  play(() => {
+    bo = bo_with_a_correction()
+    tab = bo.open_tab(form_address)
+    pick(tab, decembers_grants)
+    tab.set_network(:lost_reply(1))
+    tab.click("Hand it in again")
+    tab.set_network(:ok)
+    is_reloaded = each(false, true)
+    if is_reloaded { tab.reload() }
+    wait(45s)
+    if is_reloaded { tab.click("It was saved") }
+    expect saved_place(bo) == decembers_grants
+    expect bo.send(Server.cases.one(1)).version.revision == 2
+      and tab.stored_keys(:unsent).is_empty()
+  })
+}
+
+test "a new correction keeps its month and line when a later month is recorded" {
+  play(() => {
+    (cleo, bo) = close_with_grants()
+    tab = bo.open_tab("/hand-in")
+    pick(tab, januarys_payroll)
+    is_away = each(false, true)
+    if is_away { tab.click("Your desk") }
+    _ = cleo.send(Server.months.record(statement_for(february)))
+    wait(15s)
+    if is_away {
+      tab.visit("/hand-in")
+      tab.click("Continue here")
+    }
+
+    expect place_in_form(tab) == januarys_payroll
   })
 }
