@@ -10,9 +10,9 @@ import ./subtotals { formulas, usual_formulas }
 
 with scenarios, test_tabs
 
-const statement_rows = "Revenue\t100,000\nCost of sales\t60,000\nGross profit\t40,000\nPayroll\t20,000\nDepreciation\t5,000\nNet income\t15,000\nEBITDA\t20,000"
+pub const statement_rows = "Revenue\t100,000\nCost of sales\t60,000\nGross profit\t40,000\nPayroll\t20,000\nDepreciation\t5,000\nNet income\t15,000\nEBITDA\t20,000"
 
-fn paste(tab: BrowserTab, rows: Str) {
+pub fn paste(tab: BrowserTab, rows: Str) {
   tab.click("Paste from a spreadsheet")
   tab.type("Copied cells", rows)
   tab.click("Use these lines")
@@ -36,7 +36,7 @@ pub const usual_parts: List<Text> = [
   "Depreciation",
 ]
 
-fn record(tab: BrowserTab) {
+pub fn record(tab: BrowserTab) {
   tab.click("Record edition 1")
   tab.click("Record it")
 }
@@ -102,7 +102,7 @@ test "a new month starts with the subtotals as they are now, and a paste drops o
   })
 }
 
-fn warnings(tab: BrowserTab) -> List<Text> { tab.texts(css("form .alert.warning")) }
+pub fn warnings(tab: BrowserTab) -> List<Text> { tab.texts(css("form .alert.warning")) }
 
 test "the form names a subtotal that a paste drops, until it's a subtotal again" {
   set_time_limit(2m)

@@ -11,9 +11,9 @@ import ./handing_in { amount_field }
 
 with scenarios, test_tabs
 
-type Detour = reload | back | address
+pub type Detour = reload | back | address
 
-fn take_detour(tab: BrowserTab, detour: Detour) {
+pub fn take_detour(tab: BrowserTab, detour: Detour) {
   address = tab.address()
   if detour is not :reload { tab.click("Months") }
   match detour {
