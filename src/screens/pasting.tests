@@ -59,3 +59,55 @@ test "the warning doesn't stop a month being recorded, and isn't in the next for
       == if is_canceled { usual_parts } else { usual_parts[..2] + usual_parts[5..] }
   })
 }
+
+type Line = Int where 0 <= it < 7
+
+// A sheet has January's lines, apart from one that it may call something else.
+type Step = paste(renamed: Line?) | tick(Line) | go(Detour)
+type Steps = List<Step> where it.size <= 5
+
+fn sheet_with(renamed: Line?) -> Text {
+  var rows = statement_rows.lines().map(row => Text(row))
+  if renamed is some(line) { rows[line] = "Other {rows[line]}" }
+  rows.join("\n")
+}
+
+fn subtotals_in(tab: BrowserTab) -> List<Text> {
+  numbers = List.filled_by(7, line => line + 1)
+  numbers
+    .filter(it => tab.is_checked("Line {it} is a subtotal"))
+    .map(it => tab.value("Name of line {it}"))
+}
+
+fn named_as_dropped(tab: BrowserTab) -> List<Text> {
+  [warning] = warnings(tab) else return []
+  names = warning.replace(" are no ", " is no ").cut_text(" is no ").0
+  names.split_text(", ").map(name => Text(name)).sorted()
+}
+
+test "whatever follows a paste, the form names just the subtotals that pastes took and it still lacks" (
+  renamed: Line,
+  steps: Steps,
+  last: Detour,
+) {
+  set_time_limit(5m)
+  play(() => {
+    tab = close_statements().0.open_tab("/record")
+    var taken = Set<Text>()
+    for step in [Step.paste(renamed)] + steps + [Step.go(last)] {
+      before = subtotals_in(tab)
+      match step {
+        :paste(line) => paste(tab, sheet_with(line))
+        :tick(line) => tab.click("Line {line + 1} is a subtotal")
+        :go(detour) => take_detour(tab, detour)
+      }
+
+      after = subtotals_in(tab)
+      for name in before {
+        if step is not :tick(_) and not after.has(name) { taken.add(name) }
+      }
+
+      expect named_as_dropped(tab) == taken.keys().filter(name => not after.has(name)).sorted()
+    }
+  })
+}
