@@ -7,4 +7,11 @@ import ./words { LineName }
 // `id` only tells the form's rows apart.
 pub data ClosingLine { key id: Int, name: LineName, total: Amount, tolerance: Tolerance }
 
-pub data Closing { month: YearMonth, lines: List<ClosingLine>, subtotals: List<Subtotal> = [] }
+// `dropped` names the subtotals that pastes have taken out of the form. The server ignores it, and
+// it's here so that it's kept for just as long as the rest of a half-entered month.
+pub data Closing {
+  month: YearMonth,
+  lines: List<ClosingLine>,
+  subtotals: List<Subtotal> = [],
+  dropped: List<Text> = [],
+}

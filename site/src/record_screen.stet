@@ -19,11 +19,9 @@ view RecordScreen() at "/record" in Shell {
   live template = await Server.months.template()
   var draft = Draft<Closing>.blank().preset((edit new) => start_from(edit new, @template))
   var is_pasting = false
-
-  // The subtotals that pastes have dropped. A later paste doesn't bring one back, so it stays here.
-  var dropped: List<Text> = []
   live names = @draft.lines.map(line => Text(line.name.text()))
   live subtotals = @draft.subtotals.value() else panic("no part of a subtotal is typed")
+  live dropped = @draft.dropped.value() else panic("no dropped name is typed")
 
   fn remove_line(at: Int) {
     @draft.subtotals.set(without_line(@subtotals, @draft.lines.size, at))
@@ -34,7 +32,9 @@ view RecordScreen() at "/record" in Shell {
     earlier = @template.latest?.lines else []
     new_names = lines.map(line => Text(line.name))
     lost = left_behind(@subtotals, @names, new_names).map(line => name_of(@names, line))
-    @dropped = other_than(@dropped, lost) + lost
+
+    // A later paste doesn't bring a subtotal back, so those that were dropped earlier stay named.
+    @draft.dropped.set(other_than(@dropped, lost) + lost)
     @draft.subtotals.set(carried_over(@subtotals, @names, new_names))
     @draft.lines.clear()
     for line in lines {

@@ -2,7 +2,7 @@
 import test_tabs { BrowserTab }
 import server/scenarios
 import ../main { play }
-import ../statement { close_statements }
+import ../statement { close_statements, net_income, rename }
 import ./record_subtotals {
   choose_parts, chosen_parts, paste, record, statement_rows, usual_parts, warnings,
 }
@@ -57,6 +57,21 @@ test "the warning doesn't stop a month being recorded, and isn't in the next for
     expect warnings(tab).is_empty()
     expect chosen_parts(tab)
       == if is_canceled { usual_parts } else { usual_parts[..2] + usual_parts[5..] }
+  })
+}
+
+test "the warning comes back with a half-entered month that waited to be continued" {
+  set_time_limit(2m)
+  play(() => {
+    (cleo, _) = close_statements()
+    tab = cleo.open_tab("/record")
+    paste_with_wages(tab)
+    shown = warnings(tab)
+    tab.click("Months")
+    rename(cleo, net_income, "Net income", "Profit")
+    tab.visit("/record")
+    tab.click("Continue here")
+    expect warnings(tab) == shown and shown.size == 1
   })
 }
 
