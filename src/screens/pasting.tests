@@ -2,7 +2,9 @@
 import test_tabs { BrowserTab }
 import server/scenarios
 import ../main { play }
-import ../statement { close_statements, net_income, rename }
+import ../months
+import ../office { february, get_accepted, mistake }
+import ../statement { close_statements, ebitda, net_income, payroll, rename, revenue }
 import ./record_subtotals {
   choose_parts, chosen_parts, paste, record, statement_rows, usual_parts, warnings,
 }
@@ -124,5 +126,35 @@ test "whatever follows a paste, the form names just the subtotals that pastes to
 
       expect named_as_dropped(tab) == taken.keys().filter(name => not after.has(name)).sorted()
     }
+  })
+}
+
+// ## Tolerances
+
+fn tolerances_in(tab: BrowserTab, lines: [Int]) -> List<Text> {
+  lines.map(line => tab.value("Tolerance of line {line + 1}"))
+}
+
+test "a row with no tolerance keeps the form's, or else takes the latest month's" {
+  set_time_limit(2m)
+  play(() => {
+    (cleo, bo) = close_statements()
+    (tab, rent) = (cleo.open_tab("/record"), 7)
+    tab.type("Tolerance of line 4", "250")
+    tab.type("Tolerance of line 1", "")
+    rows = statement_rows.replace("Payroll", "PAYROLL").replace("EBITDA", "Ebitda") + "\nRent\t500"
+    paste(tab, rows)
+    expect tolerances_in(tab, [payroll, revenue, ebitda, rent]) == ["250", "1000.00", "3000.00", ""]
+    expect subtotals_in(tab) == ["Gross profit", "Net income", "Ebitda"]
+
+    for again in [rows.replace("PAYROLL\t20,000", "PAYROLL\t20,000\t400"), rows] {
+      paste(tab, again)
+      expect tolerances_in(tab, [payroll]) == ["400.00"]
+    }
+
+    tab.type("Tolerance of line 8", "10")
+    record(tab)
+    get_accepted(bo, cleo, mistake(payroll, 401, february))
+    expect bo.send(Server.months.one(february)).flagged_lines().map(it => it.name) == ["PAYROLL"]
   })
 }
