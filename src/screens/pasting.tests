@@ -158,3 +158,66 @@ test "a row with no tolerance keeps the form's, or else takes the latest month's
     expect bo.send(Server.months.one(february)).flagged_lines().map(it => it.name) == ["PAYROLL"]
   })
 }
+
+// January has no Rent.
+table Name      | spelling: Str   | januarys: Str {
+  cost_of_sales | "Cost of sales" | "1000.00"
+  net_income    | "Net income"    | "2000.00"
+  rent          | "Rent"          | ""
+}
+
+type Spelling = same | capitals | padded
+
+fn Name.spelt(self, how: Spelling) -> Text {
+  match how {
+    :same => @spelling
+    :capitals => @spelling.upper_ascii()
+    :padded => "\u{a0}{@spelling} "
+  }
+}
+
+// The form may hold a tolerance that's zero, or that it would refuse.
+table Typed | entry: Str {
+  nothing   | ""
+  zero      | "0"
+  amount    | "250"
+  negative  | "-5"
+}
+
+data Row { name: Name, how: Spelling, tolerance: u8? }
+
+// `typed` goes into the form's lines from the top, and then the rows are pasted.
+data Round { typed: List<Typed>, is_reloaded: Bool, first: Row, others: List<Row> }
+type Rounds = List<Round> where 1 <= it.size <= 3
+
+test "whatever the form holds, a paste replaces a line's tolerance only with a pasted one" (
+  rounds: Rounds,
+) {
+  set_time_limit(5m)
+  play(() => {
+    tab = close_statements().0.open_tab("/record")
+    for number in [7, 5, 4, 3, 1] { tab.click("Remove line {number}") }
+    var held = Map.of([Name.cost_of_sales, :net_income], it => (it, Text(it.januarys)))
+    for round in rounds {
+      for i, name in held.keys() {
+        typed = round.typed.get(i) else continue
+        tab.type("Tolerance of line {i + 1}", typed.entry)
+        held[name] = typed.entry
+      }
+
+      if round.is_reloaded { take_detour(tab, :reload) }
+      var expected = Map<Name, Text>(), sheet = ""
+      for row in [round.first] + round.others {
+        if expected.has(row.name) { continue }
+        pasted = row.tolerance.map(it => "{it}.00") else ""
+        sheet.add("{row.name.spelt(row.how)}\t1\t{pasted}\n")
+        sources: List<Text> = [pasted, held.get(row.name) else "", row.name.januarys]
+        expected[row.name] = sources.first_where(it => it != "") else ""
+      }
+
+      paste(tab, sheet)
+      expect tolerances_in(tab, List.filled_by(expected.size, line => line)) == expected.values()
+      held = expected
+    }
+  })
+}
