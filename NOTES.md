@@ -26,6 +26,7 @@ The figures:
 - A month's editions are numbered 1, 2, 3 and so on, with no gaps.
 - No two lines of a month have the same name, whatever their case.
 - Renaming changes no figure, tolerance or flag. Each correction stays on its line, and each subtotal keeps its parts.
+- A paste replaces a line's tolerance only with a pasted one.
 - A subtotal that a paste drops stays named in the form until it's restored, or the month is recorded or given up.
 - A recorded month has one tolerance for each line. A correction names a line that its month has, and corrections are numbered with no gaps.
 - A month takes up to 90,000 corrections that are waiting, accepted or published, so that they can always be added up. Handing in or revising is refused if it would add one more. A saved month that has more can't have subtotals.
@@ -50,6 +51,7 @@ The figures:
 - A subtotal's parts may be above or below it, and may be subtotals. They're shown with the added ones first. A refusal names the subtotal, and gives the difference if it doesn't equal its parts.
 - A line is counted twice if, once every subtotal among the parts is spelled out in ordinary lines and those that cancel are dropped, it's still added twice or subtracted twice.
 - Pasting keeps each of the form's subtotals whose own line and parts are all still there, and starting from another month's takes those whose lines this month has. Both go by the lines' current names, whatever their case, and name the subtotals that they drop. Removing a line from the form takes it out of any subtotal.
+- A pasted row with no tolerance keeps what the form has for the line of that name, even if that isn't yet a valid one. If that's nothing, it takes the latest month's, or else stays blank. Names match as they do for subtotals.
 - The warning of a dropped subtotal lasts through later pastes, reloads and other screens, and doesn't stop the month being recorded. It goes while a line of that name is a subtotal, and is back if none is.
 - A controller sets, changes or removes all of a month's subtotals in one step, at any time. That's refused unless it replaces the subtotals that were shown, and its screen doesn't take in someone else's change until it's asked to. Saving the same ones again changes nothing, and a half-entered change isn't kept through a reload.
 - A subtotal's page piles up only the corrections that reach it through its parts. Its own, from when it was an ordinary line, are still in the month's counts, its lists and the next edition's. Those have each correction once.

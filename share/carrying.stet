@@ -14,7 +14,8 @@ pub fn left_behind(subtotals: [Subtotal], names: [Text], new_names: [Text]) -> L
   subtotals.filter(it => not is_whole(it, places)).map(it => it.line)
 }
 
-fn places_by_name(names: [Text], new_names: [Text]) -> List<Int?> {
+// Where each of `names` is among `new_names`, if it's there.
+pub fn places_by_name(names: [Text], new_names: [Text]) -> List<Int?> {
   var by_name = Map<Text, Int>()
   for at, name in new_names { by_name[unicode.name_key(name)] = at }
   names.map(name => by_name.get(unicode.name_key(name)))

@@ -6,9 +6,11 @@ import router
 import time { YearMonth }
 import unicode
 import widgets/dialog
-import ../../share/carrying { carried_over, left_behind, without_line }
+import ../../share/carrying { carried_over, left_behind, places_by_name, without_line }
 import ../../share/closing { Closing, ClosingLine }
+import ../../share/money { Tolerance }
 import ../../share/pasted { PastedLine }
+import ../../share/standing { LineStanding }
 import ../../share/words { month_title }
 import ../../src/months { Template }
 import ./layout { Shell }
@@ -29,21 +31,20 @@ view RecordScreen() at "/record" in Shell {
   }
 
   fn replace_lines(lines: [PastedLine]) {
-    earlier = @template.latest?.lines else []
     new_names = lines.map(line => Text(line.name))
     lost = left_behind(@subtotals, @names, new_names).map(line => name_of(@names, line))
 
     // A later paste doesn't bring a subtotal back, so those that were dropped earlier stay named.
     @draft.dropped.set(other_than(@dropped, lost) + lost)
     @draft.subtotals.set(carried_over(@subtotals, @names, new_names))
+    kept = tolerances_for(new_names, @draft.lines, @template.latest?.lines else [])
     @draft.lines.clear()
-    for line in lines {
+    for i, line in lines {
       edit row = @draft.lines.add()
       row.id.set(new_row_id())
       row.name.set(line.name)
       row.total.set(line.total)
-      usual = earlier.first_where(it => it.name == line.name)?.tolerance
-      if (line.tolerance else usual) is some(tolerance) { row.tolerance.set(tolerance) }
+      row.tolerance = line.tolerance.map(it => Draft.of(it)) else kept[i]
     }
   }
 
@@ -138,6 +139,21 @@ view RecordScreen() at "/record" in Shell {
   if @is_pasting {
     <PasteDialog on.lines={replace_lines(value)} on.close={@is_pasting = false}/>
   }
+}
+
+// What the form has for each name, just as it was typed, or else what the latest month has.
+fn tolerances_for(
+  names: [Text],
+  rows: Draft<List<ClosingLine>>,
+  latest: [LineStanding],
+) -> List<Draft<Tolerance>> {
+  filled = rows.filter(row => not row.tolerance.text().is_blank())
+  in_form = places_by_name(names, filled.map(row => Text(row.name.text())))
+  in_latest = places_by_name(names, latest.map(line => Text(line.name)))
+  List.filled_by(names.size, i => {
+    if in_form[i] is some(at) { return filled[at].tolerance }
+    if in_latest[i] is some(at) { Draft.of(latest[at].tolerance) } else { Draft<Tolerance>.blank() }
+  })
 }
 
 fn other_than(names: [Text], others: [Text]) -> List<Text> {

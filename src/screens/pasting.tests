@@ -1,9 +1,10 @@
 // What a paste does to a month that's half entered.
 import test_tabs { BrowserTab }
 import server/scenarios
+import ../account { sign_in_by_form }
 import ../main { play }
 import ../months
-import ../office { february, get_accepted, mistake }
+import ../office { close_january, february, get_accepted, mistake }
 import ../statement { close_statements, ebitda, net_income, payroll, rename, revenue }
 import ./record_subtotals {
   choose_parts, chosen_parts, paste, record, statement_rows, usual_parts, warnings,
@@ -156,6 +157,20 @@ test "a row with no tolerance keeps the form's, or else takes the latest month's
     record(tab)
     get_accepted(bo, cleo, mistake(payroll, 401, february))
     expect bo.send(Server.months.one(february)).flagged_lines().map(it => it.name) == ["PAYROLL"]
+  })
+}
+
+test "a tolerance that was typed with a decimal comma means the same after a paste" {
+  play(() => {
+    (cleo, tab) = (close_january(), test_tabs.open_blank_tab())
+    tab.set_language("en-DE")
+    tab.visit("/record")
+    sign_in_by_form(tab, "cleo", "a-password")
+    tab.type("Tolerance of line 2", "1250,5")
+    paste(tab, "Payroll\t1\nRevenue\t2")
+    if each(false, true) { take_detour(tab, :reload) }
+    record(tab)
+    expect cleo.send(Server.months.one(february)).lines.map(it => it.tolerance) == [1_250.50, 1_000]
   })
 }
 
