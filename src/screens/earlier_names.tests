@@ -1,12 +1,15 @@
 // What a rename leaves as it was: published editions, the history and an open preview.
 import calls { Edit }
-import test_tabs { becomes_true, css }
-import server/scenarios
+import test_tabs { BrowserTab, becomes_true, css }
+import server/scenarios { TestClient }
 import ../corrections
 import ../main { play }
 import ../months
 import ../office { at_revision, get_accepted, hand_in, january, mistake, reissue_january }
-import ../statement { close_misspelt, december, payroll, rename, revenue, usual_subtotals }
+import ../statement {
+  close_misspelt, close_statements, december, depreciation, payroll, rename, revenue,
+  usual_subtotals,
+}
 import ./month { cells }
 import ./register { downloaded_rows }
 import ./subtotals { formulas, usual_formulas }
@@ -125,5 +128,53 @@ test "an open preview doesn't take in a new name until the controller asks" {
     expect cells(tab, 4)[0] == "Payrol"
     tab.click("Open a new preview")
     expect cells(tab, 4)[0] == "Payroll" and not tab.is_disabled("Publish edition 2")
+  })
+}
+
+// ## What a line was called in the edition before
+
+fn earlier_names(tab: BrowserTab) -> List<Text> {
+  rows = tab.texts(css("tbody tr[aria-rowindex] > :first-child"))
+  rows.filter(it => it.contains(" in edition ")).map(it => it.cut_text(" = ").0)
+}
+
+fn open_edition(client: TestClient, number: Int) -> BrowserTab {
+  client.open_tab("/months/2027-01/editions/{number}")
+}
+
+test "a new edition says what its lines were called in the one before, even if two have swapped" {
+  set_time_limit(2m)
+  play(() => {
+    (cleo, bo) = close_statements()
+    rename(cleo, payroll, "Payroll", "Spare")
+    rename(cleo, depreciation, "Depreciation", "Payroll")
+    rename(cleo, payroll, "Spare", "Depreciation")
+    get_accepted(bo, cleo, mistake(revenue, 10))
+    preview = cleo.open_tab("/months/2027-01/reissue")
+    reissue_january(cleo)
+    (first, second, printed) = (open_edition(bo, 1), open_edition(bo, 2), open_edition(bo, 2))
+    printed.set_printing(true)
+    for tab in [preview, second, printed] {
+      expect cells(tab, 4)
+        == ["Depreciation was “Payroll” in edition 1", "20,000.00", "—", "20,000.00"]
+      expect cells(tab, 5)
+        == ["Payroll was “Depreciation” in edition 1", "5,000.00", "—", "5,000.00"]
+      expect earlier_names(tab).size == 2
+    }
+
+    expect earlier_names(first).is_empty()
+    for tab in [first, second] { tab.click("Download CSV") }
+    expect downloaded_rows(first)[3..5] == ["Payroll,20000.00", "Depreciation,5000.00"]
+    expect downloaded_rows(second)[3..5] == ["Depreciation,20000.00", "Payroll,5000.00"]
+
+    page = second.texts(css("main"))
+    rename(cleo, revenue, "Revenue", "Sales")
+    second.reload()
+    expect second.texts(css("main")) == page
+    get_accepted(bo, cleo, mistake(revenue, 10))
+    reissue_january(cleo)
+    third = open_edition(bo, 3)
+    expect earlier_names(third) == ["Sales was “Revenue” in edition 2"]
+    expect cells(third, 1)[3] == "100,020.00"
   })
 }
