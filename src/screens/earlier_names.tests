@@ -2,12 +2,13 @@
 import calls { Edit }
 import test_tabs { BrowserTab, becomes_true, css }
 import server/scenarios { TestClient }
+import ../../share/words { LineName }
 import ../corrections
 import ../main { play }
 import ../months
 import ../office { at_revision, get_accepted, hand_in, january, mistake, reissue_january }
 import ../statement {
-  close_misspelt, close_statements, december, depreciation, payroll, rename, revenue,
+  close_misspelt, close_statements, december, depreciation, payroll, rename, revenue, statement_for,
   usual_subtotals,
 }
 import ./month { cells }
@@ -176,5 +177,55 @@ test "a new edition says what its lines were called in the one before, even if t
     third = open_edition(bo, 3)
     expect earlier_names(third) == ["Sales was “Revenue” in edition 2"]
     expect cells(third, 1)[3] == "100,020.00"
+  })
+}
+
+type Renamed = Int where payroll <= it <= depreciation
+type Choice = Int where 0 <= it < 5
+
+const new_names: List<LineName> = ["PAYROLL", "Payroll ", "Payroll", "Depreciation", "Wages"]
+
+// The renames that come before each reissue.
+type Rounds = List<List<(Renamed, Choice)>> where 1 <= it.size <= 3
+
+// A page's text is read without the spaces at its ends.
+fn heading_for(was: Str, now: Str, edition: Int) -> Text {
+  if was == now { now.trim() } else { "{now.trim()} was “{was}” in edition {edition - 1}" }
+}
+
+fn expect_quoted(tab: BrowserTab, published: [List<Text>], edition: Int) {
+  (was, now) = (published[max(edition - 2, 0)], published[edition - 1])
+  for line in [revenue, payroll, depreciation] {
+    expect cells(tab, line + 1)[0] == heading_for(was[line], now[line], edition)
+  }
+}
+
+test "after any renames, each earlier figure is shown with the name that it was published under" (
+  rounds: Rounds,
+) {
+  set_time_limit(5m)
+  play(() => {
+    (cleo, bo) = close_statements()
+    var names = statement_for(january).lines.map(it => Text(it.name))
+    var published: List<List<Text>> = [names]
+    tab = cleo.open_tab("/")
+    for renames in rounds {
+      for (line, choice) in renames {
+        rename(cleo, line, names[line], new_names[choice]) catch _ { continue }
+        names[line] = new_names[choice]
+      }
+
+      get_accepted(bo, cleo, mistake(revenue, 10))
+      published.push(names)
+      tab.visit("/months/2027-01/reissue")
+      expect_quoted(tab, published, published.size)
+      reissue_january(cleo)
+    }
+
+    rename(cleo, revenue, "Revenue", "Sales")
+    for edition in 1..=published.size {
+      tab.visit("/months/2027-01/editions/{edition}")
+      expect_quoted(tab, published, edition)
+    }
   })
 }
