@@ -65,6 +65,7 @@ The figures:
 - A controller renames a line, ordinary or a subtotal, from its month's page. That's for that month only, and takes no correction, reason or reissue. The month's next edition has the new name.
 - A new name isn't blank, has up to 80 characters, and differs from the month's other lines as they're named now. Changing only its case is fine, and saving the same name changes nothing.
 - A rename is refused unless it replaces the name that was shown. A refusal says why, and keeps what was typed.
+- On a preview and on an edition's page, printed or not, a line whose name differs at all from the previous edition's says what it was called there. Later renames don't alter a published edition's page, and a download has no such note.
 - An edition lists its corrections under the names that it was published with. Side by side, the editions go by the current names, and say which of them had another.
 - An entry in the history names lines as they were called then. One about a correction or a tolerance also says what its line is called now, if that differs.
 - Amounts are in the report's one currency, with two decimals and up to twelve digits before them.

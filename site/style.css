@@ -25,6 +25,7 @@ textarea.tall { min-height: 9rem }
 .excerpt { display: -webkit-box; -webkit-box-orient: vertical; -webkit-line-clamp: 2; overflow: hidden; overflow-wrap: anywhere }
 .figure { font-size: 1.5rem }
 .written { white-space: pre-line; overflow-wrap: anywhere }
+.spaced { white-space: pre-wrap }
 .readable { max-width: 50rem }
 label.short { max-width: 14rem }
 .draft button + button { margin-inline-start: .5rem }

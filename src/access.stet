@@ -59,6 +59,16 @@ pub fn State.line_names(self, _viewer: Viewer, month: YearMonth) -> List<Text> {
   @names_in(month).map(name => Text(name))
 }
 
+// What an edition's lines were called when it was published.
+pub fn State.published_names(
+  self,
+  _viewer: Viewer,
+  month: YearMonth,
+  number: Int,
+) -> List<LineName> {
+  @editions.read((month, number), it => it.line_names()) else fail unrecorded(month)
+}
+
 pub fn State.all_corrections(self, _viewer: Viewer) -> List<Correction> {
   @corrections.all().values()
 }

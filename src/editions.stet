@@ -8,7 +8,7 @@ import ../share/entry { Entry }
 import ../share/roles { Role }
 import ../share/standing { MonthStanding }
 import ../share/subtotals { Subtotal, times_counted }
-import ../share/words { Reason, month_title }
+import ../share/words { LineName, Reason, month_title }
 import ./records { Basis, Correction, Edition, Figure }
 import ./register
 import ./state { State, Viewer }
@@ -58,7 +58,13 @@ export query one(user: User, db: State, month: YearMonth, number: Int) -> FullRe
   }
 }
 
-pub data Preview { basis: Basis, standing: MonthStanding, corrections: List<Entry> }
+// `standing` has the lines' current names, and `earlier_names` those of the latest edition.
+pub data Preview {
+  basis: Basis,
+  standing: MonthStanding,
+  earlier_names: List<LineName>,
+  corrections: List<Entry>,
+}
 
 export query preview(user: User, db: State, month: YearMonth) -> Preview {
   claim succeeds == (user.role == Role.controller.rank() and db.saved_figures(month, 1) is not none)
@@ -81,12 +87,19 @@ export query preview(user: User, db: State, month: YearMonth) -> Preview {
     }
   }
 
+  // It quotes the edition before it by the names that that was published with.
+  claim if succeeds {
+    db.saved_figures(month, result.basis.edition - 1) is some(earlier)
+      and result.earlier_names == earlier.map(it => it.line_name)
+  }
+
   viewer = state.viewer_who_may(user, :reissue)
   basis = db.reissue_basis(viewer, month)
   corrections = register.entries(db, viewer, db.corrections_in(viewer, month, basis.edition))
   standing = db.standing(viewer, month)
   proof same_sums(standing.subtotals, corrections, db.saved_for(basis))
-  Preview { basis, standing, corrections }
+  earlier_names = db.published_names(viewer, month, standing.edition)
+  Preview { basis, standing, earlier_names, corrections }
 }
 
 spec fn cents_shown(subtotals: [Subtotal], whole: Int, shown: [Entry]) -> Int {

@@ -56,6 +56,7 @@ fn restated_lines(full: FullReport) -> List<Restated> {
     now.size,
     line => Restated(
       names[line],
+      was[line].line_name,
       formula_of(full.report.subtotals, line, names),
       was[line].amount,
       now[line].amount,

@@ -3,7 +3,6 @@ import icons { Icon }
 import router
 import time { YearMonth }
 import widgets/toasts
-import ../../share/standing { MonthStanding }
 import ../../share/subtotals { formula_of }
 import ../../share/words { month_title }
 import ../../src/editions { Preview }
@@ -33,7 +32,7 @@ view ReissueScreen(month: YearMonth) at "/months/{month}/reissue" in Shell {
   } else {
     <div class="columns with-side">
       <div class="card stack wide">
-        <Restatement edition={@edition} lines={restated_lines(@opened.standing)}/>
+        <Restatement edition={@edition} lines={restated_lines(@opened)}/>
         <IncludedCorrections entries={@opened.corrections}/>
       </div>
       <form
@@ -60,11 +59,13 @@ view ReissueScreen(month: YearMonth) at "/months/{month}/reissue" in Shell {
   }
 }
 
-fn restated_lines(whole: MonthStanding) -> List<Restated> {
+fn restated_lines(preview: Preview) -> List<Restated> {
+  whole = preview.standing
   names = whole.names()
   whole.lines.map(
     line => Restated(
       line.name,
+      preview.earlier_names[line.position],
       formula_of(whole.subtotals, line.position, names),
       line.published,
       line.corrected(),

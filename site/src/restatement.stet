@@ -8,11 +8,26 @@ import ./amounts { plain, signed }
 import ./parts_note { PartsNote }
 import ./tables { whole_table }
 
-pub data Restated { name: Text, formula: Text?, was: Money, change: Money, now: Money }
+// `earlier_name` and `was` are the line's name and figure in the edition before.
+pub data Restated {
+  name: Text,
+  earlier_name: Text,
+  formula: Text?,
+  was: Money,
+  change: Money,
+  now: Money,
+}
+
 pub Restated is fields.Fields
 
-pub fn Restated.new(name: Str, formula: Text?, was: Money, now: Money) -> Restated {
-  Restated { name, formula, was, change: now - was, now }
+pub fn Restated.new(
+  name: Str,
+  earlier_name: Str,
+  formula: Text?,
+  was: Money,
+  now: Money,
+) -> Restated {
+  Restated { name, earlier_name, formula, was, change: now - was, now }
 }
 
 pub view Restatement(edition: Int, lines: List<Restated>) {
@@ -28,7 +43,15 @@ pub view Restatement(edition: Int, lines: List<Restated>) {
   <data_table.Table table={@all_rows.table} label="Figures">
     view cell(line, field) {
       match field {
-        "name" => <span>{line.name}<PartsNote formula={line.formula}/></span>
+        "name" => <span>
+          {line.name}
+          if line.earlier_name != line.name {
+            <small class="subline">
+              " was “" <span class="spaced">{line.earlier_name}</span> "” in edition {edition - 1}"
+            </small>
+          }
+          <PartsNote formula={line.formula}/>
+        </span>
         "was" => <span class="muted">{plain(line.was)}</span>
         "change" => if line.change == 0 {
           <span class="muted">"—"</span>

@@ -128,7 +128,8 @@ test "an open preview doesn't take in a new name until the controller asks" {
     expect tab.texts(css(".alert.danger p")) == ["A line has been renamed since."]
     expect cells(tab, 4)[0] == "Payrol"
     tab.click("Open a new preview")
-    expect cells(tab, 4)[0] == "Payroll" and not tab.is_disabled("Publish edition 2")
+    expect cells(tab, 4)[0] == "Payroll was “Payrol” in edition 1"
+    expect not tab.is_disabled("Publish edition 2")
   })
 }
 
@@ -139,8 +140,9 @@ fn earlier_names(tab: BrowserTab) -> List<Text> {
   rows.filter(it => it.contains(" in edition ")).map(it => it.cut_text(" = ").0)
 }
 
+// Tabs of one browser would share their downloads.
 fn open_edition(client: TestClient, number: Int) -> BrowserTab {
-  client.open_tab("/months/2027-01/editions/{number}")
+  client.open_tab("/months/2027-01/editions/{number}", browser: "reading {number}")
 }
 
 test "a new edition says what its lines were called in the one before, even if two have swapped" {
@@ -153,7 +155,8 @@ test "a new edition says what its lines were called in the one before, even if t
     get_accepted(bo, cleo, mistake(revenue, 10))
     preview = cleo.open_tab("/months/2027-01/reissue")
     reissue_january(cleo)
-    (first, second, printed) = (open_edition(bo, 1), open_edition(bo, 2), open_edition(bo, 2))
+    (first, second) = (open_edition(bo, 1), open_edition(bo, 2))
+    printed = bo.open_tab(second.address(), browser: "printing")
     printed.set_printing(true)
     for tab in [preview, second, printed] {
       expect cells(tab, 4)

@@ -28,6 +28,7 @@ test "a printed edition has its figures on the paper, beside a long name with no
     entered.lines[revenue].name =
       "4000_Revenue_from_goods_and_services_delivered_to_affiliated_companies_abroad"
     _ = cleo.send(Server.months.record(entered))
+    if each(false, true) { rename(cleo, revenue, entered.lines[revenue].name, word(80)) }
     get_accepted(invited("Bo"), cleo, mistake(revenue, 1_500))
     reissue_january(cleo)
 

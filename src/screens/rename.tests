@@ -83,8 +83,11 @@ test "the preview, the next edition and its download have the new name" {
 
     tab.visit("/months/2027-01/reissue")
     previewed = [4, 6, 7].map(row => cells(tab, row))
-    expect previewed.map(it => "{it[0]}: {it[3]}")
-      == ["Payroll: 21,250.00", "{usual_formulas[1]}: 13,750.00", "{usual_formulas[2]}: 18,750.00"]
+    expect previewed.map(it => "{it[0]}: {it[3]}") == [
+      "Payroll was “Payrol” in edition 1: 21,250.00",
+      "{usual_formulas[1]}: 13,750.00",
+      "{usual_formulas[2]}: 18,750.00",
+    ]
     tab.type("Why it's being reissued", "Late payslips")
     tab.click("Publish edition 2")
     expect tab.address() == "/months/2027-01/editions/2"
