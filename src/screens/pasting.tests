@@ -132,7 +132,7 @@ test "whatever follows a paste, the form names just the subtotals that pastes to
 
 // ## Tolerances
 
-fn tolerances_in(tab: BrowserTab, lines: [Int]) -> List<Text> {
+pub fn tolerances_in(tab: BrowserTab, lines: [Int]) -> List<Text> {
   lines.map(line => tab.value("Tolerance of line {line + 1}"))
 }
 

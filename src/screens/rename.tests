@@ -21,12 +21,12 @@ fn start_renaming(tab: BrowserTab, was: Str, now: Str) {
 
 fn save(tab: BrowserTab) { tab.click(css("dialog button.primary")) }
 
-fn rename_on_page(tab: BrowserTab, was: Str, now: Str) {
+pub fn rename_on_page(tab: BrowserTab, was: Str, now: Str) {
   start_renaming(tab, was, now)
   save(tab)
 }
 
-fn is_closed(tab: BrowserTab) -> Bool { tab.count(css("dialog input")) == 0 }
+pub fn is_closed(tab: BrowserTab) -> Bool { tab.count(css("dialog input")) == 0 }
 
 test "a controller renames a line, and each screen then calls it that" {
   set_time_limit(2m)

@@ -1,0 +1,53 @@
+// Lines whose names differ only in their spacing.
+import test_tabs { css }
+import server/scenarios
+import ../main { play }
+import ../months
+import ../office { january }
+import ../statement { close_statements, cost_of_sales, payroll }
+import ./pasting { tolerances_in }
+import ./record_subtotals { chosen_parts, paste, record, statement_rows, usual_parts, warnings }
+import ./rename { is_closed, rename_on_page }
+
+with scenarios, test_tabs
+
+test "a line can't be renamed to another's name with other spacing" {
+  play(() => {
+    (cleo, _) = close_statements()
+    (tab, typed) = (cleo.open_tab("/months/2027-01"), each("Cost  of sales", "cost\u{a0}of sales"))
+    rename_on_page(tab, "Payroll", typed)
+    expect tab.texts(css(".form-error")) == ["Another line is already called “Cost of sales”."]
+    expect tab.value("New name") == typed
+  })
+}
+
+test "a name may lack another's space, or double its own, and is saved as it was typed" {
+  play(() => {
+    (cleo, _) = close_statements()
+    tab = cleo.open_tab("/months/2027-01")
+    rename_on_page(tab, "Payroll", "Costof sales")
+    rename_on_page(tab, "Cost of sales", "Cost  of sales")
+    names = cleo.send(Server.months.one(january)).names()
+    expect is_closed(tab) and names[payroll] == "Costof sales"
+    expect names[cost_of_sales] == "Cost  of sales"
+  })
+}
+
+test "a month isn't recorded with two lines that differ only by a line break" {
+  play(() => {
+    tab = close_statements().0.open_tab("/record")
+    paste(tab, "{statement_rows}\n\"Cost\nof sales\"\t5\t1")
+    record(tab)
+    expect tab.texts(css(".form-error")) == ["Two lines are called “Cost of sales”."]
+  })
+}
+
+test "a paste matches a line's tolerance and subtotals whatever its spacing" {
+  play(() => {
+    tab = close_statements().0.open_tab("/record")
+    tab.type("Tolerance of line 2", "700")
+    paste(tab, statement_rows.replace("Cost of sales", "Cost  of sales"))
+    expect tolerances_in(tab, [cost_of_sales]) == ["700"]
+    expect chosen_parts(tab) == usual_parts and warnings(tab).is_empty()
+  })
+}
