@@ -29,7 +29,16 @@ const choices: List<List<Subtotal>> = [[], [margin], [before_payroll], [margin, 
 type Choice = Int where 0 <= it <= 3
 
 // There are few names to rename to, so that they often clash.
-const new_names: List<LineName> = ["Revenue", "revenue", "Wages", "WAGES"]
+const new_names: List<LineName> = [
+  "Revenue",
+  "revenue",
+  "Wages",
+  "WAGES",
+  "Before  payroll",
+  "BEFORE\u{a0}PAYROLL",
+]
+
+type NameChoice = Int where 0 <= it < new_names.size
 
 // Amounts are in hundreds, so that totals often land right on a tolerance.
 type Hundreds = Int where -6 <= it <= 6 and it != 0
@@ -41,7 +50,7 @@ type Work =
   | return_oldest
   | tolerate(Line, Hundreds)
   | subtotal(Choice)
-  | rename(Line, Choice)
+  | rename(Line, NameChoice)
   | preview
   | reissue
 
@@ -151,9 +160,11 @@ fn Model.set_subtotals(edit self, now: [Subtotal], cleo: TestClient) {
   @is_preview_current = false
 }
 
+fn as_read(name: Str) -> Text { name.replace("\u{a0}", " ").replace("  ", " ").lower_ascii() }
+
 fn Model.rename(edit self, line: Line, now: LineName, cleo: TestClient) {
   was = copy @names[line]
-  is_taken = @names.any(other => other != was and other.equals_no_case_ascii(now))
+  is_taken = @names.any(other => other != was and as_read(other) == as_read(now))
   is_refused = rename(cleo, line, was, now) fails _
   expect is_refused == is_taken
   if is_refused or now == was { return }

@@ -265,6 +265,19 @@ pub State is saved_state.Stored {
 
     tx.guard_rule("no two lines of a month have the same name", lines_differ)
 
+    // A month may already have two that differ only in spacing, from before that was refused.
+    new_names_differ = editions.all_changes(
+      before.editions,
+      (key, _, _) => are_new_names_apart(before, after, key.0),
+    )
+      and current_names.all_changes(
+        before.current_names,
+        (month, _, _) => are_new_names_apart(before, after, month),
+      )
+    kept_new_names =
+      tx.keeps_rule("a line's new name differs by more than case or spacing", new_names_differ)
+    proved require kept_new_names
+
     if not tx.skips_proof {
       // Each mutation keeps the tables in agreement by itself, and not because a guard stops it.
       proved require if before.is_valid() { after.is_valid() }
@@ -363,6 +376,47 @@ fn adds_up(before: State, month: YearMonth, number: Int, edition: Edition) -> Bo
   for line, figure in figures {
     if is_subtotal(edition.subtotals, line) { continue }
     if figure.amount - earlier[line].amount != total_on(line, accepted) { return false }
+  }
+
+  true
+}
+
+// Each name is new in a month that's only now being recorded.
+fn are_new_names_apart(before: State, after: State, month: YearMonth) -> Bool {
+  only_old_names_clash(before.names_in(month), after.names_in(month))
+}
+
+fn only_old_names_clash(was: [LineName], now: [LineName]) -> Bool {
+  claim result == every i in 0..now.size {
+    every j in 0..i {
+      line_key(now[i]) != line_key(now[j]) or (was.get(i) == now[i] and was.get(j) == now[j])
+    }
+  }
+
+  var keys = Set<Text>(), new_keys = Set<Text>()
+  for at, name in now {
+    invariant every i in 0..at {
+      keys.has(line_key(now[i])) and (was.get(i) == now[i] or new_keys.has(line_key(now[i])))
+    }
+
+    invariant every key in keys {
+      any i in 0..at { line_key(now[i]) == key }
+    }
+
+    invariant every key in new_keys {
+      any i in 0..at { line_key(now[i]) == key and was.get(i) != now[i] }
+    }
+
+    invariant every i in 0..at {
+      every j in 0..i {
+        line_key(now[i]) != line_key(now[j]) or (was.get(i) == now[i] and was.get(j) == now[j])
+      }
+    }
+
+    (key, is_new) = (line_key(name), was.get(at) != name)
+    if new_keys.has(key) or (is_new and keys.has(key)) { return false }
+    if is_new { new_keys.add(key) }
+    keys.add(key)
   }
 
   true

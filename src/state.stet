@@ -21,6 +21,7 @@ import server/saved_state { Tx }
 import server/store
 import ../share/closing { Closing, ClosingLine }
 import ../share/finding { Finding }
+import ../share/line_names { line_key }
 import ../share/money { Amount, Money, Tolerance }
 import ../share/roles { Action, Role }
 import ../share/standing { LineStanding, MonthStanding }

@@ -610,6 +610,31 @@ test "no two lines of a month have the same name" {
   expect by_renaming == rule and by_recording == rule
 }
 
+fn broken_by_renaming(was: [LineName], line: Int, name: LineName) -> Text? {
+  var named = totaled_state(), names = List<LineName>()
+  names.extend(was)
+  named.current_names.put(january, CurrentNames { names, revision: 1 })
+  names[line] = name
+  broken_from(named, "cleo", :controller, db => {
+    db.current_names.put(january, CurrentNames { names, revision: 2 })
+    enter(edit db, "cleo", new_name(line, was[line], name))
+  })
+}
+
+test "a line's new name differs by more than case or spacing" {
+  rule = "a line's new name differs by more than case or spacing"
+  expect broken_by_renaming(["A", "B C", "D"], each(0, 2), "b\tc") == rule
+  expect broken_by_renaming(["A", "B C", "D"], 1, "b\tc") is none
+  expect broken_from(State {}, "cleo", :controller, db => {
+    record_january(edit db, [1, 2], [])
+    _ = db.editions.update((january, 1), first => { first.figures[1].line_name = "Line  0" })
+  }) == rule
+
+  // A pair that's already saved holds up no other change, but can't be respelt as a pair.
+  expect broken_by_renaming(["A", "B C", "B  C"], each(0..3), "E") is none
+  expect broken_by_renaming(["A", "B C", "B  C"], each(0..3), "B   C") == rule
+}
+
 test "a release doesn't start on names that are shared, or aren't one for each line" {
   var damaged = totaled_state()
   expect damaged.all_names_agree()
