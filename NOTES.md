@@ -25,6 +25,7 @@ The figures:
 - Published editions never change, and are never removed. Each keeps the names and subtotals that it was published with, and renaming a line or changing a month's subtotals makes no edition.
 - A month's editions are numbered 1, 2, 3 and so on, with no gaps.
 - No two lines of a month have the same name, whatever their case.
+- Neither recording nor renaming makes two of a month's lines differ only in case or spacing.
 - Renaming changes no figure, tolerance or flag. Each correction stays on its line, and each subtotal keeps its parts.
 - A paste replaces a line's tolerance only with a pasted one.
 - A subtotal that a paste drops stays named in the form until it's restored, or the month is recorded or given up.
@@ -50,7 +51,7 @@ The figures:
 - A tolerance is for one line in one month. A new month starts with the latest one's lines, tolerances and subtotals, as they're named and set now.
 - A subtotal's parts may be above or below it, and may be subtotals. They're shown with the added ones first. A refusal names the subtotal, and gives the difference if it doesn't equal its parts.
 - A line is counted twice if, once every subtotal among the parts is spelled out in ordinary lines and those that cancel are dropped, it's still added twice or subtracted twice.
-- Pasting keeps each of the form's subtotals whose own line and parts are all still there, and starting from another month's takes those whose lines this month has. Both go by the lines' current names, whatever their case, and name the subtotals that they drop. Removing a line from the form takes it out of any subtotal.
+- Pasting keeps each of the form's subtotals whose own line and parts are all still there, and starting from another month's takes those whose lines this month has. Both go by the lines' current names, and name the subtotals that they drop. Removing a line from the form takes it out of any subtotal.
 - A pasted row with no tolerance keeps what the form has for the line of that name, even if that isn't yet a valid one. If that's nothing, it takes the latest month's, or else stays blank. Names match as they do for subtotals.
 - The warning of a dropped subtotal lasts through later pastes, reloads and other screens, and doesn't stop the month being recorded. It goes while a line of that name is a subtotal, and is back if none is.
 - A controller sets, changes or removes all of a month's subtotals in one step, at any time. That's refused unless it replaces the subtotals that were shown, and its screen doesn't take in someone else's change until it's asked to. Saving the same ones again changes nothing, and a half-entered change isn't kept through a reload.
@@ -63,7 +64,9 @@ The figures:
 - A month is recorded once, and only when it has ended somewhere on Earth. The form offers the last ten years.
 - A line can't be added once its month is recorded.
 - A controller renames a line, ordinary or a subtotal, from its month's page. That's for that month only, and takes no correction, reason or reissue. The month's next edition has the new name.
-- A new name isn't blank, has up to 80 characters, and differs from the month's other lines as they're named now. Changing only its case is fine, and saving the same name changes nothing.
+- A new name isn't blank, has up to 80 characters, and differs from the month's other lines as they're named now. Changing only its case or spacing is fine, and saving the same name changes nothing.
+- In recording, renaming and matching by name, case and spaces at the ends are ignored, and any run of spaces, no-break spaces, tabs or line breaks is one space. A name keeps the spacing that it was entered with.
+- A month that's already saved with two names that differ only in spacing still opens, and can be corrected, reissued and renamed. Neither of the two can be given another spelling of that name. Where several lines match a name, one that's spelt just the same is taken, or else the last.
 - A rename is refused unless it replaces the name that was shown. A refusal says why, and keeps what was typed.
 - On a preview and on an edition's page, printed or not, a line whose name differs at all from the previous edition's says what it was called there. Later renames don't alter a published edition's page, and a download has no such note.
 - An edition lists its corrections under the names that it was published with. Side by side, the editions go by the current names, and say which of them had another.

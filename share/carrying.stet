@@ -1,5 +1,5 @@
 // Carrying subtotals over from one list of lines to another, where their positions may differ.
-import unicode
+import ./line_names { line_key }
 import ./subtotals { Subtotal }
 
 // Keeps those whose own line and parts are all among `new_names`.
@@ -14,11 +14,16 @@ pub fn left_behind(subtotals: [Subtotal], names: [Text], new_names: [Text]) -> L
   subtotals.filter(it => not is_whole(it, places)).map(it => it.line)
 }
 
-// Where each of `names` is among `new_names`, if it's there.
+// Where each of `names` is among `new_names`, if it's there. A form or an old month may have two
+// lines of one name, so one that's spelt just the same comes first.
 pub fn places_by_name(names: [Text], new_names: [Text]) -> List<Int?> {
-  var by_name = Map<Text, Int>()
-  for at, name in new_names { by_name[unicode.name_key(name)] = at }
-  names.map(name => by_name.get(unicode.name_key(name)))
+  var by_spelling = Map<Text, Int>(), by_key = Map<Text, Int>()
+  for at, name in new_names {
+    by_spelling[name] = at
+    by_key[line_key(name)] = at
+  }
+
+  names.map(name => by_spelling.get(name) else by_key.get(line_key(name)))
 }
 
 fn is_whole(subtotal: Subtotal, places: [Int?]) -> Bool {

@@ -62,9 +62,7 @@ pub fn current_month(now: Moment) -> YearMonth { time.date(now + 14h).year_month
 
 spec fn have_different_names(lines: [ClosingLine]) -> Bool {
   every i in 0..lines.size {
-    every j in 0..i {
-      unicode.name_key(lines[i].name) != unicode.name_key(lines[j].name)
-    }
+    every j in 0..i { line_key(lines[i].name) != line_key(lines[j].name) }
   }
 }
 
@@ -75,10 +73,10 @@ fn check_lines(lines: [ClosingLine]) {
   var names = Set<Text>()
   for at, line in lines {
     invariant every known in names {
-      any i in 0..at { unicode.name_key(lines[i].name) == known }
+      any i in 0..at { line_key(lines[i].name) == known }
     }
 
-    name = unicode.name_key(line.name)
+    name = line_key(line.name)
     if names.has(name) {
       fail calls.invalid("Two lines are called “{line.name.trim()}”.")
     }

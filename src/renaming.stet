@@ -58,17 +58,15 @@ pub fn State.rename_line(
 }
 
 spec fn is_free_for(names: [LineName], line: Int, name: LineName) -> Bool {
-  every at, other in names {
-    at == line or unicode.name_key(other) != unicode.name_key(name)
-  }
+  every at, other in names { at == line or line_key(other) != line_key(name) }
 }
 
 fn check_name_is_free(names: [LineName], line: Int, name: LineName) {
   claim succeeds == is_free_for(names, line, name)
 
-  wanted = unicode.name_key(name)
+  wanted = line_key(name)
   for at, other in names {
-    if at != line and unicode.name_key(other) == wanted {
+    if at != line and line_key(other) == wanted {
       fail calls.invalid("Another line is already called “{other.trim()}”.")
     }
   }

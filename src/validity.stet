@@ -68,7 +68,8 @@ spec fn State.has_none_waiting_on_subtotals(self) -> Bool {
   }
 }
 
-// No two lines of a month have the same name, as it was recorded or as they've been renamed.
+// No two lines of a month have the same name, as it was recorded or as they've been renamed. Two
+// that differ only in spacing count as different here, since earlier releases saved such pairs.
 spec fn State.has_valid_names(self) -> Bool {
   every month: YearMonth { @has_valid_names_in(month) }
 }

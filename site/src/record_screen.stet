@@ -4,10 +4,10 @@ import editing { Draft }
 import icons { Icon }
 import router
 import time { YearMonth }
-import unicode
 import widgets/dialog
 import ../../share/carrying { carried_over, left_behind, places_by_name, without_line }
 import ../../share/closing { Closing, ClosingLine }
+import ../../share/line_names { line_key }
 import ../../share/money { Tolerance }
 import ../../share/pasted { PastedLine }
 import ../../share/standing { LineStanding }
@@ -158,8 +158,8 @@ fn tolerances_for(
 
 fn other_than(names: [Text], others: [Text]) -> List<Text> {
   if names.is_empty() { return [] }
-  keys = Set.of(others.map(name => unicode.name_key(name)))
-  names.filter(name => not keys.has(unicode.name_key(name)))
+  keys = Set.of(others.map(name => line_key(name)))
+  names.filter(name => not keys.has(line_key(name)))
 }
 
 view DroppedNotice(names: [Text]) {

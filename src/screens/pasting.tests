@@ -181,13 +181,14 @@ table Name      | spelling: Str   | januarys: Str {
   rent          | "Rent"          | ""
 }
 
-type Spelling = same | capitals | padded
+type Spelling = same | capitals | padded | spaced
 
 fn Name.spelt(self, how: Spelling) -> Text {
   match how {
     :same => @spelling
     :capitals => @spelling.upper_ascii()
     :padded => "\u{a0}{@spelling} "
+    :spaced => @spelling.replace(" ", " \u{a0}")
   }
 }
 

@@ -51,3 +51,13 @@ test "a paste matches a line's tolerance and subtotals whatever its spacing" {
     expect chosen_parts(tab) == usual_parts and warnings(tab).is_empty()
   })
 }
+
+test "the warning of a dropped subtotal goes once a line of that name is one, whatever its spacing" {
+  play(() => {
+    tab = close_statements().0.open_tab("/record")
+    paste(tab, statement_rows.replace("Payroll", "Wages").replace("Net income", "Net  income"))
+    expect warnings(tab).size == 1
+    tab.click("Line 6 is a subtotal")
+    expect warnings(tab).is_empty()
+  })
+}
