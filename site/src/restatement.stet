@@ -44,8 +44,9 @@ pub view Restatement(edition: Int, lines: List<Restated>) {
     view cell(line, field) {
       match field {
         "name" => <span>
-          {line.name}
-          if line.earlier_name != line.name {
+          is_renamed = line.earlier_name != line.name
+          <span class.spaced={is_renamed}>{line.name}</span>
+          if is_renamed {
             <small class="subline">
               " was “" <span class="spaced">{line.earlier_name}</span> "” in edition {edition - 1}"
             </small>
