@@ -1,7 +1,7 @@
 # Notes
 
 ## Open questions
-- **Should a rename reach what's already published?** It doesn't. The ticket has the app use the new name from then on, but published editions never change, and the history is never rewritten. So an earlier edition, its download and an earlier entry keep the old name. A month with no accepted correction can't be reissued, so its current edition keeps a misspelling.
+There are none.
 
 ## Rules that always hold
 Who may do what:
@@ -64,6 +64,7 @@ The figures:
 - A month is recorded once, and only when it has ended somewhere on Earth. The form offers the last ten years.
 - A line can't be added once its month is recorded.
 - A controller renames a line, ordinary or a subtotal, from its month's page. That's for that month only, and takes no correction, reason or reissue. The month's next edition has the new name.
+- A rename doesn't reach what's already published, so an earlier edition, its download and an earlier entry in the history keep the old name. A month with no accepted correction can't be reissued, so its current edition keeps a misspelling.
 - A new name isn't blank, has up to 80 characters, and differs from the month's other lines as they're named now. Changing only its case or spacing is fine, and saving the same name changes nothing.
 - In recording, renaming and matching by name, case and spaces at the ends are ignored, and any run of spaces, no-break spaces, tabs or line breaks is one space. A name keeps the spacing that it was entered with.
 - A month that's already saved with two names that differ only in spacing still opens, and can be corrected, reissued and renamed. Neither of the two can be given another spelling of that name. Where several lines match a name, one that's spelt just the same is taken, or else the last.
@@ -81,5 +82,5 @@ The figures:
 - A month, a correction or a revision that's half entered stays on the device until it's saved or canceled, or its author is signed out.
 - A correction with the same month, line and amount as another that's waiting, accepted or published is marked as a possible duplicate. It isn't refused.
 - A line is "near tolerance" from three quarters of its tolerance, until it's flagged.
-- A pasted amount may have a currency sign, parentheses for a negative, or a dash for zero. One that could be read two ways is refused, apart from the next rule. So thousands are set apart in threes, by one kind of separator and with no leading zero, and a currency sign never stands between digits.
-- A pasted or typed 1,250 goes by the decimal mark that the page shows. With a point it's 1250, and with a comma it's refused.
+- A pasted amount may have one of the currency signs that README.md lists, a hyphen or parentheses for a negative, or a hyphen alone for zero. One that could be read two ways is refused, apart from the next rule. So thousands are set apart in threes, by one kind of separator and with no leading zero, and a currency sign never stands between digits.
+- A pasted 1,250 goes by the decimal mark that the page shows. With a point it's 1250, and with a comma it's refused. A typed one is 1250 or is refused, depending on the browser's language.

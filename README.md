@@ -8,7 +8,16 @@ A register of errors found in closed months, which shows when many small correct
 
 The history shows people by name, so an invitation can't take a name that's in use. That has two limits. Names that only look alike pass, such as "Bo" with a Cyrillic "о" or with an invisible character in it. And one person can hold two accounts under different names, since an invitation needs no second approval. People shows who invited each account.
 
-NOTES.md has the rules, and one open question.
+No two of a month's lines can be given names that differ only in case or spacing. Look-alike letters, invisible characters and the Turkish i still pass as different, so a month can have both "Satış" and "SATIŞ". A month that was saved with two that differ only in spacing keeps them until one is renamed.
+
+Pasting and typing have these limits:
+
+- A paste takes the currency signs $, € and £, and no others, so ¥, ₹ and R$ are refused.
+- The only dash that it takes is the hyphen (-), before a negative amount or alone for zero. An en dash, an em dash and a true minus sign (−) are refused.
+- It drops a name's leading apostrophe, without saying so, where a spreadsheet might take the rest for a number, a date or a formula. So `'24 bonus` and `'Q1` lose theirs and have to be put right in the form, though `'Rent` keeps it.
+- Some browser languages, such as German, French and Swedish, refuse a typed 1,250, even where the page shows a decimal point. Type 1250 there.
+
+NOTES.md has the rules.
 
 ## Starting it
 
@@ -29,7 +38,8 @@ Whatever anyone sends (src/rules.stet, with src/trail.stet and src/validity.stet
 - A subtotal has parts, and equals them to the cent. That holds in each edition that was published with it, and for a month's current subtotals in its latest edition.
 - No subtotal counts a line twice, and no correction waits on a subtotal.
 - A line only becomes a subtotal if its own accepted, unpublished corrections add up to zero.
-- No two lines of a month have the same name, ignoring case and spaces at the ends. Names that only look alike pass, such as "Cost of sales" with one space doubled. So do two that differ in the case of a Turkish ı or İ.
+- No two lines of a month have the same name, ignoring case and spaces at the ends.
+- No change gives a line a name that differs from another in its month only in case or spacing, though a pair that's already saved stays. Which spellings count as the same is only tested.
 - A rename changes no edition, tolerance, subtotal or correction, so no figure or flag.
 - An accepted or withdrawn correction never changes, and no correction is removed.
 - Only a controller records or reissues a month, sets a tolerance, changes subtotals, renames a line, or accepts or returns a correction. Nobody accepts or returns their own.
@@ -54,6 +64,7 @@ What the server works out for the page (src/drift.stet, src/months.stet, src/edi
 - A month's lines have their current names, and the latest edition's figures.
 - The overview has every recorded month once, and picks out just the months and lines that are flagged.
 - A preview lists just the corrections that its reissue would publish, and they account for all of the change in each figure.
+- A preview has the names that the edition before it was published with.
 - Whatever happens after a preview is opened, a reissue from it either is refused or publishes just the names, figures and subtotals that it showed. If nothing has happened and it shows a correction, it isn't refused.
 
 These rules are checked as the server runs, and a change that breaks one isn't saved. They aren't fully proved:
@@ -72,6 +83,8 @@ Where the proofs stop:
 
 ## What's only tested
 - Everything on the page: its figures, lists, drawings, downloads and warnings of duplicates, that it keeps and sends what was typed, that it sends the preview that was opened, and that long words don't hide figures.
+- Half-entered forms. src/screens/revising.tests moves a correction elsewhere while it's being revised, and checks that it only lands on a month and line that were chosen together. src/screens/pasting.tests draws pastes, typing and reloads, and checks the tolerances and the warning of dropped subtotals.
+- That a preview and an edition say what a renamed line was called in the edition before, and that a month which was saved with two names that differ only in spacing can still be worked on (src/screens/saved_pair.tests).
 - Pasting. Amounts are written in many styles and read back with each decimal mark, and every short cell of some digits and separators is tried.
 - Subtotals: that just the right ones are refused and what each refusal says, which src/subtotal_checks.tests compares with a plain model. Also matching them by name for a paste or from another month and naming those that are dropped, which corrections a subtotal's page piles up, and what the form and the desk say that a correction would do to them.
 - That each request is passed on unchanged to the proved code, and that a month's page, a line's page and the desk are sent the right part of its answer.
@@ -98,6 +111,8 @@ The page uses Stet's look, data table, dialogs, drafts, MultiSelect, menus, tabs
 Back up first, as the next section says. An older build won't start on data that uses something it doesn't have, such as a renamed line, a subtotal or an invitation's sender.
 
 An invitation that was saved with no sender outlasts the upgrade, even if the controller who sent it has left. So open People afterward, and withdraw or resend each row that says "Invited" and has no "Invited by".
+
+A revision that was half entered under an earlier release, with another month or line picked, is shown to be copied and isn't put back in its form. A month that was half entered then comes back without its warning of dropped subtotals.
 
 ## Putting it online
 Stet's pages are experimental.
