@@ -7,6 +7,7 @@ import ./main { play }
 import ./office { close_january, get_accepted, january, mistake, revenue }
 import ./people { address_of, id_of, invited, joins_by, send_invitation }
 import ./register
+import ./statement { close_with_grants, payroll, rename }
 
 const taken = "Someone already has that name. Add a surname or an initial."
 
@@ -43,6 +44,14 @@ test "an invitation can't take the name of someone joined, disabled or invited" 
 
     cleo.send(Server.people.withdraw(id_of(cleo, "Bo Lind")))
     expect can_invite(cleo, "Bo Lind", "other")
+  })
+}
+
+test "a byte order mark counts as a space in a person's name, but not in a line's" with scenarios {
+  play(() => {
+    (cleo, _) = close_with_grants()
+    expect can_invite(cleo, "Ann Lind", "ann") and not can_invite(cleo, "Ann\u{feff}Lind", "other")
+    rename(cleo, payroll, "Payroll", "Net\u{feff}income")
   })
 }
 

@@ -8,8 +8,8 @@ import ../main { play }
 import ../months
 import ../office { at_revision, get_accepted, hand_in, january, mistake, reissue_january }
 import ../statement {
-  close_misspelt, close_statements, december, depreciation, payroll, rename, revenue, statement_for,
-  usual_subtotals,
+  close_misspelt, close_statements, close_with_grants, december, depreciation, net_income, payroll,
+  rename, revenue, statement_for, usual_subtotals,
 }
 import ./month { cells }
 import ./register { downloaded_rows }
@@ -180,6 +180,30 @@ test "a new edition says what its lines were called in the one before, even if t
     third = open_edition(bo, 3)
     expect earlier_names(third) == ["Sales was “Revenue” in edition 2"]
     expect cells(third, 1)[3] == "100,020.00"
+  })
+}
+
+test "each edition gives a subtotal and its parts the names that it was published with" {
+  play(() => {
+    (cleo, bo) = close_with_grants()
+    rename(cleo, net_income, "Net income", "Profit")
+    rename(cleo, payroll, "Payroll", "Wages")
+    get_accepted(bo, cleo, mistake(payroll, 100))
+    reissue_january(cleo)
+
+    second = open_edition(bo, 2)
+    expect cells(second, 6) == [
+      "Profit was “Net income” in edition 1 = Gross profit − Wages − Depreciation",
+      "15,000.00",
+      "-100.00",
+      "14,900.00",
+    ]
+    expect cells(second, 7)
+      == ["EBITDA = Profit + Depreciation", "20,000.00", "-100.00", "19,900.00"]
+    expect formulas(open_edition(bo, 1))[1..] == [
+      "Net income = Gross profit − Payroll − Depreciation",
+      "EBITDA = Net income + Depreciation",
+    ]
   })
 }
 

@@ -1,11 +1,13 @@
 // What a paste does to a month that's half entered.
-import test_tabs { BrowserTab }
+import test_tabs { BrowserTab, css }
 import server/scenarios
 import ../account { sign_in_by_form }
 import ../main { play }
 import ../months
 import ../office { close_january, february, get_accepted, mistake }
-import ../statement { close_statements, ebitda, net_income, payroll, rename, revenue }
+import ../statement {
+  close_statements, close_with_grants, ebitda, net_income, payroll, rename, revenue,
+}
 import ./record_subtotals {
   choose_parts, chosen_parts, paste, record, statement_rows, usual_parts, warnings,
 }
@@ -13,6 +15,32 @@ import ./subtotals { formulas, usual_formulas }
 import ./typing { Detour, take_detour }
 
 with scenarios, test_tabs
+
+// ## Cells
+
+// Returns the text in one field of each of the form's lines.
+fn column_of(tab: BrowserTab, field: Str) -> List<Text> {
+  count = tab.count(css("input[placeholder={field}]"))
+  List.filled_by(count, line => tab.value("{field} of line {line + 1}"))
+}
+
+test "a paste that's refused leaves the form as it was, and one that's taken may lose an apostrophe" {
+  set_time_limit(2m)
+  play(() => {
+    tab = close_with_grants().0.open_tab("/record")
+    tab.type("Total of line 1", "111")
+    for total in ["¥1,250", "\u{2013}", "\u{2212}300"] {
+      paste(tab, "Revenue\t5\n\nPayroll\t{total}")
+      expect tab.has_text(css("dialog"), "Row 3 isn't a name, a total and perhaps a tolerance.")
+      tab.click("Close")
+      expect column_of(tab, "Total") == ["111", "", "", "", "", "", ""]
+    }
+
+    paste(tab, "'24 bonus\t€1,250\n'Q1\t(£300)\n'Rent\t-")
+    expect column_of(tab, "Name") == ["24 bonus", "Q1", "'Rent"]
+    expect column_of(tab, "Total") == ["1250.00", "-300.00", "0.00"]
+  })
+}
 
 // ## Dropped subtotals
 
@@ -157,6 +185,21 @@ test "a row with no tolerance keeps the form's, or else takes the latest month's
     record(tab)
     get_accepted(bo, cleo, mistake(payroll, 401, february))
     expect bo.send(Server.months.one(february)).flagged_lines().map(it => it.name) == ["PAYROLL"]
+  })
+}
+
+test "a paste matches the form's lines as they're now named, and not one that was removed" {
+  play(() => {
+    tab = close_with_grants().0.open_tab("/record")
+    tab.type("Tolerance of line 4", "250")
+    tab.click("Remove line 4")
+    tab.type("Name of line 4", "Wear")
+    tab.type("Tolerance of line 4", "75")
+    paste(tab, "Wear\t1\nPayroll\t2\nDepreciation\t3\nGrants\t4")
+    expect column_of(tab, "Tolerance") == ["75", "1000.00", "1000.00", ""]
+    expect warnings(tab) == [
+      "Gross profit, Net income, EBITDA are no longer subtotals, since a paste didn't have all of their lines.",
+    ]
   })
 }
 

@@ -10,6 +10,7 @@ import ../main { play }
 import ../months
 import ../office { at_revision, february, hand_in, mistake }
 import ../statement { close_with_grants, december, grants, payroll, revenue, statement_for }
+import ./handing_in { amount_field }
 
 with scenarios, test_tabs
 
@@ -80,6 +81,64 @@ test "an open revision keeps its line when the correction is moved on another de
     expect place_in_form(tab) == decembers_grants
     keep_pressing(tab)
     expect [decembers_grants, januarys_payroll].has(saved_place(bo))
+  })
+}
+
+test "the form asks which of two places to keep, and saves the one that's chosen" {
+  play(() => {
+    bo = bo_with_a_correction()
+    tab = bo.open_tab(form_address)
+    pick(tab, januarys_payroll)
+    tab.click("Your desk")
+    revise_on_phone(bo, decembers_grants)
+    wait(15s)
+
+    tab.click("Revise #1")
+    tab.click("Hand it in again")
+    question = "This changed to “December 2026, line 1” while you were editing."
+    expect tab.has_text(css("form"), question) and saved_place(bo) == decembers_grants
+    (answer, place) = each(("Keep mine", januarys_payroll), ("Use theirs", decembers_grants))
+    tab.click(answer)
+    tab.click("Hand it in again")
+    expect tab.address() == "/corrections/1" and saved_place(bo) == place
+  })
+}
+
+test "a revision with a month and no line isn't saved, and stays until it's canceled" {
+  play(() => {
+    bo = bo_with_a_correction()
+    tab = bo.open_tab(form_address)
+    pick(tab, "December 2026")
+    tab.click("Hand it in again")
+    expect tab.is_visible("This is required.")
+    expect bo.send(Server.cases.one(1)).version.revision == 1
+
+    tab.reload()
+    wait(1s)
+    expect place_in_form(tab) == "December 2026: Choose a line"
+    tab.click("Cancel")
+    tab.click("Revise #1")
+    expect place_in_form(tab) == "January 2027: Revenue"
+  })
+}
+
+test "a revision of just the amount follows its correction to another place" {
+  play(() => {
+    bo = bo_with_a_correction()
+    tab = bo.open_tab(form_address)
+    tab.type(amount_field, "950")
+    revise_on_phone(bo, decembers_grants)
+    wait(15s)
+    expect place_in_form(tab) == decembers_grants and tab.value(amount_field) == "950"
+
+    for _ in 0..2 {
+      tab.click("Hand it in again")
+      expect tab.has_text(css("form"), "changed since")
+      expect bo.send(Server.cases.one(1)).entry.finding == mistake(grants, 900, december)
+    }
+
+    tab.click("Hand it in again")
+    expect bo.send(Server.cases.one(1)).entry.finding == mistake(grants, 950, december)
   })
 }
 
