@@ -1,14 +1,14 @@
 import server/access_test { Customer }
 import server/scenarios { anonymous }
 import server/two_worlds
-import ./account { signed_in }
 import ./corrections
 import ./editions
-import ./main { play }
-import ./office {
+import ./helpers/accounts { id_of, invited, signed_in }
+import ./helpers/office {
   at_revision, close_january, get_accepted, hand_in, january, mistake, reissue_january, revenue,
 }
-import ./people { id_of, invited }
+import ./main { play }
+import ./people
 
 // This finds each export by itself. Everyone works on the one register, so every route is shared,
 // and what's tested is that each role is refused all that isn't listed for it below.

@@ -1,21 +1,21 @@
 // Setting, changing and removing the subtotals of a month that's already recorded.
 import calls { Edit }
 import tasks
-import time { YearMonth }
 import server/scenarios { TestClient }
 import ../share/subtotals { Subtotal }
 import ./corrections
 import ./editions
+import ./helpers/accounts { invited }
+import ./helpers/office { at_revision, get_accepted, hand_in, january, mistake, reissue_january }
+import ./helpers/racing { race_each_way, send_both }
+import ./helpers/statement {
+  amounts_in, close_statements, cost_of_sales, december, depreciation, drift_to_the_edge,
+  gross_profit, net_income, payroll, revenue, subtotal_drifts, usual_subtotals,
+}
 import ./history
 import ./main { play }
 import ./months
-import ./office { at_revision, get_accepted, hand_in, january, mistake, reissue_january }
-import ./people { invited }
 import ./records { SubtotalsChange }
-import ./statement {
-  amounts_in, close_statements, cost_of_sales, december, depreciation, drift_to_the_edge,
-  gross_profit, net_income, payroll, revenue, statement_for, subtotal_drifts, usual_subtotals,
-}
 
 with scenarios
 
@@ -148,27 +148,6 @@ test "a subtotal that's made ordinary stops following, and old editions keep it"
 }
 
 // ## At the same time
-
-// Runs `race` in 16 months that have no subtotals, giving it each pair of short delays. It returns
-// whether its first call won, and each has to win sometimes.
-pub fn race_each_way(cleo: TestClient, race: fn(YearMonth, [Duration]) -> Bool) {
-  var winners = Set<Bool>()
-  for i in 0..16 {
-    month = december.plus_months(-1 - i) else never
-    _ = cleo.send(Server.months.record(statement_for(month, subtotals: [])))
-    winners.add(race(month, [1ms * (i / 4), 1ms * (i % 4)]))
-  }
-
-  expect winners.size == 2
-}
-
-// Sends two calls, each after its delay, and returns their statuses.
-pub fn send_both(delays: [Duration], first: fn() -> Int, second: fn() -> Int) -> List<Int> {
-  tasks.map_index(2, i => {
-    scenarios.wait(delays[i])
-    if i == 0 { first() } else { second() }
-  })
-}
 
 test "of a correction to a line and a change that makes it a subtotal, exactly one goes through" {
   play(() => {

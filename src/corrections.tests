@@ -1,8 +1,9 @@
 import tasks
 import server/scenarios
+import ./helpers/accounts { id_of, invited }
+import ./helpers/office { at_revision, close_january, february, hand_in, mistake, revenue }
 import ./main { play }
-import ./office { at_revision, close_january, february, hand_in, mistake, revenue }
-import ./people { id_of, invited }
+import ./people
 
 with scenarios
 

@@ -1,7 +1,9 @@
 // A month and a desk at their fullest. These call the State's methods with no server, which keeps
 // them quick.
-import ./office { at_revision, february, january, march, mistake, payroll, revenue, usual_closing }
-import ./statement { december, statement_for, usual_subtotals }
+import ./helpers/office {
+  at_revision, february, january, march, mistake, payroll, revenue, usual_closing,
+}
+import ./helpers/statement { december, statement_for, usual_subtotals }
 
 const largest: Amount = 999_999_999_999.99
 

@@ -3,13 +3,13 @@ import tasks
 import server/scenarios { TestClient, kill, start }
 import ../share/money { Money }
 import ./corrections
-import ./main { play }
-import ./months
-import ./office {
+import ./helpers/accounts { invited }
+import ./helpers/office {
   close_january, february, get_accepted, hand_in, january, mistake, payroll, reissue_january,
   revenue, usual_closing,
 }
-import ./people { invited }
+import ./main { play }
+import ./months
 
 with scenarios
 

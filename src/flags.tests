@@ -3,12 +3,12 @@ import server/scenarios { TestClient }
 import ../share/money { Money, Tolerance }
 import ../share/standing { Level, LineStanding }
 import ./corrections
-import ./main { play }
-import ./months
-import ./office {
+import ./helpers/accounts { invited }
+import ./helpers/office {
   close_january, february, get_accepted, hand_in, january, mistake, payroll, revenue, usual_closing,
 }
-import ./people { invited }
+import ./main { play }
+import ./months
 
 fn level_at(drift: Money, tolerance: Tolerance) -> Level {
   LineStanding {

@@ -1,18 +1,18 @@
 // Subtotals follow their parts, from the first edition to the next.
 import calls { Edit }
 import server/scenarios { kill, start }
+import ../share/closing { Closing, ClosingLine }
+import ../share/money { Amount }
 import ../share/subtotals { Subtotal }
 import ./corrections
 import ./editions
-import ./main { play }
-import ./months
-import ./office { february, get_accepted, hand_in, january, mistake, reissue_january }
-import ./statement {
+import ./helpers/office { february, get_accepted, hand_in, january, mistake, reissue_january }
+import ./helpers/statement {
   amounts_in, close_statements, cost_of_sales, december, depreciation, drift_to_the_edge, ebitda,
   gross_profit, net_income, payroll, revenue, statement_for, subtotal_drifts, usual_subtotals,
 }
-import ../share/money { Amount }
-import ../share/closing { Closing, ClosingLine }
+import ./main { play }
+import ./months
 
 with scenarios
 

@@ -1,10 +1,12 @@
 import calls { Edit }
 import server/scenarios
 import ./corrections
+import ./helpers/accounts { invited }
+import ./helpers/office {
+  at_revision, close_january, hand_in, january, mistake, revenue, usual_closing,
+}
 import ./main { play }
 import ./months
-import ./office { at_revision, close_january, hand_in, january, mistake, revenue, usual_closing }
-import ./people { invited }
 import ./records { CorrectionStep }
 
 type MonthsBack = Int where 0 <= it <= 2

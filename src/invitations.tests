@@ -5,9 +5,10 @@ import server/password_reset
 import server/saved_state
 import server/scenarios { TestClient, checkpoint, kill, start, wait }
 import ../share/roles { Role }
-import ./account { mailed_code, signed_in }
+import ./account
+import ./helpers/accounts { id_of, invited, joins_by, mailed_code, send_invitation, signed_in }
 import ./main { play, usual_settings }
-import ./people { id_of, invited, joins_by, send_invitation }
+import ./people
 import ./state { database, store_options }
 
 with scenarios

@@ -1,6 +1,6 @@
 // Scenes run the real main on a simulated network, disk and clock.
 import server/scenarios
-import ./account { signed_in }  // so that stet eval has it
+import ./helpers/accounts { signed_in }  // so that stet eval has it
 
 pub fn usual_settings() -> List<Text> {
   [

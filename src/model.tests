@@ -6,17 +6,16 @@ import ../share/closing { ClosingLine }
 import ../share/money { Adjustment, Money, Tolerance }
 import ../share/subtotals { Subtotal }
 import ../share/words { LineName }
-import ./account { signed_in }
 import ./corrections
 import ./editions
+import ./helpers/accounts { invited, signed_in }
+import ./helpers/office { at_revision, hand_in, january, mistake, usual_closing }
+import ./helpers/statement { rename }
 import ./history { Happening }
 import ./main { play }
 import ./months
-import ./office { at_revision, hand_in, january, mistake, usual_closing }
-import ./people { invited }
 import ./records { Basis, CorrectionStep, Deed, NameChange, Step, SubtotalsChange, ToleranceChange }
 import ./register
-import ./statement { rename }
 
 // After Revenue and Payroll come two lines that may be subtotals. The second adds Payroll back.
 type Line = Int where 0 <= it <= 3

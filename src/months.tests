@@ -1,7 +1,7 @@
 import server/scenarios
+import ./helpers/accounts { invited }
+import ./helpers/office { close_january, february, january, march, revenue, usual_closing }
 import ./main { play }
-import ./office { close_january, february, january, march, revenue, usual_closing }
-import ./people { invited }
 
 with scenarios
 

@@ -1,13 +1,15 @@
 // The history shows people by their names, so a name has to stand for one account.
 import test_tabs { css }
 import server/scenarios { TestClient, checkpoint, consistently, start }
-import ./account { mailed_code, signed_in }
+import ./helpers/accounts {
+  address_of, id_of, invited, joins_by, mailed_code, send_invitation, signed_in,
+}
+import ./helpers/office { close_january, get_accepted, january, mistake, revenue }
+import ./helpers/statement { close_with_grants, payroll, rename }
 import ./history
 import ./main { play }
-import ./office { close_january, get_accepted, january, mistake, revenue }
-import ./people { address_of, id_of, invited, joins_by, send_invitation }
+import ./people
 import ./register
-import ./statement { close_with_grants, payroll, rename }
 
 const taken = "Someone already has that name. Add a surname or an initial."
 

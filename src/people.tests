@@ -1,39 +1,9 @@
 import test_tabs { css }
-import server/scenarios { TestClient, anonymous, checkpoint }
-import ./account { mailed_code, signed_in }
+import server/scenarios { anonymous, checkpoint }
+import ./helpers/accounts { id_of, invited, joins_by, mailed_code, send_invitation, signed_in }
 import ./main { play }
 import ./people
 import ./reset
-
-pub fn address_of(name: Str) -> Text { "{name.lower_ascii()}@example.com" }
-
-// Returns the code in the link that they're mailed.
-pub fn send_invitation(sender: TestClient, name: Str, role: Role = :bookkeeper) -> Text {
-  since = checkpoint()
-  sender.send(Server.people.invite(name, address_of(name), role))
-  mailed_code(name, since)
-}
-
-// Returns false if the link is refused as one that doesn't work.
-pub fn joins_by(code: Str) -> Bool {
-  anonymous().send(Server.reset.set_password(code, "a-password")) catch e {
-    expect e.code == "bad-link"
-    return false
-  }
-
-  true
-}
-
-// Returns someone whom Cleo has invited, and who has signed in.
-pub fn invited(name: Str, role: Role = :bookkeeper) -> TestClient {
-  expect joins_by(send_invitation(signed_in("Cleo"), name, role))
-  signed_in(name)
-}
-
-pub fn id_of(controller: TestClient, name: Str) -> Text {
-  everyone = controller.send(Server.people.list())
-  copy (everyone.first_where(it => it.name == name) else panic("not listed")).id
-}
 
 test "a controller invites another, demotes them, and disables them" with scenarios, test_tabs {
   play(() => {

@@ -1,9 +1,9 @@
 // Plays generated comings and goings against the server, and against a plain list of people.
 import server/scenarios { checkpoint }
 import ../share/roles { Role }
-import ./account { mailed_code, signed_in }
+import ./helpers/accounts { address_of, joins_by, mailed_code, signed_in }
 import ./main { play }
-import ./people { address_of, joins_by }
+import ./people
 
 // Each stands for an address.
 type Who = cleo | dev | dana | eli

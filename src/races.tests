@@ -12,13 +12,13 @@ import ../share/money { Money }
 import ./cases
 import ./corrections
 import ./editions
+import ./helpers/accounts { invited }
+import ./helpers/office {
+  at_revision, close_january, get_accepted, hand_in, january, mistake, revenue, usual_closing,
+}
 import ./history
 import ./main { play }
 import ./months
-import ./office {
-  at_revision, close_january, get_accepted, hand_in, january, mistake, revenue, usual_closing,
-}
-import ./people { invited }
 import ./records { Basis }
 
 with scenarios

@@ -4,20 +4,20 @@ import time { YearMonth }
 import server/scenarios { TestClient, kill, start }
 import ../share/subtotals { Subtotal }
 import ../share/words { LineName }
-import ./changing_subtotals { race_each_way, send_both }
 import ./corrections
 import ./editions
-import ./history
-import ./main { play }
-import ./months
-import ./office { february, get_accepted, hand_in, january, mistake, reissue_january }
-import ./people { invited }
-import ./records { NameChange }
-import ./register
-import ./statement {
+import ./helpers/accounts { invited }
+import ./helpers/office { february, get_accepted, hand_in, january, mistake, reissue_january }
+import ./helpers/racing { race_each_way, send_both }
+import ./helpers/statement {
   amounts_in, close_misspelt, cost_of_sales, december, ebitda, net_income, payroll, rename, revenue,
   usual_subtotals,
 }
+import ./history
+import ./main { play }
+import ./months
+import ./records { NameChange }
+import ./register
 
 with scenarios
 

@@ -1,7 +1,7 @@
 // These tests break each rule on purpose. The mutations never do, so nothing else would notice if
 // one were weakened.
 import ../share/money { Adjustment, Money }
-import ./office { february, january, mistake }
+import ./helpers/office { february, january, mistake }
 
 fn edition_of(revenue: Money) -> Edition {
   figures: List<Figure> = [Figure { line_name: "Revenue", amount: revenue }]

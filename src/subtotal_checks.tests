@@ -8,7 +8,7 @@ fn refusal(entered: [Subtotal], amounts: [Money]) -> Text? {
   none
 }
 
-pub fn subtotal(line: Int, added: [Int], subtracted: [Int] = []) -> Subtotal {
+fn subtotal(line: Int, added: [Int], subtracted: [Int] = []) -> Subtotal {
   Subtotal { line, added, subtracted }
 }
 
@@ -63,7 +63,7 @@ test "doubling a line 200 times is refused before it can overflow" {
 // ## A plain model
 
 // Spells a line out as ordinary lines with their signs. It's none if that never ends.
-pub fn spelled_out(entered: [Subtotal], line: Int, depth: Int = 0) -> List<(Int, Int)>? {
+fn spelled_out(entered: [Subtotal], line: Int, depth: Int = 0) -> List<(Int, Int)>? {
   found = entered.first_where(it => it.line == line) else return [(line, 1)]
   if depth == entered.size { return none }
   var terms = List<(Int, Int)>()

@@ -5,14 +5,14 @@ import test_tabs
 import server/scenarios { TestClient }
 import ./cases
 import ./corrections
+import ./helpers/accounts { invited }
+import ./helpers/forms { amount_field }
+import ./helpers/office {
+  at_revision, close_january, february, hand_in, january, mistake, revenue, usual_closing,
+}
 import ./history
 import ./main { play }
 import ./months
-import ./office {
-  at_revision, close_january, february, hand_in, january, mistake, revenue, usual_closing,
-}
-import ./people { invited }
-import ./screens/handing_in { amount_field }
 
 const too_many =
   "You can have up to 500 corrections waiting. A controller has to review some first."

@@ -1,16 +1,16 @@
 // The screen for a recorded month's subtotals.
 import test_tabs { becomes_true, css }
 import server/scenarios
+import ../helpers/accounts { invited }
+import ../helpers/forms { choose_parts, chosen_parts }
+import ../helpers/office { february, get_accepted, january, mistake }
+import ../helpers/reading { formulas }
+import ../helpers/statement {
+  close_statements, cost_of_sales, december, net_income, payroll, revenue, statement_for,
+  usual_formulas, usual_parts, usual_subtotals,
+}
 import ../main { play }
 import ../months
-import ../office { february, get_accepted, january, mistake }
-import ../people { invited }
-import ../statement {
-  close_statements, cost_of_sales, december, net_income, payroll, revenue, statement_for,
-  usual_subtotals,
-}
-import ./record_subtotals { choose_parts, chosen_parts, usual_parts }
-import ./subtotals { formulas, usual_formulas }
 
 with scenarios, test_tabs
 

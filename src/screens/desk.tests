@@ -3,13 +3,13 @@ import test_tabs { becomes_true, css }
 import server/scenarios
 import ../cases
 import ../corrections
-import ../main { play }
-import ../months
-import ../office {
+import ../helpers/accounts { invited }
+import ../helpers/forms { amount_field }
+import ../helpers/office {
   close_january, february, get_accepted, hand_in, mistake, payroll, revenue, usual_closing,
 }
-import ../people { invited }
-import ./handing_in { amount_field }
+import ../main { play }
+import ../months
 
 with scenarios, test_tabs
 

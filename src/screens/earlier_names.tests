@@ -4,16 +4,14 @@ import test_tabs { BrowserTab, becomes_true, css }
 import server/scenarios { TestClient }
 import ../../share/words { LineName }
 import ../corrections
+import ../helpers/office { at_revision, get_accepted, hand_in, january, mistake, reissue_january }
+import ../helpers/reading { cells, downloaded_rows, formulas }
+import ../helpers/statement {
+  close_misspelt, close_statements, close_with_grants, december, depreciation, net_income, payroll,
+  rename, revenue, statement_for, usual_formulas, usual_subtotals,
+}
 import ../main { play }
 import ../months
-import ../office { at_revision, get_accepted, hand_in, january, mistake, reissue_january }
-import ../statement {
-  close_misspelt, close_statements, close_with_grants, december, depreciation, net_income, payroll,
-  rename, revenue, statement_for, usual_subtotals,
-}
-import ./month { cells }
-import ./register { downloaded_rows }
-import ./subtotals { formulas, usual_formulas }
 
 with scenarios, test_tabs
 

@@ -1,10 +1,9 @@
 import test_tabs { BrowserTab, css, role }
 import server/scenarios
+import ../helpers/accounts { invited }
+import ../helpers/office { close_january, get_accepted, mistake, payroll, reissue_january, revenue }
+import ../helpers/reading { cells, downloaded_rows }
 import ../main { play }
-import ../office { close_january, get_accepted, mistake, payroll, reissue_january, revenue }
-import ../people { invited }
-import ./month { cells }
-import ./register { downloaded_rows }
 
 with scenarios, test_tabs
 

@@ -4,18 +4,18 @@ import server/scenarios { TestClient, anonymous, checkpoint }
 import ../../share/closing { ClosingLine }
 import ../../share/finding { Finding }
 import ../../share/subtotals { Subtotal }
-import ../account { mailed_code, signed_in }
 import ../corrections
 import ../editions
-import ../main { play }
-import ../months
-import ../office {
+import ../helpers/accounts { invited, mailed_code, signed_in }
+import ../helpers/office {
   close_january, get_accepted, hand_in, january, mistake, payroll, reissue_january, revenue,
   usual_closing,
 }
-import ../people { invited }
+import ../helpers/statement { rename }
+import ../main { play }
+import ../months
+import ../people
 import ../reset
-import ../statement { rename }
 
 with scenarios, test_tabs
 

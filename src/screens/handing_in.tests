@@ -1,14 +1,13 @@
 import test_tabs { BrowserTab, css, wait }
 import server/scenarios
+import ../helpers/accounts { invited }
+import ../helpers/forms { amount_field }
+import ../helpers/office { close_january, february, get_accepted, mistake, payroll, usual_closing }
 import ../main { play }
 import ../months
-import ../office { close_january, february, get_accepted, mistake, payroll, usual_closing }
-import ../people { invited }
 import ../register
 
 with scenarios, test_tabs
-
-pub const amount_field = "Amount (negative to lower the figure)"
 
 fn describe_mistake(tab: BrowserTab, amount: Str) {
   tab.type("Line", "Payroll")

@@ -2,12 +2,12 @@ import calls { Edit }
 import test_tabs { css, role }
 import server/scenarios
 import ../corrections
-import ../main { play }
-import ../months
-import ../office {
+import ../helpers/accounts { invited }
+import ../helpers/office {
   at_revision, close_january, february, hand_in, january, mistake, payroll, revenue, usual_closing,
 }
-import ../people { invited }
+import ../main { play }
+import ../months
 
 with scenarios, test_tabs
 

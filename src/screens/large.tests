@@ -2,13 +2,11 @@
 import test_tabs { BrowserTab, becomes_true, css }
 import server/scenarios { TestClient }
 import ../../share/closing { Closing, ClosingLine }
-import ../account { signed_in }
+import ../helpers/accounts { invited, signed_in }
+import ../helpers/office { get_accepted, hand_in, january, mistake }
+import ../helpers/reading { cells, downloaded_rows }
 import ../main { play }
 import ../months
-import ../office { get_accepted, hand_in, january, mistake }
-import ../people { invited }
-import ./month { cells }
-import ./register { downloaded_rows }
 
 with scenarios, test_tabs
 

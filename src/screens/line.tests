@@ -1,14 +1,14 @@
 import test_tabs { css }
 import server/scenarios
 import ../../share/money { Money }
-import ../main { play }
-import ../months
-import ../office {
+import ../helpers/accounts { invited }
+import ../helpers/office {
   close_january, get_accepted, hand_in, mistake, payroll, reissue_january, revenue,
 }
-import ../people { invited }
-import ../statement
-import ./month { bar }
+import ../helpers/reading { bar }
+import ../helpers/statement
+import ../main { play }
+import ../months
 
 with scenarios, test_tabs
 

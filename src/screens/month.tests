@@ -1,21 +1,11 @@
-import test_tabs { BrowserTab, css }
+import test_tabs { css }
 import server/scenarios
+import ../helpers/accounts { invited }
+import ../helpers/office { close_january, get_accepted, hand_in, mistake, payroll, revenue }
+import ../helpers/reading { bar, cells }
 import ../main { play }
-import ../office { close_january, get_accepted, hand_in, mistake, payroll, revenue }
-import ../people { invited }
 
 with scenarios, test_tabs
-
-// Returns the cells of a table's row, counting from 1. A drawing's cell has no text.
-pub fn cells(tab: BrowserTab, row: Int) -> List<Text> {
-  tab.texts(css("tbody tr[aria-rowindex='{row + 1}'] > *"))
-}
-
-// Returns where a drawing's bar starts, and its width.
-pub fn bar(tab: BrowserTab, label: Str) -> Text {
-  target = css("svg[aria-label='{label}'] .bar")
-  "{tab.attribute(target, "x") else ""} {tab.attribute(target, "width") else ""}"
-}
 
 test "each line shows its figure, its pile of corrections and its flag" {
   play(() => {

@@ -1,14 +1,14 @@
 import test_tabs { css }
 import time { YearMonth }
 import server/scenarios
-import ../main { play }
-import ../months
-import ../office {
+import ../helpers/accounts { invited }
+import ../helpers/office {
   close_january, february, get_accepted, hand_in, mistake, payroll, reissue_january, revenue,
   usual_closing,
 }
-import ../people { invited }
-import ./month { bar, cells }
+import ../helpers/reading { bar, cells }
+import ../main { play }
+import ../months
 
 with scenarios, test_tabs
 

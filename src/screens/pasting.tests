@@ -1,18 +1,17 @@
 // What a paste does to a month that's half entered.
 import test_tabs { BrowserTab, css }
 import server/scenarios
-import ../account { sign_in_by_form }
+import ../helpers/accounts { sign_in_by_form }
+import ../helpers/detours { Detour, take_detour }
+import ../helpers/forms { choose_parts, chosen_parts, paste, record, tolerances_in, warnings }
+import ../helpers/office { close_january, february, get_accepted, mistake }
+import ../helpers/reading { formulas }
+import ../helpers/statement {
+  close_statements, close_with_grants, ebitda, net_income, payroll, rename, revenue, statement_rows,
+  usual_formulas, usual_parts,
+}
 import ../main { play }
 import ../months
-import ../office { close_january, february, get_accepted, mistake }
-import ../statement {
-  close_statements, close_with_grants, ebitda, net_income, payroll, rename, revenue,
-}
-import ./record_subtotals {
-  choose_parts, chosen_parts, paste, record, statement_rows, usual_parts, warnings,
-}
-import ./subtotals { formulas, usual_formulas }
-import ./typing { Detour, take_detour }
 
 with scenarios, test_tabs
 
@@ -159,10 +158,6 @@ test "whatever follows a paste, the form names just the subtotals that pastes to
 }
 
 // ## Tolerances
-
-pub fn tolerances_in(tab: BrowserTab, lines: [Int]) -> List<Text> {
-  lines.map(line => tab.value("Tolerance of line {line + 1}"))
-}
 
 test "a row with no tolerance keeps the form's, or else takes the latest month's" {
   set_time_limit(2m)

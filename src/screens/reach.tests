@@ -5,14 +5,14 @@ import ../../share/closing { ClosingLine }
 import ../../share/subtotals { Subtotal }
 import ../cases
 import ../corrections
-import ../main { play }
-import ../months
-import ../office { february, get_accepted, hand_in, mistake }
-import ../statement {
+import ../helpers/forms { amount_field }
+import ../helpers/office { february, get_accepted, hand_in, mistake }
+import ../helpers/statement {
   close_statements, cost_of_sales, december, drift_to_the_edge, gross_profit, payroll, revenue,
   statement_for, usual_subtotals,
 }
-import ./handing_in { amount_field }
+import ../main { play }
+import ../months
 
 with scenarios, test_tabs
 

@@ -1,9 +1,10 @@
 import test_tabs { BrowserTab, css }
 import server/scenarios
-import ../account { sign_in_by_form, signed_in }
+import ../helpers/accounts { sign_in_by_form, signed_in }
+import ../helpers/forms { paste, paste_in_dialog, record }
+import ../helpers/office { close_january, february, january }
 import ../main { play }
 import ../months
-import ../office { close_january, february, january }
 
 with scenarios, test_tabs
 
@@ -11,11 +12,6 @@ fn type_line(tab: BrowserTab, number: Int, name: Str, total: Str, tolerance: Str
   tab.type("Name of line {number}", name)
   tab.type("Total of line {number}", total)
   tab.type("Tolerance of line {number}", tolerance)
-}
-
-fn record(tab: BrowserTab) {
-  tab.click("Record edition 1")
-  tab.click("Record it")
 }
 
 test "a controller records the first month, once they've confirmed it" {
@@ -71,12 +67,9 @@ test "pasted lines fill the form, and keep last month's tolerances" {
   play(() => {
     cleo = close_january()
     tab = cleo.open_tab("/record")
-    tab.click("Paste from a spreadsheet")
-    tab.type("Copied cells", "Payroll\t21,000.00\nRent\tsoon")
-    tab.click("Use these lines")
+    paste(tab, "Payroll\t21,000.00\nRent\tsoon")
     expect tab.has_text(css("dialog"), "Row 2 isn't a name, a total and perhaps a tolerance.")
-    tab.type("Copied cells", "Payroll\t21,000.00\n\nRefunds\t(450.25)\t25\n")
-    tab.click("Use these lines")
+    paste_in_dialog(tab, "Payroll\t21,000.00\n\nRefunds\t(450.25)\t25\n")
     record(tab)
     lines = cleo.send(Server.months.one(february)).lines
     expect lines.map(it => "{it.name} {it.published} {it.tolerance}")
@@ -90,12 +83,9 @@ test "where the page shows a decimal comma, pasted amounts are read by it" {
     tab.set_language("en-DE")
     tab.visit("/record")
     sign_in_by_form(tab, "cleo", "a-password")
-    tab.click("Paste from a spreadsheet")
-    tab.type("Copied cells", "Payroll\t0.125")
-    tab.click("Use these lines")
+    paste(tab, "Payroll\t0.125")
     expect tab.has_text(css("dialog"), "Row 1 isn't a name, a total and perhaps a tolerance.")
-    tab.type("Copied cells", "Payroll\t21.000,50 €\t1.250")
-    tab.click("Use these lines")
+    paste_in_dialog(tab, "Payroll\t21.000,50 €\t1.250")
     record(tab)
     lines = cleo.send(Server.months.one(february)).lines
     expect lines.map(it => "{it.published} {it.tolerance}") == ["21000.50 1250.00"]

@@ -1,45 +1,17 @@
 // Recording a month that has subtotals.
 import test_tabs { BrowserTab, css, wait }
 import server/scenarios
-import ../account { signed_in }
+import ../helpers/accounts { signed_in }
+import ../helpers/forms { choose_parts, chosen_parts, paste, record, warnings }
+import ../helpers/office { january }
+import ../helpers/reading { formulas }
+import ../helpers/statement {
+  close_statements, statement_rows, usual_formulas, usual_parts, usual_subtotals,
+}
 import ../main { play }
 import ../months
-import ../office { january }
-import ../statement { close_statements, usual_subtotals }
-import ./subtotals { formulas, usual_formulas }
 
 with scenarios, test_tabs
-
-pub const statement_rows = "Revenue\t100,000\nCost of sales\t60,000\nGross profit\t40,000\nPayroll\t20,000\nDepreciation\t5,000\nNet income\t15,000\nEBITDA\t20,000"
-
-pub fn paste(tab: BrowserTab, rows: Str) {
-  tab.click("Paste from a spreadsheet")
-  tab.type("Copied cells", rows)
-  tab.click("Use these lines")
-}
-
-// `how` is "added" or "subtracted".
-pub fn choose_parts(tab: BrowserTab, whole: Str, how: Str, parts: [Str]) {
-  for part in parts {
-    tab.type("Lines {how} in {whole}", part)
-    tab.click(css("[role=option]", text: part))
-  }
-}
-
-// Returns every part in the form, from the top.
-pub fn chosen_parts(tab: BrowserTab) -> List<Text> {
-  tab.texts(css(".parts-fields .chip")).map(it => it.replace(" ×", ""))
-}
-
-pub const usual_parts: List<Text> = [
-  "Revenue", "Cost of sales", "Gross profit", "Payroll", "Depreciation", "Net income",
-  "Depreciation",
-]
-
-pub fn record(tab: BrowserTab) {
-  tab.click("Record edition 1")
-  tab.click("Record it")
-}
 
 fn refusal(tab: BrowserTab) -> List<Text> {
   record(tab)
@@ -101,8 +73,6 @@ test "a new month starts with the subtotals as they are now, and a paste drops o
     expect formulas(tab) == [usual_formulas[1]]
   })
 }
-
-pub fn warnings(tab: BrowserTab) -> List<Text> { tab.texts(css("form .alert.warning")) }
 
 test "the form names a subtotal that a paste drops, until it's a subtotal again" {
   set_time_limit(2m)

@@ -1,21 +1,16 @@
 import test_tabs { BrowserTab, css, role }
 import server/scenarios
 import ../corrections
-import ../main { play }
-import ../months
-import ../office {
+import ../helpers/accounts { invited }
+import ../helpers/office {
   close_january, february, get_accepted, hand_in, mistake, payroll, reissue_january, revenue,
   usual_closing,
 }
-import ../people { invited }
-import ./month { cells }
+import ../helpers/reading { cells, downloaded_rows }
+import ../main { play }
+import ../months
 
 with scenarios, test_tabs
-
-// Leaves out the headings, and the quotes that a writer is free to put around any cell.
-pub fn downloaded_rows(tab: BrowserTab) -> List<Text> {
-  tab.downloads()[0].text().lines()[1..].map(row => row.replace("\"", ""))
-}
 
 // Gives January a correction at each stage but waiting, and February one that's waiting.
 fn open_as_auditor(address: Str) -> BrowserTab {

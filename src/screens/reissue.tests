@@ -1,12 +1,12 @@
 import test_tabs { becomes_true, css }
 import server/scenarios { TestClient }
 import ../editions
-import ../main { play }
-import ../office {
+import ../helpers/accounts { invited }
+import ../helpers/office {
   close_january, get_accepted, hand_in, january, mistake, payroll, reissue_january, revenue,
 }
-import ../people { invited }
-import ./month { cells }
+import ../helpers/reading { cells }
+import ../main { play }
 
 with scenarios, test_tabs
 

@@ -1,32 +1,18 @@
 // Renaming a line from its month's page.
-import test_tabs { BrowserTab, becomes_true, css, role }
+import test_tabs { becomes_true, css, role }
 import server/scenarios { kill, start }
+import ../helpers/accounts { invited }
+import ../helpers/forms {
+  chosen_parts, is_dialog_closed, rename_on_page, save_dialog, start_renaming,
+}
+import ../helpers/office { get_accepted, hand_in, january, mistake }
+import ../helpers/reading { cells, downloaded_rows, formulas }
+import ../helpers/statement { close_misspelt, payroll, rename, usual_formulas, usual_parts }
 import ../history
 import ../main { play }
 import ../months
-import ../office { get_accepted, hand_in, january, mistake }
-import ../people { invited }
-import ../statement { close_misspelt, payroll, rename }
-import ./month { cells }
-import ./record_subtotals { chosen_parts, usual_parts }
-import ./register { downloaded_rows }
-import ./subtotals { formulas, usual_formulas }
 
 with scenarios, test_tabs
-
-fn start_renaming(tab: BrowserTab, was: Str, now: Str) {
-  tab.click("Rename {was}")
-  tab.type("New name", now)
-}
-
-fn save(tab: BrowserTab) { tab.click(css("dialog button.primary")) }
-
-pub fn rename_on_page(tab: BrowserTab, was: Str, now: Str) {
-  start_renaming(tab, was, now)
-  save(tab)
-}
-
-pub fn is_closed(tab: BrowserTab) -> Bool { tab.count(css("dialog input")) == 0 }
 
 test "a controller renames a line, and each screen then calls it that" {
   set_time_limit(2m)
@@ -36,7 +22,7 @@ test "a controller renames a line, and each screen then calls it that" {
     _ = hand_in(bo, mistake(payroll, 50))
     tab = cleo.open_tab("/months/2027-01")
     rename_on_page(tab, "Payrol", "Payroll")
-    expect is_closed(tab)
+    expect is_dialog_closed(tab)
     if each(false, true) {
       kill()
       start([])
@@ -111,13 +97,13 @@ test "a refusal says why and keeps what was typed, and the same name changes not
       ("a".repeat(81), "Name the line, in up to 80 characters."),
     ] {
       tab.type("New name", typed)
-      save(tab)
+      save_dialog(tab)
       expect tab.texts(css(".form-error, .field-error")) == [why] and tab.value("New name") == typed
     }
 
     tab.type("New name", "Payrol")
-    save(tab)
-    expect is_closed(tab) and cleo.send(Server.history.of_month(january)).size == 1
+    save_dialog(tab)
+    expect is_dialog_closed(tab) and cleo.send(Server.history.of_month(january)).size == 1
 
     rename_on_page(tab, "Payrol", "é".repeat(80))
     rename_on_page(tab, "EBITDA", "Ebitda")
@@ -140,8 +126,8 @@ test "a rename whose reply is lost is saved once" {
     tab = cleo.open_tab("/months/2027-01")
     start_renaming(tab, "Payrol", "Payroll")
     tab.set_network(:lost_reply(1))
-    save(tab)
-    expect becomes_true(45s, () => is_closed(tab))
+    save_dialog(tab)
+    expect becomes_true(45s, () => is_dialog_closed(tab))
     expect cells(tab, 4)[0] == "Payroll" and cleo.send(Server.history.of_month(january)).size == 2
   })
 }
@@ -162,7 +148,7 @@ test "of two controllers who start to rename a line, the second to save is refus
       ),
     )
     test_tabs.wait(delay)
-    save(his)
+    save_dialog(his)
     test_tabs.wait(15s)
     expect his.has_text(css("dialog"), "This changed to “Payroll” while you were editing.")
     expect his.texts(css(".form-error")) == [why]
@@ -170,8 +156,8 @@ test "of two controllers who start to rename a line, the second to save is refus
     expect cleo.send(Server.months.one(january)).lines[payroll].name == "Payroll"
 
     his.click("Keep mine")
-    save(his)
-    expect is_closed(his) and cells(his, 4)[0] == "Wages"
+    save_dialog(his)
+    expect is_dialog_closed(his) and cells(his, 4)[0] == "Wages"
   })
 }
 

@@ -6,11 +6,11 @@ import ../../share/finding { Finding }
 import ../../share/words { month_title }
 import ../cases
 import ../corrections
+import ../helpers/forms { amount_field }
+import ../helpers/office { at_revision, february, hand_in, mistake }
+import ../helpers/statement { close_with_grants, december, grants, payroll, revenue, statement_for }
 import ../main { play }
 import ../months
-import ../office { at_revision, february, hand_in, mistake }
-import ../statement { close_with_grants, december, grants, payroll, revenue, statement_for }
-import ./handing_in { amount_field }
 
 with scenarios, test_tabs
 

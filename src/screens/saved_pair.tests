@@ -5,14 +5,12 @@
 import test_tabs
 import time { YearMonth }
 import server/scenarios { kill, start }
-import ../account { signed_in }
+import ../helpers/accounts { invited, signed_in }
+import ../helpers/forms { paste, record, tolerances_in, warnings }
+import ../helpers/office { get_accepted, mistake }
+import ../helpers/reading { cells }
+import ../helpers/statement { amounts_in, cost_of_sales, payroll, rename, revenue, statement_rows }
 import ../main { usual_settings }
-import ../office { get_accepted, mistake }
-import ../people { invited }
-import ../statement { amounts_in, cost_of_sales, payroll, rename, revenue }
-import ./month { cells }
-import ./pasting { tolerances_in }
-import ./record_subtotals { paste, record, statement_rows, warnings }
 
 with scenarios, test_tabs
 

@@ -1,13 +1,15 @@
 // Lines whose names differ only in their spacing.
 import test_tabs { css }
 import server/scenarios
+import ../helpers/forms {
+  chosen_parts, is_dialog_closed, paste, record, rename_on_page, tolerances_in, warnings,
+}
+import ../helpers/office { january }
+import ../helpers/statement {
+  close_statements, cost_of_sales, payroll, statement_rows, usual_parts,
+}
 import ../main { play }
 import ../months
-import ../office { january }
-import ../statement { close_statements, cost_of_sales, payroll }
-import ./pasting { tolerances_in }
-import ./record_subtotals { chosen_parts, paste, record, statement_rows, usual_parts, warnings }
-import ./rename { is_closed, rename_on_page }
 
 with scenarios, test_tabs
 
@@ -28,7 +30,7 @@ test "a name may lack another's space, or double its own, and is saved as it was
     rename_on_page(tab, "Payroll", "Costof sales")
     rename_on_page(tab, "Cost of sales", "Cost  of sales")
     names = cleo.send(Server.months.one(january)).names()
-    expect is_closed(tab) and names[payroll] == "Costof sales"
+    expect is_dialog_closed(tab) and names[payroll] == "Costof sales"
     expect names[cost_of_sales] == "Cost  of sales"
   })
 }

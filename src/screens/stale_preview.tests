@@ -2,10 +2,10 @@
 import test_tabs { css, wait }
 import server/scenarios
 import ../editions
+import ../helpers/office { get_accepted, january, mistake }
+import ../helpers/statement { close_with_grants, payroll, rename, revenue, usual_subtotals }
 import ../main { play }
 import ../months
-import ../office { get_accepted, january, mistake }
-import ../statement { close_with_grants, payroll, rename, revenue, usual_subtotals }
 
 with scenarios, test_tabs
 

@@ -1,26 +1,16 @@
 // How months, previews, editions and the history show subtotals.
 import test_tabs { BrowserTab, becomes_true, css }
 import server/scenarios { TestClient }
+import ../helpers/office { get_accepted, january, mistake, reissue_january }
+import ../helpers/reading { cells, downloaded_rows, formulas }
+import ../helpers/statement {
+  close_statements, december, depreciation, drift_to_the_edge, net_income, payroll, revenue,
+  usual_formulas, usual_subtotals,
+}
 import ../main { play }
 import ../months
-import ../office { get_accepted, january, mistake, reissue_january }
-import ../statement {
-  close_statements, december, depreciation, drift_to_the_edge, net_income, payroll, revenue,
-  usual_subtotals,
-}
-import ./month { cells }
-import ./register { downloaded_rows }
 
 with scenarios, test_tabs
-
-pub const usual_formulas: List<Text> = [
-  "Gross profit = Revenue − Cost of sales",
-  "Net income = Gross profit − Payroll − Depreciation",
-  "EBITDA = Net income + Depreciation",
-]
-
-// Returns the name and parts of each row that's set apart as a subtotal.
-pub fn formulas(tab: BrowserTab) -> List<Text> { tab.texts(css("tr:has(.parts) > :first-child")) }
 
 fn last_column(tab: BrowserTab) -> List<Text> {
   tab.texts(css("tbody tr[aria-rowindex] > :last-child"))

@@ -1,34 +1,20 @@
 // What someone has entered in a long form outlasts a look at another screen, or a reload.
-import test_tabs { BrowserTab, css, wait }
+import test_tabs { BrowserTab, css }
 import server/scenarios
-import ../account { sign_in_by_form }
 import ../cases
+import ../helpers/accounts { invited, sign_in_by_form }
+import ../helpers/detours { Detour, take_detour }
+import ../helpers/forms { amount_field, paste, record }
+import ../helpers/office {
+  close_january, february, hand_in, mistake, payroll, revenue, usual_closing,
+}
 import ../main { play }
 import ../months
-import ../office { close_january, february, hand_in, mistake, payroll, revenue, usual_closing }
-import ../people { invited }
-import ./handing_in { amount_field }
 
 with scenarios, test_tabs
 
-pub type Detour = reload | back | address
-
-pub fn take_detour(tab: BrowserTab, detour: Detour) {
-  address = tab.address()
-  if detour is not :reload { tab.click("Months") }
-  match detour {
-    :reload => tab.reload()
-    :back => tab.back()
-    :address => tab.visit(address)
-  }
-
-  wait(1s)
-}
-
 fn enter_february(tab: BrowserTab) {
-  tab.click("Paste from a spreadsheet")
-  tab.type("Copied cells", "Payroll\t21,000.00\nRent\t500")
-  tab.click("Use these lines")
+  paste(tab, "Payroll\t21,000.00\nRent\t500")
   tab.type("Tolerance of line 2", "17")
 }
 
@@ -46,8 +32,7 @@ test "a month's lines are still there to record" {
     enter_february(tab)
     take_detour(tab, each(Detour.all))
     expect tab.value("Name of line 2") == "Rent"
-    tab.click("Record edition 1")
-    tab.click("Record it")
+    record(tab)
     lines = cleo.send(Server.months.one(february)).lines
     expect lines.map(it => "{it.name} {it.published} {it.tolerance}")
       == ["Payroll 21000.00 200.00", "Rent 500.00 17.00"]

@@ -2,15 +2,14 @@
 import calls { Edit }
 import time { YearMonth }
 import server/scenarios { TestClient }
-import ../share/closing { Closing, ClosingLine }
-import ../share/money { Money }
-import ../share/subtotals { Subtotal }
-import ../share/words { LineName }
-import ./account { signed_in }
-import ./editions
-import ./months
+import ../../share/closing { Closing, ClosingLine }
+import ../../share/money { Money }
+import ../../share/subtotals { Subtotal }
+import ../../share/words { LineName }
+import ../editions
+import ../months
+import ./accounts { invited, signed_in }
 import ./office { get_accepted, january, mistake }
-import ./people { invited }
 
 pub const december = YearMonth { year: 2026, month: 12 }
 
@@ -95,3 +94,21 @@ pub fn subtotal_drifts(client: TestClient, month: YearMonth) -> List<Text> {
 pub fn amounts_in(client: TestClient, month: YearMonth, edition: Int) -> List<Money> {
   client.send(Server.editions.one(month, edition)).report.figures.map(it => it.amount)
 }
+
+// ## On the page
+
+// Its names and totals, as they're copied from a spreadsheet.
+pub const statement_rows = "Revenue\t100,000\nCost of sales\t60,000\nGross profit\t40,000\nPayroll\t20,000\nDepreciation\t5,000\nNet income\t15,000\nEBITDA\t20,000"
+
+// Its subtotals as a table shows them.
+pub const usual_formulas: List<Text> = [
+  "Gross profit = Revenue − Cost of sales",
+  "Net income = Gross profit − Payroll − Depreciation",
+  "EBITDA = Net income + Depreciation",
+]
+
+// Their parts as a form lists them.
+pub const usual_parts: List<Text> = [
+  "Revenue", "Cost of sales", "Gross profit", "Payroll", "Depreciation", "Net income",
+  "Depreciation",
+]

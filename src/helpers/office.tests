@@ -2,14 +2,14 @@
 import calls { Seen }
 import time { YearMonth }
 import server/scenarios { TestClient }
-import ../share/closing { Closing, ClosingLine }
-import ../share/finding { Finding }
-import ../share/money { Adjustment }
-import ./account { signed_in }
-import ./corrections
-import ./editions
-import ./months
-import ./records { Version }
+import ../../share/closing { Closing, ClosingLine }
+import ../../share/finding { Finding }
+import ../../share/money { Adjustment }
+import ../corrections
+import ../editions
+import ../months
+import ../records { Version }
+import ./accounts { signed_in }
 
 // A scene starts on the first of March.
 pub const january = YearMonth { year: 2027, month: 1 }
