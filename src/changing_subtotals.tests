@@ -6,11 +6,13 @@ import ../share/subtotals { Subtotal }
 import ./corrections
 import ./editions
 import ./helpers/accounts { invited }
-import ./helpers/office { at_revision, get_accepted, hand_in, january, mistake, reissue_january }
+import ./helpers/office {
+  at_revision, get_accepted, hand_in, january, mistake, reissue_january, revenue,
+}
 import ./helpers/racing { race_each_way, send_both }
 import ./helpers/statement {
   amounts_in, close_statements, cost_of_sales, december, depreciation, drift_to_the_edge,
-  gross_profit, net_income, payroll, revenue, subtotal_drifts, usual_subtotals,
+  gross_profit, net_income, payroll, subtotal_drifts, usual_subtotals,
 }
 import ./history
 import ./main { play }

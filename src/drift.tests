@@ -1,9 +1,11 @@
 // A month and a desk at their fullest. These call the State's methods with no server, which keeps
 // them quick.
 import ./helpers/office {
-  at_revision, february, january, march, mistake, payroll, revenue, usual_closing,
+  at_revision, february, january, march, mistake, revenue, short_payroll, usual_closing,
 }
-import ./helpers/statement { december, statement_for, usual_subtotals }
+import ./helpers/statement {
+  cost_of_sales, december, gross_profit, payroll, statement_for, usual_subtotals,
+}
 
 const largest: Amount = 999_999_999_999.99
 
@@ -68,15 +70,15 @@ const full = "January 2027 is full. A month can take up to 90,000 corrections."
 test "a full month refuses only what would add to it, until one of its corrections is returned" {
   set_time_limit(5m)
   var flooded = flooded_state()
-  for line in [revenue, payroll] {
+  for line in [revenue, short_payroll] {
     expect flooded.hand_in_one(mistake(line, 1)) fails e and e.message == full
   }
 
   flooded.revise_one(1, mistake(revenue, 1))
-  flooded.revise_one(1, mistake(payroll, 1))
+  flooded.revise_one(1, mistake(short_payroll, 1))
   flooded.change_as(:controller, (db, tx) => db.record_month(edit tx, usual_closing(february)))
-  flooded.hand_in_one(mistake(payroll, 1, february))
-  expect flooded.revise_one(90_001, mistake(payroll, 1)) fails e and e.message == full
+  flooded.hand_in_one(mistake(short_payroll, 1, february))
+  expect flooded.revise_one(90_001, mistake(short_payroll, 1)) fails e and e.message == full
 
   flooded.change_as(:controller, (db, tx) => db.send_back(edit tx, at_revision(2, 1), "No"))
   flooded.revise_one(90_001, mistake(revenue, 1))
@@ -98,14 +100,14 @@ fn overfull_state(waiting_count: Int) -> State {
     overfull.add_saved(mistake(revenue, largest), status: :accepted(2))
   }
 
-  for _ in 0..waiting_count { overfull.add_saved(mistake(payroll, largest)) }
+  for _ in 0..waiting_count { overfull.add_saved(mistake(short_payroll, largest)) }
   overfull
 }
 
 test "a month that was saved with over 90,000 takes no more, and can always be added up" {
   set_time_limit(5m)
   var overfull = overfull_state(2_232)
-  expect overfull.hand_in_one(mistake(payroll, 1)) fails e and e.message == full
+  expect overfull.hand_in_one(mistake(short_payroll, 1)) fails e and e.message == full
   for number in 90_001..=92_231 {
     overfull.revise_one(number, mistake(revenue, largest))
     overfull.change_as(:controller, (db, tx) => db.accept(edit tx, at_revision(number, 2)))
@@ -113,7 +115,7 @@ test "a month that was saved with over 90,000 takes no more, and can always be a
 
   expect overfull.revise_one(92_232, mistake(revenue, largest)) fails e
     and e.message == "This line already has as many corrections as can be added up."
-  overfull.revise_one(92_232, mistake(payroll, 1))
+  overfull.revise_one(92_232, mistake(short_payroll, 1))
 
   reader = Viewer { id: "ada", rank: 0 }
   basis = overfull.reissue_basis(reader, january)
@@ -128,19 +130,18 @@ test "a subtotal holds a full month of the largest corrections, all pushing it o
     flooded.change_as(:controller, (db, tx) => db.record_month(edit tx, entered))
   }
 
-  for found in [mistake(statement.revenue, largest), mistake(statement.cost_of_sales, -largest)] {
+  for found in [mistake(revenue, largest), mistake(cost_of_sales, -largest)] {
     for _ in 0..45_000 { flooded.add_saved(found, status: :accepted(2)) }
   }
 
-  expect flooded.hand_in_one(mistake(statement.payroll, 1)) fails e and e.message == full
-  flooded.hand_in_one(mistake(statement.payroll, 1, december))
+  expect flooded.hand_in_one(mistake(payroll, 1)) fails e and e.message == full
+  flooded.hand_in_one(mistake(payroll, 1, december))
 
   reader = Viewer { id: "ada", rank: 0 }
   expect flooded.standing(reader, january).flagged_lines().size == 5
   basis = flooded.reissue_basis(reader, january)
   flooded.change_as(:controller, (db, tx) => db.reissue(edit tx, basis, "Many mistakes"))
-  expect flooded.standing(reader, january).lines[statement.gross_profit].published
-    == 90_000_000_000_039_100
+  expect flooded.standing(reader, january).lines[gross_profit].published == 90_000_000_000_039_100
 }
 
 test "a month that's full can be given subtotals, but not one that was saved with more" {
@@ -166,7 +167,7 @@ test "someone who had over 500 waiting before the limit can add none, and those 
   swamped.change_as(:controller, (db, tx) => db.record_month(edit tx, usual_closing(january)))
   for _ in 0..504 { swamped.add_saved(mistake(revenue, 1)) }
 
-  swamped.revise_one(1, mistake(payroll, 2))
+  swamped.revise_one(1, mistake(short_payroll, 2))
   swamped.change_as(:bookkeeper, user_id: "bo", (db, tx) => db.withdraw(edit tx, at_revision(2, 1)))
   swamped.change_as(:controller, (db, tx) => db.accept(edit tx, at_revision(3, 1)))
   swamped.change_as(:controller, (db, tx) => db.send_back(edit tx, at_revision(4, 1), "No"))

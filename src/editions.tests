@@ -5,8 +5,8 @@ import ../share/money { Money }
 import ./corrections
 import ./helpers/accounts { invited }
 import ./helpers/office {
-  close_january, february, get_accepted, hand_in, january, mistake, payroll, reissue_january,
-  revenue, usual_closing,
+  close_january, february, get_accepted, hand_in, january, mistake, reissue_january, revenue,
+  short_payroll, usual_closing,
 }
 import ./main { play }
 import ./months
@@ -27,7 +27,7 @@ test "each reissue adds an edition beside the old ones, and counts a correction 
     (cleo, bo) = (close_january(), invited("Bo"))
     first = cleo.send(Server.editions.list(january))
     get_accepted(bo, cleo, mistake(revenue, -1_200))
-    get_accepted(bo, cleo, mistake(payroll, 30))
+    get_accepted(bo, cleo, mistake(short_payroll, 30))
     still_waiting = hand_in(bo, mistake(revenue, 0.5))
     reissue_january(cleo)
     expect cleo.send(Server.months.one(january)).level() is :clean
@@ -37,7 +37,7 @@ test "each reissue adds an edition beside the old ones, and counts a correction 
     cleo.send(Server.corrections.accept(still_waiting))
     reissue_january(cleo)
     expect published(bo, revenue) == [50_000, 48_800, 48_800.5]
-    expect published(bo, payroll) == [20_000, 20_030, 20_030]
+    expect published(bo, short_payroll) == [20_000, 20_030, 20_030]
     expect cleo.send(Server.editions.list(january))[0] == first[0]
   })
 }
@@ -47,8 +47,8 @@ test "a reissue is refused after later acceptances, even if they cancel out" {
     (cleo, bo) = (close_january(), invited("Bo"))
     get_accepted(bo, cleo, mistake(revenue, 1_200))
     seen = open_preview(cleo)
-    get_accepted(bo, cleo, mistake(payroll, 40))
-    get_accepted(bo, cleo, mistake(payroll, -40))
+    get_accepted(bo, cleo, mistake(short_payroll, 40))
+    get_accepted(bo, cleo, mistake(short_payroll, -40))
     expect cleo.send(Server.editions.reissue(seen, "Late")) fails e
       and e.message.starts_with("Another correction was accepted after you opened this preview")
     expect published(bo, revenue) == [50_000]

@@ -5,7 +5,8 @@ import ../share/standing { Level, LineStanding }
 import ./corrections
 import ./helpers/accounts { invited }
 import ./helpers/office {
-  close_january, february, get_accepted, hand_in, january, mistake, payroll, revenue, usual_closing,
+  close_january, february, get_accepted, hand_in, january, mistake, revenue, short_payroll,
+  usual_closing,
 }
 import ./main { play }
 import ./months
@@ -55,9 +56,9 @@ test "corrections don't add up across lines or months" with scenarios {
   play(() => {
     (cleo, bo) = (close_january(), invited("Bo"))
     _ = cleo.send(Server.months.record(usual_closing(february)))
-    get_accepted(bo, cleo, mistake(payroll, 201))
+    get_accepted(bo, cleo, mistake(short_payroll, 201))
     get_accepted(bo, cleo, mistake(revenue, -201))
-    get_accepted(bo, cleo, mistake(payroll, -100, february))
+    get_accepted(bo, cleo, mistake(short_payroll, -100, february))
     expect levels(bo) == [:within, :flagged]
   })
 }

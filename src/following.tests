@@ -6,10 +6,12 @@ import ../share/money { Amount }
 import ../share/subtotals { Subtotal }
 import ./corrections
 import ./editions
-import ./helpers/office { february, get_accepted, hand_in, january, mistake, reissue_january }
+import ./helpers/office {
+  february, get_accepted, hand_in, january, mistake, reissue_january, revenue,
+}
 import ./helpers/statement {
   amounts_in, close_statements, cost_of_sales, december, depreciation, drift_to_the_edge, ebitda,
-  gross_profit, net_income, payroll, revenue, statement_for, subtotal_drifts, usual_subtotals,
+  gross_profit, net_income, payroll, statement_for, subtotal_drifts, usual_subtotals,
 }
 import ./main { play }
 import ./months

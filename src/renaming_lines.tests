@@ -7,10 +7,12 @@ import ../share/words { LineName }
 import ./corrections
 import ./editions
 import ./helpers/accounts { invited }
-import ./helpers/office { february, get_accepted, hand_in, january, mistake, reissue_january }
+import ./helpers/office {
+  february, get_accepted, hand_in, january, mistake, reissue_january, revenue,
+}
 import ./helpers/racing { race_each_way, send_both }
 import ./helpers/statement {
-  amounts_in, close_misspelt, cost_of_sales, december, ebitda, net_income, payroll, rename, revenue,
+  amounts_in, close_misspelt, cost_of_sales, december, ebitda, net_income, payroll, rename,
   usual_subtotals,
 }
 import ./history

@@ -16,10 +16,13 @@ pub const january = YearMonth { year: 2027, month: 1 }
 pub const february = YearMonth { year: 2027, month: 2 }
 pub const march = YearMonth { year: 2027, month: 3 }
 
-// The positions of the lines in `usual_closing`.
+// Revenue is the first line of both the short report below and the statement in statement.tests.
 pub const revenue = 0
-pub const payroll = 1
 
+// Payroll's position in the short report. The statement has Cost of sales there.
+pub const short_payroll = 1
+
+// The short report.
 pub fn usual_closing(month: YearMonth) -> Closing {
   Closing {
     month,

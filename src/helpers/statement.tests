@@ -1,4 +1,4 @@
-// What the tests of subtotals share: an income statement with three of them.
+// An income statement of seven lines, three of which are subtotals.
 import calls { Edit }
 import time { YearMonth }
 import server/scenarios { TestClient }
@@ -9,12 +9,11 @@ import ../../share/words { LineName }
 import ../editions
 import ../months
 import ./accounts { invited, signed_in }
-import ./office { get_accepted, january, mistake }
+import ./office { get_accepted, january, mistake, revenue }
 
 pub const december = YearMonth { year: 2026, month: 12 }
 
-// The positions of its lines.
-pub const revenue = 0
+// The positions of its lines, after office.tests' `revenue`.
 pub const cost_of_sales = 1
 pub const gross_profit = 2
 pub const payroll = 3

@@ -3,11 +3,11 @@ import test_tabs { becomes_true, css }
 import server/scenarios
 import ../helpers/accounts { invited }
 import ../helpers/forms { choose_parts, chosen_parts }
-import ../helpers/office { february, get_accepted, january, mistake }
+import ../helpers/office { february, get_accepted, january, mistake, revenue }
 import ../helpers/reading { formulas }
 import ../helpers/statement {
-  close_statements, cost_of_sales, december, net_income, payroll, revenue, statement_for,
-  usual_formulas, usual_parts, usual_subtotals,
+  close_statements, cost_of_sales, december, net_income, payroll, statement_for, usual_formulas,
+  usual_parts, usual_subtotals,
 }
 import ../main { play }
 import ../months

@@ -6,7 +6,7 @@ import ../corrections
 import ../helpers/accounts { invited }
 import ../helpers/forms { amount_field }
 import ../helpers/office {
-  close_january, february, get_accepted, hand_in, mistake, payroll, revenue, usual_closing,
+  close_january, february, get_accepted, hand_in, mistake, revenue, short_payroll, usual_closing,
 }
 import ../main { play }
 import ../months
@@ -16,7 +16,7 @@ with scenarios, test_tabs
 test "a correction is returned, revised and accepted, and each desk follows along" {
   play(() => {
     (cleo, bo) = (close_january(), invited("Bo"))
-    _ = hand_in(bo, mistake(payroll, 500))
+    _ = hand_in(bo, mistake(short_payroll, 500))
     (hers, his) = (cleo.open_tab("/desk"), bo.open_tab("/desk"))
     expect hers.texts(css("nav .badge")) == ["1"] and his.count(css("nav .badge")) == 0
     hers.click("Return #1")
@@ -78,8 +78,12 @@ test "a revision doesn't undo a return that came after its form was opened" {
 test "the desk says what each correction would do to its line's flag" {
   play(() => {
     (cleo, bo) = (close_january(), invited("Bo"))
-    get_accepted(bo, cleo, mistake(payroll, 250))
-    for found in [mistake(payroll, -50), mistake(payroll, -49), mistake(revenue, 1_000)] {
+    get_accepted(bo, cleo, mistake(short_payroll, 250))
+    for found in [
+      mistake(short_payroll, -50),
+      mistake(short_payroll, -49),
+      mistake(revenue, 1_000),
+    ] {
       _ = hand_in(bo, found)
     }
 
@@ -112,8 +116,12 @@ test "the desk is oldest first, and weighs each correction against its own month
   play(() => {
     (cleo, bo) = (close_january(), invited("Bo"))
     _ = cleo.send(Server.months.record(usual_closing(february)))
-    get_accepted(bo, cleo, mistake(payroll, 190))
-    for found in [mistake(payroll, 20, february), mistake(payroll, 20), mistake(revenue, 20)] {
+    get_accepted(bo, cleo, mistake(short_payroll, 190))
+    for found in [
+      mistake(short_payroll, 20, february),
+      mistake(short_payroll, 20),
+      mistake(revenue, 20),
+    ] {
       _ = hand_in(bo, found)
     }
 

@@ -4,11 +4,13 @@ import test_tabs { BrowserTab, becomes_true, css }
 import server/scenarios { TestClient }
 import ../../share/words { LineName }
 import ../corrections
-import ../helpers/office { at_revision, get_accepted, hand_in, january, mistake, reissue_january }
+import ../helpers/office {
+  at_revision, get_accepted, hand_in, january, mistake, reissue_january, revenue,
+}
 import ../helpers/reading { cells, downloaded_rows, formulas }
 import ../helpers/statement {
   close_misspelt, close_statements, close_with_grants, december, depreciation, net_income, payroll,
-  rename, revenue, statement_for, usual_formulas, usual_subtotals,
+  rename, statement_for, usual_formulas, usual_subtotals,
 }
 import ../main { play }
 import ../months

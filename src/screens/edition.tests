@@ -1,7 +1,9 @@
 import test_tabs { BrowserTab, css, role }
 import server/scenarios
 import ../helpers/accounts { invited }
-import ../helpers/office { close_january, get_accepted, mistake, payroll, reissue_january, revenue }
+import ../helpers/office {
+  close_january, get_accepted, mistake, reissue_january, revenue, short_payroll,
+}
 import ../helpers/reading { cells, downloaded_rows }
 import ../main { play }
 
@@ -12,7 +14,7 @@ fn open_editions() -> BrowserTab {
   (cleo, bo) = (close_january(), invited("Bo"))
   get_accepted(bo, cleo, mistake(revenue, -1_500))
   reissue_january(cleo)
-  get_accepted(bo, cleo, mistake(payroll, 300))
+  get_accepted(bo, cleo, mistake(short_payroll, 300))
   reissue_january(cleo)
   get_accepted(bo, cleo, mistake(revenue, 7))
   tab = invited("Ada", :auditor).open_tab("/months/2027-01")

@@ -8,7 +8,7 @@ import ../corrections
 import ../editions
 import ../helpers/accounts { invited, mailed_code, signed_in }
 import ../helpers/office {
-  close_january, get_accepted, hand_in, january, mistake, payroll, reissue_january, revenue,
+  close_january, get_accepted, hand_in, january, mistake, reissue_january, revenue, short_payroll,
   usual_closing,
 }
 import ../helpers/statement { rename }
@@ -72,7 +72,7 @@ fn enter_longest_words() -> TestClient {
     Server.months.set_subtotals(
       january,
       [],
-      [Subtotal { line: 2, added: [revenue], subtracted: [payroll] }],
+      [Subtotal { line: 2, added: [revenue], subtracted: [short_payroll] }],
     )
   )
   found = Finding { ..mistake(revenue, 1_500), reason: word(1_000), reference: word(60) }

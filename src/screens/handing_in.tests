@@ -2,7 +2,9 @@ import test_tabs { BrowserTab, css, wait }
 import server/scenarios
 import ../helpers/accounts { invited }
 import ../helpers/forms { amount_field }
-import ../helpers/office { close_january, february, get_accepted, mistake, payroll, usual_closing }
+import ../helpers/office {
+  close_january, february, get_accepted, mistake, short_payroll, usual_closing,
+}
 import ../main { play }
 import ../months
 import ../register
@@ -18,7 +20,7 @@ fn describe_mistake(tab: BrowserTab, amount: Str) {
 test "a bookkeeper sees what a correction would do, hands it in, and is warned of its twin" {
   play(() => {
     (cleo, bo) = (close_january(), invited("Bo"))
-    get_accepted(bo, cleo, mistake(payroll, -150))
+    get_accepted(bo, cleo, mistake(short_payroll, -150))
     tab = bo.open_tab("/months/2027-01")
     tab.click("Hand in a correction")
     describe_mistake(tab, "-150")

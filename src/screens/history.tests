@@ -4,7 +4,8 @@ import server/scenarios
 import ../corrections
 import ../helpers/accounts { invited }
 import ../helpers/office {
-  at_revision, close_january, february, hand_in, january, mistake, payroll, revenue, usual_closing,
+  at_revision, close_january, february, hand_in, january, mistake, revenue, short_payroll,
+  usual_closing,
 }
 import ../main { play }
 import ../months
@@ -16,10 +17,10 @@ test "the history keeps what a correction said at each step, even once it has ch
     (cleo, bo) = (close_january(), invited("Bo"))
     _ = cleo.send(Server.months.record(usual_closing(february)))
     cleo.send(Server.corrections.send_back(hand_in(bo, mistake(revenue, 80)), "Wrong month"))
-    change = Edit.of(mistake(revenue, 80), mistake(payroll, -8, february))
+    change = Edit.of(mistake(revenue, 80), mistake(short_payroll, -8, february))
     _ = bo.send(Server.corrections.revise(at_revision(1, 2), change))
     cleo.send(Server.corrections.accept(at_revision(1, 3)))
-    _ = cleo.send(Server.months.set_tolerance(january, payroll, Edit.of(200, 350)))
+    _ = cleo.send(Server.months.set_tolerance(january, short_payroll, Edit.of(200, 350)))
 
     tab = invited("Ada", :auditor).open_tab("/months/2027-01")
     tab.click(role(:tab, "History"))

@@ -3,10 +3,12 @@ import server/scenarios
 import ../../share/money { Money }
 import ../helpers/accounts { invited }
 import ../helpers/office {
-  close_january, get_accepted, hand_in, mistake, payroll, reissue_january, revenue,
+  close_january, get_accepted, hand_in, mistake, reissue_january, revenue, short_payroll,
 }
 import ../helpers/reading { bar }
-import ../helpers/statement
+import ../helpers/statement {
+  close_statements, december, depreciation, drift_to_the_edge, ebitda, net_income, usual_subtotals,
+}
 import ../main { play }
 import ../months
 
@@ -15,14 +17,14 @@ with scenarios, test_tabs
 test "a line's pile has its own unpublished corrections, and then those that are waiting" {
   play(() => {
     (cleo, bo) = (close_january(), invited("Bo"))
-    get_accepted(bo, cleo, mistake(payroll, 1_000))
+    get_accepted(bo, cleo, mistake(short_payroll, 1_000))
     reissue_january(cleo)
-    _ = hand_in(bo, mistake(payroll, -650))
+    _ = hand_in(bo, mistake(short_payroll, -650))
     for found in [
-      mistake(payroll, 150),
+      mistake(short_payroll, 150),
       mistake(revenue, 7),
-      mistake(payroll, 100),
-      mistake(payroll, -50),
+      mistake(short_payroll, 100),
+      mistake(short_payroll, -50),
     ] {
       get_accepted(bo, cleo, found)
     }
@@ -51,9 +53,9 @@ test "a line with no corrections says so, and starts one for itself" {
 
 test "a subtotal's pile has the corrections that reach it, each with its line and its effect" {
   play(() => {
-    (cleo, bo) = statement.close_statements()
-    statement.drift_to_the_edge(cleo, bo)
-    get_accepted(bo, cleo, mistake(statement.depreciation, 0.01))
+    (cleo, bo) = close_statements()
+    drift_to_the_edge(cleo, bo)
+    get_accepted(bo, cleo, mistake(depreciation, 0.01))
     tab = bo.open_tab("/months/2027-01")
     tab.click("Net income")
     expect tab.is_visible("A subtotal: Gross profit − Payroll − Depreciation")
@@ -64,24 +66,20 @@ test "a subtotal's pile has the corrections that reach it, each with its line an
     expect tab.texts(css(".layer strong.danger")) == ["-2,000.01"]
     expect not tab.is_visible("Hand in a correction")
 
-    tab.visit("/months/2027-01/lines/{statement.ebitda}")
+    tab.visit("/months/2027-01/lines/{ebitda}")
     expect tab.texts(css(".layer strong")) == ["-900.00", "-1,500.00", "-2,000.00"]
   })
 }
 
 test "a subtotal's pile leaves out its own corrections, from when it was an ordinary line" {
   play(() => {
-    (cleo, bo) = statement.close_statements()
-    for (line, amount) in [
-      (statement.net_income, Money(-900)),
-      (revenue, 7),
-      (statement.net_income, 900),
-    ] {
-      get_accepted(bo, cleo, mistake(line, amount, statement.december))
+    (cleo, bo) = close_statements()
+    for (line, amount) in [(net_income, Money(-900)), (revenue, 7), (net_income, 900)] {
+      get_accepted(bo, cleo, mistake(line, amount, december))
     }
 
-    cleo.send(Server.months.set_subtotals(statement.december, [], statement.usual_subtotals))
-    tab = bo.open_tab("/months/2026-12/lines/{statement.net_income}")
+    cleo.send(Server.months.set_subtotals(december, [], usual_subtotals))
+    tab = bo.open_tab("/months/2026-12/lines/{net_income}")
     expect tab.texts(css(".layer strong")) == ["+7.00"]
   })
 }

@@ -1,7 +1,7 @@
 import test_tabs { css }
 import server/scenarios
 import ../helpers/accounts { invited }
-import ../helpers/office { close_january, get_accepted, hand_in, mistake, payroll, revenue }
+import ../helpers/office { close_january, get_accepted, hand_in, mistake, revenue, short_payroll }
 import ../helpers/reading { bar, cells }
 import ../main { play }
 
@@ -12,8 +12,8 @@ test "each line shows its figure, its pile of corrections and its flag" {
     (cleo, bo) = (close_january(), invited("Bo"))
     get_accepted(bo, cleo, mistake(revenue, -1_700))
     get_accepted(bo, cleo, mistake(revenue, 200))
-    get_accepted(bo, cleo, mistake(payroll, 100))
-    _ = hand_in(bo, mistake(payroll, 5_000))
+    get_accepted(bo, cleo, mistake(short_payroll, 100))
+    _ = hand_in(bo, mistake(short_payroll, 5_000))
     tab = bo.open_tab("/months/2027-01")
 
     expect cells(tab, 1)
@@ -38,7 +38,7 @@ test "each line shows its figure, its pile of corrections and its flag" {
 test "a lower tolerance raises the flag on everyone's screen" {
   play(() => {
     (cleo, bo) = (close_january(), invited("Bo"))
-    get_accepted(bo, cleo, mistake(payroll, 100))
+    get_accepted(bo, cleo, mistake(short_payroll, 100))
     (hers, his) = (cleo.open_tab("/months/2027-01"), bo.open_tab("/months/2027-01"))
     hers.click("Change the tolerance of Payroll")
     hers.type("Tolerance in either direction", "99.99")

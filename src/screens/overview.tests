@@ -3,7 +3,7 @@ import time { YearMonth }
 import server/scenarios
 import ../helpers/accounts { invited }
 import ../helpers/office {
-  close_january, february, get_accepted, hand_in, mistake, payroll, reissue_january, revenue,
+  close_january, february, get_accepted, hand_in, mistake, reissue_january, revenue, short_payroll,
   usual_closing,
 }
 import ../helpers/reading { bar, cells }
@@ -29,7 +29,7 @@ test "the overview counts and lists the months, and singles out the flagged line
     get_accepted(bo, cleo, mistake(revenue, 5_000))
     reissue_january(cleo)
     get_accepted(bo, cleo, mistake(revenue, 900))
-    get_accepted(bo, cleo, mistake(payroll, -2_000))
+    get_accepted(bo, cleo, mistake(short_payroll, -2_000))
     get_accepted(bo, cleo, mistake(revenue, 500, february))
     for _ in 0..2 { _ = hand_in(bo, mistake(revenue, 1, february)) }
 

@@ -4,10 +4,10 @@ import server/scenarios
 import ../helpers/accounts { sign_in_by_form }
 import ../helpers/detours { Detour, take_detour }
 import ../helpers/forms { choose_parts, chosen_parts, paste, record, tolerances_in, warnings }
-import ../helpers/office { close_january, february, get_accepted, mistake }
+import ../helpers/office { close_january, february, get_accepted, mistake, revenue }
 import ../helpers/reading { formulas }
 import ../helpers/statement {
-  close_statements, close_with_grants, ebitda, net_income, payroll, rename, revenue, statement_rows,
+  close_statements, close_with_grants, ebitda, net_income, payroll, rename, statement_rows,
   usual_formulas, usual_parts,
 }
 import ../main { play }

@@ -6,9 +6,9 @@ import ../../share/subtotals { Subtotal }
 import ../cases
 import ../corrections
 import ../helpers/forms { amount_field }
-import ../helpers/office { february, get_accepted, hand_in, mistake }
+import ../helpers/office { february, get_accepted, hand_in, mistake, revenue }
 import ../helpers/statement {
-  close_statements, cost_of_sales, december, drift_to_the_edge, gross_profit, payroll, revenue,
+  close_statements, cost_of_sales, december, drift_to_the_edge, gross_profit, payroll,
   statement_for, usual_subtotals,
 }
 import ../main { play }

@@ -3,7 +3,7 @@ import server/scenarios
 import ../corrections
 import ../helpers/accounts { invited }
 import ../helpers/office {
-  close_january, february, get_accepted, hand_in, mistake, payroll, reissue_january, revenue,
+  close_january, february, get_accepted, hand_in, mistake, reissue_january, revenue, short_payroll,
   usual_closing,
 }
 import ../helpers/reading { cells, downloaded_rows }
@@ -21,7 +21,7 @@ fn open_as_auditor(address: Str) -> BrowserTab {
   get_accepted(bo, cleo, mistake(revenue, 2))
   cleo.send(Server.corrections.send_back(hand_in(bo, mistake(revenue, 3)), "No"))
   bo.send(Server.corrections.withdraw(hand_in(bo, mistake(revenue, 4))))
-  _ = hand_in(invited("Cy"), mistake(payroll, -5.25, february))
+  _ = hand_in(invited("Cy"), mistake(short_payroll, -5.25, february))
   invited("Ada", :auditor).open_tab(address)
 }
 

@@ -3,7 +3,7 @@ import server/scenarios { TestClient }
 import ../editions
 import ../helpers/accounts { invited }
 import ../helpers/office {
-  close_january, get_accepted, hand_in, january, mistake, payroll, reissue_january, revenue,
+  close_january, get_accepted, hand_in, january, mistake, reissue_january, revenue, short_payroll,
 }
 import ../helpers/reading { cells }
 import ../main { play }
@@ -46,7 +46,7 @@ test "an open preview doesn't take in a later acceptance until the controller as
     (cleo, bo) = flag_january()
     tab = cleo.open_tab("/months/2027-01/reissue")
     tab.type("Why it's being reissued", "Late invoices")
-    get_accepted(bo, invited("Dev", :controller), mistake(payroll, 40))
+    get_accepted(bo, invited("Dev", :controller), mistake(short_payroll, 40))
     expect becomes_true(15s, () => tab.is_disabled("Publish edition 2"))
     expect tab.texts(css(".alert.danger p")) == ["#2 has been accepted since: +40.00 on Payroll."]
     expect cells(tab, 2) == ["Payroll", "20,000.00", "—", "20,000.00"]
@@ -65,7 +65,7 @@ test "an acceptance that overtakes the press gets the reissue refused" {
     tab.type("Why it's being reissued", "Late invoices")
     tab.set_network(:late_request(5s))
     tab.click("Publish edition 2")
-    get_accepted(bo, dev, mistake(payroll, 40))
+    get_accepted(bo, dev, mistake(short_payroll, 40))
     refusal =
       "Another correction was accepted after you opened this preview, so nothing was published."
     expect becomes_true(30s, () => tab.is_visible(refusal))

@@ -7,8 +7,8 @@ import ../../share/words { month_title }
 import ../cases
 import ../corrections
 import ../helpers/forms { amount_field }
-import ../helpers/office { at_revision, february, hand_in, mistake }
-import ../helpers/statement { close_with_grants, december, grants, payroll, revenue, statement_for }
+import ../helpers/office { at_revision, february, hand_in, mistake, revenue }
+import ../helpers/statement { close_with_grants, december, grants, payroll, statement_for }
 import ../main { play }
 import ../months
 

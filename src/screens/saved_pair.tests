@@ -7,9 +7,9 @@ import time { YearMonth }
 import server/scenarios { kill, start }
 import ../helpers/accounts { invited, signed_in }
 import ../helpers/forms { paste, record, tolerances_in, warnings }
-import ../helpers/office { get_accepted, mistake }
+import ../helpers/office { get_accepted, mistake, revenue }
 import ../helpers/reading { cells }
-import ../helpers/statement { amounts_in, cost_of_sales, payroll, rename, revenue, statement_rows }
+import ../helpers/statement { amounts_in, cost_of_sales, payroll, rename, statement_rows }
 import ../main { usual_settings }
 
 with scenarios, test_tabs

@@ -2,8 +2,8 @@
 import test_tabs { css, wait }
 import server/scenarios
 import ../editions
-import ../helpers/office { get_accepted, january, mistake }
-import ../helpers/statement { close_with_grants, payroll, rename, revenue, usual_subtotals }
+import ../helpers/office { get_accepted, january, mistake, revenue }
+import ../helpers/statement { close_with_grants, payroll, rename, usual_subtotals }
 import ../main { play }
 import ../months
 

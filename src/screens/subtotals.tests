@@ -1,11 +1,11 @@
 // How months, previews, editions and the history show subtotals.
 import test_tabs { BrowserTab, becomes_true, css }
 import server/scenarios { TestClient }
-import ../helpers/office { get_accepted, january, mistake, reissue_january }
+import ../helpers/office { get_accepted, january, mistake, reissue_january, revenue }
 import ../helpers/reading { cells, downloaded_rows, formulas }
 import ../helpers/statement {
-  close_statements, december, depreciation, drift_to_the_edge, net_income, payroll, revenue,
-  usual_formulas, usual_subtotals,
+  close_statements, december, depreciation, drift_to_the_edge, net_income, payroll, usual_formulas,
+  usual_subtotals,
 }
 import ../main { play }
 import ../months

@@ -6,7 +6,7 @@ import ../helpers/accounts { invited, sign_in_by_form }
 import ../helpers/detours { Detour, take_detour }
 import ../helpers/forms { amount_field, paste, record }
 import ../helpers/office {
-  close_january, february, hand_in, mistake, payroll, revenue, usual_closing,
+  close_january, february, hand_in, mistake, revenue, short_payroll, usual_closing,
 }
 import ../main { play }
 import ../months
@@ -48,7 +48,7 @@ test "a correction is still there to hand in" {
     take_detour(tab, each(Detour.all))
     expect tab.value("Month") == "2027-01"
     tab.click("Hand it in")
-    expect bo.send(Server.cases.one(1)).entry.finding == mistake(payroll, -81)
+    expect bo.send(Server.cases.one(1)).entry.finding == mistake(short_payroll, -81)
   })
 }
 
@@ -61,7 +61,7 @@ test "a revision is still there to hand in" {
     enter_mistake(tab)
     take_detour(tab, each(Detour.all))
     tab.click("Hand it in again")
-    expect bo.send(Server.cases.one(1)).entry.finding == mistake(payroll, -81)
+    expect bo.send(Server.cases.one(1)).entry.finding == mistake(short_payroll, -81)
   })
 }
 
