@@ -78,7 +78,7 @@ Where the proofs stop:
 
 - They rely on Stet's store, on its sign-in for who is calling and in what role, and on its way of comparing names.
 - They tell accounts apart, and not people. Someone with two accounts can hand in from one and accept from the other.
-- They don't rule out an internal error (a panic). A change then saves nothing, and a screen shows an error. That a full month's totals, subtotals and reissue don't overflow is tested, with 90,000 of the largest corrections (src/drift.tests).
+- They don't rule out an internal error (a panic). A change then saves nothing, and a screen shows an error. That a full month's totals, subtotals and reissue don't overflow is tested, with 90,000 of the largest corrections (src/limits.tests).
 - Several assume that the saved data fits together. For data from an earlier release, the server checks that when it starts, and won't start if it doesn't.
 
 ## What's only tested

@@ -360,12 +360,6 @@ fn is_active_controller(tx: Tx, member_id: Str) -> Bool {
     and not member.disabled
 }
 
-// Any sum of a line's corrections fits in a Money, even with two more amounts: its first figure,
-// and one that a bookkeeper is typing.
-const addable_count = 92_231
-
-claim every amount: Amount { amount.units.abs() * (addable_count + 2) <= Int.max_value() }
-
 // This leaves subtotals to the rule that they equal their parts, so it shares none of their
 // arithmetic with a reissue.
 fn adds_up(before: State, month: YearMonth, number: Int, edition: Edition) -> Bool {

@@ -4,6 +4,7 @@ part access
 part correcting
 part drift
 part drift_proofs
+part limits
 part publishing
 part reissuing
 part renaming
