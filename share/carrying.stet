@@ -1,5 +1,5 @@
 // Carrying subtotals over from one list of lines to another, where their positions may differ.
-import ./line_names { line_key }
+import ./name_keys { line_key }
 import ./subtotals { Subtotal }
 
 // Keeps those whose own line and parts are all among `new_names`.

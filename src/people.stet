@@ -69,7 +69,7 @@ data Invitation { name: UserName, email: Text, role: Role }
 Invitation is backend.Change {
   fn save(self, staff: Staff, edit db: State, edit tx: Tx) {
     member = password_reset.invite(edit tx, @email, members.as_staff(staff), database)
-    if not db.is_name_free_for(member.id, @name) {
+    if not db.is_person_key_free_for(member.id, @name) {
       fail calls.invalid(
         "Someone already has that name. Add a surname or an initial.",
         field: "name",

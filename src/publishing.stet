@@ -8,7 +8,7 @@ pub fn State.record_month(edit self, edit tx: Tx, entered: Closing) {
       and not (old @editions).has((entered.month, 1))
       and entered.month < current_month(old tx.now)
       and not entered.lines.is_empty()
-      and have_different_names(entered.lines)
+      and differ_by_line_key(entered.lines)
       and subtotal_checks.checked(entered.subtotals, figures_of(entered.lines)) succeeds)
 
   // It has the lines that were entered, in their order.
@@ -16,7 +16,7 @@ pub fn State.record_month(edit self, edit tx: Tx, entered: Closing) {
     @editions.row((entered.month, 1)) is some(first)
       and is_permutation(first.subtotals, entered.subtotals)
       and first.subtotals == @subtotals_of(entered.month)
-      and are_named_apart(first.figures)
+      and figures_differ_by_saved_line_key(first.figures)
       and first.figures.size == entered.lines.size
       and every i, line in entered.lines {
         first.figures[i] == Figure { line_name: line.name, amount: line.total }
@@ -60,28 +60,28 @@ fn State.save_subtotals(edit self, month: YearMonth, take ordered: Subtotals) {
 // This goes by the first time zone to begin a month, so nobody has to wait for UTC.
 pub fn current_month(now: Moment) -> YearMonth { time.date(now + 14h).year_month() }
 
-spec fn have_different_names(lines: [ClosingLine]) -> Bool {
+spec fn differ_by_line_key(lines: [ClosingLine]) -> Bool {
   every i in 0..lines.size {
     every j in 0..i { line_key(lines[i].name) != line_key(lines[j].name) }
   }
 }
 
 fn check_lines(lines: [ClosingLine]) {
-  claim succeeds == (not lines.is_empty() and have_different_names(lines))
+  claim succeeds == (not lines.is_empty() and differ_by_line_key(lines))
 
   if lines.is_empty() { fail calls.invalid("Add at least one line.") }
-  var names = Set<Text>()
+  var keys = Set<Text>()
   for at, line in lines {
-    invariant every known in names {
+    invariant every known in keys {
       any i in 0..at { line_key(lines[i].name) == known }
     }
 
-    name = line_key(line.name)
-    if names.has(name) {
+    key = line_key(line.name)
+    if keys.has(key) {
       fail calls.invalid("Two lines are called “{line.name.trim()}”.")
     }
 
-    names.add(name)
+    keys.add(key)
   }
 }
 

@@ -15,7 +15,7 @@ pub fn State.rename_line(
     == (is_by(old tx, :controller)
       and (old @editions).has((month, 1))
       and earlier.get(line) == sent.was
-      and (sent.now == sent.was or is_free_for(earlier, line, sent.now)))
+      and (sent.now == sent.was or is_line_key_free_for(earlier, line, sent.now)))
 
   // It changes that one name in that one month, and nothing at all if the name is the same.
   claim if succeeds {
@@ -30,7 +30,10 @@ pub fn State.rename_line(
   claim if sent.now == sent.was { identical(self, old self) }
 
   // No two lines end up with the same name.
-  claim if succeeds and all_differ(earlier) { all_differ(@names_in(month)) }
+  claim if succeeds and differ_by_saved_line_key(earlier) {
+    differ_by_saved_line_key(@names_in(month))
+  }
+
   claim if succeeds and old @has_valid_names() { @has_valid_names() }
 
   // No figure, tolerance or flag changes, and no correction or part moves.
@@ -49,7 +52,7 @@ pub fn State.rename_line(
   now = change.over(was, message: "This line has been renamed “{was.trim()}” since you saw it.")
   if now == was { return now }
 
-  check_name_is_free(names, line, now)
+  check_line_key_is_free(names, line, now)
   renamed = NameChange { line, was, now }
   names[line] = now
   @current_names.put(month, CurrentNames { names, revision: @names_revision(month) + 1 })
@@ -57,12 +60,12 @@ pub fn State.rename_line(
   now
 }
 
-spec fn is_free_for(names: [LineName], line: Int, name: LineName) -> Bool {
+spec fn is_line_key_free_for(names: [LineName], line: Int, name: LineName) -> Bool {
   every at, other in names { at == line or line_key(other) != line_key(name) }
 }
 
-fn check_name_is_free(names: [LineName], line: Int, name: LineName) {
-  claim succeeds == is_free_for(names, line, name)
+fn check_line_key_is_free(names: [LineName], line: Int, name: LineName) {
+  claim succeeds == is_line_key_free_for(names, line, name)
 
   wanted = line_key(name)
   for at, other in names {

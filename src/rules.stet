@@ -14,24 +14,25 @@ pub State is saved_state.Stored {
     is_controller = tx.role == Role.controller.rank()
 
     // Someone who has joined stays so, since package.stet rules out the calls that would undo it.
-    names_stay = names.all_changes(before.names, (member_id, was, _) => {
+    people_keep_names = names.all_changes(before.names, (member_id, was, _) => {
       was is none or not has_joined(tx, member_id)
     })
 
-    kept_names = tx.keeps_rule("nobody's name changes or goes once they've joined", names_stay)
+    kept_names =
+      tx.keeps_rule("nobody's name changes or goes once they've joined", people_keep_names)
     proved require kept_names
 
     only_own_name = names.all_changes(before.names, (member_id, _, _) => member_id == tx.user_id)
     tx.guard_rule("only a controller can set someone else's name", only_own_name or is_controller)
 
     // Only the server's settings add an account in a change that's its own.
-    names_differ = names.all_changes(before.names, (member_id, was, now) => {
+    people_differ = names.all_changes(before.names, (member_id, was, now) => {
       name = now else return true
       (was is none and member_id == tx.user_id)
-        or after.count_named(name) <= max(before.count_named(name), 1)
+        or after.count_with_person_key(name) <= max(before.count_with_person_key(name), 1)
     })
 
-    kept_apart = tx.keeps_rule("no invitation gives two accounts the same name", names_differ)
+    kept_apart = tx.keeps_rule("no invitation gives two accounts the same name", people_differ)
     proved require kept_apart
 
     true_senders = senders.all_changes(before.senders, (member_id, _, now) => {
@@ -256,26 +257,26 @@ pub State is saved_state.Stored {
 
     tx.guard_rule("a month has one name for each line", one_name_each)
 
-    lines_differ = editions.all_changes(before.editions, (_, _, now) => {
-      now is some(edition) and are_all_different(edition.line_names())
+    saved_lines_differ = editions.all_changes(before.editions, (_, _, now) => {
+      now is some(edition) and are_distinct_by_saved_line_key(edition.line_names())
     })
       and current_names.all_changes(before.current_names, (_, _, now) => {
-        now is some(saved) and are_all_different(saved.names)
+        now is some(saved) and are_distinct_by_saved_line_key(saved.names)
       })
 
-    tx.guard_rule("no two lines of a month have the same name", lines_differ)
+    tx.guard_rule("no two lines of a month have the same name", saved_lines_differ)
 
     // A month may already have two that differ only in spacing, from before that was refused.
-    new_names_differ = editions.all_changes(
+    new_lines_differ = editions.all_changes(
       before.editions,
-      (key, _, _) => are_new_names_apart(before, after, key.0),
+      (key, _, _) => new_names_differ_by_line_key(before, after, key.0),
     )
       and current_names.all_changes(
         before.current_names,
-        (month, _, _) => are_new_names_apart(before, after, month),
+        (month, _, _) => new_names_differ_by_line_key(before, after, month),
       )
     kept_new_names =
-      tx.keeps_rule("a line's new name differs by more than case or spacing", new_names_differ)
+      tx.keeps_rule("a line's new name differs by more than case or spacing", new_lines_differ)
     proved require kept_new_names
 
     if not tx.skips_proof {
@@ -376,11 +377,11 @@ fn adds_up(before: State, month: YearMonth, number: Int, edition: Edition) -> Bo
 }
 
 // Each name is new in a month that's only now being recorded.
-fn are_new_names_apart(before: State, after: State, month: YearMonth) -> Bool {
-  only_old_names_clash(before.names_in(month), after.names_in(month))
+fn new_names_differ_by_line_key(before: State, after: State, month: YearMonth) -> Bool {
+  only_old_names_share_line_key(before.names_in(month), after.names_in(month))
 }
 
-fn only_old_names_clash(was: [LineName], now: [LineName]) -> Bool {
+fn only_old_names_share_line_key(was: [LineName], now: [LineName]) -> Bool {
   claim result == every i in 0..now.size {
     every j in 0..i {
       line_key(now[i]) != line_key(now[j]) or (was.get(i) == now[i] and was.get(j) == now[j])

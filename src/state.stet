@@ -15,15 +15,14 @@ part validity
 
 import calls { Edit, Seen }
 import time { YearMonth }
-import unicode
 import server/backend { User }
 import server/members
 import server/saved_state { Tx }
 import server/store
 import ../share/closing { Closing, ClosingLine }
 import ../share/finding { Finding }
-import ../share/line_names { line_key }
 import ../share/money { Amount, Money, Tolerance }
+import ../share/name_keys { line_key, person_key, saved_line_key }
 import ../share/roles { Action, Role }
 import ../share/standing { LineStanding, MonthStanding }
 import ../share/subtotals {
@@ -58,11 +57,8 @@ pub State is store.Tables
 pub data NameIndexes { folded: store.Index<Text> }
 
 pub NameIndexes is store.Indexes<Text, UserName> {
-  fn add_keys(edit self, _id: Text, name: UserName) { @folded.add(fold_name(name)) }
+  fn add_keys(edit self, _id: Text, name: UserName) { @folded.add(person_key(name)) }
 }
-
-// Names are the same if they differ only in case, in spaces at the ends or in repeated spaces.
-fn fold_name(name: Str) -> Text { unicode.name_key(unicode.words(name).join(" ")) }
 
 pub data SenderIndexes { sender: store.Index<Text> }
 
@@ -133,12 +129,14 @@ pub fn State.name_of(self, user_id: Str) -> UserName { @names.get(user_id) else 
 pub fn has_joined(tx: Tx, user_id: Str) -> Bool { tx.members.get(user_id)?.invited == false }
 
 // An account may keep a name that it already shares.
-pub fn State.is_name_free_for(self, user_id: Str, name: Str) -> Bool {
-  @count_named(name) == 0
-    or (@names.get(user_id) is some(own) and fold_name(own) == fold_name(name))
+pub fn State.is_person_key_free_for(self, user_id: Str, name: Str) -> Bool {
+  @count_with_person_key(name) == 0
+    or (@names.get(user_id) is some(own) and person_key(own) == person_key(name))
 }
 
-fn State.count_named(self, name: Str) -> Int { @names.count_by(it => it.folded, fold_name(name)) }
+fn State.count_with_person_key(self, name: Str) -> Int {
+  @names.count_by(it => it.folded, person_key(name))
+}
 
 // The number of a month's newest edition.
 fn State.latest_number(self, month: YearMonth) -> Int {

@@ -75,25 +75,26 @@ spec fn State.has_valid_names(self) -> Bool {
 }
 
 spec fn State.has_valid_names_in(self, month: YearMonth) -> Bool {
-  (if @editions.row((month, 1)) is some(first) { are_named_apart(first.figures) })
+  (if @editions.row((month, 1)) is some(first) { figures_differ_by_saved_line_key(first.figures) })
     and if @current_names.row(month) is some(current) {
-      @editions.row((month, 1))?.figures.size == current.names.size and all_differ(current.names)
+      @editions.row((month, 1))?.figures.size == current.names.size
+        and differ_by_saved_line_key(current.names)
     }
 }
 
-spec fn are_named_apart(figures: [Figure]) -> Bool {
+spec fn figures_differ_by_saved_line_key(figures: [Figure]) -> Bool {
   opaque
 
-  all_differ(figures.map(it => it.line_name))
+  differ_by_saved_line_key(figures.map(it => it.line_name))
 }
 
-// The prover doesn't know that `name_key` always returns, and `is_valid` has to.
-spec fn all_differ(names: [LineName]) -> Bool {
+// The prover doesn't know that `saved_line_key` always returns, and `is_valid` has to.
+spec fn differ_by_saved_line_key(names: [LineName]) -> Bool {
   opaque
 
   every i in 0..names.size {
     every j in 0..i {
-      if unicode.name_key(names[i]) returns one and unicode.name_key(names[j]) returns other {
+      if saved_line_key(names[i]) returns one and saved_line_key(names[j]) returns other {
         one != other
       }
     }
@@ -171,24 +172,24 @@ fn State.all_names_agree(self) -> Bool {
 
   for key in @editions.all().keys() {
     edition = @editions.get(key) else panic("a walk only has saved rows")
-    if not are_all_different(edition.line_names()) { return false }
+    if not are_distinct_by_saved_line_key(edition.line_names()) { return false }
   }
 
   for month in @current_names.all().keys() {
     current = @current_names.get(month) else panic("a walk only has saved rows")
     if @line_count(month) != current.names.size { return false }
-    if not are_all_different(current.names) { return false }
+    if not are_distinct_by_saved_line_key(current.names) { return false }
   }
 
   true
 }
 
-fn are_all_different(names: [LineName]) -> Bool {
-  claim if result { all_differ(names) }
+fn are_distinct_by_saved_line_key(names: [LineName]) -> Bool {
+  claim if result { differ_by_saved_line_key(names) }
 
   var keys = Set<Text>()
   for name in names {
-    if not keys.add(unicode.name_key(name)) { return false }
+    if not keys.add(saved_line_key(name)) { return false }
   }
 
   true

@@ -7,7 +7,7 @@ import time { YearMonth }
 import widgets/dialog
 import ../../share/carrying { carried_over, left_behind, places_by_name, without_line }
 import ../../share/closing { Closing, ClosingLine }
-import ../../share/line_names { line_key }
+import ../../share/name_keys { line_key }
 import ../../share/money { Tolerance }
 import ../../share/pasted { PastedLine }
 import ../../share/standing { LineStanding }

@@ -40,3 +40,19 @@ test "look-alike letters, invisible characters and the Turkish i pass as differe
   )
   expect line_key(one) != line_key(other)
 }
+
+test "the three keys differ just as their table says" {
+  (other, is_same) = each(
+    (" NET PAY ", (true, true, true)),
+    ("Net  pay", (true, true, false)),
+    ("Net\tpay", (true, true, false)),
+    ("Net\u{feff}pay", (true, false, false)),
+  )
+  name = "Net pay"
+  expect is_same
+    == (
+      person_key(other) == person_key(name),
+      line_key(other) == line_key(name),
+      saved_line_key(other) == saved_line_key(name),
+    )
+}
