@@ -39,15 +39,23 @@ pub fn State.has_edition(self, _viewer: Viewer, month: YearMonth, number: Int) -
   @editions.has((month, number))
 }
 
-pub fn State.line_name(self, _viewer: Viewer, month: YearMonth, line: Int) -> Text {
-  if @current_names.read(month, it => copy it.names[line]) is some(name) { return name }
-  @editions.read((month, 1), first => copy first.figures[line].line_name)
-    else fail unrecorded(month)
+pub fn State.current_line_name(self, _viewer: Viewer, month: YearMonth, line: Int) -> Text {
+  @line_name_now(month, line)
+}
+
+pub fn State.current_line_names(self, _viewer: Viewer, month: YearMonth) -> List<Text> {
+  @line_names_now(month).map(name => Text(name))
 }
 
 // What a line was called when the history's entry with this id was made. That's none if the line
 // hasn't been renamed since.
-pub fn State.earlier_name(self, _viewer: Viewer, month: YearMonth, line: Int, id: Str) -> Text? {
+pub fn State.line_name_at_entry(
+  self,
+  _viewer: Viewer,
+  month: YearMonth,
+  line: Int,
+  id: Str,
+) -> Text? {
   if not @current_names.has(month) { return none }
   renames = @history.all_with_key(it => it.renamed, (month, line))
   [next] = renames.after((month, Text(id))).limit(1).values() else return none
@@ -55,12 +63,8 @@ pub fn State.earlier_name(self, _viewer: Viewer, month: YearMonth, line: Int, id
   change.was
 }
 
-pub fn State.line_names(self, _viewer: Viewer, month: YearMonth) -> List<Text> {
-  @names_in(month).map(name => Text(name))
-}
-
 // What an edition's lines were called when it was published.
-pub fn State.published_names(
+pub fn State.line_names_in_edition(
   self,
   _viewer: Viewer,
   month: YearMonth,

@@ -7,7 +7,7 @@ import ./state { database, State }
 pub data Me { name: UserName, role: Role }
 
 export query me(user: User, db: State) -> Me {
-  Me { name: db.name_of(user.id), role: roles.with_rank(user.role) }
+  Me { name: db.person_name(user.id), role: roles.with_rank(user.role) }
 }
 
 export mutation sign_in(edit session: Session, email: Text, password: Password) by anyone {

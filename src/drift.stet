@@ -122,7 +122,7 @@ pub fn State.standing(self, _viewer: Viewer, month: YearMonth) -> MonthStanding 
       and result.lines.size == latest.figures.size
       and every i, line in result.lines {
         line.position == i
-          and line.name == @names_in(month)[i]
+          and line.name == @line_names_now(month)[i]
           and line.published == latest.figures[i].amount
       }
   }

@@ -58,7 +58,8 @@ export query one(user: User, db: State, month: YearMonth, number: Int) -> FullRe
   }
 }
 
-// `standing` has the lines' current names, and `earlier_names` those of the latest edition.
+// `standing` has the lines' current names, and `earlier_names` those that they have in the edition
+// before the one that's previewed.
 pub data Preview {
   basis: Basis,
   standing: MonthStanding,
@@ -98,7 +99,7 @@ export query preview(user: User, db: State, month: YearMonth) -> Preview {
   corrections = register.entries(db, viewer, db.corrections_in(viewer, month, basis.edition))
   standing = db.standing(viewer, month)
   proof same_sums(standing.subtotals, corrections, db.saved_for(basis))
-  earlier_names = db.published_names(viewer, month, standing.edition)
+  earlier_names = db.line_names_in_edition(viewer, month, standing.edition)
   Preview { basis, standing, earlier_names, corrections }
 }
 

@@ -38,7 +38,7 @@ fn describe(db: State, viewer: Viewer, row: HistoryRow) -> Happening {
   }
 
   line_names = if event.deed is :changed_subtotals(_) {
-    names_then(db, viewer, month, id)
+    line_names_at_entry(db, viewer, month, id)
   } else {
     []
   }
@@ -49,20 +49,20 @@ fn describe(db: State, viewer: Viewer, row: HistoryRow) -> Happening {
     line_name,
     new_name,
     line_names,
-    actor: db.name_of(event.actor_id),
+    actor: db.person_name(event.actor_id),
     at: event.at,
   }
 }
 
 fn then_and_now(db: State, viewer: Viewer, month: YearMonth, line: Int, id: Str) -> (Text, Text?) {
-  now = db.line_name(viewer, month, line)
-  match db.earlier_name(viewer, month, line, id) {
+  now = db.current_line_name(viewer, month, line)
+  match db.line_name_at_entry(viewer, month, line, id) {
     some(was) if was != now => (was, now)
     else => (now, none)
   }
 }
 
-fn names_then(db: State, viewer: Viewer, month: YearMonth, id: Str) -> List<Text> {
-  now = db.line_names(viewer, month)
-  List.filled_by(now.size, line => db.earlier_name(viewer, month, line, id) else now[line])
+fn line_names_at_entry(db: State, viewer: Viewer, month: YearMonth, id: Str) -> List<Text> {
+  now = db.current_line_names(viewer, month)
+  List.filled_by(now.size, line => db.line_name_at_entry(viewer, month, line, id) else now[line])
 }

@@ -46,10 +46,10 @@ export query list(staff: Staff) -> List<Person> {
   db = database.state()
   accounts.map(member => Person {
     id: member.id,
-    name: db.name_of(member.id),
+    name: db.person_name(member.id),
     email: member.name,
     role: roles.with_rank(member.role),
-    invited_by: db.senders.get(member.id).map(sender_id => db.name_of(sender_id)),
+    invited_by: db.senders.get(member.id).map(sender_id => db.person_name(sender_id)),
     is_invited: member.invited,
     is_disabled: member.disabled,
     is_me: member.id == staff.id,

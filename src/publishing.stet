@@ -96,7 +96,7 @@ spec fn State.has_only_published(
 ) -> Bool {
   @editions.row(key) is some(edition)
     and edition.note == note
-    and edition.publisher_name == before.name_of(tx.user_id)
+    and edition.publisher_name == before.person_name(tx.user_id)
     and edition.published_at == tx.now
     and @editions.differs_only_at(before.editions, key)
     and identical(@corrections, before.corrections)
@@ -114,7 +114,7 @@ fn State.publish(
   edition = Edition {
     figures,
     note,
-    publisher_name: @name_of(tx.user_id),
+    publisher_name: @person_name(tx.user_id),
     published_at: tx.now,
     subtotals: @subtotals_of(month),
   }

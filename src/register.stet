@@ -29,8 +29,8 @@ pub fn entry_for(db: State, viewer: Viewer, saved: Correction) -> Entry {
   Entry {
     number: saved.number,
     finding: saved.finding,
-    line_name: db.line_name(viewer, saved.finding.month, saved.finding.line),
-    author: db.name_of(saved.author_id),
+    line_name: db.current_line_name(viewer, saved.finding.month, saved.finding.line),
+    author: db.person_name(saved.author_id),
     handed_in_at: saved.handed_in_at,
     stage: stage_of(db, viewer, saved),
     edition: if saved.status is :accepted(edition) { edition } else { none },

@@ -55,7 +55,7 @@ pub fn State.reissue(edit self, edit tx: Tx, seen: Basis, note: Reason) {
       and (old self).saved_figures(seen.month, seen.edition - 1) is some(earlier)
       and figures.size == earlier.size
       and every i, figure in figures {
-        figure.line_name == (old self).names_in(seen.month)[i]
+        figure.line_name == (old self).line_names_now(seen.month)[i]
           and figure.amount.units
             == earlier[i].amount.units
               + cents_reaching(old @subtotals_of(seen.month), i, (old self).saved_for(seen))

@@ -10,7 +10,7 @@ pub fn State.rename_line(
   change: Edit<LineName>,
 ) -> LineName {
   spec sent = change.stand_in()
-  spec earlier = old @names_in(month)
+  spec earlier = old @line_names_now(month)
   claim succeeds
     == (is_by(old tx, :controller)
       and (old @editions).has((month, 1))
@@ -20,8 +20,8 @@ pub fn State.rename_line(
   // It changes that one name in that one month, and nothing at all if the name is the same.
   claim if succeeds {
     result == sent.now
-      and @names_in(month).size == earlier.size
-      and every at, name in @names_in(month) {
+      and @line_names_now(month).size == earlier.size
+      and every at, name in @line_names_now(month) {
         name == if at == line { sent.now } else { earlier[at] }
       }
   }
@@ -31,7 +31,7 @@ pub fn State.rename_line(
 
   // No two lines end up with the same name.
   claim if succeeds and differ_by_saved_line_key(earlier) {
-    differ_by_saved_line_key(@names_in(month))
+    differ_by_saved_line_key(@line_names_now(month))
   }
 
   claim if succeeds and old @has_valid_names() { @has_valid_names() }
@@ -47,7 +47,7 @@ pub fn State.rename_line(
 
   permit(tx.role, :rename_line)
   if not @editions.has((month, 1)) { fail unrecorded(month) }
-  var names = @names_in(month)
+  var names = @line_names_now(month)
   was = names.get(line) else fail no_such_line(month)
   now = change.over(was, message: "This line has been renamed “{was.trim()}” since you saw it.")
   if now == was { return now }
@@ -75,10 +75,22 @@ fn check_line_key_is_free(names: [LineName], line: Int, name: LineName) {
   }
 }
 
+// ## What the lines are called now
+
 // This is empty if the month hasn't been recorded.
-fn State.names_in(self, month: YearMonth) -> List<LineName> {
+fn State.line_names_now(self, month: YearMonth) -> List<LineName> {
   if @current_names.get(month) is some(current) { return current.names }
   @editions.read((month, 1), first => first.line_names()) else []
+}
+
+// One of those names. A list asks for this once for each of its corrections, so it doesn't copy the
+// rest.
+fn State.line_name_now(self, month: YearMonth, line: Int) -> LineName {
+  claim if succeeds { @line_names_now(month).get(line) == result }
+
+  if @current_names.read(month, it => copy it.names[line]) is some(name) { return name }
+  @editions.read((month, 1), first => copy first.figures[line].line_name)
+    else fail unrecorded(month)
 }
 
 fn State.names_revision(self, month: YearMonth) -> Int {
@@ -92,7 +104,8 @@ fn State.figures_as_named_now(self, month: YearMonth, number: Int) -> List<Figur
     @editions.row((month, number)) is some(edition)
       and result.size == edition.figures.size
       and (every i, figure in result {
-        figure.amount == edition.figures[i].amount and @names_in(month).get(i) == figure.line_name
+        figure.amount == edition.figures[i].amount
+          and @line_names_now(month).get(i) == figure.line_name
       })
       and every subtotals: Subtotals {
         balances(subtotals, result) == balances(subtotals, edition.figures)
@@ -100,7 +113,7 @@ fn State.figures_as_named_now(self, month: YearMonth, number: Int) -> List<Figur
   }
 
   figures = (@editions.get((month, number)) else fail unrecorded(month)).figures
-  names = @names_in(month)
+  names = @line_names_now(month)
   List.filled_by(figures.size, line => Figure {
     line_name: names[line],
     amount: figures[line].amount,

@@ -23,7 +23,7 @@ import ./register
 
 with scenarios
 
-fn names_in(client: TestClient, month: YearMonth = january) -> List<Text> {
+fn line_names_now(client: TestClient, month: YearMonth = january) -> List<Text> {
   client.send(Server.months.one(month)).names()
 }
 
@@ -49,7 +49,7 @@ test "a rename changes one name in one month, goes in its history, and outlasts 
     expect entry.actor == "Cleo"
       and entry.deed == :renamed_line(NameChange { line: payroll, was: "Payrol", now: "Payroll" })
     expect bo.send(Server.editions.list(january)) == reports
-    expect names_in(bo, month: december)[payroll] == "Payrol"
+    expect line_names_now(bo, month: december)[payroll] == "Payrol"
   })
 }
 
@@ -77,7 +77,7 @@ test "a name has to differ from what the other lines are called now" {
       and e.message == "Another line is already called “Sales”."
     rename(cleo, payroll, "Payrol", "revenue")
     rename(cleo, ebitda, "EBITDA", "Ebitda")
-    expect names_in(cleo) == [
+    expect line_names_now(cleo) == [
       "Sales", "Cost of sales", "Gross profit", "revenue", "Depreciation", "Net income", "Ebitda",
     ]
   })
@@ -101,7 +101,7 @@ test "a rename is refused unless a controller replaces the name that a line has"
     rename(cleo, payroll, "Payrol", "Payroll")
     expect rename(invited("Dev", :controller), payroll, "Payrol", "Wages") fails e
       and e.message == "This line has been renamed “Payroll” since you saw it."
-    expect names_in(bo)[payroll] == "Payroll"
+    expect line_names_now(bo)[payroll] == "Payroll"
   })
 }
 
@@ -146,7 +146,7 @@ test "of two renames to the same name, or of the same line, exactly one goes thr
   play(() => {
     ((cleo, _), dev) = (close_misspelt(), invited("Dev", :controller))
     race_each_way(cleo, (month, delays) => {
-      var expected = names_in(cleo, month: month)
+      var expected = line_names_now(cleo, month: month)
       statuses = send_both(
         delays,
         () => status_of(cleo, month, revenue, "Revenue", "Sales"),
@@ -154,7 +154,7 @@ test "of two renames to the same name, or of the same line, exactly one goes thr
       )
       expect statuses.sorted() == [200, 400]
       if statuses[0] == 200 { expected[revenue] = "Sales" } else { expected[line] = now }
-      expect names_in(dev, month: month) == expected
+      expect line_names_now(dev, month: month) == expected
       statuses[0] == 200
     })
   })
@@ -168,7 +168,7 @@ test "renames of different lines both go through, and neither undoes the other" 
       () => status_of(cleo, january, revenue, "Revenue", "Sales"),
       () => status_of(dev, january, cost_of_sales, "Cost of sales", "Purchases"),
     )
-    expect statuses == [200, 200] and names_in(dev)[..2] == ["Sales", "Purchases"]
+    expect statuses == [200, 200] and line_names_now(dev)[..2] == ["Sales", "Purchases"]
   })
 }
 
@@ -187,7 +187,7 @@ test "a reissue that races a rename never publishes a name that its preview didn
       published =
         bo.send(Server.editions.list(month)).map(it => Text(it.figures[revenue].line_name))
       expect published == List.filled(if statuses[0] == 200 { 2 } else { 1 }, "Revenue")
-      expect names_in(bo, month: month)[revenue] == "Sales"
+      expect line_names_now(bo, month: month)[revenue] == "Sales"
       statuses[0] == 200
     })
   })

@@ -75,7 +75,7 @@ pub State is saved_state.Stored {
     proved require kept_current
 
     has_names = editions.all_changes(before.editions, (key, _, now) => {
-      now is some(edition) and edition.line_names() == after.names_in(key.0)
+      now is some(edition) and edition.line_names() == after.line_names_now(key.0)
     })
 
     tx.guard_rule("an edition has its month's names", has_names)
@@ -378,7 +378,7 @@ fn adds_up(before: State, month: YearMonth, number: Int, edition: Edition) -> Bo
 
 // Each name is new in a month that's only now being recorded.
 fn new_names_differ_by_line_key(before: State, after: State, month: YearMonth) -> Bool {
-  only_old_names_share_line_key(before.names_in(month), after.names_in(month))
+  only_old_names_share_line_key(before.line_names_now(month), after.line_names_now(month))
 }
 
 fn only_old_names_share_line_key(was: [LineName], now: [LineName]) -> Bool {

@@ -124,7 +124,7 @@ pub const store_options: saved_state.Options = saved_state.Options {
   },
 }
 
-pub fn State.name_of(self, user_id: Str) -> UserName { @names.get(user_id) else "Someone" }
+pub fn State.person_name(self, user_id: Str) -> UserName { @names.get(user_id) else "Someone" }
 
 pub fn has_joined(tx: Tx, user_id: Str) -> Bool { tx.members.get(user_id)?.invited == false }
 

@@ -46,7 +46,7 @@ fn tells_of_subtotals(before: State, after: State, month: YearMonth) -> Bool {
 }
 
 fn tells_of_names(before: State, after: State, month: YearMonth) -> Bool {
-  (was, now) = (before.names_in(month), after.names_in(month))
+  (was, now) = (before.line_names_now(month), after.line_names_now(month))
   for line in 0..min(was.size, now.size) {
     if was[line] == now[line] { continue }
     change = NameChange { line, was: was[line], now: now[line] }
@@ -101,8 +101,8 @@ fn has_happened(before: State, after: State, month: YearMonth, deed: Deed) -> Bo
       and before.subtotals_of(month) == change.was
       and after.subtotals_of(month) == change.now
     :renamed_line(change) => change.was != change.now
-      and before.names_in(month).get(change.line) == change.was
-      and after.names_in(month).get(change.line) == change.now
+      and before.line_names_now(month).get(change.line) == change.was
+      and after.line_names_now(month).get(change.line) == change.now
     :correction(taken) => after.corrections.get(taken.number) is some(now)
       and is_step_taken(month, taken, before.corrections.get(taken.number), now)
   }

@@ -15,7 +15,7 @@ import ../../share/words { month_title }
 import ../../src/months { Template }
 import ./layout { Shell }
 import ./paste_dialog { PasteDialog }
-import ./subtotal_fields { PartsFields, SubtotalBox, name_of }
+import ./subtotal_fields { PartsFields, SubtotalBox, line_label }
 
 view RecordScreen() at "/record" in Shell {
   live template = await Server.months.template()
@@ -32,7 +32,7 @@ view RecordScreen() at "/record" in Shell {
 
   fn replace_lines(lines: [PastedLine]) {
     new_names = lines.map(line => Text(line.name))
-    lost = left_behind(@subtotals, @names, new_names).map(line => name_of(@names, line))
+    lost = left_behind(@subtotals, @names, new_names).map(line => line_label(@names, line))
 
     // A later paste doesn't bring a subtotal back, so those that were dropped earlier stay named.
     @draft.dropped.set(other_than(@dropped, lost) + lost)

@@ -8,10 +8,10 @@ import ./amounts { plain, signed }
 import ./parts_note { PartsNote }
 import ./tables { whole_table }
 
-// `earlier_name` and `was` are the line's name and figure in the edition before.
+// `was` is the line's figure in the previous edition.
 pub data Restated {
   name: Text,
-  earlier_name: Text,
+  previous_edition_name: Text,
   formula: Text?,
   was: Money,
   change: Money,
@@ -22,12 +22,12 @@ pub Restated is fields.Fields
 
 pub fn Restated.new(
   name: Str,
-  earlier_name: Str,
+  previous_edition_name: Str,
   formula: Text?,
   was: Money,
   now: Money,
 ) -> Restated {
-  Restated { name, earlier_name, formula, was, change: now - was, now }
+  Restated { name, previous_edition_name, formula, was, change: now - was, now }
 }
 
 pub view Restatement(edition: Int, lines: List<Restated>) {
@@ -44,11 +44,13 @@ pub view Restatement(edition: Int, lines: List<Restated>) {
     view cell(line, field) {
       match field {
         "name" => <span>
-          is_renamed = line.earlier_name != line.name
+          is_renamed = line.previous_edition_name != line.name
           <span class.spaced={is_renamed}>{line.name}</span>
           if is_renamed {
             <small class="subline">
-              " was “" <span class="spaced">{line.earlier_name}</span> "” in edition {edition - 1}"
+              " was “"
+              <span class="spaced">{line.previous_edition_name}</span>
+              "” in edition {edition - 1}"
             </small>
           }
           <PartsNote formula={line.formula}/>

@@ -25,7 +25,7 @@ pub view PartsFields(subtotals: [Subtotal], line: Int, names: [Text], on.change:
   <div class="parts-fields">
     <LinePicker
       heading="Add"
-      label="Lines added in {name_of(names, line)}"
+      label="Lines added in {line_label(names, line)}"
       chosen={found.added}
       whole={line}
       names={names}
@@ -33,7 +33,7 @@ pub view PartsFields(subtotals: [Subtotal], line: Int, names: [Text], on.change:
     />
     <LinePicker
       heading="Subtract"
-      label="Lines subtracted in {name_of(names, line)}"
+      label="Lines subtracted in {line_label(names, line)}"
       chosen={found.subtracted}
       whole={line}
       names={names}
@@ -49,7 +49,7 @@ fn replaced(subtotals: [Subtotal], line: Int, now: Subtotal?) -> List<Subtotal> 
 }
 
 // A line that's still being entered may have no name yet.
-pub fn name_of(names: [Text], line: Int) -> Text {
+pub fn line_label(names: [Text], line: Int) -> Text {
   if names[line].is_blank() { "line {line + 1}" } else { names[line] }
 }
 
@@ -63,7 +63,7 @@ view LinePicker(
 ) {
   var search = ""
   live every_line =
-    List.filled_by(names.size, line => Option { value: "{line}", label: name_of(names, line) })
+    List.filled_by(names.size, line => Option { value: "{line}", label: line_label(names, line) })
 
   <div>
     <small class="subline" aria-hidden="true">{heading}</small>

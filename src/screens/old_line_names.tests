@@ -135,7 +135,7 @@ test "an open preview doesn't take in a new name until the controller asks" {
 
 // ## What a line was called in the edition before
 
-fn earlier_names(tab: BrowserTab) -> List<Text> {
+fn renamed_rows(tab: BrowserTab) -> List<Text> {
   rows = tab.texts(css("tbody tr[aria-rowindex] > :first-child"))
   rows.filter(it => it.contains(" in edition ")).map(it => it.cut_text(" = ").0)
 }
@@ -163,10 +163,10 @@ test "a new edition says what its lines were called in the one before, even if t
         == ["Depreciation was “Payroll” in edition 1", "20,000.00", "—", "20,000.00"]
       expect cells(tab, 5)
         == ["Payroll was “Depreciation” in edition 1", "5,000.00", "—", "5,000.00"]
-      expect earlier_names(tab).size == 2
+      expect renamed_rows(tab).size == 2
     }
 
-    expect earlier_names(first).is_empty()
+    expect renamed_rows(first).is_empty()
     for tab in [first, second] { tab.click("Download CSV") }
     expect downloaded_rows(first)[3..5] == ["Payroll,20000.00", "Depreciation,5000.00"]
     expect downloaded_rows(second)[3..5] == ["Depreciation,20000.00", "Payroll,5000.00"]
@@ -178,7 +178,7 @@ test "a new edition says what its lines were called in the one before, even if t
     get_accepted(bo, cleo, mistake(revenue, 10))
     reissue_january(cleo)
     third = open_edition(bo, 3)
-    expect earlier_names(third) == ["Sales was “Revenue” in edition 2"]
+    expect renamed_rows(third) == ["Sales was “Revenue” in edition 2"]
     expect cells(third, 1)[3] == "100,020.00"
   })
 }
