@@ -50,7 +50,7 @@ Whatever anyone sends (src/rules.stet, with src/trail.stet and src/validity.stet
 - Nothing takes one person above 500 waiting corrections.
 - No invitation gives two accounts the same name, though a controller added by the server's settings may share one. Which spellings count as the same is only tested.
 
-When a request goes through (src/correcting.stet, src/publishing.stet, src/renaming.stet, src/subtotaling.stet and src/reissuing.stet):
+When a request goes through (src/correcting.stet, src/recording.stet, src/tolerances.stet, src/renaming.stet, src/subtotaling.stet and src/reissuing.stet):
 
 - Recording a month, setting a tolerance, renaming a line, and handing in, revising, withdrawing, accepting or returning a correction each go through exactly when NOTES.md allows. Working out whether a month has ended is only tested.
 - Subtotals are refused if they break a rule above. That all others go through is only tested.

@@ -6,10 +6,12 @@ part drift
 part drift_proofs
 part limits
 part publishing
+part recording
 part reissuing
 part renaming
 part rules
 part subtotaling
+part tolerances
 part trail
 part validity
 

@@ -48,6 +48,13 @@ pub fn State.set_subtotals(
   }
 }
 
+fn State.save_subtotals(edit self, month: YearMonth, take ordered: Subtotals) {
+  @subtotals.put(month, CurrentSubtotals {
+    subtotals: ordered,
+    revision: @subtotals_revision(month) + 1,
+  })
+}
+
 fn check_none_waiting(subtotals: [Subtotal], figures: [Figure], waiting: [Correction]) {
   claim succeeds == every it in waiting { not is_subtotal(subtotals, it.finding.line) }
 
