@@ -20,6 +20,7 @@ pub fn State.hand_in(edit self, edit tx: Tx, finding: Finding) -> Int {
   }
 
   permit(tx.role, :hand_in)
+  @check_line_exists(finding)
   @check_line_is_ordinary(finding)
   @check_desk_has_room(tx.user_id)
   @check_month_has_room(finding)
@@ -58,6 +59,7 @@ pub fn State.revise(edit self, edit tx: Tx, seen: Seen<Version>, change: Edit<Fi
 
   saved = @correction_as_seen(tx, :revise, seen)
   finding = change.over(saved.finding)
+  @check_line_exists(finding)
   @check_line_is_ordinary(finding)
   if finding == saved.finding and saved.status is :waiting { return finding }
 
@@ -117,11 +119,14 @@ pub fn State.send_back(edit self, edit tx: Tx, seen: Seen<Version>, note: Reason
   @save_step(edit tx, Correction { ..saved, status: :returned(note) }, :returned(note))
 }
 
+fn State.check_line_exists(self, finding: Finding) {
+  count = @line_count(finding.month) else fail unrecorded(finding.month)
+  if not (0 <= finding.line < count) { fail no_such_line(finding.month) }
+}
+
 fn State.check_line_is_ordinary(self, finding: Finding) {
-  first = @editions.get((finding.month, 1)) else fail unrecorded(finding.month)
-  if not (0 <= finding.line < first.figures.size) { fail no_such_line(finding.month) }
   if @is_on_subtotal(finding) {
-    name = subtotal_checks.quoted(@figures_as_named_now(finding.month, 1), finding.line)
+    name = quoted(@line_name_now(finding.month, finding.line))
     fail calls.invalid(
       "{name} is a subtotal. Correct the line that the mistake is in, and it will follow."
     )

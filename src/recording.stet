@@ -70,7 +70,7 @@ fn check_lines(lines: [ClosingLine]) {
 
     key = line_key(line.name)
     if keys.has(key) {
-      fail calls.invalid("Two lines are called “{line.name.trim()}”.")
+      fail calls.invalid("Two lines are called {quoted(line.name)}.")
     }
 
     keys.add(key)

@@ -49,7 +49,7 @@ pub fn State.rename_line(
   if not @editions.has((month, 1)) { fail unrecorded(month) }
   var names = @line_names_now(month)
   was = names.get(line) else fail no_such_line(month)
-  now = change.over(was, message: "This line has been renamed “{was.trim()}” since you saw it.")
+  now = change.over(was, message: "This line has been renamed {quoted(was)} since you saw it.")
   if now == was { return now }
 
   check_line_key_is_free(names, line, now)
@@ -70,7 +70,7 @@ fn check_line_key_is_free(names: [LineName], line: Int, name: LineName) {
   wanted = line_key(name)
   for at, other in names {
     if at != line and line_key(other) == wanted {
-      fail calls.invalid("Another line is already called “{other.trim()}”.")
+      fail calls.invalid("Another line is already called {quoted(other)}.")
     }
   }
 }

@@ -36,6 +36,7 @@ import ./records {
   NameChange, Status, Step, SubtotalsChange, ToleranceChange, Version,
 }
 import ./subtotal_checks { are_balanced, balances, count_lines_once }
+import ./wording { quoted, quoted_line, write_change }
 
 pub type State {
   // By user id. Show these to others, and not email addresses.

@@ -1,10 +1,9 @@
 // Which subtotals a report can have.
 import calls
 import ../share/money { Money }
-import ../share/subtotals {
-  Subtotal, Subtotals, equals_parts, find_signs, is_subtotal, times_counted,
-}
+import ../share/subtotals { Subtotal, Subtotals, equals_parts, find_signs, times_counted }
 import ./records { Figure }
+import ./wording { quoted_line, write_cents }
 
 // Returns the subtotals in the order in which they're saved, or refuses one by name.
 pub fn checked(entered: [Subtotal], figures: [Figure]) -> Subtotals {
@@ -18,7 +17,9 @@ pub fn checked(entered: [Subtotal], figures: [Figure]) -> Subtotals {
   check_parts(entered, figures)
   ordered = in_order(entered, figures)
   if first_counted_twice(ordered, figures.size) is some((whole, line)) {
-    fail calls.invalid("{quoted(figures, whole)} would count {quoted(figures, line)} twice.")
+    fail calls.invalid(
+      "{quoted_line(figures, whole)} would count {quoted_line(figures, line)} twice."
+    )
   }
 
   check_figures(ordered, figures)
@@ -34,24 +35,9 @@ fn check_figures(ordered: [Subtotal], figures: [Figure]) {
     if excess == 0 { continue }
     direction = if excess > 0 { "more" } else { "less" }
     fail calls.invalid(
-      "{quoted(figures, it.line)} is {write_cents(excess.abs())} {direction} than its parts add up to."
+      "{quoted_line(figures, it.line)} is {write_cents(excess.abs())} {direction} than its parts add up to."
     )
   }
-}
-
-pub fn quoted(figures: [Figure], line: Int) -> Text { "“{figures[line].line_name.trim()}”" }
-
-// The parts of a refused subtotal may add up to more than a Money holds.
-pub fn write_cents(cents: i128) -> Text {
-  require cents >= 0
-
-  var whole = cents / 100, text = ".{Int(cents % 100).zero_pad(2)}"
-  while whole >= 1_000 {
-    text = ",{Int(whole % 1_000).zero_pad(3)}{text}"
-    whole /= 1_000
-  }
-
-  "{whole}{text}"
 }
 
 fn check_parts(entered: [Subtotal], figures: [Figure]) {
@@ -67,11 +53,11 @@ fn check_parts(entered: [Subtotal], figures: [Figure]) {
     }
 
     if not lines.add(it.line) {
-      fail calls.invalid("{quoted(figures, it.line)} is made a subtotal twice.")
+      fail calls.invalid("{quoted_line(figures, it.line)} is made a subtotal twice.")
     }
 
     if it.parts().is_empty() {
-      fail calls.invalid("{quoted(figures, it.line)} is a subtotal with no parts.")
+      fail calls.invalid("{quoted_line(figures, it.line)} is a subtotal with no parts.")
     }
   }
 }
@@ -88,8 +74,8 @@ fn in_order(entered: [Subtotal], figures: [Figure]) -> Subtotals {
 
     at = left.find_where(it => first_part_in(it, unplaced) is none) else {
       (line, part) = find_circle(left, unplaced)
-      through = if part == line { "" } else { ", through {quoted(figures, part)}" }
-      fail calls.invalid("{quoted(figures, line)} would include itself{through}.")
+      through = if part == line { "" } else { ", through {quoted_line(figures, part)}" }
+      fail calls.invalid("{quoted_line(figures, line)} would include itself{through}.")
     }
 
     _ = unplaced.swap_remove(left[at].line)

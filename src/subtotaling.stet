@@ -59,7 +59,7 @@ fn check_none_waiting(subtotals: [Subtotal], figures: [Figure], waiting: [Correc
   claim succeeds == every it in waiting { not is_subtotal(subtotals, it.finding.line) }
 
   if waiting.first_where(it => is_subtotal(subtotals, it.finding.line)) is some(first) {
-    name = subtotal_checks.quoted(figures, first.finding.line)
+    name = quoted_line(figures, first.finding.line)
     fail calls.invalid(
       "{name} can't become a subtotal while a correction to it is waiting. Accept or return #{first.number} first."
     )
@@ -72,15 +72,11 @@ fn check_own_cancel(subtotals: [Subtotal], figures: [Figure], accepted: [Correct
   claim succeeds == every it in subtotals { cents_on(it.line, accepted) == 0 }
 
   if subtotals.first_where(it => total_on(it.line, accepted) != 0) is some(first) {
-    (name, total) = (subtotal_checks.quoted(figures, first.line), total_on(first.line, accepted))
+    (name, total) = (quoted_line(figures, first.line), total_on(first.line, accepted))
     fail calls.invalid(
       "{name} can't become a subtotal while its own accepted corrections add up to {write_change(total)}. Have a bookkeeper reverse them by handing in {write_change(-total)} to that line, and accept it first."
     )
   }
-}
-
-fn write_change(change: Money) -> Text {
-  "{if change > 0 { "+" } else { "-" }}{subtotal_checks.write_cents(change.units.abs())}"
 }
 
 spec fn State.can_have(self, month: YearMonth, entered: [Subtotal]) -> Bool {
