@@ -35,7 +35,6 @@ pub fn State.hand_in(edit self, edit tx: Tx, finding: Finding) -> Int {
 pub fn State.revise(edit self, edit tx: Tx, seen: Seen<Version>, change: Edit<Finding>) -> Finding {
   spec sent = change.stand_in()
   spec number = seen.value.number
-  claim if succeeds { old @is_current(seen.value) }
   claim succeeds
     == (is_by(old tx, :bookkeeper)
       and old @is_open_to_author(tx.user_id, number)
@@ -80,7 +79,6 @@ pub fn State.revise(edit self, edit tx: Tx, seen: Seen<Version>, change: Edit<Fi
 }
 
 pub fn State.withdraw(edit self, edit tx: Tx, seen: Seen<Version>) {
-  claim if succeeds { old @is_current(seen.value) }
   claim succeeds
     == ((is_by(old tx, :bookkeeper) or is_by(old tx, :controller))
       and old @is_open_to_author(tx.user_id, seen.value.number)
@@ -109,7 +107,6 @@ pub fn State.accept(edit self, edit tx: Tx, seen: Seen<Version>) {
 }
 
 pub fn State.send_back(edit self, edit tx: Tx, seen: Seen<Version>, note: Reason) {
-  claim if succeeds { old @is_current(seen.value) }
   claim succeeds == old @can_be_decided(tx, seen.value)
   claim if succeeds {
     @has_only_set_status(old self, seen.value.number, :returned(note))

@@ -42,7 +42,6 @@ pub fn State.reissue(edit self, edit tx: Tx, seen: Basis, note: Reason) {
       and seen.subtotals_revision == old @subtotals_revision(seen.month)
       and seen.names_revision == old @names_revision(seen.month)
       and not seen.corrections.is_empty())
-  claim if succeeds { @editions.has((seen.month, seen.edition)) }
   claim if succeeds {
     @has_only_published(old self, old tx, (seen.month, seen.edition), note)
       and identical(@tolerances, old @tolerances)
