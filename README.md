@@ -30,7 +30,7 @@ To check it, run `stet prove --thorough` and `stet test --thorough --scripts`. T
 ## What's proved
 These are proved of the server. What the page does with its answers is only tested, and the proofs' other limits are at the end of this section.
 
-Whatever anyone sends (src/rules.stet, with src/trail.stet and src/validity.stet):
+Whatever anyone sends (src/rules.stet, with src/rules/ and src/validity.stet):
 
 - Published editions never change, and are numbered with no gaps.
 - A correction is only accepted for its month's next edition. There, each ordinary line is its previous figure plus its accepted corrections, with none left out or counted twice.

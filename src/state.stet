@@ -10,9 +10,14 @@ part recording
 part reissuing
 part renaming
 part rules
+part rules/corrections
+part rules/editions
+part rules/history
+part rules/line_names
+part rules/people
+part rules/subtotals
 part subtotaling
 part tolerances
-part trail
 part validity
 
 import calls { Edit, Seen }

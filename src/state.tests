@@ -588,10 +588,17 @@ test "a rename is in the history, with just the old name and the new" {
 
 test "a month has one name for each line" {
   nameless = CurrentNames { names: [], revision: 1 }
-  expect broken_by_cleo(db => db.current_names.put(january, nameless))
-    == "every change adds to its month's history"
-  expect broken_by_cleo(db => db.current_names.put(february, nameless))
-    == "a month has one name for each line"
+  for month in [january, february] {
+    expect broken_by_cleo(db => db.current_names.put(month, nameless))
+      == "a month has one name for each line"
+  }
+}
+
+// Only the first broken rule is named, which would be the one above, so this asks the history's.
+test "no entry can account for removing a line's name" {
+  var nameless = sample_state()
+  nameless.current_names.put(january, CurrentNames { names: [], revision: 1 })
+  expect not tells_every_change(sample_state(), nameless)
 }
 
 test "no two lines of a month have the same name" {

@@ -1,6 +1,35 @@
-// What the history has to say about a change. This works that out from the rows before and after,
-// and shares nothing with the code that writes the entries.
+// The rules on the history. They work out what it has to say from the rows before and after a
+// change, and share nothing with the code that writes the entries.
 part of state
+
+fn guard_history_rules(before: State, after: State, edit tx: Tx) {
+  State { history, .. } = after
+
+  history_stays = history.all_old_rows(before.history, _ => false)
+  kept_history = tx.keeps_rule("the history is never rewritten", history_stays)
+  proved require kept_history
+
+  kept_trail =
+    tx.keeps_rule("every change adds to its month's history", tells_every_change(before, after))
+  proved require kept_trail
+
+  is_signed = history.all_changes(before.history, (_, _, now) => {
+    now is some(event) and event.actor_id == tx.user_id and event.at == tx.now
+  })
+
+  kept_signed = tx.keeps_rule("an entry says who made the change, and when", is_signed)
+  proved require kept_signed
+
+  is_true = history.all_changes(before.history, (key, _, now) => {
+    now is some(event) and has_happened(before, after, key.0, event.deed)
+  })
+
+  kept_true = tx.keeps_rule("an entry says only what happened", is_true)
+  proved require kept_true
+
+  kept_once = tx.keeps_rule("no deed is entered twice", tells_nothing_twice(before, after))
+  proved require kept_once
+}
 
 // ## Nothing is left out
 
