@@ -1,29 +1,17 @@
 // Carrying subtotals over from one list of lines to another, where their positions may differ.
-import ./name_keys { line_key }
+import ./line_lists { places_by_line_key }
 import ./subtotals { Subtotal }
 
 // Keeps those whose own line and parts are all among `new_names`.
 pub fn carried_over(subtotals: [Subtotal], names: [Text], new_names: [Text]) -> List<Subtotal> {
-  places = places_by_name(names, new_names)
+  places = places_by_line_key(names, new_names)
   subtotals.filter(it => is_whole(it, places)).filter_map(it => moved(it, places))
 }
 
 // The lines of those that `carried_over` doesn't keep, as positions in `names`.
 pub fn left_behind(subtotals: [Subtotal], names: [Text], new_names: [Text]) -> List<Int> {
-  places = places_by_name(names, new_names)
+  places = places_by_line_key(names, new_names)
   subtotals.filter(it => not is_whole(it, places)).map(it => it.line)
-}
-
-// Where each of `names` is among `new_names`, if it's there. A form or an old month may have two
-// lines of one name, so one that's spelt just the same comes first.
-pub fn places_by_name(names: [Text], new_names: [Text]) -> List<Int?> {
-  var by_spelling = Map<Text, Int>(), by_key = Map<Text, Int>()
-  for at, name in new_names {
-    by_spelling[name] = at
-    by_key[line_key(name)] = at
-  }
-
-  names.map(name => by_spelling.get(name) else by_key.get(line_key(name)))
 }
 
 fn is_whole(subtotal: Subtotal, places: [Int?]) -> Bool {

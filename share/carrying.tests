@@ -16,12 +16,6 @@ test "subtotals follow their lines' names, in any order or case" {
     == ["margin = Sales − Costs", "Net = margin − TAX"]
 }
 
-test "spacing doesn't matter, unless it tells two lines of one name apart" {
-  expect places_by_name(["Net pay"], ["Tax", "NET\u{a0}\tpay"]) == [1]
-  pair: List<Text> = ["Net pay", "Net  pay"]
-  expect places_by_name(pair, pair) == [0, 1] and places_by_name(pair, pair.reversed()) == [1, 0]
-}
-
 test "a subtotal isn't carried over without its own line, or any of its parts" {
   expect carried_to(["Sales", "Margin", "Tax", "Net"]) == ["Net = Margin − Tax"]
   expect carried_to(["Sales", "Costs", "Margin", "Tax"]) == ["Margin = Sales − Costs"]

@@ -5,47 +5,27 @@ import icons { Icon }
 import router
 import time { YearMonth }
 import widgets/dialog
-import ../../share/carrying { carried_over, left_behind, places_by_name, without_line }
+import ../../share/carrying { without_line }
 import ../../share/closing { Closing, ClosingLine }
-import ../../share/name_keys { line_key }
-import ../../share/money { Tolerance }
-import ../../share/pasted { PastedLine }
-import ../../share/standing { LineStanding }
 import ../../share/words { month_title }
-import ../../src/months { Template }
+import ../../src/months
 import ./layout { Shell }
+import ./month_draft { dropped_in, new_row_id, start_from, subtotals_in, typed_names }
 import ./paste_dialog { PasteDialog }
-import ./subtotal_fields { PartsFields, SubtotalBox, line_label }
+import ./paste_rules { paste_into, still_dropped }
+import ./subtotal_fields { PartsFields, SubtotalBox }
 
 view RecordScreen() at "/record" in Shell {
   live template = await Server.months.template()
   var draft = Draft<Closing>.blank().preset((edit new) => start_from(edit new, @template))
   var is_pasting = false
-  live names = @draft.lines.map(line => Text(line.name.text()))
-  live subtotals = @draft.subtotals.value() else panic("no part of a subtotal is typed")
-  live dropped = @draft.dropped.value() else panic("no dropped name is typed")
+  live names = typed_names(@draft.lines)
+  live subtotals = subtotals_in(@draft.subtotals)
+  live dropped = dropped_in(@draft.dropped)
 
   fn remove_line(at: Int) {
     @draft.subtotals.set(without_line(@subtotals, @draft.lines.size, at))
     _ = @draft.lines.remove(at)
-  }
-
-  fn replace_lines(lines: [PastedLine]) {
-    new_names = lines.map(line => Text(line.name))
-    lost = left_behind(@subtotals, @names, new_names).map(line => line_label(@names, line))
-
-    // A later paste doesn't bring a subtotal back, so those that were dropped earlier stay named.
-    @draft.dropped.set(other_than(@dropped, lost) + lost)
-    @draft.subtotals.set(carried_over(@subtotals, @names, new_names))
-    kept = tolerances_for(new_names, @draft.lines, @template.latest?.lines else [])
-    @draft.lines.clear()
-    for i, line in lines {
-      edit row = @draft.lines.add()
-      row.id.set(new_row_id())
-      row.name.set(line.name)
-      row.total.set(line.total)
-      row.tolerance = line.tolerance.map(it => Draft.of(it)) else kept[i]
-    }
   }
 
   // Returns the month, unless the controller wants to check it again.
@@ -122,7 +102,7 @@ view RecordScreen() at "/record" in Shell {
         <Icon name={icons.clipboard_paste}/>"Paste from a spreadsheet"
       </button>
     </div>
-    <DroppedNotice names={other_than(@dropped, @subtotals.map(it => @names[it.line]))}/>
+    <DroppedNotice names={still_dropped(@dropped, @subtotals, @names)}/>
     <footer>
       <button class="primary">"Record edition 1"</button>
       <button
@@ -137,29 +117,11 @@ view RecordScreen() at "/record" in Shell {
     </footer>
   </form>
   if @is_pasting {
-    <PasteDialog on.lines={replace_lines(value)} on.close={@is_pasting = false}/>
+    <PasteDialog
+      on.lines={paste_into(edit @draft, value, @template.latest?.lines else [])}
+      on.close={@is_pasting = false}
+    />
   }
-}
-
-// What the form has for each name, just as it was typed, or else what the latest month has.
-fn tolerances_for(
-  names: [Text],
-  rows: Draft<List<ClosingLine>>,
-  latest: [LineStanding],
-) -> List<Draft<Tolerance>> {
-  filled = rows.filter(row => not row.tolerance.text().is_blank())
-  in_form = places_by_name(names, filled.map(row => Text(row.name.text())))
-  in_latest = places_by_name(names, latest.map(line => Text(line.name)))
-  List.filled_by(names.size, i => {
-    if in_form[i] is some(at) { return filled[at].tolerance }
-    if in_latest[i] is some(at) { Draft.of(latest[at].tolerance) } else { Draft<Tolerance>.blank() }
-  })
-}
-
-fn other_than(names: [Text], others: [Text]) -> List<Text> {
-  if names.is_empty() { return [] }
-  keys = Set.of(others.map(name => line_key(name)))
-  names.filter(name => not keys.has(line_key(name)))
 }
 
 view DroppedNotice(names: [Text]) {
@@ -175,31 +137,6 @@ view DroppedNotice(names: [Text]) {
       }
     </p>
   </div>
-}
-
-fn new_row_id() -> Int { Random.below(1 << 50) }
-
-// The totals are left blank, so that last month's can't be published again by mistake.
-fn start_from(edit new: Draft<Closing>, template: Template) {
-  if suggested_month(template) is some(month) { new.month.set(month) }
-  earlier = template.latest else {
-    new.lines.add().id.set(0)
-    return
-  }
-
-  new.subtotals.set(earlier.subtotals)
-  for line in earlier.lines {
-    edit row = new.lines.add()
-    row.id.set(line.position)
-    row.name.set(line.name)
-    row.tolerance.set(line.tolerance)
-  }
-}
-
-// That's the one after the latest, if it has ended.
-fn suggested_month(template: Template) -> YearMonth? {
-  latest = template.latest else return template.unrecorded.first()
-  template.unrecorded.last_where(month => month > latest.month) else template.unrecorded.first()
 }
 
 view LineFields(edit line: Draft<ClosingLine>, number: Int, children: view(), on.remove) {

@@ -2,6 +2,7 @@
 // subtotals, and its `on.change` gives them all back.
 import text_search
 import widgets/combobox { Option }
+import ../../share/line_lists { line_label }
 import ../../share/subtotals { Subtotal, is_subtotal }
 
 pub view SubtotalBox(subtotals: [Subtotal], line: Int, label: Str, on.change: List<Subtotal>) {
@@ -46,11 +47,6 @@ fn replaced(subtotals: [Subtotal], line: Int, now: Subtotal?) -> List<Subtotal> 
   var others = subtotals.filter(it => it.line != line)
   if now is some(subtotal) { others.push(subtotal) }
   others
-}
-
-// A line that's still being entered may have no name yet.
-pub fn line_label(names: [Text], line: Int) -> Text {
-  if names[line].is_blank() { "line {line + 1}" } else { names[line] }
 }
 
 view LinePicker(
