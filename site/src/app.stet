@@ -6,7 +6,7 @@ import ./account_screen
 import ./correction_screen
 import ./desk_screen
 import ./edition_screen
-import ./hand_in_screens
+import ./hand_in_screen
 import ./line_screen
 import ./month_screen
 import ./overview_screen
@@ -15,6 +15,7 @@ import ./record_screen
 import ./register_screen
 import ./reissue_screen
 import ./reset_screens
+import ./revise_screen
 import ./sign_in { SignInForm }
 import ./subtotals_screen
 

@@ -3,8 +3,7 @@ import ../../src/account
 import ../../src/cases
 import ../../src/history
 import ./case_card { CaseCard }
-import ./hand_in_screens { HandInLink }
-import ./layout { Shell }
+import ./layout { HandInLink, Shell }
 import ./timeline { Timeline }
 
 view CorrectionScreen(number: Int) at "/corrections/{number}" in Shell {

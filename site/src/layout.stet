@@ -98,6 +98,10 @@ pub view MonthLink(month: YearMonth) {
   </a>
 }
 
+pub view HandInLink(...a) {
+  <a class="button primary" ...><Icon name={icons.plus}/>"Hand in a correction"</a>
+}
+
 // An input and its label. If what's typed is refused, Stet puts the reason after the label, inside
 // the div.
 pub view Field(label: Str, ...input) {<div><label>{label} <input .../></label></div>}

@@ -6,8 +6,7 @@ import ../../src/months
 import ../../src/register
 import ./amounts { plain, signed }
 import ./gauge { LevelBadge }
-import ./hand_in_screens { HandInLink }
-import ./layout { MonthLink, Shell }
+import ./layout { HandInLink, MonthLink, Shell }
 import ./pile { Pile }
 
 view LineScreen(month: YearMonth, position: Int) at "/months/{month}/lines/{position}" in Shell {

@@ -12,8 +12,7 @@ import ./amounts { plain, signed }
 import ./corrections_table { CorrectionsTable }
 import ./editions_tab { EditionsTab }
 import ./gauge { LevelBadge }
-import ./hand_in_screens { HandInLink }
-import ./layout { Shell }
+import ./layout { HandInLink, Shell }
 import ./lines_table { LinesTable }
 import ./timeline { Timeline }
 

@@ -5,8 +5,7 @@ import ../../src/account
 import ../../src/months { MonthSummary }
 import ./amounts { plain, signed }
 import ./gauge { Gauge, LevelBadge }
-import ./hand_in_screens { HandInLink }
-import ./layout { Shell }
+import ./layout { HandInLink, Shell }
 import ./months_table { MonthsTable }
 
 view OverviewScreen() at "/" in Shell {

@@ -1,6 +1,8 @@
-// Where a revision puts its correction.
+// A month and a line as one part of a form, for revising a correction.
 import time { YearMonth }
-import ../../share/words { month_title }
+import ../../share/finding { Finding }
+import ../../share/money { Adjustment }
+import ../../share/words { Reason, Reference, month_title }
 
 // `line` is a position, which is a different line in another month. A form takes in a change from
 // elsewhere part by part, so as two parts these could come from two choices. Being read from text
@@ -24,6 +26,20 @@ pub Place is FromText {
     digits = number else return Place { month }
     Place { month, line: try (try digits.to_int()).checked_sub(1) }
   }
+}
+
+// A Finding with its month and line as a Place.
+pub data PlacedFinding { place: Place, amount: Adjustment, reason: Reason, reference: Reference }
+
+pub fn PlacedFinding.of(found: Finding) -> PlacedFinding {
+  Finding { month, line, amount, reason, reference } = found
+  PlacedFinding { place: Place { month, line }, amount, reason, reference }
+}
+
+// This is none until a line has been picked.
+pub fn PlacedFinding.finding(self) -> Finding? {
+  PlacedFinding { place, amount, reason, reference } = self
+  Finding { month: place.month, line: try place.line, amount, reason, reference }
 }
 
 test "a place reads back from its text" (month: YearMonth, line: u16?) {

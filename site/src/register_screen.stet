@@ -3,8 +3,7 @@ import extra/data_table { Query }
 import ../../src/account
 import ../../src/register
 import ./corrections_table { CorrectionsTable }
-import ./hand_in_screens { HandInLink }
-import ./layout { Shell }
+import ./layout { HandInLink, Shell }
 
 // The search and the filters are in the address, so Back from a correction returns to the same
 // rows.
