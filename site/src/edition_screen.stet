@@ -2,12 +2,11 @@
 import icons { Icon }
 import locale
 import time { YearMonth }
-import ../../share/subtotals { formula_of }
 import ../../share/words { month_title }
-import ../../src/editions { FullReport }
+import ../../src/editions
 import ./downloads
 import ./layout { MonthLink, Shell }
-import ./restatement { IncludedCorrections, Restated, Restatement }
+import ./restatement { IncludedCorrections, Restatement }
 
 view EditionScreen(month: YearMonth, number: Int) at "/months/{month}/editions/{number}" in Shell {
   live full = await Server.editions.one(month, number)
@@ -44,22 +43,12 @@ view EditionScreen(month: YearMonth, number: Int) at "/months/{month}/editions/{
     if number > 1 {
       <p class="written"><strong>"Why it was reissued: "</strong> {@report.note}</p>
     }
-    <Restatement edition={number} lines={restated_lines(@full)}/>
+    <Restatement
+      edition={number}
+      previous={(@full.previous else @report).figures}
+      figures={@report.figures}
+      subtotals={@report.subtotals}
+    />
     if number > 1 { <IncludedCorrections entries={@full.corrections}/> }
   </div>
-}
-
-fn restated_lines(full: FullReport) -> List<Restated> {
-  (was, now) = ((full.previous else full.report).figures, full.report.figures)
-  names = now.map(it => Text(it.line_name))
-  List.filled_by(
-    now.size,
-    line => Restated(
-      names[line],
-      was[line].line_name,
-      formula_of(full.report.subtotals, line, names),
-      was[line].amount,
-      now[line].amount,
-    ),
-  )
 }

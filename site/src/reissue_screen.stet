@@ -3,12 +3,12 @@ import icons { Icon }
 import router
 import time { YearMonth }
 import widgets/toasts
-import ../../share/subtotals { formula_of }
 import ../../share/words { month_title }
 import ../../src/editions { Preview }
+import ../../src/records { Figure }
 import ./amounts { signed }
 import ./layout { MonthLink, Shell }
-import ./restatement { IncludedCorrections, Restated, Restatement }
+import ./restatement { IncludedCorrections, Restatement }
 
 view ReissueScreen(month: YearMonth) at "/months/{month}/reissue" in Shell {
   live current = await Server.editions.preview(month)
@@ -32,7 +32,12 @@ view ReissueScreen(month: YearMonth) at "/months/{month}/reissue" in Shell {
   } else {
     <div class="columns with-side">
       <div class="card stack wide">
-        <Restatement edition={@edition} lines={restated_lines(@opened)}/>
+        <Restatement
+          edition={@edition}
+          previous={previous_figures(@opened)}
+          figures={corrected_figures(@opened)}
+          subtotals={@opened.standing.subtotals}
+        />
         <IncludedCorrections entries={@opened.corrections}/>
       </div>
       <form
@@ -59,18 +64,15 @@ view ReissueScreen(month: YearMonth) at "/months/{month}/reissue" in Shell {
   }
 }
 
-fn restated_lines(preview: Preview) -> List<Restated> {
-  whole = preview.standing
-  names = whole.names()
-  whole.lines.map(
-    line => Restated(
-      line.name,
-      preview.earlier_names[line.position],
-      formula_of(whole.subtotals, line.position, names),
-      line.published,
-      line.corrected(),
-    )
-  )
+fn previous_figures(preview: Preview) -> List<Figure> {
+  preview.standing.lines.map(line => Figure {
+    line_name: preview.earlier_names[line.position],
+    amount: line.published,
+  })
+}
+
+fn corrected_figures(preview: Preview) -> List<Figure> {
+  preview.standing.lines.map(line => Figure { line_name: line.name, amount: line.corrected() })
 }
 
 view LeftOut(count: Int) {

@@ -4,12 +4,14 @@ import fields
 import extra/data_table { column }
 import ../../share/entry { Entry }
 import ../../share/money { Money }
+import ../../share/subtotals { Subtotal, formula_of }
+import ../../src/records { Figure }
 import ./amounts { plain, signed }
 import ./parts_note { PartsNote }
 import ./tables { whole_table }
 
 // `was` is the line's figure in the previous edition.
-pub data Restated {
+data Restated {
   name: Text,
   previous_edition_name: Text,
   formula: Text?,
@@ -18,19 +20,20 @@ pub data Restated {
   now: Money,
 }
 
-pub Restated is fields.Fields
+Restated is fields.Fields
 
-pub fn Restated.new(
-  name: Str,
-  previous_edition_name: Str,
-  formula: Text?,
-  was: Money,
-  now: Money,
-) -> Restated {
-  Restated { name, previous_edition_name, formula, was, change: now - was, now }
-}
+// `previous` has the figures of the edition before, as that one named them.
+pub view Restatement(edition: Int, previous: [Figure], figures: [Figure], subtotals: [Subtotal]) {
+  live names = figures.map(it => Text(it.line_name))
+  live lines = List.filled_by(figures.size, line => Restated {
+    name: @names[line],
+    previous_edition_name: previous[line].line_name,
+    formula: formula_of(subtotals, line, @names),
+    was: previous[line].amount,
+    change: figures[line].amount - previous[line].amount,
+    now: figures[line].amount,
+  })
 
-pub view Restatement(edition: Int, lines: List<Restated>) {
   live all_columns = [
     column("name", "Line", sortable: false, cell_class: "wrap"),
     column("was", "Edition {edition - 1}", sortable: false),
@@ -38,7 +41,7 @@ pub view Restatement(edition: Int, lines: List<Restated>) {
     column("now", "Edition {edition}", sortable: false),
   ]
   live columns = @all_columns.filter(it => edition > 1 or it.field is "name" | "now")
-  live all_rows = whole_table(lines, line => line.name, @columns)
+  live all_rows = whole_table(@lines, line => line.name, @columns)
 
   <data_table.Table table={@all_rows.table} label="Figures">
     view cell(line, field) {
