@@ -1,5 +1,4 @@
 // The preview of a month's next edition, from which a controller publishes it.
-import icons { Icon }
 import router
 import time { YearMonth }
 import widgets/toasts
@@ -9,6 +8,7 @@ import ../../src/records { Figure }
 import ./amounts { signed }
 import ./layout { MonthLink, Shell }
 import ./restatement { IncludedCorrections, Restatement }
+import ./stale_notice { StaleNotice }
 
 view ReissueScreen(month: YearMonth) at "/months/{month}/reissue" in Shell {
   live current = await Server.editions.preview(month)
@@ -54,7 +54,9 @@ view ReissueScreen(month: YearMonth) at "/months/{month}/reissue" in Shell {
           <label>"Why it's being reissued" <textarea name="note" required></textarea></label>
         </div>
         if @is_stale {
-          <StaleNotice opened={@opened} current={@current} on.refresh={@opened = @current}/>
+          <StaleNotice refresh_label="Open a new preview" on.refresh={@opened = @current}>
+            <ChangesSince opened={@opened} current={@current}/>
+          </StaleNotice>
         }
         <footer>
           <button class="primary" disabled={@is_stale}>"Publish edition {@edition}"</button>
@@ -86,32 +88,23 @@ view LeftOut(count: Int) {
   }
 }
 
-view StaleNotice(opened: Preview, current: Preview, on.refresh) {
-  <div class="alert danger" role="alert">
-    <div class="stack" style.--gap="0.5rem">
-      if current.basis.edition != opened.basis.edition {
-        <strong>
-          "Edition {opened.basis.edition} has been published since you opened this preview."
-        </strong>
-      } else {
-        <strong>"This preview is out of date, and can't be published."</strong>
-        if current.basis.subtotals_revision != opened.basis.subtotals_revision {
-          <p>"The month's subtotals have been changed since."</p>
-        }
-        if current.basis.names_revision != opened.basis.names_revision {
-          <p>"A line has been renamed since."</p>
-        }
-        for late in current.corrections if not opened.basis.corrections.has(late.number) {
-          <p>
-            "#{late.number} has been accepted since: {signed(late.finding.amount)} on {late.line_name}."
-          </p>
-        }
-      }
-      <div>
-        <button type="button" on.click={on.refresh()}>
-          <Icon name={icons.refresh_cw}/>"Open a new preview"
-        </button>
-      </div>
-    </div>
-  </div>
+view ChangesSince(opened: Preview, current: Preview) {
+  if current.basis.edition != opened.basis.edition {
+    <strong>
+      "Edition {opened.basis.edition} has been published since you opened this preview."
+    </strong>
+  } else {
+    <strong>"This preview is out of date, and can't be published."</strong>
+    if current.basis.subtotals_revision != opened.basis.subtotals_revision {
+      <p>"The month's subtotals have been changed since."</p>
+    }
+    if current.basis.names_revision != opened.basis.names_revision {
+      <p>"A line has been renamed since."</p>
+    }
+    for late in current.corrections if not opened.basis.corrections.has(late.number) {
+      <p>
+        "#{late.number} has been accepted since: {signed(late.finding.amount)} on {late.line_name}."
+      </p>
+    }
+  }
 }

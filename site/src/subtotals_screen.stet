@@ -1,5 +1,4 @@
 // Where a controller sets, changes or removes a recorded month's subtotals.
-import icons { Icon }
 import router
 import time { YearMonth }
 import widgets/toasts
@@ -9,6 +8,7 @@ import ../../share/words { month_title }
 import ../../src/months
 import ./amounts { plain }
 import ./layout { MonthLink, Shell }
+import ./stale_notice { StaleNotice }
 import ./subtotal_fields { PartsFields, SubtotalBox }
 
 view SubtotalsScreen(month: YearMonth) at "/months/{month}/subtotals" in Shell {
@@ -70,27 +70,18 @@ view SubtotalsScreen(month: YearMonth) at "/months/{month}/subtotals" in Shell {
         />
       }
     </div>
-    if @is_stale { <StaleNotice on.refresh={start_again()}/> }
+    if @is_stale {
+      <StaleNotice refresh_label="Open the current ones" on.refresh={start_again()}>
+        <strong>
+          "The subtotals have been changed since you opened them, so these can't be saved."
+        </strong>
+      </StaleNotice>
+    }
     <footer>
       <button class="primary" disabled={@is_stale}>"Save the subtotals"</button>
       <button type="button" on.click={router.push("/months/{month}")}>"Cancel"</button>
     </footer>
   </form>
-}
-
-view StaleNotice(on.refresh) {
-  <div class="alert danger" role="alert">
-    <div class="stack" style.--gap="0.5rem">
-      <strong>
-        "The subtotals have been changed since you opened them, so these can't be saved."
-      </strong>
-      <div>
-        <button type="button" on.click={on.refresh()}>
-          <Icon name={icons.refresh_cw}/>"Open the current ones"
-        </button>
-      </div>
-    </div>
-  </div>
 }
 
 // Offers another month's subtotals, matched to these names.
