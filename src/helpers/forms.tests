@@ -3,6 +3,12 @@ import test_tabs { BrowserTab, css }
 
 // ## Recording a month
 
+pub fn type_line(tab: BrowserTab, number: Int, name: Str, total: Str, tolerance: Str) {
+  tab.type("Name of line {number}", name)
+  tab.type("Total of line {number}", total)
+  tab.type("Tolerance of line {number}", tolerance)
+}
+
 pub fn paste(tab: BrowserTab, rows: Str) {
   tab.click("Paste from a spreadsheet")
   paste_in_dialog(tab, rows)

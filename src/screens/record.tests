@@ -1,18 +1,12 @@
-import test_tabs { BrowserTab, css }
+import test_tabs { css }
 import server/scenarios
 import ../helpers/accounts { sign_in_by_form, signed_in }
-import ../helpers/forms { paste, paste_in_dialog, record }
+import ../helpers/forms { paste, paste_in_dialog, record, type_line }
 import ../helpers/office { close_january, february, january }
 import ../main { play }
 import ../months
 
 with scenarios, test_tabs
-
-fn type_line(tab: BrowserTab, number: Int, name: Str, total: Str, tolerance: Str) {
-  tab.type("Name of line {number}", name)
-  tab.type("Total of line {number}", total)
-  tab.type("Tolerance of line {number}", tolerance)
-}
 
 test "a controller records the first month, once they've confirmed it" {
   play(() => {
