@@ -38,15 +38,15 @@ Stet proves the following of the server, whatever anyone sends it. Nothing is pr
 
 **Reissues.** A controller's reissue goes through exactly when it has a correction to publish and its preview is still current. It then publishes just the names, figures and subtotals that the preview showed, and the corrections that the preview listed account for every change.
 
-**Who may do what.** Only a controller changes a month or decides on a correction, and never on their own. Only a bookkeeper hands one in, and only its author revises or withdraws it. An accepted or withdrawn correction never changes, and none is removed.
+**Who may do what.** Only a controller changes a month or decides on a correction, and nobody decides on their own correction. Only a bookkeeper hands one in, and only its author revises or withdraws it. An accepted or withdrawn correction never changes, and none is removed.
 
-**Requests.** Recording a month, setting a tolerance, renaming a line and each step of a correction go through exactly when NOTES.md allows. Subtotals are refused if they don't equal their parts, count a line twice or would strand a correction. Each of these requests saves just what was entered, and is refused if what it replaces has changed since the person saw it.
+**Requests.** Recording a month, setting a tolerance, renaming a line and each step of a correction go through exactly when NOTES.md allows. Subtotals are refused if they don't equal their parts, count a line twice or would strand a correction. Each of these requests saves just what was entered, and is refused unless what it replaces is as the person saw it.
 
 **Saved data.** Each change to a month or a correction is entered once in that month's history, with who made it and when, and no entry is invented or rewritten. The tables agree with one another, and nothing takes a month or a person above their limit on corrections. No change gives a line the name of another in its month, and no invitation gives two accounts the same name.
 
 ### Where the proofs stop
 
-The proofs rely on Stet's store, and on its sign-in for who is calling and in what role. They tell accounts apart, and not people. Several assume that the saved tables agree, so the server checks that of an earlier release's data, and won't start if they don't. They don't rule out an internal error, after which a change saves nothing and a screen shows an error.
+The proofs rely on Stet's store, on its way of comparing names, and on its sign-in for who is calling and in what role. They tell accounts apart, and not people. Several assume that the saved tables agree, so the server checks that of an earlier release's data, and won't start if they don't. They don't rule out an internal error, after which a change saves nothing and a screen shows an error.
 
 A few things around them are only tested. Those are which spellings count as the same name, whether a month has ended, and how corrections are counted toward a month's or a line's limit. It's also only tested that all valid subtotals go through, and that a full month's totals don't overflow.
 
