@@ -38,6 +38,7 @@ pub fn State.record_month(edit self, edit tx: Tx, entered: Closing) {
   if month >= current_month(tx.now) { fail calls.invalid("{month_title(month)} hasn't ended yet.") }
   check_lines(lines)
   figures = figures_of(lines)
+  prove figures_differ_by_saved_line_key(figures)
   ordered = subtotal_checks.checked(entered.subtotals, figures)
 
   @tolerances.insert(month, lines.map(line => line.tolerance))
